@@ -1,0 +1,96 @@
+// Reads a household ledger from CSV.
+import csv
+import printf
+import time
+import unicode
+import ./measures { Measure }
+import ./typed { Positive }
+
+// One row of the ledger. A discount or a refund has negative yen.
+pub data Entry { date: time.Date, yen: Int, goods: Goods? }
+
+// What was bought, for a row that gives a size. `item` is tidied, and `label` is as it was typed.
+pub data Goods { item: Text, label: Text, size: Measure, count: Positive }
+
+// Everything that's wrong with a ledger, so that it can all be put right at once.
+pub data Mistakes { messages: List<Text> }
+
+type Mistake { message: Text }
+
+// `headings` has the names that a column may have, between spaces.
+table Column | headings: Str                  | example: Str {
+  date       | "date 日付 年月日"             | "2024-01-05"
+  item       | "item 品名 品目 商品名"        | "milk"
+  size       | "size 内容量 容量"             | "500g, 1.5L, 10個 or 45g×3"
+  count      | "count quantity qty 個数 数量" | "2 or 0.5"
+  yen        | "yen 金額"                     | "1280 or -50"
+}
+
+pub fn parse(bytes: [u8]) -> List<Entry> {
+  text = bytes.utf8()
+    else fail Mistakes { messages: ["the ledger isn't UTF-8. In Excel, save it as \"CSV UTF-8\""] }
+  var entries = List<Entry>(), messages = List<Text>()
+  read_rows(text, edit entries, edit messages) catch e {
+    messages.push(match e {
+      csv.ParseError(broken) => "{broken}"
+      Mistake(mistake) => mistake.message
+    })
+  }
+
+  if not messages.is_empty() { fail Mistakes { messages } }
+  entries
+}
+
+// Goes on after a bad cell, but stops at a bad heading or broken CSV.
+fn read_rows(text: Str, edit entries: List<Entry>, edit messages: List<Text>) {
+  var reader = csv.named_reader(text, ',')
+  positions = Column.all.map(column => find_column(reader.names, column))
+  while reader.next() {
+    row = Row { cells: reader.row, positions }
+    if row.is_blank() { continue }
+    entry = row.entry() catch mistake {
+      messages.push("line {reader.line}: {mistake.message}")
+      continue
+    }
+
+    entries.push(entry)
+  }
+}
+
+fn find_column(headings: [Text], column: Column) -> Size {
+  matches = headings.map(heading => column.headings.words().has(typed.tidy(heading)))
+  names = column.headings.replace(" ", ", ")
+  if matches.count(is_match => is_match) > 1 {
+    fail Mistake { message: "the first line has more than one of these headings: {names}" }
+  }
+
+  matches.find(true)
+    else fail Mistake { message: "the first line needs one of these headings: {names}" }
+}
+
+// `positions` says which cell each Column is in.
+type Row { cells: [Text], positions: [Size] }
+
+fn Row.cell(self, column: Column) -> Str { unicode.trim(@cells[@positions[Int(column)]]) }
+
+fn Row.is_blank(self) -> Bool { Column.all.all(column => @cell(column).is_empty()) }
+
+fn Row.mistake(self, column: Column) -> Mistake {
+  found = printf.replace_control_chars(@cell(column))
+  Mistake { message: "{column.name} should be like {column.example}, not \"{found}\"" }
+}
+
+fn Row.entry(self) -> Entry {
+  date = typed.date(typed.tidy(@cell(:date))) else fail @mistake(:date)
+  yen = typed.yen(typed.tidy(@cell(:yen))) else fail @mistake(:yen)
+  Entry { date, yen, goods: if @cell(:size).is_empty() { none } else { @goods() } }
+}
+
+fn Row.goods(self) -> Goods {
+  label = @cell(:item)
+  if label.is_empty() { fail @mistake(:item) }
+  size = measures.parse(typed.tidy(@cell(:size))) else fail @mistake(:size)
+  count_text = if @cell(:count).is_empty() { "1" } else { @cell(:count) }
+  count = typed.positive(typed.tidy(count_text)) else fail @mistake(:count)
+  Goods { item: typed.tidy(label), label, size, count }
+}

@@ -1,0 +1,27 @@
+// Works out what each month's purchases cost for each unit.
+import time { YearMonth }
+import ./products { Product }
+import ./spending { Yen }
+
+// What a month spent on one product, and the logarithm of its unit price there. `product` is its
+// position in the list of products.
+pub data Line { product: Size, yen: F64, log_price: F64 }
+
+// A month's purchases that have unit prices. The lines are in order of product.
+pub data Basket { lines: List<Line> = [], spent: Yen = 0 }
+
+// Returns a basket for each of `months`, which has to include the month of every purchase.
+pub fn of(all_products: [Product], months: [YearMonth]) -> List<Basket> {
+  var by_month = Map.of(months, when => (when, Basket {}))
+  for id, product in all_products {
+    for purchases in product.purchases.chunks_by(purchase => purchase.date.year_month()) {
+      edit basket = by_month.get(purchases[0].date.year_month()) else panic("a month is missing")
+      yen = purchases.sum(purchase => Yen(purchase.yen))
+      log_price = products.unit_price(purchases).ln()
+      basket.lines.push(Line { product: id, yen: F64(yen), log_price })
+      basket.spent += yen
+    }
+  }
+
+  by_month.values()
+}

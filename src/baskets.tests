@@ -1,0 +1,39 @@
+import ./samples
+
+fn baskets_of(rows: Str) -> List<Basket> {
+  entries = samples.entries(rows)
+  of(products.of(entries), spending.by_month(entries).map(month => month.when))
+}
+
+test "a month's unit price is all that was paid over all that was bought" {
+  rows = """
+    2024-03-09,rice,2kg,1,1000
+    2024-01-05,rice,5kg,2,4000
+    2024-02-10,gas,,,8000
+    2024-03-01,milk,1L,2,500
+    2024-01-25,rice,2000g,1,2000
+    """
+  half = Line { product: 0, yen: 6000.0, log_price: F64(0.5).ln() }
+  milk = Line { product: 1, yen: 500.0, log_price: F64(0.25).ln() }
+  expect baskets_of(rows) == [
+    Basket { lines: [half], spent: 6000 },
+    Basket {},
+    Basket { lines: [Line { ..half, yen: 1000.0 }, milk], spent: 1500 },
+  ]
+}
+
+type Few = Int where 1 <= it <= 999
+
+test "the same unit price is the very same number, whatever was bought" (
+  yen: Few,
+  grams: Few,
+  times: Few,
+  count: Few,
+) {
+  both = baskets_of("""
+    2024-01-01,pork,{grams}g,1,{yen}
+    2024-02-01,pork,{grams * times}g,{count},{yen * times * count}
+    2024-02-02,pork,{grams}g,{times},{yen * times}
+    """)
+  expect both[0].lines[0].log_price == both[1].lines[0].log_price
+}

@@ -1,0 +1,59 @@
+// Sorts the ledger's purchases into products, whose unit prices can be compared over time.
+import time
+import ./ledger { Entry }
+import ./measures { Measure, Unit }
+import ./typed { Positive }
+
+pub type Paid = Int where it > 0
+
+// `count` packages of one size, for `yen` in all.
+pub data Purchase { date: time.Date, yen: Paid, size: Measure, count: Positive }
+
+// One item in one kind of unit. Tomatoes by weight and tomatoes by the bag are two products.
+pub type Product {
+  pub readonly label: Text,
+  pub readonly unit: Unit,
+  pub readonly purchases: List<Purchase>,
+}
+  claim every purchase in @purchases { purchase.size.unit == @unit }
+
+// Returns the products, each with its purchases in order of date. An entry is left
+// out if it has no unit price, because it has no size, was free or is a refund.
+pub fn of(entries: [Entry]) -> List<Product> {
+  var by_item = Map<Text, List<Product>>()
+  for entry in entries {
+    goods = entry.goods else continue
+    yen = Paid.of(entry.yen) else continue
+    purchase = Purchase { date: entry.date, yen, size: goods.size, count: goods.count }
+    add(edit by_item.get_or_insert(goods.item, []), goods.label, purchase)
+  }
+
+  var products = List<Product>()
+  for _, of_item in take by_item { products.append(of_item) }
+  for edit product in products { product.purchases.sort_by(purchase => purchase.date) }
+  products
+}
+
+// Adds a purchase to whichever of an item's products has its unit.
+fn add(edit of_item: List<Product>, label: Str, take purchase: Purchase) {
+  if of_item.find_where(product => product.unit == purchase.size.unit) is some(at) {
+    of_item[at].purchases.push(purchase)
+  } else {
+    of_item.push(Product { label, unit: purchase.size.unit, purchases: [purchase] })
+  }
+}
+
+// Returns the yen paid for each gram, milliliter or other unit, over all of these purchases.
+pub fn unit_price(purchases: [Purchase]) -> F64 {
+  proved require every purchase in purchases { purchase.size.unit == purchases[0].size.unit }
+
+  // These are whole numbers, which floats add exactly at any household's scale. So the same price
+  // comes out as the very same float, whatever amount was bought.
+  var millionths = 0.0, yen = 0.0
+  for purchase in purchases {
+    millionths += F64(purchase.size.amount.units) * F64(purchase.count.units)
+    yen += F64(purchase.yen)
+  }
+
+  yen / millionths * 1e6
+}

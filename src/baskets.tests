@@ -1,9 +1,4 @@
-import ./samples
-
-fn baskets_of(rows: Str) -> List<Basket> {
-  entries = samples.entries(rows)
-  of(products.of(entries), spending.by_month(entries).map(month => month.when))
-}
+import ./samples { baskets_of }
 
 test "a month's unit price is all that was paid over all that was bought" {
   rows = """

@@ -1,5 +1,13 @@
 // Helpers that several modules' tests share.
+import ./baskets { Basket }
 import ./ledger { Entry }
+import ./products
+import ./spending
 
 // Reads rows of date, item, size, count and yen.
 pub fn entries(rows: Str) -> List<Entry> { ledger.parse("date,item,size,count,yen\n{rows}") }
+
+pub fn baskets_of(rows: Str) -> List<Basket> {
+  all = entries(rows)
+  baskets.of(products.of(all), spending.by_month(all).map(month => month.when))
+}

@@ -2,7 +2,7 @@
 //
 // A comparison is a Törnqvist index. It averages the changes in the logarithms of unit prices,
 // weighting each product by the mean of its shares of the two months' spending on shared products.
-import ./baskets { Basket }
+import ./baskets { Basket, Line }
 
 // `log_change` is the logarithm of the ratio of two months' prices, or 0 if nothing is shared.
 pub data Comparison { shared: Size, log_change: F64 }
@@ -21,27 +21,66 @@ pub fn Pairs.between(self, from: Size, to: Size) -> Comparison {
   Comparison { ..forward, log_change: -forward.log_change }
 }
 
-pub fn compare(months: [Basket]) -> Pairs {
-  Pairs {
-    rows: List.filled_by(
-      months.size,
-      later => months[..later].map(earlier => compare_two(earlier, months[later])),
-    ),
+// The work runs eight later months side by side, one in each vector lane. A month buys few of all
+// the products, so it's much less work to walk its own lines than a row of every product. No sum
+// crosses lanes either, so each is added in the same order as a plain loop would add it.
+const lanes = 8
+
+// One product in each lane's month. Where it wasn't bought, `yen` is 0, which is the mask.
+data Across { yen: [F64; lanes] = [0.0; lanes], log_price: [F64; lanes] = [0.0; lanes] }
+
+pub fn compare(months: [Basket], product_count: Size) -> Pairs {
+  var rows = List.filled(months.size, List<Comparison>())
+  var by_product = List.filled(product_count, Across {})
+  for first in 0..months.size by lanes {
+    end = min(first + lanes, months.size)
+    for lane, month in months[first..end] {
+      for line in month.lines {
+        by_product[line.product].yen[lane] = line.yen
+        by_product[line.product].log_price[lane] = line.log_price
+      }
+    }
+
+    for earlier in 0..end - 1 {
+      comparisons = compare_lanes(months[earlier].lines, by_product)
+      for later in max(first, earlier + 1)..end { rows[later].push(comparisons[later - first]) }
+    }
+
+    for month in months[first..end] {
+      for line in month.lines { by_product[line.product] = Across {} }
+    }
   }
+
+  Pairs { rows }
 }
 
-fn compare_two(earlier: Basket, later: Basket) -> Comparison {
-  var shared = 0, earlier_yen = 0.0, later_yen = 0.0, by_earlier = 0.0, by_later = 0.0
-  for before in earlier.lines {
-    after = later.lines.first_where(line => line.product == before.product) else continue
-    change = after.log_price - before.log_price
-    shared += 1
-    earlier_yen += before.yen
-    later_yen += after.yen
-    by_earlier += before.yen * change
-    by_later += after.yen * change
+// Compares one month's lines with the month in each lane.
+simd fn compare_lanes(lines: [Line], by_product: [Across]) -> [Comparison; lanes] {
+  var shared = [0.0; lanes]
+  var earlier_yen = [0.0; lanes], later_yen = [0.0; lanes]
+  var by_earlier = [0.0; lanes], by_later = [0.0; lanes]
+  for before in lines {
+    after = by_product[before.product]
+    for k in 0..lanes {
+      is_shared = after.yen[k] > 0.0
+      before_yen = if is_shared { before.yen } else { 0.0 }
+      change = after.log_price[k] - before.log_price
+      shared[k] += if is_shared { 1.0 } else { 0.0 }
+      earlier_yen[k] += before_yen
+      later_yen[k] += after.yen[k]
+      by_earlier[k] += before_yen * change
+      by_later[k] += after.yen[k] * change
+    }
   }
 
-  if shared == 0 { return Comparison { shared, log_change: 0.0 } }
-  Comparison { shared, log_change: (by_earlier / earlier_yen + by_later / later_yen) / 2.0 }
+  var comparisons = [Comparison { shared: 0, log_change: 0.0 }; lanes]
+  for k in 0..lanes {
+    if shared[k] == 0.0 { continue }
+    comparisons[k] = Comparison {
+      shared: shared[k].to_int(0, lines.size) else panic("each line adds at most 1"),
+      log_change: (by_earlier[k] / earlier_yen[k] + by_later[k] / later_yen[k]) / 2.0,
+    }
+  }
+
+  comparisons
 }

@@ -51,7 +51,7 @@ pub fn compare(months: [Basket], product_count: Size) -> Pairs {
     }
   }
 
-  Pairs { rows }
+  Pairs { rows }  // allow(slow-guard): this looks at one size for each month, once.
 }
 
 // Compares one month's lines with the month in each lane.

@@ -1,18 +1,24 @@
-// price-index [LEDGER]
+// price-index [--base YYYY-MM] [--min-shared N] [LEDGER]
 //
 // Reads a household ledger, and reports how much the household's own prices have risen.
 import cli
 import io
 import system
+import time
+import ./inflation
 import ./ledger
+import ./rating
 import ./report
-import ./spending
 
 // Measures a household's own inflation, from a CSV ledger with the columns date, item, size, count
 // and yen. Reads standard input if there's no LEDGER.
-data Options { file: cli.File? }
+data Options {
+  file: cli.File?,
+  base: time.YearMonth?,  // the month whose index is 100 (default: the first that's rated)
+  min_shared: rating.MinShared = 3,  // how many items two months must share to be compared
+}
 
-Options is cli.Cli { file as "LEDGER" }
+Options is cli.Cli { file as "LEDGER", base as "--base YYYY-MM" }
 
 // Prints the message on standard error, and returns the exit code.
 fn complain(exit_code: u8, message: Str) -> u8 {
@@ -27,7 +33,15 @@ fn main() -> u8 {
     return 1
   }
 
-  output = report.text(spending.by_month(entries))
+  findings = inflation.measure(entries, options.min_shared, options.base) catch refusal {
+    return match refusal {
+      :no_such_base(when) => complain(2, "--base: the ledger has no entries in {when}")
+      :unrated_base(when) => complain(2, "--base: {when} shares too few items to be rated")
+      :too_large(when) => complain(1, "the figures for {when} are too large to report")
+    }
+  }
+
+  output = report.text(findings)
   io.with_stdout(add => add(output)) catch e { return complain(3, "the report is incomplete: {e}") }
   0
 }

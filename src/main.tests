@@ -20,7 +20,16 @@ test "months are added up in order, with discounts and rows that have no size" w
     2024-03-15,gas,,,8000
     """
   with_tool(() => {
-    expect run_on(rows).stdout == "Month     Spent\n2023-12     420\n2024-03  10,080\n"
+    expect run_on(rows).stdout == """
+      No two months share enough items to compare their prices.
+
+      Month     Spent  Items    Index  12 months
+      2023-12     420      1  unrated
+      2024-03  10,080      1  unrated
+
+      A month is unrated unless it shares at least 3 items with a rated month.
+
+      """
   })
 }
 
@@ -51,5 +60,81 @@ test "the ledger can be a file" with scenarios {
     expect run_command("x")
       == CommandResult { exit_code: 2, stderr: "price-index: \"x\": no such file or folder\n" }
     expect run_command("--help").stdout.contains("usage")
+  })
+}
+
+// Three staples, at a percentage of their first prices.
+fn staples(month: Str, percent: Int) -> Text {
+  """
+    {month}-05,rice,5kg,1,{20 * percent}
+    {month}-05,milk,1L,4,{8 * percent}
+    {month}-05,eggs,10個,1,{2 * percent}
+
+    """
+}
+
+fn three_years() -> Text {
+  staples("2022-01", 100)
+    + staples("2023-01", 110)
+    + staples("2024-01", 121)
+    + "2023-08-01,milk,1L,1,900\n"
+}
+
+test "the report gives the index, and leaves a thin month unrated" with scenarios {
+  with_tool(() => {
+    expect run_on(three_years()).stdout == """
+      Your prices rose 21.0% from 2022-01 to 2024-01, or 10.0% a year.
+
+      Month    Spent  Items    Index  12 months
+      2022-01  3,000      3    100.0
+      2023-01  3,300      3    110.0     +10.0%
+      2023-08    900      1  unrated
+      2024-01  3,630      3    121.0     +10.0%
+
+      The index is 100 in 2022-01. Amounts are in yen.
+      A month is unrated unless it shares at least 3 items with a rated month.
+
+      """
+  })
+}
+
+fn headline(rows: Str, arguments: Str = "") -> Text { run_on(rows, arguments).stdout.lines()[0] }
+
+test "the headline says which way prices went, from the base" with scenarios {
+  with_tool(() => {
+    expect headline(three_years(), "--base 2023-01")
+      == "Your prices rose 10.0% from 2023-01 to 2024-01."
+    expect headline(three_years(), "--base 2024-01") == headline(three_years())
+    expect headline(staples("2024-01", 100) + staples("2024-02", 95))
+      == "Your prices fell 5.0% from 2024-01 to 2024-02."
+    expect headline(staples("2024-01", 100) + staples("2024-02", 100))
+      == "Your prices were unchanged from 2024-01 to 2024-02."
+    expect headline("") == "The ledger has no entries."
+  })
+}
+
+test "--min-shared decides what's too few, and --base has to be rated" with scenarios {
+  with_tool(() => {
+    expect not run_on(three_years(), "--min-shared 1").stdout.contains("unrated")
+    expect run_on(three_years(), "--min-shared 0").exit_code == 2
+    expect run_on(three_years(), "--base 2023-08") == CommandResult {
+      exit_code: 2,
+      stderr: "price-index: --base: 2023-08 shares too few items to be rated\n",
+    }
+
+    expect run_on(three_years(), "--base 2020-01") == CommandResult {
+      exit_code: 2,
+      stderr: "price-index: --base: the ledger has no entries in 2020-01\n",
+    }
+  })
+}
+
+test "an index that's beyond all reason is refused" with scenarios {
+  with_tool(() => {
+    rows = "2024-01-01,salt,1000000kg,1,1\n2024-02-01,salt,1g,1,1000000000\n"
+    expect run_on(rows, "--min-shared 1") == CommandResult {
+      exit_code: 1,
+      stderr: "price-index: the figures for 2024-02 are too large to report\n",
+    }
   })
 }

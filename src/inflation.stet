@@ -1,6 +1,7 @@
 // Takes a ledger through each step, to the figures that the report shows.
 import time { YearMonth }
 import ./baskets
+import ./causes { Causes, Spent }
 import ./geks
 import ./ledger { Entry }
 import ./pairs
@@ -8,9 +9,11 @@ import ./products
 import ./rating { MinShared }
 import ./spending { Yen }
 
-// `product_count` counts the products that had a unit price. `index` is 100 in the base month, and
-// none if the month is unrated.
-pub data Month { when: YearMonth, spent: Yen, product_count: Size, index: F64? }
+// `product_count` counts the products that had a unit price.
+pub data Month { when: YearMonth, spent: Yen, product_count: Size, rated: Rated? }
+
+// How a month compares with the base month, whose index is 100.
+pub data Rated { index: F64, causes: Causes }
 
 // There's no base if no month is rated.
 pub data Findings { months: List<Month>, base: YearMonth?, min_shared: MinShared }
@@ -23,24 +26,35 @@ pub fn measure(entries: [Entry], min_shared: MinShared, chosen_base: YearMonth?)
   all_baskets = baskets.of(all_products, totals.map(total => total.when))
   levels = geks.log_levels(pairs.compare(all_baskets, all_products.size), min_shared)
   base = find_base(totals, levels, chosen_base)
+  spent = List.filled_by(totals.size, at => Spent {
+    total: totals[at].spent,
+    priced: all_baskets[at].spent,
+  })
 
   var months = List<Month>()
   for at, total in totals {
-    var index: F64? = none
+    var rated: Rated? = none
     if levels[at] is some(level) and base is some(base_at) and levels[base_at] is some(base_level) {
-      index = 100.0 * (level - base_level).exp()
+      rated =
+        rate(spent[base_at], spent[at], level - base_level) else fail Refusal.too_large(total.when)
     }
 
-    if index is some(value) and value.to_int() is none { fail Refusal.too_large(total.when) }
     months.push(Month {
       when: total.when,
       spent: total.spent,
       product_count: all_baskets[at].lines.size,
-      index,
+      rated,
     })
   }
 
   Findings { months, base: base.map(at => totals[at].when), min_shared }
+}
+
+// Returns none if a figure is too large to report, which takes absurd prices.
+fn rate(base: Spent, month: Spent, log_change: F64) -> Rated? {
+  index = 100.0 * log_change.exp()
+  if index.to_int() is none { return none }
+  Rated { index, causes: try causes.of(base, month, index) }
 }
 
 // Returns the position of the chosen base month, or else of the first month that's rated.

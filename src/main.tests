@@ -23,7 +23,7 @@ test "months are added up in order, with discounts and rows that have no size" w
     expect run_on(rows).stdout == """
       No two months share enough items to compare their prices.
 
-      Month     Spent  Items    Index  12 months
+      Month     Spent  Items    Index  12 months  Change  Prices  Quantity  Other
       2023-12     420      1  unrated
       2024-03  10,080      1  unrated
 
@@ -77,21 +77,24 @@ fn three_years() -> Text {
   staples("2022-01", 100)
     + staples("2023-01", 110)
     + staples("2024-01", 121)
-    + "2023-08-01,milk,1L,1,900\n"
+    + "2023-08-01,milk,1L,1,900\n2024-01-20,rice,5kg,1,2420\n2023-01-31,coupon,,,-100\n"
 }
 
-test "the report gives the index, and leaves a thin month unrated" with scenarios {
+test "the report separates prices from buying more, and leaves a thin month unrated"
+    with scenarios {
   with_tool(() => {
     expect run_on(three_years()).stdout == """
       Your prices rose 21.0% from 2022-01 to 2024-01, or 10.0% a year.
 
-      Month    Spent  Items    Index  12 months
-      2022-01  3,000      3    100.0
-      2023-01  3,300      3    110.0     +10.0%
+      Month    Spent  Items    Index  12 months  Change  Prices  Quantity  Other
+      2022-01  3,000      3    100.0                  0       0         0      0
+      2023-01  3,200      3    110.0     +10.0%    +200    +300         0   -100
       2023-08    900      1  unrated
-      2024-01  3,630      3    121.0     +10.0%
+      2024-01  6,050      3    121.0     +10.0%  +3,050  +1,050    +2,000      0
 
-      The index is 100 in 2022-01. Amounts are in yen.
+      The index is 100 in 2022-01. Change is the yen spent above that month, in three parts:
+      Prices is from paying more for each unit, Quantity is from buying more, and Other is
+      from entries that have no unit price.
       A month is unrated unless it shares at least 3 items with a rated month.
 
       """

@@ -1,6 +1,7 @@
 // Lays out the report.
 import time { YearMonth }
 import unicode
+import ./causes { Causes }
 import ./inflation { Findings, Month }
 import ./spending { Yen }
 
@@ -12,9 +13,9 @@ pub fn text(findings: Findings) -> Text {
 // Goes from the base to the last rated month, or from the first if the base is the last.
 fn headline(findings: Findings) -> Text {
   base = findings.base else return "No two months share enough items to compare their prices.\n"
-  rated = findings.months.filter_map(month => month.index.map(index => (month.when, index)))
-  (last, last_index) = rated[rated.size - 1]
-  (first, first_index) = if base == last { rated[0] } else { (base, 100.0) }
+  indexes = findings.months.filter_map(month => month.rated.map(rated => (month.when, rated.index)))
+  (last, last_index) = indexes[indexes.size - 1]
+  (first, first_index) = if base == last { indexes[0] } else { (base, 100.0) }
   ratio = last_index / first_index
   amount = percent(ratio)
   span = "from {first} to {last}"
@@ -27,13 +28,19 @@ fn headline(findings: Findings) -> Text {
 }
 
 fn month_table(months: [Month]) -> Text {
-  indexes = Map.of(months, month => (month.when, month.index))
-  var rows: List<List<Text>> = [["Month", "Spent", "Items", "Index", "12 months"]]
+  indexes = Map.of(months, month => (month.when, month.rated?.index))
+  var rows: List<List<Text>> = [
+    ["Month", "Spent", "Items", "Index", "12 months", "Change", "Prices", "Quantity", "Other"],
+  ]
   for month in months {
     var row: List<Text> = ["{month.when}", yen(month.spent), "{month.product_count}"]
-    if month.index is some(index) {
-      row.push(index.to_fixed(1))
-      row.push(yearly_change(indexes, month.when, index) else "")
+    if month.rated is some(rated) {
+      row.push(rated.index.to_fixed(1))
+      row.push(yearly_change(indexes, month.when, rated.index) else "")
+      Causes { prices, quantity, other } = rated.causes
+      for amount in [prices + quantity + other, prices, quantity, other] {
+        row.push(signed_yen(amount))
+      }
     } else {
       row.push("unrated")
     }
@@ -41,7 +48,11 @@ fn month_table(months: [Month]) -> Text {
     rows.push(row)
   }
 
-  unicode.format_table(rows, [:left, :right, :right, :right, :right])
+  unicode.format_table(rows, List.filled_by(rows[0].size, at => if at == 0 {
+    :left
+  } else {
+    :right
+  }))
 }
 
 // Compares a month with the same month a year before, which had the same foods in season.
@@ -53,10 +64,15 @@ fn yearly_change(indexes: Map<YearMonth, F64?>, when: YearMonth, index: F64) -> 
 fn legend(findings: Findings) -> Text {
   var lines = ""
   if findings.base is some(base) {
-    lines.add("The index is 100 in {base}. Amounts are in yen.\n")
+    lines.add("""
+      The index is 100 in {base}. Change is the yen spent above that month, in three parts:
+      Prices is from paying more for each unit, Quantity is from buying more, and Other is
+      from entries that have no unit price.
+
+      """)
   }
 
-  if findings.months.any(month => month.index is none) {
+  if findings.months.any(month => month.rated is none) {
     items = findings.min_shared.with_noun("item", "items")
     lines.add("A month is unrated unless it shares at least {items} with a rated month.\n")
   }
@@ -65,6 +81,10 @@ fn legend(findings: Findings) -> Text {
 }
 
 fn yen(amount: Yen) -> Text { amount.text().with_commas() }
+
+fn signed_yen(amount: Yen) -> Text {
+  if amount > 0 { "+{yen(amount)}" } else { yen(amount) }
+}
 
 // How far a ratio is from 1, in either direction.
 fn percent(ratio: F64) -> Text { "{((ratio - 1.0).abs() * 100.0).to_fixed(1)}%" }

@@ -9,6 +9,8 @@ pub type Paid = Int where it > 0
 // `count` packages of one size, for `yen` in all.
 pub data Purchase { date: time.Date, yen: Paid, size: Measure, count: Positive }
 
+pub fn Purchase.package_price(self) -> F64 { F64(@yen) / F64(@count) }
+
 // One item in one kind of unit. Tomatoes by weight and tomatoes by the bag are two products.
 pub type Product {
   pub readonly label: Text,

@@ -1,0 +1,126 @@
+// Finds packages that gave way to smaller ones, without a matching cut in price.
+import big
+import time
+import ./products { Product, Purchase }
+
+// `before` and `after` are typical purchases of the two sizes. `since` is the day that the smaller
+// was first bought.
+pub data Shrink { label: Text, since: time.Date, before: Purchase, after: Purchase }
+
+// Shops go on selling old stock for about this long after a new size arrives.
+const old_stock_days = 31
+
+// A size's typical price is the median of this many purchases, so that one sale doesn't count.
+const typical_of = 5
+
+// The new package is smaller, in the same unit, and each unit of it costs more.
+spec fn is_less_for_more(before: Purchase, after: Purchase) -> Bool {
+  after.size.unit == before.size.unit
+    and after.size.amount < before.size.amount
+    and after.yen * before.size.amount.units * before.count.units
+      > before.yen * after.size.amount.units * after.count.units
+}
+
+// Returns the shrinks, oldest first.
+pub fn find(all_products: [Product]) -> List<Shrink> {
+  claim every shrink in result { is_less_for_more(shrink.before, shrink.after) }
+
+  var shrinks = List<Shrink>()
+  for product in all_products {
+    for change in size_changes(product) {
+      if is_quiet_shrink(change.before, change.after) { shrinks.push(change) }
+    }
+  }
+
+  shrinks.sorted_by(shrink => shrink.since)
+}
+
+// A much smaller package at a lower price is one that she chose, and not one that shrank.
+fn is_quiet_shrink(before: Purchase, after: Purchase) -> Bool {
+  claim if result { is_less_for_more(before, after) }
+
+  (was, now) = (before.size.amount.units, after.size.amount.units)
+  if after.size.unit != before.size.unit or now >= was { return false }
+
+  // Each package's price is multiplied by both counts, so that they compare exactly.
+  old_price = big.Integer.from_int(before.yen).mul_int(after.count.units)
+  new_price = big.Integer.from_int(after.yen).mul_int(before.count.units)
+  if new_price.mul_int(was).compare(old_price.mul_int(now)) <= 0 { return false }
+  new_price.compare(old_price) >= 0 or was - now <= was / 4
+}
+
+// All the purchases of one size, in order of date.
+type Run { purchases: List<Purchase> } where purchases.size > 0
+
+fn Run.first_day(self) -> time.Date { @purchases[0].date }
+fn Run.last_day(self) -> time.Date { @purchases[@purchases.size - 1].date }
+
+fn Run.amount(self) -> F64 { F64(@purchases[0].size.amount) }
+
+// How many times the larger size is the smaller.
+fn Run.size_ratio(self, other: Run) -> F64 {
+  max(@amount(), other.amount()) / min(@amount(), other.amount())
+}
+
+// Sizes as far apart as 5 kg and 2 kg are different packages, whenever they were bought.
+fn Run.gives_way_to(self, next: Run) -> Bool {
+  @first_day() < next.first_day()
+    and @last_day() < next.last_day()
+    and time.days_between(next.first_day(), @last_day()) <= old_stock_days
+    and @size_ratio(next) <= 2.0
+}
+
+// Pairs each size with the one that it replaced, whether it's smaller or not. If several were on
+// sale, that's the nearest.
+fn size_changes(product: Product) -> List<Shrink> {
+  if not is_packaged(product.purchases) { return [] }
+  var changes = List<Shrink>(), unreplaced = List<Run>()
+  for run in regular_runs(product.purchases) {
+    nearest =
+      unreplaced.find_min_by(earlier => (not earlier.gives_way_to(run), earlier.size_ratio(run)))
+    if nearest is some(at) and unreplaced[at].gives_way_to(run) {
+      replaced = unreplaced.remove(at)
+      changes.push(Shrink {
+        label: product.label,
+        since: run.first_day(),
+        before: typical(replaced.purchases.last_items(typical_of)),
+        after: typical(run.purchases.first_items(typical_of)),
+      })
+    }
+
+    unreplaced.push(run)
+  }
+
+  changes
+}
+
+// Meat and fish that are sold by weight come in a new size nearly every time, while a package's
+// size repeats. With too few purchases to show that, it's a package if its price never moved.
+fn is_packaged(purchases: [Purchase]) -> Bool {
+  var repeats = 0
+  for at, purchase in purchases {
+    if purchases[..at].last_items(2).any(recent => recent.size == purchase.size) { repeats += 1 }
+  }
+
+  4 * repeats >= purchases.size - 1
+    or (purchases.size <= 3
+      and purchases.all(each => each.package_price() == purchases[0].package_price()))
+}
+
+// Leaves out a size that was bought on just one day, unless the product's history begins or ends
+// there, where it can't yet be told from a regular one.
+fn regular_runs(purchases: [Purchase]) -> List<Run> {
+  purchases
+    .group_by(purchase => purchase.size.amount.units)
+    .map((_, of_size) => Run { purchases: of_size })
+    .filter(run => {
+      run.first_day() < run.last_day()
+        or run.first_day() == purchases[0].date
+        or run.last_day() == purchases[purchases.size - 1].date
+    })
+}
+
+// Takes the higher of two middle prices, since the lower is likelier to be a sale.
+fn typical(purchases: [Purchase]) -> Purchase {
+  purchases.sorted_by(purchase => purchase.package_price())[purchases.size / 2]
+}

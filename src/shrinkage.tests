@@ -1,0 +1,68 @@
+import random
+import ./samples
+
+fn found_in(rows: Str) -> List<Shrink> { find(products.of(samples.entries(rows))) }
+
+// Each word is a purchase, as SIZE@YEN, and they're 20 days apart.
+fn found(history: Str) -> Text {
+  var rows = ""
+  for at, word in history.words().list() {
+    (size, some(yen)) = word.cut('@') else panic("that's a purchase")
+    rows.add("{time.Date.from_day_number(20_000 + 20 * at)},ham,{size},1,{yen}\n")
+  }
+
+  found_in(rows)
+    .map(shrink => "{shrink.before.size.text()} > {shrink.after.size.text()}")
+    .join(", ")
+}
+
+test "a smaller package without a matching cut in price is found" {
+  expect found("500g@200 450g@200") == "500 g > 450 g"
+  expect found("500g@200 500g@200 450g@220") == "500 g > 450 g"
+  expect found("1L@200 1L@200 900ml@188 900ml@188") == "1,000 ml > 900 ml"
+  expect found("400g@200 400g@200 300g@199") == "400 g > 300 g"
+  expect found("500g@200 500g@200 250g@200") == "500 g > 250 g"
+  expect found("500g@200 500g@200 450g@200 450g@200 400g@200") == "500 g > 450 g, 450 g > 400 g"
+}
+
+test "a fair cut, a larger package or one that she chose isn't a shrink" {
+  expect found("500g@200 500g@200 450g@180 450g@180") == ""
+  expect found("450g@200 450g@200 500g@300 500g@300") == ""
+  expect found("5kg@2000 5kg@2000 2kg@1000 2kg@1000") == ""
+  expect found("400g@200 400g@200 299g@199") == ""
+  expect found("500g@200 500g@200 450ml@200 450ml@200") == ""
+}
+
+test "a size that's still on sale hasn't shrunk, but old stock doesn't count" {
+  expect found("500g@200 500g@200 450g@200 500g@200 500g@200") == ""
+  expect found("500g@200 450g@200 500g@200 450g@200 500g@200 450g@200") == ""
+  expect found("500g@200 500g@200 450g@200 500g@200 450g@200") == "500 g > 450 g"
+}
+
+test "a new size is compared with the one that it replaced" {
+  expect found("5kg@2000 2kg@900 5kg@2000 2kg@900 4.5kg@2000 2kg@900 4.5kg@2000")
+    == "5,000 g > 4,500 g"
+  expect found("500g@200 500g@200 450g@200 450g@200 480g@250 480g@250") == "500 g > 450 g"
+  expect found("500g@200 500g@200 100g@90 450g@200 450g@200") == "500 g > 450 g"
+}
+
+test "a sale neither hides a shrink nor makes one" {
+  expect found("500g@200 500g@200 450g@150 450g@200 450g@200") == "500 g > 450 g"
+  expect found("500g@200 500g@200 500g@120 450g@180 450g@180") == ""
+}
+
+test "buying two packages isn't taken for a rise in price" {
+  expect found_in("2024-01-01,ham,500g,1,200\n2024-02-01,ham,500g,1,200\n2024-03-01,ham,450g,2,360")
+    .is_empty()
+}
+
+test "meat that's sold by weight hasn't shrunk, though its price rises" {
+  expect found("312g@400 290g@390") == ""
+  var rng = random.new(each(0..5)), history = ""
+  for at in 0..200 {
+    grams = rng.between(250, 350)
+    history.add("{grams}g@{grams * (100 + at) / 100} ")
+  }
+
+  expect found(history) == ""
+}

@@ -7,6 +7,7 @@ import ./ledger { Entry }
 import ./pairs
 import ./products
 import ./rating { MinShared }
+import ./shrinkage { Shrink }
 import ./spending { Yen }
 
 // `product_count` counts the products that had a unit price.
@@ -16,7 +17,12 @@ pub data Month { when: YearMonth, spent: Yen, product_count: Size, rated: Rated?
 pub data Rated { index: F64, causes: Causes }
 
 // There's no base if no month is rated.
-pub data Findings { months: List<Month>, base: YearMonth?, min_shared: MinShared }
+pub data Findings {
+  months: List<Month>,
+  base: YearMonth?,
+  min_shared: MinShared,
+  shrinks: List<Shrink>,
+}
 
 pub type Refusal = no_such_base(YearMonth) | unrated_base(YearMonth) | too_large(YearMonth)
 
@@ -47,7 +53,12 @@ pub fn measure(entries: [Entry], min_shared: MinShared, chosen_base: YearMonth?)
     })
   }
 
-  Findings { months, base: base.map(at => totals[at].when), min_shared }
+  Findings {
+    months,
+    base: base.map(at => totals[at].when),
+    min_shared,
+    shrinks: shrinkage.find(all_products),
+  }
 }
 
 // Returns none if a figure is too large to report, which takes absurd prices.

@@ -29,6 +29,8 @@ test "months are added up in order, with discounts and rows that have no size" w
 
       A month is unrated unless it shares at least 3 items with a rated month.
 
+      No package was seen to shrink.
+
       """
   })
 }
@@ -97,6 +99,8 @@ test "the report separates prices from buying more, and leaves a thin month unra
       from entries that have no unit price.
       A month is unrated unless it shares at least 3 items with a rated month.
 
+      No package was seen to shrink.
+
       """
   })
 }
@@ -139,5 +143,22 @@ test "an index that's beyond all reason is refused" with scenarios {
       exit_code: 1,
       stderr: "price-index: the figures for 2024-02 are too large to report\n",
     }
+  })
+}
+
+test "a package that shrank raises the index, and is pointed out" with scenarios {
+  rows = """
+    2024/1/5,牛乳,1L,9,1800
+    2024/2/5,牛乳,900ml,10,2000
+    """
+  with_tool(() => {
+    report = run_on(rows, "--min-shared 1").stdout
+    expect report.starts_with("Your prices rose 11.1% from 2024-01 to 2024-02.")
+    expect report.ends_with("""
+      Packages that shrank:
+      Since       Item  Was                Became           Unit price
+      2024-02-05  牛乳  1,000 ml for ¥200  900 ml for ¥200      +11.1%
+
+      """)
   })
 }

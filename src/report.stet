@@ -3,11 +3,18 @@ import time { YearMonth }
 import unicode
 import ./causes { Causes }
 import ./inflation { Findings, Month }
+import ./products { Purchase }
+import ./shrinkage { Shrink }
 import ./spending { Yen }
 
 pub fn text(findings: Findings) -> Text {
   if findings.months.is_empty() { return "The ledger has no entries.\n" }
-  [headline(findings), month_table(findings.months), legend(findings)].join("\n")
+  [
+    headline(findings),
+    month_table(findings.months),
+    legend(findings),
+    shrink_table(findings.shrinks),
+  ].join("\n")
 }
 
 // Goes from the base to the last rated month, or from the first if the base is the last.
@@ -78,6 +85,27 @@ fn legend(findings: Findings) -> Text {
   }
 
   lines
+}
+
+fn shrink_table(shrinks: [Shrink]) -> Text {
+  if shrinks.is_empty() { return "No package was seen to shrink.\n" }
+  var rows: List<List<Text>> = [["Since", "Item", "Was", "Became", "Unit price"]]
+  for shrink in shrinks {
+    rise = products.unit_price([shrink.after]) / products.unit_price([shrink.before])
+    rows.push([
+      "{shrink.since}",
+      shrink.label,
+      package(shrink.before),
+      package(shrink.after),
+      signed_percent(rise),
+    ])
+  }
+
+  "Packages that shrank:\n" + unicode.format_table(rows, [:left, :left, :left, :left, :right])
+}
+
+fn package(purchase: Purchase) -> Text {
+  "{purchase.size.text()} for ¥{purchase.package_price().to_fixed(0).with_commas()}"
 }
 
 fn yen(amount: Yen) -> Text { amount.text().with_commas() }

@@ -27,6 +27,21 @@ pub data Findings {
 pub type Refusal = no_such_base(YearMonth) | unrated_base(YearMonth) | too_large(YearMonth)
 
 pub fn measure(entries: [Entry], min_shared: MinShared, chosen_base: YearMonth?) -> Findings {
+  // The months that the report is given have the ledger's totals, each month once.
+  claim if succeeds {
+    every month in result.months { month.spent == spending.spent_in(entries, month.when) }
+  }
+
+  claim if succeeds {
+    every entry in entries {
+      result.months.any(month => month.when == entry.date.year_month())
+    }
+  }
+
+  claim if succeeds {
+    every i in 1..result.months.size { result.months[i - 1].when < result.months[i].when }
+  }
+
   totals = spending.by_month(entries)
   all_products = products.of(entries)
   all_baskets = baskets.of(all_products, totals.map(total => total.when))
@@ -39,6 +54,11 @@ pub fn measure(entries: [Entry], min_shared: MinShared, chosen_base: YearMonth?)
 
   var months = List<Month>()
   for at, total in totals {
+    invariant months.size == at
+    invariant every i in 0..at {
+      months[i].when == totals[i].when and months[i].spent == totals[i].spent
+    }
+
     var rated: Rated? = none
     if levels[at] is some(level) and base is some(base_at) and levels[base_at] is some(base_level) {
       rated =

@@ -54,14 +54,16 @@ fn split_multipack(text: Str) -> (Str, Int)? {
   (text, 1)
 }
 
-pub fn Measure.text(self) -> Text {
-  unit: Str = match @unit {
+pub fn Unit.text(self) -> Str {
+  match self {
     :grams => "g"
     :milliliters => "ml"
     :centimeters => "cm"
     :pieces => "pcs"
     :other(word) => word
   }
+}
 
-  "{@amount.text().without_trailing_zeros().with_commas()} {unit}"
+pub fn Measure.text(self) -> Text {
+  "{@amount.text().without_trailing_zeros().with_commas()} {@unit.text()}"
 }

@@ -1,6 +1,6 @@
 // Sorts the ledger's purchases into products, whose unit prices can be compared over time.
 import time
-import ./ledger { Entry }
+import ./ledger { Entry, Goods }
 import ./measures { Measure, Unit }
 import ./typed { Positive }
 
@@ -13,6 +13,7 @@ pub fn Purchase.package_price(self) -> F64 { F64(@yen) / F64(@count) }
 
 // One item in one kind of unit. Tomatoes by weight and tomatoes by the bag are two products.
 pub type Product {
+  item: Text,
   pub readonly label: Text,
   pub readonly unit: Unit,
   pub readonly purchases: List<Purchase>,
@@ -27,21 +28,29 @@ pub fn of(entries: [Entry]) -> List<Product> {
     goods = entry.goods else continue
     yen = Paid.of(entry.yen) else continue
     purchase = Purchase { date: entry.date, yen, size: goods.size, count: goods.count }
-    add(edit by_item.get_or_insert(goods.item, []), goods.label, purchase)
+    add(edit by_item.get_or_insert(goods.item, []), goods, purchase)
   }
 
   var products = List<Product>()
   for _, of_item in take by_item { products.append(of_item) }
   for edit product in products { product.purchases.sort_by(purchase => purchase.date) }
+
+  // Floats are later added in this order, so the order of the ledger's rows mustn't decide it.
+  products.sort_by(product => (product.item[..], product.unit.text()))
   products
 }
 
 // Adds a purchase to whichever of an item's products has its unit.
-fn add(edit of_item: List<Product>, label: Str, take purchase: Purchase) {
+fn add(edit of_item: List<Product>, goods: Goods, take purchase: Purchase) {
   if of_item.find_where(product => product.unit == purchase.size.unit) is some(at) {
     of_item[at].purchases.push(purchase)
   } else {
-    of_item.push(Product { label, unit: purchase.size.unit, purchases: [purchase] })
+    of_item.push(Product {
+      item: goods.item,
+      label: goods.label,
+      unit: purchase.size.unit,
+      purchases: [purchase],
+    })
   }
 }
 

@@ -21,7 +21,7 @@ test "an item is a separate product in each kind of unit" {
     2024-01-04,tomato,1個,1,4
     2024-01-05,tomato,1kg,1,5
     """
-  expect summary(rows) == ["tomato [1, 5]", "tomato [2]", "tomato [3]", "tomato [4]"]
+  expect summary(rows) == ["tomato [1, 5]", "tomato [2]", "tomato [4]", "tomato [3]"]
 }
 
 test "a gift, a refund and a row with no size have no unit price" {

@@ -7,7 +7,7 @@ pub type Yen = i128
 
 pub data Month { when: YearMonth, spent: Yen }
 
-spec fn spent_in(entries: [Entry], when: YearMonth) -> Int {
+pub spec fn spent_in(entries: [Entry], when: YearMonth) -> Int {
   entries.sum(entry => if entry.date.year_month() == when { entry.yen } else { 0 })
 }
 

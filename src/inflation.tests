@@ -1,0 +1,120 @@
+// Tries the rules in NOTES.md on whole ledgers.
+import random
+import ./samples
+
+// Each item is sold in all of these sizes. The last two can't be compared with the first three.
+table Package | text: Str | units: Int | kind: Int {
+  small       | "450g"    | 450        | 0
+  large       | "1kg"     | 1000       | 0
+  multipack   | "45g×3"   | 135        | 0
+  bottle      | "1L"      | 1000       | 1
+  bag         | "1袋"     | 1          | 2
+}
+
+// Up to 20 months from January 2023, some of them thin or missing, with the rows in any order.
+// `price` gives the yen for one unit, from the month, the item and the kind of unit.
+fn random_ledger(seed: u32, price: fn(Int, Int, Int) -> Int) -> Text {
+  var rng = random.new(seed), rows = List<Text>()
+  for month in 0..rng.between(1, 20) {
+    for _ in 0..rng.below(16) {
+      day = "{2023 + month / 12}/{month % 12 + 1}/{rng.between(1, 28)}"
+      (item, count) = (rng.below(4), rng.between(1, 50))
+      package = Package.all[rng.below(Package.all.size)]
+      yen = price(month, item, package.kind) * package.units * count
+      rows.push("{day},item {item},{package.text},{count},{yen}\n")
+      if rng.chance(0.2) {
+        rows.push("{day},item {item},{package.text},1,{-rng.below(500)}\n")
+      }
+
+      if rng.chance(0.2) { rows.push("{day},gas,,,{rng.below(9000)}\n") }
+    }
+  }
+
+  rng.shuffle(edit rows)
+  rows.join("")
+}
+
+fn steady(_month: Int, item: Int, kind: Int) -> Int { 3 + item + 70 * kind }
+
+fn erratic(month: Int, item: Int, kind: Int) -> Int {
+  5 + (month * month + 7 * item * month + kind) % 11
+}
+
+fn findings_for(rows: Str, base: YearMonth? = none) -> Findings {
+  measure(samples.entries(rows), 3, base)
+}
+
+fn indexes(findings: Findings) -> List<(YearMonth, F64)> {
+  findings.months.filter_map(month => month.rated.map(rated => (month.when, rated.index)))
+}
+
+test "each month's spending is the sum of its rows" (seed: u32) {
+  rows = random_ledger(seed, erratic)
+  for month in findings_for(rows).months {
+    own = rows.lines().filter(row => row.starts_with("{month.when.year}/{month.when.month}/"))
+    expect month.spent == own.sum(
+      row => row.split(',').last().map(yen => yen.to_int() else panic("it's a number"))
+        else panic("it has cells")
+    )
+  }
+}
+
+test "if no unit price changes, the index is exactly flat and nothing is blamed on prices" (
+  seed: u32,
+) {
+  findings = findings_for(random_ledger(seed, steady))
+  expect findings.shrinks.is_empty()
+  for month in findings.months {
+    if month.rated is some(rated) { expect rated.index == 100.0 and rated.causes.prices == 0 }
+  }
+}
+
+test "if every price moves together, the index moves with them" (seed: u32) {
+  all = indexes(
+    findings_for(
+      random_ledger(seed, (month, item, kind) => steady(month, item, kind) * (10 + month))
+    )
+  )
+  january = YearMonth { year: 2023, month: 1 }
+  for (when, index) in all {
+    expected =
+      100.0 * F64(10 + january.months_until(when)) / F64(10 + january.months_until(all[0].0))
+    expect index.is_near(expected, 1e-9)
+  }
+}
+
+test "a month that shares too few items is unrated, and moves no other" (seed: u32) {
+  rows = random_ledger(seed, erratic)
+  with_thin = findings_for("""
+    2022-06-01,item 0,1kg,1,999999
+    2022-06-01,item 1,1kg,1,1
+    2022-06-01,item 2,1個,1,5
+    2022-06-01,item 3,1m,1,5
+    {rows}
+    """)
+  expect with_thin.months[0].rated is none
+  expect with_thin.months[1..] == findings_for(rows).months
+}
+
+test "the order of the rows makes no difference to the months" (seed: u32) {
+  rows = random_ledger(seed, erratic)
+  expect findings_for(rows).months == findings_for(rows.lines().reversed().join("\n")).months
+}
+
+test "from any base, the index tells one story and the causes add up" (seed: u32, pick: u8) {
+  rows = random_ledger(seed, erratic)
+  usual = indexes(findings_for(rows))
+  if usual.is_empty() { return }
+  (base, base_index) = usual[Int(pick) % usual.size]
+  rebased = findings_for(rows, base)
+  expect indexes(rebased).size == usual.size
+  for at, (_, index) in indexes(rebased) {
+    expect index.is_near(100.0 * usual[at].1 / base_index, 1e-9)
+  }
+
+  base_month = rebased.months.first_where(month => month.when == base) else panic("it's listed")
+  for month in rebased.months {
+    Causes { prices, quantity, other } = (month.rated else continue).causes
+    expect prices + quantity + other == month.spent - base_month.spent
+  }
+}

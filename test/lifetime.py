@@ -1,0 +1,94 @@
+#!/usr/bin/env python3
+"""Runs $PROGRAM on a made-up ledger of 30 years, and compares its report with a slow model's.
+
+The ledger has seasonal foods, sales, meat by weight, packages that shrink, and two months abroad.
+"""
+import math
+import os
+import random
+import subprocess
+from collections import defaultdict
+
+MONTHS = [(year, month) for year in range(1995, 2025) for month in range(1, 13)]
+ABROAD = {(2001, 8), (2013, 3)}
+rng = random.Random(1)
+
+
+def make_ledger():
+    """Returns rows of (month, day, item, grams, count, yen), and the items whose package shrinks."""
+    rows, shrunk = [], set()
+    for number in range(200):
+        item = f"品{number}"
+        price, growth = rng.uniform(100, 900), rng.uniform(0, 0.003)
+        season = rng.randrange(12) if number % 3 == 0 else None
+        is_weighed = number % 10 == 1
+        shrinks_at = rng.randrange(40, 320) if number % 10 == 2 else math.inf
+        if shrinks_at < math.inf:
+            shrunk.add(item)
+        for at, month in enumerate(MONTHS):
+            if season is not None and (month[1] - season) % 12 > 3:
+                continue
+            if month in ABROAD and number not in (4, 5):
+                continue
+            for _ in range(rng.randrange(4)):
+                grams = rng.randrange(200, 500) if is_weighed else 500 if at < shrinks_at else 400
+                count, each = rng.randint(1, 3), price * (1 + growth) ** at
+                each *= (grams / 300 if is_weighed else 1) * (0.9 if rng.random() < 0.1 else 1)
+                rows.append((month, rng.randint(1, 28), item, grams, count, round(each) * count))
+    rows += [(month, 28, "gas", None, 1, rng.randint(3000, 9000)) for month in MONTHS]
+    rng.shuffle(rows)
+    return rows, shrunk
+
+
+def model_index(rows):
+    yen, grams = defaultdict(lambda: defaultdict(int)), defaultdict(lambda: defaultdict(int))
+    for month, _, item, size, count, paid in rows:
+        if size:
+            yen[month][item] += paid
+            grams[month][item] += size * count
+    price = {m: {item: yen[m][item] / grams[m][item] for item in yen[m]} for m in MONTHS}
+
+    links = defaultdict(dict)
+    for at, b in enumerate(MONTHS):
+        for a in MONTHS[:at]:
+            shared = price[a].keys() & price[b].keys()
+            if len(shared) >= 3:
+                total_a, total_b = (sum(yen[m][item] for item in shared) for m in (a, b))
+                links[b][a] = sum(
+                    (yen[a][i] / total_a + yen[b][i] / total_b) / 2 * math.log(price[b][i] / price[a][i])
+                    for i in shared
+                )
+                links[a][b] = -links[b][a]
+
+    # Each month takes the mean of what the others say, until they settle.
+    level = dict.fromkeys(links, 0.0)
+    for _ in range(20):
+        for b in level:
+            level[b] = sum(level[a] + change for a, change in links[b].items()) / len(links[b])
+    return {month: 100 * math.exp(level[month] - level[MONTHS[0]]) for month in level}
+
+
+rows, shrunk = make_ledger()
+ledger = "日付,品名,内容量,個数,金額\n" + "".join(
+    f"{year}/{month}/{day},{item},{f'{grams}g' if grams else ''},{count},{yen}\n"
+    for (year, month), day, item, grams, count, yen in rows
+)
+report = subprocess.run(
+    [os.environ["PROGRAM"]], input=ledger, capture_output=True, encoding="utf-8", check=True
+).stdout
+_, table, _, shrinks = report.split("\n\n")
+
+spent = defaultdict(int)
+for month, *_, yen in rows:
+    spent[month] += yen
+index = model_index(rows)
+assert set(MONTHS) - index.keys() == ABROAD
+
+lines = [line.split() for line in table.splitlines()[1:]]
+assert [line[0] for line in lines] == [f"{year}-{month:02}" for year, month in MONTHS]
+for month, line in zip(MONTHS, lines):
+    assert line[1] == f"{spent[month]:,}", line
+    assert line[3] == (f"{index[month]:.1f}" if month in index else "unrated"), line
+
+found = sorted(line.split()[1] for line in shrinks.splitlines()[2:])
+assert found == sorted(shrunk), set(found) ^ shrunk

@@ -24,35 +24,50 @@ const number_bytes = ascii_set("0123456789.,")
 
 // Reads a size from tidied text: 500g, 1.5 l, 10個入り, or 45g×3 for a pack of three.
 pub fn parse(text: Str) -> Measure? {
-  (each, packed) = try split_multipack(text)
-  number_end = each.skip(0, number_bytes)
-  number = try typed.positive(each[..number_end])
-  word = each[number_end..].trim().trim_suffix("入り").trim_suffix("入")
-  if word.is_empty() or not word.char_list().all(c => unicode.is_letter(c)) { return none }
+  (left, right) = split_at_times(text) else return parse_single(text)
+  each = try parse_single(left)
+  (digits, word) = unicode.split_prefix_where(right, c => c.is_digit())
 
-  (unit, factor) = conversion(word) else (:other(word), 1)
-  units = try number.units.checked_mul(try factor.checked_mul(packed))
-  Measure { amount: try Positive.of(Number.units(units)), unit }
+  // The parts may be named, as in 350ml×6本. But in 2個×500g or 5箱×150組, the unit that's wanted
+  // may be the second.
+  if not word.is_empty() {
+    (part_unit, _) = try parse_unit(word)
+    if each.unit.is_counted() or not part_unit.is_counted() { return none }
+  }
+
+  Measure { amount: try times(each.amount, try digits.parse_digits(10)), unit: each.unit }
 }
 
 const times_signs: List<Text> = ["×", "x", "*"]
 
-// Returns the size of one part of a package, and the number of parts. A word after that number, as
-// in 350ml×6本, adds nothing.
-fn split_multipack(text: Str) -> (Str, Int)? {
+// A sign has to come before a digit, so that the x in "box" isn't one.
+fn split_at_times(text: Str) -> (Str, Str)? {
   for sign in times_signs {
-    (each, some(after)) = text.cut_text(sign) else continue
-    (digits, word) = unicode.split_prefix_where(after.trim(), c => c.is_digit())
-    if digits.is_empty() { continue }  // This is the x in a word such as "box".
-
-    // In 2個×500g, the number after the sign is a weight, and not a number of parts.
-    if conversion(word.trim()) is some((unit, _)) and unit is not :pieces { return none }
-    if not word.trim().char_list().all(c => unicode.is_letter(c)) { return none }
-    return (each.trim(), try digits.parse_digits(10))
+    (left, some(right)) = text.cut_text(sign) else continue
+    if right.trim().get(0) is some(byte) and byte.is_digit() { return (left.trim(), right.trim()) }
   }
 
-  (text, 1)
+  none
 }
+
+fn parse_single(text: Str) -> Measure? {
+  number_end = text.skip(0, number_bytes)
+  number = try typed.positive(text[..number_end])
+  (unit, factor) = try parse_unit(text[number_end..])
+  Measure { amount: try times(number, factor), unit }
+}
+
+fn parse_unit(text: Str) -> (Unit, Int)? {
+  word = text.trim().trim_suffix("入り").trim_suffix("入")
+  if word.is_empty() or not word.char_list().all(c => unicode.is_letter(c)) { return none }
+  conversion(word) else (:other(word), 1)
+}
+
+fn times(amount: Positive, factor: Int) -> Positive? {
+  Positive.of(Number.units(try amount.units.checked_mul(factor)))
+}
+
+fn Unit.is_counted(self) -> Bool { self is :pieces | :other(_) }
 
 pub fn Unit.text(self) -> Str {
   match self {

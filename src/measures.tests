@@ -13,12 +13,14 @@ test shown {
   "1 box"       => "1 box"
   "45g×3"       => "135 g"
   "350ml x 6本" => "2,100 ml"
+  "150組×5"     => "750 組"
   "25m*12"      => "30,000 cm"
 }
 
 test "a size that's unclear is refused" {
   expect shown(each("", "500", "g", "0g", "-1g", "1,5kg", "1/2個", "2-3個", "約300g")) is none
   expect shown(each("3×45g", "2個×500g", "45g×", "45g×0", "45g×1.5", "45g×3×2")) is none
+  expect shown(each("5箱×150組", "10個×2パック", "45g×1.5個")) is none
   expect shown("9223372036854775kg") is none
 }
 

@@ -16,3 +16,24 @@
 5. The index tells one story: the change between two months is the same from any base month.
 6. What's put down to prices, to buying more and to the rest adds up to the change in my spending.
 7. A package is only said to have shrunk if it got smaller and I now pay more for each unit.
+
+## Other rules
+- A row with no size, or with zero or negative yen, counts as spending but has no unit price. So a
+  discount on a row of its own doesn't lower the item's price.
+- An item that's bought in two kinds of unit counts as two items.
+- Sizes and counts have at most three decimal places, and yen have none. A year has four digits.
+- A multipack has its size first, as in `45g×3` or `350ml×6本`. `5箱×150組` is refused as unclear.
+- A ledger with any mistake gets no report. Shift JIS is refused, with advice on saving it as UTF-8.
+- Months with no rows aren't listed. A ledger of one month has no index.
+- Every comparison between months that share enough items counts equally in the average.
+- If the months fall into groups with no link between them, only the largest is rated. A tie goes to
+  the one that reaches the latest month. The base has to be a rated month.
+- The headline runs from the base to the last rated month, or from the first if the base is the last.
+- A new size replaces the nearest old one that's within a factor of two, and is never bought more than
+  31 days after the new one first is. A size that was bought on just one day is ignored, unless that's
+  the item's first or last day.
+- The new size is listed if it's smaller and dearer for each unit, and either the package costs no less
+  or it lost at most a quarter. Each price is the median of the five purchases nearest the change.
+- An item is taken to be sold by weight, and never listed as shrunk, if under a quarter of its purchases
+  repeat one of the last two sizes. Three purchases or fewer, all at one price, count as a package.
+- If an index, or the yen put down to prices, doesn't fit in 64 bits, the report is refused.

@@ -162,3 +162,17 @@ test "a package that shrank raises the index, and is pointed out" with scenarios
       """)
   })
 }
+
+test "a month is compared with the same month a year before, if that's rated" with scenarios {
+  rows = staples("2022-01", 100)
+    + staples("2023-01", 100)
+    + staples("2024-01", 95)
+    + "2023-02-01,milk,1L,1,200\n"
+    + staples("2024-02", 95)
+  with_tool(() => {
+    report = run_on(rows).stdout
+    expect report.contains("2023-01  3,000      3    100.0       0.0%       0")
+    expect report.contains("2024-01  2,850      3     95.0      -5.0%    -150")
+    expect report.contains("2024-02  2,850      3     95.0               -150")
+  })
+}

@@ -66,3 +66,10 @@ test "meat that's sold by weight hasn't shrunk, though its price rises" {
 
   expect found(history) == ""
 }
+
+test "a shrink is found whichever of a day's rows was written first" {
+  earlier = "2024-01-01,ham,500g,1,200\n2024-02-01,ham,500g,1,200\n"
+  (small, large) = ("2024-03-01,ham,450g,1,200\n", "2024-03-01,ham,1kg,1,380\n")
+  expect found_in("{earlier}{small}{large}").size == 1
+  expect found_in("{earlier}{large}{small}").size == 1
+}

@@ -40,6 +40,35 @@ fn erratic(month: Int, item: Int, kind: Int) -> Int {
   5 + (month * month + 7 * item * month + kind) % 11
 }
 
+// Up to 12 months of 2023, with many rows on each of few days, in any order. Items 0 to 3 come in a
+// usual size that sometimes gets smaller, and in a few others. Item 4 is weighed. `price` gives the
+// yen for one package, from the month, the item and its grams.
+fn ledger_of_sizes(seed: u32, price: fn(Int, Int, Int) -> Int) -> Text {
+  var rng = random.new(seed), rows = List<Text>(), usual = [500; 4]
+  for month in 0..rng.between(2, 12) {
+    for edit grams in usual {
+      if rng.chance(0.2) { grams -= 30 }
+    }
+
+    for _ in 0..rng.below(24) {
+      (item, count) = (rng.below(5), rng.between(1, 3))
+      grams = if item == 4 {
+        rng.between(200, 600)
+      } else if rng.chance(0.7) {
+        usual[item]
+      } else {
+        [250, 480, 1000][rng.below(3)]
+      }
+
+      day = "2023/{month + 1}/{rng.between(1, 2)}"
+      rows.push("{day},item {item},{grams}g,{count},{price(month, item, grams) * count}\n")
+    }
+  }
+
+  rng.shuffle(edit rows)
+  rows.join("")
+}
+
 fn findings_for(rows: Str, base: YearMonth? = none) -> Findings {
   measure(samples.entries(rows), 3, base)
 }
@@ -99,6 +128,14 @@ test "a month that shares too few items is unrated, and moves no other" (seed: u
 test "the order of the rows makes no difference to the months" (seed: u32) {
   rows = random_ledger(seed, erratic)
   expect findings_for(rows).months == findings_for(rows.lines().reversed().join("\n")).months
+}
+
+test "the order of a day's rows makes no difference to the months or the shrinks" (seed: u32) {
+  var rng = random.new(seed)
+  rows = ledger_of_sizes(seed, (_, _, _) => rng.between(190, 210))
+  var shuffled = rows.lines()
+  rng.shuffle(edit shuffled)
+  expect findings_for(rows) == findings_for(shuffled.join("\n"))
 }
 
 test "from any base, the index tells one story and the causes add up" (seed: u32, pick: u8) {

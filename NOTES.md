@@ -16,6 +16,7 @@
 5. The index tells one story: the change between two months is the same from any base month.
 6. What's put down to prices, to buying more and to the rest adds up to the change in my spending.
 7. A package is only said to have shrunk if it got smaller and I now pay more for each unit.
+8. The order of my rows, even within a day, never changes my index.
 
 ## Other rules
 - A row with no size, or with zero or negative yen, counts as spending but has no unit price. So a
@@ -29,6 +30,7 @@
 - If the months fall into groups with no link between them, only the largest is rated. A tie goes to
   the one that reaches the latest month. The base has to be a rated month.
 - The headline runs from the base to the last rated month, or from the first if the base is the last.
+- An item's purchases on one day are taken in order of size, then count, then yen, smallest first.
 - A new size replaces the nearest old one that's within a factor of two, and is never bought more than
   31 days after the new one first is. A size that was bought on just one day is ignored, unless that's
   the item's first or last day.

@@ -33,7 +33,11 @@ pub fn of(entries: [Entry]) -> List<Product> {
 
   var products = List<Product>()
   for _, of_item in take by_item { products.append(of_item) }
-  for edit product in products { product.purchases.sort_by(purchase => purchase.date) }
+
+  // Finding shrinks depends on the order of a day's purchases too, so this key leaves no ties.
+  for edit product in products {
+    product.purchases.sort_by(each => (each.date, each.size.amount, each.count, each.yen))
+  }
 
   // Floats are later added in this order, so the order of the ledger's rows mustn't decide it.
   products.sort_by(product => (product.item[..], product.unit.text()))

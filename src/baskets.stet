@@ -3,12 +3,14 @@ import time { YearMonth }
 import ./products { Product }
 import ./spending { Yen }
 
-// What a month spent on one product, and the logarithm of its unit price there. `product` is its
-// position in the list of products.
-pub data Line { product: Size, yen: F64, log_price: F64 }
+// What a month spent on one variety of a product, and the logarithm of its unit price there.
+// Products and varieties are each numbered from 0, across the whole ledger.
+pub data Line { product: Size, variety: Size, yen: F64, log_price: F64 }
 
 // A month's purchases that have unit prices. The lines are in order of product.
 pub data Basket { lines: List<Line> = [], spent: Yen = 0 }
+
+pub fn Basket.product_count(self) -> Size { @lines.chunks_by(line => line.product).size }
 
 // Returns a basket for each of `months`, which has to include the month of every purchase.
 pub fn of(all_products: [Product], months: [YearMonth]) -> List<Basket> {
@@ -18,7 +20,7 @@ pub fn of(all_products: [Product], months: [YearMonth]) -> List<Basket> {
       edit basket = by_month.get(purchases[0].date.year_month()) else panic("a month is missing")
       yen = purchases.sum(purchase => Yen(purchase.yen))
       log_price = products.unit_price(purchases).ln()
-      basket.lines.push(Line { product: id, yen: F64(yen), log_price })
+      basket.lines.push(Line { product: id, variety: id, yen: F64(yen), log_price })
       basket.spent += yen
     }
   }

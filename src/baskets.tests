@@ -8,8 +8,8 @@ test "a month's unit price is all that was paid over all that was bought" {
     2024-03-01,milk,1L,2,500
     2024-01-25,rice,2000g,1,2000
     """
-  rice = Line { product: 1, yen: 6000.0, log_price: F64(0.5).ln() }
-  milk = Line { product: 0, yen: 500.0, log_price: F64(0.25).ln() }
+  rice = Line { product: 1, variety: 1, yen: 6000.0, log_price: F64(0.5).ln() }
+  milk = Line { product: 0, variety: 0, yen: 500.0, log_price: F64(0.25).ln() }
   expect baskets_of(rows) == [
     Basket { lines: [rice], spent: 6000 },
     Basket {},

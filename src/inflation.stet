@@ -68,7 +68,7 @@ pub fn measure(entries: [Entry], min_shared: MinShared, chosen_base: YearMonth?)
     months.push(Month {
       when: total.when,
       spent: total.spent,
-      product_count: all_baskets[at].lines.size,
+      product_count: all_baskets[at].product_count(),
       rated,
     })
   }

@@ -28,30 +28,32 @@ test "an item in two kinds of unit isn't shared" {
 
 // The plain version of the vector code, one pair of months at a time.
 fn plain_comparison(earlier: Basket, later: Basket) -> Comparison {
-  var shared = 0, earlier_yen = 0.0, later_yen = 0.0, by_earlier = 0.0, by_later = 0.0
+  var products = Set<Size>()
+  var earlier_yen = 0.0, later_yen = 0.0, by_earlier = 0.0, by_later = 0.0
   for before in earlier.lines {
-    after = later.lines.first_where(line => line.product == before.product) else continue
+    after = later.lines.first_where(line => line.variety == before.variety) else continue
     change = after.log_price - before.log_price
-    shared += 1
+    products.add(before.product)
     earlier_yen += before.yen
     later_yen += after.yen
     by_earlier += before.yen * change
     by_later += after.yen * change
   }
 
+  shared = products.size
   if shared == 0 { return Comparison { shared, log_change: 0.0 } }
   Comparison { shared, log_change: (by_earlier / earlier_yen + by_later / later_yen) / 2.0 }
 }
 
 // Some months are empty and some are full. Prices fall on both sides of 1 yen, whose logarithm
-// is 0.
-fn random_month(edit rng: random.Rng, product_count: Size) -> Basket {
+// is 0. `product_of` gives each variety's product.
+fn random_month(edit rng: random.Rng, product_of: [Size]) -> Basket {
   density = F64(rng.below(5)) / 4.0
   var lines = List<Line>()
-  for product in 0..product_count {
+  for variety, product in product_of {
     if not rng.chance(density) { continue }
     log_price = if rng.chance(0.2) { 0.0 } else { rng.normal() }
-    lines.push(Line { product, yen: F64(rng.between(1, 9999)), log_price })
+    lines.push(Line { product, variety, yen: F64(rng.between(1, 9999)), log_price })
   }
 
   Basket { lines }
@@ -62,11 +64,12 @@ type UpTo30 = Int where 0 <= it <= 30
 test "the vector code gives exactly the plain version's answers" (
   seed: u32,
   month_count: UpTo30,
-  product_count: UpTo30,
+  variety_count: UpTo30,
 ) {
   var rng = random.new(seed)
-  months = List.filled_by(month_count, _ => random_month(edit rng, product_count))
-  all = compare(months, product_count)
+  product_of = List.filled_by(variety_count, _ => Size(rng.below(variety_count))).sorted()
+  months = List.filled_by(month_count, _ => random_month(edit rng, product_of))
+  all = compare(months, variety_count)
   expect all.month_count() == month_count
   for later in 0..month_count {
     for earlier in 0..later {

@@ -98,6 +98,48 @@ test "if no unit price changes, the index is exactly flat and nothing is blamed 
   }
 }
 
+// The weighed item has one unit price, and each size of any other has a price of its own.
+fn shelf_price(_month: Int, item: Int, grams: Int) -> Int {
+  if item == 4 { 2 * grams } else { 100 + grams * (item + 7) % 331 }
+}
+
+test "if every package keeps its price, the index is exactly flat whichever sizes are bought" (
+  seed: u32,
+) {
+  all = samples.entries(ledger_of_sizes(seed, shelf_price))
+
+  // The rule leaves out what's listed as shrunk, and packages that are taken for weighed goods.
+  var left_out = Set.of(measure(all, 1, none).shrinks.map(shrink => shrink.label))
+  for product in products.of(all) {
+    if product.label != "item 4" and not shrinkage.is_packaged(product.purchases) {
+      left_out.add(product.label)
+    }
+  }
+
+  kept = all.filter(entry => entry.goods is some(goods) and not left_out.has(goods.label))
+  for month in measure(kept, 1, none).months {
+    if month.rated is some(rated) { expect rated.index == 100.0 and rated.causes.prices == 0 }
+  }
+}
+
+test "however many sizes are bought, each item is counted once" (seed: u32) {
+  rows = ledger_of_sizes(seed, shelf_price)
+  items_in = Map.of(findings_for(rows).months, month => {
+    own = rows.lines().filter(row => row.starts_with("2023/{month.when.month}/"))
+    (month.when, Set.of(own.filter_map(row => row.split(',').get(1).map(item => "{item}"))))
+  })
+
+  for month in findings_for(rows).months {
+    items = items_in.get(month.when) else panic("it's listed")
+    expect month.product_count == items.size
+    if month.rated is not none {
+      expect items_in.any(
+        (when, other) => when != month.when and items.intersection(other).size >= 3
+      )
+    }
+  }
+}
+
 test "if every price moves together, the index moves with them" (seed: u32) {
   all = indexes(
     findings_for(

@@ -96,7 +96,7 @@ fn size_changes(product: Product) -> List<Shrink> {
 
 // Meat and fish that are sold by weight come in a new size nearly every time, while a package's
 // size repeats. With too few purchases to show that, it's a package if its price never moved.
-fn is_packaged(purchases: [Purchase]) -> Bool {
+pub fn is_packaged(purchases: [Purchase]) -> Bool {
   var repeats = 0
   for at, purchase in purchases {
     if purchases[..at].last_items(2).any(recent => recent.size == purchase.size) { repeats += 1 }

@@ -1,27 +1,33 @@
 # Notes
 
 ## Open questions about the spec
-- **Is a change of package a change of price?** An item has one unit price in a month: all the yen
-  paid for it, divided by all that was bought. That's how a shrunken package raises the index. But
-  it also means that moving to a bulk bag or a cheaper shop lowers it, though no shelf price moved.
-  These are taken to be her own prices. To keep two bags or two shops apart, give them two names.
-- **How few items are "too few"?** Fewer than three, unless `--min-shared` says otherwise.
-- **What does the ledger look like?** The spec doesn't say, so it's a CSV file, as README.md shows.
+- **Are 500 g and 1袋 of tomatoes two sizes of one item?** They're taken to be two items, in the Items
+  column and for `--min-shared`, because their units can't be compared. Only sizes in one kind of
+  unit count as one item.
 
 ## Rules that must always hold
 1. Each month's spending is what my ledger adds up to, to the yen.
 2. If no unit price changes, my index stays flat, however much or little I buy.
-3. A month that shares too few items with the others gets no index, and moves no other month's.
+3. A month that shares too few items with the others gets no index. It affects another month only by
+   helping to decide what shrank and what's sold by weight.
 4. Grams are never compared with milliliters, nor bags with pieces.
 5. The index tells one story: the change between two months is the same from any base month.
 6. What's put down to prices, to buying more and to the rest adds up to the change in my spending.
 7. A package is only said to have shrunk if it got smaller and I now pay more for each unit.
 8. The order of my rows, even within a day, never changes my index.
+9. If every package keeps its price, weighed goods keep their unit price, and nothing is listed as
+   shrunk, my index stays flat, whichever sizes I buy. Packages that are taken for weighed goods are
+   the one exception.
+10. A package that's listed as shrunk is still compared with the size that it replaced.
+11. Several sizes of one item never count as several shared items.
 
 ## Other rules
 - A row with no size, or with zero or negative yen, counts as spending but has no unit price. So a
   discount on a row of its own doesn't lower the item's price.
 - An item that's bought in two kinds of unit counts as two items.
+- A size is the amount in the package, so `350ml×6` and `2.1L` are one size.
+- What a change of size costs or saves is put down to Quantity, unless it's listed as a shrink or the
+  item is sold by weight.
 - Sizes and counts have at most three decimal places, and yen have none. A year has four digits.
 - A multipack has its size first, as in `45g×3` or `350ml×6本`. `5箱×150組` is refused as unclear.
 - A ledger with any mistake gets no report. Shift JIS is refused, with advice on saving it as UTF-8.

@@ -1,7 +1,8 @@
 // Works out what each month's purchases cost for each unit.
 import time { YearMonth }
-import ./products { Product }
+import ./products
 import ./spending { Yen }
+import ./varieties { Variety }
 
 // What a month spent on one variety of a product, and the logarithm of its unit price there.
 // Products and varieties are each numbered from 0, across the whole ledger.
@@ -13,14 +14,14 @@ pub data Basket { lines: List<Line> = [], spent: Yen = 0 }
 pub fn Basket.product_count(self) -> Size { @lines.chunks_by(line => line.product).size }
 
 // Returns a basket for each of `months`, which has to include the month of every purchase.
-pub fn of(all_products: [Product], months: [YearMonth]) -> List<Basket> {
+pub fn of(all_varieties: [Variety], months: [YearMonth]) -> List<Basket> {
   var by_month = Map.of(months, when => (when, Basket {}))
-  for id, product in all_products {
-    for purchases in product.purchases.chunks_by(purchase => purchase.date.year_month()) {
+  for id, variety in all_varieties {
+    for purchases in variety.purchases.chunks_by(purchase => purchase.date.year_month()) {
       edit basket = by_month.get(purchases[0].date.year_month()) else panic("a month is missing")
       yen = purchases.sum(purchase => Yen(purchase.yen))
       log_price = products.unit_price(purchases).ln()
-      basket.lines.push(Line { product: id, variety: id, yen: F64(yen), log_price })
+      basket.lines.push(Line { product: variety.product, variety: id, yen: F64(yen), log_price })
       basket.spent += yen
     }
   }

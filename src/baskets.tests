@@ -1,19 +1,24 @@
 import ./samples { baskets_of }
 
-test "a month's unit price is all that was paid over all that was bought" {
+test "a size's unit price in a month is all that was paid over all that was bought" {
   rows = """
     2024-03-09,rice,2kg,1,1000
     2024-01-05,rice,5kg,2,4000
     2024-02-10,gas,,,8000
     2024-03-01,milk,1L,2,500
     2024-01-25,rice,2000g,1,2000
+    2024-01-26,rice,5000g,1,3500
     """
-  rice = Line { product: 1, variety: 1, yen: 6000.0, log_price: F64(0.5).ln() }
+  small_rice = Line { product: 1, variety: 1, yen: 2000.0, log_price: 0.0 }
+  large_rice = Line { product: 1, variety: 2, yen: 7500.0, log_price: F64(0.5).ln() }
   milk = Line { product: 0, variety: 0, yen: 500.0, log_price: F64(0.25).ln() }
   expect baskets_of(rows) == [
-    Basket { lines: [rice], spent: 6000 },
+    Basket { lines: [small_rice, large_rice], spent: 9500 },
     Basket {},
-    Basket { lines: [milk, Line { ..rice, yen: 1000.0 }], spent: 1500 },
+    Basket {
+      lines: [milk, Line { ..small_rice, yen: 1000.0, log_price: F64(0.5).ln() }],
+      spent: 1500,
+    },
   ]
 }
 
@@ -30,5 +35,6 @@ test "the same unit price is the very same number, whatever was bought" (
     2024-02-01,pork,{grams * times}g,{count},{yen * times * count}
     2024-02-02,pork,{grams}g,{times},{yen * times}
     """)
-  expect both[0].lines[0].log_price == both[1].lines[0].log_price
+  expect not both[1].lines.is_empty()
+  for line in both[1].lines { expect line.log_price == both[0].lines[0].log_price }
 }

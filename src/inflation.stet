@@ -9,6 +9,7 @@ import ./products
 import ./rating { MinShared }
 import ./shrinkage { Shrink }
 import ./spending { Yen }
+import ./varieties
 
 // `product_count` counts the products that had a unit price.
 pub data Month { when: YearMonth, spent: Yen, product_count: Size, rated: Rated? }
@@ -42,10 +43,16 @@ pub fn measure(entries: [Entry], min_shared: MinShared, chosen_base: YearMonth?)
     every i in 1..result.months.size { result.months[i - 1].when < result.months[i].when }
   }
 
+  claim if succeeds {
+    every shrink in result.shrinks { shrinkage.is_less_for_more(shrink.before, shrink.after) }
+  }
+
   totals = spending.by_month(entries)
   all_products = products.of(entries)
-  all_baskets = baskets.of(all_products, totals.map(total => total.when))
-  levels = geks.log_levels(pairs.compare(all_baskets, all_products.size), min_shared)
+  shrinks = all_products.map(product => shrinkage.find(product))
+  all_varieties = varieties.of(all_products, shrinks)
+  all_baskets = baskets.of(all_varieties, totals.map(total => total.when))
+  levels = geks.log_levels(pairs.compare(all_baskets, all_varieties.size), min_shared)
   base = find_base(totals, levels, chosen_base)
   spent = List.filled_by(totals.size, at => Spent {
     total: totals[at].spent,
@@ -77,7 +84,7 @@ pub fn measure(entries: [Entry], min_shared: MinShared, chosen_base: YearMonth?)
     months,
     base: base.map(at => totals[at].when),
     min_shared,
-    shrinks: shrinkage.find(all_products),
+    shrinks: shrinks.flatten().sorted_by(shrink => shrink.since),
   }
 }
 

@@ -154,17 +154,53 @@ test "if every price moves together, the index moves with them" (seed: u32) {
   }
 }
 
-test "a month that shares too few items is unrated, and moves no other" (seed: u32) {
-  rows = random_ledger(seed, erratic)
-  with_thin = findings_for("""
-    2022-06-01,item 0,1kg,1,999999
-    2022-06-01,item 1,1kg,1,1
-    2022-06-01,item 2,1個,1,5
-    2022-06-01,item 3,1m,1,5
-    {rows}
-    """)
-  expect with_thin.months[0].rated is none
-  expect with_thin.months[1..] == findings_for(rows).months
+// Says what's taken to be sold by weight, and which sizes are listed as shrunk.
+fn verdicts(rows: Str) -> List<Text> {
+  var all = List<Text>()
+  for product in products.of(samples.entries(rows)) {
+    name = "{product.label} in {product.unit.text()}"
+    if not shrinkage.is_packaged(product.purchases) { all.push("{name} is weighed") }
+    for shrink in shrinkage.find(product) {
+      all.push("{name}: {shrink.before.size.text()} > {shrink.after.size.text()}")
+    }
+  }
+
+  all
+}
+
+test "a month that shares too few items is unrated, and moves no other but by a verdict" (
+  seed: u32,
+) {
+  for rows in [random_ledger(seed, erratic), ledger_of_sizes(seed, erratic)] {
+    var thin = "2022-06-01,item 2,1個,1,5\n2022-06-01,item 3,1m,1,5\n"
+    for row in ["2022-06-01,item 0,1kg,1,999999\n", "2022-06-01,item 1,1kg,1,1\n"] {
+      if verdicts("{thin}{row}{rows}") == verdicts(rows) { thin.add(row) }
+    }
+
+    with_thin = findings_for("{thin}{rows}")
+    expect with_thin.months[0].rated is none
+    expect with_thin.months[1..] == findings_for(rows).months
+  }
+}
+
+test "an unrated month helps to decide whether a package shrank" {
+  rows = """
+    2024-01-01,ham,500g,1,200
+    2024-01-01,milk,1L,1,200
+    2024-01-01,eggs,10個,1,200
+    2024-01-01,rice,5kg,1,200
+    2024-02-01,ham,400g,1,200
+    2024-02-01,milk,1L,1,200
+    2024-02-01,eggs,10個,1,200
+    2024-02-01,rice,5kg,1,200
+
+    """
+  expect indexes(findings_for(rows))[1].1.is_near(100.0 * F64(1.25).pow(0.25), 1e-9)
+
+  // The old size is still on sale in June.
+  with_thin = findings_for("{rows}2024-06-01,ham,500g,1,200")
+  expect with_thin.shrinks.is_empty()
+  expect with_thin.months.map(month => month.rated?.index) == [100.0, 100.0, none]
 }
 
 test "the order of the rows makes no difference to the months" (seed: u32) {

@@ -3,16 +3,20 @@ import ./baskets { Basket }
 import ./ledger { Entry }
 import ./pairs { Pairs }
 import ./products
+import ./shrinkage
 import ./spending
+import ./varieties { Variety }
 
 // Reads rows of date, item, size, count and yen.
 pub fn entries(rows: Str) -> List<Entry> { ledger.parse("date,item,size,count,yen\n{rows}") }
 
-pub fn baskets_of(rows: Str) -> List<Basket> {
-  all = entries(rows)
-  baskets.of(products.of(all), spending.by_month(all).map(month => month.when))
+pub fn varieties_of(rows: Str) -> List<Variety> {
+  all_products = products.of(entries(rows))
+  varieties.of(all_products, all_products.map(product => shrinkage.find(product)))
 }
 
-pub fn pairs_of(rows: Str) -> Pairs {
-  pairs.compare(baskets_of(rows), products.of(entries(rows)).size)
+pub fn baskets_of(rows: Str) -> List<Basket> {
+  baskets.of(varieties_of(rows), spending.by_month(entries(rows)).map(month => month.when))
 }
+
+pub fn pairs_of(rows: Str) -> Pairs { pairs.compare(baskets_of(rows), varieties_of(rows).size) }

@@ -14,25 +14,18 @@ const old_stock_days = 31
 const typical_of = 5
 
 // The new package is smaller, in the same unit, and each unit of it costs more.
-spec fn is_less_for_more(before: Purchase, after: Purchase) -> Bool {
+pub spec fn is_less_for_more(before: Purchase, after: Purchase) -> Bool {
   after.size.unit == before.size.unit
     and after.size.amount < before.size.amount
     and after.yen * before.size.amount.units * before.count.units
       > before.yen * after.size.amount.units * after.count.units
 }
 
-// Returns the shrinks, oldest first.
-pub fn find(all_products: [Product]) -> List<Shrink> {
+// Returns the product's shrinks, oldest first.
+pub fn find(product: Product) -> List<Shrink> {
   claim every shrink in result { is_less_for_more(shrink.before, shrink.after) }
 
-  var shrinks = List<Shrink>()
-  for product in all_products {
-    for change in size_changes(product) {
-      if is_quiet_shrink(change.before, change.after) { shrinks.push(change) }
-    }
-  }
-
-  shrinks.sorted_by(shrink => shrink.since)
+  size_changes(product).filter(change => is_quiet_shrink(change.before, change.after))
 }
 
 // A much smaller package at a lower price is one that she chose, and not one that shrank.

@@ -1,7 +1,9 @@
 import random
 import ./samples
 
-fn found_in(rows: Str) -> List<Shrink> { find(products.of(samples.entries(rows))) }
+fn found_in(rows: Str) -> List<Shrink> {
+  products.of(samples.entries(rows)).flat_map(product => find(product))
+}
 
 // Each word is a purchase, as SIZE@YEN, and they're 20 days apart.
 fn found(history: Str) -> Text {

@@ -1,7 +1,8 @@
 #!/usr/bin/env python3
 """Runs $PROGRAM on a made-up ledger of 30 years, and compares its report with a slow model's.
 
-The ledger has seasonal foods, sales, meat by weight, packages that shrink, and two months abroad.
+The ledger has seasonal foods, sales, meat by weight, packages that shrink once or twice, bulk bags,
+and two months abroad.
 """
 import math
 import os
@@ -11,29 +12,35 @@ from collections import defaultdict
 
 MONTHS = [(year, month) for year in range(1995, 2025) for month in range(1, 13)]
 ABROAD = {(2001, 8), (2013, 3)}
+BULK = 2000
 rng = random.Random(1)
 
 
 def make_ledger():
-    """Returns rows of (month, day, item, grams, count, yen), and the items whose package shrinks."""
-    rows, shrunk = [], set()
+    """Returns rows of (month, day, item, grams, count, yen), and an item's name for each shrink."""
+    rows, shrunk = [], []
     for number in range(200):
         item = f"品{number}"
         price, growth = rng.uniform(100, 900), rng.uniform(0, 0.003)
         season = rng.randrange(12) if number % 3 == 0 else None
         is_weighed = number % 10 == 1
-        shrinks_at = rng.randrange(40, 320) if number % 10 == 2 else math.inf
-        if shrinks_at < math.inf:
-            shrunk.add(item)
+        has_bulk = number % 4 == 0
+        shrinks_at = [rng.randrange(40, 160)] if number % 10 == 2 else []
+        if number % 30 == 12:
+            shrinks_at.append(rng.randrange(200, 320))
+        shrunk += [item] * len(shrinks_at)
         for at, month in enumerate(MONTHS):
             if season is not None and (month[1] - season) % 12 > 3:
                 continue
             if month in ABROAD and number not in (4, 5):
                 continue
             for _ in range(rng.randrange(4)):
-                grams = rng.randrange(200, 500) if is_weighed else 500 if at < shrinks_at else 400
+                usual = (500, 400, 360)[sum(at >= when for when in shrinks_at)]
+                grams = rng.randrange(200, 500) if is_weighed else usual
                 count, each = rng.randint(1, 3), price * (1 + growth) ** at
                 each *= (grams / 300 if is_weighed else 1) * (0.9 if rng.random() < 0.1 else 1)
+                if has_bulk and rng.random() < 0.3:
+                    grams, each = BULK, 3 * each * 1.001**at
                 rows.append((month, rng.randint(1, 28), item, grams, count, round(each) * count))
     rows += [(month, 28, "gas", None, 1, rng.randint(3000, 9000)) for month in MONTHS]
     rng.shuffle(rows)
@@ -44,16 +51,18 @@ def model_index(rows):
     yen, grams = defaultdict(lambda: defaultdict(int)), defaultdict(lambda: defaultdict(int))
     for month, _, item, size, count, paid in rows:
         if size:
-            yen[month][item] += paid
-            grams[month][item] += size * count
-    price = {m: {item: yen[m][item] / grams[m][item] for item in yen[m]} for m in MONTHS}
+            # An item's other sizes were all weighed, or shrank from one another.
+            kind = (item, size == BULK)
+            yen[month][kind] += paid
+            grams[month][kind] += size * count
+    price = {m: {kind: yen[m][kind] / grams[m][kind] for kind in yen[m]} for m in MONTHS}
 
     links = defaultdict(dict)
     for at, b in enumerate(MONTHS):
         for a in MONTHS[:at]:
             shared = price[a].keys() & price[b].keys()
-            if len(shared) >= 3:
-                total_a, total_b = (sum(yen[m][item] for item in shared) for m in (a, b))
+            if len({item for item, _ in shared}) >= 3:
+                total_a, total_b = (sum(yen[m][kind] for kind in shared) for m in (a, b))
                 links[b][a] = sum(
                     (yen[a][i] / total_a + yen[b][i] / total_b) / 2 * math.log(price[b][i] / price[a][i])
                     for i in shared
@@ -91,4 +100,4 @@ for month, line in zip(MONTHS, lines):
     assert line[3] == (f"{index[month]:.1f}" if month in index else "unrated"), line
 
 found = sorted(line.split()[1] for line in shrinks.splitlines()[2:])
-assert found == sorted(shrunk), set(found) ^ shrunk
+assert found == sorted(shrunk), (found, shrunk)

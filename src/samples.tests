@@ -1,4 +1,5 @@
 // Helpers that several modules' tests share.
+import time
 import ./baskets { Basket }
 import ./ledger { Entry }
 import ./pairs { Pairs }
@@ -20,3 +21,14 @@ pub fn baskets_of(rows: Str) -> List<Basket> {
 }
 
 pub fn pairs_of(rows: Str) -> Pairs { pairs.compare(baskets_of(rows), varieties_of(rows).size) }
+
+// Each word is a purchase, as SIZE@YEN, and they're 20 days apart.
+pub fn history_rows(history: Str) -> Text {
+  var rows = ""
+  for at, word in history.words().list() {
+    (size, some(yen)) = word.cut('@') else panic("that's a purchase")
+    rows.add("{time.Date.from_day_number(20_000 + 20 * at)},ham,{size},1,{yen}\n")
+  }
+
+  rows
+}

@@ -5,15 +5,8 @@ fn found_in(rows: Str) -> List<Shrink> {
   products.of(samples.entries(rows)).flat_map(product => find(product))
 }
 
-// Each word is a purchase, as SIZE@YEN, and they're 20 days apart.
 fn found(history: Str) -> Text {
-  var rows = ""
-  for at, word in history.words().list() {
-    (size, some(yen)) = word.cut('@') else panic("that's a purchase")
-    rows.add("{time.Date.from_day_number(20_000 + 20 * at)},ham,{size},1,{yen}\n")
-  }
-
-  found_in(rows)
+  found_in(samples.history_rows(history))
     .map(shrink => "{shrink.before.size.text()} > {shrink.after.size.text()}")
     .join(", ")
 }

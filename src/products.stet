@@ -9,6 +9,9 @@ pub type Paid = Int where it > 0
 // `count` packages of one size, for `yen` in all.
 pub data Purchase { date: time.Date, yen: Paid, size: Measure, count: Positive }
 
+// What one package holds, in thousandths of its unit.
+pub fn Purchase.amount(self) -> Int { @size.amount.units }
+
 pub fn Purchase.package_price(self) -> F64 { F64(@yen) / F64(@count) }
 
 // One item in one kind of unit. Tomatoes by weight and tomatoes by the bag are two products.

@@ -21,9 +21,20 @@ pub spec fn is_less_for_more(before: Purchase, after: Purchase) -> Bool {
       > before.yen * after.size.amount.units * after.count.units
 }
 
+// No shrink ends in a size that an earlier one began or ended in.
+pub spec fn each_size_is_new(shrinks: [Shrink]) -> Bool {
+  every later in 0..shrinks.size {
+    every earlier in 0..later {
+      shrinks[later].after.amount() != shrinks[earlier].before.amount()
+        and shrinks[later].after.amount() != shrinks[earlier].after.amount()
+    }
+  }
+}
+
 // Returns the product's shrinks, oldest first.
 pub fn find(product: Product) -> List<Shrink> {
   claim every shrink in result { is_less_for_more(shrink.before, shrink.after) }
+  claim each_size_is_new(result)
 
   size_changes(product).filter(change => is_quiet_shrink(change.before, change.after))
 }
@@ -32,7 +43,7 @@ pub fn find(product: Product) -> List<Shrink> {
 fn is_quiet_shrink(before: Purchase, after: Purchase) -> Bool {
   claim if result { is_less_for_more(before, after) }
 
-  (was, now) = (before.size.amount.units, after.size.amount.units)
+  (was, now) = (before.amount(), after.amount())
   if after.size.unit != before.size.unit or now >= was { return false }
 
   // Each package's price is multiplied by both counts, so that they compare exactly.
@@ -44,6 +55,7 @@ fn is_quiet_shrink(before: Purchase, after: Purchase) -> Bool {
 
 // All the purchases of one size, in order of date.
 type Run { purchases: List<Purchase> } where purchases.size > 0
+  claim every purchase in @purchases { purchase.amount() == @purchases[0].amount() }
 
 fn Run.first_day(self) -> time.Date { @purchases[0].date }
 fn Run.last_day(self) -> time.Date { @purchases[@purchases.size - 1].date }
@@ -66,9 +78,26 @@ fn Run.gives_way_to(self, next: Run) -> Bool {
 // Pairs each size with the one that it replaced, whether it's smaller or not. If several were on
 // sale, that's the nearest.
 fn size_changes(product: Product) -> List<Shrink> {
+  claim each_size_is_new(result)
+
   if not is_packaged(product.purchases) { return [] }
   var changes = List<Shrink>(), unreplaced = List<Run>()
-  for run in regular_runs(product.purchases) {
+  runs = regular_runs(product.purchases)
+  for done, run in runs {
+    invariant each_size_is_new(changes)
+    invariant every i in done..runs.size {
+      every earlier in unreplaced {
+        earlier.purchases[0].amount() != runs[i].purchases[0].amount()
+      }
+    }
+
+    invariant every i in done..runs.size {
+      every change in changes {
+        change.before.amount() != runs[i].purchases[0].amount()
+          and change.after.amount() != runs[i].purchases[0].amount()
+      }
+    }
+
     nearest =
       unreplaced.find_min_by(earlier => (not earlier.gives_way_to(run), earlier.size_ratio(run)))
     if nearest is some(at) and unreplaced[at].gives_way_to(run) {
@@ -103,8 +132,14 @@ pub fn is_packaged(purchases: [Purchase]) -> Bool {
 // Leaves out a size that was bought on just one day, unless the product's history begins or ends
 // there, where it can't yet be told from a regular one.
 fn regular_runs(purchases: [Purchase]) -> List<Run> {
+  claim every i in 0..result.size {
+    every j in 0..i {
+      result[i].purchases[0].amount() != result[j].purchases[0].amount()
+    }
+  }
+
   purchases
-    .group_by(purchase => purchase.size.amount.units)
+    .group_by(purchase => purchase.amount())
     .map((_, of_size) => Run { purchases: of_size })
     .filter(run => {
       run.first_day() < run.last_day()

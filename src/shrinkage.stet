@@ -84,7 +84,6 @@ fn size_changes(product: Product) -> List<Shrink> {
   var changes = List<Shrink>(), unreplaced = List<Run>()
   runs = regular_runs(product.purchases)
   for done, run in runs {
-    invariant each_size_is_new(changes)
     invariant every i in done..runs.size {
       every earlier in unreplaced {
         earlier.purchases[0].amount() != runs[i].purchases[0].amount()

@@ -21,56 +21,70 @@ pub fn log_levels(all: Pairs, min_shared: MinShared) -> List<F64?> {
 
   // Each unknown level has an equation:
   //   links × its level - the linked months' levels = the changes from the linked months.
-  var matrix = List<List<F64>>(), changes = List<F64>()
+  var factor = Factor {}, changes = List<F64>()
   for at, month in unknowns {
     linked = rated.filter(other => rating.is_linked(all, other, month, min_shared))
     changes.push(linked.sum(other => all.between(other, month).log_change))
-    var row = unknowns[..at].map(other => if rating.is_linked(all, other, month, min_shared) {
-      -1.0
-    } else {
-      0.0
-    })
+    var gaps = List<Size>()
+    for column, other in unknowns[..at] {
+      if not rating.is_linked(all, other, month, min_shared) { gaps.push(column) }
+    }
 
-    row.push(F64(linked.size))
-    matrix.push(row)
+    factor.add_equation(linked.size, gaps)
   }
 
   levels[first] = 0.0
-  for at, level in solve(matrix, changes) { levels[unknowns[at]] = level }
+  for at, level in factor.solve(changes) { levels[unknowns[at]] = level }
   levels
 }
 
-// Solves `matrix × result = values` by Cholesky's method. The matrix has to be symmetric and
-// positive definite, and each of its rows stops at the diagonal.
-fn solve(take matrix: List<List<F64>>, take values: List<F64>) -> List<F64> {
-  require matrix.size == values.size
+// The equations' triangular factor, by Cholesky's method.
+//
+// Left of the diagonal, a row depends only on which earlier months its month is linked with. So
+// all the months that are linked with every earlier one have the same row, as far as each goes.
+// That's `common`. Only a month with a gap has a row of its `own`, and the others' are empty.
+type Factor { common: List<F64> = [], own: List<List<F64>> = [], diagonal: List<F64> = [] }
 
-  for i in 0..matrix.size {
-    factor_row(matrix[..i], edit matrix[i])
-    values[i] = (values[i] - math.dot(matrix[i][..i], values[..i])) / matrix[i][i]
-  }
-
-  for i in reverse 0..matrix.size {
-    values[i] /= matrix[i][i]
-    for j in 0..i { values[j] -= matrix[i][j] * values[i] }
-  }
-
-  values
+fn Factor.row(self, at: Size) -> [F64] {
+  if @own[at].is_empty() { @common[..at] } else { @own[at] }
 }
 
-// Turns a row of the matrix into that row of its triangular factor, given the factor's rows above.
-fn factor_row(above: [List<F64>], edit row: [F64]) {
-  require row.size == above.size + 1
-
-  for j, other in above {
-    row[j] = (row[j] - math.dot(row[..j], other[..j])) / other[j]
+// `gaps` has the earlier unknowns that this one isn't linked with, in order.
+simd fn Factor.add_equation(edit self, link_count: Size, gaps: [Size]) {
+  at = @diagonal.size
+  var own = List<F64>()
+  if gaps.first() is some(first_gap) {
+    own = List.filled(at, -1.0)
+    for gap in gaps { own[gap] = 0.0 }
+    own[..first_gap].copy_from(@common[..first_gap])
+    for j in first_gap..at {
+      own[j] = (own[j] - math.dot(own[..j], @row(j))) / @diagonal[j]
+    }
   }
 
-  last = above.size
-  pivot = row[last] - math.dot(row[..last], row[..last])
+  @own.push(own)
+  pivot = F64(link_count) - math.dot(@row(at), @row(at))
   if not (pivot > 0.0) {
     panic("a chain of links joins every rated month to the first")
   }
 
-  row[last] = pivot.sqrt()
+  @diagonal.push(pivot.sqrt())
+  @common.push((-1.0 - math.dot(@common, @row(at))) / @diagonal[at])
+}
+
+// Returns the unknowns, given the right side of each equation.
+simd fn Factor.solve(self, take values: List<F64>) -> List<F64> {
+  require values.size == @diagonal.size
+
+  for i in 0..values.size {
+    values[i] = (values[i] - math.dot(@row(i), values[..i])) / @diagonal[i]
+  }
+
+  for i in reverse 0..values.size {
+    values[i] /= @diagonal[i]
+    (row, known) = (@row(i)[..i], values[i])
+    for j in 0..i { values[j] -= row[j] * known }
+  }
+
+  values
 }

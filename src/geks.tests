@@ -4,13 +4,14 @@ import ./samples
 type MonthCount = Int where 2 <= it <= 12
 
 // Each month buys each of eight items with this chance, at any price and in any quantity.
-fn random_pairs(seed: u32, month_count: MonthCount, chance: F64) -> Pairs {
+fn random_pairs(seed: u32, month_count: Size, chance: F64) -> Pairs {
   var rng = random.new(seed), rows = ""
-  for month in 1..=month_count {
-    rows.add("2024/{month}/1,rent,,,1\n")
+  for at in 0..month_count {
+    day = "{2024 + at / 12}/{at % 12 + 1}/1"
+    rows.add("{day},rent,,,1\n")
     for item in 0..8 {
       if not rng.chance(chance) { continue }
-      rows.add("2024/{month}/1,{item},1g,{rng.between(1, 9)},{rng.between(100, 900)}\n")
+      rows.add("{day},{item},1g,{rng.between(1, 9)},{rng.between(100, 900)}\n")
     }
   }
 
@@ -86,4 +87,76 @@ test "a sale that she stocks up in leaves no lasting mark, as it would on a chai
   )
   expect levels[1] is some(sale) and sale < -0.2
   expect levels[3] is some(after) and after.is_near(0.0, 1e-12)
+}
+
+// The plain version, which factors the whole matrix.
+fn plain_levels(all: Pairs, min_shared: MinShared) -> List<F64?> {
+  is_rated = rating.rated_months(all, min_shared)
+  var levels = List<F64?>.filled(is_rated.size, none), rated = List<Size>()
+  for month, has_rating in is_rated {
+    if has_rating { rated.push(month) }
+  }
+
+  first = rated.first() else return levels
+  unknowns = rated[1..]
+
+  // Each unknown level has an equation:
+  //   links × its level - the linked months' levels = the changes from the linked months.
+  var matrix = List<List<F64>>(), changes = List<F64>()
+  for at, month in unknowns {
+    linked = rated.filter(other => rating.is_linked(all, other, month, min_shared))
+    changes.push(linked.sum(other => all.between(other, month).log_change))
+    var row = unknowns[..at].map(other => if rating.is_linked(all, other, month, min_shared) {
+      -1.0
+    } else {
+      0.0
+    })
+
+    row.push(F64(linked.size))
+    matrix.push(row)
+  }
+
+  levels[first] = 0.0
+  for at, level in solve(matrix, changes) { levels[unknowns[at]] = level }
+  levels
+}
+
+// Solves `matrix × result = values` by Cholesky's method. The matrix has to be symmetric and
+// positive definite, and each of its rows stops at the diagonal.
+fn solve(take matrix: List<List<F64>>, take values: List<F64>) -> List<F64> {
+  require matrix.size == values.size
+
+  for i in 0..matrix.size {
+    factor_row(matrix[..i], edit matrix[i])
+    values[i] = (values[i] - math.dot(matrix[i][..i], values[..i])) / matrix[i][i]
+  }
+
+  for i in reverse 0..matrix.size {
+    values[i] /= matrix[i][i]
+    for j in 0..i { values[j] -= matrix[i][j] * values[i] }
+  }
+
+  values
+}
+
+// Turns a row of the matrix into that row of its triangular factor, given the factor's rows above.
+fn factor_row(above: [List<F64>], edit row: [F64]) {
+  require row.size == above.size + 1
+
+  for j, other in above {
+    row[j] = (row[j] - math.dot(row[..j], other[..j])) / other[j]
+  }
+
+  last = above.size
+  pivot = row[last] - math.dot(row[..last], row[..last])
+  if not (pivot > 0.0) {
+    panic("a chain of links joins every rated month to the first")
+  }
+
+  row[last] = pivot.sqrt()
+}
+
+test "sharing the factor's rows gives exactly the plain version's levels" (seed: u32, extra: u8) {
+  all = random_pairs(seed, 2 + Int(extra % 80), each(0.3, 0.6, 0.8, 1.0))
+  expect log_levels(all, 3) == plain_levels(all, 3)
 }

@@ -5,12 +5,13 @@
 // If every pair is linked, that's the textbook mean over all routes through a third month. With
 // seasonal gaps it's the least-squares fit to the links that exist, which takes a linear solve.
 import math
-import ./pairs { Pairs }
-import ./rating { MinShared }
+import ./links { Links }
+import ./rating
 
 // Returns the logarithm of each month's price level, which is 0 for the first rated month.
-pub fn log_levels(all: Pairs, min_shared: MinShared) -> List<F64?> {
-  is_rated = rating.rated_months(all, min_shared)
+// `total_changes` has, for each month, the sum of the changes to it from its linked months.
+pub fn log_levels(all: Links, total_changes: [F64]) -> List<F64?> {
+  is_rated = rating.rated_months(all)
   var levels = List<F64?>.filled(is_rated.size, none), rated = List<Size>()
   for month, has_rating in is_rated {
     if has_rating { rated.push(month) }
@@ -21,20 +22,24 @@ pub fn log_levels(all: Pairs, min_shared: MinShared) -> List<F64?> {
 
   // Each unknown level has an equation:
   //   links × its level - the linked months' levels = the changes from the linked months.
-  var factor = Factor {}, changes = List<F64>()
+  var factor = Factor {}
   for at, month in unknowns {
-    linked = rated.filter(other => rating.is_linked(all, other, month, min_shared))
-    changes.push(linked.sum(other => all.between(other, month).log_change))
+    link_count = all.count(month)
     var gaps = List<Size>()
-    for column, other in unknowns[..at] {
-      if not rating.is_linked(all, other, month, min_shared) { gaps.push(column) }
+    if link_count < unknowns.size {
+      for column, other in unknowns[..at] {
+        if not all.has(other, month) { gaps.push(column) }
+      }
     }
 
-    factor.add_equation(linked.size, gaps)
+    factor.add_equation(link_count, gaps)
   }
 
   levels[first] = 0.0
-  for at, level in factor.solve(changes) { levels[unknowns[at]] = level }
+  for at, level in factor.solve(unknowns.map(month => total_changes[month])) {
+    levels[unknowns[at]] = level
+  }
+
   levels
 }
 

@@ -1,10 +1,13 @@
 import random
-import ./samples
+import ./baskets { Basket }
+import ./links { MinShared }
+import ./pairs
+import ./samples { plain_change }
 
 type MonthCount = Int where 2 <= it <= 12
 
 // Each month buys each of eight items with this chance, at any price and in any quantity.
-fn random_pairs(seed: u32, month_count: Size, chance: F64) -> Pairs {
+fn random_rows(seed: u32, month_count: Size, chance: F64) -> Text {
   var rng = random.new(seed), rows = ""
   for at in 0..month_count {
     day = "{2024 + at / 12}/{at % 12 + 1}/1"
@@ -15,23 +18,28 @@ fn random_pairs(seed: u32, month_count: Size, chance: F64) -> Pairs {
     }
   }
 
-  samples.pairs_of(rows)
+  rows
 }
 
-fn direct(all: Pairs, from: Size, to: Size) -> F64 {
-  if from == to { 0.0 } else { all.between(from, to).log_change }
+fn levels_of(rows: Str, min_shared: MinShared) -> List<F64?> {
+  (all, variety_count) = (samples.links_of(rows, min_shared), samples.varieties_of(rows).size)
+  log_levels(all, pairs.total_changes(samples.baskets_of(rows), variety_count, all))
 }
 
 test "with every pair linked, a change is the mean of all routes through a third month" (
   seed: u32,
   month_count: MonthCount,
 ) {
-  all = random_pairs(seed, month_count, 1.0)
-  levels = log_levels(all, 3).map(level => level else panic("every month is rated"))
+  rows = random_rows(seed, month_count, 1.0)
+  months = samples.baskets_of(rows)
+  levels = levels_of(rows, 3).map(level => level else panic("every month is rated"))
   for from in 0..month_count {
     for to in 0..month_count {
       var total = 0.0
-      for via in 0..month_count { total += direct(all, from, via) + direct(all, via, to) }
+      for via in 0..month_count {
+        total += plain_change(months, from, via) + plain_change(months, via, to)
+      }
+
       expect (levels[to] - levels[from]).is_near(total / F64(month_count), 1e-12)
     }
   }
@@ -41,15 +49,16 @@ test "with gaps, each level is the mean of what its linked months say" (
   seed: u32,
   month_count: MonthCount,
 ) {
-  all = random_pairs(seed, month_count, 0.5)
-  levels = log_levels(all, 3)
-  expect levels.map(level => level is not none) == rating.rated_months(all, 3)
+  rows = random_rows(seed, month_count, 0.5)
+  (months, all) = (samples.baskets_of(rows), samples.links_of(rows, 3))
+  levels = levels_of(rows, 3)
+  expect levels.map(level => level is not none) == rating.rated_months(all)
   for month, maybe_level in levels {
     level = maybe_level else continue
     var total = 0.0, links = 0.0
     for other, other_level in levels {
-      if other == month or all.between(other, month).shared < 3 { continue }
-      total += (other_level else panic("it's linked")) + direct(all, other, month)
+      if not all.has(other, month) { continue }
+      total += (other_level else panic("it's linked")) + plain_change(months, other, month)
       links += 1.0
     }
 
@@ -58,13 +67,13 @@ test "with gaps, each level is the mean of what its linked months say" (
 }
 
 test "months with nothing in common are compared through the months between" {
-  levels = log_levels(
-    samples.pairs_of("""
+  levels = levels_of(
+    """
       2024-01-01,mikan,1kg,1,100
       2024-04-01,mikan,1kg,1,200
       2024-04-01,melon,1個,1,500
       2024-07-01,melon,1個,1,1500
-      """),
+      """,
     1,
   )
   expect levels.map(level => level.map(log => log.exp().to_fixed(9)) else "unrated")
@@ -72,8 +81,8 @@ test "months with nothing in common are compared through the months between" {
 }
 
 test "a sale that she stocks up in leaves no lasting mark, as it would on a chained index" {
-  levels = log_levels(
-    samples.pairs_of("""
+  levels = levels_of(
+    """
       2024-01-01,oil,1L,2,800
       2024-01-01,rice,5kg,1,2000
       2024-02-01,oil,1L,20,4000
@@ -82,7 +91,7 @@ test "a sale that she stocks up in leaves no lasting mark, as it would on a chai
       2024-03-01,rice,5kg,1,2000
       2024-04-01,oil,1L,2,800
       2024-04-01,rice,5kg,1,2000
-      """),
+      """,
     2,
   )
   expect levels[1] is some(sale) and sale < -0.2
@@ -90,8 +99,8 @@ test "a sale that she stocks up in leaves no lasting mark, as it would on a chai
 }
 
 // The plain version, which factors the whole matrix.
-fn plain_levels(all: Pairs, min_shared: MinShared) -> List<F64?> {
-  is_rated = rating.rated_months(all, min_shared)
+fn plain_levels(all: Links, months: [Basket]) -> List<F64?> {
+  is_rated = rating.rated_months(all)
   var levels = List<F64?>.filled(is_rated.size, none), rated = List<Size>()
   for month, has_rating in is_rated {
     if has_rating { rated.push(month) }
@@ -104,13 +113,9 @@ fn plain_levels(all: Pairs, min_shared: MinShared) -> List<F64?> {
   //   links × its level - the linked months' levels = the changes from the linked months.
   var matrix = List<List<F64>>(), changes = List<F64>()
   for at, month in unknowns {
-    linked = rated.filter(other => rating.is_linked(all, other, month, min_shared))
-    changes.push(linked.sum(other => all.between(other, month).log_change))
-    var row = unknowns[..at].map(other => if rating.is_linked(all, other, month, min_shared) {
-      -1.0
-    } else {
-      0.0
-    })
+    linked = rated.filter(other => all.has(other, month))
+    changes.push(linked.sum(other => plain_change(months, other, month)))
+    var row = unknowns[..at].map(other => if all.has(other, month) { -1.0 } else { 0.0 })
 
     row.push(F64(linked.size))
     matrix.push(row)
@@ -157,6 +162,6 @@ fn factor_row(above: [List<F64>], edit row: [F64]) {
 }
 
 test "sharing the factor's rows gives exactly the plain version's levels" (seed: u32, extra: u8) {
-  all = random_pairs(seed, 2 + Int(extra % 80), each(0.3, 0.6, 0.8, 1.0))
-  expect log_levels(all, 3) == plain_levels(all, 3)
+  rows = random_rows(seed, 2 + Int(extra % 80), each(0.3, 0.6, 0.8, 1.0))
+  expect levels_of(rows, 3) == plain_levels(samples.links_of(rows, 3), samples.baskets_of(rows))
 }

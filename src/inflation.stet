@@ -4,9 +4,9 @@ import ./baskets
 import ./causes { Causes, Spent }
 import ./geks
 import ./ledger { Entry }
+import ./links { MinShared }
 import ./pairs
 import ./products
-import ./rating { MinShared }
 import ./shrinkage { Shrink }
 import ./spending { Yen }
 import ./varieties
@@ -52,7 +52,9 @@ pub fn measure(entries: [Entry], min_shared: MinShared, chosen_base: YearMonth?)
   shrinks = all_products.map(product => shrinkage.find(product))
   all_varieties = varieties.of(all_products, shrinks)
   all_baskets = baskets.of(all_varieties, totals.map(total => total.when))
-  levels = geks.log_levels(pairs.compare(all_baskets, all_varieties.size), min_shared)
+  all_links = links.of(all_baskets, all_varieties.size, min_shared)
+  levels =
+    geks.log_levels(all_links, pairs.total_changes(all_baskets, all_varieties.size, all_links))
   base = find_base(totals, levels, chosen_base)
   spent = List.filled_by(totals.size, at => Spent {
     total: totals[at].spent,

@@ -7,7 +7,7 @@ import system
 import time
 import ./inflation
 import ./ledger
-import ./rating
+import ./links
 import ./report
 
 // Measures a household's own inflation, from a CSV ledger with the columns date, item, size, count
@@ -15,7 +15,7 @@ import ./report
 data Options {
   file: cli.File?,
   base: time.YearMonth?,  // the month whose index is 100 (default: the first that's rated)
-  min_shared: rating.MinShared = 3,  // how many items two months must share to be compared
+  min_shared: links.MinShared = 3,  // how many items two months must share to be compared
 }
 
 Options is cli.Cli { file as "LEDGER", base as "--base YYYY-MM" }

@@ -3,24 +3,7 @@
 // A comparison is a Törnqvist index. It averages the changes in the logarithms of unit prices,
 // weighting each variety by the mean of its shares of the two months' spending on shared varieties.
 import ./baskets { Basket, Line }
-
-// `shared` counts products, each once however many of its varieties both months bought.
-// `log_change` is the logarithm of the ratio of two months' prices, or 0 if nothing is shared.
-pub data Comparison { shared: Size, log_change: F64 }
-
-// Each month has a row, which compares it with each earlier month.
-pub type Pairs { rows: List<List<Comparison>> } where every later, row in rows { row.size == later }
-
-pub fn Pairs.month_count(self) -> Size { @rows.size }
-
-// Returns the change in prices from one month to another, in either direction.
-pub fn Pairs.between(self, from: Size, to: Size) -> Comparison {
-  require from < @rows.size, to < @rows.size, from != to
-
-  if from < to { return @rows[to][from] }
-  forward = @rows[from][to]
-  Comparison { ..forward, log_change: -forward.log_change }
-}
+import ./links { Links }
 
 // The work runs eight later months side by side, one in each vector lane. A month buys few of all
 // the varieties, so it's much less work to walk its own lines than a row of every variety. No sum
@@ -30,8 +13,10 @@ const lanes = 8
 // One variety in each lane's month. Where it wasn't bought, `yen` is 0, which is the mask.
 data Across { yen: [F64; lanes] = [0.0; lanes], log_price: [F64; lanes] = [0.0; lanes] }
 
-pub fn compare(months: [Basket], variety_count: Size) -> Pairs {
-  var rows = List.filled(months.size, List<Comparison>())
+// Returns, for each month, the sum of the changes in prices to it from each month that it's linked
+// with, oldest first. A change is the logarithm of the ratio of two months' prices.
+pub fn total_changes(months: [Basket], variety_count: Size, links: Links) -> List<F64> {
+  var totals = List.filled(months.size, 0.0)
   var by_variety = List.filled(variety_count, Across {})
   for first in 0..months.size by lanes {
     end = min(first + lanes, months.size)
@@ -43,8 +28,12 @@ pub fn compare(months: [Basket], variety_count: Size) -> Pairs {
     }
 
     for earlier in 0..end - 1 {
-      comparisons = compare_lanes(months[earlier].lines, by_variety)
-      for later in max(first, earlier + 1)..end { rows[later].push(comparisons[later - first]) }
+      changes = compare_lanes(months[earlier].lines, by_variety)
+      for later in max(first, earlier + 1)..end {
+        if not links.has(earlier, later) { continue }
+        totals[later] += changes[later - first]
+        totals[earlier] -= changes[later - first]
+      }
     }
 
     for month in months[first..end] {
@@ -52,40 +41,29 @@ pub fn compare(months: [Basket], variety_count: Size) -> Pairs {
     }
   }
 
-  Pairs { rows }  // allow(slow-guard): this looks at one size for each month, once.
+  totals
 }
 
-// Compares one month's lines with the month in each lane.
-simd fn compare_lanes(lines: [Line], by_variety: [Across]) -> [Comparison; lanes] {
-  // A product's lines are next to each other, so a lane only needs the last one that it counted.
-  var shared = [0.0; lanes], last_counted = [-1.0; lanes]
+// Compares one month's lines with the month in each lane. A lane that shares nothing gets NaN.
+simd fn compare_lanes(lines: [Line], by_variety: [Across]) -> [F64; lanes] {
   var earlier_yen = [0.0; lanes], later_yen = [0.0; lanes]
   var by_earlier = [0.0; lanes], by_later = [0.0; lanes]
   for before in lines {
     after = by_variety[before.variety]
-    product = F64(before.product)
     for k in 0..lanes {
       is_shared = after.yen[k] > 0.0
-      before_yen = if is_shared { before.yen } else { 0.0 }
-      change = after.log_price[k] - before.log_price
-      counted = if is_shared { product } else { last_counted[k] }
-      shared[k] += if counted != last_counted[k] { 1.0 } else { 0.0 }
-      last_counted[k] = counted
-      earlier_yen[k] += before_yen
+      change = if is_shared { after.log_price[k] - before.log_price } else { 0.0 }
+      earlier_yen[k] = if is_shared { earlier_yen[k] + before.yen } else { earlier_yen[k] }
       later_yen[k] += after.yen[k]
-      by_earlier[k] += before_yen * change
+      by_earlier[k] += before.yen * change
       by_later[k] += after.yen[k] * change
     }
   }
 
-  var comparisons = [Comparison { shared: 0, log_change: 0.0 }; lanes]
+  var changes = [0.0; lanes]
   for k in 0..lanes {
-    if shared[k] == 0.0 { continue }
-    comparisons[k] = Comparison {
-      shared: shared[k].to_int(0, lines.size) else panic("each line adds at most 1"),
-      log_change: (by_earlier[k] / earlier_yen[k] + by_later[k] / later_yen[k]) / 2.0,
-    }
+    changes[k] = (by_earlier[k] / earlier_yen[k] + by_later[k] / later_yen[k]) / 2.0
   }
 
-  comparisons
+  changes
 }

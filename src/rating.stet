@@ -1,50 +1,38 @@
 // Decides which months have enough in common with the others to be given an index.
-import ./pairs { Pairs }
+import ./links { Links }
 
-// The fewest products that two months have to share for their comparison to count.
-pub type MinShared = Int where it >= 1
-
-pub fn is_linked(all: Pairs, a: Size, b: Size, min_shared: MinShared) -> Bool {
-  require a < all.month_count(), b < all.month_count()
-
-  a != b and all.between(a, b).shared >= min_shared
-}
-
-spec fn shares_enough(all: Pairs, a: Int, b: Int, min_shared: Int) -> Bool {
-  0 <= a < all.month_count()
-    and 0 <= b < all.month_count()
-    and a != b
-    and all.between(a, b).shared >= min_shared
+spec fn shares_enough(all: Links, a: Int, b: Int) -> Bool {
+  0 <= a < all.month_count and 0 <= b < all.month_count and all.has(a, b)
 }
 
 // A month is in the group if and only if it shares enough products with another month that is.
-spec fn is_group(all: Pairs, members: [Bool], min_shared: Int) -> Bool {
-  members.size == all.month_count() and every a in 0..members.size {
-    members[a] == any b in 0..members.size { members[b] and shares_enough(all, a, b, min_shared) }
+spec fn is_group(all: Links, members: [Bool]) -> Bool {
+  members.size == all.month_count and every a in 0..members.size {
+    members[a] == any b in 0..members.size { members[b] and shares_enough(all, a, b) }
   }
 }
 
 // Says for each month whether it's rated. Groups of months with no link between them can't be put
 // on one scale, so only the largest is rated. A tie goes to the one that reaches the latest month.
-pub fn rated_months(all: Pairs, min_shared: MinShared) -> List<Bool> {
-  claim is_group(all, result, min_shared)
+pub fn rated_months(all: Links) -> List<Bool> {
+  tested claim is_group(all, result)
 
   // If any two months share enough, some month is rated.
-  claim every a in 0..result.size {
+  tested claim every a in 0..result.size {
     every b in 0..result.size {
-      if shares_enough(all, a, b, min_shared) { result.has(true) }
+      if shares_enough(all, a, b) { result.has(true) }
     }
   }
 
-  var largest = List.filled(all.month_count(), false), is_seen = copy largest
-  for month in reverse 0..all.month_count() {
+  var largest = List.filled(all.month_count, false), is_seen = copy largest
+  for month in reverse 0..all.month_count {
     invariant largest.has(true) or not is_seen.has(true)
-    invariant largest.has(true) or every a in month..all.month_count() {
-      every b in 0..all.month_count() { not shares_enough(all, a, b, min_shared) }
+    invariant largest.has(true) or every a in month..all.month_count {
+      every b in 0..all.month_count { not shares_enough(all, a, b) }
     }
 
     if is_seen[month] { continue }
-    group = group_of(all, month, min_shared)
+    group = group_of(all, month)
     is_seen = List.filled_by(group.size, other => is_seen[other] or group[other])
     if group.count(is_member => is_member) > largest.count(is_member => is_member) {
       largest = group
@@ -55,14 +43,14 @@ pub fn rated_months(all: Pairs, min_shared: MinShared) -> List<Bool> {
 }
 
 // Finds the months that a chain of links leads to from `start`. If it has no link, there are none.
-fn group_of(all: Pairs, start: Size, min_shared: MinShared) -> List<Bool> {
-  require start < all.month_count()
-  claim is_group(all, result, min_shared)
-  claim every b in 0..result.size {
-    if shares_enough(all, start, b, min_shared) { result[b] }
+fn group_of(all: Links, start: Size) -> List<Bool> {
+  require start < all.month_count
+  tested claim is_group(all, result)
+  tested claim every b in 0..result.size {
+    if shares_enough(all, start, b) { result[b] }
   }
 
-  month_count = all.month_count()
+  month_count = all.month_count
   var members = List.filled(month_count, false), is_followed = copy members
   var next: Size? = start
   while next is some(month) {
@@ -77,11 +65,11 @@ fn group_of(all: Pairs, start: Size, min_shared: MinShared) -> List<Bool> {
     }
 
     invariant every b in 0..month_count {
-      members[b]
-        == any a in 0..month_count { is_followed[a] and shares_enough(all, a, b, min_shared) }
+      members[b] == any a in 0..month_count { is_followed[a] and shares_enough(all, a, b) }
     }
 
-    members = List.filled_by(month_count, b => members[b] or is_linked(all, month, b, min_shared))
+    members = List.filled_by(month_count, b => members[b] or all.has(month, b))
+    if not members.has(false) { break }
     is_followed[month] = true
     next = first_unfollowed(members, is_followed)
   }

@@ -1,3 +1,4 @@
+import ./links { MinShared }
 import ./samples
 
 // Each word is a month, and each of its letters is an item that it bought. Marks rated months "R".
@@ -7,7 +8,7 @@ fn rated(months: Str, min_shared: MinShared) -> Text {
     for item in items.chars { rows.add("2024/{at + 1}/1,{item},1g,1,100\n") }
   }
 
-  is_rated = rated_months(samples.pairs_of(rows), min_shared)
+  is_rated = rated_months(samples.links_of(rows, min_shared))
   is_rated.map(yes => if yes { "R" } else { "-" }).join("")
 }
 

@@ -1,8 +1,9 @@
 // Helpers that several modules' tests share.
+import random
 import time
-import ./baskets { Basket }
+import ./baskets { Basket, Line }
 import ./ledger { Entry }
-import ./pairs { Pairs }
+import ./links { Links, MinShared }
 import ./products
 import ./shrinkage
 import ./spending
@@ -20,7 +21,49 @@ pub fn baskets_of(rows: Str) -> List<Basket> {
   baskets.of(varieties_of(rows), spending.by_month(entries(rows)).map(month => month.when))
 }
 
-pub fn pairs_of(rows: Str) -> Pairs { pairs.compare(baskets_of(rows), varieties_of(rows).size) }
+pub fn links_of(rows: Str, min_shared: MinShared) -> Links {
+  links.of(baskets_of(rows), varieties_of(rows).size, min_shared)
+}
+
+// Returns the change in prices from one month to another. It's the plain version of the vector
+// code.
+pub fn plain_change(months: [Basket], from: Size, to: Size) -> F64 {
+  if from > to { return -plain_change(months, to, from) }
+  var earlier_yen = 0.0, later_yen = 0.0, by_earlier = 0.0, by_later = 0.0
+  for before in months[from].lines {
+    after = months[to].lines.first_where(line => line.variety == before.variety) else continue
+    change = after.log_price - before.log_price
+    earlier_yen += before.yen
+    later_yen += after.yen
+    by_earlier += before.yen * change
+    by_later += after.yen * change
+  }
+
+  (by_earlier / earlier_yen + by_later / later_yen) / 2.0
+}
+
+// Some months are empty and some are full. Prices fall on both sides of 1 yen, whose logarithm
+// is 0. `product_of` gives each variety's product.
+fn random_month(edit rng: random.Rng, product_of: [Size]) -> Basket {
+  density = F64(rng.below(5)) / 4.0
+  var lines = List<Line>()
+  for variety, product in product_of {
+    if not rng.chance(density) { continue }
+    log_price = if rng.chance(0.2) { 0.0 } else { rng.normal() }
+    lines.push(Line { product, variety, yen: F64(rng.between(1, 9999)), log_price })
+  }
+
+  Basket { lines }
+}
+
+pub fn random_baskets(
+  edit rng: random.Rng,
+  month_count: Size,
+  variety_count: Size,
+) -> List<Basket> {
+  product_of = List.filled_by(variety_count, _ => Size(rng.below(variety_count))).sorted()
+  List.filled_by(month_count, _ => random_month(edit rng, product_of))
+}
 
 // Each word is a purchase, as SIZE@YEN, and they're 20 days apart.
 pub fn history_rows(history: Str) -> Text {

@@ -2,10 +2,10 @@
 import time { YearMonth }
 import unicode
 import ./causes { Causes }
+import ./figures
 import ./inflation { Findings, Month }
 import ./products { Purchase }
 import ./shrinkage { Shrink }
-import ./spending { Yen }
 
 pub fn text(findings: Findings) -> Text {
   if findings.months.is_empty() { return "The ledger has no entries.\n" }
@@ -34,38 +34,40 @@ fn headline(findings: Findings) -> Text {
   "Your prices {verb} {amount} {span}{yearly}.\n"
 }
 
+const headings: List<Text> = [
+  "Month", "Spent", "Items", "Index", "12 months", "Change", "Prices", "Quantity", "Other",
+]
+
 fn month_table(months: [Month]) -> Text {
-  indexes = Map.of(months, month => (month.when, month.rated?.index))
-  var rows: List<List<Text>> = [
-    ["Month", "Spent", "Items", "Index", "12 months", "Change", "Prices", "Quantity", "Other"],
-  ]
-  for month in months {
-    var row: List<Text> = ["{month.when}", yen(month.spent), "{month.product_count}"]
+  var sheet = figures.Table()
+  for heading in headings { sheet.add(heading) }
+  sheet.end_row()
+  for at, month in months {
+    sheet.add("{month.when}")
+    sheet.add_yen(month.spent)
+    sheet.add("{month.product_count}")
     if month.rated is some(rated) {
-      row.push(rated.index.to_fixed(1))
-      row.push(yearly_change(indexes, month.when, rated.index) else "")
+      sheet.add(rated.index.to_fixed(1))
+      sheet.add(yearly_change(months[..at], month.when, rated.index) else "")
       Causes { prices, quantity, other } = rated.causes
       for amount in [prices + quantity + other, prices, quantity, other] {
-        row.push(signed_yen(amount))
+        sheet.add_yen(amount, plus: "+")
       }
     } else {
-      row.push("unrated")
+      sheet.add("unrated")
     }
 
-    rows.push(row)
+    sheet.end_row()
   }
 
-  unicode.format_table(rows, List.filled_by(rows[0].size, at => if at == 0 {
-    :left
-  } else {
-    :right
-  }))
+  sheet.text()
 }
 
 // Compares a month with the same month a year before, which had the same foods in season.
-fn yearly_change(indexes: Map<YearMonth, F64?>, when: YearMonth, index: F64) -> Text? {
-  before = try try indexes.get(try when.plus_months(-12))
-  signed_percent(index / before)
+fn yearly_change(earlier: [Month], when: YearMonth, index: F64) -> Text? {
+  year_before = try when.plus_months(-12)
+  before = try earlier.last_items(12).first_where(month => month.when == year_before)
+  signed_percent(index / try before.rated?.index)
 }
 
 fn legend(findings: Findings) -> Text {
@@ -106,12 +108,6 @@ fn shrink_table(shrinks: [Shrink]) -> Text {
 
 fn package(purchase: Purchase) -> Text {
   "{purchase.size.text()} for ¥{purchase.package_price().to_fixed(0).with_commas()}"
-}
-
-fn yen(amount: Yen) -> Text { amount.text().with_commas() }
-
-fn signed_yen(amount: Yen) -> Text {
-  if amount > 0 { "+{yen(amount)}" } else { yen(amount) }
 }
 
 // How far a ratio is from 1, in either direction.

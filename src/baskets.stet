@@ -1,6 +1,6 @@
 // Works out what each month's purchases cost for each unit.
 import time { YearMonth }
-import ./products
+import ./products { Purchase }
 import ./spending { Yen }
 import ./varieties { Variety }
 
@@ -17,8 +17,8 @@ pub fn Basket.product_count(self) -> Size { @lines.chunks_by(line => line.produc
 pub fn of(all_varieties: [Variety], months: [YearMonth]) -> List<Basket> {
   var by_month = Map.of(months, when => (when, Basket {}))
   for id, variety in all_varieties {
-    for purchases in variety.purchases.chunks_by(purchase => purchase.date.year_month()) {
-      edit basket = by_month.get(purchases[0].date.year_month()) else panic("a month is missing")
+    for purchases in variety.purchases.chunks_by(purchase => month_of(purchase)) {
+      edit basket = by_month.get(month_of(purchases[0])) else panic("a month is missing")
       yen = purchases.sum(purchase => Yen(purchase.yen))
       log_price = products.unit_price(purchases).ln()
       basket.lines.push(Line { product: variety.product, variety: id, yen: F64(yen), log_price })
@@ -27,4 +27,8 @@ pub fn of(all_varieties: [Variety], months: [YearMonth]) -> List<Basket> {
   }
 
   by_month.values()
+}
+
+fn month_of(purchase: Purchase) -> YearMonth {
+  time.Date.from_day_number(purchase.day).year_month()
 }

@@ -160,9 +160,7 @@ fn verdicts(rows: Str) -> List<Text> {
   for product in products.of(samples.entries(rows)) {
     name = "{product.label} in {product.unit.text()}"
     if not shrinkage.is_packaged(product.purchases) { all.push("{name} is weighed") }
-    for shrink in shrinkage.find(product) {
-      all.push("{name}: {shrink.before.size.text()} > {shrink.after.size.text()}")
-    }
+    for shrink in shrinkage.find(product) { all.push("{name}: {samples.sizes_of(shrink)}") }
   }
 
   all

@@ -1,16 +1,16 @@
 // Sorts the ledger's purchases into products, whose unit prices can be compared over time.
 import time
 import ./ledger { Entry, Goods }
-import ./measures { Measure, Unit }
+import ./measures { Unit }
 import ./typed { Positive }
 
 pub type Paid = Int where it > 0
 
-// `count` packages of one size, for `yen` in all.
-pub data Purchase { date: time.Date, yen: Paid, size: Measure, count: Positive }
+// `count` packages that each hold `size` of the product's unit, for `yen` in all.
+pub data Purchase { day: time.DayNumber, yen: Paid, size: Positive, count: Positive }
 
 // What one package holds, in thousandths of its unit.
-pub fn Purchase.amount(self) -> Int { @size.amount.units }
+pub fn Purchase.amount(self) -> Int { @size.units }
 
 pub fn Purchase.package_price(self) -> F64 { F64(@yen) / F64(@count) }
 
@@ -21,7 +21,6 @@ pub type Product {
   pub readonly unit: Unit,
   pub readonly purchases: List<Purchase>,
 }
-  claim every purchase in @purchases { purchase.size.unit == @unit }
 
 // Returns the products, each with its purchases in order of date. An entry is left
 // out if it has no unit price, because it has no size, was free or is a refund.
@@ -30,7 +29,13 @@ pub fn of(entries: [Entry]) -> List<Product> {
   for entry in entries {
     goods = entry.goods else continue
     yen = Paid.of(entry.yen) else continue
-    purchase = Purchase { date: entry.date, yen, size: goods.size, count: goods.count }
+    purchase = Purchase {
+      day: entry.date.day_number(),
+      yen,
+      size: goods.size.amount,
+      count: goods.count,
+    }
+
     add(edit by_item.get_or_insert(goods.item, []), goods, purchase)
   }
 
@@ -39,7 +44,7 @@ pub fn of(entries: [Entry]) -> List<Product> {
 
   // Finding shrinks depends on the order of a day's purchases too, so this key leaves no ties.
   for edit product in products {
-    product.purchases.sort_by(each => (each.date, each.size.amount, each.count, each.yen))
+    product.purchases.sort_by(each => (each.day, each.size, each.count, each.yen))
   }
 
   // Floats are later added in this order, so the order of the ledger's rows mustn't decide it.
@@ -49,13 +54,13 @@ pub fn of(entries: [Entry]) -> List<Product> {
 
 // Adds a purchase to whichever of an item's products has its unit.
 fn add(edit of_item: List<Product>, goods: Goods, take purchase: Purchase) {
-  if of_item.find_where(product => product.unit == purchase.size.unit) is some(at) {
+  if of_item.find_where(product => product.unit == goods.size.unit) is some(at) {
     of_item[at].purchases.push(purchase)
   } else {
     of_item.push(Product {
       item: goods.item,
       label: goods.label,
-      unit: purchase.size.unit,
+      unit: goods.size.unit,
       purchases: [purchase],
     })
   }
@@ -63,13 +68,11 @@ fn add(edit of_item: List<Product>, goods: Goods, take purchase: Purchase) {
 
 // Returns the yen paid for each gram, milliliter or other unit, over all of these purchases.
 pub fn unit_price(purchases: [Purchase]) -> F64 {
-  proved require every purchase in purchases { purchase.size.unit == purchases[0].size.unit }
-
   // These are whole numbers, which floats add exactly at any household's scale. So the same price
   // comes out as the very same float, whatever amount was bought.
   var millionths = 0.0, yen = 0.0
   for purchase in purchases {
-    millionths += F64(purchase.size.amount.units) * F64(purchase.count.units)
+    millionths += F64(purchase.amount()) * F64(purchase.count.units)
     yen += F64(purchase.yen)
   }
 

@@ -4,6 +4,7 @@ import unicode
 import ./causes { Causes }
 import ./figures
 import ./inflation { Findings, Month }
+import ./measures { Measure, Unit }
 import ./products { Purchase }
 import ./shrinkage { Shrink }
 
@@ -97,8 +98,8 @@ fn shrink_table(shrinks: [Shrink]) -> Text {
     rows.push([
       "{shrink.since}",
       shrink.label,
-      package(shrink.before),
-      package(shrink.after),
+      package(shrink.before, shrink.unit),
+      package(shrink.after, shrink.unit),
       signed_percent(rise),
     ])
   }
@@ -106,8 +107,9 @@ fn shrink_table(shrinks: [Shrink]) -> Text {
   "Packages that shrank:\n" + unicode.format_table(rows, [:left, :left, :left, :left, :right])
 }
 
-fn package(purchase: Purchase) -> Text {
-  "{purchase.size.text()} for ¥{purchase.package_price().to_fixed(0).with_commas()}"
+fn package(purchase: Purchase, unit: Unit) -> Text {
+  size = Measure { amount: purchase.size, unit }
+  "{size.text()} for ¥{purchase.package_price().to_fixed(0).with_commas()}"
 }
 
 // How far a ratio is from 1, in either direction.

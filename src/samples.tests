@@ -4,8 +4,9 @@ import time
 import ./baskets { Basket, Line }
 import ./ledger { Entry }
 import ./links { Links, MinShared }
+import ./measures { Measure }
 import ./products
-import ./shrinkage
+import ./shrinkage { Shrink }
 import ./spending
 import ./varieties { Variety }
 
@@ -63,6 +64,13 @@ pub fn random_baskets(
 ) -> List<Basket> {
   product_of = List.filled_by(variety_count, _ => Size(rng.below(variety_count))).sorted()
   List.filled_by(month_count, _ => random_month(edit rng, product_of))
+}
+
+// Says which size shrank to which, as in "500 g > 450 g".
+pub fn sizes_of(shrink: Shrink) -> Text {
+  [shrink.before, shrink.after]
+    .map(purchase => Measure { amount: purchase.size, unit: shrink.unit }.text())
+    .join(" > ")
 }
 
 // Each word is a purchase, as SIZE@YEN, and they're 20 days apart.

@@ -1,11 +1,12 @@
 // Finds packages that gave way to smaller ones, without a matching cut in price.
 import big
 import time
+import ./measures { Unit }
 import ./products { Product, Purchase }
 
 // `before` and `after` are typical purchases of the two sizes. `since` is the day that the smaller
 // was first bought.
-pub data Shrink { label: Text, since: time.Date, before: Purchase, after: Purchase }
+pub data Shrink { label: Text, unit: Unit, since: time.Date, before: Purchase, after: Purchase }
 
 // Shops go on selling old stock for about this long after a new size arrives.
 const old_stock_days = 31
@@ -13,12 +14,11 @@ const old_stock_days = 31
 // A size's typical price is the median of this many purchases, so that one sale doesn't count.
 const typical_of = 5
 
-// The new package is smaller, in the same unit, and each unit of it costs more.
+// The new package is smaller, and each unit of it costs more.
 pub spec fn is_less_for_more(before: Purchase, after: Purchase) -> Bool {
-  after.size.unit == before.size.unit
-    and after.size.amount < before.size.amount
-    and after.yen * before.size.amount.units * before.count.units
-      > before.yen * after.size.amount.units * after.count.units
+  after.size < before.size
+    and after.yen * before.size.units * before.count.units
+      > before.yen * after.size.units * after.count.units
 }
 
 // No shrink ends in a size that an earlier one began or ended in.
@@ -44,7 +44,7 @@ fn is_quiet_shrink(before: Purchase, after: Purchase) -> Bool {
   claim if result { is_less_for_more(before, after) }
 
   (was, now) = (before.amount(), after.amount())
-  if after.size.unit != before.size.unit or now >= was { return false }
+  if now >= was { return false }
 
   // Each package's price is multiplied by both counts, so that they compare exactly.
   old_price = big.Integer.from_int(before.yen).mul_int(after.count.units)
@@ -57,10 +57,10 @@ fn is_quiet_shrink(before: Purchase, after: Purchase) -> Bool {
 type Run { purchases: List<Purchase> } where purchases.size > 0
   claim every purchase in @purchases { purchase.amount() == @purchases[0].amount() }
 
-fn Run.first_day(self) -> time.Date { @purchases[0].date }
-fn Run.last_day(self) -> time.Date { @purchases[@purchases.size - 1].date }
+fn Run.first_day(self) -> time.DayNumber { @purchases[0].day }
+fn Run.last_day(self) -> time.DayNumber { @purchases[@purchases.size - 1].day }
 
-fn Run.amount(self) -> F64 { F64(@purchases[0].size.amount) }
+fn Run.amount(self) -> F64 { F64(@purchases[0].size) }
 
 // How many times the larger size is the smaller.
 fn Run.size_ratio(self, other: Run) -> F64 {
@@ -71,7 +71,7 @@ fn Run.size_ratio(self, other: Run) -> F64 {
 fn Run.gives_way_to(self, next: Run) -> Bool {
   @first_day() < next.first_day()
     and @last_day() < next.last_day()
-    and time.days_between(next.first_day(), @last_day()) <= old_stock_days
+    and @last_day() - next.first_day() <= old_stock_days
     and @size_ratio(next) <= 2.0
 }
 
@@ -103,7 +103,8 @@ fn size_changes(product: Product) -> List<Shrink> {
       replaced = unreplaced.remove(at)
       changes.push(Shrink {
         label: product.label,
-        since: run.first_day(),
+        unit: product.unit,
+        since: time.Date.from_day_number(run.first_day()),
         before: typical(replaced.purchases.last_items(typical_of)),
         after: typical(run.purchases.first_items(typical_of)),
       })
@@ -142,8 +143,8 @@ fn regular_runs(purchases: [Purchase]) -> List<Run> {
     .map((_, of_size) => Run { purchases: of_size })
     .filter(run => {
       run.first_day() < run.last_day()
-        or run.first_day() == purchases[0].date
-        or run.last_day() == purchases[purchases.size - 1].date
+        or run.first_day() == purchases[0].day
+        or run.last_day() == purchases[purchases.size - 1].day
     })
 }
 

@@ -6,9 +6,7 @@ fn found_in(rows: Str) -> List<Shrink> {
 }
 
 fn found(history: Str) -> Text {
-  found_in(samples.history_rows(history))
-    .map(shrink => "{shrink.before.size.text()} > {shrink.after.size.text()}")
-    .join(", ")
+  found_in(samples.history_rows(history)).map(shrink => samples.sizes_of(shrink)).join(", ")
 }
 
 test "a smaller package without a matching cut in price is found" {

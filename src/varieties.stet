@@ -8,7 +8,6 @@ import ./shrinkage { Shrink }
 // Purchases that share a unit price, in order of date. `product` is a position in the list of
 // products.
 pub type Variety { pub readonly product: Size, pub readonly purchases: List<Purchase> }
-  claim every purchase in @purchases { purchase.size.unit == @purchases[0].size.unit }
 
 // Returns the varieties, in order of product. `shrinks` has a list for each product.
 pub fn of(take all_products: List<Product>, shrinks: [List<Shrink>]) -> List<Variety> {
@@ -39,10 +38,6 @@ spec fn shrank_to(shrinks: [Shrink], before: Purchase, after: Purchase) -> Bool 
 
 fn split(product: Product, shrinks: [Shrink]) -> List<List<Purchase>> {
   proved require shrinkage.each_size_is_new(shrinks)
-
-  claim every group in result {
-    every purchase in group { purchase.size.unit == product.unit }
-  }
 
   // No purchase is left out, and weighed goods stay together.
   claim every purchase in product.purchases { result.any(group => group.has(purchase)) }

@@ -3,9 +3,7 @@ import ./samples
 // Lists the grams of each variety's purchases.
 fn sizes(history: Str) -> Text {
   samples.varieties_of(samples.history_rows(history))
-    .map(
-      variety => variety.purchases.map(purchase => "{purchase.size.amount.units / 1000}").join(" ")
-    )
+    .map(variety => variety.purchases.map(purchase => "{purchase.amount() / 1000}").join(" "))
     .join(" | ")
 }
 

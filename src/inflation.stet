@@ -49,7 +49,7 @@ pub fn measure(entries: [Entry], min_shared: MinShared, chosen_base: YearMonth?)
 
   totals = spending.by_month(entries)
   all_products = products.of(entries)
-  shrinks = all_products.map(product => shrinkage.find(product))
+  shrinks = all_products.map(each => shrinkage.find(each.product, each.purchases))
   all_varieties = varieties.of(all_products, shrinks)
   all_baskets = baskets.of(all_varieties, totals.map(total => total.when))
   all_links = links.of(all_baskets, all_varieties.size, min_shared)

@@ -1,5 +1,6 @@
 // Tries the rules in NOTES.md on whole ledgers.
 import random
+import ./products { History }
 import ./samples
 
 // Each item is sold in all of these sizes. The last two can't be compared with the first three.
@@ -110,8 +111,8 @@ test "if every package keeps its price, the index is exactly flat whichever size
 
   // The rule leaves out what's listed as shrunk, and packages that are taken for weighed goods.
   var left_out = Set.of(measure(all, 1, none).shrinks.map(shrink => shrink.label))
-  for product in products.of(all) {
-    if product.label != "item 4" and not shrinkage.is_packaged(product.purchases) {
+  for History { product, purchases } in products.of(all) {
+    if product.label != "item 4" and not shrinkage.is_packaged(purchases) {
       left_out.add(product.label)
     }
   }
@@ -157,10 +158,12 @@ test "if every price moves together, the index moves with them" (seed: u32) {
 // Says what's taken to be sold by weight, and which sizes are listed as shrunk.
 fn verdicts(rows: Str) -> List<Text> {
   var all = List<Text>()
-  for product in products.of(samples.entries(rows)) {
+  for History { product, purchases } in products.of(samples.entries(rows)) {
     name = "{product.label} in {product.unit.text()}"
-    if not shrinkage.is_packaged(product.purchases) { all.push("{name} is weighed") }
-    for shrink in shrinkage.find(product) { all.push("{name}: {samples.sizes_of(shrink)}") }
+    if not shrinkage.is_packaged(purchases) { all.push("{name} is weighed") }
+    for shrink in shrinkage.find(product, purchases) {
+      all.push("{name}: {samples.sizes_of(shrink)}")
+    }
   }
 
   all

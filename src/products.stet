@@ -14,18 +14,21 @@ pub fn Purchase.amount(self) -> Int { @size.units }
 
 pub fn Purchase.package_price(self) -> F64 { F64(@yen) / F64(@count) }
 
+// Finding shrinks depends on the order of a day's purchases too, so this key leaves no ties.
+pub fn Purchase.order(self) -> (Int, Int, Int, Int) { (@day, @amount(), @count.units, @yen) }
+
 // One item in one kind of unit. Tomatoes by weight and tomatoes by the bag are two products.
-pub type Product {
-  item: Text,
-  pub readonly label: Text,
-  pub readonly unit: Unit,
-  pub readonly purchases: List<Purchase>,
-}
+// `item` is tidied, and `label` is as it was first typed.
+pub data Product { item: Text, label: Text, unit: Unit }
+
+pub fn Product.key(self) -> (Str, Str) { (@item, @unit.text()) }
+
+pub data History { product: Product, purchases: List<Purchase> }
 
 // Returns the products, each with its purchases in order of date. An entry is left
 // out if it has no unit price, because it has no size, was free or is a refund.
-pub fn of(entries: [Entry]) -> List<Product> {
-  var by_item = Map<Text, List<Product>>()
+pub fn of(entries: [Entry]) -> List<History> {
+  var by_item = Map<Text, List<History>>()
   for entry in entries {
     goods = entry.goods else continue
     yen = Paid.of(entry.yen) else continue
@@ -39,30 +42,23 @@ pub fn of(entries: [Entry]) -> List<Product> {
     add(edit by_item.get_or_insert(goods.item, []), goods, purchase)
   }
 
-  var products = List<Product>()
+  var products = List<History>()
   for _, of_item in take by_item { products.append(of_item) }
 
-  // Finding shrinks depends on the order of a day's purchases too, so this key leaves no ties.
-  for edit product in products {
-    product.purchases.sort_by(each => (each.day, each.size, each.count, each.yen))
-  }
+  for edit history in products { history.purchases.sort_by(purchase => purchase.order()) }
 
   // Floats are later added in this order, so the order of the ledger's rows mustn't decide it.
-  products.sort_by(product => (product.item[..], product.unit.text()))
+  products.sort_by(history => history.product.key())
   products
 }
 
 // Adds a purchase to whichever of an item's products has its unit.
-fn add(edit of_item: List<Product>, goods: Goods, take purchase: Purchase) {
-  if of_item.find_where(product => product.unit == goods.size.unit) is some(at) {
+fn add(edit of_item: List<History>, goods: Goods, take purchase: Purchase) {
+  if of_item.find_where(history => history.product.unit == goods.size.unit) is some(at) {
     of_item[at].purchases.push(purchase)
   } else {
-    of_item.push(Product {
-      item: goods.item,
-      label: goods.label,
-      unit: goods.size.unit,
-      purchases: [purchase],
-    })
+    product = Product { item: goods.item, label: goods.label, unit: goods.size.unit }
+    of_item.push(History { product, purchases: [purchase] })
   }
 }
 

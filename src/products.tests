@@ -1,7 +1,7 @@
 import ./samples
 
 fn summary(rows: Str) -> List<Text> {
-  of(samples.entries(rows)).map(product => "{product.label} {product.purchases.map(p => p.yen)}")
+  of(samples.entries(rows)).map(each => "{each.product.label} {each.purchases.map(p => p.yen)}")
 }
 
 test "an item is one product, however its name and its size were typed" {

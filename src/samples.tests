@@ -15,7 +15,7 @@ pub fn entries(rows: Str) -> List<Entry> { ledger.parse("date,item,size,count,ye
 
 pub fn varieties_of(rows: Str) -> List<Variety> {
   all_products = products.of(entries(rows))
-  varieties.of(all_products, all_products.map(product => shrinkage.find(product)))
+  varieties.of(all_products, all_products.map(each => shrinkage.find(each.product, each.purchases)))
 }
 
 pub fn baskets_of(rows: Str) -> List<Basket> {
@@ -82,4 +82,41 @@ pub fn history_rows(history: Str) -> Text {
   }
 
   rows
+}
+
+pub fn one_of(edit rng: random.Rng, choices: [Str]) -> Str { choices[rng.below(choices.size)] }
+
+// Rows in order of date or not, some with numbers that are just too large or too fine to be packed,
+// or so large that floats round them. Items change size now and then, and one is weighed.
+pub fn odd_rows(edit rng: random.Rng) -> Text {
+  var rows = List<Text>(), usual = [500; 5]
+  var day = [-719_528, 20_000, 2_932_000][rng.below(3)]
+  oddness = [0.0, 0.03, 0.3][rng.below(3)]
+  for _ in 0..rng.below(150) {
+    if rng.chance(0.3) { day += rng.below(6) + 12 * Int(rng.chance(0.2)) }
+    item = rng.below(usual.size)
+    if rng.chance(0.1) { usual[item] -= 10 }
+    var size = "{if item == 0 { rng.between(200, 600) } else { usual[item] }}g"
+    var count = "{rng.between(1, 3)}", yen = "{rng.between(190, 210)}"
+    if rng.chance(0.1) { size = one_of(edit rng, ["1kg", "1kg", "1L", "6枚", ""]) }
+    if rng.chance(oddness) {
+      size = one_of(edit rng, ["65535g", "65536g", "0.5g", "9007199254741g"])
+    }
+
+    if rng.chance(oddness) {
+      count = one_of(edit rng, ["31", "32", "0.5", "9007199254.741", ""])
+    }
+
+    if rng.chance(oddness) {
+      yen = one_of(edit rng, ["2097151", "2097152", "0", "-50", "9007199254740993"])
+    }
+
+    date = time.Date.from_day_number(min(day, 2_932_896))
+    rows.push(
+      "{date},{one_of(edit rng, ["item", "Item", "ｉｔｅｍ"])} {item},{size},{count},{yen}\n"
+    )
+  }
+
+  if rng.chance(0.5) { rng.shuffle(edit rows) }
+  rows.join("")
 }

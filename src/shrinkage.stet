@@ -31,12 +31,12 @@ pub spec fn each_size_is_new(shrinks: [Shrink]) -> Bool {
   }
 }
 
-// Returns the product's shrinks, oldest first.
-pub fn find(product: Product) -> List<Shrink> {
+// Returns the product's shrinks, oldest first. Its purchases have to be in their `order`.
+pub fn find(product: Product, purchases: [Purchase]) -> List<Shrink> {
   claim every shrink in result { is_less_for_more(shrink.before, shrink.after) }
   claim each_size_is_new(result)
 
-  size_changes(product).filter(change => is_quiet_shrink(change.before, change.after))
+  size_changes(product, purchases).filter(change => is_quiet_shrink(change.before, change.after))
 }
 
 // A much smaller package at a lower price is one that she chose, and not one that shrank.
@@ -77,12 +77,12 @@ fn Run.gives_way_to(self, next: Run) -> Bool {
 
 // Pairs each size with the one that it replaced, whether it's smaller or not. If several were on
 // sale, that's the nearest.
-fn size_changes(product: Product) -> List<Shrink> {
+fn size_changes(product: Product, purchases: [Purchase]) -> List<Shrink> {
   claim each_size_is_new(result)
 
-  if not is_packaged(product.purchases) { return [] }
+  if not is_packaged(purchases) { return [] }
   var changes = List<Shrink>(), unreplaced = List<Run>()
-  runs = regular_runs(product.purchases)
+  runs = regular_runs(purchases)
   for done, run in runs {
     invariant every i in done..runs.size {
       every earlier in unreplaced {

@@ -2,7 +2,7 @@ import random
 import ./samples
 
 fn found_in(rows: Str) -> List<Shrink> {
-  products.of(samples.entries(rows)).flat_map(product => find(product))
+  products.of(samples.entries(rows)).flat_map(each => find(each.product, each.purchases))
 }
 
 fn found(history: Str) -> Text {

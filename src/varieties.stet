@@ -2,7 +2,7 @@
 //
 // A variety is one size, along with any sizes that it's listed as having shrunk to. A product
 // that's sold by weight has just one variety.
-import ./products { Product, Purchase }
+import ./products { History, Purchase }
 import ./shrinkage { Shrink }
 
 // Purchases that share a unit price, in order of date. `product` is a position in the list of
@@ -10,7 +10,7 @@ import ./shrinkage { Shrink }
 pub type Variety { pub readonly product: Size, pub readonly purchases: List<Purchase> }
 
 // Returns the varieties, in order of product. `shrinks` has a list for each product.
-pub fn of(take all_products: List<Product>, shrinks: [List<Shrink>]) -> List<Variety> {
+pub fn of(take all_products: List<History>, shrinks: [List<Shrink>]) -> List<Variety> {
   require shrinks.size == all_products.size
   proved require every of_product in shrinks { shrinkage.each_size_is_new(of_product) }
 
@@ -36,7 +36,7 @@ spec fn shrank_to(shrinks: [Shrink], before: Purchase, after: Purchase) -> Bool 
   }
 }
 
-fn split(product: Product, shrinks: [Shrink]) -> List<List<Purchase>> {
+fn split(product: History, shrinks: [Shrink]) -> List<List<Purchase>> {
   proved require shrinkage.each_size_is_new(shrinks)
 
   // No purchase is left out, and weighed goods stay together.

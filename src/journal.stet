@@ -1,0 +1,186 @@
+// Keeps a ledger's rows by month, compactly.
+//
+// Each core writes the rows that it reads into a Part of its own, and the parts are then joined
+// into one Journal without moving any purchase.
+import time { YearMonth }
+import ./ledger { Entry }
+import ./measures { Unit }
+import ./packed { Packed, UsualCount, UsualSize, UsualYen }
+import ./products { Paid, Product, Purchase }
+import ./spending { Yen }
+import ./typed { Positive }
+
+// The purchases that one part has for one month. A part numbers its products in its own way, and a
+// packed purchase's tag is that number times 32, plus the days since the first of the month.
+pub data Page { part: Size = 0, usual: List<Packed> = [], unusual: List<(Size, Purchase)> = [] }
+
+pub fn product_of(usual: Packed) -> Size { packed.tag(usual) / 32 }
+pub fn days_into_month(usual: Packed) -> Size { packed.tag(usual) % 32 }
+
+pub type UsualProduct = Int where 0 <= it < 1 << 17
+
+type PartMonth { spent: Yen = 0, page: Page = Page {} }
+
+// A run of a month's rows is gathered in `open`, so that its page is allocated once, and exactly.
+pub type Part {
+  products: List<Product> = [],
+  months: Map<YearMonth, PartMonth> = Map(),
+  date: time.Date? = none,
+  days_into_month: Int where 0 <= it < 31 = 0,
+  open: PartMonth = PartMonth {},
+}
+
+pub fn Part.new() -> Part { Part {} }
+
+// Returns the part's number for the product. Adding one twice does no harm.
+pub fn Part.add_product(edit self, label: Str, unit: Unit) -> Size {
+  @products.push(Product { item: typed.tidy(label), label, unit })
+  @products.size - 1
+}
+
+// Sets the date of the rows that are added next. At least one has to be.
+pub fn Part.turn_to(edit self, date: time.Date) {
+  if @date?.year_month() != date.year_month() { @close_month() }
+  (@date, @days_into_month) = (date, date.day - 1)
+}
+
+fn Part.close_month(edit self) {
+  date = @date.take() else return
+  edit month = @months.get_or_insert(date.year_month(), PartMonth {})
+  month.spent += replace(edit @open.spent, 0)
+  month.page.usual.extend(@open.page.usual)
+  month.page.unusual.extend(@open.page.unusual)
+  @open.page.usual.clear()
+  @open.page.unusual.clear()
+}
+
+// Adds a row that has no unit price.
+pub fn Part.add_spending(edit self, yen: Int) { @open.spent += yen }
+
+pub inline fn Part.add_usual(
+  edit self,
+  product: UsualProduct,
+  size: UsualSize,
+  count: UsualCount,
+  yen: UsualYen,
+) {
+  @open.spent += yen
+  @open.page.usual.push(packed.of(product * 32 + @days_into_month, size, count, yen))
+}
+
+pub fn Part.add_purchase(edit self, product: Size, size: Positive, count: Positive, yen: Paid) {
+  if UsualProduct.of(product) is some(usual_product)
+      and UsualSize.of(packed.whole(size) else 0) is some(usual_size)
+      and UsualCount.of(packed.whole(count) else 0) is some(usual_count)
+      and UsualYen.of(yen) is some(usual_yen) {
+    return @add_usual(usual_product, usual_size, usual_count, usual_yen)
+  }
+
+  date = @date else panic("turn_to comes first")
+  @open.spent += yen
+  @open.page.unusual.push((product, Purchase { day: date.day_number(), yen, size, count }))
+}
+
+pub data Month { when: YearMonth, spent: Yen, pages: List<Page> }
+
+// `products` are in order of name, since floats are later added in that order, and the order of the
+// ledger's rows mustn't decide it. `numbers[part]` turns that part's numbers into positions there.
+// `months` has those with entries, oldest first.
+pub data Journal { products: List<Product>, numbers: List<List<u32>>, months: List<Month> }
+
+// An entry has no unit price if it has no size, was free or is a refund.
+pub fn of(entries: [Entry]) -> Journal {
+  tested claim every month in result.months {
+    month.spent == spending.spent_in(entries, month.when)
+  }
+
+  // No entry is left out, and no month is listed twice.
+  tested claim every entry in entries {
+    result.months.any(month => month.when == entry.date.year_month())
+  }
+
+  tested claim every i in 1..result.months.size {
+    result.months[i - 1].when < result.months[i].when
+  }
+
+  join([part_of(entries)])
+}
+
+fn part_of(entries: [Entry]) -> Part {
+  var part = Part(), numbers = Map<(Str, Str), Size>()
+  for entry in entries {
+    part.turn_to(entry.date)
+    if entry.goods is some(goods) and Paid.of(entry.yen) is some(yen) {
+      key = (goods.item[..], goods.size.unit.text())
+      product = numbers.get_or_insert_by(key, () => part.add_product(goods.label, goods.size.unit))
+      part.add_purchase(product, goods.size.amount, goods.count, yen)
+    } else {
+      part.add_spending(entry.yen)
+    }
+  }
+
+  part
+}
+
+// The parts have to be in the ledger's order, since a product keeps the label that it first had.
+pub fn join(take parts: List<Part>) -> Journal {
+  (all_products, numbers) = merge_products(parts)
+  var by_month = Map<YearMonth, Month>()
+  for at, edit part in parts {
+    part.close_month()
+    for when, edit own in part.months {
+      edit month = by_month.get_or_insert(when, Month { when, spent: 0, pages: [] })
+      month.spent += own.spent
+      month.pages.push(Page {
+        part: at,
+        usual: own.page.usual.take(),
+        unusual: own.page.unusual.take(),
+      })
+    }
+  }
+
+  var months = List<Month>()
+  for _, month in take by_month { months.push(month) }
+  months.sort_by(month => month.when)
+  Journal { products: all_products, numbers, months }
+}
+
+fn merge_products(parts: [Part]) -> (List<Product>, List<List<u32>>) {
+  var seen = Map<(Str, Str), u32>(), firsts = List<read Product>(), numbers = List<List<u32>>()
+  for part in parts {
+    var of_part = List<u32>()
+    for product in part.products {
+      number = seen.get_or_insert(product.key(), u32(firsts.size))
+      if number == firsts.size { firsts.push(product) }
+      of_part.push(number)
+    }
+
+    numbers.push(of_part)
+  }
+
+  order = List.filled_by(firsts.size, at => u32(at)).sorted_by(at => firsts[at].key())
+  var positions = List<u32>.filled(order.size, 0)
+  for position, at in order { positions[at] = u32(position) }
+  for edit of_part in numbers {
+    for edit number in of_part { number = positions[number] }
+  }
+
+  (order.map(at => copy firsts[at]), numbers)
+}
+
+// Passes on each of the month's purchases with its product's position, in no particular order.
+// `numbers` is the journal's.
+pub inline fn Month.each_purchase(self, numbers: [List<u32>], visit: fn(Size, Purchase)) {
+  first_day = @when.first_day().day_number()
+  for page in @pages {
+    positions = numbers[page.part][..]
+    for usual in page.usual {
+      visit(
+        positions[product_of(usual)],
+        packed.purchase(usual, first_day + days_into_month(usual)),
+      )
+    }
+
+    for (product, purchase) in page.unusual { visit(positions[product], purchase) }
+  }
+}

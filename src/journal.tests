@@ -1,0 +1,42 @@
+import random
+import ./products { History }
+import ./samples
+
+fn histories(all: Journal) -> List<History> {
+  var found = all.products.map(product => History { product, purchases: [] })
+  for month in all.months {
+    month.each_purchase(all.numbers, (product, purchase) => found[product].purchases.push(purchase))
+  }
+
+  for edit history in found { history.purchases.sort_by(purchase => purchase.order()) }
+  found
+}
+
+fn expect_plain(all: Journal, entries: [Entry]) {
+  expect histories(all) == products.of(entries)
+  expect all.months.map(month => (month.when, month.spent))
+    == spending.by_month(entries).map(month => (month.when, month.spent))
+}
+
+test "a journal has the plain version's purchases and totals, however it's cut into parts" (
+  seed: u32,
+) {
+  var rng = random.new(seed)
+  entries = samples.entries(samples.odd_rows(edit rng))
+  expect_plain(of(entries), entries)
+  [a, b] = [rng.between(0, entries.size), rng.between(0, entries.size)].sorted() else return
+  expect_plain(
+    join([part_of(entries[..a]), part_of(entries[a..b]), part_of(entries[b..])]),
+    entries,
+  )
+}
+
+test "a part may have more products than a tag can hold" {
+  var part = Part()
+  part.products = List.filled((1 << 17) + 1, Product { item: "a", label: "a", unit: :grams })
+  last = part.add_product("B", :grams)
+  part.turn_to(time.Date { year: 2024, month: 1, day: 31 })
+  for product in [last - 2, last - 1, last] { part.add_purchase(product, 500, 1, 100) }
+  expect histories(join([part])).map(each => (each.product.label, each.purchases.size))
+    == [("a", 2), ("B", 1)]
+}

@@ -1,0 +1,41 @@
+// A usual purchase, in eight bytes. Any other is kept whole, so these ranges limit nothing.
+import time
+import ./products { Purchase }
+import ./typed { Number, Positive }
+
+// Whole numbers of units, packages and yen.
+pub type UsualSize = Int where 1 <= it < 1 << 16
+pub type UsualCount = Int where 1 <= it < 1 << 5
+pub type UsualYen = Int where 1 <= it < 1 << 21
+
+// The top bits hold a tag, whose meaning is up to whoever keeps the purchase.
+pub type Tag = Int where 0 <= it < 1 << 22
+
+// Packed purchases sort by tag, then size, then count, then yen.
+pub type Packed = u64
+
+pub fn of(tag: Tag, size: UsualSize, count: UsualCount, yen: UsualYen) -> Packed {
+  (u64(tag) << 42) | (u64(size) << 26) | (u64(count) << 21) | u64(yen)
+}
+
+pub fn tag(packed: Packed) -> Tag { Int(packed >> 42) }
+
+pub fn with_tag(packed: Packed, new_tag: Tag) -> Packed {
+  (u64(new_tag) << 42) | (packed & ((1 << 42) - 1))
+}
+
+pub fn size(packed: Packed) -> u16 { u16((packed >> 26) & 0xffff) }
+
+pub fn purchase(packed: Packed, day: time.DayNumber) -> Purchase {
+  Purchase {
+    day,
+    yen: Int(packed & 0x1f_ffff),
+    size: Number.units(Int(size(packed)) * 1000),
+    count: Number.units(Int((packed >> 21) & 0x1f) * 1000),
+  }
+}
+
+// Returns none if the number has a fraction.
+pub fn whole(number: Positive) -> Int? {
+  if number.units % 1000 == 0 { number.units / 1000 } else { none }
+}

@@ -1,34 +1,114 @@
 // Works out what each month's purchases cost for each unit.
-import time { YearMonth }
-import ./products { Purchase }
+import masks
+import parallel
+import ./journal { Month }
+import ./products { Purchase, Total }
 import ./spending { Yen }
-import ./varieties { Variety }
+import ./varieties { Varieties }
 
-// What a month spent on one variety of a product, and the logarithm of its unit price there.
-// Products and varieties are each numbered from 0, across the whole ledger.
-pub data Line { product: Size, variety: Size, yen: F64, log_price: F64 }
+// A month's purchases that have unit prices. It has a line for each variety that it bought, in
+// order, with what it spent on that variety and the logarithm of its unit price.
+pub data Basket {
+  varieties: List<u32> = [],
+  yen: List<F64> = [],
+  log_prices: List<F64> = [],
+  product_count: Size = 0,
+  spent: Yen = 0,
+} where yen.size == varieties.size and log_prices.size == varieties.size
 
-// A month's purchases that have unit prices. The lines are in order of product.
-pub data Basket { lines: List<Line> = [], spent: Yen = 0 }
+// Returns a basket for each month. Their pages are dropped on the way, to make room for the
+// baskets. `numbers` is the journal's.
+pub fn of(
+  edit months: [Month],
+  numbers: [List<u32>],
+  all: Varieties,
+  job_count: Size,
+) -> List<Basket> {
+  require job_count > 0
 
-pub fn Basket.product_count(self) -> Size { @lines.chunks_by(line => line.product).size }
+  bounds = List.filled_by(job_count + 1, job => months.size * job / job_count)
+  by_job = parallel.map_parts(edit months, bounds, (_, edit some_months) => {
+    var totals = List.filled(all.product_of.size, Total {}), made = List<Basket>()
+    var is_bought = List<u8>.filled(totals.size.round_up(64), 0)
+    for edit month in some_months {
+      made.push(basket(month, numbers, all, edit totals, edit is_bought))
+      month.pages = []
+    }
 
-// Returns a basket for each of `months`, which has to include the month of every purchase.
-pub fn of(all_varieties: [Variety], months: [YearMonth]) -> List<Basket> {
-  var by_month = Map.of(months, when => (when, Basket {}))
-  for id, variety in all_varieties {
-    for purchases in variety.purchases.chunks_by(purchase => month_of(purchase)) {
-      edit basket = by_month.get(month_of(purchases[0])) else panic("a month is missing")
-      yen = purchases.sum(purchase => Yen(purchase.yen))
-      log_price = products.unit_price(purchases).ln()
-      basket.lines.push(Line { product: variety.product, variety: id, yen: F64(yen), log_price })
-      basket.spent += yen
+    made
+  })
+
+  var baskets = List<Basket>()
+  for made in take by_job { baskets.append(made) }
+  baskets
+}
+
+// Floats add whole numbers exactly, and so in any order, while the sum stays below this.
+const exact_limit = 9_007_199_254_740_992.0
+
+// `totals` and `is_bought` have a place for each variety, and are all zeros before and after.
+simd fn basket(
+  month: Month,
+  numbers: [List<u32>],
+  all: Varieties,
+  edit totals: [Total],
+  edit is_bought: [u8],
+) -> Basket {
+  var spent: Yen = 0
+  month.each_purchase(numbers, (product, purchase) => {
+    variety = all.number(product, purchase)
+    totals[variety].add(purchase)
+    is_bought[variety] = 1
+    spent += purchase.yen
+  })
+
+  varieties = take_marked(edit is_bought)
+  var yen = List.filled(varieties.size, 0.0), prices = List.filled(varieties.size, 0.0)
+  var product_count: Size = 0, last_product = -1, is_exact = true
+  for line, variety in varieties {
+    total = replace(edit totals[variety], Total {})
+    (yen[line], prices[line]) = (total.yen, total.unit_price())
+    is_exact = is_exact & (total.yen < exact_limit) & (total.millionths < exact_limit)
+    product_count += Int(all.product_of[variety] != last_product)
+    last_product = all.product_of[variety]
+  }
+
+  if not is_exact { add_in_order(month, numbers, all, edit yen, edit prices) }
+  for edit price in prices { price = price.ln() }
+  Basket { varieties, yen, log_prices: prices, product_count, spent }
+}
+
+// Returns the positions of the marks that are 1, and clears them.
+inline fn take_marked(edit marks: [u8]) -> List<u32> {
+  var found = List<u32>.filled(marks.sum(mark => Int(mark)), 0), count: Size = 0
+  for first in 0..marks.size by 64 {
+    block = marks[first..first + 64]
+    var mask = masks.bitmask_x64(k => block[k] != 0)
+    while mask != 0 {
+      found[count] = u32(first + masks.first_set_bit(mask))
+      count += 1
+      mask = masks.clear_first_set_bit(mask)
     }
   }
 
-  by_month.values()
+  marks.fill(0)
+  found
 }
 
-fn month_of(purchase: Purchase) -> YearMonth {
-  time.Date.from_day_number(purchase.day).year_month()
+// Works out each line again, for a month whose sums are so large that their order matters.
+fn add_in_order(
+  month: Month,
+  numbers: [List<u32>],
+  all: Varieties,
+  edit yen: [F64],
+  edit prices: [F64],
+) {
+  var bought = List<(Size, Purchase)>()
+  month.each_purchase(numbers, (product, each) => bought.push((all.number(product, each), each)))
+  bought.sort_by(((variety, purchase)) => (variety, purchase.order()))
+  for line, of_variety in bought.chunks_by(each => each.0) {
+    purchases = of_variety.map(each => each.1)
+    yen[line] = F64(purchases.sum(purchase => Yen(purchase.yen)))
+    prices[line] = products.unit_price(purchases)
+  }
 }

@@ -1,4 +1,28 @@
-import ./samples { baskets_of }
+import random
+import ./plain { Line }
+import ./samples
+
+// Returns the real baskets, in the plain version's form.
+fn baskets_of(rows: Str, job_count: Size = 1) -> List<plain.Basket> {
+  product_of = samples.varieties_of(rows).product_of
+  samples.baskets_of(rows, job_count).map(basket => {
+    lines = List.filled_by(basket.varieties.size, at => Line {
+      product: product_of[basket.varieties[at]],
+      variety: basket.varieties[at],
+      yen: basket.yen[at],
+      log_price: basket.log_prices[at],
+    })
+
+    expect basket.product_count == lines.chunks_by(line => line.product).size
+    plain.Basket { lines, spent: basket.spent }
+  })
+}
+
+test "the baskets are the plain version's to the bit, however the work is divided" (seed: u32) {
+  var rng = random.new(seed)
+  rows = samples.odd_rows(edit rng)
+  expect baskets_of(rows, rng.between(1, 5)) == plain.baskets(samples.entries(rows))
+}
 
 test "a size's unit price in a month is all that was paid over all that was bought" {
   rows = """
@@ -13,9 +37,9 @@ test "a size's unit price in a month is all that was paid over all that was boug
   large_rice = Line { product: 1, variety: 2, yen: 7500.0, log_price: F64(0.5).ln() }
   milk = Line { product: 0, variety: 0, yen: 500.0, log_price: F64(0.25).ln() }
   expect baskets_of(rows) == [
-    Basket { lines: [small_rice, large_rice], spent: 9500 },
-    Basket {},
-    Basket {
+    plain.Basket { lines: [small_rice, large_rice], spent: 9500 },
+    plain.Basket {},
+    plain.Basket {
       lines: [milk, Line { ..small_rice, yen: 1000.0, log_price: F64(0.5).ln() }],
       spent: 1500,
     },

@@ -22,7 +22,8 @@ fn random_rows(seed: u32, month_count: Size, chance: F64) -> Text {
 }
 
 fn levels_of(rows: Str, min_shared: MinShared) -> List<F64?> {
-  (all, variety_count) = (samples.links_of(rows, min_shared), samples.varieties_of(rows).size)
+  (all, variety_count) =
+    (samples.links_of(rows, min_shared), samples.varieties_of(rows).product_of.size)
   log_levels(all, pairs.total_changes(samples.baskets_of(rows), variety_count, all))
 }
 

@@ -1,11 +1,12 @@
 import random
+import ./plain
 import ./samples
 
 test "each product with several sizes has the plain version's purchases, in order" (seed: u32) {
   var rng = random.new(seed), purchases = List<Purchase>()
   entries = samples.entries(samples.odd_rows(edit rng))
   all = of(journal.of(entries), rng.between(1, 5))
-  for product, history in products.of(entries) {
+  for product, history in plain.histories(entries) {
     if all.has(product) {
       all.read(product, edit purchases)
       expect purchases == history.purchases

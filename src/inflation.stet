@@ -3,10 +3,10 @@ import time { YearMonth }
 import ./baskets
 import ./causes { Causes, Spent }
 import ./geks
-import ./ledger { Entry }
+import ./histories
+import ./journal { Journal }
 import ./links { MinShared }
 import ./pairs
-import ./products
 import ./shrinkage { Shrink }
 import ./spending { Yen }
 import ./varieties
@@ -27,34 +27,27 @@ pub data Findings {
 
 pub type Refusal = no_such_base(YearMonth) | unrated_base(YearMonth) | too_large(YearMonth)
 
-pub fn measure(entries: [Entry], min_shared: MinShared, chosen_base: YearMonth?) -> Findings {
-  // The months that the report is given have the ledger's totals, each month once.
-  claim if succeeds {
-    every month in result.months { month.spent == spending.spent_in(entries, month.when) }
+// A job for one core has at least this many purchases, or it isn't worth a thread.
+const job_purchases = 8192
+
+pub fn measure(take ledger: Journal, min_shared: MinShared, chosen_base: YearMonth?) -> Findings {
+  // The months that the report is given have the journal's totals.
+  tested claim if succeeds {
+    result.months.map(month => (month.when, month.spent))
+      == (old ledger).months.map(month => (month.when, month.spent))
   }
 
-  claim if succeeds {
-    every entry in entries {
-      result.months.any(month => month.when == entry.date.year_month())
-    }
-  }
-
-  claim if succeeds {
-    every i in 1..result.months.size { result.months[i - 1].when < result.months[i].when }
-  }
-
-  claim if succeeds {
+  tested claim if succeeds {
     every shrink in result.shrinks { shrinkage.is_less_for_more(shrink.before, shrink.after) }
   }
 
-  totals = spending.by_month(entries)
-  all_products = products.of(entries)
-  shrinks = all_products.map(each => shrinkage.find(each.product, each.purchases))
-  all_varieties = varieties.of(all_products, shrinks)
-  all_baskets = baskets.of(all_varieties, totals.map(total => total.when))
-  all_links = links.of(all_baskets, all_varieties.size, min_shared)
-  levels =
-    geks.log_levels(all_links, pairs.total_changes(all_baskets, all_varieties.size, all_links))
+  job_count = (ledger.purchase_count() / job_purchases).clamp(1, 32)
+  all_varieties = varieties.of(ledger.products, histories.of(ledger, min(job_count, 4)), job_count)
+  all_baskets = baskets.of(edit ledger.months, ledger.numbers, all_varieties, job_count)
+  all_links = links.of(all_baskets, all_varieties.product_of, min_shared)
+  changes = pairs.total_changes(all_baskets, all_varieties.product_of.size, all_links)
+  levels = geks.log_levels(all_links, changes)
+  totals = ledger.months[..]
   base = find_base(totals, levels, chosen_base)
   spent = List.filled_by(totals.size, at => Spent {
     total: totals[at].spent,
@@ -77,7 +70,7 @@ pub fn measure(entries: [Entry], min_shared: MinShared, chosen_base: YearMonth?)
     months.push(Month {
       when: total.when,
       spent: total.spent,
-      product_count: all_baskets[at].product_count(),
+      product_count: all_baskets[at].product_count,
       rated,
     })
   }
@@ -86,7 +79,7 @@ pub fn measure(entries: [Entry], min_shared: MinShared, chosen_base: YearMonth?)
     months,
     base: base.map(at => totals[at].when),
     min_shared,
-    shrinks: shrinks.flatten().sorted_by(shrink => shrink.since),
+    shrinks: all_varieties.shrinks.sorted_by(shrink => shrink.since),
   }
 }
 
@@ -98,7 +91,7 @@ fn rate(base: Spent, month: Spent, log_change: F64) -> Rated? {
 }
 
 // Returns the position of the chosen base month, or else of the first month that's rated.
-fn find_base(totals: [spending.Month], levels: [F64?], chosen: YearMonth?) -> Size? {
+fn find_base(totals: [journal.Month], levels: [F64?], chosen: YearMonth?) -> Size? {
   when = chosen else return levels.find_where(level => level is not none)
   at = totals.find_where(total => total.when == when) else fail Refusal.no_such_base(when)
   if levels[at] is none { fail Refusal.unrated_base(when) }

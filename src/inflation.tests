@@ -1,6 +1,6 @@
 // Tries the rules in NOTES.md on whole ledgers.
 import random
-import ./products { History }
+import ./plain { History }
 import ./samples
 
 // Each item is sold in all of these sizes. The last two can't be compared with the first three.
@@ -71,7 +71,7 @@ fn ledger_of_sizes(seed: u32, price: fn(Int, Int, Int) -> Int) -> Text {
 }
 
 fn findings_for(rows: Str, base: YearMonth? = none) -> Findings {
-  measure(samples.entries(rows), 3, base)
+  measure(journal.of(samples.entries(rows)), 3, base)
 }
 
 fn indexes(findings: Findings) -> List<(YearMonth, F64)> {
@@ -110,15 +110,15 @@ test "if every package keeps its price, the index is exactly flat whichever size
   all = samples.entries(ledger_of_sizes(seed, shelf_price))
 
   // The rule leaves out what's listed as shrunk, and packages that are taken for weighed goods.
-  var left_out = Set.of(measure(all, 1, none).shrinks.map(shrink => shrink.label))
-  for History { product, purchases } in products.of(all) {
+  var left_out = Set.of(measure(journal.of(all), 1, none).shrinks.map(shrink => shrink.label))
+  for History { product, purchases } in plain.histories(all) {
     if product.label != "item 4" and not shrinkage.is_packaged(purchases) {
       left_out.add(product.label)
     }
   }
 
   kept = all.filter(entry => entry.goods is some(goods) and not left_out.has(goods.label))
-  for month in measure(kept, 1, none).months {
+  for month in measure(journal.of(kept), 1, none).months {
     if month.rated is some(rated) { expect rated.index == 100.0 and rated.causes.prices == 0 }
   }
 }
@@ -158,7 +158,7 @@ test "if every price moves together, the index moves with them" (seed: u32) {
 // Says what's taken to be sold by weight, and which sizes are listed as shrunk.
 fn verdicts(rows: Str) -> List<Text> {
   var all = List<Text>()
-  for History { product, purchases } in products.of(samples.entries(rows)) {
+  for History { product, purchases } in plain.histories(samples.entries(rows)) {
     name = "{product.label} in {product.unit.text()}"
     if not shrinkage.is_packaged(purchases) { all.push("{name} is weighed") }
     for shrink in shrinkage.find(product, purchases) {

@@ -88,6 +88,10 @@ pub data Month { when: YearMonth, spent: Yen, pages: List<Page> }
 // `months` has those with entries, oldest first.
 pub data Journal { products: List<Product>, numbers: List<List<u32>>, months: List<Month> }
 
+pub fn Journal.purchase_count(self) -> Size {
+  @months.sum(month => month.pages.sum(page => page.usual.size + page.unusual.size))
+}
+
 // An entry has no unit price if it has no size, was free or is a refund.
 pub fn of(entries: [Entry]) -> Journal {
   tested claim every month in result.months {

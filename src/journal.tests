@@ -1,21 +1,10 @@
 import random
-import ./products { History }
+import ./plain
 import ./samples
 
-fn histories(all: Journal) -> List<History> {
-  var found = all.products.map(product => History { product, purchases: [] })
-  for month in all.months {
-    month.each_purchase(all.numbers, (product, purchase) => found[product].purchases.push(purchase))
-  }
-
-  for edit history in found { history.purchases.sort_by(purchase => purchase.order()) }
-  found
-}
-
 fn expect_plain(all: Journal, entries: [Entry]) {
-  expect histories(all) == products.of(entries)
-  expect all.months.map(month => (month.when, month.spent))
-    == spending.by_month(entries).map(month => (month.when, month.spent))
+  expect samples.histories_in(all) == plain.histories(entries)
+  expect all.months.map(month => (month.when, month.spent)) == plain.totals(entries)
 }
 
 test "a journal has the plain version's purchases and totals, however it's cut into parts" (
@@ -37,6 +26,6 @@ test "a part may have more products than a tag can hold" {
   last = part.add_product("B", :grams)
   part.turn_to(time.Date { year: 2024, month: 1, day: 31 })
   for product in [last - 2, last - 1, last] { part.add_purchase(product, 500, 1, 100) }
-  expect histories(join([part])).map(each => (each.product.label, each.purchases.size))
+  expect samples.histories_in(join([part])).map(each => (each.product.label, each.purchases.size))
     == [("a", 2), ("B", 1)]
 }

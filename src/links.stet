@@ -2,7 +2,7 @@
 //
 // Two months share a product if both bought some variety of it, and it counts once however many.
 import parallel
-import ./baskets { Basket, Line }
+import ./baskets { Basket }
 
 // The fewest products that two months have to share for their comparison to count.
 pub type MinShared = Int where it >= 1
@@ -30,10 +30,11 @@ fn Links.has_bit(self, month: Size, other: Size) -> Bool {
 // Returns how many months this one is linked with.
 pub fn Links.count(self, month: Size) -> Size { @bands.sum(band => band[month].count_ones()) }
 
-pub fn of(months: [Basket], variety_count: Size, min_shared: MinShared) -> Links {
+// `product_of` has each variety's product.
+pub fn of(months: [Basket], product_of: [u32], min_shared: MinShared) -> Links {
   bands = parallel.filled_by(
     months.size.ceil_div(band_size),
-    band => links_with_band(months, band * band_size, variety_count, min_shared),
+    band => links_with_band(months, band * band_size, product_of, min_shared),
   )
   Links { month_count: months.size, bands }
 }
@@ -41,20 +42,20 @@ pub fn of(months: [Basket], variety_count: Size, min_shared: MinShared) -> Links
 fn links_with_band(
   months: [Basket],
   first: Size,
-  variety_count: Size,
+  product_of: [u32],
   min_shared: MinShared,
 ) -> List<u64> {
   // A month with too few products has no links, and is left out so that no count waits for it.
-  var buyers = List<u64>.filled(variety_count, 0), candidates: u64 = 0
+  var buyers = List<u64>.filled(product_of.size, 0), candidates: u64 = 0
   for at, month in months[first..].first_items(band_size) {
-    if month.product_count() < min_shared { continue }
+    if month.product_count < min_shared { continue }
     candidates |= u64(1) << at
-    for line in month.lines { buyers[line.variety] |= u64(1) << at }
+    for variety in month.varieties { buyers[variety] |= u64(1) << at }
   }
 
   List.filled_by(months.size, at => {
     itself = if first <= at < first + band_size { u64(1) << (at - first) } else { 0 }
-    sharing_enough(months[at].lines, buyers, candidates & ~itself, min_shared)
+    sharing_enough(months[at].varieties, product_of, buyers, candidates & ~itself, min_shared)
   })
 }
 
@@ -63,20 +64,27 @@ fn links_with_band(
 //
 // All the candidates count down from `min_shared - 1` together, in binary: `digits[d]` has digit d
 // of every count. One that goes below zero has enough. Months usually share far more than that, so
-// this seldom reads more than the first few lines.
-fn sharing_enough(lines: [Line], buyers: [u64], candidates: u64, min_shared: MinShared) -> u64 {
+// this seldom reads more than the first few varieties.
+fn sharing_enough(
+  varieties: [u32],
+  product_of: [u32],
+  buyers: [u64],
+  candidates: u64,
+  min_shared: MinShared,
+) -> u64 {
   digit_count = (min_shared - 1).bit_width()
   var digits = [u64(0); 64]
   for d in 0..digit_count {
     if (((min_shared - 1) >> d) & 1) == 1 { digits[d] = u64.max_value() }
   }
 
-  // A product's lines are next to each other, and `counted` has the months that share it already.
+  // A product's varieties are next to each other, and `counted` has the months that share it
+  // already.
   var lacking = candidates, product = -1, counted: u64 = 0
-  for line in lines {
+  for variety in varieties {
     if lacking == 0 { break }
-    if line.product != product { (product, counted) = (line.product, 0) }
-    var borrow = buyers[line.variety] & ~counted
+    if product_of[variety] != product { (product, counted) = (product_of[variety], 0) }
+    var borrow = buyers[variety] & ~counted
     counted |= borrow
     for d in 0..digit_count {
       digits[d] ^= borrow

@@ -6,6 +6,7 @@ import io
 import system
 import time
 import ./inflation
+import ./journal
 import ./ledger
 import ./links
 import ./report
@@ -33,7 +34,11 @@ fn main() -> u8 {
     return 1
   }
 
-  findings = inflation.measure(entries, options.min_shared, options.base) catch refusal {
+  findings = inflation.measure(
+    journal.of(entries),
+    options.min_shared,
+    options.base,
+  ) catch refusal {
     return match refusal {
       :no_such_base(when) => complain(2, "--base: the ledger has no entries in {when}")
       :unrated_base(when) => complain(2, "--base: {when} shares too few items to be rated")

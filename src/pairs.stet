@@ -3,7 +3,7 @@
 // A comparison is a Törnqvist index. It averages the changes in the logarithms of unit prices,
 // weighting each variety by the mean of its shares of the two months' spending on shared varieties.
 import parallel
-import ./baskets { Basket, Line }
+import ./baskets { Basket }
 import ./links { Links }
 
 // The work runs eight later months side by side, one in each vector lane. A month buys few of all
@@ -95,7 +95,7 @@ simd fn compare_tile(tile: Tile, months: [Basket], variety_count: Size) -> List<
   later_months = months[tile.first_later..].first_items(lanes)
   var row_of = List<u32>.filled(variety_count, 0), last_row: u32 = 0
   for month in later_months {
-    for line in month.lines { row_of[line.variety] = 1 }
+    for variety in month.varieties { row_of[variety] = 1 }
   }
 
   for edit row in row_of {
@@ -105,29 +105,28 @@ simd fn compare_tile(tile: Tile, months: [Basket], variety_count: Size) -> List<
 
   var rows = List.filled(Int(last_row) + 1, Across {})
   for lane, month in later_months {
-    for line in month.lines {
-      edit row = rows[row_of[line.variety]]
-      (row.yen[lane], row.log_price[lane]) = (line.yen, line.log_price)
+    for line, variety in month.varieties {
+      edit row = rows[row_of[variety]]
+      (row.yen[lane], row.log_price[lane]) = (month.yen[line], month.log_prices[line])
     }
   }
 
-  months[tile.first_earlier..tile.earlier_end].map(
-    month => compare_lanes(month.lines, row_of, rows)
-  )
+  months[tile.first_earlier..tile.earlier_end].map(month => compare_lanes(month, row_of, rows))
 }
 
 // Compares one month's lines with the month in each lane. A lane that shares nothing gets NaN.
-inline fn compare_lanes(lines: [Line], row_of: [u32], rows: [Across]) -> [F64; lanes] {
+inline fn compare_lanes(earlier: Basket, row_of: [u32], rows: [Across]) -> [F64; lanes] {
   var earlier_yen = [0.0; lanes], later_yen = [0.0; lanes]
   var by_earlier = [0.0; lanes], by_later = [0.0; lanes]
-  for before in lines {
-    after = rows[row_of[before.variety]]
+  for line, variety in earlier.varieties {
+    (yen, log_price) = (earlier.yen[line], earlier.log_prices[line])
+    after = rows[row_of[variety]]
     for k in 0..lanes {
       is_shared = after.yen[k] > 0.0
-      change = if is_shared { after.log_price[k] - before.log_price } else { 0.0 }
-      earlier_yen[k] = if is_shared { earlier_yen[k] + before.yen } else { earlier_yen[k] }
+      change = if is_shared { after.log_price[k] - log_price } else { 0.0 }
+      earlier_yen[k] = if is_shared { earlier_yen[k] + yen } else { earlier_yen[k] }
       later_yen[k] += after.yen[k]
-      by_earlier[k] += before.yen * change
+      by_earlier[k] += yen * change
       by_later[k] += after.yen[k] * change
     }
   }

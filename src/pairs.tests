@@ -20,8 +20,9 @@ test "a comparison weights the shared products by spending, and ignores the rest
 
 fn expect_plain_totals(seed: u32, month_count: Size, variety_count: Size) {
   var rng = random.new(seed)
-  months = samples.random_baskets(edit rng, month_count, variety_count)
-  all = links.of(months, variety_count, rng.between(1, 3))
+  product_of = samples.random_products(edit rng, variety_count)
+  months = List.filled_by(month_count, _ => samples.random_month(edit rng, product_of))
+  all = links.of(months, product_of, rng.between(1, 3))
   totals = total_changes(months, variety_count, all)
   expect totals.size == month_count
   for month, total in totals {

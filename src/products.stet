@@ -1,6 +1,5 @@
-// Sorts the ledger's purchases into products, whose unit prices can be compared over time.
+// Products, whose unit prices can be compared over time, and purchases of them.
 import time
-import ./ledger { Entry, Goods }
 import ./measures { Unit }
 import ./typed { Positive }
 
@@ -23,54 +22,22 @@ pub data Product { item: Text, label: Text, unit: Unit }
 
 pub fn Product.key(self) -> (Str, Str) { (@item, @unit.text()) }
 
-pub data History { product: Product, purchases: List<Purchase> }
+// What some purchases of one product add up to. `millionths` is of the product's unit.
+//
+// These are whole numbers, which floats add exactly at any household's scale. So the same price
+// comes out as the very same float, whatever amount was bought.
+pub data Total { yen: F64 = 0.0, millionths: F64 = 0.0 }
 
-// Returns the products, each with its purchases in order of date. An entry is left
-// out if it has no unit price, because it has no size, was free or is a refund.
-pub fn of(entries: [Entry]) -> List<History> {
-  var by_item = Map<Text, List<History>>()
-  for entry in entries {
-    goods = entry.goods else continue
-    yen = Paid.of(entry.yen) else continue
-    purchase = Purchase {
-      day: entry.date.day_number(),
-      yen,
-      size: goods.size.amount,
-      count: goods.count,
-    }
-
-    add(edit by_item.get_or_insert(goods.item, []), goods, purchase)
-  }
-
-  var products = List<History>()
-  for _, of_item in take by_item { products.append(of_item) }
-
-  for edit history in products { history.purchases.sort_by(purchase => purchase.order()) }
-
-  // Floats are later added in this order, so the order of the ledger's rows mustn't decide it.
-  products.sort_by(history => history.product.key())
-  products
+pub fn Total.add(edit self, purchase: Purchase) {
+  @millionths += F64(purchase.amount()) * F64(purchase.count.units)
+  @yen += F64(purchase.yen)
 }
 
-// Adds a purchase to whichever of an item's products has its unit.
-fn add(edit of_item: List<History>, goods: Goods, take purchase: Purchase) {
-  if of_item.find_where(history => history.product.unit == goods.size.unit) is some(at) {
-    of_item[at].purchases.push(purchase)
-  } else {
-    product = Product { item: goods.item, label: goods.label, unit: goods.size.unit }
-    of_item.push(History { product, purchases: [purchase] })
-  }
-}
+// Returns the yen paid for each gram, milliliter or other unit.
+pub fn Total.unit_price(self) -> F64 { @yen / @millionths * 1e6 }
 
-// Returns the yen paid for each gram, milliliter or other unit, over all of these purchases.
 pub fn unit_price(purchases: [Purchase]) -> F64 {
-  // These are whole numbers, which floats add exactly at any household's scale. So the same price
-  // comes out as the very same float, whatever amount was bought.
-  var millionths = 0.0, yen = 0.0
-  for purchase in purchases {
-    millionths += F64(purchase.amount()) * F64(purchase.count.units)
-    yen += F64(purchase.yen)
-  }
-
-  yen / millionths * 1e6
+  var total = Total {}
+  for purchase in purchases { total.add(purchase) }
+  total.unit_price()
 }

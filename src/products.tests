@@ -1,7 +1,9 @@
+import ./journal
 import ./samples
 
 fn summary(rows: Str) -> List<Text> {
-  of(samples.entries(rows)).map(each => "{each.product.label} {each.purchases.map(p => p.yen)}")
+  samples.histories_in(journal.of(samples.entries(rows)))
+    .map(each => "{each.product.label} {each.purchases.map(p => p.yen)}")
 }
 
 test "an item is one product, however its name and its size were typed" {

@@ -1,29 +1,43 @@
 // Helpers that several modules' tests share.
 import random
 import time
-import ./baskets { Basket, Line }
+import ./baskets { Basket }
+import ./histories
+import ./journal { Journal }
 import ./ledger { Entry }
 import ./links { Links, MinShared }
 import ./measures { Measure }
-import ./products
+import ./plain { History }
 import ./shrinkage { Shrink }
-import ./spending
-import ./varieties { Variety }
+import ./varieties { Varieties }
 
 // Reads rows of date, item, size, count and yen.
 pub fn entries(rows: Str) -> List<Entry> { ledger.parse("date,item,size,count,yen\n{rows}") }
 
-pub fn varieties_of(rows: Str) -> List<Variety> {
-  all_products = products.of(entries(rows))
-  varieties.of(all_products, all_products.map(each => shrinkage.find(each.product, each.purchases)))
+pub fn histories_in(all: Journal) -> List<History> {
+  var found = all.products.map(product => History { product, purchases: [] })
+  for month in all.months {
+    month.each_purchase(all.numbers, (product, purchase) => found[product].purchases.push(purchase))
+  }
+
+  for edit history in found { history.purchases.sort_by(purchase => purchase.order()) }
+  found
 }
 
-pub fn baskets_of(rows: Str) -> List<Basket> {
-  baskets.of(varieties_of(rows), spending.by_month(entries(rows)).map(month => month.when))
+pub fn varieties_in(all: Journal, job_count: Size = 1) -> Varieties {
+  varieties.of(all.products, histories.of(all, job_count), job_count)
+}
+
+pub fn varieties_of(rows: Str) -> Varieties { varieties_in(journal.of(entries(rows))) }
+
+pub fn baskets_of(rows: Str, job_count: Size = 1) -> List<Basket> {
+  var all = journal.of(entries(rows))
+  all_varieties = varieties_in(all, job_count)
+  baskets.of(edit all.months, all.numbers, all_varieties, job_count)
 }
 
 pub fn links_of(rows: Str, min_shared: MinShared) -> Links {
-  links.of(baskets_of(rows), varieties_of(rows).size, min_shared)
+  links.of(baskets_of(rows), varieties_of(rows).product_of, min_shared)
 }
 
 // Returns the change in prices from one month to another. It's the plain version of the vector
@@ -31,13 +45,14 @@ pub fn links_of(rows: Str, min_shared: MinShared) -> Links {
 pub fn plain_change(months: [Basket], from: Size, to: Size) -> F64 {
   if from > to { return -plain_change(months, to, from) }
   var earlier_yen = 0.0, later_yen = 0.0, by_earlier = 0.0, by_later = 0.0
-  for before in months[from].lines {
-    after = months[to].lines.first_where(line => line.variety == before.variety) else continue
-    change = after.log_price - before.log_price
-    earlier_yen += before.yen
-    later_yen += after.yen
-    by_earlier += before.yen * change
-    by_later += after.yen * change
+  (before, after) = (months[from], months[to])
+  for i, variety in before.varieties {
+    j = after.varieties.find(variety) else continue
+    change = after.log_prices[j] - before.log_prices[i]
+    earlier_yen += before.yen[i]
+    later_yen += after.yen[j]
+    by_earlier += before.yen[i] * change
+    by_later += after.yen[j] * change
   }
 
   (by_earlier / earlier_yen + by_later / later_yen) / 2.0
@@ -45,25 +60,19 @@ pub fn plain_change(months: [Basket], from: Size, to: Size) -> F64 {
 
 // Some months are empty and some are full. Prices fall on both sides of 1 yen, whose logarithm
 // is 0. `product_of` gives each variety's product.
-fn random_month(edit rng: random.Rng, product_of: [Size]) -> Basket {
+pub fn random_month(edit rng: random.Rng, product_of: [u32]) -> Basket {
   density = F64(rng.below(5)) / 4.0
-  var lines = List<Line>()
-  for variety, product in product_of {
-    if not rng.chance(density) { continue }
-    log_price = if rng.chance(0.2) { 0.0 } else { rng.normal() }
-    lines.push(Line { product, variety, yen: F64(rng.between(1, 9999)), log_price })
+  bought = List.filled_by(product_of.size, at => u32(at)).filter(_ => rng.chance(density))
+  Basket {
+    varieties: bought,
+    yen: bought.map(_ => F64(rng.between(1, 9999))),
+    log_prices: bought.map(_ => if rng.chance(0.2) { 0.0 } else { rng.normal() }),
+    product_count: Set.of(bought.map(variety => product_of[variety])).size,
   }
-
-  Basket { lines }
 }
 
-pub fn random_baskets(
-  edit rng: random.Rng,
-  month_count: Size,
-  variety_count: Size,
-) -> List<Basket> {
-  product_of = List.filled_by(variety_count, _ => Size(rng.below(variety_count))).sorted()
-  List.filled_by(month_count, _ => random_month(edit rng, product_of))
+pub fn random_products(edit rng: random.Rng, variety_count: Size) -> List<u32> {
+  List.filled_by(variety_count, _ => u32(rng.below(variety_count))).sorted()
 }
 
 // Says which size shrank to which, as in "500 g > 450 g".

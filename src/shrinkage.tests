@@ -1,9 +1,7 @@
 import random
 import ./samples
 
-fn found_in(rows: Str) -> List<Shrink> {
-  products.of(samples.entries(rows)).flat_map(each => find(each.product, each.purchases))
-}
+fn found_in(rows: Str) -> List<Shrink> { samples.varieties_of(rows).shrinks }
 
 fn found(history: Str) -> Text {
   found_in(samples.history_rows(history)).map(shrink => samples.sizes_of(shrink)).join(", ")

@@ -2,26 +2,79 @@
 //
 // A variety is one size, along with any sizes that it's listed as having shrunk to. A product
 // that's sold by weight has just one variety.
-import ./products { History, Purchase }
+import parallel
+import ./histories { Histories }
+import ./products { Product, Purchase }
 import ./shrinkage { Shrink }
 
-// Purchases that share a unit price, in order of date. `product` is a position in the list of
-// products.
-pub type Variety { pub readonly product: Size, pub readonly purchases: List<Purchase> }
+// Varieties are numbered from 0 across the whole ledger, in order of product. `shrinks` is in that
+// order too.
+pub type Varieties {
+  pub readonly product_of: List<u32> = [],
+  pub readonly shrinks: List<Shrink> = [],
+  by_product: List<Numbering> = [],
+  splits: List<Split> = [],
+}
 
-// Returns the varieties, in order of product. `shrinks` has a list for each product.
-pub fn of(take all_products: List<History>, shrinks: [List<Shrink>]) -> List<Variety> {
-  require shrinks.size == all_products.size
-  proved require every of_product in shrinks { shrinkage.each_size_is_new(of_product) }
+// Only a product with several varieties has a position in `splits`.
+data Numbering { first: u32, split: u32? }
 
-  var all = List<Variety>()
-  for id, product in take all_products {
-    for purchases in take split(product, shrinks[id]) {
-      all.push(Variety { product: id, purchases })
+pub inline fn Varieties.number(self, product: Size, purchase: Purchase) -> Size {
+  Numbering { first, split } = @by_product[product]
+  if split is some(at) { Int(first) + @splits[at].variety(purchase) } else { first }
+}
+
+// What one core found out about a run of products.
+data Found { splits: List<(Size, Split)> = [], shrinks: List<Shrink> = [] }
+
+pub fn of(all_products: [Product], all: Histories, job_count: Size) -> Varieties {
+  require job_count > 0
+
+  by_job = parallel.filled_by(job_count, job => {
+    var found = Found {}, purchases = List<Purchase>()
+    for id in all_products.size * job / job_count..all_products.size * (job + 1) / job_count {
+      if not all.has(id) { continue }
+      all.read(id, edit purchases)
+      shrinks = shrinkage.find(all_products[id], purchases)
+      sizes = split(purchases, shrinks)
+      if sizes.count() > 1 { found.splits.push((id, sizes)) }
+      found.shrinks.append(shrinks)
+    }
+
+    found
+  })
+
+  var varieties = Varieties {}
+  for found in take by_job {
+    Found { splits, shrinks } = take found
+    varieties.shrinks.append(shrinks)
+    for (id, sizes) in take splits {
+      while varieties.by_product.size < id { varieties.add_product(none) }
+      varieties.add_product(sizes)
     }
   }
 
-  all
+  while varieties.by_product.size < all_products.size { varieties.add_product(none) }
+  varieties
+}
+
+fn Varieties.add_product(edit self, take sizes: Split?) {
+  (product, first) = (u32(@by_product.size), u32(@product_of.size))
+  @product_of.grow_by(sizes?.count() else 1, product)
+  @by_product.push(Numbering { first, split: sizes.map(_ => u32(@splits.size)) })
+  if take sizes is some(several) { @splits.push(several) }
+}
+
+// One product's varieties. `first_sizes` has the size that each had before it first shrank, and is
+// empty for weighed goods. It's sorted, since floats are later added in this order, and a purchase
+// in an unrated month mustn't decide it.
+data Split { originals: Map<Int, Int> = Map(), first_sizes: List<Int> = [] }
+
+fn Split.count(self) -> Size { max(@first_sizes.size, 1) }
+
+fn Split.variety(self, purchase: Purchase) -> Size {
+  first_size = original(@originals, purchase)
+  @first_sizes.partition_point(size => size < first_size)
 }
 
 spec fn is_named(shrinks: [Shrink], amount: Int) -> Bool {
@@ -36,18 +89,18 @@ spec fn shrank_to(shrinks: [Shrink], before: Purchase, after: Purchase) -> Bool 
   }
 }
 
-fn split(product: History, shrinks: [Shrink]) -> List<List<Purchase>> {
+fn split(purchases: [Purchase], shrinks: [Shrink]) -> Split {
   proved require shrinkage.each_size_is_new(shrinks)
 
   // No purchase is left out, and weighed goods stay together.
-  claim every purchase in product.purchases { result.any(group => group.has(purchase)) }
-  claim if not shrinkage.is_packaged(product.purchases) { result == [product.purchases] }
+  tested claim every purchase in purchases { result.variety(purchase) < result.count() }
+  tested claim if not shrinkage.is_packaged(purchases) { result.count() == 1 }
 
   // Packages of two sizes only share a unit price if listed shrinks name both sizes.
-  claim if shrinkage.is_packaged(product.purchases) {
-    every group in result {
-      every a in group {
-        every b in group {
+  tested claim if shrinkage.is_packaged(purchases) {
+    every a in purchases {
+      every b in purchases {
+        if result.variety(a) == result.variety(b) {
           a.amount() == b.amount()
             or (is_named(shrinks, a.amount()) and is_named(shrinks, b.amount()))
         }
@@ -55,23 +108,20 @@ fn split(product: History, shrinks: [Shrink]) -> List<List<Purchase>> {
     }
   }
 
-  // A size is never split up, or parted from a size that it's listed as having shrunk to or from.
-  claim every group in result {
-    every a in group {
-      every b in product.purchases {
-        if a.amount() == b.amount() or shrank_to(shrinks, a, b) or shrank_to(shrinks, b, a) {
-          group.has(b)
-        }
+  // A size is never split up, or parted from a size that it's listed as having shrunk to.
+  tested claim every a in purchases {
+    every b in purchases {
+      if a.amount() == b.amount() or shrank_to(shrinks, a, b) {
+        result.variety(a) == result.variety(b)
       }
     }
   }
 
-  if not shrinkage.is_packaged(product.purchases) { return [product.purchases] }
+  if not shrinkage.is_packaged(purchases) { return Split {} }
   originals = original_sizes(shrinks)
-  groups = product.purchases.group_by(purchase => original(originals, purchase))
-
-  // Floats are later added in this order, so a purchase in an unrated month mustn't decide it.
-  groups.values().sorted_by(group => original(originals, group[0]))
+  var first_sizes = Set<Int>()
+  for purchase in purchases { first_sizes.add(original(originals, purchase)) }
+  Split { originals, first_sizes: first_sizes.keys().sorted() }
 }
 
 // Maps each size that a package shrank to, to the size that it had before it first shrank.

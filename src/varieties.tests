@@ -1,10 +1,18 @@
+import random
+import ./journal
+import ./plain
 import ./samples
 
 // Lists the grams of each variety's purchases.
 fn sizes(history: Str) -> Text {
-  samples.varieties_of(samples.history_rows(history))
-    .map(variety => variety.purchases.map(purchase => "{purchase.amount() / 1000}").join(" "))
-    .join(" | ")
+  rows = samples.history_rows(history)
+  all = samples.varieties_of(rows)
+  var grams = List.filled(all.product_of.size, List<Text>())
+  for purchase in plain.histories(samples.entries(rows))[0].purchases {
+    grams[all.number(0, purchase)].push("{purchase.amount() / 1000}")
+  }
+
+  grams.map(of_variety => of_variety.join(" ")).join(" | ")
 }
 
 test "a size is the same however it's written, and apart from any other" {
@@ -26,3 +34,10 @@ test "a size that replaces another without being listed starts afresh" {
 }
 
 test "weighed goods are one variety" { expect sizes("312g@400 290g@390 505g@700") == "312 290 505" }
+
+test "the shrinks are the plain version's, however the work is divided" (seed: u32) {
+  var rng = random.new(seed)
+  entries = samples.entries(samples.odd_rows(edit rng))
+  expect samples.varieties_in(journal.of(entries), rng.between(1, 5)).shrinks
+    == plain.histories(entries).flat_map(history => plain.shrinks(history))
+}

@@ -18,12 +18,12 @@ pub data Mistakes { messages: List<Text> }
 type Mistake { message: Text }
 
 // `headings` has the names that a column may have, between spaces.
-table Column | headings: Str                  | example: Str {
-  date       | "date 日付 年月日"             | "2024-01-05"
-  item       | "item 品名 品目 商品名"        | "milk"
-  size       | "size 内容量 容量"             | "500g, 1.5L, 10個 or 45g×3"
-  count      | "count quantity qty 個数 数量" | "2 or 0.5"
-  yen        | "yen 金額"                     | "1280 or -50"
+pub table Column | headings: Str                  | example: Str {
+  date           | "date 日付 年月日"             | "2024-01-05"
+  item           | "item 品名 品目 商品名"        | "milk"
+  size           | "size 内容量 容量"             | "500g, 1.5L, 10個 or 45g×3"
+  count          | "count quantity qty 個数 数量" | "2 or 0.5"
+  yen            | "yen 金額"                     | "1280 or -50"
 }
 
 pub fn parse(bytes: [u8]) -> List<Entry> {
@@ -55,6 +55,20 @@ fn read_rows(text: Str, edit entries: List<Entry>, edit messages: List<Text>) {
 
     entries.push(entry)
   }
+}
+
+// `positions` says which of a row's `width` cells each Column is in.
+pub data Layout { width: Size, positions: [Size; 5] }
+
+// Returns none if there's a mistake in the header.
+pub fn layout(header: [u8]) -> Layout? {
+  reader = csv.named_reader(try header.utf8(), ',') catch _ { return none }
+  var positions: [Size; 5] = [0; 5]
+  for column in Column.all {
+    positions[Int(column)] = find_column(reader.names, column) catch _ { return none }
+  }
+
+  Layout { width: reader.names.size, positions }
 }
 
 fn find_column(headings: [Text], column: Column) -> Size {

@@ -1,0 +1,92 @@
+import random
+import ./ledger { Entry }
+import ./plain
+import ./samples { one_of }
+
+// Writes a cell in another way that means the same, or as it is.
+fn respelled(edit rng: random.Rng, column: Size, cell: Str) -> Text {
+  match (rng.below(12), column) {
+    (0, _) => "\"{cell}\""
+    (1, _) => " {cell}　"
+    (2, _) => "{" ".repeat(40)}{cell}"
+    (3, _) => cell.replace("1", "１")
+    (4 | 5, 0) => cell.replace("-0", "-").replace("-", "/")
+    (6, 0) => "{cell.replace_first("-", "年").replace("-", "月")}日"
+    (4, 1) => "国産の{"とても".repeat(rng.below(4))}{cell}"
+    (4, 4) => "\"¥{cell.to_int()?.with_commas() else cell}\""
+    (5, 4) => "{cell.replace("-", "△")}円"
+    else => cell
+  }
+}
+
+// Has its columns in any order, a column of notes, blank rows, and either kind of line ending.
+fn sound_ledger(edit rng: random.Rng, notes: [Str]) -> Text {
+  var order = [0, 1, 2, 3, 4, 5], lines = List<Text>()
+  rng.shuffle(edit order)
+  lines.push(order.map(at => "{["日付", "Item", "size", "個数", "yen", "店"][at]}").join(","))
+  is_tidy = rng.chance(0.3)
+  for row in samples.odd_rows(edit rng).lines() {
+    cells = row.split(',').list() + [one_of(edit rng, notes)]
+    lines.push(
+      order
+        .map(at => if is_tidy or at == 5 {
+          "{cells[at]}"
+        } else {
+          respelled(edit rng, at, cells[at])
+        })
+        .join(",")
+    )
+    if rng.chance(0.03) { lines.push(one_of(edit rng, ["", ",,,,,", " ,\"\",,　,,"])) }
+  }
+
+  ending = one_of(edit rng, ["\n", "\r\n"])
+  "{one_of(edit rng, ["", "\u{feff}"])}{lines.join(ending)}{one_of(edit rng, ["", ending])}"
+}
+
+const one_line_notes: List<Str> = ["", "西友", "西友", "西友", "\u{feff}", "\"a, \"\"b\"\"\""]
+
+fn expect_same(all: Journal, entries: [Entry]) {
+  expect samples.histories_in(all) == plain.histories(entries)
+  expect all.months.map(month => (month.when, month.spent)) == plain.totals(entries)
+}
+
+test "a sound ledger is scanned as the plain reader reads it, in any number of parts" (seed: u32) {
+  var rng = random.new(seed)
+  text = sound_ledger(edit rng, one_line_notes)
+  expect_same(scan_bytes(text, rng.between(1, 5)), ledger.parse(text))
+}
+
+test "a line break in a quoted cell is never taken for the end of a row" (seed: u32) {
+  var rng = random.new(seed)
+  text = sound_ledger(edit rng, ["", "\"a\nb\"", "\"\n,,,,,\n\""])
+  expect_same(scan_bytes(text, 1), ledger.parse(text))
+  in_parts = scan_bytes(text, rng.between(2, 5)) catch GaveUp(_) { return }
+  expect_same(in_parts, ledger.parse(text))
+}
+
+fn damaged_ledger(edit rng: random.Rng) -> List<u8> {
+  var text = sound_ledger(edit rng, one_line_notes).into_bytes()
+  at = rng.below(text.size)
+  byte = one_of(edit rng, [",", "\"", "\r", "\n", " ", "0", ":", "-", "\u{0}", "あ"]).bytes[0]
+  match rng.below(4) {
+    0 => text[at] = byte
+    1 => text.insert(at, byte)
+    2 => text.push(byte)
+    else => text.truncate(at)
+  }
+
+  text
+}
+
+test "the scanner never accepts a damaged ledger that the plain reader refuses" (seed: u32) {
+  var rng = random.new(seed)
+  text = damaged_ledger(edit rng)
+  scanned = scan_bytes(text, rng.between(1, 3)) catch GaveUp(_) { return }
+  expect_same(scanned, ledger.parse(text))
+}
+
+test "a ledger that the scanner gives up on is still read, if it's sound" {
+  text = "\ndate,item,size,count,yen\n2024-01-05,milk,1L,1,210\n"
+  expect scan_bytes(text, 1) fails GaveUp {}
+  expect_same(from_bytes(text, 4), ledger.parse(text))
+}

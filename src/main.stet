@@ -2,11 +2,11 @@
 //
 // Reads a household ledger, and reports how much the household's own prices have risen.
 import cli
-import cores
 import io
 import system
 import time
 import ./inflation
+import ./ledger
 import ./links
 import ./reading
 import ./report
@@ -28,13 +28,17 @@ fn complain(exit_code: u8, message: Str) -> u8 {
 
 fn main() -> u8 {
   options = cli.read<Options>("price-index") catch e { return cli.report(e) }
-  input = io.reader_or_stdin(options.file?.path()).read_all() catch e { return complain(2, "{e}") }
-  ledger = reading.from_bytes(input, cores.count()) catch mistakes {
-    for message in mistakes.messages { _ = complain(1, message) }
-    return 1
+  all = reading.journal_of(options.file?.path()) catch e {
+    match e {
+      io.Error(reason) => return complain(2, "{reason}")
+      ledger.Mistakes(mistakes) => {
+        for message in mistakes.messages { _ = complain(1, message) }
+        return 1
+      }
+    }
   }
 
-  findings = inflation.measure(ledger, options.min_shared, options.base) catch refusal {
+  findings = inflation.measure(all, options.min_shared, options.base) catch refusal {
     return match refusal {
       :no_such_base(when) => complain(2, "--base: the ledger has no entries in {when}")
       :unrated_base(when) => complain(2, "--base: {when} shares too few items to be rated")

@@ -1,16 +1,79 @@
 // Reads a whole ledger into a journal, with each core scanning a part of it.
+import cores
+import io
 import parallel
 import ./journal { Journal, Part }
 import ./ledger { Layout }
 import ./scanner { GaveUp, Scanner }
 
+// Reads standard input if there's no path. A regular file is read a piece at a time.
+pub fn journal_of(path: Path?) -> Journal {
+  file = open_if_regular(path) else return from_bytes(io.reader_or_stdin(path).read_all())
+  size = file.size()
+  scan_file(file, size, part_count_for(size), piece_size) catch GaveUp(_) {
+    journal.of(ledger.parse(file.read_all()))
+  }
+}
+
+fn open_if_regular(path: Path?) -> io.File? {
+  named = path else return io.open_stdin()
+  if io.stat(named)?.kind == :file { io.open(named) } else { none }
+}
+
+fn from_bytes(text: [u8]) -> Journal {
+  scan_bytes(text, part_count_for(text.size)) catch GaveUp(_) { journal.of(ledger.parse(text)) }
+}
+
 // A part has at least this many bytes, or it isn't worth a thread.
 const least_part_size = 256 * 1024
 
-pub fn from_bytes(text: [u8], core_count: Int) -> Journal {
-  scan_bytes(text, (text.size / least_part_size).clamp(1, core_count)) catch GaveUp(_) {
-    journal.of(ledger.parse(text))
+fn part_count_for(size: Size) -> Size {
+  if size < 2 * least_part_size { 1 } else { min(size / least_part_size, cores.count()) }
+}
+
+const piece_size = 64 * 1024
+
+// Rows that start this near the end of a piece are left for the next, where they'll have a margin.
+const piece_overlap = 256
+
+fn scan_file(file: io.File, size: Size, part_count: Size, first_piece_size: Size) -> Journal {
+  var head = List<u8>.filled(min(size, 4096), 0)
+  read_fully(file, 0, edit head)
+  (layout, first_row) = read_header(head, is_all: head.size == size)
+  join(cores.map(List.filled_by(part_count, number => number), number => {
+    (from, stop) = share(first_row, size, number, part_count)
+    var buffer = List<u8>.filled(min(first_piece_size, size), 0), reader = Scanner(layout)
+    start = next_line_start(file, size, from)
+    var at = start
+    while at < stop {
+      edit piece = buffer.first_items(size - at)
+      read_fully(file, at, edit piece)
+      is_all = at + piece.size == size
+      reach = if is_all { piece.size } else { max(piece.size - piece_overlap, 0) }
+      scanned = reader.scan(piece, 0, min(reach, stop - at), is_all)
+      if scanned == 0 { buffer.grow_by(buffer.size, 0) }
+      at += scanned
+    }
+
+    Scanned { start, end: at, part: reader.into_part() }
+  }))
+}
+
+// Returns the first position from `from` on that follows a line break, or else the file's size.
+fn next_line_start(file: io.File, size: Size, from: Size) -> Size {
+  var buffer = [u8(0); 512]
+  for at in from - 1..size by buffer.size {
+    edit piece = buffer.first_items(size - at)
+    read_fully(file, at, edit piece)
+    if piece.find('\n') is some(found) { return at + found + 1 }
   }
+
+  size
+}
+
+// Gives up on a file that turns out to be shorter than it said.
+fn read_fully(file: io.File, at: Size, edit piece: [u8]) {
+  if file.read_at(at, edit piece) < piece.size { fail GaveUp {} }
 }
 
 fn scan_bytes(text: [u8], part_count: Size) -> Journal {

@@ -1,4 +1,5 @@
 import random
+import system { FakeDisk }
 import ./ledger { Entry }
 import ./plain
 import ./samples { one_of }
@@ -88,5 +89,30 @@ test "the scanner never accepts a damaged ledger that the plain reader refuses" 
 test "a ledger that the scanner gives up on is still read, if it's sound" {
   text = "\ndate,item,size,count,yen\n2024-01-05,milk,1L,1,210\n"
   expect scan_bytes(text, 1) fails GaveUp {}
-  expect_same(from_bytes(text, 4), ledger.parse(text))
+  expect_same(from_bytes(text), ledger.parse(text))
+}
+
+fn scan_as_file(text: [u8], part_count: Size, first_piece_size: Size) -> Journal {
+  var disk = FakeDisk.new()
+  disk.files["ledger.csv"] = text
+  with Fs, Disk, FileInfo, FileControl = take disk {
+    scan_file(io.open("ledger.csv"), text.size, part_count, first_piece_size)
+  }
+}
+
+test "a file is scanned as the plain reader reads it, wherever its pieces and parts end" (
+  seed: u32,
+) {
+  var rng = random.new(seed)
+  text = sound_ledger(edit rng, one_line_notes + ["long".repeat(200)[..]])
+  expect_same(scan_as_file(text, rng.between(1, 5), rng.between(1, 2000)), ledger.parse(text))
+  with_breaks = sound_ledger(edit rng, ["", "\"{"a\n".repeat(200)}\""])
+  expect_same(scan_as_file(with_breaks, 1, rng.between(1, 2000)), ledger.parse(with_breaks))
+}
+
+test "a damaged file is never accepted if the plain reader refuses it" (seed: u32) {
+  var rng = random.new(seed)
+  text = damaged_ledger(edit rng)
+  scanned = scan_as_file(text, rng.between(1, 3), rng.between(1, 2000)) catch GaveUp(_) { return }
+  expect_same(scanned, ledger.parse(text))
 }

@@ -19,14 +19,19 @@ pub fn days_into_month(usual: Packed) -> Size { packed.tag(usual) % 32 }
 
 pub type UsualProduct = Int where 0 <= it < 1 << 17
 
+// Completes a purchase whose tag has only its days into the month.
+pub fn with_product(usual: Packed, product: UsualProduct) -> Packed {
+  usual | packed.with_tag(0, product * 32)
+}
+
 type PartMonth { spent: Yen = 0, page: Page = Page {} }
 
 // A run of a month's rows is gathered in `open`, so that its page is allocated once, and exactly.
+// The yen of its usual purchases are only added up then.
 pub type Part {
   products: List<Product> = [],
   months: Map<YearMonth, PartMonth> = Map(),
-  date: time.Date? = none,
-  days_into_month: Int where 0 <= it < 31 = 0,
+  when: YearMonth? = none,
   open: PartMonth = PartMonth {},
 }
 
@@ -38,16 +43,16 @@ pub fn Part.add_product(edit self, label: Str, unit: Unit) -> Size {
   @products.size - 1
 }
 
-// Sets the date of the rows that are added next. At least one has to be.
-pub fn Part.turn_to(edit self, date: time.Date) {
-  if @date?.year_month() != date.year_month() { @close_month() }
-  (@date, @days_into_month) = (date, date.day - 1)
+// Sets the month of the rows that are added next. At least one has to be.
+pub fn Part.turn_to(edit self, when: YearMonth) {
+  if @when != when { @close_month() }
+  @when = when
 }
 
 fn Part.close_month(edit self) {
-  date = @date.take() else return
-  edit month = @months.get_or_insert(date.year_month(), PartMonth {})
-  month.spent += replace(edit @open.spent, 0)
+  when = @when.take() else return
+  edit month = @months.get_or_insert(when, PartMonth {})
+  month.spent += replace(edit @open.spent, 0) + @open.page.usual.sum(usual => packed.yen(usual))
   month.page.usual.extend(@open.page.usual)
   month.page.unusual.extend(@open.page.unusual)
   @open.page.usual.clear()
@@ -57,26 +62,24 @@ fn Part.close_month(edit self) {
 // Adds a row that has no unit price.
 pub fn Part.add_spending(edit self, yen: Int) { @open.spent += yen }
 
-pub inline fn Part.add_usual(
-  edit self,
-  product: UsualProduct,
-  size: UsualSize,
-  count: UsualCount,
-  yen: UsualYen,
-) {
-  @open.spent += yen
-  @open.page.usual.push(packed.of(product * 32 + @days_into_month, size, count, yen))
-}
+pub inline fn Part.add_usual(edit self, purchases: [Packed]) { @open.page.usual.extend(purchases) }
 
-pub fn Part.add_purchase(edit self, product: Size, size: Positive, count: Positive, yen: Paid) {
+pub fn Part.add_purchase(
+  edit self,
+  product: Size,
+  date: time.Date,
+  size: Positive,
+  count: Positive,
+  yen: Paid,
+) {
   if UsualProduct.of(product) is some(usual_product)
       and UsualSize.of(packed.whole(size) else 0) is some(usual_size)
       and UsualCount.of(packed.whole(count) else 0) is some(usual_count)
       and UsualYen.of(yen) is some(usual_yen) {
-    return @add_usual(usual_product, usual_size, usual_count, usual_yen)
+    purchase = packed.of(date.day - 1, usual_size, usual_count, usual_yen)
+    return @open.page.usual.push(with_product(purchase, usual_product))
   }
 
-  date = @date else panic("turn_to comes first")
   @open.spent += yen
   @open.page.unusual.push((product, Purchase { day: date.day_number(), yen, size, count }))
 }
@@ -113,11 +116,11 @@ pub fn of(entries: [Entry]) -> Journal {
 fn part_of(entries: [Entry]) -> Part {
   var part = Part(), numbers = Map<(Str, Str), Size>()
   for entry in entries {
-    part.turn_to(entry.date)
+    part.turn_to(entry.date.year_month())
     if entry.goods is some(goods) and Paid.of(entry.yen) is some(yen) {
       key = (goods.item[..], goods.size.unit.text())
       product = numbers.get_or_insert_by(key, () => part.add_product(goods.label, goods.size.unit))
-      part.add_purchase(product, goods.size.amount, goods.count, yen)
+      part.add_purchase(product, entry.date, goods.size.amount, goods.count, yen)
     } else {
       part.add_spending(entry.yen)
     }

@@ -24,8 +24,9 @@ test "a part may have more products than a tag can hold" {
   var part = Part()
   part.products = List.filled((1 << 17) + 1, Product { item: "a", label: "a", unit: :grams })
   last = part.add_product("B", :grams)
-  part.turn_to(time.Date { year: 2024, month: 1, day: 31 })
-  for product in [last - 2, last - 1, last] { part.add_purchase(product, 500, 1, 100) }
+  date = time.Date { year: 2024, month: 1, day: 31 }
+  part.turn_to(date.year_month())
+  for product in [last - 2, last - 1, last] { part.add_purchase(product, date, 500, 1, 100) }
   expect samples.histories_in(join([part])).map(each => (each.product.label, each.purchases.size))
     == [("a", 2), ("B", 1)]
 }

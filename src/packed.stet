@@ -18,6 +18,16 @@ pub fn of(tag: Tag, size: UsualSize, count: UsualCount, yen: UsualYen) -> Packed
   (u64(tag) << 42) | (u64(size) << 26) | (u64(count) << 21) | u64(yen)
 }
 
+// The same for any numbers, with no branch. Returns 0 unless the purchase is usual.
+pub inline fn of_any(tag: u64, size: u64, count: u64, yen: u64) -> Packed {
+  is_usual = (size -% 1 < (1 << 16) - 1) & (count -% 1 < (1 << 5) - 1) & (yen -% 1 < (1 << 21) - 1)
+  if is_usual { (tag <<% 42) | (size <<% 26) | (count <<% 21) | yen } else { 0 }
+}
+
+pub fn with_size(packed: Packed, new_size: UsualSize) -> Packed {
+  (u64(new_size) << 26) | (packed & ~(0xffff << 26))
+}
+
 pub fn tag(packed: Packed) -> Tag { Int(packed >> 42) }
 
 pub fn with_tag(packed: Packed, new_tag: Tag) -> Packed {
@@ -26,10 +36,12 @@ pub fn with_tag(packed: Packed, new_tag: Tag) -> Packed {
 
 pub fn size(packed: Packed) -> u16 { u16((packed >> 26) & 0xffff) }
 
+pub fn yen(packed: Packed) -> Int { Int(packed & 0x1f_ffff) }
+
 pub fn purchase(packed: Packed, day: time.DayNumber) -> Purchase {
   Purchase {
     day,
-    yen: Int(packed & 0x1f_ffff),
+    yen: yen(packed),
     size: Number.units(Int(size(packed)) * 1000),
     count: Number.units(Int((packed >> 21) & 0x1f) * 1000),
   }

@@ -2,15 +2,17 @@
 import cores
 import io
 import parallel
+import ./any_row { GaveUp }
+import ./batches
 import ./journal { Journal, Part }
 import ./ledger { Layout }
-import ./scanner { GaveUp, Scanner }
+import ./scanner { Scanner }
 
 // Reads standard input if there's no path. A regular file is read a piece at a time.
 pub fn journal_of(path: Path?) -> Journal {
   file = open_if_regular(path) else return from_bytes(io.reader_or_stdin(path).read_all())
   size = file.size()
-  scan_file(file, size, part_count_for(size), piece_size) catch GaveUp(_) {
+  scan_file(file, size, part_count_for(size), scanner.piece_size) catch GaveUp(_) {
     journal.of(ledger.parse(file.read_all()))
   }
 }
@@ -21,7 +23,9 @@ fn open_if_regular(path: Path?) -> io.File? {
 }
 
 fn from_bytes(text: [u8]) -> Journal {
-  scan_bytes(text, part_count_for(text.size)) catch GaveUp(_) { journal.of(ledger.parse(text)) }
+  scan_bytes(text, part_count_for(text.size), scanner.piece_size) catch GaveUp(_) {
+    journal.of(ledger.parse(text))
+  }
 }
 
 // A part has at least this many bytes, or it isn't worth a thread.
@@ -31,44 +35,17 @@ fn part_count_for(size: Size) -> Size {
   if size < 2 * least_part_size { 1 } else { min(size / least_part_size, cores.count()) }
 }
 
-const piece_size = 64 * 1024
-
-// Rows that start this near the end of a piece are left for the next, where they'll have a margin.
-const piece_overlap = 256
-
-fn scan_file(file: io.File, size: Size, part_count: Size, first_piece_size: Size) -> Journal {
-  var head = List<u8>.filled(min(size, 4096), 0)
-  read_fully(file, 0, edit head)
-  (layout, first_row) = read_header(head, is_all: head.size == size)
-  join(cores.map(List.filled_by(part_count, number => number), number => {
-    (from, stop) = share(first_row, size, number, part_count)
-    var buffer = List<u8>.filled(min(first_piece_size, size), 0), reader = Scanner(layout)
-    start = next_line_start(file, size, from)
-    var at = start
-    while at < stop {
-      edit piece = buffer.first_items(size - at)
-      read_fully(file, at, edit piece)
-      is_all = at + piece.size == size
-      reach = if is_all { piece.size } else { max(piece.size - piece_overlap, 0) }
-      scanned = reader.scan(piece, 0, min(reach, stop - at), is_all)
-      if scanned == 0 { buffer.grow_by(buffer.size, 0) }
-      at += scanned
-    }
-
-    Scanned { start, end: at, part: reader.into_part() }
+fn scan_file(file: io.File, size: Size, part_count: Size, piece_size: Size) -> Journal {
+  header = read_header(size, (at, edit piece) => read_fully(file, at, edit piece))
+  join(cores.map(header.shares(size, part_count), share => {
+    scan_share(
+      header.layout,
+      share,
+      size,
+      piece_size,
+      (at, edit piece) => read_fully(file, at, edit piece),
+    )
   }))
-}
-
-// Returns the first position from `from` on that follows a line break, or else the file's size.
-fn next_line_start(file: io.File, size: Size, from: Size) -> Size {
-  var buffer = [u8(0); 512]
-  for at in from - 1..size by buffer.size {
-    edit piece = buffer.first_items(size - at)
-    read_fully(file, at, edit piece)
-    if piece.find('\n') is some(found) { return at + found + 1 }
-  }
-
-  size
 }
 
 // Gives up on a file that turns out to be shorter than it said.
@@ -76,27 +53,67 @@ fn read_fully(file: io.File, at: Size, edit piece: [u8]) {
   if file.read_at(at, edit piece) < piece.size { fail GaveUp {} }
 }
 
-fn scan_bytes(text: [u8], part_count: Size) -> Journal {
-  (layout, first_row) = read_header(text, is_all: true)
-  join(parallel.filled_by(part_count, number => {
-    (from, stop) = share(first_row, text.size, number, part_count)
-    start = min(from + text[from - 1..].find_or_end('\n'), text.size)
-    var reader = Scanner(layout)
-    end = reader.scan(text, start, stop, is_all: true)
-    Scanned { start, end, part: reader.into_part() }
+fn scan_bytes(text: [u8], part_count: Size, piece_size: Size) -> Journal {
+  header = read_header(text.size, (at, edit piece) => piece.copy_from(text[at..at + piece.size]))
+  join(parallel.map(header.shares(text.size, part_count), share => {
+    scan_share(
+      header.layout,
+      share,
+      text.size,
+      piece_size,
+      (at, edit piece) => piece.copy_from(text[at..at + piece.size]),
+    )
   }))
 }
 
-// Returns the layout, and where the first row starts.
-fn read_header(text: [u8], is_all: Bool) -> (Layout, Size) {
-  end = scanner.row_end(text, 0) else if is_all { text.size } else { fail GaveUp {} }
-  (ledger.layout(text[..end]) else fail GaveUp {}, end)
+data Header { layout: Layout, first_row: Size }
+
+// `size` is the ledger's, and `fill` reads a piece of it from a position.
+fn read_header<E>(size: Size, fill: fn(Size, edit [u8]) fails E | GaveUp) -> Header {
+  var head = List<u8>.filled(min(size, 4096), 0)
+  fill(0, edit head)
+  end = scanner.row_end(head, 0) else if head.size == size { size } else { fail GaveUp {} }
+  Header { layout: ledger.layout(head[..end]) else fail GaveUp {}, first_row: end }
 }
 
 // A part has the rows that start within its share of the bytes.
-fn share(first_row: Size, size: Size, number: Size, part_count: Size) -> (Size, Size) {
-  each = (size - first_row).ceil_div(part_count)
-  (min(first_row + number * each, size), min(first_row + (number + 1) * each, size))
+data Share { from: Size, stop: Size }
+
+fn Header.shares(self, size: Size, part_count: Size) -> List<Share> {
+  each = (size - @first_row).ceil_div(part_count)
+  List.filled_by(part_count, number => Share {
+    from: min(@first_row + number * each, size),
+    stop: min(@first_row + (number + 1) * each, size),
+  })
+}
+
+fn scan_share<E>(
+  layout: Layout,
+  share: Share,
+  size: Size,
+  piece_size: Size,
+  fill: fn(Size, edit [u8]) fails E | GaveUp,
+) -> Scanned {
+  var window = List<u8>.filled(batches.window_size, 0), reader = Scanner(layout)
+  var start = share.from - 1
+  loop {
+    edit piece = window[..min(512, size - start)]
+    fill(start, edit piece)
+    line_end = piece.find('\n')
+    start += line_end.map(at => at + 1) else piece.size
+    if line_end is not none or start == size { break }
+  }
+
+  var at = start
+  while at < share.stop {
+    filled = min(piece_size, size - at)
+    fill(at, edit window[..filled])
+    scanned = reader.scan(edit window, filled, 0, share.stop - at, is_last: at + filled == size)
+    if scanned == 0 { fail GaveUp {} }  // The row is longer than a piece.
+    at += scanned
+  }
+
+  Scanned { start, end: at, part: reader.into_part() }
 }
 
 data Scanned { start: Size, end: Size, part: Part }

@@ -54,14 +54,14 @@ fn expect_same(all: Journal, entries: [Entry]) {
 test "a sound ledger is scanned as the plain reader reads it, in any number of parts" (seed: u32) {
   var rng = random.new(seed)
   text = sound_ledger(edit rng, one_line_notes)
-  expect_same(scan_bytes(text, rng.between(1, 5)), ledger.parse(text))
+  expect_same(scan_bytes(text, rng.between(1, 5), scanner.piece_size), ledger.parse(text))
 }
 
 test "a line break in a quoted cell is never taken for the end of a row" (seed: u32) {
   var rng = random.new(seed)
   text = sound_ledger(edit rng, ["", "\"a\nb\"", "\"\n,,,,,\n\""])
-  expect_same(scan_bytes(text, 1), ledger.parse(text))
-  in_parts = scan_bytes(text, rng.between(2, 5)) catch GaveUp(_) { return }
+  expect_same(scan_bytes(text, 1, scanner.piece_size), ledger.parse(text))
+  in_parts = scan_bytes(text, rng.between(2, 5), scanner.piece_size) catch GaveUp(_) { return }
   expect_same(in_parts, ledger.parse(text))
 }
 
@@ -82,21 +82,21 @@ fn damaged_ledger(edit rng: random.Rng) -> List<u8> {
 test "the scanner never accepts a damaged ledger that the plain reader refuses" (seed: u32) {
   var rng = random.new(seed)
   text = damaged_ledger(edit rng)
-  scanned = scan_bytes(text, rng.between(1, 3)) catch GaveUp(_) { return }
+  scanned = scan_bytes(text, rng.between(1, 3), scanner.piece_size) catch GaveUp(_) { return }
   expect_same(scanned, ledger.parse(text))
 }
 
 test "a ledger that the scanner gives up on is still read, if it's sound" {
   text = "\ndate,item,size,count,yen\n2024-01-05,milk,1L,1,210\n"
-  expect scan_bytes(text, 1) fails GaveUp {}
+  expect scan_bytes(text, 1, scanner.piece_size) fails GaveUp {}
   expect_same(from_bytes(text), ledger.parse(text))
 }
 
-fn scan_as_file(text: [u8], part_count: Size, first_piece_size: Size) -> Journal {
+fn scan_as_file(text: [u8], part_count: Size, piece_size: Size) -> Journal {
   var disk = FakeDisk.new()
   disk.files["ledger.csv"] = text
   with Fs, Disk, FileInfo, FileControl = take disk {
-    scan_file(io.open("ledger.csv"), text.size, part_count, first_piece_size)
+    scan_file(io.open("ledger.csv"), text.size, part_count, piece_size)
   }
 }
 
@@ -105,14 +105,23 @@ test "a file is scanned as the plain reader reads it, wherever its pieces and pa
 ) {
   var rng = random.new(seed)
   text = sound_ledger(edit rng, one_line_notes + ["long".repeat(200)[..]])
-  expect_same(scan_as_file(text, rng.between(1, 5), rng.between(1, 2000)), ledger.parse(text))
+  expect_same(scan_as_file(text, rng.between(1, 5), rng.between(1200, 3000)), ledger.parse(text))
   with_breaks = sound_ledger(edit rng, ["", "\"{"a\n".repeat(200)}\""])
-  expect_same(scan_as_file(with_breaks, 1, rng.between(1, 2000)), ledger.parse(with_breaks))
+  expect_same(scan_as_file(with_breaks, 1, rng.between(1200, 3000)), ledger.parse(with_breaks))
 }
 
 test "a damaged file is never accepted if the plain reader refuses it" (seed: u32) {
   var rng = random.new(seed)
   text = damaged_ledger(edit rng)
-  scanned = scan_as_file(text, rng.between(1, 3), rng.between(1, 2000)) catch GaveUp(_) { return }
+  scanned = scan_as_file(text, rng.between(1, 3), rng.between(1200, 3000)) catch GaveUp(_) {
+    return
+  }
+
   expect_same(scanned, ledger.parse(text))
+}
+
+test "a row that's longer than a piece is left to the plain reader" {
+  item = "m".repeat(each(65_500..65_520))
+  text = "date,item,size,count,yen\n2024-01-05,{item},1L,1,210{each("", "\n")}"
+  expect_same(from_bytes(text), ledger.parse(text))
 }

@@ -1,54 +1,72 @@
 // Reads a ledger's rows quickly, straight into a journal's part.
 //
 // It only reads sound rows. On anything else it gives up, and leaves it to ./ledger to say what's
-// wrong. Cells in their commonest form are read here, and any other by the code that ./ledger uses.
+// wrong. Rows such as `2024/1/5,牛乳,900ml,2,420` are read here, a batch at a time, and any other
+// goes to ./any_row.
 import csv
-import hint
-import masks
-import time
-import unicode
+import cpu/simd512
+import ./any_row { GaveUp, Row }
+import ./batches { Batch, Cells, most_rows, window_size }
 import ./journal { Part, UsualProduct }
-import ./ledger { Column, Layout }
-import ./measures { Measure }
-import ./memo { Cell, Memo }
+import ./labels { Key, Labels, Meaning }
+import ./ledger { Layout }
+import ./measures { Unit }
 import ./packed { UsualCount, UsualSize, UsualYen }
-import ./typed { Positive }
+import ./words
 
-pub data GaveUp {}
+// The most of a window that a piece of the ledger may fill.
+pub const piece_size = (1 << 16) - 2
 
-// `unit` is a position in `units`, and `usual` is the amount if that's a UsualSize, or else 0.
-data KnownSize { amount: Positive, usual: u16, unit: u32 }
-
+// `month` is how the open month's dates begin, and `day_count` is its length, or 0 if that's
+// unknown. `units` has what each spelling of a unit stands for.
 pub type Scanner {
   layout: Layout,
   part: Part = Part(),
-  date_cell: List<u8> = [],
-  date_size: Int = -1,
-  units: List<measures.Unit> = [],
-  unit_numbers: Map<Text, u32> = Map(),
-  items: Memo<Size> = Memo.new(16_384),
-  sizes: Memo<KnownSize?> = Memo.new(8192),
-  counts: Memo<Positive> = Memo.new(256),
-  amounts: Memo<Int> = Memo.new(2048),
+  month: u64 = 0,
+  day_count: u64 = 0,
+  labels: Labels = Labels(),
+  units: Map<u64, (Unit, u16)?> = Map(),
+  others: any_row.Reader = any_row.Reader(),
 }
 
 pub fn Scanner.new(layout: Layout) -> Scanner { Scanner { layout } }
 
 pub fn Scanner.into_part(take self) -> Part { @part }
 
-// Reads the rows that start from `start` up to `stop`, and returns where the next one starts. If
-// the ledger goes on after `text`, it leaves out a last row that may be cut short.
-pub fn Scanner.scan(edit self, text: [u8], start: Size, stop: Size, is_all: Bool) -> Size {
-  var bounds = List<Size>.filled(@layout.width + 1, 0), at = start
-  loop {
-    at = @scan_simple_rows(text, at, stop, edit bounds)
-    if at >= stop { break }
-    end = row_end(text, at) else if is_all { text.size } else { break }
-    @add_csv_row(text[at..end])
-    at = end
+// The window begins with `size` bytes of the ledger. This reads the rows that start from `start` up
+// to `stop`, and returns where the next one starts. Unless the ledger ends there, it leaves out a
+// last row that may be cut short.
+pub fn Scanner.scan(
+  edit self,
+  edit window: [u8],
+  size: Size,
+  start: Size,
+  stop: Size,
+  is_last: Bool,
+) -> Size {
+  require window.size == window_size, start <= size <= piece_size
+
+  end = if is_last {
+    size
+  } else {
+    start + (window[start..size].find_last('\n') else return start) + 1
   }
 
-  if text[start..at].utf8() is none { fail GaveUp {} }
+  if window[start..end].utf8() is none { fail GaveUp {} }
+  window[end] = '"'
+  var batch = Batch(@layout.width), lanes = Lanes {}, at = start
+  while at < min(stop, end) {
+    at = batch.split(window, u16(at), stop)
+    if batch.row_count > 0 {
+      lanes.read(window, batch, @layout)
+      @add_batch(window, batch, lanes)
+    } else {
+      next = row_end(window[..end], at) else if is_last { end } else { break }
+      @add_csv_row(window[at..next])
+      at = next
+    }
+  }
+
   at
 }
 
@@ -63,176 +81,186 @@ pub fn row_end(text: [u8], start: Size) -> Size? {
   none
 }
 
-const block_size = 64
-
-// Stops at the first row that has a quote or the wrong number of cells, or is too near the end of
-// the text for a margin. It fills `bounds` with where each cell starts, and where one more would.
-simd fn Scanner.scan_simple_rows(
-  edit self,
-  text: [u8],
-  start: Size,
-  stop: Size,
-  edit bounds: [Size],
-) -> Size {
-  var at = start
-  while at < stop {
-    bounds[0] = at
-    var count: Size = 1, from = at, breaks: u64 = 0
-    loop {
-      if from + block_size + memo.margin > text.size { return at }
-      block = text[from..from + block_size]
-      breaks = masks.bitmask_x64(k => (block[k] == '\n') | (block[k] == '\r') | (block[k] == '"'))
-      var commas = masks.bitmask_x64(k => block[k] == ',') & (breaks ^ (breaks -% 1))
-      while commas != 0 {
-        if count >= bounds.size { return at }
-        bounds[count] = from + masks.first_set_bit(commas) + 1
-        count += 1
-        commas = masks.clear_first_set_bit(commas)
-      }
-
-      if breaks != 0 { break }
-      from += block_size
-    }
-
-    end = from + masks.first_set_bit(breaks)
-    if count != bounds.size - 1 { return at }
-    bounds[count] = end + 1
-    if text[end] == '\n' {
-      at = end + 1
-    } else if text[end] == '\r' and text[end + 1] == '\n' {
-      at = end + 2
-    } else {
-      return at
-    }
-
-    @add_row(text, bounds)
-  }
-
-  at
-}
-
-// Has the library split the row, and then lays its cells out as a simple row's are.
-simd fn Scanner.add_csv_row(edit self, row: [u8]) {
-  if row == "\n" or row == "\r\n" { return }
-  var reader = csv.reader_with_blank_lines(row.utf8() else fail GaveUp {}, ',')
+fn Scanner.add_csv_row(edit self, text: [u8]) {
+  if text == "\n" or text == "\r\n" { return }
+  var reader = csv.reader_with_blank_lines(text.utf8() else fail GaveUp {}, ',')
   has_row = reader.next() catch _ { fail GaveUp {} }
   if not has_row or reader.row.size != @layout.width { fail GaveUp {} }
-  var text = List<u8>(), bounds: List<Size> = [0]
-  for cell in reader.row {
-    text.extend(cell)
-    text.push(',')
-    bounds.push(text.size)
-  }
-
-  text.grow_by(memo.margin, 0)
-  @add_row(text, bounds)
-}
-
-inline fn Scanner.cell(self, text: [u8], bounds: [Size], column: Column) -> Cell {
-  from text
-
-  position = @layout.positions[Int(column)]
-  Cell { text, start: bounds[position], end: bounds[position + 1] - 1 }
-}
-
-inline fn Scanner.add_row(edit self, text: [u8], bounds: [Size]) {
-  date = @cell(text, bounds, :date)
-  if date.size() != @date_size or not date.begins(@date_cell) {
-    if not @turn_to(date) { return @expect_blank(text, bounds) }
-  }
-
-  yen_cell = @cell(text, bounds, :yen)
-  yen = short_number(yen_cell)
-    else @amounts.recall(yen_cell, 0, () => typed.yen(tidied(yen_cell)) else fail GaveUp {})
-  size_cell = @cell(text, bounds, :size)
-  size = @sizes.recall(size_cell, 0, () => read_size(size_cell, edit @units, edit @unit_numbers))
-    else return @part.add_spending(yen)
-  item = @cell(text, bounds, :item)
-  count = @cell(text, bounds, :count)
-  if yen <= 0 { return @add_unpaid(item, count, yen) }
-  product = @items.recall(item, size.unit, () => @part.add_product(label(item), @units[size.unit]))
-  if count.size() == 1
-      and UsualCount.of(Int(count.text[count.start]) - '0') is some(packages)
-      and packages <= 9
-      and UsualProduct.of(product) is some(usual_product)
-      and UsualSize.of(size.usual) is some(usual_size)
-      and UsualYen.of(yen) is some(usual_yen) {
-    @part.add_usual(usual_product, usual_size, packages, usual_yen)
-  } else {
-    hint.cold_path()
-    @part.add_purchase(product, size.amount, @count(count), yen)
-  }
-}
-
-// Returns false if the cell isn't a date.
-fn Scanner.turn_to(edit self, cell: Cell) -> Bool {
-  date = simple_date(cell.bytes()) else typed.date(tidied(cell)) else return false
-  @part.turn_to(date)
-  @date_size = cell.size()
-  @date_cell.clear()
-  @date_cell.extend(cell.text[cell.start..cell.end + memo.margin])
-  true
-}
-
-fn Scanner.expect_blank(self, text: [u8], bounds: [Size]) {
-  for column in Column.all {
-    if not trimmed(@cell(text, bounds, column)).is_empty() { fail GaveUp {} }
-  }
-}
-
-// A gift or a refund has no unit price, but its cells have to be sound.
-fn Scanner.add_unpaid(edit self, item: Cell, count: Cell, yen: Int) {
-  _ = (label(item), @count(count))
-  @part.add_spending(yen)
-}
-
-fn Scanner.count(edit self, cell: Cell) -> Positive {
-  @counts.recall(cell, 0, () => {
-    if trimmed(cell).is_empty() { 1 } else { typed.positive(tidied(cell)) else fail GaveUp {} }
+  [date, item, size, count, yen] = @layout.positions
+  cells = reader.row[..]
+  @add_any_row(Row {
+    date: cells[date],
+    item: cells[item],
+    size: cells[size],
+    count: cells[count],
+    yen: cells[yen],
   })
 }
 
-// Returns none for a blank cell.
-fn read_size(
-  cell: Cell,
-  edit units: List<measures.Unit>,
-  edit numbers: Map<Text, u32>,
-) -> KnownSize? {
-  if trimmed(cell).is_empty() { return none }
-  Measure { amount, unit } = measures.parse(tidied(cell)) else fail GaveUp {}
-  number = numbers.get_or_insert(unit.text(), u32(units.size))
-  if number == units.size { units.push(unit) }
-  KnownSize { amount, usual: u16.of(packed.whole(amount) else 0) else 0, unit: number }
+fn Scanner.add_any_row(edit self, row: Row) {
+  @others.add(edit @part, row)
+  @day_count = 0
 }
 
-fn trimmed(cell: Cell) -> Str { unicode.trim(cell.bytes().utf8() else fail GaveUp {}) }
+type Numbers = [u64; most_rows]
 
-fn tidied(cell: Cell) -> Text { typed.tidy(trimmed(cell)) }
-
-fn label(item: Cell) -> Str {
-  name = trimmed(item)
-  if name.is_empty() { fail GaveUp {} }
-  name
+// What a batch's cells say, if they're in their commonest form.
+// - `months` has how each date begins, and `days` has its day, or 0.
+// - `purchases` has the days into the month as its tag, and the size's number. It's 0 for a row
+//   that isn't such a purchase.
+// - `shapes` has the unit's spelling, and the item's size in its top byte.
+data Lanes {
+  dates: Cells = Cells {},
+  items: Cells = Cells {},
+  sizes: Cells = Cells {},
+  counts: Cells = Cells {},
+  yen: Cells = Cells {},
+  months: Numbers = [0; most_rows],
+  days: Numbers = [0; most_rows],
+  purchases: Numbers = [0; most_rows],
+  shapes: Numbers = [0; most_rows],
+  homes: Numbers = [0; most_rows],
 }
 
-// Reads one to eight digits, all at once.
-inline fn short_number(cell: Cell) -> Int? {
-  if not (1 <= cell.size() <= 8) { return none }
-  digits = (cell.text.load_le64(cell.start) ^ 0x3030_3030_3030_3030) <<% (64 - 8 * cell.size())
-  if (((digits +% 0x7676_7676_7676_7676) | digits) & 0x8080_8080_8080_8080) != 0 { return none }
-  pairs = ((digits *% (1 + (10 << 8))) >> 8) & 0x00ff_00ff_00ff_00ff
-  fours = ((pairs *% (1 + (100 << 16))) >> 16) & 0x0000_ffff_0000_ffff
-  Int((fours *% (1 + (10_000 << 32))) >> 32)
+simd fn Lanes.read(edit self, window: [u8], batch: Batch, layout: Layout) {
+  require window.size == window_size
+
+  simd512.enable()
+  [date_at, item_at, size_at, count_at, yen_at] = layout.positions
+  batch.load(window, date_at, edit @dates)
+  batch.load(window, item_at, edit @items)
+  batch.load(window, size_at, edit @sizes)
+  batch.load(window, count_at, edit @counts)
+  batch.load(window, yen_at, edit @yen)
+  for row in 0..batch.row_count {
+    @days[row] = window.load_le64(Int(@dates.starts[row]) + 2)
+    @homes[row] = window.load_le64(@items.starts[row] +% (max(@items.sizes[row], 8) - 8))
+  }
+
+  for row in 0..batch.row_count {
+    date = @dates.words[row]
+    @months[row] = date & words.mask(words.month_size(date))
+    @days[row] = words.day(date, @days[row], @dates.sizes[row])
+    name = words.mask(@items.sizes[row])
+    @homes[row] = u64(labels.home(@items.words[row] & name, @homes[row] & name))
+  }
+
+  for row in 0..batch.row_count {
+    (size, item_size) = (u64(@sizes.sizes[row]), u64(@items.sizes[row]))
+    digit_count = words.digit_count(@sizes.words[row])
+    amount = words.number(@sizes.words[row], digit_count)
+    count = (@counts.words[row] & 0xff) ^ '0'
+    yen = words.number(@yen.words[row], @yen.sizes[row])
+    is_simple = (digit_count < size)
+      & (size <= 8)
+      & (item_size -% 1 < labels.longest)
+      & (@counts.sizes[row] == 1)
+      & (count <= 9)
+    purchase = packed.of_any((@days[row] -% 1) & 31, amount, count, yen)
+    @purchases[row] = if is_simple { purchase } else { 0 }
+    @shapes[row] = words.rest(@sizes.words[row], size, digit_count) | (item_size <<% 56)
+  }
 }
 
-// Reads a date such as 2024/1/5 or 2024-01-05.
-fn simple_date(cell: [u8]) -> time.Date? {
-  if cell.size < 8 or cell[4] is not '/' | '-' | '.' { return none }
-  month_end = if cell[6] == cell[4] { 6 } else { 7 }
-  if cell[month_end] != cell[4] { return none }
-  time.Date.of(
-    try cell[..4].parse_digits(10),
-    try cell[5..month_end].parse_digits(10),
-    try cell[month_end + 1..].parse_digits(10),
-  )
+inline fn Lanes.key(self, window: [u8], row: Size) -> Key {
+  from window
+
+  start = Int(@items.starts[row])
+  Key {
+    bytes: window[start..start + labels.longest],
+    size: @items.sizes[row],
+    shape: @shapes[row],
+    home: Int(@homes[row]),
+  }
+}
+
+simd fn Scanner.add_batch(edit self, window: [u8], batch: Batch, lanes: Lanes) {
+  require window.size == window_size
+
+  var ready = [u64(0); most_rows], row: Size = 0
+  loop {
+    var ready_count: Size = 0
+    while row < batch.row_count {
+      if lanes.months[row] != @month or lanes.days[row] -% 1 >= @day_count { break }
+      if lanes.purchases[row] == 0 { break }
+      meaning = @labels.get(lanes.key(window, row)) else break
+      ready[ready_count] = finished(lanes.purchases[row], meaning) else break
+      ready_count += 1
+      row += 1
+    }
+
+    @part.add_usual(ready[..ready_count])
+    if row == batch.row_count { return }
+    if not @add_or_learn(window, batch, lanes, row) { continue }
+    row += 1
+  }
+}
+
+// Puts in the product, and converts the size to its unit. Returns none if that's too large to pack.
+inline fn finished(purchase: u64, meaning: Meaning) -> u64? {
+  size = try UsualSize.of(Int(packed.size(purchase)) * meaning.factor)
+  journal.with_product(packed.with_size(purchase, size), try UsualProduct.of(meaning.product))
+}
+
+// Deals with a row that `add_batch` stopped at. Returns false if it has instead learned the month
+// or the product, so that the row can be tried again.
+simd fn Scanner.add_or_learn(
+  edit self,
+  window: [u8],
+  batch: Batch,
+  lanes: Lanes,
+  row: Size,
+) -> Bool {
+  [date, item, size, count, yen] = @layout.positions
+  if lanes.months[row] != @month or lanes.days[row] -% 1 >= @day_count {
+    if lanes.days[row] != 0 and any_row.simple_date(batch.cell(window, row, date)) is some(day) {
+      @part.turn_to(day.year_month())
+      (@month, @day_count) = (lanes.months[row], u64(day.year_month().last_day().day))
+      if lanes.days[row] <= @day_count { return false }
+    }
+  } else if lanes.sizes.sizes[row] == 0 {
+    if signed_number(lanes.yen.words[row], lanes.yen.sizes[row]) is some(amount) {
+      @part.add_spending(amount)
+      return true
+    }
+  } else if lanes.purchases[row] != 0 and @learn(lanes.key(window, row)) {
+    return false
+  }
+
+  @add_any_row(Row {
+    date: batch.cell(window, row, date),
+    item: batch.cell(window, row, item),
+    size: batch.cell(window, row, size),
+    count: batch.cell(window, row, count),
+    yen: batch.cell(window, row, yen),
+  })
+
+  true
+}
+
+fn signed_number(word: u64, size: u64) -> Int? {
+  is_negative = (word & 0xff) == '-' and 1 < size <= 8
+  amount =
+    Int(if is_negative { words.number(word >> 8, size - 1) } else { words.number(word, size) })
+  if amount == 0 { none } else if is_negative { -amount } else { amount }
+}
+
+// Returns false if the key was known already, or can't be kept.
+inline fn Scanner.learn(edit self, key: Key) -> Bool {
+  if @labels.get(key) is not none { return false }
+  slot = @labels.free_slot(key) else return false
+  spelling = key.shape & words.mask(7)
+  (unit, factor) = @units.get_or_insert_by(spelling, () => read_unit(spelling)) else return false
+  product = @part.add_product(any_row.label(key.bytes[..key.size]), unit)
+  @labels.put(slot, key, Meaning { product: u32(product), factor })
+  true
+}
+
+// Returns what a size stands for, for each 1 of its number, if that doesn't depend on the number.
+fn read_unit(spelling: u64) -> (Unit, u16)? {
+  bytes = spelling.le_bytes()
+  one = any_row.tidied(concat(["1", bytes[..7].cut(0xff).0]))
+  if one.get(1) is some('0'..='9' | '.' | ',') { return none }
+  size = try measures.parse(one)
+  (size.unit, try u16.of(try packed.whole(size.amount)))
 }

@@ -24,12 +24,17 @@ pub fn with_product(usual: Packed, product: UsualProduct) -> Packed {
   usual | packed.with_tag(0, product * 32)
 }
 
+// A product as it was typed, and the part's position when it was added.
+data Spelling { label: Text, unit: Unit, position: Size }
+
 type PartMonth { spent: Yen = 0, page: Page = Page {} }
 
 // A run of a month's rows is gathered in `open`, so that its page is allocated once, and exactly.
-// The yen of its usual purchases are only added up then.
+// The yen of its usual purchases are only added up then. `position` says how far into the ledger
+// the rows that are being added are.
 pub type Part {
-  products: List<Product> = [],
+  pub position: Size = 0,
+  products: List<Spelling> = [],
   months: Map<YearMonth, PartMonth> = Map(),
   when: YearMonth? = none,
   open: PartMonth = PartMonth {},
@@ -39,7 +44,7 @@ pub fn Part.new() -> Part { Part {} }
 
 // Returns the part's number for the product. Adding one twice does no harm.
 pub fn Part.add_product(edit self, label: Str, unit: Unit) -> Size {
-  @products.push(Product { item: typed.tidy(label), label, unit })
+  @products.push(Spelling { label, unit, position: @position })
   @products.size - 1
 }
 
@@ -110,11 +115,11 @@ pub fn of(entries: [Entry]) -> Journal {
     result.months[i - 1].when < result.months[i].when
   }
 
-  join([part_of(entries)])
+  join([part_of(entries, 0)])
 }
 
-fn part_of(entries: [Entry]) -> Part {
-  var part = Part(), numbers = Map<(Str, Str), Size>()
+fn part_of(entries: [Entry], position: Size) -> Part {
+  var part = Part { position }, numbers = Map<(Str, Str), Size>()
   for entry in entries {
     part.turn_to(entry.date.year_month())
     if entry.goods is some(goods) and Paid.of(entry.yen) is some(yen) {
@@ -129,7 +134,6 @@ fn part_of(entries: [Entry]) -> Part {
   part
 }
 
-// The parts have to be in the ledger's order, since a product keeps the label that it first had.
 pub fn join(take parts: List<Part>) -> Journal {
   (all_products, numbers) = merge_products(parts)
   var by_month = Map<YearMonth, Month>()
@@ -152,27 +156,48 @@ pub fn join(take parts: List<Part>) -> Journal {
   Journal { products: all_products, numbers, months }
 }
 
+// A product keeps the label that it first had in the ledger.
 fn merge_products(parts: [Part]) -> (List<Product>, List<List<u32>>) {
-  var seen = Map<(Str, Str), u32>(), firsts = List<read Product>(), numbers = List<List<u32>>()
+  // Most spellings are in every part, so they're made unique before they're tidied and sorted.
+  var seen = Map<(Str, Str), u32>(), numbers = List<List<u32>>()
+  var typed_as = List<Product>(), first_seen = List<(Size, Size)>()
+  seen.reserve(parts.map(part => part.products.size).max() else 0)
   for part in parts {
     var of_part = List<u32>()
-    for product in part.products {
-      number = seen.get_or_insert(product.key(), u32(firsts.size))
-      if number == firsts.size { firsts.push(product) }
+    for at, Spelling { label, unit, position } in part.products {
+      number = seen.get_or_insert((label[..], unit.text()), u32(typed_as.size))
+      if number == typed_as.size {
+        typed_as.push(Product { item: typed.tidy(label), label, unit })
+        first_seen.push((position, at))
+      }
+
+      first_seen[number] = min(first_seen[number], (position, at))
       of_part.push(number)
     }
 
     numbers.push(of_part)
   }
 
-  order = List.filled_by(firsts.size, at => u32(at)).sorted_by(at => firsts[at].key())
-  var positions = List<u32>.filled(order.size, 0)
-  for position, at in order { positions[at] = u32(position) }
+  var order = List.filled_by(typed_as.size, at => u32(at))
+  order.sort_by(at => typed_as[at].item[..])
+  var merged = List<Product>(), positions = List<u32>.filled(order.size, 0), start: Size = 0
+  while start < order.size {
+    var end = start + 1
+    while end < order.size and typed_as[order[end]].item == typed_as[order[start]].item { end += 1 }
+    order[start..end].sort_by(at => (typed_as[at].unit.text(), first_seen[at]))
+    for i, at in order[start..end] {
+      if i == 0 or merged[merged.size - 1].unit != typed_as[at].unit { merged.push(typed_as[at]) }
+      positions[at] = u32(merged.size - 1)
+    }
+
+    start = end
+  }
+
   for edit of_part in numbers {
     for edit number in of_part { number = positions[number] }
   }
 
-  (order.map(at => copy firsts[at]), numbers)
+  (merged, numbers)
 }
 
 // Passes on each of the month's purchases with its product's position, in no particular order.

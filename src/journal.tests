@@ -14,15 +14,14 @@ test "a journal has the plain version's purchases and totals, however it's cut i
   entries = samples.entries(samples.odd_rows(edit rng))
   expect_plain(of(entries), entries)
   [a, b] = [rng.between(0, entries.size), rng.between(0, entries.size)].sorted() else return
-  expect_plain(
-    join([part_of(entries[..a]), part_of(entries[a..b]), part_of(entries[b..])]),
-    entries,
-  )
+  parts =
+    [(b, entries.size), (0, a), (a, b)].map(((start, end)) => part_of(entries[start..end], start))
+  expect_plain(join(parts), entries)
 }
 
 test "a part may have more products than a tag can hold" {
   var part = Part()
-  part.products = List.filled((1 << 17) + 1, Product { item: "a", label: "a", unit: :grams })
+  part.products = List.filled((1 << 17) + 1, Spelling { label: "a", unit: :grams, position: 0 })
   last = part.add_product("B", :grams)
   date = time.Date { year: 2024, month: 1, day: 31 }
   part.turn_to(date.year_month())

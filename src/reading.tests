@@ -1,5 +1,4 @@
 import random
-import system { FakeDisk }
 import ./ledger { Entry }
 import ./plain
 import ./samples { one_of }
@@ -51,18 +50,45 @@ fn expect_same(all: Journal, entries: [Entry]) {
   expect all.months.map(month => (month.when, month.spent)) == plain.totals(entries)
 }
 
-test "a sound ledger is scanned as the plain reader reads it, in any number of parts" (seed: u32) {
+fn scan_bytes(text: [u8], plan: Plan) -> Journal? {
+  scan(text.size, plan, (at, edit piece) => piece.copy_from(text[at..at + piece.size]))
+}
+
+// A piece has room for the longest row.
+fn any_plan(edit rng: random.Rng) -> Plan {
+  Plan {
+    core_count: rng.between(1, 4),
+    share_size: [40, 700, 20_000][rng.below(3)] + rng.below(100),
+    piece_size: [1200, 2000, 60_000][rng.below(3)] + rng.below(100),
+  }
+}
+
+test "a sound ledger is scanned as the plain reader reads it, however the work is divided" (
+  seed: u32,
+) {
   var rng = random.new(seed)
-  text = sound_ledger(edit rng, one_line_notes)
-  expect_same(scan_bytes(text, rng.between(1, 5), scanner.piece_size), ledger.parse(text))
+  text = sound_ledger(edit rng, one_line_notes + ["long".repeat(200)[..]])
+  scanned = scan_bytes(text, any_plan(edit rng)) else panic("it gave up")
+  expect_same(scanned, ledger.parse(text))
+}
+
+test "so it is when the cores take their shares in any order" {
+  var rng = random.new(1)
+  text =
+    "date,item,size,count,yen\n" + samples.odd_rows(edit rng).lines().first_items(30).join("\n")
+  simulate(only: [], () => {
+    scanned = scan_bytes(text, Plan { core_count: 3, share_size: 100 }) else panic("it gave up")
+    expect_same(scanned, ledger.parse(text))
+  })
 }
 
 test "a line break in a quoted cell is never taken for the end of a row" (seed: u32) {
   var rng = random.new(seed)
-  text = sound_ledger(edit rng, ["", "\"a\nb\"", "\"\n,,,,,\n\""])
-  expect_same(scan_bytes(text, 1, scanner.piece_size), ledger.parse(text))
-  in_parts = scan_bytes(text, rng.between(2, 5), scanner.piece_size) catch GaveUp(_) { return }
-  expect_same(in_parts, ledger.parse(text))
+  text = sound_ledger(edit rng, ["", "\"a\nb\"", "\"\n,,,,,\n\"", "\"{"a\n".repeat(200)}\""])
+  plan = any_plan(edit rng)
+  whole = scan_bytes(text, Plan { ..plan, share_size: text.size }) else panic("it gave up")
+  expect_same(whole, ledger.parse(text))
+  if scan_bytes(text, plan) is some(in_shares) { expect_same(in_shares, ledger.parse(text)) }
 }
 
 fn damaged_ledger(edit rng: random.Rng) -> List<u8> {
@@ -82,42 +108,15 @@ fn damaged_ledger(edit rng: random.Rng) -> List<u8> {
 test "the scanner never accepts a damaged ledger that the plain reader refuses" (seed: u32) {
   var rng = random.new(seed)
   text = damaged_ledger(edit rng)
-  scanned = scan_bytes(text, rng.between(1, 3), scanner.piece_size) catch GaveUp(_) { return }
-  expect_same(scanned, ledger.parse(text))
+  if scan_bytes(text, any_plan(edit rng)) is some(scanned) {
+    expect_same(scanned, ledger.parse(text))
+  }
 }
 
 test "a ledger that the scanner gives up on is still read, if it's sound" {
   text = "\ndate,item,size,count,yen\n2024-01-05,milk,1L,1,210\n"
-  expect scan_bytes(text, 1, scanner.piece_size) fails GaveUp {}
+  expect scan_bytes(text, Plan { core_count: 1, share_size: 100 }) is none
   expect_same(from_bytes(text), ledger.parse(text))
-}
-
-fn scan_as_file(text: [u8], part_count: Size, piece_size: Size) -> Journal {
-  var disk = FakeDisk.new()
-  disk.files["ledger.csv"] = text
-  with Fs, Disk, FileInfo, FileControl = take disk {
-    scan_file(io.open("ledger.csv"), text.size, part_count, piece_size)
-  }
-}
-
-test "a file is scanned as the plain reader reads it, wherever its pieces and parts end" (
-  seed: u32,
-) {
-  var rng = random.new(seed)
-  text = sound_ledger(edit rng, one_line_notes + ["long".repeat(200)[..]])
-  expect_same(scan_as_file(text, rng.between(1, 5), rng.between(1200, 3000)), ledger.parse(text))
-  with_breaks = sound_ledger(edit rng, ["", "\"{"a\n".repeat(200)}\""])
-  expect_same(scan_as_file(with_breaks, 1, rng.between(1200, 3000)), ledger.parse(with_breaks))
-}
-
-test "a damaged file is never accepted if the plain reader refuses it" (seed: u32) {
-  var rng = random.new(seed)
-  text = damaged_ledger(edit rng)
-  scanned = scan_as_file(text, rng.between(1, 3), rng.between(1200, 3000)) catch GaveUp(_) {
-    return
-  }
-
-  expect_same(scanned, ledger.parse(text))
 }
 
 test "a row that's longer than a piece is left to the plain reader" {

@@ -33,23 +33,19 @@ pub fn Scanner.new(layout: Layout) -> Scanner { Scanner { layout } }
 
 pub fn Scanner.into_part(take self) -> Part { @part }
 
-// The window begins with `size` bytes of the ledger. This reads the rows that start from `start` up
-// to `stop`, and returns where the next one starts. Unless the ledger ends there, it leaves out a
-// last row that may be cut short.
-pub fn Scanner.scan(
-  edit self,
-  edit window: [u8],
-  size: Size,
-  start: Size,
-  stop: Size,
-  is_last: Bool,
-) -> Size {
-  require window.size == window_size, start <= size <= piece_size
+// The bytes of the ledger that a window begins with. `at` is their position in the ledger.
+pub data Piece { at: Size, size: Size where it <= piece_size, is_last: Bool }
 
-  end = if is_last {
-    size
+// Reads the rows that start from `start` up to `stop` in the window, and returns where the next one
+// starts. Unless the ledger ends there, it leaves out a last row that may be cut short.
+pub fn Scanner.scan(edit self, edit window: [u8], piece: Piece, start: Size, stop: Size) -> Size {
+  require window.size == window_size, start <= piece.size
+
+  @part.position = piece.at
+  end = if piece.is_last {
+    piece.size
   } else {
-    start + (window[start..size].find_last('\n') else return start) + 1
+    start + (window[start..piece.size].find_last('\n') else return start) + 1
   }
 
   if window[start..end].utf8() is none { fail GaveUp {} }
@@ -61,7 +57,7 @@ pub fn Scanner.scan(
       lanes.read(window, batch, @layout)
       @add_batch(window, batch, lanes)
     } else {
-      next = row_end(window[..end], at) else if is_last { end } else { break }
+      next = row_end(window[..end], at) else if piece.is_last { end } else { break }
       @add_csv_row(window[at..next])
       at = next
     }

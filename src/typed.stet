@@ -9,7 +9,23 @@ pub type Positive = Number where it > 0
 // Trims a cell and lowers its case. Full-width letters and digits, and signs such as ㎏, become
 // their ordinary forms.
 pub fn tidy(cell: Str) -> Text {
-  if cell.is_ascii() { cell.trim().lower_ascii() } else { unicode.name_key(unicode.nfkc(cell)) }
+  if has_ordinary_forms(cell) {
+    cell.trim().lower_ascii()
+  } else {
+    unicode.name_key(unicode.nfkc(cell))
+  }
+}
+
+// ASCII, full-width kana and the usual kanji have no other forms, and none joins with the one
+// before.
+fn has_ordinary_forms(cell: Str) -> Bool {
+  for c in cell.chars {
+    if c is not ' '..='~' | 'ぁ'..='ゖ' | 'ァ'..='ー' | '\u{4e00}'..='\u{9fff}' {
+      return cell.is_ascii()
+    }
+  }
+
+  true
 }
 
 // Reads digits whose commas, if there are any, mark thousands. So 1,5 is never taken for 15.

@@ -5,6 +5,14 @@ test tidy {
   "￥１，２８０" => "¥1,280"
 }
 
+test "a cell with ordinary forms is tidied just as any other would be" {
+  for code in 0..0xa000 {
+    c = Char.of(u32(code)) else continue
+    cell = " か{c}A {c}"
+    if has_ordinary_forms(cell) { expect tidy(cell) == unicode.name_key(unicode.nfkc(cell)) }
+  }
+}
+
 test positive {
   "2"                   => 2
   "0.125"               => 0.125

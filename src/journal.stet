@@ -7,6 +7,7 @@ import ./ledger { Entry }
 import ./measures { Unit }
 import ./packed { Packed, UsualCount, UsualSize, UsualYen }
 import ./products { Paid, Product, Purchase }
+import ./spellings { Spellings }
 import ./spending { Yen }
 import ./typed { Positive }
 
@@ -24,9 +25,6 @@ pub fn with_product(usual: Packed, product: UsualProduct) -> Packed {
   usual | packed.with_tag(0, product * 32)
 }
 
-// A product as it was typed, and the part's position when it was added.
-data Spelling { label: Text, unit: Unit, position: Size }
-
 type PartMonth { spent: Yen = 0, page: Page = Page {} }
 
 // A run of a month's rows is gathered in `open`, so that its page is allocated once, and exactly.
@@ -34,7 +32,7 @@ type PartMonth { spent: Yen = 0, page: Page = Page {} }
 // the rows that are being added are.
 pub type Part {
   pub position: Size = 0,
-  products: List<Spelling> = [],
+  products: Spellings = Spellings(),
   months: Map<YearMonth, PartMonth> = Map(),
   when: YearMonth? = none,
   open: PartMonth = PartMonth {},
@@ -44,8 +42,7 @@ pub fn Part.new() -> Part { Part {} }
 
 // Returns the part's number for the product. Adding one twice does no harm.
 pub fn Part.add_product(edit self, label: Str, unit: Unit) -> Size {
-  @products.push(Spelling { label, unit, position: @position })
-  @products.size - 1
+  @products.add(label, unit, @position)
 }
 
 // Sets the month of the rows that are added next. At least one has to be.
@@ -135,7 +132,9 @@ fn part_of(entries: [Entry], position: Size) -> Part {
 }
 
 pub fn join(take parts: List<Part>) -> Journal {
-  (all_products, numbers) = merge_products(parts)
+  var typed_as = List<Spellings>()
+  for edit part in parts { typed_as.push(replace(edit part.products, Spellings())) }
+  (all_products, numbers) = spellings.merge(typed_as)
   var by_month = Map<YearMonth, Month>()
   for at, edit part in parts {
     part.close_month()
@@ -154,50 +153,6 @@ pub fn join(take parts: List<Part>) -> Journal {
   for _, month in take by_month { months.push(month) }
   months.sort_by(month => month.when)
   Journal { products: all_products, numbers, months }
-}
-
-// A product keeps the label that it first had in the ledger.
-fn merge_products(parts: [Part]) -> (List<Product>, List<List<u32>>) {
-  // Most spellings are in every part, so they're made unique before they're tidied and sorted.
-  var seen = Map<(Str, Str), u32>(), numbers = List<List<u32>>()
-  var typed_as = List<Product>(), first_seen = List<(Size, Size)>()
-  seen.reserve(parts.map(part => part.products.size).max() else 0)
-  for part in parts {
-    var of_part = List<u32>()
-    for at, Spelling { label, unit, position } in part.products {
-      number = seen.get_or_insert((label[..], unit.text()), u32(typed_as.size))
-      if number == typed_as.size {
-        typed_as.push(Product { item: typed.tidy(label), label, unit })
-        first_seen.push((position, at))
-      }
-
-      first_seen[number] = min(first_seen[number], (position, at))
-      of_part.push(number)
-    }
-
-    numbers.push(of_part)
-  }
-
-  var order = List.filled_by(typed_as.size, at => u32(at))
-  order.sort_by(at => typed_as[at].item[..])
-  var merged = List<Product>(), positions = List<u32>.filled(order.size, 0), start: Size = 0
-  while start < order.size {
-    var end = start + 1
-    while end < order.size and typed_as[order[end]].item == typed_as[order[start]].item { end += 1 }
-    order[start..end].sort_by(at => (typed_as[at].unit.text(), first_seen[at]))
-    for i, at in order[start..end] {
-      if i == 0 or merged[merged.size - 1].unit != typed_as[at].unit { merged.push(typed_as[at]) }
-      positions[at] = u32(merged.size - 1)
-    }
-
-    start = end
-  }
-
-  for edit of_part in numbers {
-    for edit number in of_part { number = positions[number] }
-  }
-
-  (merged, numbers)
 }
 
 // Passes on each of the month's purchases with its product's position, in no particular order.

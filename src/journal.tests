@@ -21,7 +21,7 @@ test "a journal has the plain version's purchases and totals, however it's cut i
 
 test "a part may have more products than a tag can hold" {
   var part = Part()
-  part.products = List.filled((1 << 17) + 1, Spelling { label: "a", unit: :grams, position: 0 })
+  for _ in 0..=1 << 17 { _ = part.add_product("a", :grams) }
   last = part.add_product("B", :grams)
   date = time.Date { year: 2024, month: 1, day: 31 }
   part.turn_to(date.year_month())

@@ -22,7 +22,9 @@ pub type Labels { slots: List<u16>, entries: List<Entry> }
 
 pub fn Labels.new() -> Labels {
   nothing = Entry { name: [0; longest], shape: 0, meaning: Meaning { product: 0, factor: 0 } }
-  Labels { slots: List.filled((1 << slot_bits) + most_probes, 0), entries: [nothing] }
+  var entries: List<Entry> = [nothing]
+  entries.reserve(4096)
+  Labels { slots: List.filled((1 << slot_bits) + most_probes, 0), entries }
 }
 
 // `first` and `last` are the first and last eight bytes of the name, or as many as it has.

@@ -79,6 +79,9 @@ pub fn Unit.text(self) -> Str {
   }
 }
 
+// The opposite of `Unit.text`.
+pub fn unit_shown_as(text: Str) -> Unit { conversion(text)?.0 else :other(text) }
+
 pub fn Measure.text(self) -> Text {
   "{@amount.text().without_trailing_zeros().with_commas()} {@unit.text()}"
 }

@@ -1,6 +1,7 @@
 // The plain way from a ledger's entries to its baskets, which the fast code is compared with.
 import time { YearMonth }
 import ./ledger { Entry, Goods }
+import ./plain_shrinkage
 import ./products { Paid, Product, Purchase }
 import ./shrinkage { Shrink }
 import ./spending { Yen }
@@ -57,12 +58,12 @@ fn add(edit of_item: List<History>, goods: Goods, take purchase: Purchase) {
 }
 
 pub fn shrinks(history: History) -> List<Shrink> {
-  shrinkage.find(history.product, history.purchases)
+  plain_shrinkage.find(history.product, history.purchases)
 }
 
 // Returns the purchases of each of a product's varieties.
 fn split(history: History) -> List<List<Purchase>> {
-  if not shrinkage.is_packaged(history.purchases) { return [history.purchases] }
+  if not plain_shrinkage.is_packaged(history.purchases) { return [history.purchases] }
   var originals = Map<Int, Int>()
   for shrink in shrinks(history) {
     originals[shrink.after.amount()] = original(originals, shrink.before)

@@ -3,6 +3,7 @@ import big
 import time
 import ./measures { Unit }
 import ./products { Product, Purchase }
+import ./typed { Positive }
 
 // `before` and `after` are typical purchases of the two sizes. `since` is the day that the smaller
 // was first bought.
@@ -34,13 +35,13 @@ pub spec fn each_size_is_new(shrinks: [Shrink]) -> Bool {
 // Returns the product's shrinks, oldest first. Its purchases have to be in their `order`.
 pub fn find(product: Product, purchases: [Purchase]) -> List<Shrink> {
   claim every shrink in result { is_less_for_more(shrink.before, shrink.after) }
-  claim each_size_is_new(result)
+  tested claim each_size_is_new(result)
 
   size_changes(product, purchases).filter(change => is_quiet_shrink(change.before, change.after))
 }
 
 // A much smaller package at a lower price is one that she chose, and not one that shrank.
-fn is_quiet_shrink(before: Purchase, after: Purchase) -> Bool {
+pub fn is_quiet_shrink(before: Purchase, after: Purchase) -> Bool {
   claim if result { is_less_for_more(before, after) }
 
   (was, now) = (before.amount(), after.amount())
@@ -53,14 +54,32 @@ fn is_quiet_shrink(before: Purchase, after: Purchase) -> Bool {
   new_price.compare(old_price) >= 0 or was - now <= was / 4
 }
 
-// All the purchases of one size, in order of date.
-type Run { purchases: List<Purchase> } where purchases.size > 0
-  claim every purchase in @purchases { purchase.amount() == @purchases[0].amount() }
+// What's needed of all the purchases of one size. `earliest` has the positions of the first few,
+// and `latest` of the last few, as a ring in which the next would go at `count % typical_of`.
+data Run {
+  size: Positive,
+  first_day: time.DayNumber,
+  last_day: time.DayNumber,
+  count: Size = 0,
+  earliest: [Size; typical_of] = [0; typical_of],
+  latest: [Size; typical_of] = [0; typical_of],
+}
 
-fn Run.first_day(self) -> time.DayNumber { @purchases[0].day }
-fn Run.last_day(self) -> time.DayNumber { @purchases[@purchases.size - 1].day }
+fn Run.add(edit self, at: Size, day: time.DayNumber) {
+  if @count < typical_of { @earliest[@count] = at }
+  @latest[@count % typical_of] = at
+  (@count, @last_day) = (@count + 1, day)
+}
 
-fn Run.amount(self) -> F64 { F64(@purchases[0].size) }
+fn Run.first_few(self, purchases: [Purchase]) -> List<Purchase> {
+  @earliest[..min(@count, typical_of)].map(at => purchases[at])
+}
+
+fn Run.last_few(self, purchases: [Purchase]) -> List<Purchase> {
+  @latest[..min(@count, typical_of)].sorted().map(at => purchases[at])
+}
+
+fn Run.amount(self) -> F64 { F64(@size) }
 
 // How many times the larger size is the smaller.
 fn Run.size_ratio(self, other: Run) -> F64 {
@@ -69,34 +88,20 @@ fn Run.size_ratio(self, other: Run) -> F64 {
 
 // Sizes as far apart as 5 kg and 2 kg are different packages, whenever they were bought.
 fn Run.gives_way_to(self, next: Run) -> Bool {
-  @first_day() < next.first_day()
-    and @last_day() < next.last_day()
-    and @last_day() - next.first_day() <= old_stock_days
+  @first_day < next.first_day
+    and @last_day < next.last_day
+    and @last_day - next.first_day <= old_stock_days
     and @size_ratio(next) <= 2.0
 }
 
 // Pairs each size with the one that it replaced, whether it's smaller or not. If several were on
 // sale, that's the nearest.
 fn size_changes(product: Product, purchases: [Purchase]) -> List<Shrink> {
-  claim each_size_is_new(result)
+  tested claim each_size_is_new(result)
 
   if not is_packaged(purchases) { return [] }
   var changes = List<Shrink>(), unreplaced = List<Run>()
-  runs = regular_runs(purchases)
-  for done, run in runs {
-    invariant every i in done..runs.size {
-      every earlier in unreplaced {
-        earlier.purchases[0].amount() != runs[i].purchases[0].amount()
-      }
-    }
-
-    invariant every i in done..runs.size {
-      every change in changes {
-        change.before.amount() != runs[i].purchases[0].amount()
-          and change.after.amount() != runs[i].purchases[0].amount()
-      }
-    }
-
+  for run in regular_runs(purchases) {
     nearest =
       unreplaced.find_min_by(earlier => (not earlier.gives_way_to(run), earlier.size_ratio(run)))
     if nearest is some(at) and unreplaced[at].gives_way_to(run) {
@@ -104,9 +109,9 @@ fn size_changes(product: Product, purchases: [Purchase]) -> List<Shrink> {
       changes.push(Shrink {
         label: product.label,
         unit: product.unit,
-        since: time.Date.from_day_number(run.first_day()),
-        before: typical(replaced.purchases.last_items(typical_of)),
-        after: typical(run.purchases.first_items(typical_of)),
+        since: time.Date.from_day_number(run.first_day),
+        before: typical(replaced.last_few(purchases)),
+        after: typical(run.first_few(purchases)),
       })
     }
 
@@ -119,33 +124,43 @@ fn size_changes(product: Product, purchases: [Purchase]) -> List<Shrink> {
 // Meat and fish that are sold by weight come in a new size nearly every time, while a package's
 // size repeats. With too few purchases to show that, it's a package if its price never moved.
 pub fn is_packaged(purchases: [Purchase]) -> Bool {
-  var repeats = 0
-  for at, purchase in purchases {
-    if purchases[..at].last_items(2).any(recent => recent.size == purchase.size) { repeats += 1 }
+  var repeats = 0, last = 0, before_last = 0
+  for purchase in purchases {
+    repeats += Int((purchase.amount() == last) | (purchase.amount() == before_last))
+    if 4 * repeats >= purchases.size - 1 { return true }
+    (last, before_last) = (purchase.amount(), last)
   }
 
-  4 * repeats >= purchases.size - 1
-    or (purchases.size <= 3
-      and purchases.all(each => each.package_price() == purchases[0].package_price()))
+  purchases.size <= 3
+    and purchases.all(each => each.package_price() == purchases[0].package_price())
 }
 
 // Leaves out a size that was bought on just one day, unless the product's history begins or ends
 // there, where it can't yet be told from a regular one.
 fn regular_runs(purchases: [Purchase]) -> List<Run> {
-  claim every i in 0..result.size {
-    every j in 0..i {
-      result[i].purchases[0].amount() != result[j].purchases[0].amount()
-    }
+  tested claim every i in 0..result.size {
+    every j in 0..i { result[i].size != result[j].size }
   }
 
-  purchases
-    .group_by(purchase => purchase.amount())
-    .map((_, of_size) => Run { purchases: of_size })
-    .filter(run => {
-      run.first_day() < run.last_day()
-        or run.first_day() == purchases[0].day
-        or run.last_day() == purchases[purchases.size - 1].day
-    })
+  var runs = List<Run>(), positions = Map<Int, Size>()
+  for at, Purchase { day, size, .. } in purchases {
+    // Most products have two sizes at most, and a look at those is quicker than the map.
+    guess = Int(runs.size > 1 and runs[1].size == size)
+    position = if runs.get(guess)?.size == size {
+      guess
+    } else {
+      positions.get_or_insert(size.units, runs.size)
+    }
+
+    if position == runs.size { runs.push(Run { size, first_day: day, last_day: day }) }
+    runs[position].add(at, day)
+  }
+
+  runs.filter(run => {
+    run.first_day < run.last_day
+      or run.first_day == purchases[0].day
+      or run.last_day == purchases[purchases.size - 1].day
+  })
 }
 
 // Takes the higher of two middle prices, since the lower is likelier to be a sale.

@@ -119,8 +119,13 @@ fn split(purchases: [Purchase], shrinks: [Shrink]) -> Split {
 
   if not shrinkage.is_packaged(purchases) { return Split {} }
   originals = original_sizes(shrinks)
-  var first_sizes = Set<Int>()
-  for purchase in purchases { first_sizes.add(original(originals, purchase)) }
+  var first_sizes = Set<Int>(), newest = 0, second_newest = 0
+  for purchase in purchases {
+    if (purchase.amount() == newest) | (purchase.amount() == second_newest) { continue }
+    (newest, second_newest) = (purchase.amount(), newest)
+    first_sizes.add(original(originals, purchase))
+  }
+
   Split { originals, first_sizes: first_sizes.keys().sorted() }
 }
 

@@ -18,13 +18,14 @@ pub type Links { pub readonly month_count: Size, bands: List<List<u64>> }
 pub fn Links.has(self, a: Size, b: Size) -> Bool {
   require a < @month_count, b < @month_count
 
-  a != b and @has_bit(min(a, b), max(a, b))
+  a != b and (@bits_from(max(a, b), min(a, b)) & 1) == 1
 }
 
-fn Links.has_bit(self, month: Size, other: Size) -> Bool {
-  require month < @month_count, other < @month_count
+// Says in bit k whether `month` is linked with `first + k`, up to the end of that one's band.
+pub fn Links.bits_from(self, first: Size, month: Size) -> u64 {
+  require first < @month_count, month < @month_count
 
-  ((@bands[other / band_size][month] >> (other % band_size)) & 1) == 1
+  @bands[first / band_size][month] >> (first % band_size)
 }
 
 // Returns how many months this one is linked with.

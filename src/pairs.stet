@@ -12,13 +12,20 @@ import ./links { Links }
 const lanes = 8
 
 // One variety in each lane's month. Where it wasn't bought, `yen` is 0, which is the mask.
+// Elsewhere it's multiplied by `huge`, so that the smaller of it and another month's yen is that
+// yen, masked.
 data Across { yen: [F64; lanes] = [0.0; lanes], log_price: [F64; lanes] = [0.0; lanes] }
 
+// No month could spend this much. It's 2^128, so it changes no digit of a sum, and cancels exactly.
+const huge = 340_282_366_920_938_463_463_374_607_431_768_211_456.0
+
 // One core's job is to compare the months in the lanes, from `first_later` on, with a range of
-// earlier months. The range is kept short, so that the cores finish together.
+// earlier months.
 data Tile { first_later: Size, first_earlier: Size, earlier_end: Size }
 
-const tile_months = 256
+// The last few lanes' worth of months are cut into short tiles, so that the cores finish together.
+const last_months = 4 * lanes
+const short_tile = 128
 
 // Returns, for each month, the sum of the changes in prices to it from each month that it's linked
 // with, oldest first. A change is the logarithm of the ratio of two months' prices.
@@ -26,6 +33,7 @@ pub fn total_changes(months: [Basket], variety_count: Size, links: Links) -> Lis
   var tiles = List<Tile>()
   for first_later in 0..months.size by lanes {
     end = min(first_later + lanes, months.size) - 1
+    tile_months = if first_later < months.size - last_months { end } else { short_tile }
     for first_earlier in 0..end by tile_months {
       tiles.push(Tile {
         first_later,
@@ -36,17 +44,20 @@ pub fn total_changes(months: [Basket], variety_count: Size, links: Links) -> Lis
   }
 
   finished = parallel.work_through(
-    Tally { totals: List.filled(months.size, 0.0), waiting: List.filled(tiles.size, []) },
+    Tally {
+      totals: List.filled(months.size.round_up(lanes), 0.0),
+      waiting: List.filled(tiles.size, []),
+    },
     at_once: if tiles.size < few_tiles { 1 } else { tiles.size },
     next: tally => tally.start_tile(),
-    run: number => (number, compare_tile(tiles[number], months, variety_count)),
+    run: number => (number, compare_tile(tiles[number], months, variety_count, links)),
     finish: (tally, done) => {
       (number, changes) = take done
       tally.waiting[number] = changes
-      tally.add_waiting(tiles, links)
+      tally.add_waiting(tiles)
     },
   )
-  finished.totals
+  finished.totals[..months.size]
 }
 
 // Fewer than this take less time than starting the threads does.
@@ -67,30 +78,31 @@ fn Tally.start_tile(edit self) -> Size? {
   @started - 1
 }
 
-fn Tally.add_waiting(edit self, tiles: [Tile], links: Links) {
+fn Tally.add_waiting(edit self, tiles: [Tile]) {
   while @added < tiles.size and not @waiting[@added].is_empty() {
-    add_tile(edit @totals, tiles[@added], @waiting[@added].take(), links)
+    add_tile(edit @totals, tiles[@added], @waiting[@added].take())
     @added += 1
   }
 }
 
-fn add_tile(edit totals: [F64], tile: Tile, changes: [[F64; lanes]], links: Links) {
-  end = min(tile.first_later + lanes, totals.size)
+simd fn add_tile(edit totals: [F64], tile: Tile, changes: [[F64; lanes]]) {
   for at, by_lane in changes {
-    earlier = tile.first_earlier + at
-    var total = totals[earlier]
-    for later in max(tile.first_later, earlier + 1)..end {
-      if not links.has(earlier, later) { continue }
-      totals[later] += by_lane[later - tile.first_later]
-      total -= by_lane[later - tile.first_later]
-    }
-
-    totals[earlier] = total
+    edit later = totals[tile.first_later..tile.first_later + lanes]
+    for k in 0..lanes { later[k] += by_lane[k] }
+    var total = totals[tile.first_earlier + at]
+    for k in 0..lanes { total -= by_lane[k] }
+    totals[tile.first_earlier + at] = total
   }
 }
 
-// Returns the changes from each of the tile's earlier months.
-simd fn compare_tile(tile: Tile, months: [Basket], variety_count: Size) -> List<[F64; lanes]> {
+// Returns the changes from each of the tile's earlier months. One is 0 unless the lane's month is
+// later than that month, and linked with it.
+simd fn compare_tile(
+  tile: Tile,
+  months: [Basket],
+  variety_count: Size,
+  links: Links,
+) -> List<[F64; lanes]> {
   // Only the varieties that some lane bought get a row. All the others share row 0.
   later_months = months[tile.first_later..].first_items(lanes)
   var row_of = List<u32>.filled(variety_count, 0), last_row: u32 = 0
@@ -107,11 +119,21 @@ simd fn compare_tile(tile: Tile, months: [Basket], variety_count: Size) -> List<
   for lane, month in later_months {
     for line, variety in month.varieties {
       edit row = rows[row_of[variety]]
-      (row.yen[lane], row.log_price[lane]) = (month.yen[line], month.log_prices[line])
+      (row.yen[lane], row.log_price[lane]) = (huge * month.yen[line], month.log_prices[line])
     }
   }
 
-  months[tile.first_earlier..tile.earlier_end].map(month => compare_lanes(month, row_of, rows))
+  List.filled_by(tile.earlier_end - tile.first_earlier, at => {
+    earlier = tile.first_earlier + at
+    linked = links.bits_from(tile.first_later, earlier)
+      & (u64.max_value() <<% max(earlier + 1 - tile.first_later, 0))
+    var changes = compare_lanes(months[earlier], row_of, rows)
+    for k in 0..lanes {
+      changes[k] = if ((linked >> k) & 1) == 1 { changes[k] } else { 0.0 }
+    }
+
+    changes
+  })
 }
 
 // Compares one month's lines with the month in each lane. A lane that shares nothing gets NaN.
@@ -122,11 +144,11 @@ inline fn compare_lanes(earlier: Basket, row_of: [u32], rows: [Across]) -> [F64;
     (yen, log_price) = (earlier.yen[line], earlier.log_prices[line])
     after = rows[row_of[variety]]
     for k in 0..lanes {
-      is_shared = after.yen[k] > 0.0
-      change = if is_shared { after.log_price[k] - log_price } else { 0.0 }
-      earlier_yen[k] = if is_shared { earlier_yen[k] + yen } else { earlier_yen[k] }
+      masked_yen = if after.yen[k] < yen { after.yen[k] } else { yen }
+      change = after.log_price[k] - log_price
+      earlier_yen[k] += masked_yen
       later_yen[k] += after.yen[k]
-      by_earlier[k] += yen * change
+      by_earlier[k] += masked_yen * change
       by_later[k] += after.yen[k] * change
     }
   }

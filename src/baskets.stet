@@ -54,12 +54,10 @@ simd fn basket(
   edit totals: [Total],
   edit is_bought: [u8],
 ) -> Basket {
-  var spent: Yen = 0
   month.each_purchase(numbers, (product, purchase) => {
     variety = all.number(product, purchase)
     totals[variety].add(purchase)
     is_bought[variety] = 1
-    spent += purchase.yen
   })
 
   varieties = take_marked(edit is_bought)
@@ -75,7 +73,7 @@ simd fn basket(
 
   if not is_exact { add_in_order(month, numbers, all, edit yen, edit prices) }
   for edit price in prices { price = price.ln() }
-  Basket { varieties, yen, log_prices: prices, product_count, spent }
+  Basket { varieties, yen, log_prices: prices, product_count, spent: month.priced() }
 }
 
 // Returns the positions of the marks that are 1, and clears them.

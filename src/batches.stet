@@ -11,12 +11,7 @@ pub const most_rows = 128
 pub type RowCount = Int where 0 <= it <= most_rows
 
 // `starts` has where each cell starts, row after row, and then where the next row does.
-pub type Batch {
-  width: Size,
-  starts: List<u16>,
-  pub readonly row_count: RowCount = 0,
-  has_cr: Bool = false,
-}
+pub type Batch { width: Size, starts: List<u16>, pub readonly row_count: RowCount = 0 }
 
 const block_size = 64
 
@@ -32,7 +27,7 @@ pub simd fn Batch.split(edit self, window: [u8], start: u16, stop: Size) -> Size
   simd512.enable()
   edit starts = @starts[..]
   starts[0] = start
-  var from = start, cell_count: Size = 0, line_count: Size = 0, any_cr: u64 = 0
+  var from = start, cell_count: Size = 0, line_count: Size = 0
   loop {
     block = window[from..Int(from) + block_size + 1]
     crs = masks.bitmask_x64(k => block[k] == '\r')
@@ -44,7 +39,6 @@ pub simd fn Batch.split(edit self, window: [u8], start: u16, stop: Size) -> Size
     write_starts(edit starts[cell_count + 1..cell_count + 1 + block_size], from, cell_ends)
     cell_count += cell_ends.count_ones()
     line_count += line_ends.count_ones()
-    any_cr |= crs
     if odd != 0 or cell_count + 1 + block_size >= starts.size { break }
     from += block_size
   }
@@ -52,7 +46,7 @@ pub simd fn Batch.split(edit self, window: [u8], start: u16, stop: Size) -> Size
   var row_count =
     min(count_whole_rows(window, starts[..cell_count + 1], @width, line_count), most_rows)
   while row_count > 0 and starts[(row_count - 1) * @width] >= stop { row_count -= 1 }
-  (@row_count, @has_cr) = (row_count, any_cr != 0)
+  @row_count = row_count
   @starts[row_count * @width]
 }
 
@@ -98,27 +92,5 @@ pub inline fn Batch.cell(self, window: [u8], row: Size, position: Size) -> [u8] 
   bytes.strip_suffix("\r") else bytes
 }
 
-// One cell of each row: where it starts, its size, and the eight bytes from its start, which may
-// run on into the next cells.
-pub data Cells {
-  starts: [u16; most_rows] = [0; most_rows],
-  sizes: [u16; most_rows] = [0; most_rows],
-  words: [u64; most_rows] = [0; most_rows],
-}
-
-pub inline fn Batch.load(self, window: [u8], position: Size, edit cells: Cells) {
-  require window.size == window_size
-
-  starts = @starts[..]
-  var at = position
-  for row in 0..@row_count {
-    (start, next) = (starts[at], starts[at + 1])
-    (cells.starts[row], cells.sizes[row]) = (start, next -% start -% 1)
-    cells.words[row] = window.load_le64(start)
-    at += @width
-  }
-
-  if @has_cr and position == @width - 1 {
-    for row in 0..@row_count { cells.sizes[row] = u16(@cell(window, row, position).size) }
-  }
-}
+// Returns where each of a row's cells starts, and then where the next row does.
+pub inline fn Batch.row(self, row: Size) -> [u16] { @starts[row * @width..][..@width + 1] }

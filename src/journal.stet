@@ -15,6 +15,8 @@ import ./typed { Positive }
 // packed purchase's tag is that number times 32, plus the days since the first of the month.
 pub data Page { part: Size = 0, usual: List<Packed> = [], unusual: List<(Size, Purchase)> = [] }
 
+simd fn Page.usual_yen(self) -> Yen { @usual.sum(usual => packed.yen(usual)) }
+
 pub fn product_of(usual: Packed) -> Size { packed.tag(usual) / 32 }
 pub fn days_into_month(usual: Packed) -> Size { packed.tag(usual) % 32 }
 
@@ -54,7 +56,7 @@ pub fn Part.turn_to(edit self, when: YearMonth) {
 fn Part.close_month(edit self) {
   when = @when.take() else return
   edit month = @months.get_or_insert(when, PartMonth {})
-  month.spent += replace(edit @open.spent, 0) + @open.page.usual.sum(usual => packed.yen(usual))
+  month.spent += replace(edit @open.spent, 0) + @open.page.usual_yen()
   month.page.usual.extend(@open.page.usual)
   month.page.unusual.extend(@open.page.unusual)
   @open.page.usual.clear()
@@ -153,6 +155,11 @@ pub fn join(take parts: List<Part>) -> Journal {
   for _, month in take by_month { months.push(month) }
   months.sort_by(month => month.when)
   Journal { products: all_products, numbers, months }
+}
+
+// Returns what the month spent on purchases that have a unit price.
+pub fn Month.priced(self) -> Yen {
+  @pages.sum(page => page.usual_yen() + page.unusual.sum(each => Yen(each.1.yen)))
 }
 
 // Passes on each of the month's purchases with its product's position, in no particular order.

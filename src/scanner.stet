@@ -6,7 +6,7 @@
 import csv
 import cpu/simd512
 import ./any_row { GaveUp, Row }
-import ./batches { Batch, Cells, most_rows, window_size }
+import ./batches { Batch, RowCount, most_rows, window_size }
 import ./journal { Part, UsualProduct }
 import ./labels { Key, Labels, Meaning }
 import ./ledger { Layout }
@@ -54,7 +54,8 @@ pub fn Scanner.scan(edit self, edit window: [u8], piece: Piece, start: Size, sto
   while at < min(stop, end) {
     at = batch.split(window, u16(at), stop)
     if batch.row_count > 0 {
-      lanes.read(window, batch, @layout)
+      lanes.load(window, batch, @layout)
+      lanes.read(batch.row_count)
       @add_batch(window, batch, lanes)
     } else {
       next = row_end(window[..end], at) else if piece.is_last { end } else { break }
@@ -100,73 +101,85 @@ fn Scanner.add_any_row(edit self, row: Row) {
 
 type Numbers = [u64; most_rows]
 
-// What a batch's cells say, if they're in their commonest form.
+// The first eight bytes of each row's cells, and what they say if they're in their commonest form.
+// - `items` has where the cell starts, and its size in the high half.
 // - `months` has how each date begins, and `days` has its day, or 0.
 // - `purchases` has the days into the month as its tag, and the size's number. It's 0 for a row
 //   that isn't such a purchase.
 // - `shapes` has the unit's spelling, and the item's size in its top byte.
 data Lanes {
-  dates: Cells = Cells {},
-  items: Cells = Cells {},
-  sizes: Cells = Cells {},
-  counts: Cells = Cells {},
-  yen: Cells = Cells {},
+  dates: Numbers = [0; most_rows],
+  date_ends: Numbers = [0; most_rows],
+  items: [u32; most_rows] = [0; most_rows],
+  names: Numbers = [0; most_rows],
+  name_ends: Numbers = [0; most_rows],
+  sizes: Numbers = [0; most_rows],
+  counts: Numbers = [0; most_rows],
+  yen: Numbers = [0; most_rows],
   months: Numbers = [0; most_rows],
   days: Numbers = [0; most_rows],
   purchases: Numbers = [0; most_rows],
   shapes: Numbers = [0; most_rows],
-  homes: Numbers = [0; most_rows],
+  homes: [u16; most_rows] = [0; most_rows],
 }
 
-simd fn Lanes.read(edit self, window: [u8], batch: Batch, layout: Layout) {
+// This is bound by its stores, so it leaves the vector code to find where short cells end.
+fn Lanes.load(edit self, window: [u8], batch: Batch, layout: Layout) {
   require window.size == window_size
 
+  [date, item, size, count, yen] = layout.positions
+  for row in 0..batch.row_count {
+    starts = batch.row(row)
+    @dates[row] = window.load_le64(starts[date])
+    @date_ends[row] = window.load_le64(Int(starts[date]) + 3)
+    @sizes[row] = window.load_le64(starts[size])
+    @counts[row] = window.load_le64(starts[count])
+    @yen[row] = window.load_le64(starts[yen])
+
+    // A last cell's CR is taken as part of the name here, and trimmed from the label later.
+    (start, name_size) = (starts[item], starts[item + 1] -% starts[item] -% 1)
+    @items[row] = u32(start) | (u32(name_size) << 16)
+    @names[row] = window.load_le64(start)
+    @name_ends[row] = window.load_le64(start +% (max(name_size, 8) - 8))
+  }
+}
+
+simd fn Lanes.read(edit self, row_count: RowCount) {
   simd512.enable()
-  [date_at, item_at, size_at, count_at, yen_at] = layout.positions
-  batch.load(window, date_at, edit @dates)
-  batch.load(window, item_at, edit @items)
-  batch.load(window, size_at, edit @sizes)
-  batch.load(window, count_at, edit @counts)
-  batch.load(window, yen_at, edit @yen)
-  for row in 0..batch.row_count {
-    @days[row] = window.load_le64(Int(@dates.starts[row]) + 2)
-    @homes[row] = window.load_le64(@items.starts[row] +% (max(@items.sizes[row], 8) - 8))
-  }
-
-  for row in 0..batch.row_count {
-    date = @dates.words[row]
+  for row in 0..row_count {
+    date = @dates[row]
     @months[row] = date & words.mask(words.month_size(date))
-    @days[row] = words.day(date, @days[row], @dates.sizes[row])
-    name = words.mask(@items.sizes[row])
-    @homes[row] = u64(labels.home(@items.words[row] & name, @homes[row] & name))
+    @days[row] = words.day(date, @date_ends[row])
+    name = words.mask(@items[row] >> 16)
+    @homes[row] = u16(labels.home(@names[row] & name, @name_ends[row] & name))
   }
 
-  for row in 0..batch.row_count {
-    (size, item_size) = (u64(@sizes.sizes[row]), u64(@items.sizes[row]))
-    digit_count = words.digit_count(@sizes.words[row])
-    amount = words.number(@sizes.words[row], digit_count)
-    count = (@counts.words[row] & 0xff) ^ '0'
-    yen = words.number(@yen.words[row], @yen.sizes[row])
+  for row in 0..row_count {
+    (size, name_size) = (words.size_of(@sizes[row]), u64(@items[row] >> 16))
+    digit_count = words.digit_count(@sizes[row])
+    amount = words.number(@sizes[row], digit_count)
+    count = (@counts[row] & 0xff) ^ '0'
+    yen = words.number(@yen[row], words.size_of(@yen[row]) & 7)
     is_simple = (digit_count < size)
-      & (size <= 8)
-      & (item_size -% 1 < labels.longest)
-      & (@counts.sizes[row] == 1)
+      & (size < 8)
+      & (name_size -% 1 < labels.longest)
+      & (words.size_of(@counts[row]) == 1)
       & (count <= 9)
     purchase = packed.of_any((@days[row] -% 1) & 31, amount, count, yen)
     @purchases[row] = if is_simple { purchase } else { 0 }
-    @shapes[row] = words.rest(@sizes.words[row], size, digit_count) | (item_size <<% 56)
+    @shapes[row] = words.rest(@sizes[row], size, digit_count) | (name_size <<% 56)
   }
 }
 
 inline fn Lanes.key(self, window: [u8], row: Size) -> Key {
   from window
 
-  start = Int(@items.starts[row])
+  start = Int(@items[row] & 0xffff)
   Key {
     bytes: window[start..start + labels.longest],
-    size: @items.sizes[row],
+    size: @items[row] >> 16,
     shape: @shapes[row],
-    home: Int(@homes[row]),
+    home: @homes[row],
   }
 }
 
@@ -214,8 +227,8 @@ simd fn Scanner.add_or_learn(
       (@month, @day_count) = (lanes.months[row], u64(day.year_month().last_day().day))
       if lanes.days[row] <= @day_count { return false }
     }
-  } else if lanes.sizes.sizes[row] == 0 {
-    if signed_number(lanes.yen.words[row], lanes.yen.sizes[row]) is some(amount) {
+  } else if words.size_of(lanes.sizes[row]) == 0 {
+    if signed_number(lanes.yen[row]) is some(amount) {
       @part.add_spending(amount)
       return true
     }
@@ -234,8 +247,10 @@ simd fn Scanner.add_or_learn(
   true
 }
 
-fn signed_number(word: u64, size: u64) -> Int? {
-  is_negative = (word & 0xff) == '-' and 1 < size <= 8
+fn signed_number(word: u64) -> Int? {
+  size = words.size_of(word)
+  if size == 8 { return none }
+  is_negative = (word & 0xff) == '-' and size > 1
   amount =
     Int(if is_negative { words.number(word >> 8, size - 1) } else { words.number(word, size) })
   if amount == 0 { none } else if is_negative { -amount } else { amount }

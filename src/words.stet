@@ -23,10 +23,23 @@ pub inline fn number(word: u64, size: u64) -> u64 {
   if (size -% 1 < 8) & (above_nine(digits) == 0) { all } else { 0 }
 }
 
+// Counts the bytes before the first whose top bit is set. No other bit may be.
+inline fn count_before(marks: u64) -> u64 {
+  (((((marks -% 1) & ~marks) >> 7) & every_byte) *% every_byte) >> 56
+}
+
 // Returns how many digits a word begins with.
-pub inline fn digit_count(word: u64) -> u64 {
-  others = above_nine(values(word))
-  (((((others -% 1) & ~others) >> 7) & every_byte) *% every_byte) >> 56
+pub inline fn digit_count(word: u64) -> u64 { count_before(above_nine(values(word))) }
+
+// Sets the top bit of the first byte that's equal to `byte`, and of no byte before it.
+inline fn equal_to(word: u64, byte: u64) -> u64 {
+  differences = word ^ (byte *% every_byte)
+  (differences -% every_byte) & ~differences & (0x80 * every_byte)
+}
+
+// Returns the size of a cell in a simple row, or 8 if it's at least that.
+pub inline fn size_of(word: u64) -> u64 {
+  count_before(equal_to(word, ',') | equal_to(word, '\n') | equal_to(word, '\r'))
 }
 
 // Returns a mask of a cell's bytes in its word.
@@ -45,11 +58,11 @@ pub inline fn month_size(word: u64) -> u64 {
   if ((values(word) >> 48) & 0xff) <= 9 { 8 } else { 7 }
 }
 
-// Returns the day of such a date, or 0. `later` is the word that starts at its third byte.
-pub inline fn day(word: u64, later: u64, size: u64) -> u64 {
-  digits = values(later) >> Int((8 *% (month_size(word) -% 2)) & 63)
+// Returns the day of such a date, or 0. `later` is the word that starts at its fourth byte.
+pub inline fn day(word: u64, later: u64) -> u64 {
+  digits = values(later) >> Int((8 *% (month_size(word) -% 3)) & 63)
   (first, second) = (digits & 0xff, (digits >> 8) & 0xff)
-  day_size = size -% month_size(word)
+  day_size = 3 +% size_of(later) -% month_size(word)
   one = if (day_size == 1) & (first <= 9) { first } else { 0 }
   if (day_size == 2) & (first <= 9) & (second <= 9) { 10 * first + second } else { one }
 }

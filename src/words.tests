@@ -27,13 +27,19 @@ test "a size is cut after its digits" {
   })
 }
 
+test "a cell ends at a comma or a line end" {
+  each_variant(each("12345678", "1円,2\n", "\r\n,", "ab\n"), (bytes, _) => {
+    size = bytes[..8].find_where(byte => byte is ',' | '\n' | '\r') else 8
+    expect Int(size_of(bytes.load_le64(0))) == size
+  })
+}
+
 test "a day is the one or two digits after the month" {
-  each_variant(
-    each("2024/1/", "2024/1/5", "2024/1/15", "2024/12/5", "2024-01-05", "2024/1/015"),
-    (bytes, size) => {
-      digits = bytes[..Int(size)].slice(if bytes[6].is_digit() { 8 } else { 7 }, Int(size)) else []
-      plain = if digits.size <= 2 { digits.parse_digits(10) } else { none }
-      expect Int(day(bytes.load_le64(0), bytes.load_le64(2), size)) == (plain else 0)
-    },
-  )
+  date = each("2024/1/,", "2024/1/5,", "2024/1/15,", "2024/12/5\n", "2024-01-05\r", "2024/1/015,")
+  each_variant(date, (bytes, _) => {
+    end = 3 + bytes[3..].find_in_or_end(ascii_set(",\n\r"))
+    digits = bytes.slice(if bytes[6].is_digit() { 8 } else { 7 }, end) else []
+    plain = if digits.size <= 2 { digits.parse_digits(10) } else { none }
+    expect Int(day(bytes.load_le64(0), bytes.load_le64(3))) == (plain else 0)
+  })
 }

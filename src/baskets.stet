@@ -6,15 +6,17 @@ import ./products { Purchase, Total }
 import ./spending { Yen }
 import ./varieties { Varieties }
 
+// What a month spent on one variety, and the logarithm of its unit price there.
+pub data Line { yen: F64, log_price: F64 }
+
 // A month's purchases that have unit prices. It has a line for each variety that it bought, in
-// order, with what it spent on that variety and the logarithm of its unit price.
+// order.
 pub data Basket {
   varieties: List<u32> = [],
-  yen: List<F64> = [],
-  log_prices: List<F64> = [],
+  lines: List<Line> = [],
   product_count: Size = 0,
   spent: Yen = 0,
-} where yen.size == varieties.size and log_prices.size == varieties.size
+} where lines.size == varieties.size
 
 // Returns a basket for each month. Their pages are dropped on the way, to make room for the
 // baskets. `numbers` is the journal's.
@@ -60,20 +62,23 @@ simd fn basket(
     is_bought[variety] = 1
   })
 
+  spent = month.priced()
   varieties = take_marked(edit is_bought)
-  var yen = List.filled(varieties.size, 0.0), prices = List.filled(varieties.size, 0.0)
-  var product_count: Size = 0, last_product = -1, is_exact = true
-  for line, variety in varieties {
-    total = replace(edit totals[variety], Total {})
-    (yen[line], prices[line]) = (total.yen, total.unit_price())
-    is_exact = is_exact & (total.yen < exact_limit) & (total.millionths < exact_limit)
+  sums = varieties.map(variety => replace(edit totals[variety], Total {}))
+  is_exact = sums.count(sum => (sum.yen >= exact_limit) | (sum.millionths >= exact_limit)) == 0
+  lines = if is_exact {
+    sums.map(sum => Line { yen: sum.yen, log_price: sum.unit_price().ln() })
+  } else {
+    lines_in_order(month, numbers, all)
+  }
+
+  var product_count: Size = 0, last_product = -1
+  for variety in varieties {
     product_count += Int(all.product_of[variety] != last_product)
     last_product = all.product_of[variety]
   }
 
-  if not is_exact { add_in_order(month, numbers, all, edit yen, edit prices) }
-  for edit price in prices { price = price.ln() }
-  Basket { varieties, yen, log_prices: prices, product_count, spent: month.priced() }
+  Basket { varieties, lines, product_count, spent }
 }
 
 // Returns the positions of the marks that are 1, and clears them.
@@ -94,19 +99,13 @@ inline fn take_marked(edit marks: [u8]) -> List<u32> {
 }
 
 // Works out each line again, for a month whose sums are so large that their order matters.
-fn add_in_order(
-  month: Month,
-  numbers: [List<u32>],
-  all: Varieties,
-  edit yen: [F64],
-  edit prices: [F64],
-) {
+fn lines_in_order(month: Month, numbers: [List<u32>], all: Varieties) -> List<Line> {
   var bought = List<(Size, Purchase)>()
   month.each_purchase(numbers, (product, each) => bought.push((all.number(product, each), each)))
   bought.sort_by(((variety, purchase)) => (variety, purchase.order()))
-  for line, of_variety in bought.chunks_by(each => each.0) {
+  bought.chunks_by(each => each.0).map(of_variety => {
     purchases = of_variety.map(each => each.1)
-    yen[line] = F64(purchases.sum(purchase => Yen(purchase.yen)))
-    prices[line] = products.unit_price(purchases)
-  }
+    yen = purchases.sum(purchase => Yen(purchase.yen))
+    Line { yen: F64(yen), log_price: products.unit_price(purchases).ln() }
+  })
 }

@@ -1,16 +1,16 @@
 import random
-import ./plain { Line }
+import ./plain
 import ./samples
 
 // Returns the real baskets, in the plain version's form.
 fn baskets_of(rows: Str, job_count: Size = 1) -> List<plain.Basket> {
   product_of = samples.varieties_of(rows).product_of
   samples.baskets_of(rows, job_count).map(basket => {
-    lines = List.filled_by(basket.varieties.size, at => Line {
+    lines = List.filled_by(basket.varieties.size, at => plain.Line {
       product: product_of[basket.varieties[at]],
       variety: basket.varieties[at],
-      yen: basket.yen[at],
-      log_price: basket.log_prices[at],
+      yen: basket.lines[at].yen,
+      log_price: basket.lines[at].log_price,
     })
 
     expect basket.product_count == lines.chunks_by(line => line.product).size
@@ -33,14 +33,14 @@ test "a size's unit price in a month is all that was paid over all that was boug
     2024-01-25,rice,2000g,1,2000
     2024-01-26,rice,5000g,1,3500
     """
-  small_rice = Line { product: 1, variety: 1, yen: 2000.0, log_price: 0.0 }
-  large_rice = Line { product: 1, variety: 2, yen: 7500.0, log_price: F64(0.5).ln() }
-  milk = Line { product: 0, variety: 0, yen: 500.0, log_price: F64(0.25).ln() }
+  small_rice = plain.Line { product: 1, variety: 1, yen: 2000.0, log_price: 0.0 }
+  large_rice = plain.Line { product: 1, variety: 2, yen: 7500.0, log_price: F64(0.5).ln() }
+  milk = plain.Line { product: 0, variety: 0, yen: 500.0, log_price: F64(0.25).ln() }
   expect baskets_of(rows) == [
     plain.Basket { lines: [small_rice, large_rice], spent: 9500 },
     plain.Basket {},
     plain.Basket {
-      lines: [milk, Line { ..small_rice, yen: 1000.0, log_price: F64(0.5).ln() }],
+      lines: [milk, plain.Line { ..small_rice, yen: 1000.0, log_price: F64(0.5).ln() }],
       spent: 1500,
     },
   ]

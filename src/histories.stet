@@ -115,7 +115,6 @@ pub fn Histories.has(self, product: Size) -> Bool { @is_gathered[product] }
 // Replaces `purchases` with the product's, in their `order`.
 pub fn Histories.read(self, product: Size, edit purchases: List<Purchase>) {
   purchases.clear()
-  purchases.reserve(@spans.sum(span => span.starts[product + 1] - span.starts[product]))
   for span in @spans {
     start = purchases.size
     for usual in span.usual[span.starts[product]..span.starts[product + 1]] {

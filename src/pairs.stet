@@ -3,7 +3,7 @@
 // A comparison is a Törnqvist index. It averages the changes in the logarithms of unit prices,
 // weighting each variety by the mean of its shares of the two months' spending on shared varieties.
 import parallel
-import ./baskets { Basket }
+import ./baskets { Basket, Line }
 import ./links { Links }
 
 // The work runs eight later months side by side, one in each vector lane. A month buys few of all
@@ -119,7 +119,8 @@ simd fn compare_tile(
   for lane, month in later_months {
     for line, variety in month.varieties {
       edit row = rows[row_of[variety]]
-      (row.yen[lane], row.log_price[lane]) = (huge * month.yen[line], month.log_prices[line])
+      (row.yen[lane], row.log_price[lane]) =
+        (huge * month.lines[line].yen, month.lines[line].log_price)
     }
   }
 
@@ -141,7 +142,7 @@ inline fn compare_lanes(earlier: Basket, row_of: [u32], rows: [Across]) -> [F64;
   var earlier_yen = [0.0; lanes], later_yen = [0.0; lanes]
   var by_earlier = [0.0; lanes], by_later = [0.0; lanes]
   for line, variety in earlier.varieties {
-    (yen, log_price) = (earlier.yen[line], earlier.log_prices[line])
+    Line { yen, log_price } = earlier.lines[line]
     after = rows[row_of[variety]]
     for k in 0..lanes {
       masked_yen = if after.yen[k] < yen { after.yen[k] } else { yen }

@@ -1,7 +1,7 @@
 // Helpers that several modules' tests share.
 import random
 import time
-import ./baskets { Basket }
+import ./baskets { Basket, Line }
 import ./histories
 import ./journal { Journal }
 import ./ledger { Entry }
@@ -48,11 +48,11 @@ pub fn plain_change(months: [Basket], from: Size, to: Size) -> F64 {
   (before, after) = (months[from], months[to])
   for i, variety in before.varieties {
     j = after.varieties.find(variety) else continue
-    change = after.log_prices[j] - before.log_prices[i]
-    earlier_yen += before.yen[i]
-    later_yen += after.yen[j]
-    by_earlier += before.yen[i] * change
-    by_later += after.yen[j] * change
+    change = after.lines[j].log_price - before.lines[i].log_price
+    earlier_yen += before.lines[i].yen
+    later_yen += after.lines[j].yen
+    by_earlier += before.lines[i].yen * change
+    by_later += after.lines[j].yen * change
   }
 
   (by_earlier / earlier_yen + by_later / later_yen) / 2.0
@@ -65,8 +65,10 @@ pub fn random_month(edit rng: random.Rng, product_of: [u32]) -> Basket {
   bought = List.filled_by(product_of.size, at => u32(at)).filter(_ => rng.chance(density))
   Basket {
     varieties: bought,
-    yen: bought.map(_ => F64(rng.between(1, 9999))),
-    log_prices: bought.map(_ => if rng.chance(0.2) { 0.0 } else { rng.normal() }),
+    lines: bought.map(_ => Line {
+      yen: F64(rng.between(1, 9999)),
+      log_price: if rng.chance(0.2) { 0.0 } else { rng.normal() },
+    }),
     product_count: Set.of(bought.map(variety => product_of[variety])).size,
   }
 }

@@ -32,6 +32,7 @@ pub fn of(all_products: [Product], all: Histories, job_count: Size) -> Varieties
 
   by_job = parallel.filled_by(job_count, job => {
     var found = Found {}, purchases = List<Purchase>()
+    purchases.reserve(8192)
     for id in all_products.size * job / job_count..all_products.size * (job + 1) / job_count {
       if not all.has(id) { continue }
       all.read(id, edit purchases)

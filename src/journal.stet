@@ -2,6 +2,7 @@
 //
 // Each core writes the rows that it reads into a Part of its own, and the parts are then joined
 // into one Journal without moving any purchase.
+import parallel
 import time { YearMonth }
 import ./ledger { Entry }
 import ./measures { Unit }
@@ -136,7 +137,16 @@ fn part_of(entries: [Entry], position: Size) -> Part {
 pub fn join(take parts: List<Part>) -> Journal {
   var typed_as = List<Spellings>()
   for edit part in parts { typed_as.push(replace(edit part.products, Spellings())) }
-  (all_products, numbers) = spellings.merge(typed_as)
+  (months, (all_products, numbers)) = if parts.size == 1 {
+    (join_months(edit parts), spellings.merge(typed_as))
+  } else {
+    parallel.both_complete(() => join_months(edit parts), () => spellings.merge(typed_as))
+  }
+
+  Journal { products: all_products, numbers, months }
+}
+
+fn join_months(edit parts: [Part]) -> List<Month> {
   var by_month = Map<YearMonth, Month>()
   for at, edit part in parts {
     part.close_month()
@@ -154,7 +164,7 @@ pub fn join(take parts: List<Part>) -> Journal {
   var months = List<Month>()
   for _, month in take by_month { months.push(month) }
   months.sort_by(month => month.when)
-  Journal { products: all_products, numbers, months }
+  months
 }
 
 // Returns what the month spent on purchases that have a unit price.

@@ -1,4 +1,5 @@
 // Lays out the report.
+import parallel
 import time { YearMonth }
 import unicode
 import ./causes { Causes }
@@ -10,13 +11,17 @@ import ./shrinkage { Shrink }
 
 pub fn text(findings: Findings) -> Text {
   if findings.months.is_empty() { return "The ledger has no entries.\n" }
-  [
-    headline(findings),
-    month_table(findings.months),
-    legend(findings),
-    shrink_table(findings.shrinks),
-  ].join("\n")
+  (months, shrinks) = if findings.months.size < many_months {
+    (month_table(findings.months), shrink_table(findings.shrinks))
+  } else {
+    parallel.both_complete(() => month_table(findings.months), () => shrink_table(findings.shrinks))
+  }
+
+  [headline(findings), months, legend(findings), shrinks].join("\n")
 }
+
+// With fewer than this, the tables aren't worth a thread.
+const many_months = 120
 
 // Goes from the base to the last rated month, or from the first if the base is the last.
 fn headline(findings: Findings) -> Text {

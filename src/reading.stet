@@ -4,6 +4,7 @@
 // own. So a core that starts late, or is shared with another program, holds nobody up.
 import cores
 import io
+import unix { Process, ProcessControl }
 import ./any_row { GaveUp }
 import ./batches
 import ./journal { Journal, Part }
@@ -39,7 +40,12 @@ const bytes_for_a_core = 256 * 1024
 const spare_bytes = 512
 
 // How the work is divided.
-data Plan { core_count: Size, share_size: Size, piece_size: Size = scanner.piece_size }
+data Plan {
+  core_count: Size,
+  share_size: Size,
+  piece_size: Size = scanner.piece_size,
+  uses_every_cpu: Bool = false,
+}
 
 // `size` is the ledger's, and `fill` reads a piece of it from a position.
 fn scan_if_sound(
@@ -49,7 +55,8 @@ fn scan_if_sound(
   if size >= 2 * bytes_for_a_core {
     core_count = min(size / bytes_for_a_core, cores.count())
     share_size = scanner.piece_size - spare_bytes
-    if scan(size, Plan { core_count, share_size }, fill) is some(all) { return all }
+    plan = Plan { core_count, share_size, uses_every_cpu: core_count == Process.cpus().size }
+    if scan(size, plan, fill) is some(all) { return all }
   }
 
   // In one share, a line break in a quoted cell can't be mistaken for the end of a row.
@@ -72,7 +79,8 @@ fn scan(
 ) -> Journal? {
   (layout, first_row) = read_header(size, fill) catch GaveUp(_) { return none }
   by_core = with Shares = Counter {} {
-    cores.map(List.filled(plan.core_count, layout), _ => {
+    cores.map(List.filled_by(plan.core_count, core => core), core => {
+      if plan.uses_every_cpu { move_to_cpu(core) }
       var window = List<u8>.filled(batches.window_size, 0), reader = Scanner(layout)
       var stretches = List<Stretch>()
       loop {
@@ -102,6 +110,15 @@ fn scan(
   }
 
   journal.join(parts)
+}
+
+// Linux often starts two threads on one CPU, and leaves another idle for longer than a ledger
+// takes. This moves the thread to a CPU of its own, and then frees it again. It's no matter if that
+// fails.
+fn move_to_cpu(core: Size) {
+  cpus = Process.cpus()
+  _ = ProcessControl.set_affinity([cpus.get(core) else return])
+  _ = ProcessControl.set_affinity(cpus)
 }
 
 // Returns the layout, and where the first row starts.

@@ -124,3 +124,46 @@ test "a row that's longer than a piece is left to the plain reader" {
   text = "date,item,size,count,yen\n2024-01-05,{item},1L,1,210{each("", "\n")}"
   expect_same(from_bytes(text), ledger.parse(text))
 }
+
+// The first rows teach the scanner a month and a product, so that the last takes its quickest path.
+fn expect_last_row_read_plainly(row: Str) {
+  text = "date,item,size,count,yen\n2023/2/1,ham,5g,1,100\n2023/2/1,ham,5kg,1,100\n{row}\n{row}\n"
+  scanned = scan_bytes(text, Plan { core_count: 1, share_size: text.size })
+  entries = ledger.parse(text) catch _ {
+    expect scanned is none
+    return
+  }
+
+  expect_same(scanned else panic("it gave up"), entries)
+}
+
+fn expect_each_read_plainly(before: Str, cells: Str, after: Str) {
+  for cell in cells.split('|') { expect_last_row_read_plainly("{before}{cell}{after}") }
+}
+
+test "a cell that's nearly in its commonest form is read or refused as the plain reader does it" {
+  yen = each(100, 0, -1)
+  expect_each_read_plainly(
+    "2023/",
+    "2/28|2/29|2/0|2/|2/09|2/009|2/1x|2/1日|13/1",
+    ",ham,5g,1,{yen}",
+  )
+  items = "| |Ham|ham\u{0}|{"h".repeat(32)}|{"h".repeat(33)}"
+  expect_each_read_plainly("2023/2/2,", items, ",5g,1,{yen}")
+  sizes = "0g|05g|5|5 g|5g\u{0}|65kg|66kg|65535g|65536g|5.0g|1.5kg|5０g|5g×3|5gx3|5g*0|5㎏|1234567g"
+  expect_each_read_plainly("2023/2/2,ham,", sizes, ",1,{yen}")
+  expect_each_read_plainly("2023/2/2,ham,5g,", "|0|9|:|/|10|1 ", ",{yen}")
+  amounts = "|-|-0|--1|+1|007|2097151|2097152|-123456|-1234567|12345678|123456789"
+  for size in ["5g", ""] {
+    expect_each_read_plainly("2023/2/2,ham,{size},1,", amounts, "")
+  }
+}
+
+test "items are told apart when they differ only in the middle, and crowd one slot" {
+  rows = List.filled_by(60, at => "2024/1/1,the same {at % 20 + 10} the same,1g,1,{at + 1}\n")
+  text = "date,item,size,count,yen\n{rows.join("")}"
+  expect_same(
+    scan_bytes(text, Plan { core_count: 1, share_size: text.size }) else panic("it gave up"),
+    ledger.parse(text),
+  )
+}

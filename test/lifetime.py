@@ -82,9 +82,20 @@ ledger = "日付,品名,内容量,個数,金額\n" + "".join(
     f"{year}/{month}/{day},{item},{f'{grams}g' if grams else ''},{count},{yen}\n"
     for (year, month), day, item, grams, count, yen in rows
 )
-report = subprocess.run(
-    [os.environ["PROGRAM"]], input=ledger, capture_output=True, encoding="utf-8", check=True
-).stdout
+
+
+def run(*arguments, **options):
+    command = [os.environ["PROGRAM"], *arguments]
+    return subprocess.run(command, capture_output=True, encoding="utf-8", **options)
+
+
+def run_on_file(text, **options):
+    with open("ledger.csv", "w", encoding="utf-8", newline="") as file:
+        file.write(text)
+    return run("ledger.csv", **options)
+
+
+report = run(input=ledger, check=True).stdout
 _, table, _, shrinks = report.split("\n\n")
 
 spent = defaultdict(int)
@@ -101,3 +112,20 @@ for month, line in zip(MONTHS, lines):
 
 found = sorted(line.split()[1] for line in shrinks.splitlines()[2:])
 assert found == sorted(shrunk), (found, shrunk)
+
+# The report is the same however the ledger arrives, and however many cores read it.
+assert run_on_file(ledger).stdout == report
+with open("ledger.csv", "rb") as redirected:
+    assert run(stdin=redirected).stdout == report
+for cores in ("1", "3"):
+    assert run("ledger.csv", env={**os.environ, "STET_CORES": cores}).stdout == report
+header, *ledger_lines = ledger.splitlines()
+assert run_on_file("\r\n".join([header, *sorted(ledger_lines)])).stdout == report
+
+# A note in quotes may look like a row, to a core that starts reading in the middle of it.
+noted = [f'{line},"\n2000/1/1,gas,,,1,\n"' for line in ledger_lines]
+assert run_on_file("\n".join([f"{header},note", *noted])).stdout == report
+
+mistaken = run_on_file(f"{ledger}2023/2/29,gas,,,1\n")
+assert (mistaken.returncode, mistaken.stdout) == (1, "")
+assert mistaken.stderr.startswith(f"price-index: line {len(rows) + 2}: date"), mistaken.stderr

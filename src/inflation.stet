@@ -32,12 +32,12 @@ const job_purchases = 8192
 
 pub fn measure(take ledger: Journal, min_shared: MinShared, chosen_base: YearMonth?) -> Findings {
   // The months that the report is given have the journal's totals.
-  tested claim if succeeds {
+  claim if succeeds {
     result.months.map(month => (month.when, month.spent))
       == (old ledger).months.map(month => (month.when, month.spent))
   }
 
-  tested claim if succeeds {
+  claim if succeeds {
     every shrink in result.shrinks { shrinkage.is_less_for_more(shrink.before, shrink.after) }
   }
 

@@ -106,13 +106,9 @@ pub fn of(entries: [Entry]) -> Journal {
     month.spent == spending.spent_in(entries, month.when)
   }
 
-  // No entry is left out, and no month is listed twice.
+  // No entry is left out.
   tested claim every entry in entries {
     result.months.any(month => month.when == entry.date.year_month())
-  }
-
-  tested claim every i in 1..result.months.size {
-    result.months[i - 1].when < result.months[i].when
   }
 
   join([part_of(entries, 0)])
@@ -135,6 +131,9 @@ fn part_of(entries: [Entry], position: Size) -> Part {
 }
 
 pub fn join(take parts: List<Part>) -> Journal {
+  // No month is listed twice.
+  claim every i in 1..result.months.size { result.months[i - 1].when < result.months[i].when }
+
   var typed_as = List<Spellings>()
   for edit part in parts { typed_as.push(replace(edit part.products, Spellings())) }
   (months, (all_products, numbers)) = if parts.size == 1 {
@@ -147,10 +146,16 @@ pub fn join(take parts: List<Part>) -> Journal {
 }
 
 fn join_months(edit parts: [Part]) -> List<Month> {
+  claim every i in 1..result.size { result[i - 1].when < result[i].when }
+
   var by_month = Map<YearMonth, Month>()
   for at, edit part in parts {
+    invariant every when, month in by_month { month.when == when }
+
     part.close_month()
     for when, edit own in part.months {
+      invariant every key, month in by_month { month.when == key }
+
       edit month = by_month.get_or_insert(when, Month { when, spent: 0, pages: [] })
       month.spent += own.spent
       month.pages.push(Page {

@@ -15,10 +15,10 @@ spec fn is_group(all: Links, members: [Bool]) -> Bool {
 // Says for each month whether it's rated. Groups of months with no link between them can't be put
 // on one scale, so only the largest is rated. A tie goes to the one that reaches the latest month.
 pub fn rated_months(all: Links) -> List<Bool> {
-  tested claim is_group(all, result)
+  claim is_group(all, result)
 
   // If any two months share enough, some month is rated.
-  tested claim every a in 0..result.size {
+  claim every a in 0..result.size {
     every b in 0..result.size {
       if shares_enough(all, a, b) { result.has(true) }
     }
@@ -45,8 +45,8 @@ pub fn rated_months(all: Links) -> List<Bool> {
 // Finds the months that a chain of links leads to from `start`. If it has no link, there are none.
 fn group_of(all: Links, start: Size) -> List<Bool> {
   require start < all.month_count
-  tested claim is_group(all, result)
-  tested claim every b in 0..result.size {
+  claim is_group(all, result)
+  claim every b in 0..result.size {
     if shares_enough(all, start, b) { result[b] }
   }
 
@@ -55,7 +55,7 @@ fn group_of(all: Links, start: Size) -> List<Bool> {
   var next: Size? = start
   while next is some(month) {
     invariant if next is some(a) { a < month_count and (a == start or members[a]) }
-    invariant if next is none {
+    invariant if next is none and members.has(false) {
       every a in 0..month_count { is_followed[a] or not members[a] }
     }
 
@@ -69,9 +69,26 @@ fn group_of(all: Links, start: Size) -> List<Bool> {
     }
 
     members = List.filled_by(month_count, b => members[b] or all.has(month, b))
-    if not members.has(false) { break }
     is_followed[month] = true
-    next = first_unfollowed(members, is_followed)
+
+    // The first month is usually linked with all the others, and then there are no more to find.
+    next = if members.has(false) { first_unfollowed(members, is_followed) } else { none }
+  }
+
+  prove every a in 0..month_count {
+    every b in 0..month_count { shares_enough(all, a, b) == shares_enough(all, b, a) }
+  }
+
+  prove every a in 0..month_count {
+    if members[a] {
+      any b in 0..month_count { members[b] and shares_enough(all, a, b) }
+    }
+  }
+
+  prove every a in 0..month_count {
+    every b in 0..month_count {
+      if members[b] and shares_enough(all, a, b) { members[a] }
+    }
   }
 
   members

@@ -35,7 +35,7 @@ pub spec fn each_size_is_new(shrinks: [Shrink]) -> Bool {
 // Returns the product's shrinks, oldest first. Its purchases have to be in their `order`.
 pub fn find(product: Product, purchases: [Purchase]) -> List<Shrink> {
   claim every shrink in result { is_less_for_more(shrink.before, shrink.after) }
-  tested claim each_size_is_new(result)
+  claim each_size_is_new(result)
 
   size_changes(product, purchases).filter(change => is_quiet_shrink(change.before, change.after))
 }
@@ -60,9 +60,30 @@ data Run {
   size: Positive,
   first_day: time.DayNumber,
   last_day: time.DayNumber,
-  count: Size = 0,
-  earliest: [Size; typical_of] = [0; typical_of],
-  latest: [Size; typical_of] = [0; typical_of],
+  count: Size,
+  earliest: [Size; typical_of],
+  latest: [Size; typical_of],
+}
+
+// Returns a run that's about to be given its first purchase.
+fn Run.new(at: Size, first: Purchase) -> Run {
+  Run {
+    size: first.size,
+    first_day: first.day,
+    last_day: first.day,
+    count: 0,
+    earliest: [at; typical_of],
+    latest: [at; typical_of],
+  }
+}
+
+spec fn Run.is_of(self, purchases: [Purchase]) -> Bool {
+  every k in 0..typical_of {
+    @earliest[k] < purchases.size
+      and purchases[@earliest[k]].size == @size
+      and @latest[k] < purchases.size
+      and purchases[@latest[k]].size == @size
+  }
 }
 
 fn Run.add(edit self, at: Size, day: time.DayNumber) {
@@ -72,10 +93,18 @@ fn Run.add(edit self, at: Size, day: time.DayNumber) {
 }
 
 fn Run.first_few(self, purchases: [Purchase]) -> List<Purchase> {
+  claim if @is_of(purchases) {
+    every purchase in result { purchase.size == @size }
+  }
+
   @earliest[..min(@count, typical_of)].map(at => purchases[at])
 }
 
 fn Run.last_few(self, purchases: [Purchase]) -> List<Purchase> {
+  claim if @is_of(purchases) {
+    every purchase in result { purchase.size == @size }
+  }
+
   @latest[..min(@count, typical_of)].sorted().map(at => purchases[at])
 }
 
@@ -97,11 +126,23 @@ fn Run.gives_way_to(self, next: Run) -> Bool {
 // Pairs each size with the one that it replaced, whether it's smaller or not. If several were on
 // sale, that's the nearest.
 fn size_changes(product: Product, purchases: [Purchase]) -> List<Shrink> {
-  tested claim each_size_is_new(result)
+  claim each_size_is_new(result)
 
   if not is_packaged(purchases) { return [] }
   var changes = List<Shrink>(), unreplaced = List<Run>()
-  for run in regular_runs(purchases) {
+  runs = regular_runs(purchases)
+  for done, run in runs {
+    invariant every earlier in unreplaced { earlier.is_of(purchases) }
+    invariant every i in done..runs.size {
+      every earlier in unreplaced { earlier.size != runs[i].size }
+    }
+
+    invariant every i in done..runs.size {
+      every change in changes {
+        change.before.size != runs[i].size and change.after.size != runs[i].size
+      }
+    }
+
     nearest =
       unreplaced.find_min_by(earlier => (not earlier.gives_way_to(run), earlier.size_ratio(run)))
     if nearest is some(at) and unreplaced[at].gives_way_to(run) {
@@ -138,12 +179,17 @@ pub fn is_packaged(purchases: [Purchase]) -> Bool {
 // Leaves out a size that was bought on just one day, unless the product's history begins or ends
 // there, where it can't yet be told from a regular one.
 fn regular_runs(purchases: [Purchase]) -> List<Run> {
-  tested claim every i in 0..result.size {
+  claim every run in result { run.is_of(purchases) }
+  claim every i in 0..result.size {
     every j in 0..i { result[i].size != result[j].size }
   }
 
   var runs = List<Run>(), positions = Map<Int, Size>()
   for at, Purchase { day, size, .. } in purchases {
+    invariant every run in runs { run.is_of(purchases) }
+    invariant every i in 0..runs.size { positions.get(runs[i].size.units) == i }
+    invariant every units, i in positions { i < runs.size and runs[i].size.units == units }
+
     // Most products have two sizes at most, and a look at those is quicker than the map.
     guess = Int(runs.size > 1 and runs[1].size == size)
     position = if runs.get(guess)?.size == size {
@@ -152,7 +198,7 @@ fn regular_runs(purchases: [Purchase]) -> List<Run> {
       positions.get_or_insert(size.units, runs.size)
     }
 
-    if position == runs.size { runs.push(Run { size, first_day: day, last_day: day }) }
+    if position == runs.size { runs.push(Run(at, purchases[at])) }
     runs[position].add(at, day)
   }
 

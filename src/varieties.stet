@@ -15,6 +15,7 @@ pub type Varieties {
   by_product: List<Numbering> = [],
   splits: List<Split> = [],
 }
+  claim every shrink in @shrinks { shrinkage.is_less_for_more(shrink.before, shrink.after) }
 
 // Only a product with several varieties has a position in `splits`.
 data Numbering { first: u32, split: u32? }
@@ -25,7 +26,8 @@ pub inline fn Varieties.number(self, product: Size, purchase: Purchase) -> Size 
 }
 
 // What one core found out about a run of products.
-data Found { splits: List<(Size, Split)> = [], shrinks: List<Shrink> = [] }
+type Found { splits: List<(Size, Split)> = [], shrinks: List<Shrink> = [] }
+  claim every shrink in @shrinks { shrinkage.is_less_for_more(shrink.before, shrink.after) }
 
 pub fn of(all_products: [Product], all: Histories, job_count: Size) -> Varieties {
   require job_count > 0
@@ -94,11 +96,11 @@ fn split(purchases: [Purchase], shrinks: [Shrink]) -> Split {
   proved require shrinkage.each_size_is_new(shrinks)
 
   // No purchase is left out, and weighed goods stay together.
-  tested claim every purchase in purchases { result.variety(purchase) < result.count() }
-  tested claim if not shrinkage.is_packaged(purchases) { result.count() == 1 }
+  claim every purchase in purchases { result.variety(purchase) < result.count() }
+  claim if not shrinkage.is_packaged(purchases) { result.count() == 1 }
 
   // Packages of two sizes only share a unit price if listed shrinks name both sizes.
-  tested claim if shrinkage.is_packaged(purchases) {
+  claim if shrinkage.is_packaged(purchases) {
     every a in purchases {
       every b in purchases {
         if result.variety(a) == result.variety(b) {
@@ -110,7 +112,7 @@ fn split(purchases: [Purchase], shrinks: [Shrink]) -> Split {
   }
 
   // A size is never split up, or parted from a size that it's listed as having shrunk to.
-  tested claim every a in purchases {
+  claim every a in purchases {
     every b in purchases {
       if a.amount() == b.amount() or shrank_to(shrinks, a, b) {
         result.variety(a) == result.variety(b)
@@ -121,7 +123,11 @@ fn split(purchases: [Purchase], shrinks: [Shrink]) -> Split {
   if not shrinkage.is_packaged(purchases) { return Split {} }
   originals = original_sizes(shrinks)
   var first_sizes = Set<Int>(), newest = 0, second_newest = 0
-  for purchase in purchases {
+  for at, purchase in purchases {
+    invariant every done in purchases[..at] { first_sizes.has(original(originals, done)) }
+    invariant newest == 0 or first_sizes.has(originals.get(newest) else newest)
+    invariant second_newest == 0 or first_sizes.has(originals.get(second_newest) else second_newest)
+
     if (purchase.amount() == newest) | (purchase.amount() == second_newest) { continue }
     (newest, second_newest) = (purchase.amount(), newest)
     first_sizes.add(original(originals, purchase))

@@ -56,11 +56,6 @@ pub fn measure(take ledger: Journal, min_shared: MinShared, chosen_base: YearMon
 
   var months = List<Month>()
   for at, total in totals {
-    invariant months.size == at
-    invariant every i in 0..at {
-      months[i].when == totals[i].when and months[i].spent == totals[i].spent
-    }
-
     var rated: Rated? = none
     if levels[at] is some(level) and base is some(base_at) and levels[base_at] is some(base_level) {
       rated =

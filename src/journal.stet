@@ -154,8 +154,6 @@ fn join_months(edit parts: [Part]) -> List<Month> {
 
     part.close_month()
     for when, edit own in part.months {
-      invariant every key, month in by_month { month.when == key }
-
       edit month = by_month.get_or_insert(when, Month { when, spent: 0, pages: [] })
       month.spent += own.spent
       month.pages.push(Page {

@@ -167,3 +167,12 @@ test "items are told apart when they differ only in the middle, and crowd one sl
     ledger.parse(text),
   )
 }
+
+test "a product keeps its first label, even if that's in a long row on a share's last byte" {
+  first = "2024/1/1,rice,1g,1,1,\n"
+  text = "date,item,size,count,yen,note\n{first}2024/1/1,Ham,1g,1,1,{"x".repeat(70)}\n2024/1/1,ham,1g,1,1,\n"
+  simulate(only: [], () => {
+    plan = Plan { core_count: 2, share_size: first.size + 1, piece_size: 100 }
+    expect_same(scan_bytes(text, plan) else panic("it gave up"), ledger.parse(text))
+  })
+}

@@ -41,7 +41,7 @@ pub data Piece { at: Size, size: Size where it <= piece_size, is_last: Bool }
 pub fn Scanner.scan(edit self, edit window: [u8], piece: Piece, start: Size, stop: Size) -> Size {
   require window.size == window_size, start <= piece.size
 
-  @part.position = piece.at
+  @part.position = piece.at + start
   end = if piece.is_last {
     piece.size
   } else {

@@ -51,7 +51,7 @@ pub simd fn Batch.split(edit self, window: [u8], start: u16, stop: Size) -> Size
 }
 
 // A block seldom ends more cells than this. Writing this many whether it does or not takes no
-// branch, and the next block writes over the spare ones.
+// branch, and the next block writes over the spare ones, which may have wrapped.
 const usual_ends = 12
 
 inline fn write_starts(edit starts: [u16], from: u16, cell_ends: u64) {

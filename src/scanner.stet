@@ -49,6 +49,8 @@ pub fn Scanner.scan(edit self, edit window: [u8], piece: Piece, start: Size, sto
   }
 
   if window[start..end].utf8() is none { fail GaveUp {} }
+
+  // A quote ends a run of simple rows, so nothing after it can be taken for one.
   window[end] = '"'
   var batch = Batch(@layout.width), lanes = Lanes {}, at = start
   while at < min(stop, end) {
@@ -137,13 +139,15 @@ fn Lanes.load(edit self, window: [u8], batch: Batch, layout: Layout) {
     @yen[row] = window.load_le64(starts[yen])
 
     // A last cell's CR is taken as part of the name here, and trimmed from the label later.
-    (start, name_size) = (starts[item], starts[item + 1] -% starts[item] -% 1)
+    (start, name_size) = (starts[item], starts[item + 1] - starts[item] - 1)
     @items[row] = u32(start) | (u32(name_size) << 16)
     @names[row] = window.load_le64(start)
-    @name_ends[row] = window.load_le64(start +% (max(name_size, 8) - 8))
+    @name_ends[row] = window.load_le64(Int(start) + max(name_size, 8) - 8)
   }
 }
 
+// Every lane works out every answer, and keeps it only if the cell was in that form. So what's
+// thrown away may have wrapped.
 simd fn Lanes.read(edit self, row_count: RowCount) {
   simd512.enable()
   for row in 0..row_count {
@@ -162,7 +166,8 @@ simd fn Lanes.read(edit self, row_count: RowCount) {
     yen = words.number(@yen[row], words.size_of(@yen[row]) & 7)
     is_simple = (digit_count < size)
       & (size < 8)
-      & (name_size -% 1 < labels.longest)
+      & (name_size > 0)
+      & (name_size <= labels.longest)
       & (words.size_of(@counts[row]) == 1)
       & (count <= 9)
     purchase = packed.of_any((@days[row] -% 1) & 31, amount, count, yen)
@@ -183,6 +188,10 @@ inline fn Lanes.key(self, window: [u8], row: Size) -> Key {
   }
 }
 
+inline fn Scanner.is_in_open_month(self, lanes: Lanes, row: Size) -> Bool {
+  lanes.months[row] == @month and 1 <= lanes.days[row] <= @day_count
+}
+
 simd fn Scanner.add_batch(edit self, window: [u8], batch: Batch, lanes: Lanes) {
   require window.size == window_size
 
@@ -190,7 +199,7 @@ simd fn Scanner.add_batch(edit self, window: [u8], batch: Batch, lanes: Lanes) {
   loop {
     var ready_count: Size = 0
     while row < batch.row_count {
-      if lanes.months[row] != @month or lanes.days[row] -% 1 >= @day_count { break }
+      if not @is_in_open_month(lanes, row) { break }
       if lanes.purchases[row] == 0 { break }
       meaning = @labels.get(lanes.key(window, row)) else break
       ready[ready_count] = finished(lanes.purchases[row], meaning) else break
@@ -221,7 +230,7 @@ simd fn Scanner.add_or_learn(
   row: Size,
 ) -> Bool {
   [date, item, size, count, yen] = @layout.positions
-  if lanes.months[row] != @month or lanes.days[row] -% 1 >= @day_count {
+  if not @is_in_open_month(lanes, row) {
     if lanes.days[row] != 0 and any_row.simple_date(batch.cell(window, row, date)) is some(day) {
       @part.turn_to(day.year_month())
       (@month, @day_count) = (lanes.months[row], u64(day.year_month().last_day().day))

@@ -29,12 +29,15 @@ pub inline fn Varieties.number(self, product: Size, purchase: Purchase) -> Size 
 type Found { splits: List<(Size, Split)> = [], shrinks: List<Shrink> = [] }
   claim every shrink in @shrinks { shrinkage.is_less_for_more(shrink.before, shrink.after) }
 
+// Making room for this many purchases at once leaves no outgrown lists behind.
+const usual_history = 8192
+
 pub fn of(all_products: [Product], all: Histories, job_count: Size) -> Varieties {
   require job_count > 0
 
   by_job = parallel.filled_by(job_count, job => {
     var found = Found {}, purchases = List<Purchase>()
-    purchases.reserve(8192)
+    purchases.reserve(usual_history)
     for id in all_products.size * job / job_count..all_products.size * (job + 1) / job_count {
       if not all.has(id) { continue }
       all.read(id, edit purchases)

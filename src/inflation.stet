@@ -31,10 +31,22 @@ pub type Refusal = no_such_base(YearMonth) | unrated_base(YearMonth) | too_large
 const job_purchases = 8192
 
 pub fn measure(take ledger: Journal, min_shared: MinShared, chosen_base: YearMonth?) -> Findings {
-  // The months that the report is given have the journal's totals.
+  // Each month's spending is the sum of its rows, no row is left out, and no month is listed twice.
+  claim if succeeds {
+    every month in result.months { month.spent == spending.spent_on(ledger.rows, month.when) }
+  }
+
+  claim if succeeds {
+    every row in ledger.rows { result.months.any(month => month.when == row.when) }
+  }
+
+  claim if succeeds {
+    every i in 1..result.months.size { result.months[i - 1].when < result.months[i].when }
+  }
+
   claim if succeeds {
     result.months.map(month => (month.when, month.spent))
-      == (old ledger).months.map(month => (month.when, month.spent))
+      == ledger.months.map(month => (month.when, month.spent))
   }
 
   claim if succeeds {
@@ -43,11 +55,12 @@ pub fn measure(take ledger: Journal, min_shared: MinShared, chosen_base: YearMon
 
   job_count = (ledger.purchase_count() / job_purchases).clamp(1, 32)
   all_varieties = varieties.of(ledger.products, histories.of(ledger, min(job_count, 4)), job_count)
-  all_baskets = baskets.of(edit ledger.months, ledger.numbers, all_varieties, job_count)
+  (by_month, numbers) = ledger.into_months()
+  var totals = by_month
+  all_baskets = baskets.of(edit totals, numbers, all_varieties, job_count)
   all_links = links.of(all_baskets, all_varieties.product_of, min_shared)
   changes = pairs.total_changes(all_baskets, all_varieties.product_of.size, all_links)
   levels = geks.log_levels(all_links, changes)
-  totals = ledger.months[..]
   base = find_base(totals, levels, chosen_base)
   spent = List.filled_by(totals.size, at => Spent {
     total: totals[at].spent,

@@ -31,9 +31,9 @@ pub fn varieties_in(all: Journal, job_count: Size = 1) -> Varieties {
 pub fn varieties_of(rows: Str) -> Varieties { varieties_in(journal.of(entries(rows))) }
 
 pub fn baskets_of(rows: Str, job_count: Size = 1) -> List<Basket> {
-  var all = journal.of(entries(rows))
-  all_varieties = varieties_in(all, job_count)
-  baskets.of(edit all.months, all.numbers, all_varieties, job_count)
+  all = journal.of(entries(rows))
+  var months = copy all.months
+  baskets.of(edit months, all.numbers, varieties_in(all, job_count), job_count)
 }
 
 pub fn links_of(rows: Str, min_shared: MinShared) -> Links {

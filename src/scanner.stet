@@ -28,6 +28,7 @@ pub type Scanner {
   units: Map<u64, (Unit, u16)?> = Map(),
   others: any_row.Reader = any_row.Reader(),
 }
+  claim @day_count == 0 or @part.when is not none
 
 pub fn Scanner.new(layout: Layout) -> Scanner { Scanner { layout } }
 

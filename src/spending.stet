@@ -8,3 +8,12 @@ pub type Yen = i128
 pub spec fn spent_in(entries: [Entry], when: YearMonth) -> Int {
   entries.sum(entry => if entry.date.year_month() == when { entry.yen } else { 0 })
 }
+
+// What a row of the ledger was read as. Only proofs keep these.
+pub spec data Row { when: YearMonth, yen: Int }
+
+pub spec fn row_of(entry: Entry) -> Row { Row { when: entry.date.year_month(), yen: entry.yen } }
+
+pub spec fn spent_on(rows: [Row], when: YearMonth) -> Int {
+  rows.sum(row => if row.when == when { row.yen } else { 0 })
+}

@@ -3,6 +3,7 @@ import time
 import unicode
 import ./journal { Part }
 import ./measures { Measure }
+import ./spending
 import ./typed { Positive }
 
 // The row isn't sound. It's left to ./ledger to say why.
@@ -19,18 +20,36 @@ pub type Reader {
   products: Map<List<u8>, Size> = Map(),
   key: List<u8> = [],
 }
+  claim if @last_date is some((cell, date)) { date_in(cell) == date }
+  claim every cell, yen in @amounts { typed_yen(cell) == yen }
+
+// What a row's cells say was spent, and in which month. That's nothing if they aren't sound.
+pub spec fn spending_in(date: [u8], yen: [u8]) -> [spending.Row] {
+  day = date_in(date) else return []
+  amount = yen_in(yen) else return []
+  [spending.Row { when: day.year_month(), yen: amount }]
+}
+
+pub spec fn yen_in(cell: [u8]) -> Int? { simple_yen(cell) else typed_yen(cell) }
+
+pub spec fn date_in(cell: [u8]) -> time.Date? { simple_date(cell) else typed_date(cell) }
 
 pub fn Reader.new() -> Reader { Reader {} }
 
 pub fn Reader.add(edit self, edit part: Part, row: Row) {
+  claim if succeeds { part.rows == old part.rows + spending_in(row.date, row.yen) }
+
+  // Only a blank row is passed over.
+  claim if succeeds and spending_in(row.date, row.yen).is_empty() { row.is_blank() returns true }
+
   date = @date(row.date) else {
-    if [row.date, row.item, row.size, row.count, row.yen].all(cell => is_blank(cell)) { return }
+    if row.is_blank() { return }
     fail GaveUp {}
   }
 
   part.turn_to(date.year_month())
-  yen = row.yen.parse_digits(10)
-    else @amounts.get_or_insert_by(row.yen, () => typed.yen(tidied(row.yen)) else fail GaveUp {})
+  yen = simple_yen(row.yen)
+    else @amounts.get_or_insert_by(row.yen, () => typed_yen(row.yen) else fail GaveUp {})
   size =
     @sizes.get_or_insert_by(row.size, () => read_size(row.size)) else return part.add_spending(yen)
   count = @counts.get_or_insert_by(row.count, () => read_count(row.count))
@@ -49,9 +68,15 @@ pub fn Reader.add(edit self, edit part: Part, row: Row) {
   part.add_purchase(product, date, size.amount, count, yen)
 }
 
+pub fn Row.is_blank(self) -> Bool {
+  [@date, @item, @size, @count, @yen].all(cell => is_blank(cell))
+}
+
 fn Reader.date(edit self, cell: [u8]) -> time.Date? {
+  claim result == date_in(cell)
+
   if @last_date is some((last_cell, date)) and last_cell == cell { return date }
-  date = try (simple_date(cell) else typed.date(tidied(cell)))
+  date = try (simple_date(cell) else typed_date(cell))
   @last_date = (copy cell, date)
   date
 }
@@ -66,6 +91,19 @@ pub fn simple_date(cell: [u8]) -> time.Date? {
     try cell[5..month_end].parse_digits(10),
     try cell[month_end + 1..].parse_digits(10),
   )
+}
+
+// Reads an amount such as 1280 or -50.
+pub fn simple_yen(cell: [u8]) -> Int? {
+  if cell.get(0) == '-' { -(try cell[1..].parse_digits(10)) } else { cell.parse_digits(10) }
+}
+
+fn typed_date(cell: [u8]) -> time.Date? {
+  typed.date(tidied(cell) catch _ { return none })
+}
+
+fn typed_yen(cell: [u8]) -> Int? {
+  typed.yen(tidied(cell) catch _ { return none })
 }
 
 fn read_size(cell: [u8]) -> Measure? {

@@ -59,6 +59,7 @@ fn read_rows(text: Str, edit entries: List<Entry>, edit messages: List<Text>) {
 
 // `positions` says which of a row's `width` cells each Column is in.
 pub data Layout { width: Size, positions: [Size; 5] }
+  where every position in positions { position < width }
 
 // Returns none if there's a mistake in the header.
 pub fn layout(header: [u8]) -> Layout? {

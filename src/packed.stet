@@ -20,6 +20,8 @@ pub fn of(tag: Tag, size: UsualSize, count: UsualCount, yen: UsualYen) -> Packed
 
 // The same for any numbers, with no branch. Returns 0 unless the purchase is usual.
 pub inline fn of_any(tag: u64, size: u64, count: u64, yen: u64) -> Packed {
+  claim result == 0 or (result & 0x1f_ffff == yen and yen > 0)
+
   is_usual = (size -% 1 < (1 << 16) - 1) & (count -% 1 < (1 << 5) - 1) & (yen -% 1 < (1 << 21) - 1)
   if is_usual { (tag <<% 42) | (size <<% 26) | (count <<% 21) | yen } else { 0 }
 }

@@ -3,7 +3,10 @@
 // It only reads sound rows. On anything else it gives up, and leaves it to ./ledger to say what's
 // wrong. Rows such as `2024/1/5,牛乳,900ml,2,420` are read here, a batch at a time, and any other
 // goes to ./any_row.
+part proofs/scanner
+
 import csv
+import time
 import cpu/simd512
 import ./any_row { GaveUp, Row }
 import ./batches { Batch, RowCount, most_rows, window_size }
@@ -12,6 +15,7 @@ import ./labels { Key, Labels, Meaning }
 import ./ledger { Layout }
 import ./measures { Unit }
 import ./packed { UsualCount, UsualSize, UsualYen }
+import ./spending
 import ./words
 
 // The most of a window that a piece of the ledger may fill.
@@ -28,7 +32,7 @@ pub type Scanner {
   units: Map<u64, (Unit, u16)?> = Map(),
   others: any_row.Reader = any_row.Reader(),
 }
-  claim @day_count == 0 or @part.when is not none
+  claim @day_count == 0 or (@part.when is some(when) and is_month(@month, @day_count, when))
 
 pub fn Scanner.new(layout: Layout) -> Scanner { Scanner { layout } }
 
@@ -55,10 +59,16 @@ pub fn Scanner.scan(edit self, edit window: [u8], piece: Piece, start: Size, sto
   window[end] = '"'
   var batch = Batch(@layout.width), lanes = Lanes {}, at = start
   while at < min(stop, end) {
+    invariant batch.width == @layout.width
+
     at = batch.split(window, u16(at), stop)
     if batch.row_count > 0 {
       lanes.load(window, batch, @layout)
       lanes.read(batch.row_count)
+      prove every row in 0..batch.row_count { lanes.has(row, window, batch, @layout) } by {
+        lanes_have_the_row(lanes, row, window, batch, @layout)
+      }
+
       @add_batch(window, batch, lanes)
     } else {
       next = row_end(window[..end], at) else if piece.is_last { end } else { break }
@@ -82,6 +92,8 @@ pub fn row_end(text: [u8], start: Size) -> Size? {
 }
 
 fn Scanner.add_csv_row(edit self, text: [u8]) {
+  claim @layout == old @layout
+
   if text == "\n" or text == "\r\n" { return }
   var reader = csv.reader_with_blank_lines(text.utf8() else fail GaveUp {}, ',')
   has_row = reader.next() catch _ { fail GaveUp {} }
@@ -98,8 +110,13 @@ fn Scanner.add_csv_row(edit self, text: [u8]) {
 }
 
 fn Scanner.add_any_row(edit self, row: Row) {
-  @others.add(edit @part, row)
+  claim @layout == old @layout
+  claim if succeeds {
+    @part.rows == old @part.rows + any_row.spending_in(row.date, row.yen)
+  }
+
   @day_count = 0
+  @others.add(edit @part, row)
 }
 
 type Numbers = [u64; most_rows]
@@ -129,6 +146,7 @@ data Lanes {
 // This is bound by its stores, so it leaves the vector code to find where short cells end.
 fn Lanes.load(edit self, window: [u8], batch: Batch, layout: Layout) {
   require window.size == window_size
+  claim every row in 0..batch.row_count { @is_loaded(row, window, batch, layout) }
 
   [date, item, size, count, yen] = layout.positions
   for row in 0..batch.row_count {
@@ -150,8 +168,12 @@ fn Lanes.load(edit self, window: [u8], batch: Batch, layout: Layout) {
 // Every lane works out every answer, and keeps it only if the cell was in that form. So what's
 // thrown away may have wrapped.
 simd fn Lanes.read(edit self, row_count: RowCount) {
+  claim every row in 0..row_count { @is_read(row) }
+
   simd512.enable()
   for row in 0..row_count {
+    invariant every done in 0..row { @has_read_date(done) }
+
     date = @dates[row]
     @months[row] = date & words.mask(words.month_size(date))
     @days[row] = words.day(date, @date_ends[row])
@@ -160,6 +182,8 @@ simd fn Lanes.read(edit self, row_count: RowCount) {
   }
 
   for row in 0..row_count {
+    invariant every done in 0..row { @has_read_yen(done) }
+
     (size, name_size) = (words.size_of(@sizes[row]), u64(@items[row] >> 16))
     digit_count = words.digit_count(@sizes[row])
     amount = words.number(@sizes[row], digit_count)
@@ -172,6 +196,7 @@ simd fn Lanes.read(edit self, row_count: RowCount) {
       & (words.size_of(@counts[row]) == 1)
       & (count <= 9)
     purchase = packed.of_any((@days[row] -% 1) & 31, amount, count, yen)
+    prove purchase == 0 or spells_whole(@yen[row], packed.yen(purchase))
     @purchases[row] = if is_simple { purchase } else { 0 }
     @shapes[row] = words.rest(@sizes[row], size, digit_count) | (name_size <<% 56)
   }
@@ -193,17 +218,47 @@ inline fn Scanner.is_in_open_month(self, lanes: Lanes, row: Size) -> Bool {
   lanes.months[row] == @month and 1 <= lanes.days[row] <= @day_count
 }
 
+// What a row's date and yen cells say, to the reader that takes any row.
+spec fn spending_at(row: Int, window: [u8], batch: Batch, layout: Layout) -> [spending.Row] {
+  opaque
+  [date, _, _, _, yen] = layout.positions
+  any_row.spending_in(batch.text(window, row, date), batch.text(window, row, yen))
+}
+
+spec fn spending_before(row: Int, window: [u8], batch: Batch, layout: Layout) -> [spending.Row] {
+  if row <= 0 { return [] }
+  spending_before(row - 1, window, batch, layout) + spending_at(row - 1, window, batch, layout)
+}
+
 simd fn Scanner.add_batch(edit self, window: [u8], batch: Batch, lanes: Lanes) {
   require window.size == window_size
+  proved require every row in 0..batch.row_count { lanes.has(row, window, batch, @layout) }
+  claim @layout == old @layout
+
+  // Each row is added once, with the yen and the month that its own cells give.
+  claim if succeeds {
+    @part.rows == old @part.rows + spending_before(batch.row_count, window, batch, @layout)
+  }
 
   var ready = [u64(0); most_rows], row: Size = 0
   loop {
+    invariant row <= batch.row_count and @layout == old @layout
+    invariant @part.rows == old @part.rows + spending_before(row, window, batch, @layout)
+
+    spec (first, when) = (row, @part.open_month())
     var ready_count: Size = 0
     while row < batch.row_count {
+      invariant row <= batch.row_count and ready_count == row - first
+      invariant ready_count == 0 or @part.when is not none
+      invariant spending_before(row, window, batch, @layout)
+        == spending_before(first, window, batch, @layout)
+          + ready[..ready_count].map(usual => journal.usual_row(when, usual))
+
       if not @is_in_open_month(lanes, row) { break }
       if lanes.purchases[row] == 0 { break }
       meaning = @labels.get(lanes.key(window, row)) else break
       ready[ready_count] = finished(lanes.purchases[row], meaning) else break
+      proof row_is_right(self, lanes, row, window, batch, packed.yen(lanes.purchases[row]))
       ready_count += 1
       row += 1
     }
@@ -217,6 +272,8 @@ simd fn Scanner.add_batch(edit self, window: [u8], batch: Batch, lanes: Lanes) {
 
 // Puts in the product, and converts the size to its unit. Returns none if that's too large to pack.
 inline fn finished(purchase: u64, meaning: Meaning) -> u64? {
+  claim if result is some(usual) { packed.yen(usual) == packed.yen(purchase) }
+
   size = try UsualSize.of(Int(packed.size(purchase)) * meaning.factor)
   journal.with_product(packed.with_size(purchase, size), try UsualProduct.of(meaning.product))
 }
@@ -230,15 +287,26 @@ simd fn Scanner.add_or_learn(
   lanes: Lanes,
   row: Size,
 ) -> Bool {
+  proved require row < batch.row_count and lanes.has(row, window, batch, @layout)
+  claim @layout == old @layout
+  claim if succeeds {
+    @part.rows
+      == old @part.rows + if result { spending_at(row, window, batch, @layout) } else { [] }
+  }
+
+  proof unfold lanes.has(row, window, batch, @layout)
+  proof unfold spending_at(row, window, batch, @layout)
   [date, item, size, count, yen] = @layout.positions
   if not @is_in_open_month(lanes, row) {
     if lanes.days[row] != 0 and any_row.simple_date(batch.cell(window, row, date)) is some(day) {
+      proof date_names_its_month(lanes.dates[row], batch.text(window, row, date), day)
       @part.turn_to(day.year_month())
       (@month, @day_count) = (lanes.months[row], u64(day.year_month().last_day().day))
       if lanes.days[row] <= @day_count { return false }
     }
   } else if words.size_of(lanes.sizes[row]) == 0 {
     if signed_number(lanes.yen[row]) is some(amount) {
+      proof row_is_right(self, lanes, row, window, batch, amount)
       @part.add_spending(amount)
       return true
     }
@@ -246,6 +314,8 @@ simd fn Scanner.add_or_learn(
     return false
   }
 
+  prove spending_at(row, window, batch, @layout)
+    == any_row.spending_in(batch.cell(window, row, date), batch.cell(window, row, yen))
   @add_any_row(Row {
     date: batch.cell(window, row, date),
     item: batch.cell(window, row, item),
@@ -258,6 +328,8 @@ simd fn Scanner.add_or_learn(
 }
 
 fn signed_number(word: u64) -> Int? {
+  claim if result is some(amount) { spells_signed(word, amount) }
+
   size = words.size_of(word)
   if size == 8 { return none }
   is_negative = (word & 0xff) == '-' and size > 1
@@ -268,6 +340,8 @@ fn signed_number(word: u64) -> Int? {
 
 // Returns false if the key was known already, or can't be kept.
 inline fn Scanner.learn(edit self, key: Key) -> Bool {
+  claim @layout == old @layout and @part.rows == old @part.rows
+
   if @labels.get(key) is not none { return false }
   slot = @labels.free_slot(key) else return false
   spelling = key.shape & words.mask(7)

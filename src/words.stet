@@ -6,6 +6,25 @@
 
 const every_byte: u64 = 0x0101_0101_0101_0101
 
+pub spec fn byte_of(word: u64, at: Int) -> u64 {
+  if 0 <= at < 8 { (word >> (8 * at)) & 0xff } else { 0 }
+}
+
+pub spec fn is_digit(byte: u64) -> Bool { '0' <= byte <= '9' }
+
+pub spec fn ends_a_cell(byte: u64) -> Bool { byte == ',' or byte == '\n' or byte == '\r' }
+
+// The number that a word's first digits spell.
+pub spec fn decimal(word: u64, size: Int) -> Int {
+  if size <= 0 { 0 } else { 10 * decimal(word, size - 1) + byte_of(word, size - 1) - '0' }
+}
+
+pub spec fn spells(word: u64, size: Int, amount: Int) -> Bool {
+  1 <= size <= 8
+    and (every at in 0..8 { at >= size or is_digit(byte_of(word, at)) })
+    and amount == decimal(word, size)
+}
+
 // Turns each digit into its value, and any other byte into something above 9.
 inline fn values(word: u64) -> u64 { word ^ ('0' * every_byte) }
 
@@ -16,11 +35,83 @@ inline fn above_nine(bytes: u64) -> u64 {
 
 // Returns the number that a cell of one to eight digits spells, or 0 for any other cell.
 pub inline fn number(word: u64, size: u64) -> u64 {
-  digits = values(word) <<% Int((0 -% 8 *% size) & 63)
-  pairs = ((digits *% (1 + (10 << 8))) >> 8) & 0x00ff_00ff_00ff_00ff
-  fours = ((pairs *% (1 + (100 << 16))) >> 16) & 0x0000_ffff_0000_ffff
-  all = (fours *% (1 + (10_000 << 32))) >> 32
+  claim if result != 0 { spells(word, size, result) }
+
+  digits = aligned(word, size)
+  all = joined(digits)
+  prove if 1 <= size <= 8 and above_nine(digits) == 0 { spells(word, size, all) } by {
+    prove are_digits(digits) by bits
+    prove every at in 0..8 {
+      at >= size or byte_of(digits, at + 8 - size) + '0' == byte_of(word, at)
+    } by {
+      cases size
+    }
+
+    cases size
+    unfold decimal(word, size) 9
+  }
+
   if (size -% 1 < 8) & (above_nine(digits) == 0) { all } else { 0 }
+}
+
+// Moves the values of a cell's digits to the end of the word, after zeros.
+inline fn aligned(word: u64, size: u64) -> u64 {
+  claim if 1 <= size <= 8 {
+    every at in 0..8 {
+      byte_of(result, at) == if at < 8 - size { 0 } else { byte_of(word, at + size - 8) ^ '0' }
+    }
+  } by {
+    cases size
+  }
+
+  values(word) <<% Int((0 -% 8 *% size) & 63)
+}
+
+spec fn are_digits(digits: u64) -> Bool {
+  every at in 0..8 { byte_of(digits, at) <= 9 }
+}
+
+// Returns the number that eight digits' values make.
+inline fn joined(digits: u64) -> u64 {
+  spec pair0 = 10 * byte_of(digits, 0) + byte_of(digits, 1)
+  spec pair1 = 10 * byte_of(digits, 2) + byte_of(digits, 3)
+  spec pair2 = 10 * byte_of(digits, 4) + byte_of(digits, 5)
+  spec pair3 = 10 * byte_of(digits, 6) + byte_of(digits, 7)
+  claim if are_digits(digits) {
+    result == 1_000_000 * pair0 + 10_000 * pair1 + 100 * pair2 + pair3
+  }
+
+  pairs = ((digits *% (1 + (10 << 8))) >> 8) & 0x00ff_00ff_00ff_00ff
+  prove if are_digits(digits) {
+    byte_of(pairs, 0) == pair0
+      and byte_of(pairs, 2) == pair1
+      and byte_of(pairs, 4) == pair2
+      and byte_of(pairs, 6) == pair3
+  } by bits
+
+  fours = to_fours(pairs)
+  to_eight(fours)
+}
+
+inline fn to_fours(pairs: u64) -> u64 {
+  claim result & 0xffff_0000_ffff_0000 == 0
+  claim if pairs & 0xff00_ff00_ff00_ff00 == 0 {
+    result & 0xffff == 100 * byte_of(pairs, 0) + byte_of(pairs, 2)
+  }
+
+  claim if pairs & 0xff00_ff00_ff00_ff00 == 0 {
+    result >> 32 == 100 * byte_of(pairs, 4) + byte_of(pairs, 6)
+  }
+
+  ((pairs *% (1 + (100 << 16))) >> 16) & 0x0000_ffff_0000_ffff
+}
+
+inline fn to_eight(fours: u64) -> u64 {
+  claim if fours & 0xffff_0000_ffff_0000 == 0 {
+    result == 10_000 * (fours & 0xffff) + (fours >> 32)
+  }
+
+  (fours *% (1 + (10_000 << 32))) >> 32
 }
 
 // Counts the bytes before the first whose top bit is set. No other bit may be.
@@ -39,6 +130,11 @@ inline fn equal_to(word: u64, byte: u64) -> u64 {
 
 // Returns the size of a cell in a simple row, or 8 if it's at least that.
 pub inline fn size_of(word: u64) -> u64 {
+  claim result <= 8
+  claim every at in 0..8 {
+    if at <= result { ends_a_cell(byte_of(word, at)) == (at == result) }
+  }
+
   count_before(equal_to(word, ',') | equal_to(word, '\n') | equal_to(word, '\r'))
 }
 
@@ -60,6 +156,18 @@ pub inline fn month_size(word: u64) -> u64 {
 
 // Returns the day of such a date, or 0. `later` is the word that starts at its fourth byte.
 pub inline fn day(word: u64, later: u64) -> u64 {
+  spec at = month_size(word) - 3
+  claim if result != 0 {
+    is_digit(byte_of(later, at))
+      and if size_of(later) == at + 1 {
+        result == byte_of(later, at) - '0'
+      } else {
+        size_of(later) == at + 2
+          and is_digit(byte_of(later, at + 1))
+          and result == 10 * (byte_of(later, at) - '0') + byte_of(later, at + 1) - '0'
+      }
+  }
+
   digits = values(later) >> Int((8 *% (month_size(word) -% 3)) & 63)
   (first, second) = (digits & 0xff, (digits >> 8) & 0xff)
   day_size = 3 +% size_of(later) -% month_size(word)

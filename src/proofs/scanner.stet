@@ -1,0 +1,203 @@
+// Shows that what the scanner reads from a cell's word is what ./any_row reads from the cell.
+part of scanner
+
+// The word has the cell's bytes, as many as fit, and then the byte that ends it.
+spec fn holds(word: u64, cell: [u8]) -> Bool {
+  every at in 0..8 {
+    if at < cell.size {
+      words.byte_of(word, at) == cell[at] and not words.ends_a_cell(cell[at])
+    } else {
+      at > cell.size or words.ends_a_cell(words.byte_of(word, at))
+    }
+  }
+}
+
+spec fn is_word_at(word: u64, window: [u8], start: Int) -> Bool {
+  0 <= start <= window.size - 8 and word == window.load_le64(start)
+}
+
+spec fn Lanes.is_loaded(self, row: Int, window: [u8], batch: Batch, layout: Layout) -> Bool {
+  [date, _, _, _, yen] = layout.positions
+  0 <= row < most_rows
+    and is_word_at(@dates[row], window, batch.start(row, date))
+    and is_word_at(@date_ends[row], window, batch.start(row, date) + 3)
+    and is_word_at(@yen[row], window, batch.start(row, yen))
+}
+
+spec fn Lanes.is_read(self, row: Int) -> Bool { @has_read_date(row) and @has_read_yen(row) }
+
+spec fn Lanes.has_read_date(self, row: Int) -> Bool {
+  0 <= row < most_rows
+    and @months[row] == month_of(@dates[row])
+    and @days[row] == words.day(@dates[row], @date_ends[row])
+}
+
+spec fn Lanes.has_read_yen(self, row: Int) -> Bool {
+  0 <= row < most_rows
+    and (@purchases[row] == 0 or spells_whole(@yen[row], packed.yen(@purchases[row])))
+}
+
+spec fn holds_date(word: u64, later: u64, cell: [u8]) -> Bool {
+  holds(word, cell) and (cell.size < 3 or holds(later, cell[3..]))
+}
+
+spec fn Lanes.has(self, row: Int, window: [u8], batch: Batch, layout: Layout) -> Bool {
+  opaque
+  [date, _, _, _, yen] = layout.positions
+  @is_read(row)
+    and batch.has_cell(window, row, date)
+    and batch.has_cell(window, row, yen)
+    and holds_date(@dates[row], @date_ends[row], batch.text(window, row, date))
+    and holds(@yen[row], batch.text(window, row, yen))
+}
+
+proof fn word_has_bytes(word: u64, window: [u8], start: Int) {
+  require is_word_at(word, window, start)
+  claim every at in 0..8 { words.byte_of(word, at) == window[start + at] }
+}
+
+proof fn word_holds_cell(word: u64, window: [u8], start: Int, next: Int, skipped: Int) {
+  require batches.is_cell(window, start, next), is_word_at(word, window, start + skipped)
+  require 0 <= skipped <= batches.text_between(window, start, next).size
+  claim holds(word, batches.text_between(window, start, next)[skipped..])
+
+  word_has_bytes(word, window, start + skipped)
+}
+
+proof fn lanes_have_the_row(lanes: Lanes, row: Int, window: [u8], batch: Batch, layout: Layout) {
+  require 0 <= row < batch.row_count, batch.is_cut_from(window), batch.width == layout.width
+  require lanes.is_loaded(row, window, batch, layout), lanes.is_read(row)
+  claim lanes.has(row, window, batch, layout)
+
+  (date, yen) = (layout.positions[0], layout.positions[4])
+  unfold batch.text(window, row, date)
+  unfold batch.text(window, row, yen)
+  prove batch.has_cell(window, row, date) and batch.has_cell(window, row, yen)
+  word_holds_cell(lanes.yen[row], window, batch.start(row, yen), batch.start(row, yen + 1), 0)
+  (start, next) = (batch.start(row, date), batch.start(row, date + 1))
+  word_holds_cell(lanes.dates[row], window, start, next, 0)
+  if batch.text(window, row, date).size >= 3 {
+    word_holds_cell(lanes.date_ends[row], window, start, next, 3)
+  }
+}
+
+spec fn spells_whole(word: u64, amount: Int) -> Bool {
+  opaque
+  words.size_of(word) < 8 and words.spells(word, words.size_of(word), amount)
+}
+
+spec fn spells_signed(word: u64, amount: Int) -> Bool {
+  spells_whole(word, amount)
+    or (words.size_of(word) < 8
+      and words.byte_of(word, 0) == '-'
+      and words.spells(word >> 8, words.size_of(word) - 1, -amount))
+}
+
+proof fn digits_agree(word: u64, digits: [u8]) {
+  require digits.size <= 8
+  require every at in 0..digits.size {
+    words.byte_of(word, at) == digits[at] and '0' <= digits[at] <= '9'
+  }
+
+  decreases digits.size
+  claim words.decimal(word, digits.size) == value_of_digits(digits, 10) < Int(10).power(digits.size)
+
+  if digits.size > 0 { digits_agree(word, digits[..digits.size - 1]) }
+}
+
+proof fn signed_number_is_right(word: u64, cell: [u8], amount: Int) {
+  require holds(word, cell), spells_signed(word, amount)
+  claim any_row.simple_yen(cell) == amount
+
+  prove words.size_of(word) == cell.size
+
+  if spells_whole(word, amount) {
+    digits_agree(word, cell)
+  } else {
+    prove every at in 0..7 { words.byte_of(word >> 8, at) == words.byte_of(word, at + 1) }
+    digits_agree(word >> 8, cell[1..])
+  }
+}
+
+spec fn month_of(word: u64) -> u64 { word & words.mask(words.month_size(word)) }
+
+// `month` is how the dates in `when` begin, and `day_count` is its length.
+spec fn is_month(month: u64, day_count: u64, when: time.YearMonth) -> Bool {
+  opaque
+  mark = words.byte_of(month, 4)
+  (first, second) = (words.byte_of(month, 5), words.byte_of(month, 6))
+  day_count == time.month_length(when.year, when.month)
+    and words.spells(month, 4, when.year)
+    and (mark == '/' or mark == '-' or mark == '.')
+    and words.is_digit(first)
+    and if words.is_digit(second) {
+      words.byte_of(month, 7) == mark and when.month == 10 * (first - '0') + second - '0'
+    } else {
+      second == mark and when.month == first - '0'
+    }
+}
+
+proof fn month_has_bytes(word: u64) {
+  claim words.month_size(word) == if words.is_digit(words.byte_of(word, 6)) { 8 } else { 7 }
+  claim every at in 0..8 {
+    at >= words.month_size(word) or words.byte_of(month_of(word), at) == words.byte_of(word, at)
+  }
+}
+
+proof fn date_names_its_month(word: u64, cell: [u8], date: time.Date) {
+  require holds(word, cell), any_row.simple_date(cell) == date
+  claim is_month(month_of(word), u64(date.year_month().last_day().day), date.year_month())
+
+  month_has_bytes(word)
+  digits_agree(month_of(word), cell[..4])
+  unfold value_of_digits(cell[5..6], 10) 3
+  unfold value_of_digits(cell[5..7], 10) 3
+}
+
+proof fn date_is_in_month(word: u64, later: u64, cell: [u8], day_count: u64, when: time.YearMonth) {
+  require holds_date(word, later, cell), is_month(month_of(word), day_count, when)
+  require 1 <= words.day(word, later) <= day_count
+  claim any_row.simple_date(cell) is some(date) and date.year_month() == when
+
+  unfold is_month(month_of(word), day_count, when)
+  month_has_bytes(word)
+  prove words.byte_of(month_of(word), 6) == words.byte_of(word, 6)
+  size = Int(words.month_size(word))
+  prove every at in 0..8 { at >= size or not words.ends_a_cell(words.byte_of(word, at)) }
+  prove cell.size >= size
+  prove words.size_of(later) == cell.size - 3 and size < cell.size <= size + 2
+  digits_agree(month_of(word), cell[..4])
+  prove cell[..4].parse_digits(10) == when.year
+  prove cell[5..size - 1].parse_digits(10) == when.month by {
+    unfold value_of_digits(cell[5..size - 1], 10) 3
+  }
+
+  prove cell[size..].parse_digits(10) == Int(words.day(word, later)) by {
+    unfold value_of_digits(cell[size..], 10) 3
+  }
+}
+
+proof fn row_is_right(
+  scanner: Scanner,
+  lanes: Lanes,
+  row: Int,
+  window: [u8],
+  batch: Batch,
+  amount: Int,
+) {
+  require 0 <= row < most_rows, lanes.has(row, window, batch, scanner.layout)
+  require scanner.is_in_open_month(lanes, row), spells_signed(lanes.yen[row], amount)
+  claim spending_at(row, window, batch, scanner.layout)
+    == [spending.Row { when: scanner.part.open_month(), yen: amount }]
+
+  date = batch.text(window, row, scanner.layout.positions[0])
+  yen = batch.text(window, row, scanner.layout.positions[4])
+  prove lanes.is_read(row)
+    and holds_date(lanes.dates[row], lanes.date_ends[row], date)
+    and holds(lanes.yen[row], yen)
+  when = scanner.part.open_month()
+  date_is_in_month(lanes.dates[row], lanes.date_ends[row], date, scanner.day_count, when)
+  signed_number_is_right(lanes.yen[row], yen, amount)
+  prove any_row.spending_in(date, yen) == [spending.Row { when, yen: amount }]
+  unfold spending_at(row, window, batch, scanner.layout)
+}

@@ -11,9 +11,14 @@ import ./rating
 // Returns the logarithm of each month's price level, which is 0 for the first rated month.
 // `total_changes` has, for each month, the sum of the changes to it from its linked months.
 pub fn log_levels(all: Links, total_changes: [F64]) -> List<F64?> {
+  claim result.map(level => level is not none) == rating.rated_months(all)
+
   is_rated = rating.rated_months(all)
   var levels = List<F64?>.filled(is_rated.size, none), rated = List<Size>()
   for month, has_rating in is_rated {
+    invariant every each in rated { each < month and is_rated[each] }
+    invariant every each in 0..month { not is_rated[each] or rated.has(each) }
+
     if has_rating { rated.push(month) }
   }
 
@@ -37,6 +42,9 @@ pub fn log_levels(all: Links, total_changes: [F64]) -> List<F64?> {
 
   levels[first] = 0.0
   for at, level in factor.solve(unknowns.map(month => total_changes[month])) {
+    invariant every month, each in levels { each is none or is_rated[month] }
+    invariant every done in 0..at + 1 { levels[rated[done]] is not none }
+
     levels[unknowns[at]] = level
   }
 

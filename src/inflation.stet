@@ -1,15 +1,16 @@
 // Takes a ledger through each step, to the figures that the report shows.
 import time { YearMonth }
-import ./baskets
+import ./baskets { Basket }
 import ./causes { Causes, Spent }
 import ./geks
 import ./histories
 import ./journal { Journal }
 import ./links { MinShared }
 import ./pairs
+import ./rating
 import ./shrinkage { Shrink }
 import ./spending { Yen }
-import ./varieties
+import ./varieties { Varieties }
 
 // `product_count` counts the products that had a unit price.
 pub data Month { when: YearMonth, spent: Yen, product_count: Size, rated: Rated? }
@@ -29,6 +30,56 @@ pub type Refusal = no_such_base(YearMonth) | unrated_base(YearMonth) | too_large
 
 // A job for one core has at least this many purchases, or it isn't worth a thread.
 const job_purchases = 8192
+
+// What each month bought, and at what unit prices. The months no longer have their pages.
+type Survey { months: List<journal.Month>, varieties: Varieties, baskets: List<Basket> }
+  claim @baskets.size == @months.size and baskets.are_counted(@baskets, @varieties.product_of)
+
+spec fn Survey.shares_enough(self, a: Int, b: Int, min_shared: Int) -> Bool {
+  0 <= a < @baskets.size
+    and 0 <= b < @baskets.size
+    and a != b
+    and links.shared_count(@baskets[a], @baskets[b], @varieties.product_of) >= min_shared
+}
+
+// A month is rated if and only if it shares enough products with another month that is. If any two
+// months share enough, some month is rated.
+spec fn Survey.is_rating(self, is_rated: [Bool], min_shared: Int) -> Bool {
+  opaque
+  every a in 0..is_rated.size {
+    is_rated[a] == (any b in 0..is_rated.size { is_rated[b] and @shares_enough(a, b, min_shared) })
+      and every b in 0..is_rated.size { is_rated.has(true) or not @shares_enough(a, b, min_shared) }
+  }
+}
+
+// Returns the logarithm of each month's price level, or none if it's unrated.
+fn Survey.levels(self, min_shared: MinShared) -> List<F64?> {
+  claim result.size == @months.size
+  claim @is_rating(result.map(level => level is not none), min_shared)
+
+  all_links = links.of(@baskets, @varieties.product_of, min_shared)
+  changes = pairs.total_changes(@baskets, @varieties.product_of.size, all_links)
+  levels = geks.log_levels(all_links, changes)
+  prove every a in 0..levels.size {
+    every b in 0..levels.size {
+      rating.shares_enough(all_links, a, b) == @shares_enough(a, b, min_shared)
+    }
+  }
+
+  prove @is_rating(rating.rated_months(all_links), min_shared)
+  levels
+}
+
+fn survey(take ledger: Journal) -> Survey {
+  claim result.months.map(month => (month.when, month.spent))
+    == ledger.months.map(month => (month.when, month.spent))
+
+  job_count = (ledger.purchase_count() / job_purchases).clamp(1, 32)
+  all_varieties = varieties.of(ledger.products, histories.of(ledger, min(job_count, 4)), job_count)
+  var (months, numbers) = ledger.into_months()
+  all_baskets = baskets.of(edit months, numbers, all_varieties, job_count)
+  Survey { months, varieties: all_varieties, baskets: all_baskets }
+}
 
 pub fn measure(take ledger: Journal, min_shared: MinShared, chosen_base: YearMonth?) -> Findings {
   // Each month's spending is the sum of its rows, no row is left out, and no month is listed twice.
@@ -53,14 +104,13 @@ pub fn measure(take ledger: Journal, min_shared: MinShared, chosen_base: YearMon
     every shrink in result.shrinks { shrinkage.is_less_for_more(shrink.before, shrink.after) }
   }
 
-  job_count = (ledger.purchase_count() / job_purchases).clamp(1, 32)
-  all_varieties = varieties.of(ledger.products, histories.of(ledger, min(job_count, 4)), job_count)
-  (by_month, numbers) = ledger.into_months()
-  var totals = by_month
-  all_baskets = baskets.of(edit totals, numbers, all_varieties, job_count)
-  all_links = links.of(all_baskets, all_varieties.product_of, min_shared)
-  changes = pairs.total_changes(all_baskets, all_varieties.product_of.size, all_links)
-  levels = geks.log_levels(all_links, changes)
+  claim if succeeds and survey(ledger) returns found {
+    found.is_rating(result.months.map(month => month.rated is not none), min_shared)
+  }
+
+  found = survey(ledger)
+  (totals, all_baskets, all_varieties) = (found.months[..], found.baskets[..], found.varieties)
+  levels = found.levels(min_shared)
   base = find_base(totals, levels, chosen_base)
   spent = List.filled_by(totals.size, at => Spent {
     total: totals[at].spent,
@@ -69,6 +119,13 @@ pub fn measure(take ledger: Journal, min_shared: MinShared, chosen_base: YearMon
 
   var months = List<Month>()
   for at, total in totals {
+    invariant months.size == at
+    invariant every i in 0..at {
+      months[i].when == totals[i].when
+        and months[i].spent == totals[i].spent
+        and (months[i].rated is none) == (levels[i] is none)
+    }
+
     var rated: Rated? = none
     if levels[at] is some(level) and base is some(base_at) and levels[base_at] is some(base_level) {
       rated =
@@ -83,6 +140,7 @@ pub fn measure(take ledger: Journal, min_shared: MinShared, chosen_base: YearMon
     })
   }
 
+  prove months.map(month => month.rated is not none) == levels.map(level => level is not none)
   Findings {
     months,
     base: base.map(at => totals[at].when),

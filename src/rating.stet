@@ -1,7 +1,7 @@
 // Decides which months have enough in common with the others to be given an index.
 import ./links { Links }
 
-spec fn shares_enough(all: Links, a: Int, b: Int) -> Bool {
+pub spec fn shares_enough(all: Links, a: Int, b: Int) -> Bool {
   0 <= a < all.month_count and 0 <= b < all.month_count and all.has(a, b)
 }
 

@@ -15,6 +15,10 @@ pub type Varieties {
   by_product: List<Numbering> = [],
   splits: List<Split> = [],
 }
+  claim every product in @product_of { product < @by_product.size }
+  claim every later in 0..@product_of.size {
+    every at in 0..later { @product_of[at] <= @product_of[later] }
+  }
   claim every shrink in @shrinks { shrinkage.is_less_for_more(shrink.before, shrink.after) }
 
 // Only a product with several varieties has a position in `splits`.

@@ -9,6 +9,26 @@ pub data Spent { total: Yen, priced: Yen }
 // - `other` is the change in spending that has no unit price, and so can't be split.
 pub data Causes { prices: Yen, quantity: Yen, other: Yen }
 
+// No household comes near these limits: a trillion yen in a month, and prices that fall to a
+// hundredth or rise ten millionfold.
+pub spec fn is_ordinary(month: Spent, index: F64) -> Bool {
+  0 <= month.priced <= 1_000_000_000_000 and 1.0 <= index <= 1e9
+}
+
+pub spec fn Causes.explain(self, base: Spent, month: Spent, index: F64) -> Bool {
+  @prices + @quantity + @other == month.total - base.total
+    and @prices + @quantity == month.priced - base.priced
+    and (not is_ordinary(month, index) or is_due_to_prices(@prices, month.priced, index))
+}
+
+// Without `prices`, what was spent is what it would have been at the base's prices, to the yen.
+// Nothing is put down to prices unless they moved, or with the wrong sign.
+spec fn is_due_to_prices(prices: Yen, spent: Yen, index: F64) -> Bool {
+  (F64(prices) - (F64(spent) - F64(spent) * 100.0 / index)).abs() <= 0.6
+    and (index < 100.0 or prices >= 0)
+    and (index > 100.0 or prices <= 0)
+}
+
 // `index` is the month's, where the base's is 100. Returns none if the result is too large.
 pub fn of(base: Spent, month: Spent, index: F64) -> Causes? {
   claim if result is some(causes) {
@@ -20,7 +40,23 @@ pub fn of(base: Spent, month: Spent, index: F64) -> Causes? {
     causes.prices + causes.quantity == month.priced - base.priced
   }
 
+  claim if result is some(causes) { causes.explain(base, month, index) }
+  claim if is_ordinary(month, index) { result is not none }
+
   prices = try (F64(month.priced) * (1.0 - 100.0 / index)).round().to_int()
+  spec (spent, share) = (F64(month.priced), 1.0 - 100.0 / index)
+  proof if is_ordinary(month, index) {
+    prove spent == F64(Int(month.priced)) and 0.0 <= spent <= 1e12
+    prove (F64(prices) - (spent - spent * 100.0 / index)).abs() <= 0.6
+    prove F64(Yen(prices)) == F64(prices)
+    prove if index >= 100.0 { share >= 0.0 }
+    prove if index <= 100.0 { share <= 0.0 }
+    prove if index >= 100.0 { spent * share >= 0.0 }
+    prove if index <= 100.0 { spent * share <= 0.0 }
+    prove if index >= 100.0 { prices >= 0 }
+    prove if index <= 100.0 { prices <= 0 }
+  }
+
   Causes {
     prices,
     quantity: month.priced - base.priced - prices,

@@ -70,6 +70,20 @@ fn Survey.levels(self, min_shared: MinShared) -> List<F64?> {
   levels
 }
 
+spec fn Survey.spent(self, at: Int) -> Spent {
+  require 0 <= at < @months.size
+
+  Spent { total: @months[at].spent, priced: @baskets[at].spent }
+}
+
+spec fn Month.is_explained(self, found: Survey, at: Int, base: YearMonth?) -> Bool {
+  rated = @rated else return true
+  0 <= at < found.months.size and any base_at, base_month in found.months {
+    base == base_month.when
+      and rated.causes.explain(found.spent(base_at), found.spent(at), rated.index)
+  }
+}
+
 fn survey(take ledger: Journal) -> Survey {
   claim result.months.map(month => (month.when, month.spent))
     == ledger.months.map(month => (month.when, month.spent))
@@ -108,6 +122,11 @@ pub fn measure(take ledger: Journal, min_shared: MinShared, chosen_base: YearMon
     found.is_rating(result.months.map(month => month.rated is not none), min_shared)
   }
 
+  // A rated month's causes explain the change in its spending since the base month.
+  claim if succeeds and survey(ledger) returns found {
+    every at, month in result.months { month.is_explained(found, at, result.base) }
+  }
+
   found = survey(ledger)
   (totals, all_baskets, all_varieties) = (found.months[..], found.baskets[..], found.varieties)
   levels = found.levels(min_shared)
@@ -124,6 +143,10 @@ pub fn measure(take ledger: Journal, min_shared: MinShared, chosen_base: YearMon
       months[i].when == totals[i].when
         and months[i].spent == totals[i].spent
         and (months[i].rated is none) == (levels[i] is none)
+    }
+
+    invariant every i in 0..at {
+      months[i].is_explained(found, i, base.map(base_at => totals[base_at].when))
     }
 
     var rated: Rated? = none
@@ -151,6 +174,8 @@ pub fn measure(take ledger: Journal, min_shared: MinShared, chosen_base: YearMon
 
 // Returns none if a figure is too large to report, which takes absurd prices.
 fn rate(base: Spent, month: Spent, log_change: F64) -> Rated? {
+  claim if result is some(rated) { rated.causes.explain(base, month, rated.index) }
+
   index = 100.0 * log_change.exp()
   if index.to_int() is none { return none }
   Rated { index, causes: try causes.of(base, month, index) }

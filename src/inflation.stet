@@ -127,6 +127,27 @@ pub fn measure(take ledger: Journal, min_shared: MinShared, chosen_base: YearMon
     every at, month in result.months { month.is_explained(found, at, result.base) }
   }
 
+  // It only refuses a base that's missing or unrated, and figures that no household has.
+  claim if succeeds { chosen_base is none or result.base == chosen_base }
+  claim if fails :no_such_base(when) {
+    chosen_base == when and not ledger.months.any(month => month.when == when)
+  }
+
+  claim if fails :unrated_base(when) {
+    chosen_base == when
+      and any Survey.levels returned levels {
+        any at, month in ledger.months {
+          month.when == when and at < levels.size and levels[at] is none
+        }
+      }
+  }
+
+  claim if fails :too_large(_) {
+    any rate(_, month, log_change) returned none {
+      not causes.is_ordinary(month, index_of(log_change))
+    }
+  }
+
   found = survey(ledger)
   (totals, all_baskets, all_varieties) = (found.months[..], found.baskets[..], found.varieties)
   levels = found.levels(min_shared)
@@ -172,11 +193,14 @@ pub fn measure(take ledger: Journal, min_shared: MinShared, chosen_base: YearMon
   }
 }
 
+fn index_of(log_change: F64) -> F64 { 100.0 * log_change.exp() }
+
 // Returns none if a figure is too large to report, which takes absurd prices.
 fn rate(base: Spent, month: Spent, log_change: F64) -> Rated? {
   claim if result is some(rated) { rated.causes.explain(base, month, rated.index) }
+  claim if causes.is_ordinary(month, index_of(log_change)) { result is not none }
 
-  index = 100.0 * log_change.exp()
+  index = index_of(log_change)
   if index.to_int() is none { return none }
   Rated { index, causes: try causes.of(base, month, index) }
 }

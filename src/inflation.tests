@@ -1,6 +1,8 @@
 // Tries the rules in NOTES.md on whole ledgers.
 import random
+import ./ledger { Entry }
 import ./plain { History }
+import ./report
 import ./samples
 
 // Each item is sold in all of these sizes. The last two can't be compared with the first three.
@@ -233,4 +235,26 @@ test "from any base, the index tells one story and the causes add up" (seed: u32
     Causes { prices, quantity, other } = (month.rated else continue).causes
     expect prices + quantity + other == month.spent - base_month.spent
   }
+}
+
+test "a sound ledger gets a report, however odd its rows are" (seed: u32, min_shared: UpTo4) {
+  var rng = random.new(seed)
+  entries = samples.entries(samples.odd_rows(edit rng))
+  findings = measure(journal.of(entries), min_shared, none) catch :too_large(_) {
+    expect entries.any(entry => is_absurd(entry))
+    return
+  }
+
+  lines = report.text(findings).lines()
+  for (when, spent) in plain.totals(entries) {
+    cells = lines.filter(line => line.starts_with("{when} ")).map(line => line.words().get(1))
+    expect cells == [spent.text().with_commas()[..]]
+  }
+}
+
+type UpTo4 = Int where 1 <= it <= 4
+
+fn is_absurd(entry: Entry) -> Bool {
+  entry.yen > 1_000_000_000
+    or (entry.goods is some(goods) and max(goods.size.amount, goods.count) > 1_000_000_000)
 }

@@ -27,6 +27,20 @@ fn complain(exit_code: u8, message: Str) -> u8 {
 }
 
 fn main() -> u8 {
+  // A ledger that's been read is measured, with the options that were given.
+  claim after reading.journal_of returned _ { inflation.measure called }
+  claim before inflation.measure(all, min_shared, base) {
+    (any reading.journal_of returned read { identical(read, all) })
+      and any cli.read<Options> returned options {
+        options.min_shared == min_shared and options.base == base
+      }
+  }
+
+  // What's measured is reported, unless the output can't be written.
+  claim every inflation.measure returned findings {
+    result == 3 or (result == 0 and io.printed() == report.text(findings))
+  }
+
   options = cli.read<Options>("price-index") catch e { return cli.report(e) }
   all = reading.journal_of(options.file?.path()) catch e {
     match e {

@@ -13,6 +13,9 @@ import ./scanner { Piece, Scanner }
 
 // Reads standard input if there's no path. A regular file is read a piece at a time.
 pub fn journal_of(path: Path?) -> Journal {
+  // The scanner never refuses a ledger. Only the plain reader does.
+  claim if fails ledger.Mistakes(_) { ledger.parse failed _ }
+
   file = open_if_regular(path) else return from_bytes(io.reader_or_stdin(path).read_all())
   scanned = scan_if_sound(file.size(), (at, edit piece) => read_fully(file, at, edit piece))
   scanned else journal.of(ledger.parse(file.read_all()))

@@ -3,7 +3,10 @@ import unicode
 import ./typed { Number, Positive }
 
 // A unit that can't be converted, such as 袋 (bags) or 枚 (slices), is only equal to itself.
-pub type Unit = grams | milliliters | centimeters | pieces | other(Text)
+pub type Unit = grams | milliliters | centimeters | pieces | other(Word)
+
+// No two units have the same text, and none has a space in it.
+type Word = Text where not it.has(' ') and conversion(it) is none
 
 pub data Measure { amount: Positive, unit: Unit }
 
@@ -81,6 +84,10 @@ pub fn Unit.text(self) -> Str {
 
 // The opposite of `Unit.text`.
 pub fn unit_shown_as(text: Str) -> Unit { conversion(text)?.0 else :other(text) }
+
+pub proof fn text_names_its_unit(unit: Unit) {
+  claim unit_shown_as(unit.text()) == unit and not unit.text().has(' ')
+}
 
 pub fn Measure.text(self) -> Text {
   "{@amount.text().without_trailing_zeros().with_commas()} {@unit.text()}"

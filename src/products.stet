@@ -22,6 +22,19 @@ pub data Product { item: Text, label: Text, unit: Unit }
 
 pub fn Product.key(self) -> (Str, Str) { (@item, @unit.text()) }
 
+// What makes a product the one that it is.
+pub spec data Name { item: Text, unit: Unit }
+
+pub spec fn Product.name(self) -> Name { Name { item: @item, unit: @unit } }
+
+pub spec fn are_distinct(all: [Product]) -> Bool {
+  every later in 0..all.size {
+    every at in 0..later { all[at].name() != all[later].name() }
+  }
+}
+
+pub spec fn name_for(label: Str, unit: Unit) -> Name { Name { item: typed.tidy(label), unit } }
+
 // What some purchases of one product add up to. `millionths` is of the product's unit.
 //
 // These are whole numbers, which floats add exactly at any household's scale. So the same price

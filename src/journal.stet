@@ -2,12 +2,14 @@
 //
 // Each core writes the rows that it reads into a Part of its own, and the parts are then joined
 // into one Journal without moving any purchase.
+part proofs/journal
+
 import parallel
 import time { YearMonth }
 import ./ledger { Entry }
 import ./measures { Unit }
 import ./packed { Packed, UsualCount, UsualSize, UsualYen }
-import ./products { Paid, Product, Purchase }
+import ./products { Bought, Name, Paid, Product, Purchase }
 import ./spellings { Spellings }
 import ./spending { Row, Yen }
 import ./typed { Positive }
@@ -21,6 +23,16 @@ simd fn Page.usual_yen(self) -> Yen { @usual.sum(usual => packed.yen(usual)) }
 pub fn product_of(usual: Packed) -> Size { packed.tag(usual) / 32 }
 pub fn days_into_month(usual: Packed) -> Size { packed.tag(usual) % 32 }
 
+pub spec fn unpacked(usual: Packed, when: YearMonth) -> Purchase {
+  packed.unpacked(usual, time.epoch_day(when.first_day()) + days_into_month(usual))
+}
+
+// The page's purchases, each with its part's number for the product.
+pub spec fn Page.purchases(self, when: YearMonth) -> [(Int, Purchase)] {
+  @usual.map(usual => (Int(product_of(usual)), unpacked(usual, when)))
+    + @unusual.map(each => (Int(each.0), each.1))
+}
+
 pub type UsualProduct = Int where 0 <= it < 1 << 17
 
 // Completes a purchase whose tag has only its days into the month.
@@ -32,7 +44,8 @@ type PartMonth { spent: Yen = 0, page: Page = Page {} }
 
 // A run of a month's rows is gathered in `open`, so that its page is allocated once, and exactly.
 // The yen of its usual purchases are only added up then. `position` says how far into the ledger
-// the rows that are being added are. `rows` has every row that was added.
+// the rows that are being added are. `rows` has every row that was added, and `bought` has those
+// with a unit price.
 pub type Part {
   pub position: Size = 0,
   products: Spellings = Spellings(),
@@ -40,8 +53,18 @@ pub type Part {
   pub readonly when: YearMonth? = none,
   open: PartMonth = PartMonth {},
   pub readonly rows: ProofOnly<List<Row>> = proof_only([]),
+  pub readonly bought: ProofOnly<List<Bought>> = proof_only([]),
 }
-  claim if @when is none { @open.spent == 0 and @open.page.usual.is_empty() }
+  claim if @when is none {
+    @open.spent == 0 and @open.page.usual.is_empty() and @open.page.unusual.is_empty()
+  }
+  claim @open.page.is_below(@products.names.size)
+  claim every _, month in @months { month.page.is_below(@products.names.size) }
+  claim every each: Bought {
+    @bought.count_of(each)
+      == times_in(@months, @products.names, each)
+        + if @when == each.when { @open.page.times(@products.names, each) } else { 0 }
+  }
   claim every row in @rows { @when == row.when or @months.has(row.when) }
   claim every when: YearMonth {
     spending.spent_on(@rows, when)
@@ -58,37 +81,60 @@ spec fn open_yen(open: PartMonth) -> Int {
 
 pub fn Part.new() -> Part { Part {} }
 
+// What each of the part's numbers for a product stands for.
+pub spec fn Part.names(self) -> [Name] { @products.names }
+
 // Returns the part's number for the product. Adding one twice does no harm.
 pub fn Part.add_product(edit self, label: Str, unit: Unit) -> Size {
-  claim @rows == old @rows and @when == old @when
+  claim @rows == old @rows and @bought == old @bought and @when == old @when
+  claim result == (old self).names().size
+    and @names() == (old self).names() + [products.name_for(label, unit)]
+
+  spec (before, name) = (@names(), products.name_for(label, unit))
+  prove every each: Bought {
+    @open.page.times(before + [name], each) == @open.page.times(before, each)
+      and times_in(@months, before + [name], each) == times_in(@months, before, each)
+  } by {
+    new_name_is_unused(@open.page, before, name, each)
+    if @months.get(each.when) is some(month) { new_name_is_unused(month.page, before, name, each) }
+  }
 
   @products.add(label, unit, @position)
 }
 
 // Sets the month of the rows that are added next. At least one has to be.
 pub fn Part.turn_to(edit self, when: YearMonth) {
-  claim @rows == old @rows and @when == when
+  claim @rows == old @rows and @bought == old @bought and @names() == (old self).names()
+  claim @when == when
 
   if @when != when { @close_month() }
   @when = when
 }
 
 fn Part.close_month(edit self) {
-  claim @rows == old @rows and @when is none
+  claim @rows == old @rows and @bought == old @bought and @names() == (old self).names()
+  claim @when is none
 
   when = @when.take() else return
   edit month = @months.get_or_insert(when, PartMonth {})
   month.spent += replace(edit @open.spent, 0) + @open.page.usual_yen()
-  month.page.usual.extend(@open.page.usual)
-  month.page.unusual.extend(@open.page.unusual)
+  month.page.extend(@open.page)
   @open.page.usual.clear()
   @open.page.unusual.clear()
+}
+
+inline fn Page.extend(edit self, other: Page) {
+  claim @usual == old @usual + other.usual and @unusual == old @unusual + other.unusual
+
+  @usual.extend(other.usual)
+  @unusual.extend(other.unusual)
 }
 
 // Adds a row that has no unit price.
 pub fn Part.add_spending(edit self, yen: Int) {
   proved require @when is not none
   claim @when == old @when and @rows == old @rows + [Row { when: @open_month(), yen }]
+  claim @bought == old @bought and @names() == (old self).names()
 
   @rows = proof_only(@rows + [Row { when: @open_month(), yen }])
   @open.spent += yen
@@ -100,9 +146,20 @@ pub spec fn usual_row(when: YearMonth, usual: Packed) -> Row {
   Row { when, yen: packed.yen(usual) }
 }
 
+pub spec fn usual_bought(when: YearMonth, names: [Name], usual: Packed) -> Bought {
+  Bought {
+    when,
+    name: names.get(product_of(usual)) else Name { item: "", unit: :grams },
+    purchase: unpacked(usual, when),
+  }
+}
+
 pub inline fn Part.add_usual(edit self, purchases: [Packed]) {
+  proved require every usual in purchases { product_of(usual) < @names().size }
   proved require @when is not none or purchases.is_empty()
-  claim @when == old @when
+  claim @when == old @when and @names() == (old self).names()
+  claim @bought
+    == old @bought + purchases.map(usual => usual_bought(@open_month(), @names(), usual))
   claim @rows == old @rows + purchases.map(usual => usual_row(@open_month(), usual))
 
   spec when = @open_month()
@@ -112,7 +169,15 @@ pub inline fn Part.add_usual(edit self, purchases: [Packed]) {
       == if other == when { purchases.sum(usual => packed.yen(usual)) } else { 0 }
   }
 
+  spec names = @names()
+  spec added_bought = purchases.map(usual => usual_bought(when, names, usual))
+  prove every each: Bought {
+    added_bought.count_of(each)
+      == if each.when == when { times_usual(purchases, names, each) } else { 0 }
+  }
+
   @open.page.usual.extend(purchases)
+  @bought = proof_only(@bought + added_bought)
   @rows = proof_only(@rows + added)
 }
 
@@ -124,16 +189,30 @@ pub fn Part.add_purchase(
   count: Positive,
   yen: Paid,
 ) {
-  proved require @when == date.year_month()
+  proved require @when == date.year_month() and product < @names().size
+  spec added = Bought {
+    when: date.year_month(),
+    name: (old self).names()[product],
+    purchase: Purchase { day: date.day_number(), yen, size, count },
+  }
+
+  claim @bought == old @bought + [added] and @names() == (old self).names()
   claim @when == old @when and @rows == old @rows + [Row { when: date.year_month(), yen }]
 
   @rows = proof_only(@rows + [Row { when: date.year_month(), yen }])
+  @bought = proof_only(@bought + [added])
   if UsualProduct.of(product) is some(usual_product)
       and UsualSize.of(packed.whole(size) else 0) is some(usual_size)
       and UsualCount.of(packed.whole(count) else 0) is some(usual_count)
       and UsualYen.of(yen) is some(usual_yen) {
     purchase = packed.of(date.day - 1, usual_size, usual_count, usual_yen)
     prove packed.yen(with_product(purchase, usual_product)) == yen
+    prove product_of(with_product(purchase, usual_product)) == product
+    prove days_into_month(with_product(purchase, usual_product)) == date.day - 1
+    prove time.epoch_day(date.year_month().first_day()) + date.day - 1 == date.day_number()
+    prove packed.size(with_product(purchase, usual_product)) == usual_size
+      and (with_product(purchase, usual_product) >> 21) & 0x1f == usual_count
+    prove unpacked(with_product(purchase, usual_product), date.year_month()) == added.purchase
     return @open.page.usual.push(with_product(purchase, usual_product))
   }
 
@@ -145,14 +224,53 @@ pub data Month { when: YearMonth, spent: Yen, pages: List<Page> }
 
 // `products` are in order of name, since floats are later added in that order, and the order of the
 // ledger's rows mustn't decide it. `numbers[part]` turns that part's numbers into positions there.
-// `months` has those with entries, oldest first, and `rows` has every row that a part was given.
+// `months` has those with entries, oldest first, and `rows` has every row that a part was given,
+// and `bought` has those with a unit price.
 pub type Journal {
   pub readonly products: List<Product>,
   pub readonly numbers: List<List<u32>>,
   pub readonly months: List<Month>,
   pub readonly rows: ProofOnly<List<Row>>,
+  pub readonly bought: ProofOnly<List<Bought>>,
 }
   claim has_totals_of(@months, @rows)
+  claim products.are_distinct(@products)
+  claim every month in @months { month.keeps(@bought, @products, @numbers) }
+
+// The month has each purchase that was made in it, once, under the product with its item and its
+// unit. It has no others.
+pub spec fn Month.keeps(
+  self,
+  bought: [Bought],
+  all_products: [Product],
+  numbers: [List<u32>],
+) -> Bool {
+  every each: Bought {
+    each.when != @when
+      or bought.count_of(each) == @purchases(numbers).count(
+        ((product, purchase)) => purchase == each.purchase
+          and all_products.map(one => one.name()).get(product) == each.name
+      )
+  }
+}
+
+// The month's purchases, each with its product's position. `numbers` is the journal's.
+pub spec fn Month.purchases(self, numbers: [List<u32>]) -> [(Int, Purchase)] {
+  opaque
+  @pages.flat_map(page => page.placed(@when, numbers))
+}
+
+pub spec fn Page.placed(self, when: YearMonth, numbers: [List<u32>]) -> [(Int, Purchase)] {
+  @purchases(when).map(each => (position_of(numbers, @part, each.0), each.1))
+}
+
+pub spec fn position_of(numbers: [List<u32>], part: Int, number: Int) -> Int {
+  if 0 <= part < numbers.size and 0 <= number < numbers[part].size {
+    numbers[part][number]
+  } else {
+    -1
+  }
+}
 
 // Each month's spending is the sum of its rows, no row is left out, and no month is listed twice.
 spec fn has_totals_of(months: [Month], rows: [Row]) -> Bool {
@@ -174,6 +292,7 @@ pub fn Journal.purchase_count(self) -> Size {
 // An entry has no unit price if it has no size, was free or is a refund.
 pub fn of(entries: [Entry]) -> Journal {
   claim result.rows == entries.map(entry => spending.row_of(entry))
+  claim result.bought == entries.flat_map(entry => bought_in(entry))
   claim every month in result.months { month.spent == spending.spent_in(entries, month.when) }
 
   // No entry is left out.
@@ -184,16 +303,41 @@ pub fn of(entries: [Entry]) -> Journal {
   join([part_of(entries, 0)])
 }
 
+spec fn bought_in(entry: Entry) -> [Bought] {
+  goods = entry.goods else return []
+  if entry.yen <= 0 { return [] }
+  purchase = Purchase {
+    day: entry.date.day_number(),
+    yen: entry.yen,
+    size: goods.size.amount,
+    count: goods.count,
+  }
+
+  [
+    Bought {
+      when: entry.date.year_month(),
+      name: products.name_for(goods.label, goods.size.unit),
+      purchase,
+    },
+  ]
+}
+
 fn part_of(entries: [Entry], position: Size) -> Part {
+  claim result.bought == entries.flat_map(entry => bought_in(entry))
   claim result.rows == entries.map(entry => spending.row_of(entry))
 
   var part = Part { position }, numbers = Map<(Str, Str), Size>()
   for at, entry in entries {
     invariant part.rows == entries[..at].map(done => spending.row_of(done))
+    invariant part.bought == entries[..at].flat_map(done => bought_in(done))
+    invariant every key, number in numbers {
+      part.names().get(number) == products.name_for(key.0, measures.unit_shown_as(key.1))
+    }
 
     part.turn_to(entry.date.year_month())
     if entry.goods is some(goods) and Paid.of(entry.yen) is some(yen) {
-      key = (goods.item[..], goods.size.unit.text())
+      proof measures.text_names_its_unit(goods.size.unit)
+      key = (goods.label[..], goods.size.unit.text())
       product = numbers.get_or_insert_by(key, () => part.add_product(goods.label, goods.size.unit))
       part.add_purchase(product, entry.date, goods.size.amount, goods.count, yen)
     } else {
@@ -206,11 +350,14 @@ fn part_of(entries: [Entry], position: Size) -> Part {
 
 pub fn join(take parts: List<Part>) -> Journal {
   claim result.rows == parts.flat_map(part => part.rows)
+  claim result.bought == parts.flat_map(part => part.bought)
 
   spec given = parts
   var typed_as = List<Spellings>(), closed = List<Closed>()
   for at, part in take parts {
     invariant closed.flat_map(each => each.rows) == given[..at].flat_map(each => each.rows)
+    invariant closed.flat_map(each => each.bought) == given[..at].flat_map(each => each.bought)
+    invariant typed_as.map(each => each.names) == closed.map(each => each.names)
 
     (of_part, months) = part.close()
     typed_as.push(of_part)
@@ -218,31 +365,53 @@ pub fn join(take parts: List<Part>) -> Journal {
   }
 
   spec rows = closed.flat_map(each => each.rows)
+  spec (bought, names) = (closed.flat_map(each => each.bought), closed.map(each => each.names))
   (months, (all_products, numbers)) = if closed.size == 1 {
     (join_months(closed), spellings.merge(typed_as))
   } else {
     parallel.both_complete(() => join_months(closed.take()), () => spellings.merge(typed_as))
   }
 
-  Journal { products: all_products, numbers, months, rows: proof_only(rows) }
+  prove every month in months { month.keeps(bought, all_products, numbers) } by {
+    numbers_keep_the_names(month, bought, names, all_products, numbers)
+  }
+
+  Journal {
+    products: all_products,
+    numbers,
+    months,
+    rows: proof_only(rows),
+    bought: proof_only(bought),
+  }
 }
 
 // The months of a part that will be given no more rows.
-type Closed { months: Map<YearMonth, PartMonth>, rows: ProofOnly<List<Row>> }
+type Closed {
+  months: Map<YearMonth, PartMonth>,
+  names: ProofOnly<List<Name>>,
+  rows: ProofOnly<List<Row>>,
+  bought: ProofOnly<List<Bought>>,
+}
+  claim every each: Bought { @bought.count_of(each) == times_in(@months, @names, each) }
   claim every row in @rows { @months.has(row.when) }
   claim every when: YearMonth { spending.spent_on(@rows, when) == spent_in(@months, when) }
 
 fn Part.close(take self) -> (Spellings, Closed) {
-  claim result.1.rows == @rows
+  claim result.1.rows == @rows and result.1.bought == @bought and result.1.names == result.0.names
 
   var part = self
   part.close_month()
-  Part { products, months, rows, .. } = take part
-  (products, Closed { months, rows })
+  Part { products: typed_as, months, rows, bought, .. } = take part
+  closed = Closed { months, names: proof_only(typed_as.names), rows, bought }
+  (typed_as, closed)
 }
 
 fn join_months(take parts: List<Closed>) -> List<Month> {
+  spec names = (old parts).map(part => part.names)
   claim has_totals_of(result, parts.flat_map(part => part.rows))
+  claim every month in result {
+    month.has_counts_of(parts.flat_map(part => part.bought), names)
+  }
 
   spec given = parts
   var by_month = Map<YearMonth, Month>()
@@ -252,10 +421,16 @@ fn join_months(take parts: List<Closed>) -> List<Month> {
     invariant every when, month in by_month { month.when == when }
     invariant every row in rows { by_month.has(row.when) }
     invariant every when: YearMonth { total_in(by_month, when) == spending.spent_on(rows, when) }
+    invariant every each: Bought {
+      times_joined(by_month, names, each)
+        == given[..at].flat_map(done => done.bought).count_of(each)
+    }
 
+    prove given[..at + 1].flat_map(each => each.bought)
+      == given[..at].flat_map(each => each.bought) + part.bought
     prove given[..at + 1].flat_map(each => each.rows) == rows + part.rows
     Closed { months, .. } = take part
-    add_months(edit by_month, at, months)
+    add_months(edit by_month, at, months, proof_only(names))
   }
 
   var months = List<Month>()
@@ -273,7 +448,9 @@ fn add_months(
   edit by_month: Map<YearMonth, Month>,
   part: Size,
   take months: Map<YearMonth, PartMonth>,
+  names: ProofOnly<List<List<Name>>>,
 ) {
+  proved require part < names.size
   proved require every when, month in by_month { month.when == when }
   claim every when, month in by_month { month.when == when }
   claim every when: YearMonth {
@@ -281,7 +458,18 @@ fn add_months(
       and total_in(by_month, when) == total_in(old by_month, when) + spent_in(months, when)
   }
 
+  claim every each: Bought {
+    times_joined(by_month, names, each)
+      == times_joined(old by_month, names, each) + times_in(months, names[part], each)
+  }
+
   for when, edit own in months {
+    invariant every each: Bought {
+      times_joined(by_month, names, each)
+        == times_joined(old by_month, names, each)
+          + if _rest.has(each.when) { 0 } else { times_in(old months, names[part], each) }
+    }
+
     invariant every other: YearMonth {
       is_done = (old months).has(other) and not _rest.has(other)
       by_month.has(other) == ((old by_month).has(other) or is_done)

@@ -9,7 +9,7 @@ pub const longest = 32
 pub data Meaning { product: u32, factor: u16 }
 
 // `shape` stands for the unit's spelling and the size of the name, and is never 0.
-data Entry { name: [u8; longest], shape: u64, meaning: Meaning }
+pub data Entry { name: [u8; longest], shape: u64, meaning: Meaning }
 
 const slot_bits = 14
 const most_probes = 8
@@ -17,7 +17,7 @@ pub type Home = Int where 0 <= it < 1 << slot_bits
 
 // A slot has a position in `entries`, or 0 if it's free. A key is in one of the first few slots
 // from its home, so no choice of keys can make a search long.
-pub type Labels { slots: List<u16>, entries: List<Entry> }
+pub type Labels { slots: List<u16>, pub readonly entries: List<Entry> }
   where slots.size == (1 << slot_bits) + most_probes
 
 pub fn Labels.new() -> Labels {
@@ -36,6 +36,14 @@ pub inline fn home(first: u64, last: u64) -> Home {
 pub data Key { bytes: [u8], size: Size, shape: u64, home: Home } where bytes.size == longest
 
 pub inline fn Labels.get(self, key: Key) -> Meaning? {
+  claim if result is some(meaning) {
+    any entry in @entries {
+      entry.shape == key.shape
+        and entry.meaning == meaning
+        and entry.name[..min(key.size, longest)] == key.bytes[..min(key.size, longest)]
+    }
+  }
+
   var at: Size = key.home
   loop {
     entry = @entries[@slots[at]]
@@ -52,6 +60,12 @@ pub fn Labels.free_slot(self, key: Key) -> Size? {
 }
 
 pub fn Labels.put(edit self, slot: Size, key: Key, meaning: Meaning) {
+  claim @entries.size == (old @entries).size + 1 and (old @entries).is_prefix_of(@entries)
+  claim @entries.last() is some(entry)
+    and entry.name == key.bytes
+    and entry.shape == key.shape
+    and entry.meaning == meaning
+
   var name = [u8(0); longest]
   name.copy_from(key.bytes)
   @slots[slot] = u16(@entries.size)

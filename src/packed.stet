@@ -20,7 +20,8 @@ pub fn of(tag: Tag, size: UsualSize, count: UsualCount, yen: UsualYen) -> Packed
 
 // The same for any numbers, with no branch. Returns 0 unless the purchase is usual.
 pub inline fn of_any(tag: u64, size: u64, count: u64, yen: u64) -> Packed {
-  claim result == 0 or (result & 0x1f_ffff == yen and yen > 0)
+  claim result == 0
+    or (result & 0x1f_ffff == yen and yen > 0 and (tag >= 32 or result >> 42 == tag))
 
   is_usual = (size -% 1 < (1 << 16) - 1) & (count -% 1 < (1 << 5) - 1) & (yen -% 1 < (1 << 21) - 1)
   if is_usual { (tag <<% 42) | (size <<% 26) | (count <<% 21) | yen } else { 0 }
@@ -40,7 +41,20 @@ pub fn size(packed: Packed) -> u16 { u16((packed >> 26) & 0xffff) }
 
 pub fn yen(packed: Packed) -> Int { Int(packed & 0x1f_ffff) }
 
+// What `purchase` returns. It has a value even for bits that were never a purchase.
+pub spec fn unpacked(packed: Packed, day: Int) -> Purchase {
+  opaque
+  Purchase {
+    day: time.DayNumber.of(day) else 0,
+    yen: max(yen(packed), 1),
+    size: Number.units(max(Int(size(packed)), 1) * 1000),
+    count: Number.units(max(Int((packed >> 21) & 0x1f), 1) * 1000),
+  }
+}
+
 pub fn purchase(packed: Packed, day: time.DayNumber) -> Purchase {
+  claim result == unpacked(packed, day)
+
   Purchase {
     day,
     yen: yen(packed),

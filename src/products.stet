@@ -27,6 +27,9 @@ pub spec data Name { item: Text, unit: Unit }
 
 pub spec fn Product.name(self) -> Name { Name { item: @item, unit: @unit } }
 
+// A row that has a unit price.
+pub spec data Bought { when: time.YearMonth, name: Name, purchase: Purchase }
+
 pub spec fn are_distinct(all: [Product]) -> Bool {
   every later in 0..all.size {
     every at in 0..later { all[at].name() != all[later].name() }

@@ -15,6 +15,7 @@ import ./labels { Key, Labels, Meaning }
 import ./ledger { Layout }
 import ./measures { Unit }
 import ./packed { UsualCount, UsualSize, UsualYen }
+import ./products { Bought, Name }
 import ./spending
 import ./words
 
@@ -33,6 +34,9 @@ pub type Scanner {
   others: any_row.Reader = any_row.Reader(),
 }
   claim @day_count == 0 or (@part.when is some(when) and is_month(@month, @day_count, when))
+  claim @others.knows(@part.names())
+  claim every entry in @labels.entries { is_known(entry, @part.names()) }
+  claim every spelling, unit in @units { read_unit(spelling) == unit }
 
 pub fn Scanner.new(layout: Layout) -> Scanner { Scanner { layout } }
 
@@ -115,6 +119,11 @@ fn Scanner.add_any_row(edit self, row: Row) {
     @part.rows == old @part.rows + any_row.spending_in(row.date, row.yen)
   }
 
+  claim if succeeds {
+    @part.bought
+      == old @part.bought + any_row.bought_in(row.date, row.item, row.size, row.count, row.yen)
+  }
+
   @day_count = 0
   @others.add(edit @part, row)
 }
@@ -182,7 +191,7 @@ simd fn Lanes.read(edit self, row_count: RowCount) {
   }
 
   for row in 0..row_count {
-    invariant every done in 0..row { @has_read_yen(done) }
+    invariant every done in 0..row { @has_read_yen(done) and @has_read_shape(done) }
 
     (size, name_size) = (words.size_of(@sizes[row]), u64(@items[row] >> 16))
     digit_count = words.digit_count(@sizes[row])
@@ -230,6 +239,58 @@ spec fn spending_before(row: Int, window: [u8], batch: Batch, layout: Layout) ->
   spending_before(row - 1, window, batch, layout) + spending_at(row - 1, window, batch, layout)
 }
 
+// The purchase has the row's month, yen, item and unit.
+spec fn is_from_row(bought: Bought, row: Int, window: [u8], batch: Batch, layout: Layout) -> Bool {
+  opaque
+  bought_at(row, window, batch, layout).has(bought)
+    or (spending_at(row, window, batch, layout)
+        == [spending.Row { when: bought.when, yen: bought.purchase.yen }]
+      and name_at(row, window, batch, layout) == bought.name)
+}
+
+spec fn bought_at(row: Int, window: [u8], batch: Batch, layout: Layout) -> [Bought] {
+  [date, item, size, count, yen] = layout.positions
+  any_row.bought_in(
+    batch.text(window, row, date),
+    batch.text(window, row, item),
+    batch.text(window, row, size),
+    batch.text(window, row, count),
+    batch.text(window, row, yen),
+  )
+}
+
+// A row's item, and the unit that follows the number in its size.
+spec fn name_at(row: Int, window: [u8], batch: Batch, layout: Layout) -> Name? {
+  [_, item, size, _, _] = layout.positions
+  cell = window.slice(batch.start(row, item), batch.start(row, item + 1) - 1) else return none
+  word = window.le64(batch.start(row, size)) else return none
+  name_for(cell, spelling_in(word))
+}
+
+spec fn spelling_in(word: u64) -> u64 {
+  opaque
+  words.rest(word, words.size_of(word), words.digit_count(word))
+}
+
+spec fn name_for(item: [u8], spelling: u64) -> Name? {
+  opaque
+  (unit, _) = read_unit(spelling) else return none
+  any_row.name_in(item, unit)
+}
+
+spec fn adds_from_batch(
+  before: [Bought],
+  after: [Bought],
+  window: [u8],
+  batch: Batch,
+  layout: Layout,
+) -> Bool {
+  every each in after {
+    before.has(each)
+      or any row in 0..batch.row_count { is_from_row(each, row, window, batch, layout) }
+  }
+}
+
 simd fn Scanner.add_batch(edit self, window: [u8], batch: Batch, lanes: Lanes) {
   require window.size == window_size
   proved require every row in 0..batch.row_count { lanes.has(row, window, batch, @layout) }
@@ -240,16 +301,34 @@ simd fn Scanner.add_batch(edit self, window: [u8], batch: Batch, lanes: Lanes) {
     @part.rows == old @part.rows + spending_before(batch.row_count, window, batch, @layout)
   }
 
+  // Each purchase is filed under its own row's item and unit.
+  claim if succeeds {
+    adds_from_batch(old @part.bought, @part.bought, window, batch, @layout)
+  }
+
   var ready = [u64(0); most_rows], row: Size = 0
   loop {
     invariant row <= batch.row_count and @layout == old @layout
     invariant @part.rows == old @part.rows + spending_before(row, window, batch, @layout)
+
+    invariant adds_from_batch(old @part.bought, @part.bought, window, batch, @layout)
 
     spec (first, when) = (row, @part.open_month())
     var ready_count: Size = 0
     while row < batch.row_count {
       invariant row <= batch.row_count and ready_count == row - first
       invariant ready_count == 0 or @part.when is not none
+      invariant every at in 0..ready_count {
+        journal.product_of(ready[at]) < @part.names().size
+          and is_from_row(
+            journal.usual_bought(when, @part.names(), ready[at]),
+            first + at,
+            window,
+            batch,
+            @layout,
+          )
+      }
+
       invariant spending_before(row, window, batch, @layout)
         == spending_before(first, window, batch, @layout)
           + ready[..ready_count].map(usual => journal.usual_row(when, usual))
@@ -259,6 +338,17 @@ simd fn Scanner.add_batch(edit self, window: [u8], batch: Batch, lanes: Lanes) {
       meaning = @labels.get(lanes.key(window, row)) else break
       ready[ready_count] = finished(lanes.purchases[row], meaning) else break
       proof row_is_right(self, lanes, row, window, batch, packed.yen(lanes.purchases[row]))
+      proof key_names_the_row(lanes, row, window, batch, @layout)
+      prove meaning.product < @part.names().size
+        and name_at(row, window, batch, @layout) == @part.names()[meaning.product]
+      prove journal.unpacked(ready[ready_count], when).yen == packed.yen(lanes.purchases[row])
+      prove is_from_row(
+        journal.usual_bought(when, @part.names(), ready[ready_count]),
+        row,
+        window,
+        batch,
+        @layout,
+      )
       ready_count += 1
       row += 1
     }
@@ -273,6 +363,9 @@ simd fn Scanner.add_batch(edit self, window: [u8], batch: Batch, lanes: Lanes) {
 // Puts in the product, and converts the size to its unit. Returns none if that's too large to pack.
 inline fn finished(purchase: u64, meaning: Meaning) -> u64? {
   claim if result is some(usual) { packed.yen(usual) == packed.yen(purchase) }
+  claim if result is some(usual) and packed.tag(purchase) < 32 {
+    journal.product_of(usual) == meaning.product
+  }
 
   size = try UsualSize.of(Int(packed.size(purchase)) * meaning.factor)
   journal.with_product(packed.with_size(purchase, size), try UsualProduct.of(meaning.product))
@@ -287,6 +380,7 @@ simd fn Scanner.add_or_learn(
   lanes: Lanes,
   row: Size,
 ) -> Bool {
+  proved require window.size == window_size
   proved require row < batch.row_count and lanes.has(row, window, batch, @layout)
   claim @layout == old @layout
   claim if succeeds {
@@ -294,6 +388,13 @@ simd fn Scanner.add_or_learn(
       == old @part.rows + if result { spending_at(row, window, batch, @layout) } else { [] }
   }
 
+  claim if succeeds {
+    every each in @part.bought {
+      (old @part.bought).has(each) or is_from_row(each, row, window, batch, @layout)
+    }
+  }
+
+  proof key_names_the_row(lanes, row, window, batch, @layout)
   proof unfold lanes.has(row, window, batch, @layout)
   proof unfold spending_at(row, window, batch, @layout)
   [date, item, size, count, yen] = @layout.positions
@@ -340,13 +441,15 @@ fn signed_number(word: u64) -> Int? {
 
 // Returns false if the key was known already, or can't be kept.
 inline fn Scanner.learn(edit self, key: Key) -> Bool {
-  claim @layout == old @layout and @part.rows == old @part.rows
+  proved require 1 <= key.size <= labels.longest and key.shape >> 56 == key.size
+  claim @layout == old @layout and @part.rows == old @part.rows and @part.bought == old @part.bought
 
   if @labels.get(key) is not none { return false }
   slot = @labels.free_slot(key) else return false
   spelling = key.shape & words.mask(7)
   (unit, factor) = @units.get_or_insert_by(spelling, () => read_unit(spelling)) else return false
   product = @part.add_product(any_row.label(key.bytes[..key.size]), unit)
+  prove name_for(key.bytes[..key.size], spelling) == @part.names()[product]
   @labels.put(slot, key, Meaning { product: u32(product), factor })
   true
 }
@@ -354,7 +457,7 @@ inline fn Scanner.learn(edit self, key: Key) -> Bool {
 // Returns what a size stands for, for each 1 of its number, if that doesn't depend on the number.
 fn read_unit(spelling: u64) -> (Unit, u16)? {
   bytes = spelling.le_bytes()
-  one = any_row.tidied(concat(["1", bytes[..7].cut(0xff).0]))
+  one = any_row.tidied(concat(["1", bytes[..7].cut(0xff).0])) catch _ { return none }
   if one.get(1) is some('0'..='9' | '.' | ',') { return none }
   size = try measures.parse(one)
   (size.unit, try u16.of(try packed.whole(size.amount)))

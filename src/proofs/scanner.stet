@@ -17,14 +17,28 @@ spec fn is_word_at(word: u64, window: [u8], start: Int) -> Bool {
 }
 
 spec fn Lanes.is_loaded(self, row: Int, window: [u8], batch: Batch, layout: Layout) -> Bool {
-  [date, _, _, _, yen] = layout.positions
+  [date, item, size, _, yen] = layout.positions
   0 <= row < most_rows
+    and @items[row] & 0xffff == batch.start(row, item)
+    and @items[row] >> 16 == batch.start(row, item + 1) - batch.start(row, item) - 1
+    and is_word_at(@sizes[row], window, batch.start(row, size))
     and is_word_at(@dates[row], window, batch.start(row, date))
     and is_word_at(@date_ends[row], window, batch.start(row, date) + 3)
     and is_word_at(@yen[row], window, batch.start(row, yen))
 }
 
-spec fn Lanes.is_read(self, row: Int) -> Bool { @has_read_date(row) and @has_read_yen(row) }
+spec fn Lanes.is_read(self, row: Int) -> Bool {
+  @has_read_date(row) and @has_read_yen(row) and @has_read_shape(row)
+}
+
+spec fn Lanes.has_read_shape(self, row: Int) -> Bool {
+  0 <= row < most_rows
+    and (@purchases[row] == 0
+      or (packed.tag(@purchases[row]) < 32
+        and 1 <= @items[row] >> 16 <= labels.longest
+        and @shapes[row] >> 56 == @items[row] >> 16
+        and @shapes[row] & words.mask(7) == spelling_in(@sizes[row])))
+}
 
 spec fn Lanes.has_read_date(self, row: Int) -> Bool {
   0 <= row < most_rows
@@ -34,7 +48,8 @@ spec fn Lanes.has_read_date(self, row: Int) -> Bool {
 
 spec fn Lanes.has_read_yen(self, row: Int) -> Bool {
   0 <= row < most_rows
-    and (@purchases[row] == 0 or spells_whole(@yen[row], packed.yen(@purchases[row])))
+    and (@purchases[row] == 0
+      or (packed.yen(@purchases[row]) > 0 and spells_whole(@yen[row], packed.yen(@purchases[row]))))
 }
 
 spec fn holds_date(word: u64, later: u64, cell: [u8]) -> Bool {
@@ -45,8 +60,8 @@ spec fn Lanes.has(self, row: Int, window: [u8], batch: Batch, layout: Layout) ->
   opaque
   [date, _, _, _, yen] = layout.positions
   @is_read(row)
-    and batch.has_cell(window, row, date)
-    and batch.has_cell(window, row, yen)
+    and @is_loaded(row, window, batch, layout)
+    and (every position in layout.positions { batch.has_cell(window, row, position) })
     and holds_date(@dates[row], @date_ends[row], batch.text(window, row, date))
     and holds(@yen[row], batch.text(window, row, yen))
 }
@@ -200,4 +215,26 @@ proof fn row_is_right(
   signed_number_is_right(lanes.yen[row], yen, amount)
   prove any_row.spending_in(date, yen) == [spending.Row { when, yen: amount }]
   unfold spending_at(row, window, batch, scanner.layout)
+}
+
+// `names` is the part's.
+spec fn is_known(entry: labels.Entry, names: [Name]) -> Bool {
+  (size, product) = (Int(entry.shape >> 56), Int(entry.meaning.product))
+  entry.shape == 0
+    or (size <= labels.longest
+      and product < names.size
+      and name_for(entry.name[..size], entry.shape & words.mask(7)) == names[product])
+}
+
+proof fn key_names_the_row(lanes: Lanes, row: Int, window: [u8], batch: Batch, layout: Layout) {
+  require 0 <= row < most_rows, lanes.has(row, window, batch, layout), window.size == window_size
+
+  spec (start, size) = (Int(lanes.items[row] & 0xffff), Int(lanes.items[row] >> 16))
+  claim lanes.has_read_shape(row) and lanes.has_read_yen(row)
+  claim if lanes.purchases[row] != 0 {
+    name_at(row, window, batch, layout)
+      == name_for(window[start..start + size], lanes.shapes[row] & words.mask(7))
+  }
+
+  unfold lanes.has(row, window, batch, layout)
 }

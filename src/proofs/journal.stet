@@ -1,0 +1,108 @@
+// Counts a purchase in pages, to show that none is lost, repeated or given to another product.
+part of journal
+
+spec fn Page.is_below(self, product_count: Int) -> Bool {
+  (every usual in @usual { product_of(usual) < product_count })
+    and every each in @unusual { each.0 < product_count }
+}
+
+spec fn times_usual(purchases: [Packed], names: [Name], wanted: Bought) -> Int {
+  purchases.count(
+    usual => unpacked(usual, wanted.when) == wanted.purchase
+      and names.get(product_of(usual)) == wanted.name
+  )
+}
+
+spec fn times_unusual(purchases: [(Size, Purchase)], names: [Name], wanted: Bought) -> Int {
+  purchases.count(each => each.1 == wanted.purchase and names.get(each.0) == wanted.name)
+}
+
+// How many times a page has a purchase from its own month. `names` is its part's.
+spec fn Page.times(self, names: [Name], wanted: Bought) -> Int {
+  times_usual(@usual, names, wanted) + times_unusual(@unusual, names, wanted)
+}
+
+spec fn times_in(months: Map<YearMonth, PartMonth>, names: [Name], wanted: Bought) -> Int {
+  if months.get(wanted.when) is some(month) { month.page.times(names, wanted) } else { 0 }
+}
+
+proof fn new_name_is_unused(page: Page, names: [Name], name: Name, wanted: Bought) {
+  require page.is_below(names.size)
+  claim page.times(names + [name], wanted) == page.times(names, wanted)
+}
+
+spec fn names_of(names: [[Name]], part: Int) -> [Name] {
+  if 0 <= part < names.size { names[part] } else { [] }
+}
+
+// `names` has each part's.
+spec fn times_on(pages: [Page], names: [[Name]], wanted: Bought) -> Int {
+  pages.sum(page => page.times(names_of(names, page.part), wanted))
+}
+
+spec fn times_joined(by_month: Map<YearMonth, Month>, names: [[Name]], wanted: Bought) -> Int {
+  if by_month.get(wanted.when) is some(month) { times_on(month.pages, names, wanted) } else { 0 }
+}
+
+spec fn Month.has_counts_of(self, bought: [Bought], names: [[Name]]) -> Bool {
+  every each: Bought {
+    each.when != @when or bought.count_of(each) == times_on(@pages, names, each)
+  }
+}
+
+spec fn all_lead_to(numbers: [List<u32>], all: [Name], names: [[Name]]) -> Bool {
+  numbers.size == names.size
+    and every part in 0..names.size { spellings.leads_to(numbers[part], all, names[part]) }
+}
+
+proof fn pages_keep_the_names(
+  pages: [Page],
+  names: [[Name]],
+  all: [Name],
+  numbers: [List<u32>],
+  wanted: Bought,
+) {
+  require all_lead_to(numbers, all, names)
+  decreases pages.size
+  claim times_on(pages, names, wanted)
+    == pages
+      .flat_map(page => page.placed(wanted.when, numbers))
+      .count(
+        ((product, purchase)) => purchase == wanted.purchase and all.get(product) == wanted.name
+      )
+
+  if pages.last() is some(last) {
+    pages_keep_the_names(pages[..pages.size - 1], names, all, numbers, wanted)
+    own = names_of(names, last.part)
+    prove every number: Int {
+      all.get(position_of(numbers, last.part, number)) == own.get(number)
+    }
+
+    prove last.times(own, wanted) == last.placed(wanted.when, numbers).count(
+      ((product, purchase)) => purchase == wanted.purchase and all.get(product) == wanted.name
+    )
+  }
+}
+
+proof fn numbers_keep_the_names(
+  month: Month,
+  bought: [Bought],
+  names: [[Name]],
+  all_products: [Product],
+  numbers: [List<u32>],
+) {
+  spec all = all_products.map(one => one.name())
+
+  require month.has_counts_of(bought, names), all_lead_to(numbers, all, names)
+
+  claim month.keeps(bought, all_products, numbers)
+
+  unfold month.purchases(numbers)
+  prove every each: Bought {
+    each.when != month.when
+      or times_on(month.pages, names, each) == month.purchases(numbers)
+        .count(((product, purchase)) => purchase == each.purchase and all.get(product) == each.name)
+  } by {
+    pages_keep_the_names(month.pages, names, all, numbers, each)
+  }
+}

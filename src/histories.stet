@@ -2,9 +2,11 @@
 //
 // Most products only ever have one size. They can't have shrunk and aren't weighed, so their
 // purchases are left where they are.
+part proofs/histories
+
 import parallel
 import time
-import ./journal { Journal, Month }
+import ./journal { Journal, Month, Page }
 import ./packed { Packed }
 import ./products { Purchase }
 
@@ -19,50 +21,155 @@ const earliest: time.DayNumber = -719_528
 // What a run of months bought of one product. An unusual purchase counts as every size.
 data Census { usual_count: Size = 0, smallest: u16 = 0xffff, largest: u16 = 0 }
 
+// A product that's gathered has all its own purchases, and no others. Any other has one size.
+pub spec fn Histories.are_of(self, all: Journal) -> Bool {
+  @is_gathered.size == all.products.size and every product, is_gathered in @is_gathered {
+    if is_gathered {
+      every purchase: Purchase { @holds(product, purchase) == all.has(product, purchase) }
+    } else {
+      has_one_size(all, product)
+    }
+  }
+}
+
+pub spec fn has_one_size(all: Journal, product: Int) -> Bool {
+  every a: Purchase {
+    every b: Purchase {
+      if all.has(product, a) and all.has(product, b) { a.size == b.size }
+    }
+  }
+}
+
+pub spec fn Histories.holds(self, product: Int, purchase: Purchase) -> Bool {
+  @spans.any(span => span.has(product, purchase))
+}
+
 pub fn of(all: Journal, span_count: Size) -> Histories {
   require span_count > 0
+  claim result.are_of(all)
 
   spans = all.months.chunks(max(all.months.size.ceil_div(span_count), 1)).list()
   censuses = parallel.map(spans, months => take_census(all, months))
-  is_gathered = List.filled_by(all.products.size, product => {
-    var smallest: u16 = 0xffff, largest: u16 = 0
-    for census in censuses {
-      smallest = min(smallest, census[product].smallest)
-      largest = max(largest, census[product].largest)
+  is_gathered = List.filled_by(all.products.size, product => has_several_sizes(censuses, product))
+  gathered = parallel.filled_by(spans.size, at => gather(all, spans[at], censuses[at], is_gathered))
+  histories = Histories { is_gathered, spans: gathered }
+  prove spans.flat_map(months => months) == all.months
+  prove every at in 0..spans.size {
+    is_census(censuses[at], usual_in(spans[at], all.numbers), unusual_in(spans[at], all.numbers))
+  }
+
+  proof spans_have_the_journal(all, spans, censuses, histories)
+  histories
+}
+
+inline fn has_several_sizes(censuses: [List<Census>], product: Size) -> Bool {
+  claim result or has_one_size_in(censuses, product)
+
+  var smallest: u16 = 0xffff, largest: u16 = 0
+  for at, census in censuses {
+    invariant every done in censuses[..at] {
+      product < done.size
+        and smallest <= done[product].smallest
+        and done[product].largest <= largest
     }
 
-    smallest != largest
-  })
+    smallest = min(smallest, census[product].smallest)
+    largest = max(largest, census[product].largest)
+  }
 
-  gathered = parallel.filled_by(spans.size, at => gather(all, spans[at], censuses[at], is_gathered))
-  Histories { is_gathered, spans: gathered }
+  smallest != largest
 }
 
 fn take_census(all: Journal, months: [Month]) -> List<Census> {
-  var census = List.filled(all.products.size, Census {})
-  for month in months {
-    for page in month.pages {
-      positions = all.numbers[page.part][..]
-      for usual in page.usual {
-        edit seen = census[positions[journal.product_of(usual)]]
-        seen.usual_count += 1
-        seen.smallest = min(seen.smallest, packed.size(usual))
-        seen.largest = max(seen.largest, packed.size(usual))
-      }
+  claim result.size == all.products.size
+  claim is_census(result, usual_in(months, all.numbers), unusual_in(months, all.numbers))
 
-      for (product, _) in page.unusual {
-        edit seen = census[positions[product]]
-        (seen.smallest, seen.largest) = (0, 0xffff)
-      }
+  var census = List.filled(all.products.size, Census {})
+  for done, month in months {
+    spec usual_before = usual_in(months[..done], all.numbers)
+    spec unusual_before = unusual_in(months[..done], all.numbers)
+
+    invariant is_census(census, usual_before, unusual_before)
+
+    for at, page in month.pages {
+      spec usual_so_far = usual_before + usual_on(month.pages[..at], month.when, all.numbers)
+      spec unusual_so_far = unusual_before + unusual_on(month.pages[..at], all.numbers)
+
+      invariant is_census(census, usual_so_far, unusual_so_far)
+
+      count_page(
+        edit census,
+        page,
+        all.numbers,
+        month.when,
+        proof_only(usual_so_far),
+        proof_only(unusual_so_far),
+      )
     }
   }
 
   census
 }
 
+inline fn count_page(
+  edit census: [Census],
+  page: Page,
+  numbers: [List<u32>],
+  _when: time.YearMonth,
+  usual_so_far: ProofOnly<List<Usual>>,
+  unusual_so_far: ProofOnly<List<Unusual>>,
+) {
+  proved require is_census(census, usual_so_far, unusual_so_far)
+  claim is_census(
+    census,
+    usual_so_far + usual_of(page, _when, numbers),
+    unusual_so_far + unusual_of(page, numbers),
+  )
+
+  positions = numbers[page.part][..]
+  for at, usual in page.usual {
+    invariant is_census(census, usual_so_far + usual_of(page, _when, numbers)[..at], unusual_so_far)
+
+    prove usual_so_far + usual_of(page, _when, numbers)[..at + 1]
+      == usual_so_far + usual_of(page, _when, numbers)[..at] + [usual_of(page, _when, numbers)[at]]
+    proof one_more_of_a_product(
+      usual_so_far + usual_of(page, _when, numbers)[..at],
+      usual_of(page, _when, numbers)[at],
+    )
+    edit seen = census[positions[journal.product_of(usual)]]
+    seen.usual_count += 1
+    seen.smallest = min(seen.smallest, packed.size(usual))
+    seen.largest = max(seen.largest, packed.size(usual))
+  }
+
+  prove usual_of(page, _when, numbers)[..page.usual.size] == usual_of(page, _when, numbers)
+  for at, (product, _) in page.unusual {
+    invariant is_census(
+      census,
+      usual_so_far + usual_of(page, _when, numbers),
+      unusual_so_far + unusual_of(page, numbers)[..at],
+    )
+
+    edit seen = census[positions[product]]
+    (seen.smallest, seen.largest) = (0, 0xffff)
+  }
+}
+
 fn gather(all: Journal, months: [Month], census: [Census], is_gathered: [Bool]) -> Span {
+  spec all_usual = usual_in(months, all.numbers)
+  spec all_unusual = unusual_in(months, all.numbers)
+  proved require is_census(census, all_usual, all_unusual) and is_gathered.size == census.size
+  claim every product in 0..census.size {
+    not is_gathered[product] or result.holds(product, all_usual, all_unusual)
+  }
+
   var starts: List<Size> = [0], total: Size = 0
   for product, seen in census {
+    invariant starts.size == product + 1 and starts[product] == total and is_rising(starts)
+    invariant every done in 0..product {
+      not is_gathered[done] or starts[done + 1] == starts[done] + census[done].usual_count
+    }
+
     if is_gathered[product] { total += seen.usual_count }
     starts.push(total)
   }
@@ -70,36 +177,95 @@ fn gather(all: Journal, months: [Month], census: [Census], is_gathered: [Bool]) 
   // No branch could predict which purchases are wanted, so the others all go to one spare place.
   var next = List.filled_by(census.size, at => if is_gathered[at] { starts[at] } else { total })
   var gathered = List<Packed>.filled(total + 1, 0), unusual = Map<Size, List<Purchase>>()
-  for month in months {
+  for done, month in months {
+    spec usual_before = usual_in(months[..done], all.numbers)
+    spec unusual_before = unusual_in(months[..done], all.numbers)
+
+    invariant is_dealt(gathered, next, starts, is_gathered, usual_before)
+      and is_listed(unusual, unusual_before)
+
     first_day = month.when.first_day().day_number() - earliest
-    for page in month.pages {
+    for at, page in month.pages {
+      spec usual_so_far = usual_before + usual_on(month.pages[..at], month.when, all.numbers)
+      spec unusual_so_far = unusual_before + unusual_on(month.pages[..at], all.numbers)
+
+      invariant is_dealt(gathered, next, starts, is_gathered, usual_so_far)
+        and is_listed(unusual, unusual_so_far)
+
       positions = all.numbers[page.part][..]
-      for usual in page.usual {
+      spec (of_page, unusual_of_page) =
+        (usual_of(page, month.when, all.numbers), unusual_of(page, all.numbers))
+      for count, usual in page.usual {
+        invariant is_dealt(gathered, next, starts, is_gathered, usual_so_far + of_page[..count])
+
         product = positions[journal.product_of(usual)]
-        at = next[product]
-        gathered[at] = packed.with_tag(usual, first_day + journal.days_into_month(usual))
-        next[product] = at + Int(is_gathered[product])
+        dated = packed.with_tag(usual, first_day + journal.days_into_month(usual))
+        prove usual_so_far + of_page[..count + 1]
+          == usual_so_far + of_page[..count] + [Usual { product, dated }]
+        proof one_more_is_dealt(
+          gathered,
+          next,
+          starts,
+          is_gathered,
+          usual_so_far + of_page[..count],
+          Usual { product, dated },
+        )
+        to = next[product]
+        gathered[to] = dated
+        next[product] = to + Int(is_gathered[product])
       }
 
-      for (product, purchase) in page.unusual {
+      for count, (product, purchase) in page.unusual {
+        invariant is_listed(unusual, unusual_so_far + unusual_of_page[..count])
+
+        prove unusual_so_far + unusual_of_page[..count + 1]
+          == unusual_so_far
+            + unusual_of_page[..count]
+            + [Unusual { product: positions[product], purchase }]
         unusual.get_or_insert(positions[product], []).push(purchase)
       }
     }
   }
 
-  for product in 0..census.size {
-    sort_nearly_sorted(edit gathered[starts[product]..starts[product + 1]])
+  proof all_is_dealt(gathered, next, starts, is_gathered, all_usual)
+  sort_each(edit gathered, starts)
+  Span { starts, usual: gathered, unusual }
+}
+
+inline fn sort_each(edit gathered: [Packed], starts: [Size]) {
+  proved require is_rising(starts) and every start in starts { start <= gathered.size }
+  claim every product in 0..starts.size - 1 {
+    is_permutation(region(gathered, starts, product), region(old gathered, starts, product))
   }
 
-  Span { starts, usual: gathered, unusual }
+  for product in 0..starts.size - 1 {
+    invariant every each in 0..starts.size - 1 {
+      is_permutation(region(gathered, starts, each), region(old gathered, starts, each))
+    }
+
+    spec before = gathered
+    sort_nearly_sorted(edit gathered[starts[product]..starts[product + 1]])
+    prove every each in 0..starts.size - 1 {
+      each == product or region(gathered, starts, each) == region(before, starts, each)
+    }
+
+    prove is_permutation(region(gathered, starts, product), region(before, starts, product))
+  }
 }
 
 // In a ledger that's kept in order of date, only one day's purchases can be out of order.
 fn sort_nearly_sorted(edit items: [Packed]) {
+  claim is_permutation(items, old items)
+
   for from in 1..items.size {
+    invariant is_permutation(items, old items)
+
     item = items[from]
     var to = from
     while to > 0 and items[to - 1] > item {
+      invariant 0 <= to <= from and is_permutation(items.with_item_at(to, item), old items)
+
+      proof permutation_swapped(items.with_item_at(to, item), to - 1, to)
       items[to] = items[to - 1]
       to -= 1
     }
@@ -114,14 +280,34 @@ pub fn Histories.has(self, product: Size) -> Bool { @is_gathered[product] }
 
 // Replaces `purchases` with the product's, in their `order`.
 pub fn Histories.read(self, product: Size, edit purchases: List<Purchase>) {
+  claim every purchase: Purchase { purchases.has(purchase) == @holds(product, purchase) }
+
   purchases.clear()
-  for span in @spans {
-    start = purchases.size
-    for usual in span.usual[span.starts[product]..span.starts[product + 1]] {
-      purchases.push(packed.purchase(usual, earliest + packed.tag(usual)))
+  for at, span in @spans {
+    invariant every purchase: Purchase {
+      purchases.has(purchase) == @spans[..at].any(done => done.has(product, purchase))
     }
 
-    purchases.extend(span.unusual.get(product) else continue)
-    purchases[start..].sort_by(purchase => purchase.order())
+    span.read(product, edit purchases)
   }
+}
+
+inline fn Span.read(self, product: Size, edit purchases: List<Purchase>) {
+  claim every purchase: Purchase {
+    purchases.has(purchase) == ((old purchases).has(purchase) or @has(product, purchase))
+  }
+
+  start = purchases.size
+  for at, usual in @usual[@starts[product]..@starts[product + 1]] {
+    invariant purchases == old purchases + @usual_history(product)[..at]
+
+    purchases.push(packed.purchase(usual, earliest + packed.tag(usual)))
+  }
+
+  purchases.extend(@unusual.get(product) else return)
+  spec added = @usual_history(product) + listed_for(@unusual, product)
+  prove purchases[start..] == added
+  purchases[start..].sort_by(purchase => purchase.order())
+  prove is_permutation(purchases[start..], added)
+    and purchases == old purchases + purchases[start..]
 }

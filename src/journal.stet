@@ -285,6 +285,11 @@ pub fn Journal.into_months(take self) -> (List<Month>, List<List<u32>>) {
   (months, numbers)
 }
 
+pub spec fn Journal.has(self, product: Int, purchase: Purchase) -> Bool {
+  opaque
+  any month in @months { month.purchases(@numbers).has((product, purchase)) }
+}
+
 pub fn Journal.purchase_count(self) -> Size {
   @months.sum(month => month.pages.sum(page => page.usual.size + page.unusual.size))
 }

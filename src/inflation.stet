@@ -89,7 +89,7 @@ fn survey(take ledger: Journal) -> Survey {
     == ledger.months.map(month => (month.when, month.spent))
 
   job_count = (ledger.purchase_count() / job_purchases).clamp(1, 32)
-  all_varieties = varieties.of(ledger.products, histories.of(ledger, min(job_count, 4)), job_count)
+  all_varieties = varieties.of(ledger, histories.of(ledger, min(job_count, 4)), job_count)
   var (months, numbers) = ledger.into_months()
   all_baskets = baskets.of(edit months, numbers, all_varieties, job_count)
   Survey { months, varieties: all_varieties, baskets: all_baskets }

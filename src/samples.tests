@@ -25,7 +25,7 @@ pub fn histories_in(all: Journal) -> List<History> {
 }
 
 pub fn varieties_in(all: Journal, job_count: Size = 1) -> Varieties {
-  varieties.of(all.products, histories.of(all, job_count), job_count)
+  varieties.of(all, histories.of(all, job_count), job_count)
 }
 
 pub fn varieties_of(rows: Str) -> Varieties { varieties_in(journal.of(entries(rows))) }

@@ -22,6 +22,14 @@ pub spec fn is_less_for_more(before: Purchase, after: Purchase) -> Bool {
       > before.yen * after.size.units * after.count.units
 }
 
+// Both purchases are the product's own, so their sizes are in its unit.
+pub spec fn Shrink.is_of(self, product: Product, purchases: [Purchase]) -> Bool {
+  @label == product.label
+    and @unit == product.unit
+    and purchases.has(@before)
+    and purchases.has(@after)
+}
+
 // No shrink ends in a size that an earlier one began or ended in.
 pub spec fn each_size_is_new(shrinks: [Shrink]) -> Bool {
   every later in 0..shrinks.size {
@@ -36,6 +44,7 @@ pub spec fn each_size_is_new(shrinks: [Shrink]) -> Bool {
 pub fn find(product: Product, purchases: [Purchase]) -> List<Shrink> {
   claim every shrink in result { is_less_for_more(shrink.before, shrink.after) }
   claim each_size_is_new(result)
+  claim every shrink in result { shrink.is_of(product, purchases) }
 
   size_changes(product, purchases).filter(change => is_quiet_shrink(change.before, change.after))
 }
@@ -94,7 +103,7 @@ fn Run.add(edit self, at: Size, day: time.DayNumber) {
 
 fn Run.first_few(self, purchases: [Purchase]) -> List<Purchase> {
   claim if @is_of(purchases) {
-    every purchase in result { purchase.size == @size }
+    every purchase in result { purchase.size == @size and purchases.has(purchase) }
   }
 
   @earliest[..min(@count, typical_of)].map(at => purchases[at])
@@ -102,7 +111,7 @@ fn Run.first_few(self, purchases: [Purchase]) -> List<Purchase> {
 
 fn Run.last_few(self, purchases: [Purchase]) -> List<Purchase> {
   claim if @is_of(purchases) {
-    every purchase in result { purchase.size == @size }
+    every purchase in result { purchase.size == @size and purchases.has(purchase) }
   }
 
   @latest[..min(@count, typical_of)].sorted().map(at => purchases[at])
@@ -127,12 +136,14 @@ fn Run.gives_way_to(self, next: Run) -> Bool {
 // sale, that's the nearest.
 fn size_changes(product: Product, purchases: [Purchase]) -> List<Shrink> {
   claim each_size_is_new(result)
+  claim every change in result { change.is_of(product, purchases) }
 
   if not is_packaged(purchases) { return [] }
   var changes = List<Shrink>(), unreplaced = List<Run>()
   runs = regular_runs(purchases)
   for done, run in runs {
     invariant every earlier in unreplaced { earlier.is_of(purchases) }
+    invariant every change in changes { change.is_of(product, purchases) }
     invariant every i in done..runs.size {
       every earlier in unreplaced { earlier.size != runs[i].size }
     }

@@ -1,7 +1,10 @@
 // Works out what each month's purchases cost for each unit.
+part proofs/baskets
+
 import masks
 import parallel
-import ./journal { Month }
+import ./journal { Month, Page }
+import ./packed
 import ./products { Purchase, Total }
 import ./spending { Yen }
 import ./varieties { Varieties }
@@ -17,6 +20,29 @@ pub data Basket {
   product_count: Size = 0,
   spent: Yen = 0,
 } where lines.size == varieties.size
+
+// The basket has a line for each variety that the month bought. Its unit price is worked out from
+// all the month's purchases of that variety, and no others.
+pub spec fn Basket.is_of(self, month: Month, numbers: [List<u32>], all: Varieties) -> Bool {
+  opaque
+  bought = month.purchases(numbers)
+  (every each in bought { @varieties.has(all.variety(each.0, each.1)) })
+    and every at, variety in @varieties { @lines[at].is_of(of_variety(bought, all, variety)) }
+}
+
+spec fn of_variety(bought: [(Int, Purchase)], all: Varieties, variety: Int) -> [Purchase] {
+  bought.filter(each => all.variety(each.0, each.1) == variety).map(each => each.1)
+}
+
+spec fn Line.is_of(self, purchases: [Purchase]) -> Bool {
+  not purchases.is_empty()
+    and (@is_added_from(purchases)
+      or any order: List<Purchase> { is_permutation(order, purchases) and @is_added_from(order) })
+}
+
+spec fn Line.is_added_from(self, purchases: [Purchase]) -> Bool {
+  identical(@log_price, products.total_of(purchases).unit_price().ln())
+}
 
 // Whether any of the varieties is of this product. `product_of` has each variety's product.
 pub spec fn has_product(varieties: [u32], product_of: [u32], product: Int) -> Bool {
@@ -44,29 +70,6 @@ pub spec fn are_counted(months: [Basket], product_of: [u32]) -> Bool {
   every month in months { month.is_counted(product_of) }
 }
 
-pub proof fn one_more_variety(varieties: [u32], variety: u32, product_of: [u32]) {
-  require variety < product_of.size
-  claim count_products(varieties + [variety], product_of)
-    == count_products(varieties, product_of)
-      + Int(not has_product(varieties, product_of, product_of[variety]))
-
-  count_differs_at(
-    range_list(0, 1 << 32),
-    product_of[variety],
-    product => has_product(varieties + [variety], product_of, product),
-    product => has_product(varieties, product_of, product),
-  )
-}
-
-pub proof fn fewer_varieties(some_of: [u32], varieties: [u32], product_of: [u32]) {
-  require every variety in some_of { varieties.has(variety) }
-  claim count_products(some_of, product_of) <= count_products(varieties, product_of)
-
-  prove every product in 0..1 << 32 {
-    if has_product(some_of, product_of, product) { has_product(varieties, product_of, product) }
-  }
-}
-
 // Returns a basket for each month. Their pages are dropped on the way, to make room for the
 // baskets. `numbers` is the journal's.
 pub fn of(
@@ -78,6 +81,7 @@ pub fn of(
   require job_count > 0
   claim are_counted(result, all.product_of)
   claim result.size == months.size
+  claim every at, month in old months { result[at].is_of(month, numbers, all) }
 
   bounds = List.filled_by(job_count + 1, job => months.size * job / job_count)
   by_job = parallel.map_parts(
@@ -86,10 +90,14 @@ pub fn of(
     (_, edit some_months) => of_run(edit some_months, numbers, all),
   )
   prove every job in 0..job_count { by_job[job].size == bounds[job + 1] - bounds[job] }
+  prove every job in 0..job_count {
+    every at, made in by_job[job] { made.is_of((old months)[bounds[job] + at], numbers, all) }
+  }
 
   var baskets = List<Basket>()
   for job, made in take by_job {
     invariant baskets.size == bounds[job]
+    invariant every at, done in baskets { done.is_of((old months)[at], numbers, all) }
 
     baskets.append(made)
   }
@@ -99,10 +107,15 @@ pub fn of(
 
 fn of_run(edit months: [Month], numbers: [List<u32>], all: Varieties) -> List<Basket> {
   claim result.size == months.size and are_counted(result, all.product_of)
+  claim every at, month in old months { result[at].is_of(month, numbers, all) }
 
   var totals = List.filled(all.product_of.size, Total {}), made = List<Basket>()
   var is_bought = List<u8>.filled(totals.size.round_up(64), 0)
-  for edit month in months {
+  for at, edit month in months {
+    invariant is_added(totals, is_bought, [], all) and made.size == at
+    invariant every later in at..months.size { months[later] == (old months)[later] }
+    invariant every i, done in made { done.is_of((old months)[i], numbers, all) }
+
     made.push(basket(month, numbers, all, edit totals, edit is_bought))
     month.pages = []
   }
@@ -121,25 +134,120 @@ simd fn basket(
   edit totals: [Total],
   edit is_bought: [u8],
 ) -> Basket {
-  claim result.is_counted(all.product_of)
+  proved require is_added(totals, is_bought, [], all)
+  claim is_added(totals, is_bought, [], all)
+  claim result.is_counted(all.product_of) and result.is_of(month, numbers, all)
 
-  month.each_purchase(numbers, (product, purchase) => {
-    variety = all.number(product, purchase)
-    totals[variety].add(purchase)
-    is_bought[variety] = 1
-  })
-
+  add_up(month, numbers, all, edit totals, edit is_bought)
+  spec bought = month.purchases(numbers)
+  spec (added, marked) = (totals, is_bought)
   spent = month.priced()
   varieties = take_marked(edit is_bought)
-  sums = varieties.map(variety => replace(edit totals[variety], Total {}))
+  sums = take_totals(edit totals, varieties)
   is_exact = sums.count(sum => (sum.yen >= exact_limit) | (sum.millionths >= exact_limit)) == 0
   lines = if is_exact {
     sums.map(sum => Line { yen: sum.yen, log_price: sum.unit_price().ln() })
   } else {
-    lines_in_order(month, numbers, all)
+    lines_in_order(month, numbers, all, varieties)
   }
 
+  prove every variety in 0..totals.size {
+    varieties.has(variety) or of_variety(bought, all, variety) == []
+  }
+
+  prove every each in bought { varieties.has(all.variety(each.0, each.1)) } by {
+    prove of_variety(bought, all, all.variety(each.0, each.1)).has(each.1)
+  }
+
+  prove every at, variety in varieties { lines[at].is_of(of_variety(bought, all, variety)) }
   Basket { varieties, lines, product_count: product_count(varieties, all), spent }
+}
+
+inline fn add_up(
+  month: Month,
+  numbers: [List<u32>],
+  all: Varieties,
+  edit totals: [Total],
+  edit is_bought: [u8],
+) {
+  proved require is_added(totals, is_bought, [], all)
+  claim is_added(totals, is_bought, month.purchases(numbers), all)
+
+  first_day = month.when.first_day().day_number()
+  for page_at, page in month.pages {
+    spec before = month.pages[..page_at].flat_map(done => done.placed(month.when, numbers))
+
+    invariant is_added(totals, is_bought, before, all)
+
+    spec placed = page.placed(month.when, numbers)
+    positions = numbers[page.part][..]
+    for at, usual in page.usual {
+      invariant is_added(totals, is_bought, before + placed[..at], all)
+
+      product = positions[journal.product_of(usual)]
+      purchase = packed.purchase(usual, first_day + journal.days_into_month(usual))
+      prove before + placed[..at + 1] == before + placed[..at] + [(Int(product), purchase)]
+      add_one(
+        edit totals,
+        edit is_bought,
+        all,
+        product,
+        purchase,
+        proof_only(before + placed[..at]),
+      )
+    }
+
+    for at, (product, purchase) in page.unusual {
+      spec count = page.usual.size + at
+
+      invariant is_added(totals, is_bought, before + placed[..count], all)
+
+      position = positions[product]
+      prove before + placed[..count + 1] == before + placed[..count] + [(Int(position), purchase)]
+      add_one(
+        edit totals,
+        edit is_bought,
+        all,
+        position,
+        purchase,
+        proof_only(before + placed[..count]),
+      )
+    }
+  }
+}
+
+inline fn add_one(
+  edit totals: [Total],
+  edit is_bought: [u8],
+  all: Varieties,
+  product: Size,
+  purchase: Purchase,
+  before: ProofOnly<List<(Int, Purchase)>>,
+) {
+  proved require is_added(totals, is_bought, before, all)
+  claim is_added(totals, is_bought, before + [(Int(product), purchase)], all)
+
+  variety = all.number(product, purchase)
+  proof one_more_purchase(before, all, product, purchase)
+  totals[variety].add(purchase)
+  is_bought[variety] = 1
+}
+
+// Returns the varieties' totals, and clears them.
+inline fn take_totals(edit totals: [Total], varieties: [u32]) -> List<Total> {
+  proved require is_rising(varieties)
+  claim result.size == varieties.size
+  claim every at, variety in varieties {
+    variety < totals.size and identical(result[at], (old totals)[variety])
+  }
+
+  claim every variety, total in totals {
+    identical(total, if varieties.has(variety) { Total {} } else { (old totals)[variety] })
+  }
+
+  sums = varieties.map(variety => totals[variety])
+  for variety in varieties { totals[variety] = Total {} }
+  sums
 }
 
 inline fn product_count(varieties: [u32], all: Varieties) -> Size {
@@ -162,12 +270,6 @@ inline fn product_count(varieties: [u32], all: Varieties) -> Size {
   }
 
   count
-}
-
-spec fn is_rising(varieties: [u32]) -> Bool {
-  every later in 0..varieties.size {
-    every at in 0..later { varieties[at] < varieties[later] }
-  }
 }
 
 // Returns the positions of the marks that are 1, and clears them.
@@ -204,21 +306,42 @@ inline fn take_marked(edit marks: [u8]) -> List<u32> {
   found
 }
 
-// `found` has the positions of the marks before `end`, in order.
-spec fn lists_marks(found: [u32], marks: [u8], end: Int) -> Bool {
-  is_rising(found)
-    and (every at in found { at < min(end, marks.size) and marks[at] != 0 })
-    and every at in 0..min(end, marks.size) { marks[at] == 0 or found.has(at) }
+// Works out each line again, for a month whose sums are so large that their order matters.
+fn lines_in_order(
+  month: Month,
+  numbers: [List<u32>],
+  all: Varieties,
+  varieties: [u32],
+) -> List<Line> {
+  claim result.size == varieties.size
+  claim every at, variety in varieties {
+    result[at].is_of(of_variety(month.purchases(numbers), all, variety))
+  }
+
+  bought = month.unpack(numbers)
+  var groups = Map<Int, List<Purchase>>()
+  for at, (product, purchase) in bought {
+    invariant every variety: Int {
+      own = of_variety(bought[..at], all, variety)
+      if groups.get(variety) is some(group) {
+        group == own and not own.is_empty()
+      } else {
+        own.is_empty()
+      }
+    }
+
+    proof one_more_purchase(bought[..at], all, product, purchase)
+    prove bought[..at + 1] == bought[..at] + [(product, purchase)]
+    groups.get_or_insert(all.number(product, purchase), []).push(purchase)
+  }
+
+  varieties.map(variety => line_in_order(groups.get(variety) else panic("it was bought")))
 }
 
-// Works out each line again, for a month whose sums are so large that their order matters.
-fn lines_in_order(month: Month, numbers: [List<u32>], all: Varieties) -> List<Line> {
-  var bought = List<(Size, Purchase)>()
-  month.each_purchase(numbers, (product, each) => bought.push((all.number(product, each), each)))
-  bought.sort_by(((variety, purchase)) => (variety, purchase.order()))
-  bought.chunks_by(each => each.0).map(of_variety => {
-    purchases = of_variety.map(each => each.1)
-    yen = purchases.sum(purchase => Yen(purchase.yen))
-    Line { yen: F64(yen), log_price: products.unit_price(purchases).ln() }
-  })
+fn line_in_order(purchases: [Purchase]) -> Line {
+  claim purchases.is_empty() or result.is_of(purchases)
+
+  in_order = purchases.sorted_by(purchase => purchase.order())
+  yen = in_order.sum(purchase => Yen(purchase.yen))
+  Line { yen: F64(yen), log_price: products.unit_price(in_order).ln() }
 }

@@ -1,4 +1,6 @@
 // Takes a ledger through each step, to the figures that the report shows.
+part proofs/inflation
+
 import time { YearMonth }
 import ./baskets { Basket }
 import ./causes { Causes, Spent }
@@ -7,6 +9,7 @@ import ./histories
 import ./journal { Journal }
 import ./links { MinShared }
 import ./pairs
+import ./products { Bought, Purchase }
 import ./rating
 import ./shrinkage { Shrink }
 import ./spending { Yen }
@@ -84,14 +87,60 @@ spec fn Month.is_explained(self, found: Survey, at: Int, base: YearMonth?) -> Bo
   }
 }
 
+spec fn is_unmixed(month: journal.Month, ledger: Journal, all: Varieties) -> Bool {
+  opaque
+  every (product, purchase) in month.purchases(ledger.numbers) {
+    all.product_of.get(all.variety(product, purchase)) is some(owner)
+      and owner < ledger.products.size
+      and ledger.bought.has(Bought {
+        when: month.when,
+        name: ledger.products[owner].name(),
+        purchase,
+      })
+  }
+}
+
+// Both of the shrink's purchases are rows of one item, in the unit that it's shown in.
+spec fn is_in_one_unit(shrink: Shrink, ledger: Journal) -> Bool {
+  opaque
+  any before in ledger.bought {
+    any after in ledger.bought {
+      (before.purchase, after.purchase) == (shrink.before, shrink.after)
+        and before.name == after.name
+        and after.name.unit == shrink.unit
+    }
+  }
+}
+
 fn survey(take ledger: Journal) -> Survey {
   claim result.months.map(month => (month.when, month.spent))
     == ledger.months.map(month => (month.when, month.spent))
 
+  // Each unit price is from just one product's purchases in one month, grouped by the listed
+  // shrinks.
+  claim result.varieties.are_of(ledger)
+  claim every at, month in ledger.months {
+    result.baskets[at].is_of(month, ledger.numbers, result.varieties)
+  }
+
+  // So whatever goes into a variety's unit price, in any month, is a row with its item and its
+  // unit.
+  claim every month in ledger.months { is_unmixed(month, ledger, result.varieties) }
+  claim every shrink in result.varieties.shrinks { is_in_one_unit(shrink, ledger) }
+
+  spec given = ledger
   job_count = (ledger.purchase_count() / job_purchases).clamp(1, 32)
   all_varieties = varieties.of(ledger, histories.of(ledger, min(job_count, 4)), job_count)
   var (months, numbers) = ledger.into_months()
   all_baskets = baskets.of(edit months, numbers, all_varieties, job_count)
+  prove every at, month in given.months { is_unmixed(month, given, all_varieties) } by {
+    month_is_unmixed(given, at, all_varieties, all_baskets[at])
+  }
+
+  prove every shrink in all_varieties.shrinks { is_in_one_unit(shrink, given) } by {
+    shrink_is_in_one_unit(given, all_varieties, shrink)
+  }
+
   Survey { months, varieties: all_varieties, baskets: all_baskets }
 }
 
@@ -120,6 +169,15 @@ pub fn measure(take ledger: Journal, min_shared: MinShared, chosen_base: YearMon
 
   claim if succeeds and survey(ledger) returns found {
     found.is_rating(result.months.map(month => month.rated is not none), min_shared)
+  }
+
+  claim if succeeds {
+    every shrink in result.shrinks { is_in_one_unit(shrink, ledger) }
+  }
+
+  // The shrinks that are listed are the ones that the grouping used.
+  claim if succeeds and survey(ledger) returns found {
+    is_permutation(result.shrinks, found.varieties.shrinks)
   }
 
   // A rated month's causes explain the change in its spending since the base month.

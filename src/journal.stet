@@ -493,19 +493,29 @@ pub fn Month.priced(self) -> Yen {
   @pages.sum(page => page.usual_yen() + page.unusual.sum(each => Yen(each.1.yen)))
 }
 
-// Passes on each of the month's purchases with its product's position, in no particular order.
+// Returns the month's purchases, each with its product's position, in no particular order.
 // `numbers` is the journal's.
-pub inline fn Month.each_purchase(self, numbers: [List<u32>], visit: fn(Size, Purchase)) {
-  first_day = @when.first_day().day_number()
-  for page in @pages {
-    positions = numbers[page.part][..]
-    for usual in page.usual {
-      visit(
-        positions[product_of(usual)],
-        packed.purchase(usual, first_day + days_into_month(usual)),
-      )
-    }
+pub fn Month.unpack(self, numbers: [List<u32>]) -> List<(Int, Purchase)> {
+  claim result == @purchases(numbers)
 
-    for (product, purchase) in page.unusual { visit(positions[product], purchase) }
+  first_day = @when.first_day().day_number()
+  var all = List<(Int, Purchase)>()
+  for at, page in @pages {
+    invariant all == @pages[..at].flat_map(done => done.placed(@when, numbers))
+
+    spec before = all
+    positions = numbers[page.part][..]
+    all.append(
+      page.usual.map(
+        usual => (
+          Int(positions[product_of(usual)]),
+          packed.purchase(usual, first_day + days_into_month(usual)),
+        )
+      )
+    )
+    all.append(page.unusual.map(each => (Int(positions[each.0]), each.1)))
+    prove all == before + page.placed(@when, numbers)
   }
+
+  all
 }

@@ -45,15 +45,36 @@ pub spec fn name_for(label: Str, unit: Unit) -> Name { Name { item: typed.tidy(l
 pub data Total { yen: F64 = 0.0, millionths: F64 = 0.0 }
 
 pub fn Total.add(edit self, purchase: Purchase) {
+  claim identical(self, (old self).plus(purchase))
+
   @millionths += F64(purchase.amount()) * F64(purchase.count.units)
   @yen += F64(purchase.yen)
+}
+
+pub spec fn Total.plus(self, purchase: Purchase) -> Total {
+  Total {
+    yen: @yen + F64(purchase.yen),
+    millionths: @millionths + F64(purchase.amount()) * F64(purchase.count.units),
+  }
+}
+
+pub spec fn total_of(purchases: [Purchase]) -> Total {
+  last = purchases.last() else return Total {}
+  total_of(purchases[..purchases.size - 1]).plus(last)
 }
 
 // Returns the yen paid for each gram, milliliter or other unit.
 pub fn Total.unit_price(self) -> F64 { @yen / @millionths * 1e6 }
 
 pub fn unit_price(purchases: [Purchase]) -> F64 {
+  claim identical(result, total_of(purchases).unit_price())
+
   var total = Total {}
-  for purchase in purchases { total.add(purchase) }
+  for at, purchase in purchases {
+    invariant identical(total, total_of(purchases[..at]))
+
+    total.add(purchase)
+  }
+
   total.unit_price()
 }

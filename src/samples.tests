@@ -17,7 +17,7 @@ pub fn entries(rows: Str) -> List<Entry> { ledger.parse("date,item,size,count,ye
 pub fn histories_in(all: Journal) -> List<History> {
   var found = all.products.map(product => History { product, purchases: [] })
   for month in all.months {
-    month.each_purchase(all.numbers, (product, purchase) => found[product].purchases.push(purchase))
+    for (product, purchase) in month.unpack(all.numbers) { found[product].purchases.push(purchase) }
   }
 
   for edit history in found { history.purchases.sort_by(purchase => purchase.order()) }

@@ -63,7 +63,7 @@ spec fn Verdict.is_of(self, all: Journal, product: Int) -> Bool {
 // Each purchase is in one of its own product's varieties, with just those that the verdict pools it
 // with. The shrinks that are listed are the ones in those verdicts.
 pub spec fn Varieties.are_of(self, all: Journal) -> Bool {
-  @verdicts.size == all.products.size
+  @verdicts.size == @by_product.size == all.products.size
     and @shrinks == @verdicts.flat_map(verdict => verdict.shrinks)
     and every product, verdict in @verdicts {
       verdict.is_of(all, product) and every a: Purchase {
@@ -74,6 +74,28 @@ pub spec fn Varieties.are_of(self, all: Journal) -> Bool {
           }
       }
     }
+}
+
+pub proof fn variety_is_its_products(
+  varieties: Varieties,
+  all: Journal,
+  product: Int,
+  purchase: Purchase,
+) {
+  require varieties.are_of(all),
+    all.has(product, purchase),
+    varieties.variety(product, purchase) >= 0
+  claim 0 <= product < all.products.size
+    and varieties.product_of.get(varieties.variety(product, purchase)) == product
+
+  unfold varieties.variety(product, purchase)
+}
+
+pub proof fn shrink_is_one_products(varieties: Varieties, all: Journal, shrink: Shrink) {
+  require varieties.are_of(all), varieties.shrinks.has(shrink)
+  claim any product, each in all.products {
+    each.unit == shrink.unit and all.has(product, shrink.before) and all.has(product, shrink.after)
+  }
 }
 
 // What `number` returns.

@@ -44,6 +44,23 @@ spec fn Line.is_added_from(self, purchases: [Purchase]) -> Bool {
   identical(@log_price, products.total_of(purchases).unit_price().ln())
 }
 
+// No variety's unit price differs between two months, and no figure is absurd.
+pub spec fn are_steady(months: [Basket]) -> Bool {
+  every a in months {
+    every i, variety in a.varieties {
+      a.lines[i].is_ordinary() and every b in months {
+        every j, other in b.varieties {
+          other != variety or b.lines[j].log_price == a.lines[i].log_price
+        }
+      }
+    }
+  }
+}
+
+pub spec fn Line.is_ordinary(self) -> Bool {
+  1.0 <= @yen <= 1e20 and -1000.0 <= @log_price <= 1000.0
+}
+
 // Whether any of the varieties is of this product. `product_of` has each variety's product.
 pub spec fn has_product(varieties: [u32], product_of: [u32], product: Int) -> Bool {
   any variety in varieties { variety < product_of.size and product_of[variety] == product }

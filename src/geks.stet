@@ -6,12 +6,16 @@
 // seasonal gaps it's the least-squares fit to the links that exist, which takes a linear solve.
 import math
 import ./links { Links }
+import ./pairs
 import ./rating
 
 // Returns the logarithm of each month's price level, which is 0 for the first rated month.
 // `total_changes` has, for each month, the sum of the changes to it from its linked months.
 pub fn log_levels(all: Links, total_changes: [F64]) -> List<F64?> {
   claim result.map(level => level is not none) == rating.rated_months(all)
+  claim if pairs.are_zero(total_changes) {
+    every level in result { level is none or level == 0.0 }
+  }
 
   is_rated = rating.rated_months(all)
   var levels = List<F64?>.filled(is_rated.size, none), rated = List<Size>()
@@ -43,6 +47,10 @@ pub fn log_levels(all: Links, total_changes: [F64]) -> List<F64?> {
   levels[first] = 0.0
   for at, level in factor.solve(unknowns.map(month => total_changes[month])) {
     invariant every month, each in levels { each is none or is_rated[month] }
+    invariant if pairs.are_zero(total_changes) {
+      every each in levels { each is none or each == 0.0 }
+    }
+
     invariant every done in 0..at + 1 { levels[rated[done]] is not none }
 
     levels[unknowns[at]] = level
@@ -88,7 +96,10 @@ simd fn Factor.add_equation(edit self, link_count: Size, gaps: [Size]) {
 // Returns the unknowns, given the right side of each equation.
 simd fn Factor.solve(self, take values: List<F64>) -> List<F64> {
   require values.size == @diagonal.size
+  claim if pairs.are_zero(values) { pairs.are_zero(result) }
 
+  // The sums below would give zeros too, but a proof can't follow `math.dot` that far.
+  if values.all(value => value == 0.0) { return values }
   for i in 0..values.size {
     values[i] = (values[i] - math.dot(@row(i), values[..i])) / @diagonal[i]
   }

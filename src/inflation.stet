@@ -58,6 +58,10 @@ spec fn Survey.is_rating(self, is_rated: [Bool], min_shared: Int) -> Bool {
 // Returns the logarithm of each month's price level, or none if it's unrated.
 fn Survey.levels(self, min_shared: MinShared) -> List<F64?> {
   claim result.size == @months.size
+  claim every pairs.total_changes returned changes {
+    not pairs.are_zero(changes) or every level in result { level is none or level == 0.0 }
+  }
+
   claim @is_rating(result.map(level => level is not none), min_shared)
 
   all_links = links.of(@baskets, @varieties.product_of, min_shared)
@@ -185,6 +189,14 @@ pub fn measure(take ledger: Journal, min_shared: MinShared, chosen_base: YearMon
     every at, month in result.months { month.is_explained(found, at, result.base) }
   }
 
+  // If the comparisons of months show no change, the index is flat.
+  claim if succeeds {
+    every pairs.total_changes returned changes {
+      not pairs.are_zero(changes)
+        or every month in result.months { month.rated is none or month.rated?.index == 100.0 }
+    }
+  }
+
   // It only refuses a base that's missing or unrated, and figures that no household has.
   claim if succeeds { chosen_base is none or result.base == chosen_base }
   claim if fails :no_such_base(when) {
@@ -228,8 +240,13 @@ pub fn measure(take ledger: Journal, min_shared: MinShared, chosen_base: YearMon
       months[i].is_explained(found, i, base.map(base_at => totals[base_at].when))
     }
 
+    invariant if levels.all(level => level is none or level == 0.0) {
+      every month in months { month.rated is none or month.rated?.index == 100.0 }
+    }
+
     var rated: Rated? = none
     if levels[at] is some(level) and base is some(base_at) and levels[base_at] is some(base_level) {
+      prove if level == 0.0 and base_level == 0.0 { level - base_level == 0.0 }
       rated =
         rate(spent[base_at], spent[at], level - base_level) else fail Refusal.too_large(total.when)
     }
@@ -251,11 +268,20 @@ pub fn measure(take ledger: Journal, min_shared: MinShared, chosen_base: YearMon
   }
 }
 
-fn index_of(log_change: F64) -> F64 { 100.0 * log_change.exp() }
+fn index_of(log_change: F64) -> F64 {
+  claim if log_change == 0.0 { result == 100.0 } by {
+    prove identical(log_change, 0.0) or identical(log_change, -0.0)
+    prove F64(0).exp() == 1.0 and (-0.0).exp() == 1.0
+  }
+
+  100.0 * log_change.exp()
+}
 
 // Returns none if a figure is too large to report, which takes absurd prices.
 fn rate(base: Spent, month: Spent, log_change: F64) -> Rated? {
   claim if result is some(rated) { rated.causes.explain(base, month, rated.index) }
+  claim if result is some(rated) { identical(rated.index, index_of(log_change)) }
+  claim if result is some(rated) and log_change == 0.0 { rated.index == 100.0 }
   claim if causes.is_ordinary(month, index_of(log_change)) { result is not none }
 
   index = index_of(log_change)

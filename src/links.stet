@@ -46,10 +46,41 @@ pub spec fn Links.are_of(self, months: [Basket], product_of: [u32], min_shared: 
   }
 }
 
+// Each bit is for two months that have some variety in common.
+pub spec fn Links.overlap(self, months: [Basket]) -> Bool {
+  @month_count == months.size and every band in 0..@bands.size {
+    every month in 0..months.size {
+      every k in 0..band_size {
+        not has_bit(@bands[band][month], k)
+          or have_one_in_common(months, month, band * band_size + k)
+      }
+    }
+  }
+}
+
+pub spec fn have_one_in_common(months: [Basket], a: Int, b: Int) -> Bool {
+  0 <= a < months.size
+    and 0 <= b < months.size
+    and months[a].varieties.any(variety => months[b].varieties.has(variety))
+}
+
+pub proof fn lanes_overlap(all: Links, months: [Basket], first: Size, month: Size) {
+  require all.overlap(months), first < months.size, month < months.size, first % 8 == 0
+  claim every k in 0..8 {
+    not has_bit(all.bits_from(first, month), k) or have_one_in_common(months, month, first + k)
+  }
+
+  prove every k in 0..8 {
+    has_bit(all.bits_from(first, month), k)
+      == has_bit(all.bands[first / band_size][month], first % band_size + k)
+  }
+}
+
 // `product_of` has each variety's product.
 pub fn of(months: [Basket], product_of: [u32], min_shared: MinShared) -> Links {
   proved require baskets.are_counted(months, product_of)
   claim result.are_of(months, product_of, min_shared)
+  claim result.overlap(months)
 
   bands = parallel.filled_by(
     months.size.ceil_div(band_size),
@@ -69,6 +100,14 @@ pub fn of(months: [Basket], product_of: [u32], min_shared: MinShared) -> Links {
       has_bit(bands[a / band_size][b], a % band_size)
         == is_linked(months, b, a, product_of, min_shared)
     }
+  }
+
+  prove every a in 0..months.size {
+    every b in 0..months.size {
+      not is_linked(months, a, b, product_of, min_shared) or have_one_in_common(months, a, b)
+    }
+  } by {
+    sharing_takes_a_variety(months[a], months[b], product_of)
   }
 
   Links { month_count: months.size, bands }

@@ -1,5 +1,6 @@
 import random
 import ./samples
+import ./links
 
 test "a comparison weights the shared products by spending, and ignores the rest" {
   rows = """
@@ -42,3 +43,16 @@ test "the vector code gives exactly the plain version's answers" (
 }
 
 test "it does so over many years too" { expect_plain_totals(1, 300, 12) }
+
+test "if no unit price changes, every total is zero, however many tiles there are" (seed: u32) {
+  var rng = random.new(seed)
+  product_of = samples.random_products(edit rng, 12)
+  log_prices = product_of.map(_ => rng.normal())
+  var months = List.filled_by(each(2, 9, 150), _ => samples.random_month(edit rng, product_of))
+  for edit month in months {
+    for at, variety in month.varieties { month.lines[at].log_price = log_prices[variety] }
+  }
+
+  totals = total_changes(months, product_of.size, links.of(months, product_of, 1))
+  expect totals.all(total => total == 0.0)
+}

@@ -17,6 +17,12 @@ proof fn sharing_is_mutual(a: Basket, b: Basket, product_of: [u32]) {
   baskets.fewer_varieties(of_b, of_a, product_of)
 }
 
+proof fn sharing_takes_a_variety(a: Basket, b: Basket, product_of: [u32]) {
+  claim shared_count(a, b, product_of) == 0 or a.varieties.any(variety => b.varieties.has(variety))
+
+  unfold baskets.count_products(a.varieties.filter(variety => b.varieties.has(variety)), product_of)
+}
+
 proof fn shared_is_at_most_bought(a: Basket, b: Basket, product_of: [u32]) {
   claim shared_count(a, b, product_of) <= baskets.count_products(b.varieties, product_of)
 

@@ -71,6 +71,9 @@ pub simd fn Batch.split(edit self, window: [u8], start: u16, stop: Size) -> Size
   proved require has_quote_from(window, start)
   claim @is_cut_from(window) and @width == old @width
 
+  // No bytes fall between one batch and the next.
+  claim @start(0, 0) == start and result == @start(@row_count, 0)
+
   simd512.enable()
   edit starts = @starts[..]
   starts[0] = start

@@ -56,6 +56,9 @@ pub fn log_levels(all: Links, total_changes: [F64]) -> List<F64?> {
     levels[unknowns[at]] = level
   }
 
+  prove every at in 0..rated.size { levels[rated[at]] is not none }
+  prove every month in rated { levels[month] is not none }
+  prove every month, level in levels { (level is not none) == is_rated[month] }
   levels
 }
 
@@ -96,6 +99,7 @@ simd fn Factor.add_equation(edit self, link_count: Size, gaps: [Size]) {
 // Returns the unknowns, given the right side of each equation.
 simd fn Factor.solve(self, take values: List<F64>) -> List<F64> {
   require values.size == @diagonal.size
+  claim result.size == values.size
   claim if pairs.are_zero(values) { pairs.are_zero(result) }
 
   // The sums below would give zeros too, but a proof can't follow `math.dot` that far.

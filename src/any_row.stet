@@ -120,11 +120,7 @@ fn Reader.product(edit self, edit part: Part, item: [u8], unit: Unit) -> Size {
   @key.extend(unit.text())
   @key.push(' ')
   @key.extend(item)
-  prove name_of_key(@key) == name_in(item, unit) by {
-    measures.text_names_its_unit(unit)
-    prove @key.find(' ') == unit.text().size
-    prove @key[..unit.text().size] == unit.text().bytes and @key[unit.text().size + 1..] == item
-  }
+  prove name_of_key(@key) == name_in(item, unit) by { measures.text_names_its_unit(unit) }
 
   @products.get_or_insert_by(@key[..], () => part.add_product(label(item), unit))
 }

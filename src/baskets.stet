@@ -114,7 +114,6 @@ pub fn of(
   var baskets = List<Basket>()
   for job, made in take by_job {
     invariant baskets.size == bounds[job]
-    invariant every at, done in baskets { done.is_of((old months)[at], numbers, all) }
 
     baskets.append(made)
   }
@@ -130,8 +129,6 @@ fn of_run(edit months: [Month], numbers: [List<u32>], all: Varieties) -> List<Ba
   var is_bought = List<u8>.filled(totals.size.round_up(64), 0)
   for at, edit month in months {
     invariant is_added(totals, is_bought, [], all) and made.size == at
-    invariant every later in at..months.size { months[later] == (old months)[later] }
-    invariant every i, done in made { done.is_of((old months)[i], numbers, all) }
 
     made.push(basket(month, numbers, all, edit totals, edit is_bought))
     month.pages = []
@@ -156,8 +153,6 @@ simd fn basket(
   claim result.is_counted(all.product_of) and result.is_of(month, numbers, all)
 
   add_up(month, numbers, all, edit totals, edit is_bought)
-  spec bought = month.purchases(numbers)
-  spec (added, marked) = (totals, is_bought)
   spent = month.priced()
   varieties = take_marked(edit is_bought)
   sums = take_totals(edit totals, varieties)
@@ -168,15 +163,6 @@ simd fn basket(
     lines_in_order(month, numbers, all, varieties)
   }
 
-  prove every variety in 0..totals.size {
-    varieties.has(variety) or of_variety(bought, all, variety) == []
-  }
-
-  prove every each in bought { varieties.has(all.variety(each.0, each.1)) } by {
-    prove of_variety(bought, all, all.variety(each.0, each.1)).has(each.1)
-  }
-
-  prove every at, variety in varieties { lines[at].is_of(of_variety(bought, all, variety)) }
   Basket { varieties, lines, product_count: product_count(varieties, all), spent }
 }
 
@@ -203,7 +189,6 @@ inline fn add_up(
 
       product = positions[journal.product_of(usual)]
       purchase = packed.purchase(usual, first_day + journal.days_into_month(usual))
-      prove before + placed[..at + 1] == before + placed[..at] + [(Int(product), purchase)]
       add_one(
         edit totals,
         edit is_bought,
@@ -220,7 +205,6 @@ inline fn add_up(
       invariant is_added(totals, is_bought, before + placed[..count], all)
 
       position = positions[product]
-      prove before + placed[..count + 1] == before + placed[..count] + [(Int(position), purchase)]
       add_one(
         edit totals,
         edit is_bought,
@@ -245,7 +229,6 @@ inline fn add_one(
   claim is_added(totals, is_bought, before + [(Int(product), purchase)], all)
 
   variety = all.number(product, purchase)
-  proof one_more_purchase(before, all, product, purchase)
   totals[variety].add(purchase)
   is_bought[variety] = 1
 }
@@ -274,14 +257,12 @@ inline fn product_count(varieties: [u32], all: Varieties) -> Size {
 
   var count: Size = 0, last_product = -1
   for at, variety in varieties {
-    invariant every done in varieties[..at] { done < all.product_of.size }
     invariant last_product == if at == 0 { -1 } else { Int(all.product_of[varieties[at - 1]]) }
+
+    // A product is new just if it isn't the last one, since its varieties are next to each other.
     invariant count == count_products(varieties[..at], all.product_of)
 
     count += Int(all.product_of[variety] != last_product)
-    prove has_product(varieties[..at], all.product_of, all.product_of[variety])
-      == (all.product_of[variety] == last_product)
-    prove varieties[..at + 1] == varieties[..at] + [variety]
     proof one_more_variety(varieties[..at], variety, all.product_of)
     last_product = all.product_of[variety]
   }
@@ -348,7 +329,6 @@ fn lines_in_order(
     }
 
     proof one_more_purchase(bought[..at], all, product, purchase)
-    prove bought[..at + 1] == bought[..at] + [(product, purchase)]
     groups.get_or_insert(all.number(product, purchase), []).push(purchase)
   }
 

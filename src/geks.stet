@@ -47,18 +47,12 @@ pub fn log_levels(all: Links, total_changes: [F64]) -> List<F64?> {
   levels[first] = 0.0
   for at, level in factor.solve(unknowns.map(month => total_changes[month])) {
     invariant every month, each in levels { each is none or is_rated[month] }
-    invariant if pairs.are_zero(total_changes) {
-      every each in levels { each is none or each == 0.0 }
-    }
 
     invariant every done in 0..at + 1 { levels[rated[done]] is not none }
 
     levels[unknowns[at]] = level
   }
 
-  prove every at in 0..rated.size { levels[rated[at]] is not none }
-  prove every month in rated { levels[month] is not none }
-  prove every month, level in levels { (level is not none) == is_rated[month] }
   levels
 }
 

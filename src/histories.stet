@@ -53,10 +53,6 @@ pub fn of(all: Journal, span_count: Size) -> Histories {
   is_gathered = List.filled_by(all.products.size, product => has_several_sizes(censuses, product))
   gathered = parallel.filled_by(spans.size, at => gather(all, spans[at], censuses[at], is_gathered))
   histories = Histories { is_gathered, spans: gathered }
-  prove spans.flat_map(months => months) == all.months
-  prove every at in 0..spans.size {
-    is_census(censuses[at], usual_in(spans[at], all.numbers), unusual_in(spans[at], all.numbers))
-  }
 
   proof spans_have_the_journal(all, spans, censuses, histories)
   histories
@@ -258,14 +254,11 @@ fn sort_nearly_sorted(edit items: [Packed]) {
   claim is_permutation(items, old items)
 
   for from in 1..items.size {
-    invariant is_permutation(items, old items)
-
     item = items[from]
     var to = from
     while to > 0 and items[to - 1] > item {
       invariant 0 <= to <= from and is_permutation(items.with_item_at(to, item), old items)
 
-      proof permutation_swapped(items.with_item_at(to, item), to - 1, to)
       items[to] = items[to - 1]
       to -= 1
     }
@@ -283,13 +276,7 @@ pub fn Histories.read(self, product: Size, edit purchases: List<Purchase>) {
   claim every purchase: Purchase { purchases.has(purchase) == @holds(product, purchase) }
 
   purchases.clear()
-  for at, span in @spans {
-    invariant every purchase: Purchase {
-      purchases.has(purchase) == @spans[..at].any(done => done.has(product, purchase))
-    }
-
-    span.read(product, edit purchases)
-  }
+  for span in @spans { span.read(product, edit purchases) }
 }
 
 inline fn Span.read(self, product: Size, edit purchases: List<Purchase>) {

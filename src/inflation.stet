@@ -236,14 +236,6 @@ pub fn measure(take ledger: Journal, min_shared: MinShared, chosen_base: YearMon
         and (months[i].rated is none) == (levels[i] is none)
     }
 
-    invariant every i in 0..at {
-      months[i].is_explained(found, i, base.map(base_at => totals[base_at].when))
-    }
-
-    invariant if levels.all(level => level is none or level == 0.0) {
-      every month in months { month.rated is none or month.rated?.index == 100.0 }
-    }
-
     var rated: Rated? = none
     if levels[at] is some(level) and base is some(base_at) and levels[base_at] is some(base_level) {
       prove if level == 0.0 and base_level == 0.0 { level - base_level == 0.0 }

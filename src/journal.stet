@@ -96,7 +96,6 @@ pub fn Part.add_product(edit self, label: Str, unit: Unit) -> Size {
       and times_in(@months, before + [name], each) == times_in(@months, before, each)
   } by {
     new_name_is_unused(@open.page, before, name, each)
-    if @months.get(each.when) is some(month) { new_name_is_unused(month.page, before, name, each) }
   }
 
   @products.add(label, unit, @position)
@@ -164,11 +163,6 @@ pub inline fn Part.add_usual(edit self, purchases: [Packed]) {
 
   spec when = @open_month()
   spec added = purchases.map(usual => usual_row(when, usual))
-  prove every other: YearMonth {
-    spending.spent_on(added, other)
-      == if other == when { purchases.sum(usual => packed.yen(usual)) } else { 0 }
-  }
-
   spec names = @names()
   spec added_bought = purchases.map(usual => usual_bought(when, names, usual))
   prove every each: Bought {
@@ -224,8 +218,8 @@ pub data Month { when: YearMonth, spent: Yen, pages: List<Page> }
 
 // `products` are in order of name, since floats are later added in that order, and the order of the
 // ledger's rows mustn't decide it. `numbers[part]` turns that part's numbers into positions there.
-// `months` has those with entries, oldest first, and `rows` has every row that a part was given,
-// and `bought` has those with a unit price.
+// `months` has those with entries, oldest first. `rows` has every row that a part was given, and
+// `bought` has those with a unit price.
 pub type Journal {
   pub readonly products: List<Product>,
   pub readonly numbers: List<List<u32>>,
@@ -333,7 +327,6 @@ fn part_of(entries: [Entry], position: Size) -> Part {
 
   var part = Part { position }, numbers = Map<(Str, Str), Size>()
   for at, entry in entries {
-    invariant part.rows == entries[..at].map(done => spending.row_of(done))
     invariant part.bought == entries[..at].flat_map(done => bought_in(done))
     invariant every key, number in numbers {
       part.names().get(number) == products.name_for(key.0, measures.unit_shown_as(key.1))
@@ -361,7 +354,6 @@ pub fn join(take parts: List<Part>) -> Journal {
   var typed_as = List<Spellings>(), closed = List<Closed>()
   for at, part in take parts {
     invariant closed.flat_map(each => each.rows) == given[..at].flat_map(each => each.rows)
-    invariant closed.flat_map(each => each.bought) == given[..at].flat_map(each => each.bought)
     invariant typed_as.map(each => each.names) == closed.map(each => each.names)
 
     (of_part, months) = part.close()
@@ -439,7 +431,6 @@ fn join_months(take parts: List<Closed>) -> List<Month> {
   }
 
   var months = List<Month>()
-  spec all = by_month
   for _, month in take by_month { months.push(month) }
   months.sort_by(month => month.when)
   months
@@ -500,9 +491,7 @@ pub fn Month.unpack(self, numbers: [List<u32>]) -> List<(Int, Purchase)> {
 
   first_day = @when.first_day().day_number()
   var all = List<(Int, Purchase)>()
-  for at, page in @pages {
-    invariant all == @pages[..at].flat_map(done => done.placed(@when, numbers))
-
+  for page in @pages {
     spec before = all
     positions = numbers[page.part][..]
     all.append(

@@ -64,18 +64,6 @@ pub spec fn have_one_in_common(months: [Basket], a: Int, b: Int) -> Bool {
     and months[a].varieties.any(variety => months[b].varieties.has(variety))
 }
 
-pub proof fn lanes_overlap(all: Links, months: [Basket], first: Size, month: Size) {
-  require all.overlap(months), first < months.size, month < months.size, first % 8 == 0
-  claim every k in 0..8 {
-    not has_bit(all.bits_from(first, month), k) or have_one_in_common(months, month, first + k)
-  }
-
-  prove every k in 0..8 {
-    has_bit(all.bits_from(first, month), k)
-      == has_bit(all.bands[first / band_size][month], first % band_size + k)
-  }
-}
-
 // `product_of` has each variety's product.
 pub fn of(months: [Basket], product_of: [u32], min_shared: MinShared) -> Links {
   proved require baskets.are_counted(months, product_of)
@@ -97,17 +85,8 @@ pub fn of(months: [Basket], product_of: [u32], min_shared: MinShared) -> Links {
 
   prove every a in 0..months.size {
     every b in 0..months.size {
-      has_bit(bands[a / band_size][b], a % band_size)
-        == is_linked(months, b, a, product_of, min_shared)
-    }
-  }
-
-  prove every a in 0..months.size {
-    every b in 0..months.size {
       not is_linked(months, a, b, product_of, min_shared) or have_one_in_common(months, a, b)
     }
-  } by {
-    sharing_takes_a_variety(months[a], months[b], product_of)
   }
 
   Links { month_count: months.size, bands }
@@ -178,18 +157,7 @@ inline fn mark_buyer(edit buyers: [u64], varieties: [u32], lane: Size) {
     }
   }
 
-  for at, variety in varieties {
-    invariant every each in 0..buyers.size {
-      buyers[each]
-        == if varieties[..at].has(each) {
-          (old buyers)[each] | (u64(1) <<% lane)
-        } else {
-          (old buyers)[each]
-        }
-    }
-
-    buyers[variety] |= u64(1) << lane
-  }
+  for variety in varieties { buyers[variety] |= u64(1) << lane }
 }
 
 // Returns those of the candidates that share enough of a month's products. `buyers` has the months
@@ -271,7 +239,6 @@ inline fn count_down(edit digits: [u64; 64], digit_count: Size, months: u64) -> 
 
   var borrow = months
   for d in 0..digit_count {
-    invariant every later in d..64 { digits[later] == (old digits)[later] }
     invariant every k in 0..band_size {
       count_in(digits, d, k)
         == count_in(old digits, d, k)
@@ -279,17 +246,8 @@ inline fn count_down(edit digits: [u64; 64], digit_count: Size, months: u64) -> 
           + if has_bit(borrow, k) { 1 << d } else { 0 }
     }
 
-    spec (before, owed) = (digits, borrow)
     digits[d] ^= borrow
     borrow &= digits[d]
-    prove every k in 0..band_size { count_in(digits, d, k) == count_in(before, d, k) } by {
-      same_digits_same_count(digits, before, d, k)
-    }
-
-    prove every k in 0..band_size {
-      has_bit(digits[d], k) == (has_bit(before[d], k) != has_bit(owed, k))
-        and has_bit(borrow, k) == (has_bit(owed, k) and not has_bit(before[d], k))
-    }
   }
 
   borrow

@@ -101,8 +101,6 @@ fn Tally.finish_tile(edit self, tiles: [Tile], number: Size, take changes: List<
 
   @waiting[number] = changes
   while @added < tiles.size and not @waiting[@added].is_empty() {
-    invariant if is_flat { @is_zero() }
-
     add_tile(edit @totals, tiles[@added], @waiting[@added].take())
     @added += 1
   }
@@ -113,14 +111,8 @@ simd fn add_tile(edit totals: [F64], tile: Tile, changes: [[F64; lanes]]) {
   claim if is_flat { are_zero(totals) }
 
   for at, by_lane in changes {
-    invariant if is_flat { are_zero(totals) }
-
     edit later = totals[tile.first_later..tile.first_later + lanes]
-    for k in 0..lanes {
-      invariant if is_flat { are_zero(later) }
-
-      later[k] += by_lane[k]
-    }
+    for k in 0..lanes { later[k] += by_lane[k] }
 
     var total = totals[tile.first_earlier + at]
     for k in 0..lanes {
@@ -155,7 +147,6 @@ simd fn compare_tile(
     var changes = compare_lanes(months[earlier], row_of, rows)
     prove every k in 0..lanes { not is_flat or not has_bit(linked, k) or changes[k] == 0.0 } by {
       if is_flat and has_bit(linked, k) {
-        linking.lanes_overlap(links, months, tile.first_later, earlier)
         prove linking.have_one_in_common(months, earlier, tile.first_later + k)
         lane_is_steady(months, earlier, tile.first_later + k, row_of, rows, k)
       }
@@ -165,7 +156,6 @@ simd fn compare_tile(
       changes[k] = if ((linked >> k) & 1) == 1 { changes[k] } else { 0.0 }
     }
 
-    prove if is_flat { are_zero(changes) }
     changes
   })
 }
@@ -177,13 +167,11 @@ inline fn number_rows(later_months: [Basket], variety_count: Size) -> (List<u32>
 
   var row_of = List<u32>.filled(variety_count, 0), last_row: u32 = 0
   for lane, month in later_months {
-    invariant every row in row_of { row <= 1 }
     invariant every done in later_months[..lane] {
       every variety in done.varieties { row_of.get(variety) == 1 }
     }
 
     for line, variety in month.varieties {
-      invariant every row in row_of { row <= 1 }
       invariant every done in later_months[..lane] {
         every each in done.varieties { row_of.get(each) == 1 }
       }
@@ -196,7 +184,6 @@ inline fn number_rows(later_months: [Basket], variety_count: Size) -> (List<u32>
 
   spec marks = row_of
   for at, edit row in row_of {
-    invariant every later in at..row_of.size { row_of[later] == marks[later] }
     invariant every done in 0..at {
       row_of[done] <= last_row and (row_of[done] == 0) == (marks[done] == 0)
     }

@@ -63,8 +63,6 @@ pub fn Scanner.scan(edit self, edit window: [u8], piece: Piece, start: Size, sto
   window[end] = '"'
   var batch = Batch(@layout.width), lanes = Lanes {}, at = start
   while at < min(stop, end) {
-    invariant batch.width == @layout.width
-
     at = batch.split(window, u16(at), stop)
     if batch.row_count > 0 {
       lanes.load(window, batch, @layout)
@@ -181,8 +179,6 @@ simd fn Lanes.read(edit self, row_count: RowCount) {
 
   simd512.enable()
   for row in 0..row_count {
-    invariant every done in 0..row { @has_read_date(done) }
-
     date = @dates[row]
     @months[row] = date & words.mask(words.month_size(date))
     @days[row] = words.day(date, @date_ends[row])
@@ -308,7 +304,6 @@ simd fn Scanner.add_batch(edit self, window: [u8], batch: Batch, lanes: Lanes) {
 
   var ready = [u64(0); most_rows], row: Size = 0
   loop {
-    invariant row <= batch.row_count and @layout == old @layout
     invariant @part.rows == old @part.rows + spending_before(row, window, batch, @layout)
 
     invariant adds_from_batch(old @part.bought, @part.bought, window, batch, @layout)
@@ -317,7 +312,6 @@ simd fn Scanner.add_batch(edit self, window: [u8], batch: Batch, lanes: Lanes) {
     var ready_count: Size = 0
     while row < batch.row_count {
       invariant row <= batch.row_count and ready_count == row - first
-      invariant ready_count == 0 or @part.when is not none
       invariant every at in 0..ready_count {
         journal.product_of(ready[at]) < @part.names().size
           and is_from_row(
@@ -394,9 +388,7 @@ simd fn Scanner.add_or_learn(
     }
   }
 
-  proof key_names_the_row(lanes, row, window, batch, @layout)
   proof unfold lanes.has(row, window, batch, @layout)
-  proof unfold spending_at(row, window, batch, @layout)
   [date, item, size, count, yen] = @layout.positions
   if not @is_in_open_month(lanes, row) {
     if lanes.days[row] != 0 and any_row.simple_date(batch.cell(window, row, date)) is some(day) {
@@ -415,8 +407,6 @@ simd fn Scanner.add_or_learn(
     return false
   }
 
-  prove spending_at(row, window, batch, @layout)
-    == any_row.spending_in(batch.cell(window, row, date), batch.cell(window, row, yen))
   @add_any_row(Row {
     date: batch.cell(window, row, date),
     item: batch.cell(window, row, item),

@@ -143,7 +143,6 @@ fn size_changes(product: Product, purchases: [Purchase]) -> List<Shrink> {
   runs = regular_runs(purchases)
   for done, run in runs {
     invariant every earlier in unreplaced { earlier.is_of(purchases) }
-    invariant every change in changes { change.is_of(product, purchases) }
     invariant every i in done..runs.size {
       every earlier in unreplaced { earlier.size != runs[i].size }
     }

@@ -37,9 +37,7 @@ pub fn Spellings.add(edit self, label: Str, unit: Unit, position: Size) -> Size 
 
   proof spelling_names_its_product(label, unit)
   @names = proof_only(@names + [products.name_for(label, unit)])
-  spec before = @text
   @text.add("{unit.text()} {label}")
-  prove @text.bytes[before.size..] == unit.text().bytes + [' '] + label.bytes
   @entries.push(Entry { end: @text.size, position })
   @entries.size - 1
 }
@@ -62,16 +60,8 @@ pub fn merge(lists: [Spellings]) -> (List<Product>, List<List<u32>>) {
   var order = List.filled_by(uniques.size, at => u64(at))
   prove order.map(key => number_in(key)) == range_list(0, uniques.size)
   sort_from(edit order, uniques, 0)
-  spec (unique_names, found) = (uniques.map(each => each.name()), by_list)
   (merged, positions) = merge_in_order(uniques, order)
-  spec names = merged.map(product => product.name())
-  for at, edit of_list in by_list {
-    invariant by_list[at..] == found[at..]
-    invariant every done in 0..at { leads_to(by_list[done], names, lists[done].names) }
-
-    prove leads_to(of_list, unique_names, lists[at].names)
-    renumber(edit of_list, positions)
-  }
+  for edit of_list in by_list { renumber(edit of_list, positions) }
 
   (merged, by_list)
 }
@@ -235,11 +225,8 @@ inline fn sort_by_four_bytes(edit keys: [u64], uniques: [Unique], depth: Size) {
     key = with_four_bytes(key, uniques, depth)
   }
 
-  spec unsorted = keys
-  prove keys.map(key => number_in(key)) == (old keys).map(key => number_in(key))
   prove all_agree(keys, uniques, depth)
   numbers.sort_u64s(edit keys)
-  proof permutation_map(keys, unsorted, key => number_in(key))
   prove all_agree(keys, uniques, depth)
     and every key in keys { has_four_bytes(key, uniques, depth) }
   prove every later in 0..keys.size {
@@ -254,6 +241,5 @@ inline fn with_four_bytes(key: u64, uniques: [Unique], depth: Size) -> u64 {
 
   item = uniques[number_in(key)].item.bytes
   next = item[min(depth, item.size)..].load_le64_padded()
-  prove every k in 0..4 { u8.wrap(next >> (8 * k)) == byte_at(item, depth + k) }
   (next.swap_bytes() & ~0xffff_ffff) | u64(number_in(key))
 }

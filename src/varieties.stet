@@ -76,21 +76,6 @@ pub spec fn Varieties.are_of(self, all: Journal) -> Bool {
     }
 }
 
-pub proof fn variety_is_its_products(
-  varieties: Varieties,
-  all: Journal,
-  product: Int,
-  purchase: Purchase,
-) {
-  require varieties.are_of(all),
-    all.has(product, purchase),
-    varieties.variety(product, purchase) >= 0
-  claim 0 <= product < all.products.size
-    and varieties.product_of.get(varieties.variety(product, purchase)) == product
-
-  unfold varieties.variety(product, purchase)
-}
-
 pub proof fn shrink_is_one_products(varieties: Varieties, all: Journal, shrink: Shrink) {
   require varieties.are_of(all), varieties.shrinks.has(shrink)
   claim any product, each in all.products {
@@ -137,7 +122,6 @@ pub fn of(all: Journal, gathered: Histories, job_count: Size) -> Varieties {
   var varieties = Varieties {}
   for job, found in take by_job {
     invariant varieties.by_product.size == bounds[job] and varieties.follow_verdicts()
-    invariant every product, verdict in varieties.verdicts { verdict.is_of(all, product) }
 
     varieties.add(found)
   }

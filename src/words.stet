@@ -43,11 +43,8 @@ pub inline fn number(word: u64, size: u64) -> u64 {
     prove are_digits(digits) by bits
     prove every at in 0..8 {
       at >= size or byte_of(digits, at + 8 - size) + '0' == byte_of(word, at)
-    } by {
-      cases size
     }
 
-    cases size
     unfold decimal(word, size) 9
   }
 
@@ -60,8 +57,6 @@ inline fn aligned(word: u64, size: u64) -> u64 {
     every at in 0..8 {
       byte_of(result, at) == if at < 8 - size { 0 } else { byte_of(word, at + size - 8) ^ '0' }
     }
-  } by {
-    cases size
   }
 
   values(word) <<% Int((0 -% 8 *% size) & 63)
@@ -82,15 +77,7 @@ inline fn joined(digits: u64) -> u64 {
   }
 
   pairs = ((digits *% (1 + (10 << 8))) >> 8) & 0x00ff_00ff_00ff_00ff
-  prove if are_digits(digits) {
-    byte_of(pairs, 0) == pair0
-      and byte_of(pairs, 2) == pair1
-      and byte_of(pairs, 4) == pair2
-      and byte_of(pairs, 6) == pair3
-  } by bits
-
-  fours = to_fours(pairs)
-  to_eight(fours)
+  to_eight(to_fours(pairs))
 }
 
 inline fn to_fours(pairs: u64) -> u64 {

@@ -48,10 +48,6 @@ pub proof fn one_more_variety(varieties: [u32], variety: u32, product_of: [u32])
 pub proof fn fewer_varieties(some_of: [u32], varieties: [u32], product_of: [u32]) {
   require every variety in some_of { varieties.has(variety) }
   claim count_products(some_of, product_of) <= count_products(varieties, product_of)
-
-  prove every product in 0..1 << 32 {
-    if has_product(some_of, product_of, product) { has_product(varieties, product_of, product) }
-  }
 }
 
 spec fn is_rising(varieties: [u32]) -> Bool {

@@ -83,7 +83,6 @@ proof fn block_is_cut(
     block_is_cut(window, starts, done, from, mask, simple, count - 1)
     bits_run_out(mask, count - 1)
     lowest_bit_is_cleared(after_bits(mask, count - 1))
-    prove last == from + 1 + after_bits(mask, count - 1).trailing_zeros()
     prove is_cell(window, starts[done + count - 1], last)
   }
 

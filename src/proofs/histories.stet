@@ -146,8 +146,6 @@ proof fn one_more_is_dealt(
       usual + [one],
     )
   }
-
-  one_more_of_a_product(usual, one)
 }
 
 proof fn all_is_dealt(
@@ -208,8 +206,6 @@ proof fn span_has_its_purchases(
     of_product(usual, product),
     dated => undated(dated),
   )
-  prove span.usual_history(product).has(purchase)
-    == of_product(usual, product).map(dated => undated(dated)).has(purchase)
 }
 
 proof fn dating_keeps_the_purchase(when: time.YearMonth, usual: Packed) {
@@ -217,8 +213,6 @@ proof fn dating_keeps_the_purchase(when: time.YearMonth, usual: Packed) {
 
   day = time.epoch_day(when.first_day()) + journal.days_into_month(usual)
   prove earliest + packed.tag(dated_in(when, usual)) == day
-  unfold packed.unpacked(usual, day)
-  unfold packed.unpacked(dated_in(when, usual), day)
 }
 
 proof fn page_has_its_purchases(
@@ -256,14 +250,6 @@ proof fn pages_have_their_purchases(
   if pages.last() is some(last) {
     pages_have_their_purchases(pages[..pages.size - 1], when, numbers, product, purchase)
     page_has_its_purchases(last, when, numbers, product, purchase)
-    among_either(
-      product,
-      purchase,
-      usual_on(pages[..pages.size - 1], when, numbers),
-      usual_of(last, when, numbers),
-      unusual_on(pages[..pages.size - 1], numbers),
-      unusual_of(last, numbers),
-    )
   }
 }
 
@@ -281,15 +267,6 @@ proof fn months_have_their_purchases(
     earlier = months[..months.size - 1]
     months_have_their_purchases(earlier, numbers, product, purchase)
     pages_have_their_purchases(last.pages, last.when, numbers, product, purchase)
-    unfold last.purchases(numbers)
-    among_either(
-      product,
-      purchase,
-      usual_in(earlier, numbers),
-      usual_on(last.pages, last.when, numbers),
-      unusual_in(earlier, numbers),
-      unusual_on(last.pages, numbers),
-    )
   }
 }
 
@@ -365,8 +342,6 @@ proof fn spans_have_the_journal(
         }
       }
     }
-  } by {
-    sizes_are_equal(spans, all.numbers, censuses, product, a, b)
   }
 }
 
@@ -395,79 +370,4 @@ proof fn journal_is_its_spans(all: Journal, spans: [[Month]], product: Int, purc
   } by {
     months_have_their_purchases(spans[at], all.numbers, product, purchase)
   }
-
-  unfold all.has(product, purchase)
-}
-
-proof fn size_is_in_the_census(
-  census: [Census],
-  usual: [Usual],
-  unusual: [Unusual],
-  product: Int,
-  purchase: Purchase,
-) {
-  require is_census(census, usual, unusual), is_among(product, purchase, usual, unusual)
-  claim census.get(product) is some(seen)
-    and (seen.smallest < seen.largest
-      or (seen.smallest == seen.largest
-        and purchase.size.units == 1000 * max(Int(seen.largest), 1)))
-
-  if usual.first_where(each => each.product == product and undated(each.dated) == purchase)
-      is some(each) {
-    unfold packed.unpacked(each.dated, earliest + packed.tag(each.dated))
-  }
-}
-
-proof fn sizes_are_equal(
-  spans: [[Month]],
-  numbers: [List<u32>],
-  censuses: [List<Census>],
-  product: Int,
-  a: Purchase,
-  b: Purchase,
-) {
-  require spans.size == censuses.size, has_one_size_in(censuses, product)
-  require every at in 0..spans.size {
-    is_census(censuses[at], usual_in(spans[at], numbers), unusual_in(spans[at], numbers))
-  }
-
-  require is_in_a_span(spans, numbers, product, a), is_in_a_span(spans, numbers, product, b)
-  claim a.size == b.size
-
-  prove every i in 0..spans.size {
-    every j in 0..spans.size {
-      if is_among(product, a, usual_in(spans[i], numbers), unusual_in(spans[i], numbers))
-          and is_among(product, b, usual_in(spans[j], numbers), unusual_in(spans[j], numbers)) {
-        a.size == b.size
-      }
-    }
-  } by {
-    size_is_in_the_census(
-      censuses[i],
-      usual_in(spans[i], numbers),
-      unusual_in(spans[i], numbers),
-      product,
-      a,
-    )
-    size_is_in_the_census(
-      censuses[j],
-      usual_in(spans[j], numbers),
-      unusual_in(spans[j], numbers),
-      product,
-      b,
-    )
-  }
-}
-
-proof fn among_either(
-  product: Int,
-  purchase: Purchase,
-  usual: [Usual],
-  more_usual: [Usual],
-  unusual: [Unusual],
-  more_unusual: [Unusual],
-) {
-  claim is_among(product, purchase, usual + more_usual, unusual + more_unusual)
-    == (is_among(product, purchase, usual, unusual)
-      or is_among(product, purchase, more_usual, more_unusual))
 }

@@ -12,9 +12,6 @@ proof fn purchase_is_a_row(
 
   spec row = Bought { when: month.when, name: ledger.products[product].name(), purchase }
   claim ledger.bought.has(row)
-
-  prove month.keeps(ledger.bought, ledger.products, ledger.numbers)
-  prove ledger.bought.count_of(row) > 0
 }
 
 proof fn month_is_unmixed(ledger: Journal, at: Int, all: Varieties, basket: Basket) {
@@ -26,7 +23,6 @@ proof fn month_is_unmixed(ledger: Journal, at: Int, all: Varieties, basket: Bask
 
   claim is_unmixed(month, ledger, all)
 
-  unfold basket.is_of(month, ledger.numbers, all)
   prove every each in month.purchases(ledger.numbers) {
     0 <= each.0 < ledger.products.size
       and all.product_of.get(all.variety(each.0, each.1)) == each.0
@@ -35,10 +31,6 @@ proof fn month_is_unmixed(ledger: Journal, at: Int, all: Varieties, basket: Bask
         name: ledger.products[each.0].name(),
         purchase: each.1,
       })
-  } by {
-    prove ledger.has(each.0, each.1) and basket.varieties.has(all.variety(each.0, each.1))
-    varieties.variety_is_its_products(all, ledger, each.0, each.1)
-    purchase_is_a_row(ledger, month, each.0, each.1)
   }
 }
 
@@ -48,7 +40,6 @@ proof fn journal_has_only_rows(ledger: Journal, product: Int, purchase: Purchase
     row.purchase == purchase and row.name == ledger.products[product].name()
   }
 
-  unfold ledger.has(product, purchase)
   if ledger.months.first_where(month => month.purchases(ledger.numbers).has((product, purchase)))
       is some(month) {
     purchase_is_a_row(ledger, month, product, purchase)
@@ -69,6 +60,5 @@ proof fn shrink_is_in_one_unit(ledger: Journal, all: Varieties, shrink: Shrink) 
   } by {
     journal_has_only_rows(ledger, product, shrink.before)
     journal_has_only_rows(ledger, product, shrink.after)
-    unfold is_in_one_unit(shrink, ledger)
   }
 }

@@ -77,10 +77,6 @@ proof fn pages_keep_the_names(
     prove every number: Int {
       all.get(position_of(numbers, last.part, number)) == own.get(number)
     }
-
-    prove last.times(own, wanted) == last.placed(wanted.when, numbers).count(
-      ((product, purchase)) => purchase == wanted.purchase and all.get(product) == wanted.name
-    )
   }
 }
 
@@ -97,7 +93,6 @@ proof fn numbers_keep_the_names(
 
   claim month.keeps(bought, all_products, numbers)
 
-  unfold month.purchases(numbers)
   prove every each: Bought {
     each.when != month.when
       or times_on(month.pages, names, each) == month.purchases(numbers)

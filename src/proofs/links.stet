@@ -17,20 +17,8 @@ proof fn sharing_is_mutual(a: Basket, b: Basket, product_of: [u32]) {
   baskets.fewer_varieties(of_b, of_a, product_of)
 }
 
-proof fn sharing_takes_a_variety(a: Basket, b: Basket, product_of: [u32]) {
-  claim shared_count(a, b, product_of) == 0 or a.varieties.any(variety => b.varieties.has(variety))
-
-  unfold baskets.count_products(a.varieties.filter(variety => b.varieties.has(variety)), product_of)
-}
-
 proof fn shared_is_at_most_bought(a: Basket, b: Basket, product_of: [u32]) {
   claim shared_count(a, b, product_of) <= baskets.count_products(b.varieties, product_of)
-
-  baskets.fewer_varieties(
-    a.varieties.filter(variety => b.varieties.has(variety)),
-    b.varieties,
-    product_of,
-  )
 }
 
 // Those of the varieties that the month in this lane bought.
@@ -48,9 +36,6 @@ proof fn lane_has_shared(a: Basket, b: Basket, product_of: [u32], buyers: [u64],
   }
 
   claim lane_count(a.varieties, product_of, buyers, lane) == shared_count(a, b, product_of)
-
-  prove bought_by(a.varieties, buyers, lane)
-    == a.varieties.filter(variety => b.varieties.has(variety))
 }
 
 // What taking the variety at `at` does to a lane, given whether the lane has its product already.
@@ -93,14 +78,10 @@ proof fn lane_takes_variety(
   claim lane_step(varieties, at, product_of, buyers, lane, is_counted)
 
   next = bought_by(varieties[..at + 1], buyers, lane)
-  prove varieties[..at + 1] == varieties[..at] + [varieties[at]]
-  prove next
-    == if has_bit(buyers.get(varieties[at]) else 0, lane) { done + [varieties[at]] } else { done }
   prove every variety in done {
     at > 0 and product_of[variety] <= product_of[varieties[at - 1]]
   }
 
-  prove is_counted == baskets.has_product(done, product_of, product)
   baskets.one_more_variety(done, varieties[at], product_of)
   baskets.fewer_varieties(next, bought_by(varieties, buyers, lane), product_of)
 }
@@ -114,19 +95,11 @@ spec fn count_in(digits: [u64; 64], digit_count: Int, lane: Int) -> Int {
   count_in(digits, top, lane) + if top < 64 and has_bit(digits[top], lane) { 1 << top } else { 0 }
 }
 
-proof fn same_digits_same_count(a: [u64; 64], b: [u64; 64], digit_count: Int, lane: Int) {
-  require digit_count <= 64, every d in 0..digit_count { a[d] == b[d] }
-  claim count_in(a, digit_count, lane) == count_in(b, digit_count, lane)
-}
-
 proof fn digits_spell(digits: [u64; 64], digit_count: Int, lane: Int, number: Int) {
   require 0 <= digit_count < 64, 0 <= number < 1 << 63
   require every d in 0..digit_count { has_bit(digits[d], lane) == ((number >> d) & 1 == 1) }
   decreases digit_count
   claim count_in(digits, digit_count, lane) == number % (1 << digit_count)
 
-  if digit_count > 0 {
-    digits_spell(digits, digit_count - 1, lane, number)
-    cases digit_count
-  }
+  if digit_count > 0 { digits_spell(digits, digit_count - 1, lane, number) }
 }

@@ -74,10 +74,6 @@ proof fn lane_is_steady(
   spec month = months[earlier]
   claim is_steady(month, row_of, rows, lane)
     and shares(month, month.varieties.size, row_of, rows, lane)
-
-  prove every line in months[later].lines { 1.0 <= huge * line.yen <= 1e59 } by {
-    prove line.is_ordinary()
-  }
 }
 
 spec fn are_flat(

@@ -66,17 +66,10 @@ spec fn Lanes.has(self, row: Int, window: [u8], batch: Batch, layout: Layout) ->
     and holds(@yen[row], batch.text(window, row, yen))
 }
 
-proof fn word_has_bytes(word: u64, window: [u8], start: Int) {
-  require is_word_at(word, window, start)
-  claim every at in 0..8 { words.byte_of(word, at) == window[start + at] }
-}
-
 proof fn word_holds_cell(word: u64, window: [u8], start: Int, next: Int, skipped: Int) {
   require batches.is_cell(window, start, next), is_word_at(word, window, start + skipped)
   require 0 <= skipped <= batches.text_between(window, start, next).size
   claim holds(word, batches.text_between(window, start, next)[skipped..])
-
-  word_has_bytes(word, window, start + skipped)
 }
 
 proof fn lanes_have_the_row(lanes: Lanes, row: Int, window: [u8], batch: Batch, layout: Layout) {
@@ -85,9 +78,6 @@ proof fn lanes_have_the_row(lanes: Lanes, row: Int, window: [u8], batch: Batch, 
   claim lanes.has(row, window, batch, layout)
 
   (date, yen) = (layout.positions[0], layout.positions[4])
-  unfold batch.text(window, row, date)
-  unfold batch.text(window, row, yen)
-  prove batch.has_cell(window, row, date) and batch.has_cell(window, row, yen)
   word_holds_cell(lanes.yen[row], window, batch.start(row, yen), batch.start(row, yen + 1), 0)
   (start, next) = (batch.start(row, date), batch.start(row, date + 1))
   word_holds_cell(lanes.dates[row], window, start, next, 0)
@@ -165,7 +155,6 @@ proof fn date_names_its_month(word: u64, cell: [u8], date: time.Date) {
 
   month_has_bytes(word)
   digits_agree(month_of(word), cell[..4])
-  unfold value_of_digits(cell[5..6], 10) 3
   unfold value_of_digits(cell[5..7], 10) 3
 }
 
@@ -174,22 +163,17 @@ proof fn date_is_in_month(word: u64, later: u64, cell: [u8], day_count: u64, whe
   require 1 <= words.day(word, later) <= day_count
   claim any_row.simple_date(cell) is some(date) and date.year_month() == when
 
-  unfold is_month(month_of(word), day_count, when)
   month_has_bytes(word)
   prove words.byte_of(month_of(word), 6) == words.byte_of(word, 6)
   size = Int(words.month_size(word))
-  prove every at in 0..8 { at >= size or not words.ends_a_cell(words.byte_of(word, at)) }
   prove cell.size >= size
   prove words.size_of(later) == cell.size - 3 and size < cell.size <= size + 2
   digits_agree(month_of(word), cell[..4])
-  prove cell[..4].parse_digits(10) == when.year
   prove cell[5..size - 1].parse_digits(10) == when.month by {
     unfold value_of_digits(cell[5..size - 1], 10) 3
   }
 
-  prove cell[size..].parse_digits(10) == Int(words.day(word, later)) by {
-    unfold value_of_digits(cell[size..], 10) 3
-  }
+  prove cell[size..].parse_digits(10) == Int(words.day(word, later))
 }
 
 proof fn row_is_right(
@@ -207,14 +191,9 @@ proof fn row_is_right(
 
   date = batch.text(window, row, scanner.layout.positions[0])
   yen = batch.text(window, row, scanner.layout.positions[4])
-  prove lanes.is_read(row)
-    and holds_date(lanes.dates[row], lanes.date_ends[row], date)
-    and holds(lanes.yen[row], yen)
   when = scanner.part.open_month()
   date_is_in_month(lanes.dates[row], lanes.date_ends[row], date, scanner.day_count, when)
   signed_number_is_right(lanes.yen[row], yen, amount)
-  prove any_row.spending_in(date, yen) == [spending.Row { when, yen: amount }]
-  unfold spending_at(row, window, batch, scanner.layout)
 }
 
 // `names` is the part's.
@@ -235,6 +214,4 @@ proof fn key_names_the_row(lanes: Lanes, row: Int, window: [u8], batch: Batch, l
     name_at(row, window, batch, layout)
       == name_for(window[start..start + size], lanes.shapes[row] & words.mask(7))
   }
-
-  unfold lanes.has(row, window, batch, layout)
 }

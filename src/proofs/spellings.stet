@@ -13,9 +13,6 @@ pub spec fn spells(spelling: [u8], name: Name) -> Bool {
 
 pub proof fn spelling_names_its_product(label: Str, unit: Unit) {
   claim spells(unit.text().bytes + [' '] + label.bytes, products.name_for(label, unit))
-
-  measures.text_names_its_unit(unit)
-  prove (unit.text().bytes + [' '] + label.bytes).find(' ') == unit.text().size
 }
 
 spec fn Unique.name(self) -> Name { Name { item: @item, unit: measures.unit_shown_as(@unit) } }
@@ -95,11 +92,6 @@ spec fn is_in_runs(keys: [u64], uniques: [Unique], depth: Int) -> Bool {
 proof fn first_difference_decides(a: [u8], b: [u8], at: Int) {
   require 0 <= at, agree(a, b, at), byte_at(a, at) < byte_at(b, at)
   claim a < b
-
-  same = min(at, a.size)
-  prove every i in 0..same { byte_at(a, i) == byte_at(b, i) }
-  prove a[..same] == b[..same]
-  less_past(a, b, same)
 }
 
 proof fn four_bytes_decide(a: u64, b: u64, uniques: [Unique], depth: Int) {
@@ -110,10 +102,7 @@ proof fn four_bytes_decide(a: u64, b: u64, uniques: [Unique], depth: Int) {
 
   claim are_in_runs(a, b, uniques, depth)
 
-  prove a >> 32 == four_bytes(first, depth) <= four_bytes(second, depth) == b >> 32
-  if byte_at(first, depth) != byte_at(second, depth) {
-    first_difference_decides(first, second, depth)
-  } else {
+  if byte_at(first, depth) != byte_at(second, depth) {} else {
     if byte_at(first, depth + 1) != byte_at(second, depth + 1) {
       first_difference_decides(first, second, depth + 1)
     } else {

@@ -36,42 +36,8 @@ spec fn Varieties.follow_verdicts(self) -> Bool {
     }
 }
 
-proof fn verdict_decides(
-  varieties: Varieties,
-  all: Journal,
-  product: Int,
-  a: Purchase,
-  b: Purchase,
-) {
-  require varieties.follow_verdicts(), 0 <= product < varieties.verdicts.size
-  require varieties.verdicts[product].is_of(all, product), all.has(product, a), all.has(product, b)
-  claim varieties.product_of.get(varieties.variety(product, a)) == product
-  claim (varieties.variety(product, a) == varieties.variety(product, b))
-    == varieties.verdicts[product].pools(a, b)
-
-  unfold varieties.variety(product, a)
-  unfold varieties.variety(product, b)
-  unfold split_for(varieties.by_product[product], varieties.splits)
-    .follows(varieties.verdicts[product])
-  prove is_numbered(product, varieties.by_product, varieties.splits, varieties.product_of)
-}
-
 proof fn verdicts_decide(varieties: Varieties, all: Journal) {
   require varieties.follow_verdicts(), varieties.verdicts.size == all.products.size
   require every product, verdict in varieties.verdicts { verdict.is_of(all, product) }
   claim varieties.are_of(all)
-
-  prove every product, verdict in varieties.verdicts {
-    every a: Purchase {
-      every b: Purchase {
-        if all.has(product, a) and all.has(product, b) {
-          varieties.product_of.get(varieties.variety(product, a)) == product
-            and (varieties.variety(product, a) == varieties.variety(product, b))
-              == verdict.pools(a, b)
-        }
-      }
-    }
-  } by {
-    verdict_decides(varieties, all, product, a, b)
-  }
 }

@@ -1,19 +1,11 @@
 // Takes a ledger through each step, to the figures that the report shows.
-part proofs/inflation
-
 import time { YearMonth }
-import ./baskets { Basket }
 import ./causes { Causes, Spent }
-import ./geks
-import ./histories
 import ./journal { Journal }
 import ./links { MinShared }
-import ./pairs
-import ./products { Bought, Purchase }
-import ./rating
 import ./shrinkage { Shrink }
 import ./spending { Yen }
-import ./varieties { Varieties }
+import ./survey { Survey }
 
 // `product_count` counts the products that had a unit price.
 pub data Month { when: YearMonth, spent: Yen, product_count: Size, rated: Rated? }
@@ -31,121 +23,12 @@ pub data Findings {
 
 pub type Refusal = no_such_base(YearMonth) | unrated_base(YearMonth) | too_large(YearMonth)
 
-// A job for one core has at least this many purchases, or it isn't worth a thread.
-const job_purchases = 8192
-
-// What each month bought, and at what unit prices. The months no longer have their pages.
-type Survey { months: List<journal.Month>, varieties: Varieties, baskets: List<Basket> }
-  claim @baskets.size == @months.size and baskets.are_counted(@baskets, @varieties.product_of)
-
-spec fn Survey.shares_enough(self, a: Int, b: Int, min_shared: Int) -> Bool {
-  0 <= a < @baskets.size
-    and 0 <= b < @baskets.size
-    and a != b
-    and links.shared_count(@baskets[a], @baskets[b], @varieties.product_of) >= min_shared
-}
-
-// A month is rated if and only if it shares enough products with another month that is. If any two
-// months share enough, some month is rated.
-spec fn Survey.is_rating(self, is_rated: [Bool], min_shared: Int) -> Bool {
-  opaque
-  every a in 0..is_rated.size {
-    is_rated[a] == (any b in 0..is_rated.size { is_rated[b] and @shares_enough(a, b, min_shared) })
-      and every b in 0..is_rated.size { is_rated.has(true) or not @shares_enough(a, b, min_shared) }
-  }
-}
-
-// Returns the logarithm of each month's price level, or none if it's unrated.
-fn Survey.levels(self, min_shared: MinShared) -> List<F64?> {
-  claim result.size == @months.size
-  claim every pairs.total_changes returned changes {
-    not pairs.are_zero(changes) or every level in result { level is none or level == 0.0 }
-  }
-
-  claim @is_rating(result.map(level => level is not none), min_shared)
-
-  all_links = links.of(@baskets, @varieties.product_of, min_shared)
-  changes = pairs.total_changes(@baskets, @varieties.product_of.size, all_links)
-  levels = geks.log_levels(all_links, changes)
-  prove every a in 0..levels.size {
-    every b in 0..levels.size {
-      rating.shares_enough(all_links, a, b) == @shares_enough(a, b, min_shared)
-    }
-  }
-
-  prove @is_rating(rating.rated_months(all_links), min_shared)
-  levels
-}
-
-spec fn Survey.spent(self, at: Int) -> Spent {
-  require 0 <= at < @months.size
-
-  Spent { total: @months[at].spent, priced: @baskets[at].spent }
-}
-
 spec fn Month.is_explained(self, found: Survey, at: Int, base: YearMonth?) -> Bool {
   rated = @rated else return true
   0 <= at < found.months.size and any base_at, base_month in found.months {
     base == base_month.when
       and rated.causes.explain(found.spent(base_at), found.spent(at), rated.index)
   }
-}
-
-spec fn is_unmixed(month: journal.Month, ledger: Journal, all: Varieties) -> Bool {
-  opaque
-  every (product, purchase) in month.purchases(ledger.numbers) {
-    all.product_of.get(all.variety(product, purchase)) is some(owner)
-      and owner < ledger.products.size
-      and ledger.bought.has(Bought {
-        when: month.when,
-        name: ledger.products[owner].name(),
-        purchase,
-      })
-  }
-}
-
-// Both of the shrink's purchases are rows of one item, in the unit that it's shown in.
-spec fn is_in_one_unit(shrink: Shrink, ledger: Journal) -> Bool {
-  opaque
-  any before in ledger.bought {
-    any after in ledger.bought {
-      (before.purchase, after.purchase) == (shrink.before, shrink.after)
-        and before.name == after.name
-        and after.name.unit == shrink.unit
-    }
-  }
-}
-
-fn survey(take ledger: Journal) -> Survey {
-  claim result.months.map(month => (month.when, month.spent))
-    == ledger.months.map(month => (month.when, month.spent))
-
-  // Each unit price is from just one product's purchases in one month, grouped by the listed
-  // shrinks.
-  claim result.varieties.are_of(ledger)
-  claim every at, month in ledger.months {
-    result.baskets[at].is_of(month, ledger.numbers, result.varieties)
-  }
-
-  // So whatever goes into a variety's unit price, in any month, is a row with its item and its
-  // unit.
-  claim every month in ledger.months { is_unmixed(month, ledger, result.varieties) }
-  claim every shrink in result.varieties.shrinks { is_in_one_unit(shrink, ledger) }
-
-  spec given = ledger
-  job_count = (ledger.purchase_count() / job_purchases).clamp(1, 32)
-  all_varieties = varieties.of(ledger, histories.of(ledger, min(job_count, 4)), job_count)
-  var (months, numbers) = ledger.into_months()
-  all_baskets = baskets.of(edit months, numbers, all_varieties, job_count)
-  prove every at, month in given.months { is_unmixed(month, given, all_varieties) } by {
-    month_is_unmixed(given, at, all_varieties, all_baskets[at])
-  }
-
-  prove every shrink in all_varieties.shrinks { is_in_one_unit(shrink, given) } by {
-    shrink_is_in_one_unit(given, all_varieties, shrink)
-  }
-
-  Survey { months, varieties: all_varieties, baskets: all_baskets }
 }
 
 pub fn measure(take ledger: Journal, min_shared: MinShared, chosen_base: YearMonth?) -> Findings {
@@ -171,30 +54,28 @@ pub fn measure(take ledger: Journal, min_shared: MinShared, chosen_base: YearMon
     every shrink in result.shrinks { shrinkage.is_less_for_more(shrink.before, shrink.after) }
   }
 
-  claim if succeeds and survey(ledger) returns found {
+  // The months that have an index are those that share enough items.
+  claim if succeeds and survey.of(ledger) returns found {
     found.is_rating(result.months.map(month => month.rated is not none), min_shared)
   }
 
   claim if succeeds {
-    every shrink in result.shrinks { is_in_one_unit(shrink, ledger) }
+    every shrink in result.shrinks { survey.is_in_one_unit(shrink, ledger) }
   }
 
   // The shrinks that are listed are the ones that the grouping used.
-  claim if succeeds and survey(ledger) returns found {
+  claim if succeeds and survey.of(ledger) returns found {
     is_permutation(result.shrinks, found.varieties.shrinks)
   }
 
   // A rated month's causes explain the change in its spending since the base month.
-  claim if succeeds and survey(ledger) returns found {
+  claim if succeeds and survey.of(ledger) returns found {
     every at, month in result.months { month.is_explained(found, at, result.base) }
   }
 
   // If the comparisons of months show no change, the index is flat.
-  claim if succeeds {
-    every pairs.total_changes returned changes {
-      not pairs.are_zero(changes)
-        or every month in result.months { month.rated is none or month.rated?.index == 100.0 }
-    }
+  claim if succeeds and survey.found_no_change() {
+    every month in result.months { month.rated is none or month.rated?.index == 100.0 }
   }
 
   // It only refuses a base that's missing or unrated, and figures that no household has.
@@ -218,7 +99,7 @@ pub fn measure(take ledger: Journal, min_shared: MinShared, chosen_base: YearMon
     }
   }
 
-  found = survey(ledger)
+  found = survey.of(ledger)
   (totals, all_baskets, all_varieties) = (found.months[..], found.baskets[..], found.varieties)
   levels = found.levels(min_shared)
   base = find_base(totals, levels, chosen_base)

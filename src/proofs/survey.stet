@@ -1,5 +1,5 @@
 // Joins what's proved of the journal, the varieties and the baskets.
-part of inflation
+part of survey
 
 proof fn purchase_is_a_row(
   ledger: Journal,

@@ -258,3 +258,15 @@ fn is_absurd(entry: Entry) -> Bool {
   entry.yen > 1_000_000_000
     or (entry.goods is some(goods) and max(goods.size.amount, goods.count) > 1_000_000_000)
 }
+
+test "shrinks are listed oldest first" {
+  rows = """
+    2024-01-01,bread,500g,1,200
+    2024-04-01,bread,450g,1,200
+    2024-01-01,ham,500g,1,200
+    2024-02-01,ham,450g,1,200
+    2024-01-01,jam,500g,1,200
+    2024-03-01,jam,450g,1,200
+    """
+  expect findings_for(rows).shrinks.map(shrink => shrink.label) == ["ham", "jam", "bread"]
+}

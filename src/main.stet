@@ -41,6 +41,8 @@ fn main() -> u8 {
     result == 3 or (result == 0 and io.printed() == report.text(findings))
   }
 
+  claim if result == 3 { io.with_stdout failed _ }
+
   options = cli.read<Options>("price-index") catch e { return cli.report(e) }
   all = reading.journal_of(options.file?.path()) catch e {
     match e {

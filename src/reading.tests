@@ -1,4 +1,5 @@
 import random
+import system { FakeDisk }
 import ./ledger { Entry }
 import ./plain
 import ./samples { one_of }
@@ -89,6 +90,24 @@ test "a line break in a quoted cell is never taken for the end of a row" (seed: 
   whole = scan_bytes(text, Plan { ..plan, share_size: text.size }) else panic("it gave up")
   expect_same(whole, ledger.parse(text))
   if scan_bytes(text, plan) is some(in_shares) { expect_same(in_shares, ledger.parse(text)) }
+}
+
+// Read from the line break in a note, the rest of this ledger looks like sound rows too.
+test "a note that looks like a row is never added to a month, wherever a share starts" {
+  row = "2024/1/1,gas,,,5,\"\n2000/1/1,gas,,,1,\"\n"
+  text = "date,item,size,count,yen,note\n{row.repeat(6)}"
+  plan = Plan { core_count: 1, share_size: each(1..text.size) }
+  if scan_bytes(text, plan) is some(scanned) { expect_same(scanned, ledger.parse(text)) }
+}
+
+test "a file that's shorter than it said isn't scanned"
+    with Fs, Disk, FileInfo, FileControl = FakeDisk.new() {
+  io.save("ledger.csv", "date,item")
+  var piece = List<u8>.filled(5, 0)
+  file = io.open("ledger.csv")
+  read_fully(file, 4, edit piece)
+  expect piece == ",item"
+  expect read_fully(file, 5, edit piece) fails GaveUp {}
 }
 
 fn damaged_ledger(edit rng: random.Rng) -> List<u8> {

@@ -64,3 +64,9 @@ test "a shrink is found whichever of a day's rows was written first" {
   expect found_in("{earlier}{small}{large}").size == 1
   expect found_in("{earlier}{large}{small}").size == 1
 }
+
+test "sizes that never repeat are packages only if there are at most three, at one price" {
+  expect found("500g@200 480g@200 450g@200") == "500 g > 450 g"
+  expect found("500g@200 480g@210 450g@200") == ""
+  expect found("500g@200 480g@200 470g@200 450g@200") == ""
+}

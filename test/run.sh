@@ -22,6 +22,10 @@ printf 'date,item,size,count,yen\n2024-01-05,rice,5kg,1,2180\n' > ledger.csv
 expect_exit 0 "$PROGRAM" ledger.csv
 expect_text out '2,180'
 
+# A report that can't be written is an error.
+expect_exit 3 sh -c '"$PROGRAM" ledger.csv > /dev/full'
+expect_text err 'the report is incomplete'
+
 echo 'soon,rice,5kg,1,2180' >> ledger.csv
 expect_exit 1 "$PROGRAM" ledger.csv
 expect_text err 'line 3: date'

@@ -270,3 +270,17 @@ test "shrinks are listed oldest first" {
     """
   expect findings_for(rows).shrinks.map(shrink => shrink.label) == ["ham", "jam", "bread"]
 }
+
+test "buying 1.1 packages in place of one doesn't move the index" {
+  rows = """
+    2024-01-01,milk,1L,1,200
+    2024-01-01,eggs,10個,1,200
+    2024-01-01,rice,5kg,1,200
+    2024-01-01,ham,200g,1,200
+    2024-02-01,milk,1L,1,200
+    2024-02-01,eggs,10個,1,200
+    2024-02-01,rice,5kg,1,200
+    2024-02-01,ham,300g,{each("1,200", "1.1,220")}
+    """
+  expect findings_for(rows).months.map(month => month.rated?.index) == [100.0, 100.0]
+}

@@ -70,3 +70,14 @@ test "sizes that never repeat are packages only if there are at most three, at o
   expect found("500g@200 480g@210 450g@200") == ""
   expect found("500g@200 480g@200 470g@200 450g@200") == ""
 }
+
+test "a shrink is found when the count has a fraction" {
+  (count, yen) = each(("0.5", 100), ("0.55", 110), ("1.1", 220), ("2.3", 460))
+  shrinks = found_in("2024-01-05,ham,500g,1,200\n2024-02-05,ham,450g,{count},{yen}")
+  expect shrinks.map(shrink => samples.sizes_of(shrink)) == ["500 g > 450 g"]
+}
+
+test "of two old sizes that are equally near, the first is replaced, even if they have fractions" {
+  expect found("900g@200 400g@200 900g@200 400g@200 600g@200 600g@200") == "900 g > 600 g"
+  expect found("0.9g@200 0.4g@200 0.9g@200 0.4g@200 0.6g@200 0.6g@200") == "0.9 g > 0.6 g"
+}

@@ -1,5 +1,6 @@
 import random
 import ./samples
+import ./typed
 
 fn found_in(rows: Str) -> List<Shrink> { samples.varieties_of(rows).shrinks }
 
@@ -80,4 +81,41 @@ test "a shrink is found when the count has a fraction" {
 test "of two old sizes that are equally near, the first is replaced, even if they have fractions" {
   expect found("900g@200 400g@200 900g@200 400g@200 600g@200 600g@200") == "900 g > 600 g"
   expect found("0.9g@200 0.4g@200 0.9g@200 0.4g@200 0.6g@200 0.6g@200") == "0.9 g > 0.6 g"
+}
+
+// Each is one package, as its size and its yen. Prices often match, and so do ratios of sizes.
+fn random_packages(edit rng: random.Rng) -> List<(Int, Int)> {
+  List.filled_by(rng.between(2, 7), _ => {
+    ([400, 600, 900][rng.below(3)], [200, 200, 200, 300][rng.below(4)])
+  })
+}
+
+// Says what's decided about packages that are bought 20 days apart. `scale` is the thousandths of a
+// gram that a size of 1 is written as, and `counts` are in hundredths.
+fn verdict(packages: [(Int, Int)], scale: Int, counts: [Int]) -> (Bool, List<Text>) {
+  var purchases = List<Purchase>()
+  for at, (size, yen) in packages {
+    purchases.push(Purchase {
+      day: 20 * at,
+      yen: yen * counts[at] / 100,
+      size: typed.Number.units(size * scale),
+      count: typed.Number.units(10 * counts[at]),
+    })
+  }
+
+  shrinks = find(Product { item: "ham", label: "ham", unit: :grams }, purchases)
+  (is_packaged(purchases), shrinks.map(each => "{each.since}: {each.before.amount() / scale}"))
+}
+
+test "what shrank or is weighed doesn't depend on the counts, or on the scale of the sizes" (
+  seed: u32,
+) {
+  var rng = random.new(seed)
+  for _ in 0..50 {
+    packages = random_packages(edit rng)
+    ones = packages.map(_ => 100)
+    whole = verdict(packages, 1000, ones)
+    expect verdict(packages, 1000, packages.map(_ => rng.between(1, 500))) == whole
+    expect verdict(packages, rng.between(1, 999), ones) == whole
+  }
 }

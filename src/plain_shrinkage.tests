@@ -17,7 +17,7 @@ type Run { purchases: List<Purchase> } where purchases.size > 0
 fn Run.first_day(self) -> time.DayNumber { @purchases[0].day }
 fn Run.last_day(self) -> time.DayNumber { @purchases[@purchases.size - 1].day }
 
-fn Run.amount(self) -> F64 { F64(@purchases[0].size) }
+fn Run.amount(self) -> F64 { F64(@purchases[0].amount()) }
 
 // How many times the larger size is the smaller.
 fn Run.size_ratio(self, other: Run) -> F64 {

@@ -11,7 +11,8 @@ pub data Purchase { day: time.DayNumber, yen: Paid, size: Positive, count: Posit
 // What one package holds, in thousandths of its unit.
 pub fn Purchase.amount(self) -> Int { @size.units }
 
-pub fn Purchase.package_price(self) -> F64 { F64(@yen) / F64(@count) }
+// One division of whole numbers gives the very same float for the same price, whatever the count.
+pub fn Purchase.package_price(self) -> F64 { 1000.0 * F64(@yen) / F64(@count.units) }
 
 // Finding shrinks depends on the order of a day's purchases too, so this key leaves no ties.
 pub fn Purchase.order(self) -> (Int, Int, Int, Int) { (@day, @amount(), @count.units, @yen) }

@@ -117,7 +117,8 @@ fn Run.last_few(self, purchases: [Purchase]) -> List<Purchase> {
   @latest[..min(@count, typical_of)].sorted().map(at => purchases[at])
 }
 
-fn Run.amount(self) -> F64 { F64(@size) }
+// In thousandths, which are whole numbers, so that equal ratios come out as the very same float.
+fn Run.amount(self) -> F64 { F64(@size.units) }
 
 // How many times the larger size is the smaller.
 fn Run.size_ratio(self, other: Run) -> F64 {

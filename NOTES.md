@@ -1,19 +1,15 @@
 # Notes
 
 ## Open questions about the spec
-- **Are 500 g and 1袋 of tomatoes two sizes of one item?** They're taken to be two items, in the Items
-  column and for `--min-shared`, because their units can't be compared. Only sizes in one kind of
-  unit count as one item.
-- **Should three sizes that are bought in turn count as packages?** They're taken for weighed goods,
-  since only the last two sizes are remembered. Take tea at ¥100 for 350 ml, ¥120 for 500 ml and ¥180
-  for 2 L, all bought on one day each month. Going from counts of 1, 1 and 10 to 10, 1 and 1 shows a
-  rise of 123.6% in tea, though no price moved. Rule 9 allows that, but SPEC.md promises a flat index.
-  Remembering more sizes would mend it, and would take more weighed goods for packages.
-- **Should a package that shrinks back to an earlier size be listed?** 400 g, then 500 g, then 400 g
-  again, all for ¥200, isn't listed and doesn't raise the index. Each size is taken to have one
-  stretch on sale. The alternative is to start a new stretch after a long absence.
-- **Should a rise that's only rounding be listed as a shrink?** 300 g for ¥594, twice, and then 255 g
-  for ¥505 is listed, at 0.0%. The alternative is to ask for more than a yen's difference.
+- **Which spelling of a name breaks a tie in `--why`?** The one that names are matched by, in lower case
+  and ordinary widths, so `apple` comes before `Zucchini`. The spelling that's shown is the first that was
+  typed, so going by it would let the order of the rows move a hundredth, against rule 14.
+- **Does an absurd month refuse a `--why` about other months?** It doesn't. Only the paired months' figures
+  and the points have to fit. Whether the monthly report is refused depends on `--base`, which is to
+  change nothing here.
+- **May two category columns have the very same heading?** No. Any heading that's repeated exactly is
+  already a mistake in the ledger, and mistakes are refused as before. `category` beside `費目` or
+  `Category` is fine, and the leftmost counts.
 
 ## Rules that must always hold
 1. Each month's spending is what my ledger adds up to, to the yen.
@@ -30,6 +26,9 @@
    the one exception.
 10. A package that's listed as shrunk is still compared with the size that it replaced.
 11. Several sizes of one item never count as several shared items.
+12. The items' points add up exactly to Total, and so do the categories'.
+13. An item whose unit prices never change gets no points, however much I buy.
+14. `--why` tells the same story as the monthly report, whatever the base or the order of my rows.
 
 ## Other rules
 - A row with no size, or with zero or negative yen, counts as spending but has no unit price. So a
@@ -58,3 +57,26 @@
   for each package, count as a package.
 - A ledger that's overwritten in place during a run may be read as part old and part new, with no warning.
 - If an index, or the yen put down to prices, doesn't fit in 64 bits, the report is refused.
+
+### With `--why`
+- Two years are compared on the calendar months that are rated in both. The change in prices is the
+  geometric mean of those pairs' index ratios.
+- Change, Prices, Quantity and Other each add up what a pair's later month shows with `--base` at its earlier.
+- An item's part is what its own terms in every comparison of months come to, with their weights unchanged,
+  after the same averaging. All parts are scaled by one factor to add up to the percentage change, or by
+  100 if there's none.
+- Total is that percentage to the nearest hundredth. Items are rounded down to a hundredth, and those with
+  the largest remainders are raised until they add up to it. Remainders within 0.0000000001 of a point are
+  a tie, since floats can't tell them apart.
+- If prices rise so absurdly that floats lose whole hundredths, the item furthest from zero makes up the
+  difference. If an item's or Total's hundredths don't fit in 64 bits, the report is refused.
+- Items at 0.00 are left out. Which are listed, and their order, go by their rounded points. Others is
+  shown whenever an item that isn't at 0.00 goes unlisted, even if those add up to 0.00.
+- Unit price compares the two periods directly on the item's own sizes, with each year's paired months
+  pooled. It's blank if they have no size in common.
+- An item's category is the one with the most yen among its rows that have a unit price and a category, in
+  all rated months. With no such row it's `(none)`, and a cell that says `(none)` is that same category.
+- A category is shown as it was first typed in a row with a unit price, as an item is.
+- Every tie goes by name, then unit, in Unicode order.
+- Periods that are malformed, of two kinds or out of order are refused before the ledger is read, as is a
+  `--top` that's below 1 or has no `--why`. Then come the ledger's mistakes, the base, and having no rated pair.

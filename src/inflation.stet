@@ -103,11 +103,7 @@ pub fn measure(take ledger: Journal, min_shared: MinShared, chosen_base: YearMon
   (totals, all_baskets, all_varieties) = (found.months[..], found.baskets[..], found.varieties)
   levels = found.levels(min_shared)
   base = find_base(totals, levels, chosen_base)
-  spent = List.filled_by(totals.size, at => Spent {
-    total: totals[at].spent,
-    priced: all_baskets[at].spent,
-  })
-
+  spent = List.filled_by(totals.size, at => found.spent(at))
   var months = List<Month>()
   for at, total in totals {
     invariant months.size == at
@@ -141,7 +137,7 @@ pub fn measure(take ledger: Journal, min_shared: MinShared, chosen_base: YearMon
   }
 }
 
-fn index_of(log_change: F64) -> F64 {
+pub fn index_of(log_change: F64) -> F64 {
   claim if log_change == 0.0 { result == 100.0 } by {
     prove identical(log_change, 0.0) or identical(log_change, -0.0)
     prove F64(0).exp() == 1.0 and (-0.0).exp() == 1.0
@@ -151,7 +147,7 @@ fn index_of(log_change: F64) -> F64 {
 }
 
 // Returns none if a figure is too large to report, which takes absurd prices.
-fn rate(base: Spent, month: Spent, log_change: F64) -> Rated? {
+pub fn rate(base: Spent, month: Spent, log_change: F64) -> Rated? {
   claim if result is some(rated) { rated.causes.explain(base, month, rated.index) }
   claim if result is some(rated) { identical(rated.index, index_of(log_change)) }
   claim if result is some(rated) and log_change == 0.0 { rated.index == 100.0 }
@@ -163,7 +159,7 @@ fn rate(base: Spent, month: Spent, log_change: F64) -> Rated? {
 }
 
 // Returns the position of the chosen base month, or else of the first month that's rated.
-fn find_base(totals: [journal.Month], levels: [F64?], chosen: YearMonth?) -> Size? {
+pub fn find_base(totals: [journal.Month], levels: [F64?], chosen: YearMonth?) -> Size? {
   when = chosen else return levels.find_where(level => level is not none)
   at = totals.find_where(total => total.when == when) else fail Refusal.no_such_base(when)
   if levels[at] is none { fail Refusal.unrated_base(when) }

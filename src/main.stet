@@ -1,4 +1,4 @@
-// price-index [--base YYYY-MM] [--min-shared N] [LEDGER]
+// price-index [--base YYYY-MM] [--min-shared N] [--why FROM..TO] [LEDGER]
 //
 // Reads a household ledger, and reports how much the household's own prices have risen.
 import cli
@@ -8,8 +8,11 @@ import time
 import ./inflation
 import ./ledger
 import ./links
+import ./periods { Periods }
 import ./reading
 import ./report
+import ./why
+import ./why_report
 
 // Measures a household's own inflation, from a CSV ledger with the columns date, item, size, count
 // and yen. Reads standard input if there's no LEDGER.
@@ -17,13 +20,24 @@ data Options {
   file: cli.File?,
   base: time.YearMonth?,  // the month whose index is 100 (default: the first that's rated)
   min_shared: links.MinShared = 3,  // how many items two months must share to be compared
+  why: Periods?,  // explain the change between two months, or two years, such as 2024..2025
 }
 
-Options is cli.Cli { file as "LEDGER", base as "--base YYYY-MM" }
+Options is cli.Cli {
+  file as "LEDGER", base as "--base YYYY-MM", why as "--why FROM..TO"
+}
 
 // Prints the message on standard error, and returns the exit code.
 fn complain(exit_code: u8, message: Str) -> u8 {
   io.report(exit_code, "price-index: {system.unquoted_line(message)}")
+}
+
+fn report_for(options: Options) -> Text {
+  (path, min_shared, base) = (options.file?.path(), options.min_shared, options.base)
+  periods = options.why
+    else return report.text(inflation.measure(reading.journal_of(path), min_shared, base))
+  entries = ledger.parse(io.reader_or_stdin(path).read_all())
+  why_report.text(why.answer(entries, why.Question { periods, min_shared, base }))
 }
 
 fn main() -> u8 {
@@ -44,25 +58,23 @@ fn main() -> u8 {
   claim if result == 3 { io.with_stdout failed _ }
 
   options = cli.read<Options>("price-index") catch e { return cli.report(e) }
-  all = reading.journal_of(options.file?.path()) catch e {
+  output = report_for(options) catch e {
     match e {
       io.Error(reason) => return complain(2, "{reason}")
       ledger.Mistakes(mistakes) => {
         for message in mistakes.messages { _ = complain(1, message) }
         return 1
       }
+      inflation.Refusal(refusal) => return match refusal {
+        :no_such_base(when) => complain(2, "--base: the ledger has no entries in {when}")
+        :unrated_base(when) => complain(2, "--base: {when} shares too few items to be rated")
+        :too_large(when) => complain(1, "the figures for {when} are too large to report")
+      }
+      why.NoRatedPair(unrated) =>
+        return complain(2, "--why: {unrated.periods} has no pair of months that are both rated")
     }
   }
 
-  findings = inflation.measure(all, options.min_shared, options.base) catch refusal {
-    return match refusal {
-      :no_such_base(when) => complain(2, "--base: the ledger has no entries in {when}")
-      :unrated_base(when) => complain(2, "--base: {when} shares too few items to be rated")
-      :too_large(when) => complain(1, "the figures for {when} are too large to report")
-    }
-  }
-
-  output = report.text(findings)
   io.with_stdout(add => add(output)) catch e { return complain(3, "the report is incomplete: {e}") }
   0
 }

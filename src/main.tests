@@ -425,3 +425,58 @@ test "several sizes are one item, which is only shared through a size that both 
     """
   expect_report(rows, "", report)
 }
+
+test "--why compares two years on the months that are rated in both" with scenarios {
+  rows = three_years() + staples("2022-08", 100) + staples("2024-08", 144) + staples("2024-09", 999)
+  report = """
+    Your prices rose 32.0% from 2022 to 2024, or 14.9% a year.
+
+    Months  Change  Prices  Quantity  Other
+    2       +4,370  +2,370    +2,000      0
+    """
+  with_tool(() => {
+    expect run_on(rows, "--why 2022..2024").stdout.starts_with(report)
+    expect headline(rows, "--why 2022..2023") == "Your prices rose 10.0% from 2022 to 2023."
+    expect headline(rows, "--why 2022-08..2024-01")
+      == "Your prices rose 21.0% from 2022-08 to 2024-01, or 14.4% a year."
+  })
+}
+
+fn expect_refusal(rows: Str, arguments: Str, option: Str) {
+  refused = run_on(rows, arguments)
+  expect (refused.exit_code, refused.stdout) == (2, "")
+  expect refused.stderr.lines()[0].contains(option)
+}
+
+test "--why needs two periods in order, with a pair of rated months" with scenarios {
+  with_tool(() => {
+    for periods in ["", "2022", "2022..2023-01", "2023..2022", "2023-01..2023-01", "2021..2022"] {
+      expect_refusal(three_years(), "--why {periods}", "--why")
+    }
+
+    expect_refusal("", "--why 2022..2023", "--why")
+    expect_refusal(three_years(), "--why 2022..2023 --min-shared 4", "--why")
+    expect run_on(three_years(), "--why 2023-01..2023-08 --min-shared 1").exit_code == 0
+    expect run_on(three_years(), "--why 2023-01..2023-08") == CommandResult {
+      exit_code: 2,
+      stderr: "price-index: --why: 2023-01..2023-08 has no pair of months that are both rated\n",
+    }
+  })
+}
+
+test "--why refuses what the monthly report does, in the same words" with scenarios {
+  absurd = "2022-01-01,salt,1000000kg,1,1\n2023-01-01,salt,1g,1,1000000000\n"
+  with_tool(() => {
+    for (rows, arguments) in [
+      (three_years(), "--base 2023-08"),
+      (three_years(), "--base 2020-01"),
+      (three_years(), "no-such-file"),
+      ("{three_years()}soon,milk,1L,1,210\n", ""),
+      (absurd, "--min-shared 1"),
+    ] {
+      monthly = run_on(rows, arguments)
+      expect monthly.exit_code != 0
+      expect run_on(rows, "--why 2022..2023 {arguments}") == monthly
+    }
+  })
+}

@@ -29,13 +29,17 @@ fn headline(findings: Findings) -> Text {
   indexes = findings.months.filter_map(month => month.rated.map(rated => (month.when, rated.index)))
   (last, last_index) = indexes[indexes.size - 1]
   (first, first_index) = if base == last { indexes[0] } else { (base, 100.0) }
-  ratio = last_index / first_index
+  price_change("{first}", "{last}", first.months_until(last), last_index / first_index)
+}
+
+// Words a headline. `ratio` is the later prices over the earlier.
+pub fn price_change(from: Str, to: Str, months_apart: Int, ratio: F64) -> Text {
   amount = percent(ratio)
-  span = "from {first} to {last}"
+  span = "from {from} to {to}"
   if amount == "0.0%" { return "Your prices were unchanged {span}.\n" }
 
   verb = if ratio > 1.0 { "rose" } else { "fell" }
-  years = F64(first.months_until(last)) / 12.0
+  years = F64(months_apart) / 12.0
   yearly = if years > 1.0 { ", or {percent(ratio.pow(1.0 / years))} a year" } else { "" }
   "Your prices {verb} {amount} {span}{yearly}.\n"
 }
@@ -55,10 +59,7 @@ fn month_table(months: [Month]) -> Text {
     if month.rated is some(rated) {
       sheet.add(rated.index.to_fixed(1))
       sheet.add(yearly_change(months[..at], month.when, rated.index) else "")
-      Causes { prices, quantity, other } = rated.causes
-      for amount in [prices + quantity + other, prices, quantity, other] {
-        sheet.add_yen(amount, plus: "+")
-      }
+      add_causes(edit sheet, rated.causes)
     } else {
       sheet.add("unrated")
     }
@@ -67,6 +68,14 @@ fn month_table(months: [Month]) -> Text {
   }
 
   sheet.text()
+}
+
+// Adds the cells for Change, Prices, Quantity and Other.
+pub fn add_causes(edit sheet: figures.Table, of_change: Causes) {
+  Causes { prices, quantity, other } = of_change
+  for amount in [prices + quantity + other, prices, quantity, other] {
+    sheet.add_yen(amount, plus: "+")
+  }
 }
 
 // Compares a month with the same month a year before, which had the same foods in season.

@@ -72,7 +72,7 @@ pub fn Survey.levels(self, min_shared: MinShared) -> List<F64?> {
   levels
 }
 
-pub spec fn Survey.spent(self, at: Int) -> Spent {
+pub fn Survey.spent(self, at: Int) -> Spent {
   require 0 <= at < @months.size
 
   Spent { total: @months[at].spent, priced: @baskets[at].spent }

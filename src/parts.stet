@@ -1,0 +1,79 @@
+// Splits a change in the index into a part for each product.
+//
+// A comparison of two months is a sum of terms, one for each variety, and ./geks turns comparisons
+// into levels by a linear solve. A product's part is what that solve makes of its terms alone. The
+// equations are symmetric, so there's no need for a solve for each product. Just one, with the
+// months' weights in place of their changes, gives each month a "pull". A comparison then counts
+// for as much as its later month's pull is above its earlier's.
+import parallel
+import ./baskets { Basket, Line }
+import ./geks
+import ./links { Links }
+
+// Splits the sum of the months' log levels, each times its weight. The weights have to add up to 0,
+// and be 0 for unrated months. `product_of` has each variety's product.
+pub fn by_product(
+  months: [Basket],
+  product_of: [u32],
+  product_count: Size,
+  all: Links,
+  weights: [F64],
+) -> List<F64> {
+  pulls = geks.log_levels(all, weights)
+  by_month =
+    parallel.filled_by(months.size, later => by_line(later, months, product_of.size, all, pulls))
+  var parts = List.filled(product_count, 0.0)
+  for at, month in months {
+    for line, variety in month.varieties { parts[product_of[variety]] += by_month[at][line] }
+  }
+
+  parts
+}
+
+// Returns the part of each of a month's lines, from the comparisons with earlier months.
+fn by_line(
+  later: Size,
+  months: [Basket],
+  variety_count: Size,
+  all: Links,
+  pulls: [F64?],
+) -> List<F64> {
+  after = months[later]
+  var parts = List.filled(after.lines.size, 0.0)
+  later_pull = pulls[later] else return parts
+  var line_of = List<u32?>.filled(variety_count, none), shared = List<Shared>()
+  for line, variety in after.varieties { line_of[variety] = u32(line) }
+  for earlier, before in months[..later] {
+    if not all.has(earlier, later) { continue }
+    pull = later_pull - (pulls[earlier] else panic("it's linked with a rated month"))
+    shared.clear()
+    var spent = Spent {}
+    for at, variety in before.varieties {
+      line = line_of[variety] else continue
+      shared.push(Shared { before: u32(at), after: line })
+      spent.add(before.lines[at], after.lines[line])
+    }
+
+    for each in shared {
+      parts[each.after] += pull * spent.term(before.lines[each.before], after.lines[each.after])
+    }
+  }
+
+  parts
+}
+
+// The lines that two months have for one variety.
+data Shared { before: u32, after: u32 }
+
+// What two months spent on the varieties that are being compared.
+data Spent { before: F64 = 0.0, after: F64 = 0.0 }
+
+fn Spent.add(edit self, before: Line, after: Line) {
+  @before += before.yen
+  @after += after.yen
+}
+
+// One variety's term in the comparison, as ./pairs defines it.
+fn Spent.term(self, before: Line, after: Line) -> F64 {
+  (before.yen / @before + after.yen / @after) / 2.0 * (after.log_price - before.log_price)
+}

@@ -65,9 +65,9 @@
 - An item's part is what its own terms in every comparison of months come to, with their weights unchanged,
   after the same averaging. All parts are scaled by one factor to add up to the percentage change, or by
   100 if there's none.
-- Total is that percentage to the nearest hundredth. Items are rounded down to a hundredth, and those with
-  the largest remainders are raised until they add up to it. Remainders within 0.0000000001 of a point are
-  a tie, since floats can't tell them apart.
+- Total is that percentage to the nearest hundredth, and a half goes away from zero. Items are rounded down
+  to a hundredth, and those with the largest remainders are raised until they add up to it. Remainders
+  within 0.0000000001 of a point are a tie, since floats can't be trusted to tell them apart.
 - If prices rise so absurdly that floats lose whole hundredths, the item furthest from zero makes up the
   difference. If an item's or Total's hundredths don't fit in 64 bits, the report is refused.
 - Items at 0.00 are left out. Which are listed, and their order, go by their rounded points. Others is

@@ -1,4 +1,4 @@
-// price-index [--base YYYY-MM] [--min-shared N] [--why FROM..TO] [LEDGER]
+// price-index [--base YYYY-MM] [--min-shared N] [--why FROM..TO [--top N]] [LEDGER]
 //
 // Reads a household ledger, and reports how much the household's own prices have risen.
 import cli
@@ -9,6 +9,7 @@ import ./inflation
 import ./ledger
 import ./links
 import ./periods { Periods }
+import ./ranking { Top }
 import ./reading
 import ./report
 import ./why
@@ -21,7 +22,8 @@ data Options {
   base: time.YearMonth?,  // the month whose index is 100 (default: the first that's rated)
   min_shared: links.MinShared = 3,  // how many items two months must share to be compared
   why: Periods?,  // explain the change between two months, or two years, such as 2024..2025
-}
+  top: Top?,  // how many items --why lists (default: 10)
+} where top is none or why is not none, "--top needs --why"
 
 Options is cli.Cli {
   file as "LEDGER", base as "--base YYYY-MM", why as "--why FROM..TO"
@@ -37,7 +39,12 @@ fn report_for(options: Options) -> Text {
   periods = options.why
     else return report.text(inflation.measure(reading.journal_of(path), min_shared, base))
   entries = ledger.parse(io.reader_or_stdin(path).read_all())
-  why_report.text(why.answer(entries, why.Question { periods, min_shared, base }))
+  why_report.text(why.answer(entries, why.Question {
+    periods,
+    top: options.top else 10,
+    min_shared,
+    base,
+  }))
 }
 
 fn main() -> u8 {

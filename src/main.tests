@@ -480,3 +480,191 @@ test "--why refuses what the monthly report does, in the same words" with scenar
     }
   })
 }
+
+test "--why gives each item its points, and leaves out a steady one" with scenarios {
+  rows = """
+    2024-01-05,rice,5kg,1,2000
+    2024-01-05,milk,1L,5,1000
+    2024-01-05,eggs,10個,4,1000
+    2024-01-05,tofu,300g,5,500
+    2024-02-05,rice,5kg,1,3000
+    2024-02-05,milk,1L,10,2000
+    2024-02-05,eggs,10個,4,900
+    2024-02-05,tofu,300g,5,550
+    """
+  report = """
+    Your prices rose 19.1% from 2024-01 to 2024-02.
+
+    Months  Change  Prices  Quantity  Other
+    1       +1,950  +1,034      +916      0
+
+    Item   Unit  Unit price  Points
+    rice   g         +50.0%  +20.15
+    tofu   g         +10.0%   +1.02
+    eggs   pcs       -10.0%   -2.08
+    Total                    +19.09
+
+    Points are parts of the percentage change in your prices.
+    """
+  expect_report(rows, "--why 2024-01..2024-02", report)
+}
+
+test "two years' unit prices pool their paired months, and the base changes nothing"
+    with scenarios {
+  rows = """
+    2022-01-10,rice,5kg,1,2000
+    2022-01-10,milk,1L,5,1000
+    2022-01-10,eggs,10個,4,800
+    2022-01-10,gas,,,6000
+    2022-07-10,rice,5kg,1,2000
+    2022-07-10,milk,1L,6,1200
+    2022-07-10,eggs,10個,3,630
+    2022-07-10,melon,1個,2,1200
+    2022-07-10,gas,,,3000
+    2022-10-10,rice,5kg,1,1900
+    2022-10-10,milk,1L,5,1050
+    2022-10-10,eggs,10個,4,880
+    2023-01-10,rice,5kg,1,2100
+    2023-01-10,milk,1L,5,1100
+    2023-01-10,eggs,10個,2,600
+    2024-01-10,rice,5kg,2,4800
+    2024-01-10,milk,1L,5,1150
+    2024-01-10,eggs,10個,4,1040
+    2024-01-10,gas,,,6500
+    2024-07-10,rice,5kg,1,2900
+    2024-07-10,milk,1L,4,960
+    2024-07-10,eggs,10個,4,1000
+    2024-07-10,melon,1個,1,550
+    2024-07-10,gas,,,3200
+    2024-10-10,rice,5kg,1,3500
+    2024-12-10,rice,5kg,1,3800
+    2024-12-10,milk,1L,5,1250
+    2024-12-10,eggs,10個,4,1200
+    """
+  report = """
+    Your prices rose 25.5% from 2022 to 2024, or 12.0% a year.
+
+    Months  Change  Prices  Quantity  Other
+    2       +4,270  +2,455    +1,115   +700
+
+    Item   Unit  Unit price  Points
+    rice   g         +28.3%  +16.92
+    eggs   pcs       +24.8%   +4.48
+    milk   ml        +17.2%   +4.31
+    melon  pcs        -8.3%   -0.24
+    Total                    +25.47
+
+    Points are parts of the percentage change in your prices.
+    """
+  expect_report(rows, "--why 2022..2024 --base 2023-01", report)
+}
+
+test "points that cancel are scaled by 100" with scenarios {
+  rows = """
+    2024-01-05,milk,1L,2,400
+    2024-01-05,eggs,10個,1,400
+    2024-01-05,tofu,300g,4,400
+    2024-02-05,milk,1L,1,400
+    2024-02-05,eggs,10個,2,400
+    2024-02-05,tofu,300g,4,400
+    """
+  report = """
+    Your prices were unchanged from 2024-01 to 2024-02.
+
+    Months  Change  Prices  Quantity  Other
+    1            0       0         0      0
+
+    Item   Unit  Unit price  Points
+    milk   ml       +100.0%  +23.10
+    eggs   pcs       -50.0%  -23.10
+    Total                      0.00
+
+    Points are parts of the percentage change in your prices.
+    """
+  expect_report(rows, "--why 2024-01..2024-02", report)
+}
+
+test "an item has one line for its sizes, another for each unit, and points through other months"
+    with scenarios {
+  rows = """
+    2024-01-05,tomato,500g,1,400
+    2024-01-05,tomato,1袋,2,600
+    2024-01-05,rice,2kg,1,1200
+    2024-01-05,rice,5kg,1,2200
+    2024-02-05,tomato,500g,1,450
+    2024-02-05,tomato,1袋,2,560
+    2024-02-05,rice,2kg,1,1200
+    2024-02-05,rice,5kg,1,2420
+    2024-02-05,pork,310g,1,620
+    2024-02-05,leek,1本,3,300
+    2024-03-05,pork,455g,1,1001
+    2024-03-05,leek,1本,3,300
+    2024-03-05,salt,1kg,1,120
+    2024-04-05,rice,5kg,1,2640
+    2024-04-05,salt,1kg,2,240
+    2024-04-05,leek,1本,2,200
+    """
+  report = """
+    Your prices rose 13.5% from 2024-01 to 2024-04.
+
+    Months  Change  Prices  Quantity  Other
+    1       -1,320    +366    -1,686      0
+
+    Item    Unit  Unit price  Points
+    rice    g         +20.0%  +10.82
+    pork    g                  +2.45
+    tomato  g                  +1.18
+    tomato  袋                 -0.95
+    Total                     +13.50
+
+    Points are parts of the percentage change in your prices.
+    """
+  expect_report(rows, "--why 2024-01..2024-04 --min-shared 2", report)
+}
+
+test "--why lists ten items unless --top says otherwise, and ties go by name" with scenarios {
+  var rows = ""
+  for at, item in "l k j i h g f e d c B a".words().list() {
+    rows.add("2024-01-01,{item},{at + 1}g,1,100\n2024-02-01,{item},{at + 1}g,1,110\n")
+  }
+
+  with_tool(() => {
+    expect run_on(rows, "--why 2024-01..2024-02").stdout.contains("""
+      Item    Unit  Unit price  Points
+      a       g         +10.0%   +0.84
+      B       g         +10.0%   +0.84
+      c       g         +10.0%   +0.84
+      d       g         +10.0%   +0.84
+      e       g         +10.0%   +0.83
+      f       g         +10.0%   +0.83
+      g       g         +10.0%   +0.83
+      h       g         +10.0%   +0.83
+      i       g         +10.0%   +0.83
+      j       g         +10.0%   +0.83
+      Others                     +1.66
+      Total                     +10.00
+      """)
+    expect run_on(rows, "--why 2024-01..2024-02 --top 1").stdout.contains("+0.84\nOthers")
+    expect not run_on(rows, "--why 2024-01..2024-02 --top 12").stdout.contains("Others")
+    expect_refusal(rows, "--top 10", "--top")
+    for top in ["", "0", "-1", "1.5", "ten"] {
+      expect_refusal(rows, "--why 2024-01..2024-02 --top {top}", "--top")
+    }
+  })
+}
+
+test "with steady prices, --why lists no items" with scenarios {
+  rows = staples("2024-01", 100) + staples("2024-02", 100).repeat(2)
+  report = """
+    Your prices were unchanged from 2024-01 to 2024-02.
+
+    Months  Change  Prices  Quantity  Other
+    1       +3,000       0    +3,000      0
+
+    Item   Unit  Unit price  Points
+    Total                      0.00
+
+    Points are parts of the percentage change in your prices.
+    """
+  expect_report(rows, "--why 2024-01..2024-02", report)
+}

@@ -66,14 +66,14 @@ fn by_line(
 data Shared { before: u32, after: u32 }
 
 // What two months spent on the varieties that are being compared.
-data Spent { before: F64 = 0.0, after: F64 = 0.0 }
+pub data Spent { before: F64 = 0.0, after: F64 = 0.0 }
 
-fn Spent.add(edit self, before: Line, after: Line) {
+pub fn Spent.add(edit self, before: Line, after: Line) {
   @before += before.yen
   @after += after.yen
 }
 
 // One variety's term in the comparison, as ./pairs defines it.
-fn Spent.term(self, before: Line, after: Line) -> F64 {
+pub fn Spent.term(self, before: Line, after: Line) -> F64 {
   (before.yen / @before + after.yen / @after) / 2.0 * (after.log_price - before.log_price)
 }

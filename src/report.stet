@@ -129,7 +129,7 @@ fn package(purchase: Purchase, unit: Unit) -> Text {
 // How far a ratio is from 1, in either direction.
 fn percent(ratio: F64) -> Text { "{((ratio - 1.0).abs() * 100.0).to_fixed(1)}%" }
 
-fn signed_percent(ratio: F64) -> Text {
+pub fn signed_percent(ratio: F64) -> Text {
   amount = percent(ratio)
   if amount == "0.0%" { amount } else if ratio > 1.0 { "+{amount}" } else { "-{amount}" }
 }

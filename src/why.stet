@@ -5,14 +5,30 @@ import ./inflation { Refusal }
 import ./journal
 import ./ledger { Entry }
 import ./links { MinShared }
+import ./parts
 import ./periods { Periods }
+import ./points { Points }
+import ./products { Product }
+import ./ranking { Top }
 import ./survey { Survey }
+import ./unit_prices { Pool }
 
 // `base` is only checked.
-pub data Question { periods: Periods, min_shared: MinShared, base: YearMonth? }
+pub data Question { periods: Periods, top: Top, min_shared: MinShared, base: YearMonth? }
 
 // `index` is the later period's, where the earlier's is 100.
-pub data Answer { periods: Periods, index: F64, pair_count: Size, causes: Causes }
+pub data Answer {
+  periods: Periods,
+  index: F64,
+  pair_count: Size,
+  causes: Causes,
+  items: List<Item>,
+  others: Points?,
+  total: Points,
+}
+
+// `unit_price` is the later period's over the earlier's, if they can be compared.
+pub data Item { product: Product, unit_price: F64?, points: Points }
 
 pub data NoRatedPair { periods: Periods }
 
@@ -20,18 +36,32 @@ pub data NoRatedPair { periods: Periods }
 data Pair { earlier: Size, later: Size, log_change: F64 }
 
 pub fn answer(entries: [Entry], question: Question) -> Answer {
-  found = survey.of(journal.of(entries))
+  all = journal.of(entries)
+  all_products = copy all.products
+  found = survey.of(all)
   levels = found.levels(question.min_shared)
   _ = inflation.find_base(found.months, levels, question.base)
   pairs = rated_pairs(question.periods, found.months, levels)
   if pairs.is_empty() { fail NoRatedPair { periods: question.periods } }
 
+  spending = total_causes(found, pairs)
   log_change = pairs.sum(pair => pair.log_change) / F64(pairs.size)
+  shares = points.of(log_change, parts_of(found, pairs, question.min_shared, all_products.size))
+    else fail Refusal.too_large(found.months[pairs[pairs.size - 1].later].when)
+  ranked = ranking.furthest(shares.by_part, question.top)
+  changes = direct_changes(found, pairs, all_products.size)
   Answer {
     periods: question.periods,
     index: inflation.index_of(log_change),
     pair_count: pairs.size,
-    causes: total_causes(found, pairs),
+    causes: spending,
+    items: ranked.listed.map(entry => Item {
+      product: all_products[entry.at],
+      unit_price: changes[entry.at].map(change => inflation.index_of(change) / 100.0),
+      points: entry.points,
+    }),
+    others: ranked.others,
+    total: shares.total,
   }
 }
 
@@ -55,4 +85,32 @@ fn total_causes(found: Survey, pairs: [Pair]) -> Causes {
   }
 
   total
+}
+
+// Returns each product's part of the mean of the pairs' changes.
+fn parts_of(found: Survey, pairs: [Pair], min_shared: MinShared, product_count: Size) -> List<F64> {
+  var weights = List.filled(found.months.size, 0.0)
+  for pair in pairs {
+    weights[pair.earlier] = -1.0 / F64(pairs.size)
+    weights[pair.later] = 1.0 / F64(pairs.size)
+  }
+
+  (months, product_of) = (found.baskets[..], found.varieties.product_of[..])
+  parts.by_product(
+    months,
+    product_of,
+    product_count,
+    links.of(months, product_of, min_shared),
+    weights,
+  )
+}
+
+fn direct_changes(found: Survey, pairs: [Pair], product_count: Size) -> List<F64?> {
+  var earlier = Pool(), later = Pool()
+  for pair in pairs {
+    earlier.add(found.baskets[pair.earlier])
+    later.add(found.baskets[pair.later])
+  }
+
+  unit_prices.changes(earlier, later, found.varieties.product_of, product_count)
 }

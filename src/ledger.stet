@@ -26,11 +26,20 @@ pub table Column | headings: Str                  | example: Str {
   yen            | "yen 金額"                     | "1280 or -50"
 }
 
-pub fn parse(bytes: [u8]) -> List<Entry> {
+const category_headings = "category 費目 分類"
+
+// `categories` has each entry's trimmed cell, if the ledger has that column and it was asked for.
+pub data Sheet { entries: List<Entry> = [], categories: List<Text>? = none }
+
+pub fn parse(bytes: [u8]) -> List<Entry> { read_sheet(bytes, wants_categories: false).entries }
+
+pub fn parse_with_categories(bytes: [u8]) -> Sheet { read_sheet(bytes, wants_categories: true) }
+
+fn read_sheet(bytes: [u8], wants_categories: Bool) -> Sheet {
   text = bytes.utf8()
     else fail Mistakes { messages: ["the ledger isn't UTF-8. In Excel, save it as \"CSV UTF-8\""] }
-  var entries = List<Entry>(), messages = List<Text>()
-  read_rows(text, edit entries, edit messages) catch e {
+  var sheet = Sheet {}, messages = List<Text>()
+  read_rows(text, wants_categories, edit sheet, edit messages) catch e {
     messages.push(match e {
       csv.ParseError(broken) => "{broken}"
       Mistake(mistake) => mistake.message
@@ -38,13 +47,16 @@ pub fn parse(bytes: [u8]) -> List<Entry> {
   }
 
   if not messages.is_empty() { fail Mistakes { messages } }
-  entries
+  sheet
 }
 
 // Goes on after a bad cell, but stops at a bad heading or broken CSV.
-fn read_rows(text: Str, edit entries: List<Entry>, edit messages: List<Text>) {
+fn read_rows(text: Str, wants_categories: Bool, edit sheet: Sheet, edit messages: List<Text>) {
   var reader = csv.named_reader(text, ',')
   positions = Column.all.map(column => find_column(reader.names, column))
+  category_at =
+    reader.names.find_where(heading => wants_categories and is_one_of(heading, category_headings))
+  var categories = List<Text>()
   while reader.next() {
     row = Row { cells: reader.row, positions }
     if row.is_blank() { continue }
@@ -53,9 +65,14 @@ fn read_rows(text: Str, edit entries: List<Entry>, edit messages: List<Text>) {
       continue
     }
 
-    entries.push(entry)
+    sheet.entries.push(entry)
+    if category_at is some(at) { categories.push(unicode.trim(reader.row[at])) }
   }
+
+  if category_at is not none { sheet.categories = categories }
 }
+
+fn is_one_of(heading: Str, names: Str) -> Bool { names.words().has(typed.tidy(heading)) }
 
 // `positions` says which of a row's `width` cells each Column is in.
 pub data Layout { width: Size, positions: [Size; 5] }
@@ -73,7 +90,7 @@ pub fn layout(header: [u8]) -> Layout? {
 }
 
 fn find_column(headings: [Text], column: Column) -> Size {
-  matches = headings.map(heading => column.headings.words().has(typed.tidy(heading)))
+  matches = headings.map(heading => is_one_of(heading, column.headings))
   names = column.headings.replace(" ", ", ")
   if matches.count(is_match => is_match) > 1 {
     fail Mistake { message: "the first line has more than one of these headings: {names}" }

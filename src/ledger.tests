@@ -64,3 +64,11 @@ test "a ledger in Shift JIS is refused, with advice" {
   expect mistakes([0x93, 0xfa, 0x95, 0x74])
     == [`the ledger isn't UTF-8. In Excel, save it as "CSV UTF-8"`]
 }
+
+test "each entry's category is in the leftmost column that's headed as one, if there is one" {
+  rows = "A ,2024-01-05,milk,1L,1,210,b\nc,,,,,,d\n,2024-01-06,,,,-50,e\n"
+  heading = each("category", "費目", "分類", " Ｃategory")
+  text = "{heading},date,item,size,count,yen,CATEGORY\n{rows}"
+  expect parse_with_categories(text) == Sheet { entries: parse(text), categories: ["A", ""] }
+  expect parse_with_categories("shop,date,item,size,count,yen,note\n{rows}").categories is none
+}

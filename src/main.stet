@@ -38,8 +38,10 @@ fn report_for(options: Options) -> Text {
   (path, min_shared, base) = (options.file?.path(), options.min_shared, options.base)
   periods = options.why
     else return report.text(inflation.measure(reading.journal_of(path), min_shared, base))
-  entries = ledger.parse(io.reader_or_stdin(path).read_all())
-  why_report.text(why.answer(entries, why.Question {
+
+  // Only the plain reader keeps categories.
+  sheet = ledger.parse_with_categories(io.reader_or_stdin(path).read_all())
+  why_report.text(why.answer(sheet, why.Question {
     periods,
     top: options.top else 10,
     min_shared,

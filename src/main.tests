@@ -184,8 +184,13 @@ const january_legend = """
   """
 
 fn expect_report(rows: Str, arguments: Str, report: Str) {
+  expect_output("{header}{rows}", arguments, report)
+}
+
+fn expect_output(ledger_text: Str, arguments: Str, report: Str) {
   with_tool(() => {
-    expect run_on(rows, arguments) == CommandResult { exit_code: 0, stdout: "{report}\n" }
+    expect run_command(arguments, input: ledger_text)
+      == CommandResult { exit_code: 0, stdout: "{report}\n" }
   })
 }
 
@@ -667,4 +672,123 @@ test "with steady prices, --why lists no items" with scenarios {
     Points are parts of the percentage change in your prices.
     """
   expect_report(rows, "--why 2024-01..2024-02", report)
+}
+
+const categorized = """
+  date,item,size,count,yen,費目
+  2024-01-10,米,5kg,1,2000,主食
+  2024-01-10,パン,6枚,4,600,主食
+  2024-01-10,牛乳,1L,5,1000,乳製品
+  2024-01-10,ヨーグルト,450g,2,316,乳製品
+  2024-01-10,みかん,1kg,2,1000,
+  2024-01-10,電気,,,9000,光熱
+  2024-02-10,米,5kg,1,2200,主食
+  2024-02-10,パン,6枚,2,300,菓子
+  2024-02-10,牛乳,1L,5,1050,乳製品
+  2024-02-10,ヨーグルト,450g,2,316,
+  2024-02-10,みかん,1kg,2,1300,
+  2024-02-10,電気,,,9500,光熱
+  2024-03-10,パン,6枚,30,4800,菓子
+  2024-03-10,ホテル,,,20000,旅行
+  2024-04-10,米,5kg,1,2600,主食
+  2024-04-10,パン,6枚,4,680,主食
+  2024-04-10,牛乳,1L,6,1140,乳製品
+  2024-04-10,ヨーグルト,400g,3,474,
+  2024-04-10,電気,,,7000,光熱
+  2024-04-10,値引,,,-100,主食
+  """
+
+test "--why adds up the points by category, if the ledger has that column" with scenarios {
+  report = """
+    Your prices rose 18.4% from 2024-01 to 2024-04.
+
+    Months  Change  Prices  Quantity   Other
+    1       -2,122    +759      -781  -2,100
+
+    Category  Points
+    主食      +16.52
+    (none)     +2.17
+    乳製品     -0.32
+    Total     +18.37
+
+    Item        Unit  Category  Unit price  Points
+    米          g     主食          +30.0%  +14.70
+    みかん      g     (none)                 +2.17
+    パン        枚    主食          +13.3%   +1.82
+    ヨーグルト  g     乳製品        +12.5%   +1.14
+    牛乳        ml    乳製品         -5.0%   -1.46
+    Total                                   +18.37
+
+    Points are parts of the percentage change in your prices.
+    """
+  expect_output(categorized, "--why 2024-01..2024-04", report)
+}
+
+test "a category has the points of its items that aren't listed too" with scenarios {
+  ledger_text = """
+    date,item,size,count,yen,category
+    2024-05-10,cabbage,1玉,3,1200,vegetables
+    2024-05-10,onion,3個,2,500,vegetables
+    2024-05-10,coffee,400g,1,800,drinks
+    2024-05-10,tea,2L,4,600,drinks
+    2024-05-10,bread,6枚,4,600,staples
+    2024-05-10,soap,3個,1,300,home
+    2024-06-10,cabbage,1玉,4,800,vegetables
+    2024-06-10,onion,3個,2,400,vegetables
+    2024-06-10,coffee,400g,1,1000,drinks
+    2024-06-10,tea,2L,4,620,drinks
+    2024-06-10,bread,6枚,4,640,staples
+    2024-06-10,soap,3個,2,600,home
+    """
+  report = """
+    Your prices fell 12.4% from 2024-05 to 2024-06.
+
+    Months  Change  Prices  Quantity  Other
+    1          +60    -575      +635      0
+
+    Category    Points
+    drinks       +5.13
+    staples      +0.93
+    vegetables  -18.47
+    Total       -12.41
+
+    Item     Unit  Category    Unit price  Points
+    coffee   g     drinks          +25.0%   +4.66
+    onion    pcs   vegetables      -20.0%   -2.34
+    cabbage  玉    vegetables      -50.0%  -16.13
+    Others                                  +1.40
+    Total                                  -12.41
+
+    Points are parts of the percentage change in your prices.
+    """
+  expect_output(ledger_text, "--why 2024-05..2024-06 --top 3", report)
+}
+
+test "--why refuses an unrated month of a ledger with categories" with scenarios {
+  with_tool(() => {
+    refused = run_command("--why 2024-01..2024-03", input: categorized)
+    expect (refused.exit_code, refused.stdout) == (2, "") and refused.stderr.contains("--why")
+  })
+}
+
+test "the monthly report takes no notice of categories" with scenarios {
+  report = """
+    Your prices rose 18.4% from 2024-01 to 2024-04.
+
+    Month     Spent  Items    Index  12 months  Change  Prices  Quantity   Other
+    2024-01  13,916      5    100.0                  0       0         0       0
+    2024-02  14,666      5    109.8               +750    +462      -212    +500
+    2024-03  24,800      1  unrated
+    2024-04  11,794      4    118.4             -2,122    +759      -781  -2,100
+
+    The index is 100 in 2024-01. Change is the yen spent above that month, in three parts:
+    Prices is from paying more for each unit, Quantity is from buying more, and Other is
+    from entries that have no unit price.
+    A month is unrated unless it shares at least 3 items with a rated month.
+
+    Packages that shrank:
+    Since       Item        Was             Became          Unit price
+    2024-04-10  ヨーグルト  450 g for ¥158  400 g for ¥158      +12.5%
+    """
+  expect_output(categorized, "", report)
 }

@@ -1,9 +1,10 @@
 // Compares two periods, and works out the figures that the `--why` report shows.
 import time { YearMonth }
+import ./categories { Categories }
 import ./causes { Causes }
 import ./inflation { Refusal }
 import ./journal
-import ./ledger { Entry }
+import ./ledger { Sheet }
 import ./links { MinShared }
 import ./parts
 import ./periods { Periods }
@@ -16,27 +17,31 @@ import ./unit_prices { Pool }
 // `base` is only checked.
 pub data Question { periods: Periods, top: Top, min_shared: MinShared, base: YearMonth? }
 
-// `index` is the later period's, where the earlier's is 100.
+// `index` is the later period's, where the earlier's is 100. There are no categories, here or in
+// the items, unless the ledger has a column for them.
 pub data Answer {
   periods: Periods,
   index: F64,
   pair_count: Size,
   causes: Causes,
+  categories: List<Category>?,
   items: List<Item>,
   others: Points?,
   total: Points,
 }
 
 // `unit_price` is the later period's over the earlier's, if they can be compared.
-pub data Item { product: Product, unit_price: F64?, points: Points }
+pub data Item { product: Product, category: Text?, unit_price: F64?, points: Points }
+
+pub data Category { label: Text, points: Points }
 
 pub data NoRatedPair { periods: Periods }
 
 // The positions of two rated months, and the logarithm of the ratio of their indexes.
 data Pair { earlier: Size, later: Size, log_change: F64 }
 
-pub fn answer(entries: [Entry], question: Question) -> Answer {
-  all = journal.of(entries)
+pub fn answer(sheet: Sheet, question: Question) -> Answer {
+  all = journal.of(sheet.entries)
   all_products = copy all.products
   found = survey.of(all)
   levels = found.levels(question.min_shared)
@@ -50,13 +55,18 @@ pub fn answer(entries: [Entry], question: Question) -> Answer {
     else fail Refusal.too_large(found.months[pairs[pairs.size - 1].later].when)
   ranked = ranking.furthest(shares.by_part, question.top)
   changes = direct_changes(found, pairs, all_products.size)
+  filed = sheet.categories.map(
+    cells => categories.of(sheet.entries, cells, all_products, rated_months(found.months, levels))
+  )
   Answer {
     periods: question.periods,
     index: inflation.index_of(log_change),
     pair_count: pairs.size,
     causes: spending,
+    categories: filed.map(each => category_lines(each, shares.by_part)),
     items: ranked.listed.map(entry => Item {
       product: all_products[entry.at],
+      category: filed.map(each => each.labels[each.of_product[entry.at]]),
       unit_price: changes[entry.at].map(change => inflation.index_of(change) / 100.0),
       points: entry.points,
     }),
@@ -113,4 +123,18 @@ fn direct_changes(found: Survey, pairs: [Pair], product_count: Size) -> List<F64
   }
 
   unit_prices.changes(earlier, later, found.varieties.product_of, product_count)
+}
+
+fn rated_months(months: [journal.Month], levels: [F64?]) -> Set<YearMonth> {
+  var rated = Set<YearMonth>()
+  for at, month in months {
+    if levels[at] is not none { rated.add(month.when) }
+  }
+
+  rated
+}
+
+fn category_lines(filed: Categories, by_product: [Points]) -> List<Category> {
+  ranking.all(filed.add_up(by_product))
+    .map(entry => Category { label: filed.labels[entry.at], points: entry.points })
 }

@@ -2,6 +2,7 @@
 """Times builds of price-index on twenty lifelong ledgers, and checks that their reports agree.
 
     slow/time_load.py tmp/old tmp/main
+    slow/time_load.py tmp/main --why=1975..2024
 
 Each ledger has 50 years of 400 rows a month, in about 11 MB. They're made once, in tmp/load.
 """
@@ -23,6 +24,7 @@ GOODS = """
     バター コーヒー 緑茶 麦茶 ビール オレンジジュース せんべい チョコレート アイスクリーム ティッシュ
     トイレットペーパー 洗濯洗剤 シャンプー のり わかめ ちくわ かまぼこ こんにゃく もやし しめじ 大根 白菜
 """.split()
+OPTIONS = [word for word in sys.argv[1:] if word.startswith("--")]
 SHOPS = "西友 イオン ライフ 八百屋 生協".split()
 
 
@@ -94,17 +96,18 @@ def ledger_paths():
 
 def milliseconds(program, path):
     start = time.perf_counter()
-    subprocess.run([program, path], stdout=subprocess.DEVNULL, check=True)
+    subprocess.run([program, path, *OPTIONS], stdout=subprocess.DEVNULL, check=True)
     return 1000 * (time.perf_counter() - start)
 
 
 def report_and_megabytes(program, path):
-    run = subprocess.run(["/usr/bin/time", "-f", "%M", program, path], capture_output=True, check=True)
+    command = ["/usr/bin/time", "-f", "%M", program, path, *OPTIONS]
+    run = subprocess.run(command, capture_output=True, check=True)
     return run.stdout, int(run.stderr) / 1024
 
 
 if __name__ == "__main__":
-    programs = sys.argv[1:]
+    programs = [word for word in sys.argv[1:] if word not in OPTIONS]
     times, memory = ({program: [] for program in programs} for _ in range(2))
     for path in ledger_paths():
         reports = set()

@@ -55,13 +55,29 @@ fn main() -> u8 {
   claim before inflation.measure(all, min_shared, base) {
     (any reading.journal_of returned read { identical(read, all) })
       and any cli.read<Options> returned options {
-        options.min_shared == min_shared and options.base == base
+        options.why is none and options.min_shared == min_shared and options.base == base
       }
   }
 
   // What's measured is reported, unless the output can't be written.
   claim every inflation.measure returned findings {
     result == 3 or (result == 0 and io.printed() == report.text(findings))
+  }
+
+  // The same goes for `--why`, which alone chooses the other report.
+  claim after ledger.parse_with_categories returned _ { why.answer called }
+  claim before why.answer(sheet, question) {
+    (any ledger.parse_with_categories returned read { identical(read, sheet) })
+      and any cli.read<Options> returned options {
+        options.why == question.periods
+          and (options.top else 10) == question.top
+          and options.min_shared == question.min_shared
+          and options.base == question.base
+      }
+  }
+
+  claim every why.answer returned answer {
+    result == 3 or (result == 0 and io.printed() == why_report.text(answer))
   }
 
   claim if result == 3 { io.with_stdout failed _ }

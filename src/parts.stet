@@ -9,6 +9,24 @@ import parallel
 import ./baskets { Basket, Line }
 import ./geks
 import ./links { Links }
+import ./points { is_nothing }
+
+// Each of the product's varieties has one unit price, in all the months that bought it.
+pub spec fn is_steady(product: Int, months: [Basket], product_of: [u32]) -> Bool {
+  every variety, owner in product_of { owner != product or has_one_price(variety, months) }
+}
+
+spec fn has_one_price(variety: Int, months: [Basket]) -> Bool {
+  every a in months {
+    every i in 0..a.lines.size {
+      a.varieties[i] != variety or every b in months {
+        every j in 0..b.lines.size {
+          b.varieties[j] != variety or b.lines[j].log_price == a.lines[i].log_price
+        }
+      }
+    }
+  }
+}
 
 // Splits the sum of the months' log levels, each times its weight. The weights have to add up to 0,
 // and be 0 for unrated months. `product_of` has each variety's product.
@@ -19,12 +37,27 @@ pub fn by_product(
   all: Links,
   weights: [F64],
 ) -> List<F64> {
+  claim result.size == product_count
+  claim every product, part in result {
+    not is_steady(product, months, product_of) or is_nothing(part)
+  }
+
   pulls = geks.log_levels(all, weights)
   by_month =
     parallel.filled_by(months.size, later => by_line(later, months, product_of.size, all, pulls))
   var parts = List.filled(product_count, 0.0)
   for at, month in months {
-    for line, variety in month.varieties { parts[product_of[variety]] += by_month[at][line] }
+    invariant every product, part in parts {
+      not is_steady(product, months, product_of) or is_nothing(part)
+    }
+
+    for line, variety in month.varieties {
+      invariant every product, part in parts {
+        not is_steady(product, months, product_of) or is_nothing(part)
+      }
+
+      parts[product_of[variety]] += by_month[at][line]
+    }
   }
 
   parts
@@ -38,23 +71,41 @@ fn by_line(
   all: Links,
   pulls: [F64?],
 ) -> List<F64> {
+  require later < months.size
+  claim are_nothing_if_steady(result, months[later], months)
+
   after = months[later]
   var parts = List.filled(after.lines.size, 0.0)
   later_pull = pulls[later] else return parts
   var line_of = List<u32?>.filled(variety_count, none), shared = List<Shared>()
-  for line, variety in after.varieties { line_of[variety] = u32(line) }
+  for line, variety in after.varieties {
+    invariant are_lines_of(line_of, after)
+
+    line_of[variety] = u32(line)
+  }
+
   for earlier, before in months[..later] {
+    invariant are_nothing_if_steady(parts, after, months)
+
     if not all.has(earlier, later) { continue }
     pull = later_pull - (pulls[earlier] else panic("it's linked with a rated month"))
     shared.clear()
     var spent = Spent {}
     for at, variety in before.varieties {
+      invariant every each in shared { each.is_in(before, after) }
+
       line = line_of[variety] else continue
       shared.push(Shared { before: u32(at), after: line })
       spent.add(before.lines[at], after.lines[line])
     }
 
     for each in shared {
+      invariant are_nothing_if_steady(parts, after, months)
+
+      proof points.nothing_scales_to_nothing(
+        spent.term(before.lines[each.before], after.lines[each.after]),
+        pull,
+      )
       parts[each.after] += pull * spent.term(before.lines[each.before], after.lines[each.after])
     }
   }
@@ -64,6 +115,24 @@ fn by_line(
 
 // The lines that two months have for one variety.
 data Shared { before: u32, after: u32 }
+
+spec fn Shared.is_in(self, before: Basket, after: Basket) -> Bool {
+  before.varieties.get(@before) is some(variety) and after.varieties.get(@after) == variety
+}
+
+spec fn are_lines_of(line_of: [u32?], month: Basket) -> Bool {
+  every variety, found in line_of {
+    if found is some(line) {
+      line < month.varieties.size and month.varieties[line] == variety
+    }
+  }
+}
+
+spec fn are_nothing_if_steady(parts: [F64], month: Basket, months: [Basket]) -> Bool {
+  parts.size == month.varieties.size and every line, part in parts {
+    not has_one_price(month.varieties[line], months) or is_nothing(part)
+  }
+}
 
 // What two months spent on the varieties that are being compared.
 pub data Spent { before: F64 = 0.0, after: F64 = 0.0 }
@@ -75,5 +144,7 @@ pub fn Spent.add(edit self, before: Line, after: Line) {
 
 // One variety's term in the comparison, as ./pairs defines it.
 pub fn Spent.term(self, before: Line, after: Line) -> F64 {
+  claim if before.log_price == after.log_price { is_nothing(result) }
+
   (before.yen / @before + after.yen / @after) / 2.0 * (after.log_price - before.log_price)
 }

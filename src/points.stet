@@ -9,6 +9,13 @@ pub data Shares { total: Points, by_part: List<Points> }
 // many hundredths are a tie.
 const noise = 1e-8
 
+// Zero times a figure that isn't finite is NaN. Neither is ever given any points.
+pub spec fn is_nothing(part: F64) -> Bool { part == 0.0 or part.is_nan() }
+
+pub proof fn nothing_scales_to_nothing(part: F64, factor: F64) {
+  claim if is_nothing(part) { is_nothing(part * factor) and is_nothing(factor * part) }
+}
+
 // `parts` add up to `log_change`, and a tie goes to the first. Returns none if a figure is too
 // large to report, which takes absurd prices.
 pub fn of(log_change: F64, parts: [F64]) -> Shares? {
@@ -17,7 +24,7 @@ pub fn of(log_change: F64, parts: [F64]) -> Shares? {
   }
 
   claim if result is some(shares) {
-    every at, part in parts { part != 0.0 or shares.by_part[at] == 0 }
+    every at, part in parts { not is_nothing(part) or shares.by_part[at] == 0 }
   }
 
   hundredths = 10_000.0 * log_change.expm1()
@@ -25,6 +32,10 @@ pub fn of(log_change: F64, parts: [F64]) -> Shares? {
   total = try (hundredths + noise.copysign(hundredths)).round().to_int()
   exact = parts.map(part => part * factor)
   if exact.any(each => each.to_int() is none) { return none }
+  prove every at, part in parts { not is_nothing(part) or exact[at] == 0.0 } by {
+    nothing_scales_to_nothing(part, factor)
+  }
+
   Shares { total, by_part: apportion(exact, total) }
 }
 
@@ -35,6 +46,8 @@ fn apportion(exact: [F64], total: Points) -> List<Points> {
 
   var rounded = exact.map(each => Points(each.floor().to_int() else panic("it fits")))
   for at in largest(exact.map(each => each - each.floor()), total - rounded.sum()) {
+    invariant every other, each in exact { each != 0.0 or rounded[other] == 0 }
+
     rounded[at] += 1
   }
 

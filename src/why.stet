@@ -40,7 +40,35 @@ pub data NoRatedPair { periods: Periods }
 // The positions of two rated months, and the logarithm of the ratio of their indexes.
 data Pair { earlier: Size, later: Size, log_change: F64 }
 
+spec fn is_steady(product: Int, found: Survey) -> Bool {
+  parts.is_steady(product, found.baskets, found.varieties.product_of)
+}
+
 pub fn answer(sheet: Sheet, question: Question) -> Answer {
+  // The items' points add up exactly to the total, and so do the categories'.
+  claim if succeeds {
+    result.items.sum(item => item.points) + (result.others else 0) == result.total
+  }
+
+  claim if succeeds and result.categories is some(listed) {
+    listed.sum(category => category.points) == result.total
+  }
+
+  // An item whose unit prices never change gets no points, and isn't listed.
+  claim every survey.of returned found {
+    every points.of returned shares {
+      every at, amount in shares?.by_part else [] { amount == 0 or not is_steady(at, found) }
+    }
+  }
+
+  claim if succeeds {
+    every survey.of(all) returned found {
+      every item in result.items {
+        any at, product in all.products { product == item.product and not is_steady(at, found) }
+      }
+    }
+  }
+
   all = journal.of(sheet.entries)
   all_products = copy all.products
   found = survey.of(all)

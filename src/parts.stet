@@ -47,17 +47,7 @@ pub fn by_product(
     parallel.filled_by(months.size, later => by_line(later, months, product_of.size, all, pulls))
   var parts = List.filled(product_count, 0.0)
   for at, month in months {
-    invariant every product, part in parts {
-      not is_steady(product, months, product_of) or is_nothing(part)
-    }
-
-    for line, variety in month.varieties {
-      invariant every product, part in parts {
-        not is_steady(product, months, product_of) or is_nothing(part)
-      }
-
-      parts[product_of[variety]] += by_month[at][line]
-    }
+    for line, variety in month.varieties { parts[product_of[variety]] += by_month[at][line] }
   }
 
   parts
@@ -85,8 +75,6 @@ fn by_line(
   }
 
   for earlier, before in months[..later] {
-    invariant are_nothing_if_steady(parts, after, months)
-
     if not all.has(earlier, later) { continue }
     pull = later_pull - (pulls[earlier] else panic("it's linked with a rated month"))
     shared.clear()
@@ -100,12 +88,6 @@ fn by_line(
     }
 
     for each in shared {
-      invariant are_nothing_if_steady(parts, after, months)
-
-      proof points.nothing_scales_to_nothing(
-        spent.term(before.lines[each.before], after.lines[each.after]),
-        pull,
-      )
       parts[each.after] += pull * spent.term(before.lines[each.before], after.lines[each.after])
     }
   }

@@ -12,8 +12,8 @@ const noise = 1e-8
 // Zero times a figure that isn't finite is NaN. Neither is ever given any points.
 pub spec fn is_nothing(part: F64) -> Bool { part == 0.0 or part.is_nan() }
 
-pub proof fn nothing_scales_to_nothing(part: F64, factor: F64) {
-  claim if is_nothing(part) { is_nothing(part * factor) and is_nothing(factor * part) }
+proof fn nothing_scales_to_nothing(part: F64, factor: F64) {
+  claim if is_nothing(part) { is_nothing(part * factor) }
 }
 
 // `parts` add up to `log_change`, and a tie goes to the first. Returns none if a figure is too

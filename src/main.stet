@@ -23,7 +23,7 @@ data Options {
   min_shared: links.MinShared = 3,  // how many items two months must share to be compared
   why: Periods?,  // explain the change between two months, or two years, such as 2024..2025
   top: Top?,  // how many items --why lists (default: 10)
-} where top is none or why is not none, "--top needs --why"
+}
 
 Options is cli.Cli {
   file as "LEDGER", base as "--base YYYY-MM", why as "--why FROM..TO"
@@ -83,6 +83,10 @@ fn main() -> u8 {
   claim if result == 3 { io.with_stdout failed _ }
 
   options = cli.read<Options>("price-index") catch e { return cli.report(e) }
+  if options.top is not none and options.why is none {
+    return cli.report(cli.invalid("price-index", "--top needs --why"))
+  }
+
   output = report_for(options) catch e {
     match e {
       io.Error(reason) => return complain(2, "{reason}")

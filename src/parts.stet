@@ -67,7 +67,8 @@ fn by_line(
   after = months[later]
   var parts = List.filled(after.lines.size, 0.0)
   later_pull = pulls[later] else return parts
-  var line_of = List<u32?>.filled(variety_count, none), shared = List<Shared>()
+  var line_of = List<u32>.filled(variety_count, no_line)
+  var shared = List.filled(after.lines.size + 1, Shared { before: 0, after: 0 })
   for line, variety in after.varieties {
     invariant are_lines_of(line_of, after)
 
@@ -77,23 +78,29 @@ fn by_line(
   for earlier, before in months[..later] {
     if not all.has(earlier, later) { continue }
     pull = later_pull - (pulls[earlier] else panic("it's linked with a rated month"))
-    shared.clear()
-    var spent = Spent {}
-    for at, variety in before.varieties {
-      invariant every each in shared { each.is_in(before, after) }
 
-      line = line_of[variety] else continue
-      shared.push(Shared { before: u32(at), after: line })
-      spent.add(before.lines[at], after.lines[line])
+    // No branch could predict which varieties are shared, so one that isn't is just written over.
+    var count: Size = 0, spent = Spent {}
+    for at, variety in before.varieties {
+      invariant count <= shared.size and every each in shared[..count] { each.is_in(before, after) }
+
+      shared[count] = Shared { before: u32(at), after: line_of[variety] }
+      count += Int(line_of[variety] != no_line)
     }
 
-    for each in shared {
+    for each in shared[..count] {
+      spent.add(before.lines[each.before], after.lines[each.after])
+    }
+
+    for each in shared[..count] {
       parts[each.after] += pull * spent.term(before.lines[each.before], after.lines[each.after])
     }
   }
 
   parts
 }
+
+const no_line: u32 = 0xffff_ffff
 
 // The lines that two months have for one variety.
 data Shared { before: u32, after: u32 }
@@ -102,11 +109,9 @@ spec fn Shared.is_in(self, before: Basket, after: Basket) -> Bool {
   before.varieties.get(@before) is some(variety) and after.varieties.get(@after) == variety
 }
 
-spec fn are_lines_of(line_of: [u32?], month: Basket) -> Bool {
-  every variety, found in line_of {
-    if found is some(line) {
-      line < month.varieties.size and month.varieties[line] == variety
-    }
+spec fn are_lines_of(line_of: [u32], month: Basket) -> Bool {
+  every variety, line in line_of {
+    line == no_line or (line < month.varieties.size and month.varieties[line] == variety)
   }
 }
 

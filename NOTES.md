@@ -1,15 +1,12 @@
 # Notes
 
 ## Open questions about the spec
-- **Which spelling of a name breaks a tie in `--why`?** The one that names are matched by, in lower case
-  and ordinary widths, so `apple` comes before `Zucchini`. The spelling that's shown is the first that was
-  typed, so going by it would let the order of the rows move a hundredth, against rule 14.
-- **Does an absurd month refuse a `--why` about other months?** It doesn't. Only the paired months' figures
-  and the points have to fit. Whether the monthly report is refused depends on `--base`, which is to
-  change nothing here.
-- **May two category columns have the very same heading?** No. Any heading that's repeated exactly is
-  already a mistake in the ledger, and mistakes are refused as before. `category` beside `費目` or
-  `Category` is fine, and the leftmost counts.
+- **Which row does a discount come off, if the item has several that day?** All that have a unit price, in
+  proportion to their yen. A receipt prints it under one of them, but going by the row above would let the
+  order of the rows change the index, against rule 8. So a discount on a 5 kg bag also lowers the price of a
+  2 kg bag that was bought that day.
+- **And if the name was bought in two kinds of unit that day?** Those count as two items, but the discount
+  has the name of both and nothing says which it's for. So they share it in the same way.
 
 ## Rules that must always hold
 1. Each month's spending is what my ledger adds up to, to the yen.
@@ -29,16 +26,19 @@
 12. The items' points add up exactly to Total, and so do the categories'.
 13. An item whose unit prices never change gets no points, however much I buy.
 14. `--why` tells the same story as the monthly report, whatever the base or the order of my rows.
+15. A discount lowers what I paid for the item that it names, and for no other.
+16. Without `--discounts`, no discount comes off a price, and no run is slower for that option.
 
 ## Other rules
 - A row with no size, or with zero or negative yen, counts as spending but has no unit price. So a
-  discount on a row of its own doesn't lower the item's price.
+  discount on a row of its own only lowers the item's price with `--discounts`.
 - An item that's bought in two kinds of unit counts as two items.
 - A size is the amount in the package, so `350ml×6` and `2.1L` are one size.
 - What a change of size costs or saves is put down to Quantity, unless it's listed as a shrink or the
   item is sold by weight.
 - Sizes and counts have at most three decimal places, and yen have none. A year has four digits.
 - A multipack has its size first, as in `45g×3` or `350ml×6本`. `5箱×150組` is refused as unclear.
+- A heading that's repeated exactly is a mistake, even `category`. `category` beside `費目` is fine.
 - A ledger with any mistake gets no report. Shift JIS is refused, with advice on saving it as UTF-8.
 - Months with no rows aren't listed. A ledger of one month has no index.
 - Every comparison between months that share enough items counts equally in the average.
@@ -77,6 +77,17 @@
 - An item's category is the one with the most yen among its rows that have a unit price and a category, in
   all rated months. With no such row it's `(none)`, and a cell that says `(none)` is that same category.
 - A category is shown as it was first typed in a row with a unit price, as an item is.
-- Every tie goes by name, then unit, in Unicode order.
+- Every tie goes by name, then unit, in Unicode order. That's the name as it's matched, in lower case and
+  ordinary widths, so `apple` comes before `Zucchini`.
+- Only the paired months' figures and the points have to fit in 64 bits, so an absurd month doesn't refuse a
+  question about others.
 - Periods that are malformed, of two kinds or out of order are refused before the ledger is read, as is a
   `--top` that's below 1 or has no `--why`. Then come the ledger's mistakes, the base, and having no rated pair.
+
+### With `--discounts`
+- An item's discounts on one day are added up, and then shared among its purchases in whole yen. Those are
+  taken in order of unit, size, count, yen and category as typed, and the running total of their shares is
+  rounded down. So each row, and each size, is less than a yen from its exact share.
+- What's left of a discount once the purchases are free is put down to Other.
+- Every other rule sees the lower amounts. So they decide what shrank and an item's category too, and a
+  purchase that became free counts for neither.

@@ -119,7 +119,7 @@ test "if every package keeps its price, the index is exactly flat whichever size
     }
   }
 
-  kept = all.filter(entry => entry.goods is some(goods) and not left_out.has(goods.label))
+  kept = all.filter(entry => entry.goods is not none and not left_out.has(entry.label))
   for month in measure(journal.of(kept), 1, none).months {
     if month.rated is some(rated) { expect rated.index == 100.0 and rated.causes.prices == 0 }
   }

@@ -315,7 +315,7 @@ spec fn bought_in(entry: Entry) -> [Bought] {
   [
     Bought {
       when: entry.date.year_month(),
-      name: products.name_for(goods.label, goods.size.unit),
+      name: products.name_for(entry.label, goods.size.unit),
       purchase,
     },
   ]
@@ -335,8 +335,8 @@ fn part_of(entries: [Entry], position: Size) -> Part {
     part.turn_to(entry.date.year_month())
     if entry.goods is some(goods) and Paid.of(entry.yen) is some(yen) {
       proof measures.text_names_its_unit(goods.size.unit)
-      key = (goods.label[..], goods.size.unit.text())
-      product = numbers.get_or_insert_by(key, () => part.add_product(goods.label, goods.size.unit))
+      key = (entry.label[..], goods.size.unit.text())
+      product = numbers.get_or_insert_by(key, () => part.add_product(entry.label, goods.size.unit))
       part.add_purchase(product, entry.date, goods.size.amount, goods.count, yen)
     } else {
       part.add_spending(entry.yen)

@@ -6,11 +6,12 @@ import unicode
 import ./measures { Measure }
 import ./typed { Positive }
 
-// One row of the ledger. A discount or a refund has negative yen.
-pub data Entry { date: time.Date, yen: Int, goods: Goods? }
+// One row of the ledger. `label` is its item as it was typed, and may be blank if it has no goods.
+// A discount or a refund has negative yen.
+pub data Entry { date: time.Date, label: Text, yen: Int, goods: Goods? }
 
-// What was bought, for a row that gives a size. `item` is tidied, and `label` is as it was typed.
-pub data Goods { item: Text, label: Text, size: Measure, count: Positive }
+// What was bought, for a row that gives a size. `item` is the row's label, tidied.
+pub data Goods { item: Text, size: Measure, count: Positive }
 
 // Everything that's wrong with a ledger, so that it can all be put right at once.
 pub data Mistakes { messages: List<Text> }
@@ -115,14 +116,14 @@ fn Row.mistake(self, column: Column) -> Mistake {
 fn Row.entry(self) -> Entry {
   date = typed.date(typed.tidy(@cell(:date))) else fail @mistake(:date)
   yen = typed.yen(typed.tidy(@cell(:yen))) else fail @mistake(:yen)
-  Entry { date, yen, goods: if @cell(:size).is_empty() { none } else { @goods() } }
+  label = @cell(:item)
+  Entry { date, label, yen, goods: if @cell(:size).is_empty() { none } else { @goods(label) } }
 }
 
-fn Row.goods(self) -> Goods {
-  label = @cell(:item)
+fn Row.goods(self, label: Str) -> Goods {
   if label.is_empty() { fail @mistake(:item) }
   size = measures.parse(typed.tidy(@cell(:size))) else fail @mistake(:size)
   count_text = if @cell(:count).is_empty() { "1" } else { @cell(:count) }
   count = typed.positive(typed.tidy(count_text)) else fail @mistake(:count)
-  Goods { item: typed.tidy(label), label, size, count }
+  Goods { item: typed.tidy(label), size, count }
 }

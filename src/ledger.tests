@@ -7,24 +7,20 @@ fn mistakes(bytes: [u8]) -> List<Text> {
   []
 }
 
-test "a row is read with its goods, if it has a size" {
-  milk = Goods {
-    item: "milk",
-    label: "Milk",
-    size: Measure { amount: 1000, unit: :milliliters },
-    count: 2,
-  }
-
-  expect parse("{header}2024-01-05, Milk ,1L,2,420\n2024-01-06,,,,-50\n") == [
-    Entry { date: day("2024-01-05"), yen: 420, goods: milk },
-    Entry { date: day("2024-01-06"), yen: -50, goods: none },
+test "a row is read with its label, and with its goods if it has a size" {
+  milk = Goods { item: "milk", size: Measure { amount: 1000, unit: :milliliters }, count: 2 }
+  rows = "2024-01-05, Milk ,1L,2,420\n2024-01-06,,,,-50\n2024-01-06, MILK ,,,-20\n"
+  expect parse("{header}{rows}") == [
+    Entry { date: day("2024-01-05"), label: "Milk", yen: 420, goods: milk },
+    Entry { date: day("2024-01-06"), label: "", yen: -50, goods: none },
+    Entry { date: day("2024-01-06"), label: "MILK", yen: -20, goods: none },
   ]
 }
 
 test "a Japanese spreadsheet is read, with its columns in any order" {
   sheet = "\u{feff}金額,店,品名,日付,数量,内容量\r\n\"￥2,180\",西友,米,2024/1/5,,５㎏\r\n,,,,,\r\n"
-  rice = Goods { item: "米", label: "米", size: Measure { amount: 5000, unit: :grams }, count: 1 }
-  expect parse(sheet) == [Entry { date: day("2024-01-05"), yen: 2180, goods: rice }]
+  rice = Goods { item: "米", size: Measure { amount: 5000, unit: :grams }, count: 1 }
+  expect parse(sheet) == [Entry { date: day("2024-01-05"), label: "米", yen: 2180, goods: rice }]
 }
 
 test "every bad row is reported, with its line" {

@@ -32,7 +32,7 @@ pub fn histories(entries: [Entry]) -> List<History> {
       count: goods.count,
     }
 
-    add(edit by_item.get_or_insert(goods.item, []), goods, purchase)
+    add(edit by_item.get_or_insert(goods.item, []), entry.label, goods, purchase)
   }
 
   var all = List<History>()
@@ -48,11 +48,11 @@ pub fn histories(entries: [Entry]) -> List<History> {
 }
 
 // Adds a purchase to whichever of an item's products has its unit.
-fn add(edit of_item: List<History>, goods: Goods, take purchase: Purchase) {
+fn add(edit of_item: List<History>, label: Str, goods: Goods, take purchase: Purchase) {
   if of_item.find_where(history => history.product.unit == goods.size.unit) is some(at) {
     of_item[at].purchases.push(purchase)
   } else {
-    product = Product { item: goods.item, label: goods.label, unit: goods.size.unit }
+    product = Product { item: goods.item, label, unit: goods.size.unit }
     of_item.push(History { product, purchases: [purchase] })
   }
 }

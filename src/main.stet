@@ -1,12 +1,14 @@
-// price-index [--base YYYY-MM] [--min-shared N] [--why FROM..TO [--top N]] [LEDGER]
+// price-index [--base YYYY-MM] [--min-shared N] [--discounts] [--why FROM..TO [--top N]] [LEDGER]
 //
 // Reads a household ledger, and reports how much the household's own prices have risen.
 import cli
 import io
 import system
 import time
+import ./discounts
 import ./inflation
-import ./ledger
+import ./journal { Journal }
+import ./ledger { Sheet }
 import ./links
 import ./periods { Periods }
 import ./ranking { Top }
@@ -21,6 +23,7 @@ data Options {
   file: cli.File?,
   base: time.YearMonth?,  // the month whose index is 100 (default: the first that's rated)
   min_shared: links.MinShared = 3,  // how many items two months must share to be compared
+  discounts: Bool,  // take each discount off what was paid for its item that day
   why: Periods?,  // explain the change between two months, or two years, such as 2024..2025
   top: Top?,  // how many items --why lists (default: 10)
 }
@@ -34,13 +37,23 @@ fn complain(exit_code: u8, message: Str) -> u8 {
   io.report(exit_code, "price-index: {system.unquoted_line(message)}")
 }
 
+fn journal_for(options: Options) -> Journal {
+  path = options.file?.path()
+  if not options.discounts { return reading.journal_of(path) }
+
+  // Only the plain reader keeps the name on a discount.
+  sheet = Sheet { entries: ledger.parse(io.reader_or_stdin(path).read_all()) }
+  journal.of(discounts.take_off(sheet).entries)
+}
+
 fn report_for(options: Options) -> Text {
   (path, min_shared, base) = (options.file?.path(), options.min_shared, options.base)
-  periods = options.why
-    else return report.text(inflation.measure(reading.journal_of(path), min_shared, base))
+  periods =
+    options.why else return report.text(inflation.measure(journal_for(options), min_shared, base))
 
   // Only the plain reader keeps categories.
-  sheet = ledger.parse_with_categories(io.reader_or_stdin(path).read_all())
+  written = ledger.parse_with_categories(io.reader_or_stdin(path).read_all())
+  sheet = if options.discounts { discounts.take_off(written) } else { written }
   why_report.text(why.answer(sheet, why.Question {
     periods,
     top: options.top else 10,
@@ -52,11 +65,24 @@ fn report_for(options: Options) -> Text {
 fn main() -> u8 {
   // A ledger that's been read is measured, with the options that were given.
   claim after reading.journal_of returned _ { inflation.measure called }
+  claim after journal_for returned _ { inflation.measure called }
   claim before inflation.measure(all, min_shared, base) {
-    (any reading.journal_of returned read { identical(read, all) })
-      and any cli.read<Options> returned options {
-        options.why is none and options.min_shared == min_shared and options.base == base
-      }
+    any cli.read<Options> returned options {
+      options.why is none
+        and options.min_shared == min_shared
+        and options.base == base
+        and if options.discounts {
+          any ledger.parse returned read {
+            any discounts.take_off(sheet) returned lowered {
+              identical(sheet.entries, read) and any journal.of(entries) returned made {
+                identical(entries, lowered.entries) and identical(made, all)
+              }
+            }
+          }
+        } else {
+          any reading.journal_of returned read { identical(read, all) }
+        }
+    }
   }
 
   // What's measured is reported, unless the output can't be written.
@@ -67,13 +93,21 @@ fn main() -> u8 {
   // The same goes for `--why`, which alone chooses the other report.
   claim after ledger.parse_with_categories returned _ { why.answer called }
   claim before why.answer(sheet, question) {
-    (any ledger.parse_with_categories returned read { identical(read, sheet) })
-      and any cli.read<Options> returned options {
-        options.why == question.periods
-          and (options.top else 10) == question.top
-          and options.min_shared == question.min_shared
-          and options.base == question.base
-      }
+    any cli.read<Options> returned options {
+      options.why == question.periods
+        and (options.top else 10) == question.top
+        and options.min_shared == question.min_shared
+        and options.base == question.base
+        and any ledger.parse_with_categories returned read {
+          if options.discounts {
+            any discounts.take_off(written) returned lowered {
+              identical(written, read) and identical(lowered, sheet)
+            }
+          } else {
+            identical(read, sheet)
+          }
+        }
+    }
   }
 
   claim every why.answer returned answer {

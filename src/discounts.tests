@@ -1,4 +1,8 @@
-import ./samples
+import random
+import ./inflation
+import ./journal
+import ./ledger { Goods }
+import ./samples { one_of }
 
 // Gives each row's yen, after the discounts.
 fn yen_in(rows: Str) -> List<Int> {
@@ -71,4 +75,95 @@ test "yen that add up beyond 64 bits are still shared exactly" {
   expect on_one_day(purchase.repeat(4) + discount.repeat(2))
     == [most / 2 + 1, most / 2, most / 2 + 1, most / 2, 0, 0]
   expect on_one_day("salt,1g,1,5 {discount.repeat(3)}") == [0, 5 - most, -most, -most]
+}
+
+// A few items on a few days, so that many rows have the same name and date. `amounts` has the yen
+// to choose from.
+fn random_rows(edit rng: random.Rng, amounts: [Int]) -> List<Text> {
+  List.filled_by(rng.below(60), _ => {
+    date = one_of(edit rng, ["2024-01-01", "2024-01-31", "2024-02-01", "2025-01-01"])
+    item = one_of(edit rng, ["tea", "Tea", "ｔｅａ", "rice", "rice cake"])
+    size = one_of(edit rng, ["", "", "", "500g", "500g", "450g", "1袋"])
+    yen = amounts[rng.below(amounts.size)]
+    "{date},{item},{size},{rng.between(1, 2)},{yen},{one_of(edit rng, ["", "a", "b"])}\n"
+  })
+}
+
+const everyday: List<Int> = [200, 200, 200, 199, 333, 1, 0, -1, -37, -37, -200]
+const absurd: List<Int> = [Int.max_value(), -Int.max_value(), 1 << 62, -(1 << 62), 7, -3]
+
+fn sheet_of(rows: [Text]) -> Sheet {
+  ledger.parse_with_categories("date,item,size,count,yen,category\n{rows.join("")}")
+}
+
+test "each purchase is within a yen of its share of its own item's discounts, and of no others" (
+  seed: u32,
+) {
+  var rng = random.new(seed)
+  written = sheet_of(random_rows(edit rng, if rng.chance(0.8) { everyday } else { absurd }))
+  lowered = take_off(written)
+  expect lowered.categories == written.categories
+  for at, was in written.entries {
+    now = lowered.entries[at]
+    expect now == Entry { ..was, yen: now.yen }
+
+    is_alike = written.entries.map(
+      other => other.date == was.date and typed.tidy(other.label) == typed.tidy(was.label)
+    )
+    var paid: Yen = 0, off: Yen = 0, moved: Yen = 0
+    for other_at, other in written.entries {
+      if not is_alike[other_at] { continue }
+      if other.goods is not none and other.yen > 0 { paid += other.yen }
+      if other.goods is none and other.yen < 0 { off -= other.yen }
+      moved += Yen(lowered.entries[other_at].yen) - other.yen
+    }
+
+    expect moved == 0
+    if was.goods is not none and was.yen > 0 {
+      left = max(paid - off, 0)
+      expect left.mul_div(was.yen, paid, :floor) == now.yen
+        or left.mul_div(was.yen, paid, :ceiling) == now.yen
+    } else if was.goods is none and was.yen < 0 and paid > 0 {
+      expect was.yen <= now.yen <= 0 and (now.yen == 0 or off > paid)
+    } else {
+      expect now == was
+    }
+  }
+}
+
+// Returns each row's cells as they're matched, in sorted order. What's left of a discount may be on
+// any of its rows, so those with no size are left out.
+fn sized_rows(sheet: Sheet) -> List<Text> {
+  cells = sheet.categories else panic("it has the column")
+  var rows = List<Text>()
+  for at, Entry { date, yen, goods, .. } in sheet.entries {
+    Goods { item, size, count } = goods else continue
+    rows.push("{date},{item},{size.text()},{count},{yen},{cells[at]}")
+  }
+
+  rows.sorted()
+}
+
+test "the order of the rows changes no purchase's yen, in any category" (seed: u32) {
+  var rng = random.new(seed), rows = random_rows(edit rng, everyday)
+  expected = sized_rows(take_off(sheet_of(rows)))
+  rng.shuffle(edit rows)
+  expect sized_rows(take_off(sheet_of(rows))) == expected
+}
+
+test "a steady tenth off keeps the index flat, whatever is bought with it" (seed: u32) {
+  var rng = random.new(seed), rows = List<Text>()
+  for month in 1..=6 {
+    for _ in 0..rng.between(1, 8) {
+      (date, count) = ("2024/{month}/{rng.between(1, 2)}", rng.between(1, 3))
+      (size, price) = [("200g", 105), ("1kg", 415), ("1袋", 95)][rng.below(3)]
+      rows.push("{date},tea,{size},{count},{price * count},\n".repeat(2))
+      rows.push("{date},tea,,,{-price * count / 5},\n")
+    }
+  }
+
+  rng.shuffle(edit rows)
+  found = inflation.measure(journal.of(take_off(sheet_of(rows)).entries), 1, none)
+  expect found.months.all(month => (month.rated?.index else 100.0) == 100.0)
+  expect found.months.all(month => (month.rated?.causes.other else 0) == 0)
 }

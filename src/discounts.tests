@@ -4,9 +4,13 @@ import ./journal
 import ./ledger { Goods }
 import ./samples { one_of }
 
+fn entries_in(rows: Str) -> List<Entry> {
+  ledger.parse("date,item,size,count,yen\n{rows}", every_label: true)
+}
+
 // Gives each row's yen, after the discounts.
 fn yen_in(rows: Str) -> List<Int> {
-  take_off(Sheet { entries: samples.entries(rows) }).entries.map(entry => entry.yen)
+  take_off(Sheet { entries: entries_in(rows) }).entries.map(entry => entry.yen)
 }
 
 // The same for rows of item, size, count and yen, between spaces, that are all on one day.
@@ -35,7 +39,7 @@ test "every other row stays as it is" {
     2024-01-06,tea,1L,1,-90
     2024-01-06,tea,,,-10
     """
-  expect take_off(Sheet { entries: samples.entries(rows) }).entries == samples.entries(rows)
+  expect take_off(Sheet { entries: entries_in(rows) }).entries == entries_in(rows)
   expect yen_in("").is_empty()
 }
 
@@ -63,7 +67,7 @@ test "an odd yen goes by the rows' cells, and not by their order" {
   expect on_one_day("tea,1L,1,100 tea,2L,1,100 tea,,,-1") == [100, 99, 0]
   expect on_one_day("tea,2L,1,100 tea,1L,1,100 tea,,,-1") == [99, 100, 0]
 
-  entries = samples.entries("2024-01-06,tea,1L,1,100\n".repeat(2) + "2024-01-06,tea,,,-1")
+  entries = entries_in("2024-01-06,tea,1L,1,100\n".repeat(2) + "2024-01-06,tea,,,-1")
   (categories, yen) = each((["a", "b", ""], [100, 99, 0]), (["b", "a", ""], [99, 100, 0]))
   lowered = take_off(Sheet { entries, categories: categories.map(cell => Text(cell)) })
   expect lowered.entries.map(entry => entry.yen) == yen
@@ -93,7 +97,10 @@ const everyday: List<Int> = [200, 200, 200, 199, 333, 1, 0, -1, -37, -37, -200]
 const absurd: List<Int> = [Int.max_value(), -Int.max_value(), 1 << 62, -(1 << 62), 7, -3]
 
 fn sheet_of(rows: [Text]) -> Sheet {
-  ledger.parse_with_categories("date,item,size,count,yen,category\n{rows.join("")}")
+  ledger.parse_with_categories(
+    "date,item,size,count,yen,category\n{rows.join("")}",
+    every_label: true,
+  )
 }
 
 test "each purchase is within a yen of its share of its own item's discounts, and of no others" (

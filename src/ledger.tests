@@ -10,7 +10,7 @@ fn mistakes(bytes: [u8]) -> List<Text> {
 test "a row is read with its label, and with its goods if it has a size" {
   milk = Goods { item: "milk", size: Measure { amount: 1000, unit: :milliliters }, count: 2 }
   rows = "2024-01-05, Milk ,1L,2,420\n2024-01-06,,,,-50\n2024-01-06, MILK ,,,-20\n"
-  expect parse("{header}{rows}") == [
+  expect parse("{header}{rows}", every_label: true) == [
     Entry { date: day("2024-01-05"), label: "Milk", yen: 420, goods: milk },
     Entry { date: day("2024-01-06"), label: "", yen: -50, goods: none },
     Entry { date: day("2024-01-06"), label: "MILK", yen: -20, goods: none },

@@ -42,7 +42,7 @@ fn journal_for(options: Options) -> Journal {
   if not options.discounts { return reading.journal_of(path) }
 
   // Only the plain reader keeps the name on a discount.
-  sheet = Sheet { entries: ledger.parse(io.reader_or_stdin(path).read_all()) }
+  sheet = Sheet { entries: ledger.parse(io.reader_or_stdin(path).read_all(), every_label: true) }
   journal.of(discounts.take_off(sheet).entries)
 }
 
@@ -52,7 +52,10 @@ fn report_for(options: Options) -> Text {
     options.why else return report.text(inflation.measure(journal_for(options), min_shared, base))
 
   // Only the plain reader keeps categories.
-  written = ledger.parse_with_categories(io.reader_or_stdin(path).read_all())
+  written = ledger.parse_with_categories(
+    io.reader_or_stdin(path).read_all(),
+    every_label: options.discounts,
+  )
   sheet = if options.discounts { discounts.take_off(written) } else { written }
   why_report.text(why.answer(sheet, why.Question {
     periods,
@@ -72,11 +75,13 @@ fn main() -> u8 {
         and options.min_shared == min_shared
         and options.base == base
         and if options.discounts {
-          any ledger.parse returned read {
+          any ledger.parse(_, every_label) returned read {
             any discounts.take_off(sheet) returned lowered {
-              identical(sheet.entries, read) and any journal.of(entries) returned made {
-                identical(entries, lowered.entries) and identical(made, all)
-              }
+              every_label
+                and identical(sheet.entries, read)
+                and any journal.of(entries) returned made {
+                  identical(entries, lowered.entries) and identical(made, all)
+                }
             }
           }
         } else {
@@ -98,10 +103,10 @@ fn main() -> u8 {
         and (options.top else 10) == question.top
         and options.min_shared == question.min_shared
         and options.base == question.base
-        and any ledger.parse_with_categories returned read {
+        and any ledger.parse_with_categories(_, every_label) returned read {
           if options.discounts {
             any discounts.take_off(written) returned lowered {
-              identical(written, read) and identical(lowered, sheet)
+              every_label and identical(written, read) and identical(lowered, sheet)
             }
           } else {
             identical(read, sheet)

@@ -1,7 +1,6 @@
 import random
 import ./inflation
 import ./journal
-import ./ledger { Goods }
 import ./samples { one_of }
 
 fn entries_in(rows: Str) -> List<Entry> {

@@ -68,7 +68,7 @@ fn report_for(options: Options) -> Text {
 fn main() -> u8 {
   // A ledger that's been read is measured, with the options that were given.
   claim after reading.journal_of returned _ { inflation.measure called }
-  claim after journal_for returned _ { inflation.measure called }
+  claim after ledger.parse returned _ { inflation.measure called }
   claim before inflation.measure(all, min_shared, base) {
     any cli.read<Options> returned options {
       options.why is none

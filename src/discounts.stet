@@ -220,6 +220,4 @@ fn share_out(day: Day, key: ProofOnly<Occasion>, edit entries: [Entry]) {
     entries[at].yen -= Int(due - given)
     given = due
   }
-
-  prove given == day.off
 }

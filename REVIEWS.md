@@ -49,3 +49,69 @@ With or without it:
     "rose 4.5%". Without the ten months between, which have no mikan, the same purchases give 30.2%.
 11. **A ledger that's overwritten in place during a run** was read as part old and part new in all 40 tries,
     with exit code 0. One that was replaced by a rename never was.
+
+## 2027-01-09, a second review (commit cf05e63)
+**Two bugs were found.** Each gives a wrong answer with exit code 0 and no warning.
+
+### Bugs
+**A. Trying another size hides a real shrink, or lists the wrong package.** Add these rows to example.csv, whose
+yogurt goes from 450 g (last on 2023-05-12) to 400 g (first on 2023-06-12), both at ¥158:
+
+    2023-05-20,ヨーグルト,500g,1,228
+    2023-05-27,ヨーグルト,500g,1,228
+
+- *Right:* `450 g for ¥158`, `400 g for ¥158`, `+12.5%` is listed, as it is without those rows or with just the
+  first. NOTES.md says that a new size replaces the nearest old one. 450 g meets every condition there, and is
+  nearer to 400 g than 500 g is.
+- *Seen:* "No package was seen to shrink." Prices "rose 10.8%" where they had risen 11.2%, and yogurt's +1.03
+  points are gone from `--why 2023-01..2024-01`. With ¥180 for ¥228 in both rows, it lists `500 g for ¥180`,
+  `400 g for ¥158`, `+9.7%`, though the 500 g tub never shrank.
+- The test "a new size is compared with the one that it replaced" expects a size that has shrunk not to be
+  replaced a second time. NOTES.md doesn't give that rule either.
+
+**B. A dozen is read as one.** With `--min-shared 1`:
+
+    date,item,size,count,yen
+    2024-01-10,beer,350ml,12,2400
+    2024-02-10,beer,350ml×1ダース,1,2400
+
+- *Right:* no rise, or else the size is refused as unclear, as `5箱×150組` is. ダース is a dozen, so both months
+  paid ¥200 a can, and SPEC.md says that the index then stays flat. The size has the form that NOTES.md gives
+  for a multipack.
+- *Seen:* "Your prices rose 1100.0%", with ¥2,200 put down to Prices. In example.csv, with a ¥200 can in each
+  month of 2023 and that dozen in 2024-01, prices "rose 51.2%". Written as `350ml×12本`, they rose 11.0%.
+
+### What was tried
+- 2,000 long ledgers against a new model: up to 170 months, with gaps, seasons and unlinked groups, on one to four
+  cores. 948 were large enough to be divided among cores. With `--base` and `--min-shared` varied, every column,
+  the headline and 11,270 shrinks agreed. So did 2,575 `--why` reports on months and years, with their unit
+  prices, categories and `--top`. The model replaces each size only once, as the program does, so it couldn't see A.
+- About fifty pairs of spellings of a size or a name, a byte-order mark in the middle, blank columns and UTF-16.
+- Standard input that's partly read, closed or a folder, and output that's full or closed.
+- 240,000 rows typed in six styles, such as half-width katakana or all in full width. The slowest run, with
+  `--discounts --why`, took 0.8 s.
+- 240,000 different names, and 2,400 months that are only linked in a chain, took under 2 s. One item in tens of
+  thousands of sizes took 3 to 6 s, with any options, but no household has that ledger.
+
+### For the owner to decide
+These go on from the list above, and aren't counted as bugs. Unless it says otherwise, each is a change to
+example.csv, whose prices "rose 11.2%".
+
+12. **One shopping trip can decide the headline.** Add milk, eggs and yogurt on sale on 2024-02-01, for ¥454 in
+    all, and prices "fell 22.2%". Any ledger that's kept up to date ends in such a part of a month.
+13. **A one-off purchase is put down to Prices.** A ¥150,000 fridge with the size `1台` takes January's Prices from
+    +897 to +15,973, though it's compared with nothing. With a blank size, it goes to Other.
+14. **A returned purchase still moves the index.** Televisions for ¥30,000 in 2023-01 and ¥90,000 in 2024-01 give
+    "rose 28.4%", even if the second is returned that day, with its size, for -90,000.
+15. **One stray purchase erases a shrink.** A 450 g yogurt on 2023-09-20, or a 400 g one on 2023-02-20, gives "No
+    package was seen to shrink" and 10.8%. A mistyped year does it too: with March typed as 2032, prices "rose
+    2.3% from 2023-01 to 2032-03".
+16. **A case is read as one can.** `350ml×1ケース` for ¥4,400, in place of the dozen in B, gives "rose 96.7%".
+    Unlike a dozen, it doesn't say how many it holds. `100g×2oz` and `30cm×20mm` are taken for multipacks too.
+17. **Seasons can look like a rise in `--why`.** In another ledger, strawberries fall from ¥900 to ¥400 between
+    January and April, at the same prices in both years, and more are bought early in the second. Their Unit price
+    is +40.5%, and prices "rose 0.3%".
+18. **Spellings that look alike are silently kept apart:** `5kg` and `5キロ`, `お〜いお茶` and `お～いお茶`, or a
+    name with a zero-width space. Cubic meters, as in `20㎥`, are refused, though README.md allows any other unit.
+19. **An exact half can round either way.** One item that goes from 105 g to 80 g at ¥150 "rose 31.3%", and "rose
+    31.2%" with `--base` at the later month.

@@ -1,12 +1,7 @@
 # Notes
 
 ## Open questions about the spec
-- **Which row does a discount come off, if the item has several that day?** All that have a unit price, in
-  proportion to their yen. A receipt prints it under one of them, but going by the row above would let the
-  order of the rows change the index, against rule 8. So a discount on a 5 kg bag also lowers the price of a
-  2 kg bag that was bought that day.
-- **And if the name was bought in two kinds of unit that day?** Those count as two items, but the discount
-  has the name of both and nothing says which it's for. So they share it in the same way.
+None.
 
 ## Rules that must always hold
 1. Each month's spending is what my ledger adds up to, to the yen.
@@ -85,6 +80,8 @@
   `--top` that's below 1 or has no `--why`. Then come the ledger's mistakes, the base, and having no rated pair.
 
 ### With `--discounts`
+- A discount comes off all of that day's purchases with its name, in proportion to their yen, whatever their
+  size or unit. So one on a 5 kg bag also lowers the price of a 2 kg bag that was bought that day.
 - An item's discounts on one day are added up, and then shared among its purchases in whole yen. Those are
   taken in order of unit, size, count, yen and category as typed, and the running total of their shares is
   rounded down. So each row, and each size, is less than a yen from its exact share.

@@ -1015,3 +1015,45 @@ test "--discounts takes no value, and everything else is refused in the same wor
     }
   })
 }
+
+const example: [u8] = embed "../example.csv"
+
+fn example_with(rows: Str) -> Text { "{example.utf8_lossy()}{rows}" }
+
+test "one shopping trip in a new month doesn't decide the headline" with scenarios {
+  trip = """
+    2024-02-01,牛乳,1L,1,168
+    2024-02-01,卵,10個,1,168
+    2024-02-01,ヨーグルト,400g,1,118
+    """
+  report = """
+    Your prices rose 11.3% from 2023-01 to 2024-01.
+    2024-02 is left out, as it has only 3 items.
+
+    Month     Spent  Items    Index  12 months   Change  Prices  Quantity   Other
+    2023-01  13,971      6    100.0                   0       0         0       0
+    2023-02  13,560      6    101.1                -411     +62      -709    +236
+    2023-03  11,878      5    102.4              -2,093    +129    -1,151  -1,071
+    2023-04  11,045      5    106.2              -2,926    +334    -1,149  -2,111
+    2023-05  10,071      5    106.1              -3,900    +322    -1,216  -3,006
+    2023-06  10,075      6    107.6              -3,896    +447      -688  -3,655
+    2023-07  10,148      6    108.9              -3,823    +558      -295  -4,086
+    2023-08  30,945      1  unrated
+    2023-09   9,217      6    108.5              -4,754    +464    -1,053  -4,165
+    2023-10  12,385      5    112.0              -1,586    +894      +906  -3,386
+    2023-11  14,774      6    112.1                +803  +1,018    +1,910  -2,125
+    2023-12  15,839      6    111.5              +1,868    +954    +1,737    -823
+    2024-01  16,393      6    111.3     +11.3%   +2,422    +905    +1,497     +20
+    2024-02     454      3     77.4     -23.4%  -13,517    -133    -5,939  -7,445
+
+    The index is 100 in 2023-01. Change is the yen spent above that month, in three parts:
+    Prices is from paying more for each unit, Quantity is from buying more, and Other is
+    from entries that have no unit price.
+    A month is unrated unless it shares at least 3 items with a rated month.
+
+    Packages that shrank:
+    Since       Item        Was             Became          Unit price
+    2023-06-12  ヨーグルト  450 g for ¥158  400 g for ¥158      +12.5%
+    """
+  expect_output(example_with(trip), "", report)
+}

@@ -23,6 +23,7 @@ None.
 14. `--why` tells the same story as the monthly report, whatever the base or the order of my rows.
 15. A discount lowers what I paid for the item that it names, and for no other.
 16. Without `--discounts`, no discount comes off a price, and no run is slower for that option.
+17. Leaving a month out of the headline changes no figure in the table.
 
 ## Other rules
 - A row with no size, or with zero or negative yen, counts as spending but has no unit price. So a
@@ -39,7 +40,8 @@ None.
 - Every comparison between months that share enough items counts equally in the average.
 - If the months fall into groups with no link between them, only the largest is rated. A tie goes to
   the one that reaches the latest month. The base has to be a rated month.
-- The headline runs from the base to the last rated month, or from the first if the base is the last.
+- The headline runs from the base to the last rated month, or from the first if the base is the last. If a
+  thin last month is left out, as README.md says, the rated month before it counts as the last.
 - An item's purchases on one day are taken in order of size, then count, then yen, smallest first.
 - A new size replaces the nearest old one that's within a factor of two, and is never bought more than
   31 days after the new one first is. The new one has to be first bought, and last bought, on later days

@@ -245,7 +245,8 @@ test "a sound ledger gets a report, however odd its rows are" (seed: u32, min_sh
     return
   }
 
-  lines = report.text(findings).lines()
+  (_, below_headline) = report.text(findings).cut_text("\n\n")
+  lines = (below_headline else "").lines()
   for (when, spent) in plain.totals(entries) {
     cells = lines.filter(line => line.starts_with("{when} ")).map(line => line.words().get(1))
     expect cells == [spent.text().with_commas()[..]]

@@ -1057,3 +1057,49 @@ test "one shopping trip in a new month doesn't decide the headline" with scenari
     """
   expect_output(example_with(trip), "", report)
 }
+
+test "--why still rates a month that the headline leaves out" with scenarios {
+  rows = staples("2024-01", 100) + staples("2024-02", 110) + "2024-03-01,milk,1L,1,100\n"
+  with_tool(() => {
+    expect run_on(rows, "--min-shared 1").stdout.lines()[1]
+      == "2024-03 is left out, as it has only 1 item."
+    expect headline(rows, "--min-shared 1 --why 2024-01..2024-03")
+      == "Your prices fell 50.0% from 2024-01 to 2024-03."
+  })
+}
+
+test "a last month with over half as many items stays in the headline" with scenarios {
+  rows = """
+    2024-01-02,rice,5kg,1,2000
+    2024-01-02,eggs,10個,1,250
+    2024-01-02,milk,1L,1,200
+    2024-01-02,tofu,300g,1,80
+    2024-01-02,bread,6枚,1,150
+    2024-01-02,tea,2L,1,160
+    2024-01-02,natto,45g×3,1,100
+    2024-02-02,rice,5kg,1,2100
+    2024-02-02,eggs,10個,1,262
+    2024-02-02,milk,1L,1,210
+    2024-02-02,tofu,300g,1,84
+    2024-02-02,bread,6枚,1,157
+    2024-02-02,tea,2L,1,168
+    2024-02-02,natto,45g×3,1,105
+    2024-03-02,rice,5kg,1,2200
+    2024-03-02,eggs,10個,1,275
+    2024-03-02,milk,1L,1,220
+    2024-03-02,tofu,300g,1,88
+    """
+  report = """
+    Your prices rose 10.0% from 2024-01 to 2024-03.
+
+    Month    Spent  Items  Index  12 months  Change  Prices  Quantity  Other
+    2024-01  2,940      7  100.0                  0       0         0      0
+    2024-02  3,086      7  105.0               +146    +146         0      0
+    2024-03  2,783      4  110.0               -157    +253      -410      0
+
+    {january_legend}
+
+    No package was seen to shrink.
+    """
+  expect_report(rows, "", report)
+}

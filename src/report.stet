@@ -23,13 +23,32 @@ pub fn text(findings: Findings) -> Text {
 // With fewer than this, the tables aren't worth a thread.
 const many_months = 120
 
-// Goes from the base to the last rated month, or from the first if the base is the last.
+data RatedMonth { when: YearMonth, product_count: Size, index: F64 }
+
+// Goes from the base to the last month that counts, or from the first if the base is that month.
 fn headline(findings: Findings) -> Text {
   base = findings.base else return "No two months share enough items to compare their prices.\n"
-  indexes = findings.months.filter_map(month => month.rated.map(rated => (month.when, rated.index)))
-  (last, last_index) = indexes[indexes.size - 1]
-  (first, first_index) = if base == last { indexes[0] } else { (base, 100.0) }
-  price_change("{first}", "{last}", first.months_until(last), last_index / first_index)
+  var months = findings.months.filter_map(month => RatedMonth {
+    when: month.when,
+    product_count: month.product_count,
+    index: try month.rated?.index,
+  })
+
+  left_out = if ends_thin(months, base) { months.pop() } else { none }
+  last = months[months.size - 1]
+  first = months[..months.size - 1].first_where(month => month.when == base) else months[0]
+  months_apart = first.when.months_until(last.when)
+  change = price_change("{first.when}", "{last.when}", months_apart, last.index / first.index)
+  thin = left_out else return change
+  items = thin.product_count.with_noun("item", "items")
+  "{change}{thin.when} is left out, as it has only {items}.\n"
+}
+
+// A ledger usually ends partway through a month, whose few purchases mustn't decide the headline.
+fn ends_thin(months: [RatedMonth], base: YearMonth) -> Bool {
+  if months.size <= 2 { return false }
+  (before, last) = (months[months.size - 2], months[months.size - 1])
+  last.when != base and 2 * last.product_count <= before.product_count
 }
 
 // Words a headline. `ratio` is the later prices over the earlier.

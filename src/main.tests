@@ -1103,3 +1103,15 @@ test "a last month with over half as many items stays in the headline" with scen
     """
   expect_report(rows, "", report)
 }
+
+test "a dozen or a case of cans is refused, and isn't read as one can" with scenarios {
+  with_tool(() => {
+    for size in ["350ml×1ダース", "350ml×1ケース"] {
+      rows = "2024-01-10,beer,350ml,12,2400\n2024-02-10,beer,{size},1,2400\n"
+      expect run_on(rows, "--min-shared 1") == CommandResult {
+        exit_code: 1,
+        stderr: "price-index: line 3: size should be like 500g, 1.5L, 10個 or 45g×3, not \"{size}\"\n",
+      }
+    }
+  })
+}

@@ -1,3 +1,6 @@
+import random
+import ./samples { one_of }
+
 fn shown(text: Str) -> Text? { parse(typed.tidy(text)).map(measure => measure.text()) }
 
 test shown {
@@ -45,5 +48,35 @@ test "two words have the same unit only if they measure the same thing" {
         }
       }
     }
+  }
+}
+
+// From the owner's list, with the other spellings of 個.
+const one_package = """
+  個 こ コ ケ ヶ pc pcs piece pieces 本 缶 袋 枚 玉 食 包 切 丁 連 パック p
+  can cans bottle bottles bag bags pack packs
+  """
+
+fn expect_read_only_if_listed(word: Str) {
+  is_listed = one_package.words().has(typed.tidy(word))
+  for ending in ["", "入", "入り"] {
+    expect shown("350ml×6{word}{ending}") == if is_listed { "2,100 ml" } else { none }
+  }
+}
+
+test "a multipack is read with a listed word, and refused with any other" (seed: u32) {
+  var rng = random.new(seed)
+  listed = one_package.words().list()
+  others = "ダース ケース 箱 組 束 セット dozen case box oz mm g s れ".words().list()
+  for word in listed + others {
+    expect_read_only_if_listed(word)
+    expect_read_only_if_listed(" {word.upper_ascii()}")
+    expect_read_only_if_listed("{word}{one_of(edit rng, listed + others)}")
+  }
+}
+
+test "no other letter, kana or kanji is taken for one package" {
+  for code in 0..0xa000 {
+    if Char.of(u32(code)) is some(c) and unicode.is_letter(c) { expect_read_only_if_listed("{c}") }
   }
 }

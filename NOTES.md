@@ -24,6 +24,7 @@ None.
 15. A discount lowers what I paid for the item that it names, and for no other.
 16. Without `--discounts`, no discount comes off a price, and no run is slower for that option.
 17. Leaving a month out of the headline changes no figure in the table.
+18. A multipack with a word that README.md doesn't list is refused, and never guessed at.
 
 ## Other rules
 - A row with no size, or with zero or negative yen, counts as spending but has no unit price. So a
@@ -33,7 +34,6 @@ None.
 - What a change of size costs or saves is put down to Quantity, unless it's listed as a shrink or the
   item is sold by weight.
 - Sizes and counts have at most three decimal places, and yen have none. A year has four digits.
-- A multipack has its size first, as in `45g×3` or `350ml×6本`. `5箱×150組` is refused as unclear.
 - A heading that's repeated exactly is a mistake, even `category`. `category` beside `費目` is fine.
 - A ledger with any mistake gets no report. Shift JIS is refused, with advice on saving it as UTF-8.
 - Months with no rows aren't listed. A ledger of one month has no index.

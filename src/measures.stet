@@ -35,7 +35,7 @@ pub fn parse(text: Str) -> Measure? {
   // may be the second.
   if not word.is_empty() {
     (part_unit, _) = try parse_unit(word)
-    if each.unit.is_counted() or not part_unit.is_counted() { return none }
+    if each.unit.is_counted() or not part_unit.is_one_package() { return none }
   }
 
   Measure { amount: try times(each.amount, try digits.parse_digits(10)), unit: each.unit }
@@ -71,6 +71,16 @@ fn times(amount: Positive, factor: Int) -> Positive? {
 }
 
 fn Unit.is_counted(self) -> Bool { self is :pieces | :other(_) }
+
+const package_words = """
+  本 缶 袋 枚 玉 食 包 切 丁 連 パック p
+  can cans bottle bottles bag bags pack packs
+  """
+
+// Any other word may stand for several packages, as ダース and ケース do.
+fn Unit.is_one_package(self) -> Bool {
+  self is :pieces or (self is :other(word) and package_words.words().has(word))
+}
 
 pub fn Unit.text(self) -> Str {
   match self {

@@ -18,6 +18,8 @@ test shown {
   "350ml x 6本" => "2,100 ml"
   "150組×5"     => "750 組"
   "25m*12"      => "30,000 cm"
+  "350ml×24"    => "8,400 ml"
+  "1ダース"     => "1 ダース"
 }
 
 test "a size that's unclear is refused" {

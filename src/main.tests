@@ -1115,3 +1115,65 @@ test "a dozen or a case of cans is refused, and isn't read as one can" with scen
     }
   })
 }
+
+test "a fridge is put down to Quantity, and not to Prices" with scenarios {
+  with_tool(() => {
+    expect run_command("", input: example_with("2024-01-15,冷蔵庫,1台,1,150000")).stdout
+      .contains("2024-01  166,393      7    111.2     +11.2%  +152,422    +897  +151,505     +20")
+  })
+}
+
+// The battery's second month is unrated, and the mikan's isn't.
+const one_offs = """
+  2024-01-05,rice,5kg,1,2000
+  2024-01-05,eggs,10個,2,500
+  2024-01-05,milk,1L,4,800
+  2024-02-05,rice,5kg,1,2200
+  2024-02-05,eggs,10個,2,550
+  2024-02-05,milk,1L,4,880
+  2024-04-05,rice,5kg,1,2400
+  2024-04-05,eggs,10個,2,600
+  2024-04-05,milk,1L,4,960
+  2024-02-10,fridge,1台,1,150000
+  2024-02-12,battery,4本,1,440
+  2024-03-20,battery,4本,1,460
+  2024-02-15,mikan,1kg,1,550
+  2024-04-15,mikan,1kg,1,600
+  """
+
+test "an item only counts in Prices if two rated months bought it" with scenarios {
+  report = """
+    Your prices rose 20.0% from 2024-01 to 2024-04.
+
+    Month      Spent  Items    Index  12 months    Change  Prices  Quantity  Other
+    2024-01    3,300      3    100.0                    0       0         0      0
+    2024-02  154,620      6    110.0             +151,320    +380  +150,940      0
+    2024-03      460      1  unrated
+    2024-04    4,560      4    120.0               +1,260    +760      +500      0
+
+    {january_legend}
+    A month is unrated unless it shares at least 3 items with a rated month.
+
+    No package was seen to shrink.
+    """
+  expect_report(one_offs, "", report)
+}
+
+test "--why puts a one-off purchase down to Quantity too" with scenarios {
+  report = """
+    Your prices rose 10.0% from 2024-01 to 2024-02.
+
+    Months    Change  Prices  Quantity  Other
+    1       +151,320    +380  +150,940      0
+
+    Item   Unit  Unit price  Points
+    rice   g         +10.0%   +6.30
+    milk   ml        +10.0%   +2.52
+    eggs   pcs       +10.0%   +1.58
+    mikan  g                  -0.40
+    Total                    +10.00
+
+    Points are parts of the percentage change in your prices.
+    """
+  expect_report(one_offs, "--why 2024-01..2024-02", report)
+}

@@ -237,6 +237,28 @@ test "from any base, the index tells one story and the causes add up" (seed: u32
   }
 }
 
+test "Prices is the index's share of the yen for items that another rated month bought too" (
+  seed: u32,
+) {
+  for rows in [random_ledger(seed, erratic), ledger_of_sizes(seed, erratic)] {
+    rated = findings_for(rows).months.filter(month => month.rated is not none)
+    var yen_by_month = Map.of(rated, month => (month.when, 0))
+    for history in plain.histories(samples.entries(rows)) {
+      by_month = history.purchases.group_by(purchase => plain.month_of(purchase))
+      if by_month.count((when, _) => yen_by_month.has(when)) < 2 { continue }
+      for when, edit yen in yen_by_month {
+        yen += by_month.get(when)?.sum(purchase => Int(purchase.yen)) else 0
+      }
+    }
+
+    for month in rated {
+      Rated { index, causes: of_change } = month.rated else panic("it's rated")
+      yen = F64(yen_by_month.get(month.when) else panic("it's rated"))
+      expect (F64(of_change.prices) - (yen - yen * 100.0 / index)).abs() < 0.501
+    }
+  }
+}
+
 test "a sound ledger gets a report, however odd its rows are" (seed: u32, min_shared: UpTo4) {
   var rng = random.new(seed)
   entries = samples.entries(samples.odd_rows(edit rng))

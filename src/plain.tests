@@ -99,6 +99,6 @@ pub fn baskets(entries: [Entry]) -> List<Basket> {
   by_month.values()
 }
 
-fn month_of(purchase: Purchase) -> YearMonth {
+pub fn month_of(purchase: Purchase) -> YearMonth {
   time.Date.from_day_number(purchase.day).year_month()
 }

@@ -108,6 +108,34 @@ test "the figures are what the monthly report shows, with its base at each earli
   }
 }
 
+// Rows for new items, each in one month. One has the name of an old item, in another unit.
+fn one_off_rows(edit rng: random.Rng, months: [YearMonth]) -> List<Text> {
+  var rows = List<Text>()
+  for (item, unit) in [("a fridge", "台"), ("item 3", "袋"), ("item 35", "g"), ("tv", "個")] {
+    when = months[rng.below(months.size)]
+    for _ in 0..rng.between(1, 4) {
+      yen = [1, 150_000, 9_007_199_254_740_993, Int.max_value()][rng.below(4)]
+      rows.push("{when}-{rng.between(10, 28)},{item},{rng.between(1, 3)}{unit},1,{yen},\n")
+    }
+  }
+
+  rows
+}
+
+test "items that were bought in just one month never change Prices, in either report" (seed: u32) {
+  var rng = random.new(seed)
+  (rows, question) = (random_rows(edit rng), random_question(edit rng))
+  sheet = sheet_of(rows)
+  before = inflation.measure(journal.of(sheet.entries), question.min_shared, none).months
+  with_more = sheet_of(rows + one_off_rows(edit rng, before.map(month => month.when)))
+  after = inflation.measure(journal.of(with_more.entries), question.min_shared, none).months
+  expect after.map(month => month.rated.map(r => (r.index, r.causes.prices, r.causes.other)))
+    == before.map(month => month.rated.map(r => (r.index, r.causes.prices, r.causes.other)))
+
+  found = answer(sheet, question) catch NoRatedPair(_) { return }
+  expect answer(with_more, question).causes.prices == found.causes.prices
+}
+
 test "neither the base nor the order of the rows makes any difference" (seed: u32) {
   var rng = random.new(seed), rows = random_rows(edit rng)
   question = random_question(edit rng)

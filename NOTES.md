@@ -25,6 +25,8 @@ None.
 16. Without `--discounts`, no discount comes off a price, and no run is slower for that option.
 17. Leaving a month out of the headline changes no figure in the table.
 18. A multipack with a word that README.md doesn't list is refused, and never guessed at.
+19. An item that I bought in just one month never changes what's put down to Prices. With `--discounts`,
+    that means a name that I bought in just one month, since a name's units share its discount.
 
 ## Other rules
 - A row with no size, or with zero or negative yen, counts as spending but has no unit price. So a

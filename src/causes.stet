@@ -1,30 +1,31 @@
 // Splits a change in spending into what prices did and what buying more or less did.
 import ./spending { Yen }
 
-// `priced` is the part of `total` that went on purchases with a unit price.
-pub data Spent { total: Yen, priced: Yen }
+// `priced` is the part of `total` that went on purchases with a unit price, and `recurring` is the
+// part of that for products that two rated months bought.
+pub data Spent { total: Yen, priced: Yen, recurring: F64 }
 
-// - `prices` is how much more the month's purchases cost than they would have at the base's prices.
-// - `quantity` is how much more they'd have cost at those prices than the base's purchases did.
+// - `prices` is how much more the month's recurring products cost than at the base's prices.
+// - `quantity` is the rest of the change in spending that has a unit price.
 // - `other` is the change in spending that has no unit price, and so can't be split.
 pub data Causes { prices: Yen, quantity: Yen, other: Yen }
 
 // No household comes near these limits: a trillion yen in a month, and prices that fall to a
 // hundredth or rise ten millionfold.
 pub spec fn is_ordinary(month: Spent, index: F64) -> Bool {
-  0 <= month.priced <= 1_000_000_000_000 and 1.0 <= index <= 1e9
+  0.0 <= month.recurring <= 1e12 and 1.0 <= index <= 1e9
 }
 
 pub spec fn Causes.explain(self, base: Spent, month: Spent, index: F64) -> Bool {
   @prices + @quantity + @other == month.total - base.total
     and @prices + @quantity == month.priced - base.priced
-    and (not is_ordinary(month, index) or is_due_to_prices(@prices, month.priced, index))
+    and (not is_ordinary(month, index) or is_due_to_prices(@prices, month.recurring, index))
 }
 
 // Without `prices`, what was spent is what it would have been at the base's prices, to the yen.
 // Nothing is put down to prices unless they moved, or with the wrong sign.
-spec fn is_due_to_prices(prices: Yen, spent: Yen, index: F64) -> Bool {
-  (F64(prices) - (F64(spent) - F64(spent) * 100.0 / index)).abs() <= 0.6
+spec fn is_due_to_prices(prices: Yen, spent: F64, index: F64) -> Bool {
+  (F64(prices) - (spent - spent * 100.0 / index)).abs() <= 0.6
     and (index < 100.0 or prices >= 0)
     and (index > 100.0 or prices <= 0)
 }
@@ -43,10 +44,9 @@ pub fn of(base: Spent, month: Spent, index: F64) -> Causes? {
   claim if result is some(causes) { causes.explain(base, month, index) }
   claim if is_ordinary(month, index) { result is not none }
 
-  prices = try (F64(month.priced) * (1.0 - 100.0 / index)).round().to_int()
-  spec (spent, share) = (F64(month.priced), 1.0 - 100.0 / index)
+  prices = try (month.recurring * (1.0 - 100.0 / index)).round().to_int()
+  spec (spent, share) = (month.recurring, 1.0 - 100.0 / index)
   proof if is_ordinary(month, index) {
-    prove spent == F64(Int(month.priced)) and 0.0 <= spent <= 1e12
     prove (F64(prices) - (spent - spent * 100.0 / index)).abs() <= 0.6
     prove F64(Yen(prices)) == F64(prices)
     prove if index >= 100.0 { share >= 0.0 }

@@ -1,7 +1,7 @@
-const base_month = Spent { total: 15_000, priced: 10_000 }
+const base_month = Spent { total: 15_000, priced: 10_000, recurring: 10_000.0 }
 
 fn split(total: Yen, priced: Yen, index: F64) -> Causes? {
-  of(base_month, Spent { total, priced }, index)
+  of(base_month, Spent { total, priced, recurring: F64(priced) }, index)
 }
 
 test split {
@@ -13,3 +13,6 @@ test split {
   15_000, 10_000, 103.0 => Causes { prices: 291, quantity: -291, other: 0 }
   15_000, 10_000, 0.0   => none
 }
+
+expect of(base_month, Spent { total: 166_000, priced: 161_000, recurring: 11_000.0 }, 110.0)
+  == Causes { prices: 1000, quantity: 150_000, other: 0 }

@@ -23,11 +23,21 @@ pub data Findings {
 
 pub type Refusal = no_such_base(YearMonth) | unrated_base(YearMonth) | too_large(YearMonth)
 
-spec fn Month.is_explained(self, found: Survey, at: Int, base: YearMonth?) -> Bool {
+spec fn Month.is_explained(
+  self,
+  found: Survey,
+  is_rated: [Bool],
+  at: Int,
+  base: YearMonth?,
+) -> Bool {
   rated = @rated else return true
   0 <= at < found.months.size and any base_at, base_month in found.months {
     base == base_month.when
-      and rated.causes.explain(found.spent(base_at), found.spent(at), rated.index)
+      and rated.causes.explain(
+        found.spent(base_at, is_rated),
+        found.spent(at, is_rated),
+        rated.index,
+      )
   }
 }
 
@@ -70,7 +80,8 @@ pub fn measure(take ledger: Journal, min_shared: MinShared, chosen_base: YearMon
 
   // A rated month's causes explain the change in its spending since the base month.
   claim if succeeds and survey.of(ledger) returns found {
-    every at, month in result.months { month.is_explained(found, at, result.base) }
+    is_rated = result.months.map(month => month.rated is not none)
+    every at, month in result.months { month.is_explained(found, is_rated, at, result.base) }
   }
 
   // If the comparisons of months show no change, the index is flat.
@@ -103,7 +114,9 @@ pub fn measure(take ledger: Journal, min_shared: MinShared, chosen_base: YearMon
   (totals, all_baskets, all_varieties) = (found.months[..], found.baskets[..], found.varieties)
   levels = found.levels(min_shared)
   base = find_base(totals, levels, chosen_base)
-  spent = List.filled_by(totals.size, at => found.spent(at))
+  spent = found.spent_by_month(levels)
+  spec is_rated = levels.map(level => level is not none)
+  base_when = base.map(at => totals[at].when)
   var months = List<Month>()
   for at, total in totals {
     invariant months.size == at
@@ -112,6 +125,8 @@ pub fn measure(take ledger: Journal, min_shared: MinShared, chosen_base: YearMon
         and months[i].spent == totals[i].spent
         and (months[i].rated is none) == (levels[i] is none)
     }
+
+    invariant every i in 0..at { months[i].is_explained(found, is_rated, i, base_when) }
 
     var rated: Rated? = none
     if levels[at] is some(level) and base is some(base_at) and levels[base_at] is some(base_level) {
@@ -128,10 +143,10 @@ pub fn measure(take ledger: Journal, min_shared: MinShared, chosen_base: YearMon
     })
   }
 
-  prove months.map(month => month.rated is not none) == levels.map(level => level is not none)
+  prove months.map(month => month.rated is not none) == is_rated
   Findings {
     months,
-    base: base.map(at => totals[at].when),
+    base: base_when,
     min_shared,
     shrinks: all_varieties.shrinks.sorted_by(shrink => shrink.since),
   }

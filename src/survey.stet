@@ -10,6 +10,7 @@ import ./links { MinShared }
 import ./pairs
 import ./products { Bought, Purchase }
 import ./rating
+import ./recurring
 import ./shrinkage { Shrink }
 import ./varieties { Varieties }
 
@@ -72,10 +73,29 @@ pub fn Survey.levels(self, min_shared: MinShared) -> List<F64?> {
   levels
 }
 
-pub fn Survey.spent(self, at: Int) -> Spent {
+pub spec fn Survey.spent(self, at: Int, is_rated: [Bool]) -> Spent {
   require 0 <= at < @months.size
 
-  Spent { total: @months[at].spent, priced: @baskets[at].spent }
+  Spent {
+    total: @months[at].spent,
+    priced: @baskets[at].spent,
+    recurring: recurring.yen_of(@baskets[at], @baskets, is_rated, @varieties.product_of),
+  }
+}
+
+pub fn Survey.spent_by_month(self, levels: [F64?]) -> List<Spent> {
+  claim result.size == @months.size
+  claim every at, spent in result {
+    identical(spent, @spent(at, levels.map(level => level is not none)))
+  }
+
+  is_rated = levels.map(level => level is not none)
+  recurring_yen = recurring.yen_by_month(@baskets, is_rated, @varieties.product_of)
+  List.filled_by(@months.size, at => Spent {
+    total: @months[at].spent,
+    priced: @baskets[at].spent,
+    recurring: recurring_yen[at],
+  })
 }
 
 spec fn is_unmixed(month: journal.Month, ledger: Journal, all: Varieties) -> Bool {

@@ -77,7 +77,7 @@ pub fn answer(sheet: Sheet, question: Question) -> Answer {
   pairs = rated_pairs(question.periods, found.months, levels)
   if pairs.is_empty() { fail NoRatedPair { periods: question.periods } }
 
-  spending = total_causes(found, pairs)
+  spending = total_causes(found, levels, pairs)
   log_change = pairs.sum(pair => pair.log_change) / F64(pairs.size)
   shares = points.of(log_change, parts_of(found, pairs, question.min_shared, all_products.size))
     else fail Refusal.too_large(found.months[pairs[pairs.size - 1].later].when)
@@ -112,10 +112,11 @@ fn rated_pairs(periods: Periods, months: [journal.Month], levels: [F64?]) -> Lis
 }
 
 // Adds up what the monthly report shows for each later month, with the earlier as its base.
-fn total_causes(found: Survey, pairs: [Pair]) -> Causes {
+fn total_causes(found: Survey, levels: [F64?], pairs: [Pair]) -> Causes {
+  spent = found.spent_by_month(levels)
   var total = Causes { prices: 0, quantity: 0, other: 0 }
   for Pair { earlier, later, log_change } in pairs {
-    rated = inflation.rate(found.spent(earlier), found.spent(later), log_change)
+    rated = inflation.rate(spent[earlier], spent[later], log_change)
       else fail Refusal.too_large(found.months[later].when)
     total.prices += rated.causes.prices
     total.quantity += rated.causes.quantity

@@ -1177,3 +1177,48 @@ test "--why puts a one-off purchase down to Quantity too" with scenarios {
     """
   expect_report(one_offs, "--why 2024-01..2024-02", report)
 }
+
+fn example_with_trial(yen: Int) -> Text {
+  example_with("2023-05-20,ヨーグルト,500g,1,{yen}\n2023-05-27,ヨーグルト,500g,1,{yen}\n")
+}
+
+test "trying a dearer tub doesn't hide the yogurt's shrink" with scenarios {
+  with_tool(() => {
+    expect run_command("", input: example_with_trial(228)).stdout.ends_with("""
+      Since       Item        Was             Became          Unit price
+      2023-06-12  ヨーグルト  450 g for ¥158  400 g for ¥158      +12.5%
+
+      """)
+  })
+}
+
+test "a cheaper tub that was only tried isn't listed as the one that shrank" with scenarios {
+  report = """
+    Your prices rose 11.2% from 2023-01 to 2024-01.
+
+    Month     Spent  Items    Index  12 months  Change  Prices  Quantity   Other
+    2023-01  13,971      6    100.0                  0       0         0       0
+    2023-02  13,560      6    101.0               -411     +57      -704    +236
+    2023-03  11,878      5    102.1             -2,093    +115    -1,137  -1,071
+    2023-04  11,045      5    105.5             -2,926    +300    -1,115  -2,111
+    2023-05  10,431      5    105.5             -3,540    +311      -845  -3,006
+    2023-06  10,075      6    106.9             -3,896    +404      -645  -3,655
+    2023-07  10,148      6    108.1             -3,823    +510      -247  -4,086
+    2023-08  30,945      1  unrated
+    2023-09   9,217      6    107.9             -4,754    +432    -1,021  -4,165
+    2023-10  12,385      5    111.8             -1,586    +880      +920  -3,386
+    2023-11  14,774      6    111.7               +803    +994    +1,934  -2,125
+    2023-12  15,839      6    111.4             +1,868    +944    +1,747    -823
+    2024-01  16,393      6    111.2     +11.2%  +2,422    +897    +1,505     +20
+
+    The index is 100 in 2023-01. Change is the yen spent above that month, in three parts:
+    Prices is from paying more for each unit, Quantity is from buying more, and Other is
+    from entries that have no unit price.
+    A month is unrated unless it shares at least 3 items with a rated month.
+
+    Packages that shrank:
+    Since       Item        Was             Became          Unit price
+    2023-06-12  ヨーグルト  450 g for ¥158  400 g for ¥158      +12.5%
+    """
+  expect_output(example_with_trial(180), "", report)
+}

@@ -4,6 +4,7 @@ import ./products { Product, Purchase }
 import ./shrinkage { Shrink }
 
 const old_stock_days = 31
+const trial_days = 90
 const typical_of = 5
 
 pub fn find(product: Product, purchases: [Purchase]) -> List<Shrink> {
@@ -42,14 +43,18 @@ fn size_changes(product: Product, purchases: [Purchase]) -> List<Shrink> {
     nearest =
       unreplaced.find_min_by(earlier => (not earlier.gives_way_to(run), earlier.size_ratio(run)))
     if nearest is some(at) and unreplaced[at].gives_way_to(run) {
-      replaced = unreplaced.remove(at)
-      changes.push(Shrink {
+      change = Shrink {
         label: product.label,
         unit: product.unit,
         since: time.Date.from_day_number(run.first_day()),
-        before: typical(replaced.purchases.last_items(typical_of)),
+        before: typical(unreplaced[at].purchases.last_items(typical_of)),
         after: typical(run.purchases.first_items(typical_of)),
-      })
+      }
+
+      is_listed = shrinkage.is_quiet_shrink(change.before, change.after)
+      was_only_tried = not is_listed and run.last_day() - run.first_day() <= trial_days
+      if not was_only_tried { _ = unreplaced.remove(at) }
+      changes.push(change)
     }
 
     unreplaced.push(run)

@@ -119,3 +119,41 @@ test "what shrank or is weighed doesn't depend on the counts, or on the scale of
     expect verdict(packages, rng.between(1, 999), ones) == whole
   }
 }
+
+// Rows of ham in one size and at one price, on these days.
+fn rows_on(days: [Int], grams: Int, yen: Int) -> Text {
+  days.map(day => "{time.Date.from_day_number(20_000 + day)},ham,{grams}g,1,{yen}\n").join("")
+}
+
+fn sizes_found_in(rows: Str) -> List<Text> {
+  found_in(rows).map(shrink => samples.sizes_of(shrink))
+}
+
+test "larger sizes that were only tried never hide a shrink, whenever they were tried" (seed: u32) {
+  var rng = random.new(seed)
+  var rows = rows_on(List.filled_by(10, at => 10 * at), 450, 158)
+    + rows_on(List.filled_by(10, at => 300 + 10 * at), 400, 158)
+  expected = found_in(rows)
+  expect expected.size == 1
+
+  // Each costs as much for a gram as the old size, so none can be a shrink of another.
+  for grams in [675, 900, 1125] {
+    (first, span) = (rng.between(1, 400), if rng.chance(0.3) { 90 } else { rng.between(0, 90) })
+    rows.add(rows_on([first, first + span], grams, 158 * grams / 450))
+  }
+
+  expect found_in(rows) == expected
+}
+
+test "a size that was bought over more than 90 days replaced the old one for good" {
+  (days, was) = each((90, 450), (91, 500))
+  rows =
+    rows_on([0, 10], 450, 158) + rows_on([20, 20 + days], 500, 180) + rows_on([200, 210], 400, 158)
+  expect sizes_found_in(rows) == ["{was} g > 400 g"]
+}
+
+test "a smaller size can be only tried too, unless it's listed, and the nearest still wins" {
+  expect found("500g@200 500g@200 300g@120 300g@120 450g@200 450g@200") == "500 g > 450 g"
+  expect found("500g@200 500g@200 300g@200 300g@200 450g@200 450g@200") == "500 g > 300 g"
+  expect found("450g@158 450g@158 500g@200 500g@200 480g@200 480g@200") == "500 g > 480 g"
+}

@@ -49,6 +49,8 @@ None.
   31 days after the new one first is. The new one has to be first bought, and last bought, on later days
   than the old. Of two that are equally near, the one that was bought first is replaced. A size that was
   bought on just one day is ignored, unless that's the item's first or last day.
+- A size is replaced only once, except by one that was only tried, as README.md says. That goes by whether
+  the new size is listed as what another shrank to. It may still shrink, or be replaced, itself.
 - The new size is listed if it's smaller and dearer for each unit, and either the package costs no less
   or it lost at most a quarter. Each price is the median of the five purchases nearest the change.
 - An item is taken to be sold by weight, and never listed as shrunk, if under a quarter of its purchases

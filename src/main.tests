@@ -1222,3 +1222,37 @@ test "a cheaper tub that was only tried isn't listed as the one that shrank" wit
     """
   expect_output(example_with_trial(180), "", report)
 }
+
+test "a size that was bought for months replaces the old one, and can then shrink" with scenarios {
+  var rows = ""
+  for month in 1..=9 {
+    tub = if month <= 2 { "450g,1,158" } else if month <= 7 { "500g,1,200" } else { "470g,1,200" }
+    for staple in ["rice,5kg,1,2000", "eggs,10個,1,250", "tofu,300g,1,80"] {
+      rows.add("2024-0{month}-01,{staple}\n")
+    }
+
+    rows.add("2024-0{month}-10,yogurt,{tub}\n")
+  }
+
+  report = """
+    Your prices rose 0.3% from 2024-01 to 2024-09.
+
+    Month    Spent  Items  Index  12 months  Change  Prices  Quantity  Other
+    2024-01  2,488      4  100.0                  0       0         0      0
+    2024-02  2,488      4  100.0                  0       0         0      0
+    2024-03  2,530      4   99.9                +42      -3       +45      0
+    2024-04  2,530      4   99.9                +42      -3       +45      0
+    2024-05  2,530      4   99.9                +42      -3       +45      0
+    2024-06  2,530      4   99.9                +42      -3       +45      0
+    2024-07  2,530      4   99.9                +42      -3       +45      0
+    2024-08  2,530      4  100.3                +42      +7       +35      0
+    2024-09  2,530      4  100.3                +42      +7       +35      0
+
+    {january_legend}
+
+    Packages that shrank:
+    Since       Item    Was             Became          Unit price
+    2024-08-10  yogurt  500 g for ¥200  470 g for ¥200       +6.4%
+    """
+  expect_report(rows, "", report)
+}

@@ -12,6 +12,9 @@ pub data Shrink { label: Text, unit: Unit, since: time.Date, before: Purchase, a
 // Shops go on selling old stock for about this long after a new size arrives.
 const old_stock_days = 31
 
+// A new size that's bought for no longer than this, and isn't a shrink, was only tried.
+const trial_days = 90
+
 // A size's typical price is the median of this many purchases, so that one sale doesn't count.
 const typical_of = 5
 
@@ -133,8 +136,13 @@ fn Run.gives_way_to(self, next: Run) -> Bool {
     and @size_ratio(next) <= 2.0
 }
 
+// `before` and `after` are typical purchases of the nearest old size, and of this one.
+fn Run.was_only_tried(self, before: Purchase, after: Purchase) -> Bool {
+  @last_day - @first_day <= trial_days and not is_quiet_shrink(before, after)
+}
+
 // Pairs each size with the one that it replaced, whether it's smaller or not. If several were on
-// sale, that's the nearest.
+// sale, that's the nearest. A size that was only tried replaces none, though it can be replaced.
 fn size_changes(product: Product, purchases: [Purchase]) -> List<Shrink> {
   claim each_size_is_new(result)
   claim every change in result { change.is_of(product, purchases) }
@@ -157,14 +165,13 @@ fn size_changes(product: Product, purchases: [Purchase]) -> List<Shrink> {
     nearest =
       unreplaced.find_min_by(earlier => (not earlier.gives_way_to(run), earlier.size_ratio(run)))
     if nearest is some(at) and unreplaced[at].gives_way_to(run) {
-      replaced = unreplaced.remove(at)
-      changes.push(Shrink {
-        label: product.label,
-        unit: product.unit,
-        since: time.Date.from_day_number(run.first_day),
-        before: typical(replaced.last_few(purchases)),
-        after: typical(run.first_few(purchases)),
-      })
+      before = typical(unreplaced[at].last_few(purchases))
+      after = typical(run.first_few(purchases))
+      if not run.was_only_tried(before, after) {
+        _ = unreplaced.remove(at)
+        since = time.Date.from_day_number(run.first_day)
+        changes.push(Shrink { label: product.label, unit: product.unit, since, before, after })
+      }
     }
 
     unreplaced.push(run)

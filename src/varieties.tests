@@ -29,8 +29,13 @@ test "a package that shrank continues its old size, however often it shrinks" {
 
 test "a size that replaces another without being listed starts afresh" {
   expect sizes("500g@200 500g@200 450g@180 450g@180") == "450 450 | 500 500"
+  expect sizes("500g@200 500g@200 450g@200 450g@200 {"480g@250 ".repeat(6)}430g@250")
+    == "480 480 480 480 480 480 430 | 500 500 450 450"
+}
+
+test "a size that was only tried stays apart, and the old size's shrinks go on" {
   expect sizes("500g@200 500g@200 450g@200 450g@200 480g@250 480g@250 430g@250")
-    == "480 480 430 | 500 500 450 450"
+    == "480 480 | 500 500 450 450 430"
 }
 
 test "weighed goods are one variety" { expect sizes("312g@400 290g@390 505g@700") == "312 290 505" }

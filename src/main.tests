@@ -1256,3 +1256,35 @@ test "a size that was bought for months replaces the old one, and can then shrin
     """
   expect_report(rows, "", report)
 }
+
+test "キロ, wave dashes, zero-width spaces and cubic meters are all compared" with scenarios {
+  rows = """
+    2024-01-05,米,5kg,1,2000
+    2024-01-05,お〜いお茶,2L,2,300
+    2024-01-05,ビール,350ml×6缶,1,1200
+    2024-01-05,納豆,45g×3パック,1,100
+    2024-01-25,ガス,20㎥,1,4000
+    2024-02-05,米,5キロ,1,2400
+    2024-02-05,お～いお茶,2L,2,330
+    2024-02-05,ビール,350ml×6本,1,1260
+    2024-02-05,納\u{200b}豆,45g×3,1,108
+    2024-02-25,ガス,25m3,1,5300
+    """
+  report = """
+    Your prices rose 9.5% from 2024-01 to 2024-02.
+
+    Months  Change  Prices  Quantity  Other
+    1       +1,798    +815      +983      0
+
+    Item        Unit  Unit price  Points
+    米          g         +20.0%   +4.95
+    ガス        m3         +6.0%   +3.32
+    ビール      ml         +5.0%   +0.75
+    お〜いお茶  ml        +10.0%   +0.37
+    納豆        g          +8.0%   +0.10
+    Total                          +9.49
+
+    Points are parts of the percentage change in your prices.
+    """
+  expect_report(rows, "--why 2024-01..2024-02", report)
+}

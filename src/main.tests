@@ -1,5 +1,7 @@
 // These tests run the real main on a simulated machine.
+import random
 import server/scenarios { CommandResult, run_command }
+import ./samples { one_of }
 
 const header = "date,item,size,count,yen\n"
 
@@ -1287,4 +1289,67 @@ test "キロ, wave dashes, zero-width spaces and cubic meters are all compared" 
     Points are parts of the percentage change in your prices.
     """
   expect_report(rows, "--why 2024-01..2024-02", report)
+}
+
+// Each is an item, its category and the ways to write its size.
+const spelled: List<(Str, Str, Str)> = [
+  ("米", "主食", "5kg|5キロ|5ｷﾛ|5000g|2.5キロ×2袋"),
+  ("お~いお茶", "飲み物~", "2L"),
+  ("gas bill", "光熱", "20m3|20㎥|20m³|20 M3|２０ｍ３"),
+  ("ガーゼ", "", "3m2|3㎡|3m²|1.5㎡×2枚"),
+]
+
+// Uses any wave dash, and puts zero-width spaces anywhere, even beside a blank or a voicing mark.
+fn respelled(edit rng: random.Rng, name: Str) -> Text {
+  var written = ""
+  for c in " {name.replace("ガ", "ｶﾞ")} ".char_list() {
+    written.add(one_of(edit rng, ["", "", "", "\u{200b}", "\u{feff}"]))
+    if c == '~' { written.add(one_of(edit rng, ["~", "〜", "～"])) } else { written.push_char(c) }
+  }
+
+  written
+}
+
+// The first month's names are always plain, since those are the ones that are shown.
+fn ledger_spelled(prices: random.Rng, edit rng: random.Rng, is_plain: Bool) -> Text {
+  var text = "item,date,size,count,yen,category\n", yen = copy prices
+  for month in 1..=4 {
+    for (item, category, sizes) in spelled {
+      [bought, discounted, kind] = [item, item, category].map(name => if is_plain or month == 1 {
+        "{name}"
+      } else {
+        respelled(edit rng, name)
+      }) else panic("there are three")
+
+      size = if is_plain { sizes.cut('|').0 } else { one_of(edit rng, sizes.split('|').list()) }
+      text.add("{bought},2024/{month}/1,{size},1,{yen.between(500, 900)},{kind}\n")
+      text.add("{discounted},2024/{month}/1,,,-{yen.between(1, 99)},\n")
+    }
+  }
+
+  text
+}
+
+test "no report depends on how a name or a unit is spelled" with scenarios {
+  with_tool(() => {
+    for seed in 0..30 {
+      var rng = random.new(seed)
+      plain = ledger_spelled(random.new(seed), edit rng, is_plain: true)
+      varied = ledger_spelled(random.new(seed), edit rng, is_plain: false)
+      for arguments in ["", "--discounts", "--why 2024-01..2024-04 --discounts"] {
+        report = run_command(arguments, input: plain)
+        expect report.exit_code == 0
+        expect run_command(arguments, input: varied) == report
+      }
+    }
+  })
+}
+
+test "a name of nothing but zero-width spaces is blank" with scenarios {
+  with_tool(() => {
+    for yen in [200, 0] {
+      refused = run_on("2024-01-05,milk,1L,1,200\n2024-01-05,\u{200b} \u{feff},1L,1,{yen}\n")
+      expect refused.exit_code == 1 and refused.stderr.contains("line 3: item")
+    }
+  })
 }

@@ -12,6 +12,9 @@ test shown {
   "1.8ℓ"        => "1,800 ml"
   "1,000cc"     => "1,000 ml"
   "10個入り"    => "10 pcs"
+  "5キロ"       => "5,000 g"
+  "20㎥"        => "20 m3"
+  "1.5m²"       => "1.5 m2"
   "6枚"         => "6 枚"
   "1 box"       => "1 box"
   "45g×3"       => "135 g"
@@ -26,15 +29,18 @@ test "a size that's unclear is refused" {
   expect shown(each("", "500", "g", "0g", "-1g", "1,5kg", "1/2個", "2-3個", "約300g")) is none
   expect shown(each("3×45g", "2個×500g", "45g×", "45g×0", "45g×1.5", "45g×3×2")) is none
   expect shown(each("5箱×150組", "10個×2パック", "45g×1.5個")) is none
+  expect shown(each("20m4", "20m33", "1m2m", "2m×3m2", "100g×2キロ")) is none
   expect shown("9223372036854775kg") is none
 }
 
 test "two words have the same unit only if they measure the same thing" {
   kinds: List<List<Text>> = [
-    ["g", "kg", "グラム", "キログラム"],
+    ["g", "kg", "グラム", "キログラム", "キロ"],
     ["ml", "cc", "l", "ミリリットル", "リットル"],
     ["cm", "m", "メートル"],
     ["個", "こ", "コ", "ケ", "ヶ", "pc", "pcs", "piece", "pieces"],
+    ["m2"],
+    ["m3"],
     ["袋"],
     ["本"],
     ["パック"],

@@ -172,6 +172,12 @@ test "a cell that's nearly in its commonest form is read or refused as the plain
   sizes = "0g|05g|5|5 g|5g\u{0}|65kg|66kg|65535g|65536g|5.0g|1.5kg|5０g|5g×3|5gx3|5g*0|5㎏|1234567g"
   expect_each_read_plainly("2023/2/2,ham,", sizes, ",1,{yen}")
   expect_each_read_plainly("2023/2/2,ham,", "5gx3p|5gx3q|5gx3本|5gx3箱|5g×1ダース", ",1,{yen}")
+  expect_each_read_plainly(
+    "2023/2/2,ham,",
+    "5キロ|66キロ|20m3|20㎥|20m³|2²m2|20m4|5m2x3",
+    ",1,{yen}",
+  )
+  expect_each_read_plainly("2023/2/2,", "\u{200b}|\u{feff}|h\u{200b}am", ",5g,1,{yen}")
   expect_each_read_plainly("2023/2/2,ham,5g,", "|0|9|:|/|10|1 ", ",{yen}")
   amounts = "|-|-0|--1|+1|007|2097151|2097152|-123456|-1234567|12345678|123456789"
   for size in ["5g", ""] {

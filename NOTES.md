@@ -36,6 +36,8 @@ None.
 - What a change of size costs or saves is put down to Quantity, unless it's listed as a shrink or the
   item is sold by weight.
 - Sizes and counts have at most three decimal places, and yen have none. A year has four digits.
+- Categories and discounts are matched by name just as items are. The zero-width spaces are U+200B and U+FEFF,
+  and a name with nothing else in it is blank. In a size, a date or a number, they're a mistake.
 - A heading that's repeated exactly is a mistake, even `category`. `category` beside `費目` is fine.
 - A ledger with any mistake gets no report. Shift JIS is refused, with advice on saving it as UTF-8.
 - Months with no rows aren't listed. A ledger of one month has no index.

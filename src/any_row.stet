@@ -180,7 +180,7 @@ fn count_in(cell: [u8]) -> Positive? {
 
 fn label_in(item: [u8]) -> Str? {
   name = unicode.trim(try item.utf8())
-  if name.is_empty() { none } else { name }
+  if typed.is_blank_name(name) { none } else { name }
 }
 
 pub fn label(item: [u8]) -> Str { label_in(item) else fail GaveUp {} }

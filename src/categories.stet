@@ -20,7 +20,7 @@ pub fn of(entries: [Entry], cells: [Text], all: [Product], rated: Set<YearMonth>
   var by_spelling = Map<Str, Map<(Str, Str), Yen>>()
   for at, entry in entries {
     goods = entry.goods else continue
-    if entry.yen <= 0 or cells[at].is_empty() { continue }
+    if entry.yen <= 0 or typed.is_blank_name(cells[at]) { continue }
     edit by_product = by_spelling.get_or_insert(cells[at], Map())
     if rated.has(entry.date.year_month()) {
       by_product.get_or_insert((goods.item[..], goods.size.unit.text()), 0) += entry.yen
@@ -30,7 +30,7 @@ pub fn of(entries: [Entry], cells: [Text], all: [Product], rated: Set<YearMonth>
   var labels = Map<Text, Str>(), spent = Map<(Str, Str), Map<Text, Yen>>()
   labels[no_category] = no_category
   for spelling, by_product in by_spelling {
-    name = typed.tidy(spelling)
+    name = typed.name(spelling)
     if not labels.has(name) { labels[name] = spelling }
     for product, yen in by_product {
       spent.get_or_insert(product, Map()).get_or_insert(name, 0) += yen

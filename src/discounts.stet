@@ -10,7 +10,7 @@ import ./typed
 type Occasion = (time.Date, Text)
 
 spec fn key_of(entry: Entry) -> Occasion {
-  (entry.date, if entry.goods is some(goods) { goods.item } else { typed.tidy(entry.label) })
+  (entry.date, if entry.goods is some(goods) { goods.item } else { typed.name(entry.label) })
 }
 
 spec fn is_purchase(entry: Entry) -> Bool { entry.goods is not none and entry.yen > 0 }
@@ -165,7 +165,7 @@ fn collect(edit days: Map<Occasion, Day>, edit entries: [Entry]) {
     }
 
     if entry.goods is not none or entry.yen >= 0 { continue }
-    edit day = days.get((entry.date, typed.tidy(entry.label))) else continue
+    edit day = days.get((entry.date, typed.name(entry.label))) else continue
     used = min(-Yen(entry.yen), day.paid - day.off)
     entry.yen = Int(entry.yen + used)
     day.off += used

@@ -114,7 +114,7 @@ test "each purchase is within a yen of its share of its own item's discounts, an
     expect now == Entry { ..was, yen: now.yen }
 
     is_alike = written.entries.map(
-      other => other.date == was.date and typed.tidy(other.label) == typed.tidy(was.label)
+      other => other.date == was.date and typed.name(other.label) == typed.name(was.label)
     )
     var paid: Yen = 0, off: Yen = 0, moved: Yen = 0
     for other_at, other in written.entries {

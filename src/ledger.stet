@@ -129,9 +129,9 @@ fn Row.entry(self, every_label: Bool) -> Entry {
 }
 
 fn Row.goods(self, label: Str) -> Goods {
-  if label.is_empty() { fail @mistake(:item) }
+  if typed.is_blank_name(label) { fail @mistake(:item) }
   size = measures.parse(typed.tidy(@cell(:size))) else fail @mistake(:size)
   count_text = if @cell(:count).is_empty() { "1" } else { @cell(:count) }
   count = typed.positive(typed.tidy(count_text)) else fail @mistake(:count)
-  Goods { item: typed.tidy(label), size, count }
+  Goods { item: typed.name(label), size, count }
 }

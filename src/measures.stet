@@ -3,7 +3,14 @@ import unicode
 import ./typed { Number, Positive }
 
 // A unit that can't be converted, such as 袋 (bags) or 枚 (slices), is only equal to itself.
-pub type Unit = grams | milliliters | centimeters | pieces | other(Word)
+pub type Unit =
+  | grams
+  | milliliters
+  | centimeters
+  | square_meters
+  | cubic_meters
+  | pieces
+  | other(Word)
 
 // No two units have the same text, and none has a space in it.
 type Word = Text where not it.has(' ') and conversion(it) is none
@@ -13,11 +20,13 @@ pub data Measure { amount: Positive, unit: Unit }
 // Returns the unit that a word is converted to, and how many of those it stands for.
 table conversion(word: Str) -> (Unit, Int)? {
   "g" or "グラム"                      => (:grams, 1)
-  "kg" or "キログラム"                 => (:grams, 1000)
+  "kg" or "キログラム" or "キロ"       => (:grams, 1000)
   "ml" or "cc" or "ミリリットル"       => (:milliliters, 1)
   "l" or "リットル"                    => (:milliliters, 1000)
   "cm"                                 => (:centimeters, 1)
   "m" or "メートル"                    => (:centimeters, 100)
+  "m2"                                 => (:square_meters, 1)
+  "m3"                                 => (:cubic_meters, 1)
   "個" or "こ" or "コ" or "ケ" or "ヶ" => (:pieces, 1)
   "pc" or "pcs" or "piece" or "pieces" => (:pieces, 1)
   else                                 => none
@@ -62,8 +71,9 @@ fn parse_single(text: Str) -> Measure? {
 
 fn parse_unit(text: Str) -> (Unit, Int)? {
   word = text.trim().trim_suffix("入り").trim_suffix("入")
+  if conversion(word) is some(known) { return known }
   if word.is_empty() or not word.char_list().all(c => unicode.is_letter(c)) { return none }
-  conversion(word) else (:other(word), 1)
+  (:other(word), 1)
 }
 
 fn times(amount: Positive, factor: Int) -> Positive? {
@@ -87,6 +97,8 @@ pub fn Unit.text(self) -> Str {
     :grams => "g"
     :milliliters => "ml"
     :centimeters => "cm"
+    :square_meters => "m2"
+    :cubic_meters => "m3"
     :pieces => "pcs"
     :other(word) => word
   }

@@ -37,7 +37,7 @@ pub spec fn are_distinct(all: [Product]) -> Bool {
   }
 }
 
-pub spec fn name_for(label: Str, unit: Unit) -> Name { Name { item: typed.tidy(label), unit } }
+pub spec fn name_for(label: Str, unit: Unit) -> Name { Name { item: typed.name(label), unit } }
 
 // What some purchases of one product add up to. `millionths` is of the product's unit.
 //

@@ -110,7 +110,7 @@ fn without_repeats(lists: [Spellings]) -> (List<Unique>, List<List<u32>>) {
       number = seen.get_or_insert(spelling, u32(uniques.size))
       if number == uniques.size {
         (unit, some(label)) = spelling.cut(' ') else panic("a space follows the unit")
-        uniques.push(Unique { item: typed.tidy(label), label, unit, first_seen: (position, at) })
+        uniques.push(Unique { item: typed.name(label), label, unit, first_seen: (position, at) })
         prove uniques[number].name() == list.names[at] and uniques[number].is_sound()
         spec names += [list.names[at]]
       }

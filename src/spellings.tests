@@ -13,7 +13,7 @@ test "spellings merge as a plain sort would merge them, however alike they begin
     units: List<Unit> = [:grams, :milliliters, :centimeters, :pieces, :other("枚")]
     (unit, list) = (units[rng.below(units.size)], rng.below(lists.size))
     number = lists[list].add(label, unit, position)
-    added.push((list, number, Product { item: typed.tidy(label), label, unit }))
+    added.push((list, number, Product { item: typed.name(label), label, unit }))
   }
 
   (merged, positions) = merge(lists)

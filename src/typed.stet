@@ -1,4 +1,4 @@
-// Reads numbers and dates as people in Japan type them.
+// Reads names, numbers and dates as people in Japan type them.
 import time
 import unicode
 
@@ -15,6 +15,26 @@ pub fn tidy(cell: Str) -> Text {
     unicode.name_key(unicode.nfkc(cell))
   }
 }
+
+// Tidies the name of an item or a category, so that two are equal just if they're the same name.
+pub fn name(cell: Str) -> Text {
+  if has_ordinary_forms(cell) { return tidy(cell) }
+  var visible = ""
+  for c in cell.chars {
+    // Tidying turns the full-width ～ into ~, but not the wave dash.
+    if not is_zero_width(c) {
+      visible.push_char(if c == '〜' { '~' } else { c })
+    }
+  }
+
+  tidy(visible)
+}
+
+pub fn is_blank_name(cell: Str) -> Bool {
+  unicode.split_prefix_where(cell, c => c.is_space() or is_zero_width(c)).1.is_empty()
+}
+
+fn is_zero_width(c: Char) -> Bool { c is '\u{200b}' | '\u{feff}' }
 
 // ASCII, full-width kana and the usual kanji have no other forms, and none joins with the one
 // before.

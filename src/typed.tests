@@ -13,6 +13,13 @@ test "a cell with ordinary forms is tidied just as any other would be" {
   }
 }
 
+test name {
+  "お〜いお茶"                => "お~いお茶"
+  "お～いお茶"                => "お~いお茶"
+  "おーいお茶"                => "おーいお茶"
+  "\u{200b} Soy\u{feff} Milk" => "soy milk"
+}
+
 test positive {
   "2"                   => 2
   "0.125"               => 0.125

@@ -8,7 +8,7 @@ spec fn start_of(entries: [Entry], at: Int) -> Int {
 pub spec fn spells(spelling: [u8], name: Name) -> Bool {
   opaque
   (unit, some(label)) = spelling.cut(' ') else return false
-  unit == name.unit.text() and is_utf8(label) and typed.tidy(label) == name.item
+  unit == name.unit.text() and is_utf8(label) and typed.name(label) == name.item
 }
 
 pub proof fn spelling_names_its_product(label: Str, unit: Unit) {

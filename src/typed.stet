@@ -18,7 +18,7 @@ pub fn tidy(cell: Str) -> Text {
 
 // Tidies the name of an item or a category, so that two are equal just if they're the same name.
 pub fn name(cell: Str) -> Text {
-  if has_ordinary_forms(cell) { return tidy(cell) }
+  if has_ordinary_forms(cell) { return cell.trim().lower_ascii() }
   var visible = ""
   for c in cell.chars {
     // Tidying turns the full-width ～ into ~, but not the wave dash.

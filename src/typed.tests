@@ -9,7 +9,10 @@ test "a cell with ordinary forms is tidied just as any other would be" {
   for code in 0..0xa000 {
     c = Char.of(u32(code)) else continue
     cell = " か{c}A {c}"
-    if has_ordinary_forms(cell) { expect tidy(cell) == unicode.name_key(unicode.nfkc(cell)) }
+    if has_ordinary_forms(cell) {
+      expect tidy(cell) == unicode.name_key(unicode.nfkc(cell))
+      expect name(cell) == tidy(cell) and not cell.contains("〜") and not is_zero_width(c)
+    }
   }
 }
 

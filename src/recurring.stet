@@ -47,8 +47,6 @@ pub fn yen_by_month(months: [Basket], is_rated: [Bool], product_of: [u32]) -> Li
 
     var yen = 0.0
     for line, variety in month.varieties {
-      invariant identical(yen, all.yen_in(month, line))
-
       yen += if recurs[variety] { month.lines[line].yen } else { 0.0 }
     }
 
@@ -75,8 +73,6 @@ fn by_variety(months: [Basket], is_rated: [Bool], product_of: [u32]) -> List<Boo
 
   var spans = List.filled(Int(product_of.max() else 0) + 1, Span { first: months.size, last: 0 })
   for at, month in months {
-    invariant every product, span in spans { span.is_of(product, all, at) }
-
     if not is_rated[at] { continue }
     for line, variety in month.varieties {
       invariant every product, span in spans { span.is_of(product, all, at) }

@@ -1,4 +1,4 @@
-const header = "date,item,size,count,yen\n"
+import ./samples { header }
 
 fn day(text: Str) -> time.Date { time.Date.parse(text) else panic("that's a date") }
 

@@ -1,18 +1,11 @@
 // These tests run the real main on a simulated machine.
 import random
 import server/scenarios { CommandResult, run_command }
+import ./end_to_end/ledgers { categorized, example_with, one_offs, staples, three_years }
+import ./end_to_end/tool {
+  expect_output, expect_refusal, expect_report, headline, january_legend, run_on, with_tool,
+}
 import ./samples { one_of }
-
-const header = "date,item,size,count,yen\n"
-
-fn run_on(rows: Str, arguments: Str = "") -> CommandResult {
-  run_command(arguments, input: "{header}{rows}")
-}
-
-fn with_tool(scene: fn()) {
-  ledger_file = "{header}2024-01-05,milk,1L,1,210\n"
-  scenarios.run(main, autostart: false, files: [("ledger.csv", ledger_file.bytes)], scene)
-}
 
 test "months are added up in order, with discounts and rows that have no size" with scenarios {
   rows = """
@@ -67,23 +60,6 @@ test "the ledger can be a file" with scenarios {
   })
 }
 
-// Three staples, at a percentage of their first prices.
-fn staples(month: Str, percent: Int) -> Text {
-  """
-    {month}-05,rice,5kg,1,{20 * percent}
-    {month}-05,milk,1L,4,{8 * percent}
-    {month}-05,eggs,10個,1,{2 * percent}
-
-    """
-}
-
-fn three_years() -> Text {
-  staples("2022-01", 100)
-    + staples("2023-01", 110)
-    + staples("2024-01", 121)
-    + "2023-08-01,milk,1L,1,900\n2024-01-20,rice,5kg,1,2420\n2023-01-31,coupon,,,-100\n"
-}
-
 test "the report separates prices from buying more, and leaves a thin month unrated"
     with scenarios {
   with_tool(() => {
@@ -106,8 +82,6 @@ test "the report separates prices from buying more, and leaves a thin month unra
       """
   })
 }
-
-fn headline(rows: Str, arguments: Str = "") -> Text { run_on(rows, arguments).stdout.lines()[0] }
 
 test "the headline says which way prices went, from the base" with scenarios {
   with_tool(() => {
@@ -176,23 +150,6 @@ test "a month is compared with the same month a year before, if that's rated" wi
     expect report.contains("2023-01  3,000      3    100.0       0.0%       0")
     expect report.contains("2024-01  2,850      3     95.0      -5.0%    -150")
     expect report.contains("2024-02  2,850      3     95.0               -150")
-  })
-}
-
-const january_legend = """
-  The index is 100 in 2024-01. Change is the yen spent above that month, in three parts:
-  Prices is from paying more for each unit, Quantity is from buying more, and Other is
-  from entries that have no unit price.
-  """
-
-fn expect_report(rows: Str, arguments: Str, report: Str) {
-  expect_output("{header}{rows}", arguments, report)
-}
-
-fn expect_output(ledger_text: Str, arguments: Str, report: Str) {
-  with_tool(() => {
-    expect run_command(arguments, input: ledger_text)
-      == CommandResult { exit_code: 0, stdout: "{report}\n" }
   })
 }
 
@@ -449,12 +406,6 @@ test "--why compares two years on the months that are rated in both" with scenar
   })
 }
 
-fn expect_refusal(rows: Str, arguments: Str, option: Str) {
-  refused = run_on(rows, arguments)
-  expect (refused.exit_code, refused.stdout) == (2, "")
-  expect refused.stderr.lines()[0].contains(option)
-}
-
 test "--why needs two periods in order, with a pair of rated months" with scenarios {
   with_tool(() => {
     for periods in ["", "2022", "2022..2023-01", "2023..2022", "2023-01..2023-01", "2021..2022"] {
@@ -675,30 +626,6 @@ test "with steady prices, --why lists no items" with scenarios {
     """
   expect_report(rows, "--why 2024-01..2024-02", report)
 }
-
-const categorized = """
-  date,item,size,count,yen,費目
-  2024-01-10,米,5kg,1,2000,主食
-  2024-01-10,パン,6枚,4,600,主食
-  2024-01-10,牛乳,1L,5,1000,乳製品
-  2024-01-10,ヨーグルト,450g,2,316,乳製品
-  2024-01-10,みかん,1kg,2,1000,
-  2024-01-10,電気,,,9000,光熱
-  2024-02-10,米,5kg,1,2200,主食
-  2024-02-10,パン,6枚,2,300,菓子
-  2024-02-10,牛乳,1L,5,1050,乳製品
-  2024-02-10,ヨーグルト,450g,2,316,
-  2024-02-10,みかん,1kg,2,1300,
-  2024-02-10,電気,,,9500,光熱
-  2024-03-10,パン,6枚,30,4800,菓子
-  2024-03-10,ホテル,,,20000,旅行
-  2024-04-10,米,5kg,1,2600,主食
-  2024-04-10,パン,6枚,4,680,主食
-  2024-04-10,牛乳,1L,6,1140,乳製品
-  2024-04-10,ヨーグルト,400g,3,474,
-  2024-04-10,電気,,,7000,光熱
-  2024-04-10,値引,,,-100,主食
-  """
 
 test "--why adds up the points by category, if the ledger has that column" with scenarios {
   report = """
@@ -1018,10 +945,6 @@ test "--discounts takes no value, and everything else is refused in the same wor
   })
 }
 
-const example: [u8] = embed "../example.csv"
-
-fn example_with(rows: Str) -> Text { "{example.utf8_lossy()}{rows}" }
-
 test "one shopping trip in a new month doesn't decide the headline" with scenarios {
   trip = """
     2024-02-01,牛乳,1L,1,168
@@ -1124,24 +1047,6 @@ test "a fridge is put down to Quantity, and not to Prices" with scenarios {
       .contains("2024-01  166,393      7    111.2     +11.2%  +152,422    +897  +151,505     +20")
   })
 }
-
-// The battery's second month is unrated, and the mikan's isn't.
-const one_offs = """
-  2024-01-05,rice,5kg,1,2000
-  2024-01-05,eggs,10個,2,500
-  2024-01-05,milk,1L,4,800
-  2024-02-05,rice,5kg,1,2200
-  2024-02-05,eggs,10個,2,550
-  2024-02-05,milk,1L,4,880
-  2024-04-05,rice,5kg,1,2400
-  2024-04-05,eggs,10個,2,600
-  2024-04-05,milk,1L,4,960
-  2024-02-10,fridge,1台,1,150000
-  2024-02-12,battery,4本,1,440
-  2024-03-20,battery,4本,1,460
-  2024-02-15,mikan,1kg,1,550
-  2024-04-15,mikan,1kg,1,600
-  """
 
 test "an item only counts in Prices if two rated months bought it" with scenarios {
   report = """

@@ -11,8 +11,10 @@ import ./plain { History }
 import ./shrinkage { Shrink }
 import ./varieties { Varieties }
 
+pub const header = "date,item,size,count,yen\n"
+
 // Reads rows of date, item, size, count and yen.
-pub fn entries(rows: Str) -> List<Entry> { ledger.parse("date,item,size,count,yen\n{rows}") }
+pub fn entries(rows: Str) -> List<Entry> { ledger.parse("{header}{rows}") }
 
 pub fn histories_in(all: Journal) -> List<History> {
   var found = all.products.map(product => History { product, purchases: [] })

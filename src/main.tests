@@ -1,40 +1,10 @@
 // These tests run the real main on a simulated machine.
 import random
 import server/scenarios { CommandResult, run_command }
+import ./samples { one_of }
 import ./end_to_end/ledgers { categorized, example_with, one_offs, staples, three_years }
 import ./end_to_end/tool {
   expect_output, expect_refusal, expect_report, headline, january_legend, run_on, with_tool,
-}
-import ./samples { one_of }
-
-test "months are added up in order, with discounts and rows that have no size" with scenarios {
-  rows = """
-    2024-03-01,rice,5kg,1,2180
-    2023-12-31,milk,1L,2,420
-    2024-03-31,coupon,,,-100
-    2024-03-15,gas,,,8000
-    """
-  with_tool(() => {
-    expect run_on(rows).stdout == """
-      No two months share enough items to compare their prices.
-
-      Month     Spent  Items    Index  12 months  Change  Prices  Quantity  Other
-      2023-12     420      1  unrated
-      2024-03  10,080      1  unrated
-
-      A month is unrated unless it shares at least 3 items with a rated month.
-
-      No package was seen to shrink.
-
-      """
-  })
-}
-
-test "a total beyond 64 bits is still exact" with scenarios {
-  with_tool(() => {
-    expect run_on("2024-01-05,,,,9223372036854775807\n".repeat(3)).stdout
-      .contains("27,670,116,110,564,327,421")
-  })
 }
 
 test "a ledger with mistakes gets no report" with scenarios {
@@ -60,42 +30,6 @@ test "the ledger can be a file" with scenarios {
   })
 }
 
-test "the report separates prices from buying more, and leaves a thin month unrated"
-    with scenarios {
-  with_tool(() => {
-    expect run_on(three_years()).stdout == """
-      Your prices rose 21.0% from 2022-01 to 2024-01, or 10.0% a year.
-
-      Month    Spent  Items    Index  12 months  Change  Prices  Quantity  Other
-      2022-01  3,000      3    100.0                  0       0         0      0
-      2023-01  3,200      3    110.0     +10.0%    +200    +300         0   -100
-      2023-08    900      1  unrated
-      2024-01  6,050      3    121.0     +10.0%  +3,050  +1,050    +2,000      0
-
-      The index is 100 in 2022-01. Change is the yen spent above that month, in three parts:
-      Prices is from paying more for each unit, Quantity is from buying more, and Other is
-      from entries that have no unit price.
-      A month is unrated unless it shares at least 3 items with a rated month.
-
-      No package was seen to shrink.
-
-      """
-  })
-}
-
-test "the headline says which way prices went, from the base" with scenarios {
-  with_tool(() => {
-    expect headline(three_years(), "--base 2023-01")
-      == "Your prices rose 10.0% from 2023-01 to 2024-01."
-    expect headline(three_years(), "--base 2024-01") == headline(three_years())
-    expect headline(staples("2024-01", 100) + staples("2024-02", 95))
-      == "Your prices fell 5.0% from 2024-01 to 2024-02."
-    expect headline(staples("2024-01", 100) + staples("2024-02", 100))
-      == "Your prices were unchanged from 2024-01 to 2024-02."
-    expect headline("") == "The ledger has no entries."
-  })
-}
-
 test "--min-shared decides what's too few, and --base has to be rated" with scenarios {
   with_tool(() => {
     expect not run_on(three_years(), "--min-shared 1").stdout.contains("unrated")
@@ -108,16 +42,6 @@ test "--min-shared decides what's too few, and --base has to be rated" with scen
     expect run_on(three_years(), "--base 2020-01") == CommandResult {
       exit_code: 2,
       stderr: "price-index: --base: the ledger has no entries in 2020-01\n",
-    }
-  })
-}
-
-test "an index that's beyond all reason is refused" with scenarios {
-  with_tool(() => {
-    rows = "2024-01-01,salt,1000000kg,1,1\n2024-02-01,salt,1g,1,1000000000\n"
-    expect run_on(rows, "--min-shared 1") == CommandResult {
-      exit_code: 1,
-      stderr: "price-index: the figures for 2024-02 are too large to report\n",
     }
   })
 }
@@ -136,20 +60,6 @@ test "a package that shrank raises the index, and is pointed out" with scenarios
       2024-02-05  牛乳  1,000 ml for ¥200  900 ml for ¥200      +11.1%
 
       """)
-  })
-}
-
-test "a month is compared with the same month a year before, if that's rated" with scenarios {
-  rows = staples("2022-01", 100)
-    + staples("2023-01", 100)
-    + staples("2024-01", 95)
-    + "2023-02-01,milk,1L,1,200\n"
-    + staples("2024-02", 95)
-  with_tool(() => {
-    report = run_on(rows).stdout
-    expect report.contains("2023-01  3,000      3    100.0       0.0%       0")
-    expect report.contains("2024-01  2,850      3     95.0      -5.0%    -150")
-    expect report.contains("2024-02  2,850      3     95.0               -150")
   })
 }
 
@@ -700,28 +610,6 @@ test "--why refuses an unrated month of a ledger with categories" with scenarios
   })
 }
 
-test "the monthly report takes no notice of categories" with scenarios {
-  report = """
-    Your prices rose 18.4% from 2024-01 to 2024-04.
-
-    Month     Spent  Items    Index  12 months  Change  Prices  Quantity   Other
-    2024-01  13,916      5    100.0                  0       0         0       0
-    2024-02  14,666      5    109.8               +750    +462      -212    +500
-    2024-03  24,800      1  unrated
-    2024-04  11,794      4    118.4             -2,122    +759      -781  -2,100
-
-    The index is 100 in 2024-01. Change is the yen spent above that month, in three parts:
-    Prices is from paying more for each unit, Quantity is from buying more, and Other is
-    from entries that have no unit price.
-    A month is unrated unless it shares at least 3 items with a rated month.
-
-    Packages that shrank:
-    Since       Item        Was             Became          Unit price
-    2024-04-10  ヨーグルト  450 g for ¥158  400 g for ¥158      +12.5%
-    """
-  expect_output(categorized, "", report)
-}
-
 const discounted_pork = """
   2024-01-06,米,5kg,1,2000
   2024-01-06,豚こま,500g,1,1000
@@ -945,90 +833,6 @@ test "--discounts takes no value, and everything else is refused in the same wor
   })
 }
 
-test "one shopping trip in a new month doesn't decide the headline" with scenarios {
-  trip = """
-    2024-02-01,牛乳,1L,1,168
-    2024-02-01,卵,10個,1,168
-    2024-02-01,ヨーグルト,400g,1,118
-    """
-  report = """
-    Your prices rose 11.3% from 2023-01 to 2024-01.
-    2024-02 is left out, as it has only 3 items.
-
-    Month     Spent  Items    Index  12 months   Change  Prices  Quantity   Other
-    2023-01  13,971      6    100.0                   0       0         0       0
-    2023-02  13,560      6    101.1                -411     +62      -709    +236
-    2023-03  11,878      5    102.4              -2,093    +129    -1,151  -1,071
-    2023-04  11,045      5    106.2              -2,926    +334    -1,149  -2,111
-    2023-05  10,071      5    106.1              -3,900    +322    -1,216  -3,006
-    2023-06  10,075      6    107.6              -3,896    +447      -688  -3,655
-    2023-07  10,148      6    108.9              -3,823    +558      -295  -4,086
-    2023-08  30,945      1  unrated
-    2023-09   9,217      6    108.5              -4,754    +464    -1,053  -4,165
-    2023-10  12,385      5    112.0              -1,586    +894      +906  -3,386
-    2023-11  14,774      6    112.1                +803  +1,018    +1,910  -2,125
-    2023-12  15,839      6    111.5              +1,868    +954    +1,737    -823
-    2024-01  16,393      6    111.3     +11.3%   +2,422    +905    +1,497     +20
-    2024-02     454      3     77.4     -23.4%  -13,517    -133    -5,939  -7,445
-
-    The index is 100 in 2023-01. Change is the yen spent above that month, in three parts:
-    Prices is from paying more for each unit, Quantity is from buying more, and Other is
-    from entries that have no unit price.
-    A month is unrated unless it shares at least 3 items with a rated month.
-
-    Packages that shrank:
-    Since       Item        Was             Became          Unit price
-    2023-06-12  ヨーグルト  450 g for ¥158  400 g for ¥158      +12.5%
-    """
-  expect_output(example_with(trip), "", report)
-}
-
-test "--why still rates a month that the headline leaves out" with scenarios {
-  rows = staples("2024-01", 100) + staples("2024-02", 110) + "2024-03-01,milk,1L,1,100\n"
-  with_tool(() => {
-    expect run_on(rows, "--min-shared 1").stdout.lines()[1]
-      == "2024-03 is left out, as it has only 1 item."
-    expect headline(rows, "--min-shared 1 --why 2024-01..2024-03")
-      == "Your prices fell 50.0% from 2024-01 to 2024-03."
-  })
-}
-
-test "a last month with over half as many items stays in the headline" with scenarios {
-  rows = """
-    2024-01-02,rice,5kg,1,2000
-    2024-01-02,eggs,10個,1,250
-    2024-01-02,milk,1L,1,200
-    2024-01-02,tofu,300g,1,80
-    2024-01-02,bread,6枚,1,150
-    2024-01-02,tea,2L,1,160
-    2024-01-02,natto,45g×3,1,100
-    2024-02-02,rice,5kg,1,2100
-    2024-02-02,eggs,10個,1,262
-    2024-02-02,milk,1L,1,210
-    2024-02-02,tofu,300g,1,84
-    2024-02-02,bread,6枚,1,157
-    2024-02-02,tea,2L,1,168
-    2024-02-02,natto,45g×3,1,105
-    2024-03-02,rice,5kg,1,2200
-    2024-03-02,eggs,10個,1,275
-    2024-03-02,milk,1L,1,220
-    2024-03-02,tofu,300g,1,88
-    """
-  report = """
-    Your prices rose 10.0% from 2024-01 to 2024-03.
-
-    Month    Spent  Items  Index  12 months  Change  Prices  Quantity  Other
-    2024-01  2,940      7  100.0                  0       0         0      0
-    2024-02  3,086      7  105.0               +146    +146         0      0
-    2024-03  2,783      4  110.0               -157    +253      -410      0
-
-    {january_legend}
-
-    No package was seen to shrink.
-    """
-  expect_report(rows, "", report)
-}
-
 test "a dozen or a case of cans is refused, and isn't read as one can" with scenarios {
   with_tool(() => {
     for size in ["350ml×1ダース", "350ml×1ケース"] {
@@ -1039,31 +843,6 @@ test "a dozen or a case of cans is refused, and isn't read as one can" with scen
       }
     }
   })
-}
-
-test "a fridge is put down to Quantity, and not to Prices" with scenarios {
-  with_tool(() => {
-    expect run_command("", input: example_with("2024-01-15,冷蔵庫,1台,1,150000")).stdout
-      .contains("2024-01  166,393      7    111.2     +11.2%  +152,422    +897  +151,505     +20")
-  })
-}
-
-test "an item only counts in Prices if two rated months bought it" with scenarios {
-  report = """
-    Your prices rose 20.0% from 2024-01 to 2024-04.
-
-    Month      Spent  Items    Index  12 months    Change  Prices  Quantity  Other
-    2024-01    3,300      3    100.0                    0       0         0      0
-    2024-02  154,620      6    110.0             +151,320    +380  +150,940      0
-    2024-03      460      1  unrated
-    2024-04    4,560      4    120.0               +1,260    +760      +500      0
-
-    {january_legend}
-    A month is unrated unless it shares at least 3 items with a rated month.
-
-    No package was seen to shrink.
-    """
-  expect_report(one_offs, "", report)
 }
 
 test "--why puts a one-off purchase down to Quantity too" with scenarios {

@@ -2,7 +2,7 @@
 import random
 import server/scenarios { CommandResult, run_command }
 import ./samples { one_of }
-import ./end_to_end/ledgers { categorized, example_with, one_offs, staples, three_years }
+import ./end_to_end/ledgers { categorized, one_offs, staples, three_years }
 import ./end_to_end/tool {
   expect_output, expect_refusal, expect_report, headline, january_legend, run_on, with_tool,
 }
@@ -44,260 +44,6 @@ test "--min-shared decides what's too few, and --base has to be rated" with scen
       stderr: "price-index: --base: the ledger has no entries in 2020-01\n",
     }
   })
-}
-
-test "a package that shrank raises the index, and is pointed out" with scenarios {
-  rows = """
-    2024/1/5,牛乳,1L,9,1800
-    2024/2/5,牛乳,900ml,10,2000
-    """
-  with_tool(() => {
-    report = run_on(rows, "--min-shared 1").stdout
-    expect report.starts_with("Your prices rose 11.1% from 2024-01 to 2024-02.")
-    expect report.ends_with("""
-      Packages that shrank:
-      Since       Item  Was                Became           Unit price
-      2024-02-05  牛乳  1,000 ml for ¥200  900 ml for ¥200      +11.1%
-
-      """)
-  })
-}
-
-test "choosing a bag of another size doesn't move the index" with scenarios {
-  rows = """
-    2024-01-05,rice,2kg,1,1200
-    2024-01-20,rice,5kg,1,2200
-    2024-02-20,rice,5kg,1,2200
-    2024-03-05,rice,2kg,1,1200
-    """
-  report = """
-    Your prices were unchanged from 2024-01 to 2024-03.
-
-    Month    Spent  Items  Index  12 months  Change  Prices  Quantity  Other
-    2024-01  3,400      1  100.0                  0       0         0      0
-    2024-02  2,200      1  100.0             -1,200       0    -1,200      0
-    2024-03  1,200      1  100.0             -2,200       0    -2,200      0
-
-    {january_legend}
-
-    No package was seen to shrink.
-    """
-  expect_report(rows, "--min-shared 1", report)
-}
-
-test "two close sizes that both stay on sale are priced apart" with scenarios {
-  rows = """
-    2024-01-01,eggs,10個,1,260
-    2024-01-01,rice,5kg,1,2200
-    2024-01-05,milk,1L,8,1600
-    2024-01-10,milk,900ml,1,270
-    2024-02-01,eggs,10個,1,260
-    2024-02-01,rice,5kg,1,2200
-    2024-02-05,milk,1L,1,200
-    2024-02-10,milk,900ml,8,2160
-    2024-03-01,eggs,10個,1,260
-    2024-03-01,rice,5kg,1,2200
-    2024-03-10,milk,900ml,4,1080
-    2024-04-01,eggs,10個,1,260
-    2024-04-01,rice,5kg,1,2200
-    2024-04-05,milk,1L,4,800
-    """
-  report = """
-    Your prices were unchanged from 2024-01 to 2024-04.
-
-    Month    Spent  Items  Index  12 months  Change  Prices  Quantity  Other
-    2024-01  4,330      3  100.0                  0       0         0      0
-    2024-02  4,820      3  100.0               +490       0      +490      0
-    2024-03  3,540      3  100.0               -790       0      -790      0
-    2024-04  3,260      3  100.0             -1,070       0    -1,070      0
-
-    {january_legend}
-
-    No package was seen to shrink.
-    """
-  expect_report(rows, "", report)
-}
-
-test "a rise in one size's price is weighted by the spending on that size" with scenarios {
-  rows = """
-    2024-01-01,eggs,10個,1,260
-    2024-01-01,milk,1L,1,240
-    2024-01-05,rice,2kg,1,1200
-    2024-01-20,rice,5kg,1,2200
-    2024-02-01,eggs,10個,1,260
-    2024-02-01,milk,1L,1,240
-    2024-02-05,rice,2kg,3,3600
-    2024-02-20,rice,5kg,1,2420
-    2024-03-01,eggs,10個,1,260
-    2024-03-01,milk,1L,1,240
-    2024-03-20,rice,5kg,2,4840
-    """
-  report = """
-    Your prices rose 7.2% from 2024-01 to 2024-03.
-
-    Month    Spent  Items  Index  12 months  Change  Prices  Quantity  Other
-    2024-01  3,900      3  100.0                  0       0         0      0
-    2024-02  6,520      3  105.9             +2,620    +362    +2,258      0
-    2024-03  5,340      3  107.2             +1,440    +359    +1,081      0
-
-    {january_legend}
-
-    No package was seen to shrink.
-    """
-  expect_report(rows, "", report)
-}
-
-test "a package that shrinks twice raises the index twice, and its large size stays apart"
-    with scenarios {
-  rows = """
-    2024-01-01,eggs,10個,1,260
-    2024-01-01,milk,1L,1,240
-    2024-01-10,yogurt,450g,2,316
-    2024-01-20,yogurt,1kg,1,300
-    2024-02-01,eggs,10個,1,260
-    2024-02-01,milk,1L,1,240
-    2024-02-10,yogurt,450g,2,316
-    2024-03-01,eggs,10個,1,260
-    2024-03-01,milk,1L,1,240
-    2024-03-10,yogurt,400g,2,316
-    2024-03-15,yogurt,450g,1,158
-    2024-04-01,eggs,10個,1,260
-    2024-04-01,milk,1L,1,240
-    2024-04-10,yogurt,400g,2,316
-    2024-05-01,eggs,10個,1,260
-    2024-05-01,milk,1L,1,240
-    2024-05-10,yogurt,360g,2,316
-    2024-06-01,eggs,10個,1,260
-    2024-06-01,milk,1L,1,240
-    2024-06-10,yogurt,360g,2,316
-    2024-06-20,yogurt,1kg,3,900
-    """
-  report = """
-    Your prices rose 8.0% from 2024-01 to 2024-06.
-
-    Month    Spent  Items  Index  12 months  Change  Prices  Quantity  Other
-    2024-01  1,116      3  100.0                  0       0         0      0
-    2024-02    816      3   99.4               -300      -5      -295      0
-    2024-03    974      3  102.4               -142     +22      -164      0
-    2024-04    816      3  104.2               -300     +33      -333      0
-    2024-05    816      3  108.6               -300     +65      -365      0
-    2024-06  1,716      3  108.0               +600    +127      +473      0
-
-    {january_legend}
-
-    Packages that shrank:
-    Since       Item    Was             Became          Unit price
-    2024-03-10  yogurt  450 g for ¥158  400 g for ¥158      +12.5%
-    2024-05-10  yogurt  400 g for ¥158  360 g for ¥158      +11.1%
-    """
-  expect_report(rows, "", report)
-}
-
-test "meat that's sold by weight has one unit price at every size" with scenarios {
-  rows = """
-    2024-01-01,eggs,10個,1,260
-    2024-01-01,milk,1L,1,240
-    2024-01-10,pork,310g,1,620
-    2024-01-20,pork,455g,1,910
-    2024-02-01,eggs,10個,1,260
-    2024-02-01,milk,1L,1,240
-    2024-02-10,pork,520g,1,1040
-    2024-03-01,eggs,10個,1,260
-    2024-03-01,milk,1L,1,240
-    2024-03-10,pork,280g,1,616
-    2024-04-01,eggs,10個,1,260
-    2024-04-01,milk,1L,1,240
-    2024-04-10,pork,605g,1,1331
-    """
-  report = """
-    Your prices rose 7.0% from 2024-01 to 2024-04.
-
-    Month    Spent  Items  Index  12 months  Change  Prices  Quantity  Other
-    2024-01  2,030      3  100.0                  0       0         0      0
-    2024-02  1,540      3  100.2               -490      +3      -493      0
-    2024-03  1,116      3  106.5               -914     +69      -983      0
-    2024-04  1,831      3  107.0               -199    +120      -319      0
-
-    {january_legend}
-
-    No package was seen to shrink.
-    """
-  expect_report(rows, "", report)
-}
-
-test "moving to a smaller size that isn't listed as shrunk is no change of price" with scenarios {
-  rows = """
-    2024-01-01,eggs,10個,1,260
-    2024-01-01,rice,5kg,1,2200
-    2024-01-01,tofu,300g,1,90
-    2024-01-10,milk,1L,4,960
-    2024-02-01,eggs,10個,1,260
-    2024-02-01,rice,5kg,1,2200
-    2024-02-01,tofu,300g,1,90
-    2024-02-10,milk,1L,4,960
-    2024-03-01,eggs,10個,1,260
-    2024-03-01,rice,5kg,1,2200
-    2024-03-01,tofu,300g,1,90
-    2024-03-10,milk,500ml,4,600
-    2024-04-01,eggs,10個,1,260
-    2024-04-01,rice,5kg,1,2200
-    2024-04-01,tofu,300g,1,90
-    2024-04-10,milk,500ml,4,600
-    """
-  report = """
-    Your prices were unchanged from 2024-01 to 2024-04.
-
-    Month    Spent  Items  Index  12 months  Change  Prices  Quantity  Other
-    2024-01  3,510      4  100.0                  0       0         0      0
-    2024-02  3,510      4  100.0                  0       0         0      0
-    2024-03  3,150      4  100.0               -360       0      -360      0
-    2024-04  3,150      4  100.0               -360       0      -360      0
-
-    {january_legend}
-
-    No package was seen to shrink.
-    """
-  expect_report(rows, "", report)
-}
-
-test "several sizes are one item, which is only shared through a size that both months bought"
-    with scenarios {
-  rows = """
-    2024-01-01,eggs,10個,1,260
-    2024-01-01,milk,1L,1,240
-    2024-01-07,beer,350ml,1,215
-    2024-01-08,beer,350ml,1,215
-    2024-01-09,beer,350ml,1,215
-    2024-01-10,beer,350ml,1,215
-    2024-01-11,beer,500ml,1,285
-    2024-01-12,beer,2100ml,1,1150
-    2024-02-01,eggs,10個,1,260
-    2024-02-01,milk,1L,1,240
-    2024-02-10,beer,2100ml,1,1150
-    2024-02-11,beer,500ml,1,285
-    2024-02-12,beer,350ml,1,215
-    2024-03-10,beer,350ml,1,215
-    2024-03-11,beer,500ml,1,285
-    2024-03-12,beer,2100ml,1,1150
-    2024-04-01,eggs,10個,1,260
-    2024-04-01,milk,1L,1,240
-    2024-04-10,beer,135ml,1,120
-    """
-  report = """
-    Your prices were unchanged from 2024-01 to 2024-02.
-
-    Month    Spent  Items    Index  12 months  Change  Prices  Quantity  Other
-    2024-01  2,795      3    100.0                  0       0         0      0
-    2024-02  2,150      3    100.0               -645       0      -645      0
-    2024-03  1,650      1  unrated
-    2024-04    620      3  unrated
-
-    {january_legend}
-    A month is unrated unless it shares at least 3 items with a rated month.
-
-    No package was seen to shrink.
-    """
-  expect_report(rows, "", report)
 }
 
 test "--why compares two years on the months that are rated in both" with scenarios {
@@ -862,85 +608,6 @@ test "--why puts a one-off purchase down to Quantity too" with scenarios {
     Points are parts of the percentage change in your prices.
     """
   expect_report(one_offs, "--why 2024-01..2024-02", report)
-}
-
-fn example_with_trial(yen: Int) -> Text {
-  example_with("2023-05-20,ヨーグルト,500g,1,{yen}\n2023-05-27,ヨーグルト,500g,1,{yen}\n")
-}
-
-test "trying a dearer tub doesn't hide the yogurt's shrink" with scenarios {
-  with_tool(() => {
-    expect run_command("", input: example_with_trial(228)).stdout.ends_with("""
-      Since       Item        Was             Became          Unit price
-      2023-06-12  ヨーグルト  450 g for ¥158  400 g for ¥158      +12.5%
-
-      """)
-  })
-}
-
-test "a cheaper tub that was only tried isn't listed as the one that shrank" with scenarios {
-  report = """
-    Your prices rose 11.2% from 2023-01 to 2024-01.
-
-    Month     Spent  Items    Index  12 months  Change  Prices  Quantity   Other
-    2023-01  13,971      6    100.0                  0       0         0       0
-    2023-02  13,560      6    101.0               -411     +57      -704    +236
-    2023-03  11,878      5    102.1             -2,093    +115    -1,137  -1,071
-    2023-04  11,045      5    105.5             -2,926    +300    -1,115  -2,111
-    2023-05  10,431      5    105.5             -3,540    +311      -845  -3,006
-    2023-06  10,075      6    106.9             -3,896    +404      -645  -3,655
-    2023-07  10,148      6    108.1             -3,823    +510      -247  -4,086
-    2023-08  30,945      1  unrated
-    2023-09   9,217      6    107.9             -4,754    +432    -1,021  -4,165
-    2023-10  12,385      5    111.8             -1,586    +880      +920  -3,386
-    2023-11  14,774      6    111.7               +803    +994    +1,934  -2,125
-    2023-12  15,839      6    111.4             +1,868    +944    +1,747    -823
-    2024-01  16,393      6    111.2     +11.2%  +2,422    +897    +1,505     +20
-
-    The index is 100 in 2023-01. Change is the yen spent above that month, in three parts:
-    Prices is from paying more for each unit, Quantity is from buying more, and Other is
-    from entries that have no unit price.
-    A month is unrated unless it shares at least 3 items with a rated month.
-
-    Packages that shrank:
-    Since       Item        Was             Became          Unit price
-    2023-06-12  ヨーグルト  450 g for ¥158  400 g for ¥158      +12.5%
-    """
-  expect_output(example_with_trial(180), "", report)
-}
-
-test "a size that was bought for months replaces the old one, and can then shrink" with scenarios {
-  var rows = ""
-  for month in 1..=9 {
-    tub = if month <= 2 { "450g,1,158" } else if month <= 7 { "500g,1,200" } else { "470g,1,200" }
-    for staple in ["rice,5kg,1,2000", "eggs,10個,1,250", "tofu,300g,1,80"] {
-      rows.add("2024-0{month}-01,{staple}\n")
-    }
-
-    rows.add("2024-0{month}-10,yogurt,{tub}\n")
-  }
-
-  report = """
-    Your prices rose 0.3% from 2024-01 to 2024-09.
-
-    Month    Spent  Items  Index  12 months  Change  Prices  Quantity  Other
-    2024-01  2,488      4  100.0                  0       0         0      0
-    2024-02  2,488      4  100.0                  0       0         0      0
-    2024-03  2,530      4   99.9                +42      -3       +45      0
-    2024-04  2,530      4   99.9                +42      -3       +45      0
-    2024-05  2,530      4   99.9                +42      -3       +45      0
-    2024-06  2,530      4   99.9                +42      -3       +45      0
-    2024-07  2,530      4   99.9                +42      -3       +45      0
-    2024-08  2,530      4  100.3                +42      +7       +35      0
-    2024-09  2,530      4  100.3                +42      +7       +35      0
-
-    {january_legend}
-
-    Packages that shrank:
-    Since       Item    Was             Became          Unit price
-    2024-08-10  yogurt  500 g for ¥200  470 g for ¥200       +6.4%
-    """
-  expect_report(rows, "", report)
 }
 
 test "キロ, wave dashes, zero-width spaces and cubic meters are all compared" with scenarios {

@@ -225,3 +225,81 @@ test "--discounts takes no value, and everything else is refused in the same wor
     }
   })
 }
+
+test "two sizes share a discount, and one under another name stays in Other" with scenarios {
+  ledger_text = """
+    date,item,size,count,yen,category
+    2024-01-06,rice,5kg,1,2200,staples
+    2024-01-06,rice,2kg,1,1200,staples
+    2024-01-06,milk,1L,2,400,dairy
+    2024-01-06,eggs,10個,1,250,dairy
+    2024-01-20,rice,5kg,1,2200,staples
+    2024-02-03,rice,5kg,1,2200,staples
+    2024-02-03,RICE,,,-340,coupons
+    2024-02-03,rice,2kg,1,1200,staples
+    2024-02-03,milk,1L,2,440,dairy
+    2024-02-03,eggs,10個,1,250,dairy
+    2024-02-03,rice coupon,,,-25,coupons
+    """
+  report = """
+    Your prices fell 7.8% from 2024-01 to 2024-02.
+
+    Months  Change  Prices  Quantity  Other
+    1       -2,525    -319    -2,181    -25
+
+    Category  Points
+    dairy      +0.83
+    staples    -8.66
+    Total      -7.83
+
+    Item   Unit  Category  Unit price  Points
+    milk   ml    dairy         +10.0%   +0.83
+    rice   g     staples       -10.0%   -8.66
+    Total                               -7.83
+
+    Points are parts of the percentage change in your prices.
+    """
+  expect_output(ledger_text, "--discounts --why 2024-01..2024-02", report)
+}
+
+test "a purchase that was returned still moves the index" with scenarios {
+  rows = """
+    2024-01-05,rice,5kg,1,2000
+    2024-01-05,milk,1L,1,200
+    2024-01-05,eggs,10個,1,300
+    2024-02-05,rice,5kg,1,2000
+    2024-02-05,milk,1L,1,200
+    2024-02-05,eggs,10個,1,300
+    2024-01-15,kettle,1台,1,3000
+    2024-02-15,kettle,1台,1,3600
+    2024-02-15,kettle,1台,1,-3600
+    """
+  report = """
+    Your prices rose 10.9% from 2024-01 to 2024-02.
+
+    Month    Spent  Items  Index  12 months  Change  Prices  Quantity   Other
+    2024-01  5,500      4  100.0                  0       0         0       0
+    2024-02  2,500      4  110.9             -3,000    +600         0  -3,600
+
+    {january_legend}
+
+    No package was seen to shrink.
+    """
+  expect_report(rows, "--discounts", report)
+}
+
+// The discount leaves one of the first two rows with a yen, and that row gives the item its label.
+test "categories don't decide how the monthly report shares a discount" with scenarios {
+  ledger_text = """
+    date,item,size,count,yen,category
+    2024-01-06,Ham,450g,1,100,b
+    2024-01-06,HAM,450g,1,100,a
+    2024-01-06,ham,,,-199,
+    2024-01-20,ham,450g,1,100,
+    2024-02-06,ham,400g,1,100,
+    """
+  with_tool(() => {
+    expect run_command("--discounts", input: ledger_text).stdout
+      .ends_with("2024-02-06  Ham   450 g for ¥100  400 g for ¥100      +12.5%\n")
+  })
+}

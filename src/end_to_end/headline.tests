@@ -99,3 +99,38 @@ test "--why still rates a month that the headline leaves out" with scenarios {
       == "Your prices fell 50.0% from 2024-01 to 2024-03."
   })
 }
+
+test "a thin last month stays in the headline if it's the base" with scenarios {
+  rows = """
+    2024-01-05,rice,5kg,1,2000
+    2024-01-05,milk,1L,1,200
+    2024-01-05,eggs,10個,1,300
+    2024-01-05,bread,6枚,1,200
+    2024-01-05,tea,2L,1,100
+    2024-01-05,tofu,300g,1,100
+    2024-02-05,rice,5kg,1,2080
+    2024-02-05,milk,1L,1,208
+    2024-02-05,eggs,10個,1,312
+    2024-02-05,bread,6枚,1,208
+    2024-02-05,tea,2L,1,104
+    2024-02-05,tofu,300g,1,104
+    2024-03-05,rice,5kg,1,1800
+    2024-03-05,milk,1L,1,180
+    2024-03-05,eggs,10個,1,270
+    """
+  report = """
+    Your prices fell 10.0% from 2024-01 to 2024-03.
+
+    Month    Spent  Items  Index  12 months  Change  Prices  Quantity  Other
+    2024-01  2,900      6  111.1               +650    +290      +360      0
+    2024-02  3,016      6  115.6               +766    +406      +360      0
+    2024-03  2,250      3  100.0                  0       0         0      0
+
+    The index is 100 in 2024-03. Change is the yen spent above that month, in three parts:
+    Prices is from paying more for each unit, Quantity is from buying more, and Other is
+    from entries that have no unit price.
+
+    No package was seen to shrink.
+    """
+  expect_report(rows, "--base 2024-03", report)
+}

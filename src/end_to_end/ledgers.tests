@@ -62,3 +62,19 @@ pub const one_offs = """
   2024-02-15,mikan,1kg,1,550
   2024-04-15,mikan,1kg,1,600
   """
+
+// Two pairs of months, which have no item in common.
+pub const unlinked = """
+  2024-01-05,rice,5kg,1,2000
+  2024-01-05,milk,1L,1,200
+  2024-01-05,eggs,10個,1,300
+  2024-02-05,rice,5kg,1,2200
+  2024-02-05,milk,1L,1,220
+  2024-02-05,eggs,10個,1,330
+  2024-03-05,bread,6枚,1,200
+  2024-03-05,tea,2L,1,100
+  2024-03-05,tofu,300g,1,100
+  2024-04-05,bread,6枚,1,190
+  2024-04-05,tea,2L,1,95
+  2024-04-05,tofu,300g,1,95
+  """

@@ -1,6 +1,6 @@
 // The monthly report's table.
 import server/scenarios { CommandResult, run_command }
-import ./ledgers { categorized, example_with, one_offs, staples, three_years }
+import ./ledgers { categorized, example_with, one_offs, staples, three_years, unlinked }
 import ./tool { expect_output, expect_report, january_legend, run_on, with_tool }
 
 test "months are added up in order, with discounts and rows that have no size" with scenarios {
@@ -125,4 +125,24 @@ test "an index that's beyond all reason is refused" with scenarios {
       stderr: "price-index: the figures for 2024-02 are too large to report\n",
     }
   })
+}
+
+test "of two groups of months that are as large, the later is rated" with scenarios {
+  report = """
+    Your prices fell 5.0% from 2024-03 to 2024-04.
+
+    Month    Spent  Items    Index  12 months  Change  Prices  Quantity  Other
+    2024-01  2,500      3  unrated
+    2024-02  2,750      3  unrated
+    2024-03    400      3    100.0                  0       0         0      0
+    2024-04    380      3     95.0                -20     -20         0      0
+
+    The index is 100 in 2024-03. Change is the yen spent above that month, in three parts:
+    Prices is from paying more for each unit, Quantity is from buying more, and Other is
+    from entries that have no unit price.
+    A month is unrated unless it shares at least 3 items with a rated month.
+
+    No package was seen to shrink.
+    """
+  expect_report(unlinked, "", report)
 }

@@ -144,3 +144,50 @@ test "a size that was bought for months replaces the old one, and can then shrin
     """
   expect_report(rows, "", report)
 }
+
+test "a size was only tried if it was bought for 90 days, but not for 91" with scenarios {
+  var rows = ""
+  for month in 1..=8 {
+    for staple in ["rice,5kg,1,2000", "milk,1L,1,200", "eggs,10個,1,300"] {
+      rows.add("2023-0{month}-05,{staple}\n")
+    }
+  }
+
+  rows.add("""
+    2023-01-10,ham,450g,1,158
+    2023-02-10,ham,450g,1,158
+    2023-03-01,ham,500g,1,180
+    2023-05-30,ham,500g,1,180
+    2023-07-10,ham,400g,1,158
+    2023-08-10,ham,400g,1,158
+    2023-01-10,jam,450g,1,158
+    2023-02-10,jam,450g,1,158
+    2023-03-01,jam,500g,1,180
+    2023-05-31,jam,500g,1,180
+    2023-07-10,jam,400g,1,158
+    2023-08-10,jam,400g,1,158
+    """)
+  report = """
+    Your prices rose 0.5% from 2023-01 to 2023-08.
+
+    Month    Spent  Items  Index  12 months  Change  Prices  Quantity  Other
+    2023-01  2,816      5  100.0                  0       0         0      0
+    2023-02  2,816      5  100.0                  0       0         0      0
+    2023-03  2,860      5  100.0                +44      +1       +43      0
+    2023-04  2,500      3  100.2               -316      +4      -320      0
+    2023-05  2,860      5  100.0                +44      +1       +43      0
+    2023-06  2,500      3  100.2               -316      +4      -320      0
+    2023-07  2,816      5  100.5                  0     +14       -14      0
+    2023-08  2,816      5  100.5                  0     +14       -14      0
+
+    The index is 100 in 2023-01. Change is the yen spent above that month, in three parts:
+    Prices is from paying more for each unit, Quantity is from buying more, and Other is
+    from entries that have no unit price.
+
+    Packages that shrank:
+    Since       Item  Was             Became          Unit price
+    2023-07-10  ham   450 g for ¥158  400 g for ¥158      +12.5%
+    2023-07-10  jam   500 g for ¥180  400 g for ¥158       +9.7%
+    """
+  expect_report(rows, "", report)
+}

@@ -1,6 +1,6 @@
 // The report that `--why` prints.
 import server/scenarios { CommandResult, run_command }
-import ./ledgers { categorized, one_offs, staples, three_years }
+import ./ledgers { categorized, one_offs, staples, three_years, unlinked }
 import ./tool { expect_output, expect_refusal, expect_report, headline, run_on, with_tool }
 
 test "--why compares two years on the months that are rated in both" with scenarios {
@@ -329,5 +329,24 @@ test "--why refuses what the monthly report does, in the same words" with scenar
       expect monthly.exit_code != 0
       expect run_on(rows, "--why 2022..2023 {arguments}") == monthly
     }
+  })
+}
+
+test "--why refuses a base in a group of months that isn't rated" with scenarios {
+  with_tool(() => {
+    expect_refusal(unlinked, "--base 2024-01 --why 2024-03..2024-04 --discounts", "--base")
+  })
+}
+
+test "--why lists the ledger's mistakes up to the last" with scenarios {
+  rows = """
+    2024-02-30,milk,1L,1,210
+    2024-01-05,milk,1L,1,210
+    2024-01-05,,1L,1,210
+    2024-02-05,milk,1L,0,210
+    """
+  with_tool(() => {
+    refused = run_on(rows, "--why 2024-01..2024-02")
+    expect (refused.exit_code, refused.stdout) == (1, "") and refused.stderr.contains("line 5")
   })
 }

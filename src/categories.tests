@@ -1,8 +1,9 @@
 import ./journal
+import ./samples
 
 // Gives each product's category, when only January 2024 is rated.
 fn categories_in(rows: Str) -> List<Text> {
-  sheet = ledger.parse_with_categories("date,item,size,count,yen,category\n{rows}")
+  sheet = samples.sheet([rows])
   all = journal.of(sheet.entries).products
   cells = sheet.categories else panic("it has the column")
   found = of(sheet.entries, cells, all, Set.of([YearMonth { year: 2024, month: 1 }]))

@@ -40,7 +40,7 @@ data Day { purchases: List<Size> = [], paid: Yen = 0, off: Yen = 0 }
 
 // Moves yen from the discounts to their purchases, as if the lower amounts had been written. Every
 // row keeps its place. A discount's row is left with 0 yen, or with what its purchases couldn't
-// take. The sheet has to have been read with every label.
+// take.
 pub fn take_off(take sheet: Sheet) -> Sheet {
   spec written = (old sheet).entries
 

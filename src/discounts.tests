@@ -3,13 +3,9 @@ import ./inflation
 import ./journal
 import ./samples { one_of }
 
-fn entries_in(rows: Str) -> List<Entry> {
-  ledger.parse("date,item,size,count,yen\n{rows}", every_label: true)
-}
-
 // Gives each row's yen, after the discounts.
 fn yen_in(rows: Str) -> List<Int> {
-  take_off(Sheet { entries: entries_in(rows) }).entries.map(entry => entry.yen)
+  take_off(Sheet { entries: samples.entries(rows) }).entries.map(entry => entry.yen)
 }
 
 // The same for rows of item, size, count and yen, between spaces, that are all on one day.
@@ -38,7 +34,7 @@ test "every other row stays as it is" {
     2024-01-06,tea,1L,1,-90
     2024-01-06,tea,,,-10
     """
-  expect take_off(Sheet { entries: entries_in(rows) }).entries == entries_in(rows)
+  expect take_off(Sheet { entries: samples.entries(rows) }).entries == samples.entries(rows)
   expect yen_in("").is_empty()
 }
 
@@ -66,7 +62,7 @@ test "an odd yen goes by the rows' cells, and not by their order" {
   expect on_one_day("tea,1L,1,100 tea,2L,1,100 tea,,,-1") == [100, 99, 0]
   expect on_one_day("tea,2L,1,100 tea,1L,1,100 tea,,,-1") == [99, 100, 0]
 
-  entries = entries_in("2024-01-06,tea,1L,1,100\n".repeat(2) + "2024-01-06,tea,,,-1")
+  entries = samples.entries("2024-01-06,tea,1L,1,100\n".repeat(2) + "2024-01-06,tea,,,-1")
   (categories, yen) = each((["a", "b", ""], [100, 99, 0]), (["b", "a", ""], [99, 100, 0]))
   lowered = take_off(Sheet { entries, categories: categories.map(cell => Text(cell)) })
   expect lowered.entries.map(entry => entry.yen) == yen
@@ -95,18 +91,11 @@ fn random_rows(edit rng: random.Rng, amounts: [Int]) -> List<Text> {
 const everyday: List<Int> = [200, 200, 200, 199, 333, 1, 0, -1, -37, -37, -200]
 const absurd: List<Int> = [Int.max_value(), -Int.max_value(), 1 << 62, -(1 << 62), 7, -3]
 
-fn sheet_of(rows: [Text]) -> Sheet {
-  ledger.parse_with_categories(
-    "date,item,size,count,yen,category\n{rows.join("")}",
-    every_label: true,
-  )
-}
-
 test "each purchase is within a yen of its share of its own item's discounts, and of no others" (
   seed: u32,
 ) {
   var rng = random.new(seed)
-  written = sheet_of(random_rows(edit rng, if rng.chance(0.8) { everyday } else { absurd }))
+  written = samples.sheet(random_rows(edit rng, if rng.chance(0.8) { everyday } else { absurd }))
   lowered = take_off(written)
   expect lowered.categories == written.categories
   for at, was in written.entries {
@@ -152,9 +141,9 @@ fn sized_rows(sheet: Sheet) -> List<Text> {
 
 test "the order of the rows changes no purchase's yen, in any category" (seed: u32) {
   var rng = random.new(seed), rows = random_rows(edit rng, everyday)
-  expected = sized_rows(take_off(sheet_of(rows)))
+  expected = sized_rows(take_off(samples.sheet(rows)))
   rng.shuffle(edit rows)
-  expect sized_rows(take_off(sheet_of(rows))) == expected
+  expect sized_rows(take_off(samples.sheet(rows))) == expected
 }
 
 test "a steady tenth off keeps the index flat, whatever is bought with it" (seed: u32) {
@@ -169,7 +158,7 @@ test "a steady tenth off keeps the index flat, whatever is bought with it" (seed
   }
 
   rng.shuffle(edit rows)
-  found = inflation.measure(journal.of(take_off(sheet_of(rows)).entries), 1, none)
+  found = inflation.measure(journal.of(take_off(samples.sheet(rows)).entries), 1, none)
   expect found.months.all(month => (month.rated?.index else 100.0) == 100.0)
   expect found.months.all(month => (month.rated?.causes.other else 0) == 0)
 }

@@ -7,7 +7,7 @@ import ./measures { Measure }
 import ./typed { Positive }
 
 // One row of the ledger. A discount or a refund has negative yen. `label` is its item as it was
-// typed. If it has no goods, that's left blank unless every label was asked for, to save time.
+// typed.
 pub data Entry { date: time.Date, label: Text, yen: Int, goods: Goods? }
 
 // What was bought, for a row that gives a size. `item` is the row's label, tidied.
@@ -32,22 +32,11 @@ const category_headings = "category 費目 分類"
 // `categories` has each entry's trimmed cell, if the ledger has that column and it was asked for.
 pub data Sheet { entries: List<Entry> = [], categories: List<Text>? = none }
 
-pub fn parse(bytes: [u8], every_label: Bool = false) -> List<Entry> {
-  read_sheet(bytes, Wanted { categories: false, every_label }).entries
-}
-
-pub fn parse_with_categories(bytes: [u8], every_label: Bool = false) -> Sheet {
-  read_sheet(bytes, Wanted { categories: true, every_label })
-}
-
-// The cells that are only kept for some options.
-data Wanted { categories: Bool, every_label: Bool }
-
-fn read_sheet(bytes: [u8], wanted: Wanted) -> Sheet {
+pub fn parse(bytes: [u8], with_categories: Bool = false) -> Sheet {
   text = bytes.utf8()
     else fail Mistakes { messages: ["the ledger isn't UTF-8. In Excel, save it as \"CSV UTF-8\""] }
   var sheet = Sheet {}, messages = List<Text>()
-  read_rows(text, wanted, edit sheet, edit messages) catch e {
+  read_rows(text, with_categories, edit sheet, edit messages) catch e {
     messages.push(match e {
       csv.ParseError(broken) => "{broken}"
       Mistake(mistake) => mistake.message
@@ -59,16 +48,16 @@ fn read_sheet(bytes: [u8], wanted: Wanted) -> Sheet {
 }
 
 // Goes on after a bad cell, but stops at a bad heading or broken CSV.
-fn read_rows(text: Str, wanted: Wanted, edit sheet: Sheet, edit messages: List<Text>) {
+fn read_rows(text: Str, with_categories: Bool, edit sheet: Sheet, edit messages: List<Text>) {
   var reader = csv.named_reader(text, ',')
   positions = Column.all.map(column => find_column(reader.names, column))
   category_at =
-    reader.names.find_where(heading => wanted.categories and is_one_of(heading, category_headings))
+    reader.names.find_where(heading => with_categories and is_one_of(heading, category_headings))
   var categories = List<Text>()
   while reader.next() {
     row = Row { cells: reader.row, positions }
     if row.is_blank() { continue }
-    entry = row.entry(wanted.every_label) catch mistake {
+    entry = row.entry() catch mistake {
       messages.push("line {reader.line}: {mistake.message}")
       continue
     }
@@ -120,12 +109,13 @@ fn Row.mistake(self, column: Column) -> Mistake {
   Mistake { message: "{column.name} should be like {column.example}, not \"{found}\"" }
 }
 
-fn Row.entry(self, every_label: Bool) -> Entry {
-  date = typed.date(typed.tidy(@cell(:date))) else fail @mistake(:date)
+fn Row.entry(self) -> Entry {
+  // Most dates are tidy as they're typed, and tidying makes a copy.
+  date =
+    typed.date(@cell(:date)) else typed.date(typed.tidy(@cell(:date))) else fail @mistake(:date)
   yen = typed.yen(typed.tidy(@cell(:yen))) else fail @mistake(:yen)
-  has_size = not @cell(:size).is_empty()
-  label = if has_size or every_label { @cell(:item) } else { "" }
-  Entry { date, label, yen, goods: if has_size { @goods(label) } else { none } }
+  label = @cell(:item)
+  Entry { date, label, yen, goods: if @cell(:size).is_empty() { none } else { @goods(label) } }
 }
 
 fn Row.goods(self, label: Str) -> Goods {

@@ -10,7 +10,7 @@ fn mistakes(bytes: [u8]) -> List<Text> {
 test "a row is read with its label, and with its goods if it has a size" {
   milk = Goods { item: "milk", size: Measure { amount: 1000, unit: :milliliters }, count: 2 }
   rows = "2024-01-05, Milk ,1L,2,420\n2024-01-06,,,,-50\n2024-01-06, MILK ,,,-20\n"
-  expect parse("{header}{rows}", every_label: true) == [
+  expect parse("{header}{rows}").entries == [
     Entry { date: day("2024-01-05"), label: "Milk", yen: 420, goods: milk },
     Entry { date: day("2024-01-06"), label: "", yen: -50, goods: none },
     Entry { date: day("2024-01-06"), label: "MILK", yen: -20, goods: none },
@@ -20,7 +20,8 @@ test "a row is read with its label, and with its goods if it has a size" {
 test "a Japanese spreadsheet is read, with its columns in any order" {
   sheet = "\u{feff}金額,店,品名,日付,数量,内容量\r\n\"￥2,180\",西友,米,2024/1/5,,５㎏\r\n,,,,,\r\n"
   rice = Goods { item: "米", size: Measure { amount: 5000, unit: :grams }, count: 1 }
-  expect parse(sheet) == [Entry { date: day("2024-01-05"), label: "米", yen: 2180, goods: rice }]
+  expect parse(sheet).entries
+    == [Entry { date: day("2024-01-05"), label: "米", yen: 2180, goods: rice }]
 }
 
 test "every bad row is reported, with its line" {
@@ -65,6 +66,8 @@ test "each entry's category is in the leftmost column that's headed as one, if t
   rows = "A ,2024-01-05,milk,1L,1,210,b\nc,,,,,,d\n,2024-01-06,,,,-50,e\n"
   heading = each("category", "費目", "分類", " Ｃategory")
   text = "{heading},date,item,size,count,yen,CATEGORY\n{rows}"
-  expect parse_with_categories(text) == Sheet { entries: parse(text), categories: ["A", ""] }
-  expect parse_with_categories("shop,date,item,size,count,yen,note\n{rows}").categories is none
+  expect parse(text, with_categories: true)
+    == Sheet { entries: parse(text).entries, categories: ["A", ""] }
+  expect parse("shop,date,item,size,count,yen,note\n{rows}", with_categories: true).categories
+    is none
 }

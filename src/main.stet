@@ -37,82 +37,87 @@ fn complain(exit_code: u8, message: Str) -> u8 {
   io.report(exit_code, "price-index: {system.unquoted_line(message)}")
 }
 
-fn journal_for(options: Options) -> Journal {
-  path = options.file?.path()
-  if not options.discounts { return reading.journal_of(path) }
+// Reads the ledger with the plain reader, since only that keeps categories and the name on a
+// discount. The monthly report takes no notice of categories, even in sharing out a discount.
+fn sheet_for(options: Options) -> Sheet {
+  claim if succeeds {
+    any ledger.parse(_, with_categories) returned read {
+      with_categories == (options.why is not none)
+        and if options.discounts {
+          any discounts.take_off(written) returned lowered {
+            identical(written, read) and identical(result, lowered)
+          }
+        } else {
+          identical(result, read)
+        }
+    }
+  }
 
-  // Only the plain reader keeps the name on a discount.
-  sheet = Sheet { entries: ledger.parse(io.reader_or_stdin(path).read_all(), every_label: true) }
-  journal.of(discounts.take_off(sheet).entries)
+  bytes = io.reader_or_stdin(options.file?.path()).read_all()
+  written = ledger.parse(bytes, with_categories: options.why is not none)
+  if options.discounts { discounts.take_off(written) } else { written }
+}
+
+// Uses the fast reader, unless there are discounts to take off.
+fn journal_for(options: Options) -> Journal {
+  claim if succeeds and options.discounts {
+    any sheet_for(given) returned sheet {
+      any journal.of(entries) returned made {
+        identical(given, options) and identical(entries, sheet.entries) and identical(result, made)
+      }
+    }
+  }
+
+  claim if succeeds and not options.discounts {
+    any reading.journal_of returned read { identical(result, read) }
+  }
+
+  if not options.discounts { return reading.journal_of(options.file?.path()) }
+  journal.of(sheet_for(options).entries)
 }
 
 fn report_for(options: Options) -> Text {
-  (path, min_shared, base) = (options.file?.path(), options.min_shared, options.base)
+  (min_shared, base) = (options.min_shared, options.base)
   periods =
     options.why else return report.text(inflation.measure(journal_for(options), min_shared, base))
-
-  // Only the plain reader keeps categories.
-  written = ledger.parse_with_categories(
-    io.reader_or_stdin(path).read_all(),
-    every_label: options.discounts,
-  )
-  sheet = if options.discounts { discounts.take_off(written) } else { written }
-  why_report.text(why.answer(sheet, why.Question {
-    periods,
-    top: options.top else 10,
-    min_shared,
-    base,
-  }))
+  question = why.Question { periods, top: options.top else 10, min_shared, base }
+  why_report.text(why.answer(sheet_for(options), question))
 }
 
 fn main() -> u8 {
-  // A ledger that's been read is measured, with the options that were given.
+  // A ledger that's been read is measured, or else `--why` is answered from it.
   claim after reading.journal_of returned _ { inflation.measure called }
-  claim after ledger.parse returned _ { inflation.measure called }
+  claim after ledger.parse(_, with_categories) returned _ {
+    if with_categories { why.answer called } else { inflation.measure called }
+  }
+
+  // That's done with the options that were given, and `--why` alone chooses between the two.
   claim before inflation.measure(all, min_shared, base) {
     any cli.read<Options> returned options {
       options.why is none
         and options.min_shared == min_shared
         and options.base == base
-        and if options.discounts {
-          any ledger.parse(_, every_label) returned read {
-            any discounts.take_off(sheet) returned lowered {
-              every_label
-                and identical(sheet.entries, read)
-                and any journal.of(entries) returned made {
-                  identical(entries, lowered.entries) and identical(made, all)
-                }
-            }
-          }
-        } else {
-          any reading.journal_of returned read { identical(read, all) }
+        and any journal_for(given) returned made {
+          identical(given, options) and identical(made, all)
         }
     }
   }
 
-  // What's measured is reported, unless the output can't be written.
-  claim every inflation.measure returned findings {
-    result == 3 or (result == 0 and io.printed() == report.text(findings))
-  }
-
-  // The same goes for `--why`, which alone chooses the other report.
-  claim after ledger.parse_with_categories returned _ { why.answer called }
   claim before why.answer(sheet, question) {
     any cli.read<Options> returned options {
       options.why == question.periods
         and (options.top else 10) == question.top
         and options.min_shared == question.min_shared
         and options.base == question.base
-        and any ledger.parse_with_categories(_, every_label) returned read {
-          if options.discounts {
-            any discounts.take_off(written) returned lowered {
-              every_label and identical(written, read) and identical(lowered, sheet)
-            }
-          } else {
-            identical(read, sheet)
-          }
+        and any sheet_for(given) returned read {
+          identical(given, options) and identical(read, sheet)
         }
     }
+  }
+
+  // What's found is reported, unless the output can't be written.
+  claim every inflation.measure returned findings {
+    result == 3 or (result == 0 and io.printed() == report.text(findings))
   }
 
   claim every why.answer returned answer {

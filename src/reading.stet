@@ -18,7 +18,7 @@ pub fn journal_of(path: Path?) -> Journal {
 
   file = open_if_regular(path) else return from_bytes(io.reader_or_stdin(path).read_all())
   scanned = scan_if_sound(file.size(), (at, edit piece) => read_fully(file, at, edit piece))
-  scanned else journal.of(ledger.parse(file.read_all()))
+  scanned else journal.of(ledger.parse(file.read_all()).entries)
 }
 
 fn open_if_regular(path: Path?) -> io.File? {
@@ -33,7 +33,7 @@ fn read_fully(file: io.File, at: Size, edit piece: [u8]) {
 
 fn from_bytes(text: [u8]) -> Journal {
   scanned = scan_if_sound(text.size, (at, edit piece) => piece.copy_from(text[at..at + piece.size]))
-  scanned else journal.of(ledger.parse(text))
+  scanned else journal.of(ledger.parse(text).entries)
 }
 
 // A ledger needs this many bytes for each core, or it isn't worth a thread.

@@ -4,7 +4,7 @@ import time
 import ./baskets { Basket, Line }
 import ./histories
 import ./journal { Journal }
-import ./ledger { Entry }
+import ./ledger { Entry, Sheet }
 import ./links { Links, MinShared }
 import ./measures { Measure }
 import ./plain { History }
@@ -14,7 +14,12 @@ import ./varieties { Varieties }
 pub const header = "date,item,size,count,yen\n"
 
 // Reads rows of date, item, size, count and yen.
-pub fn entries(rows: Str) -> List<Entry> { ledger.parse("{header}{rows}") }
+pub fn entries(rows: Str) -> List<Entry> { ledger.parse("{header}{rows}").entries }
+
+// Reads rows that end in a category too.
+pub fn sheet(rows: [Text]) -> Sheet {
+  ledger.parse("date,item,size,count,yen,category\n{rows.join("")}", with_categories: true)
+}
 
 pub fn histories_in(all: Journal) -> List<History> {
   var found = all.products.map(product => History { product, purchases: [] })

@@ -91,9 +91,12 @@ pub fn date(text: Str) -> time.Date? {
     else date_between(text.trim_suffix("日"), "年", "月")
 }
 
+const digit_bytes = ascii_set("0123456789")
+
 fn date_between(text: Str, after_year: Str, after_month: Str) -> time.Date? {
-  (year, some(rest)) = text.cut_text(after_year) else return none
-  (month, some(day)) = rest.cut_text(after_month) else return none
-  if year.size != 4 { return none }
+  year = try text.bytes.slice(0, 4)
+  rest = try text.bytes[4..].strip_prefix(after_year)
+  month_end = rest.skip(0, digit_bytes)
+  (month, day) = (rest[..month_end], try rest[month_end..].strip_prefix(after_month))
   time.Date.of(try year.parse_digits(10), try month.parse_digits(10), try day.parse_digits(10))
 }

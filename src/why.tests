@@ -3,10 +3,6 @@ import random
 import ./samples { one_of }
 import ./why_report
 
-fn sheet_of(rows: [Text]) -> Sheet {
-  ledger.parse_with_categories("date,item,size,count,yen,category\n{rows.join("")}")
-}
-
 // Three years, with thin and missing months. Item 0 is weighed, at one unit price. Item 1 comes in
 // two sizes that each keep their price. The others' prices are erratic.
 fn random_rows(edit rng: random.Rng) -> List<Text> {
@@ -62,7 +58,7 @@ fn expect_points_to_add_up(found: Answer) {
 
 test "the items' points add up to the total, and so do the categories'" (seed: u32) {
   var rng = random.new(seed)
-  sheet = sheet_of(random_rows(edit rng))
+  sheet = samples.sheet(random_rows(edit rng))
   found = answer(sheet, random_question(edit rng)) catch NoRatedPair(_) { return }
   expect_points_to_add_up(found)
   expect (F64(found.total) / 100.0 - (found.index - 100.0)).abs() < 0.005_001
@@ -70,7 +66,7 @@ test "the items' points add up to the total, and so do the categories'" (seed: u
 
 test "an item whose unit prices never change gets no points, however much is bought" (seed: u32) {
   var rng = random.new(seed)
-  sheet = sheet_of(random_rows(edit rng))
+  sheet = samples.sheet(random_rows(edit rng))
   question = Question { ..random_question(edit rng), top: 8 }
   found = answer(sheet, question) catch NoRatedPair(_) { return }
   expect found.others is none
@@ -81,7 +77,7 @@ test "the figures are what the monthly report shows, with its base at each earli
   seed: u32,
 ) {
   var rng = random.new(seed)
-  (sheet, question) = (sheet_of(random_rows(edit rng)), random_question(edit rng))
+  (sheet, question) = (samples.sheet(random_rows(edit rng)), random_question(edit rng))
   all = journal.of(sheet.entries)
   shown = question.periods.pairs().filter_map(((from, to)) => {
     monthly = inflation.measure(all, question.min_shared, from) catch :no_such_base(_)
@@ -125,9 +121,9 @@ fn one_off_rows(edit rng: random.Rng, months: [YearMonth]) -> List<Text> {
 test "items that were bought in just one month never change Prices, in either report" (seed: u32) {
   var rng = random.new(seed)
   (rows, question) = (random_rows(edit rng), random_question(edit rng))
-  sheet = sheet_of(rows)
+  sheet = samples.sheet(rows)
   before = inflation.measure(journal.of(sheet.entries), question.min_shared, none).months
-  with_more = sheet_of(rows + one_off_rows(edit rng, before.map(month => month.when)))
+  with_more = samples.sheet(rows + one_off_rows(edit rng, before.map(month => month.when)))
   after = inflation.measure(journal.of(with_more.entries), question.min_shared, none).months
   expect after.map(month => month.rated.map(r => (r.index, r.causes.prices, r.causes.other)))
     == before.map(month => month.rated.map(r => (r.index, r.causes.prices, r.causes.other)))
@@ -139,9 +135,9 @@ test "items that were bought in just one month never change Prices, in either re
 test "neither the base nor the order of the rows makes any difference" (seed: u32) {
   var rng = random.new(seed), rows = random_rows(edit rng)
   question = random_question(edit rng)
-  found = answer(sheet_of(rows), question) catch NoRatedPair(_) { return }
+  found = answer(samples.sheet(rows), question) catch NoRatedPair(_) { return }
   rng.shuffle(edit rows)
-  sheet = sheet_of(rows)
+  sheet = samples.sheet(rows)
   rated = inflation.measure(journal.of(sheet.entries), question.min_shared, none).months
     .filter(month => month.rated is not none)
   expect answer(sheet, Question { ..question, base: rated[rng.below(rated.size)].when }) == found
@@ -149,7 +145,7 @@ test "neither the base nor the order of the rows makes any difference" (seed: u3
 
 test "however odd the rows are, the points add up unless the figures are too large" (seed: u32) {
   var rng = random.new(seed)
-  sheet = sheet_of(samples.odd_rows(edit rng).lines().map(row => "{row},{rng.below(3)}\n"))
+  sheet = samples.sheet(samples.odd_rows(edit rng).lines().map(row => "{row},{rng.below(3)}\n"))
   months = journal.of(sheet.entries).months.map(month => month.when)
   if months.size < 2 { return }
   periods = Periods.months(months[0], months[rng.between(1, months.size - 1)])
@@ -163,7 +159,7 @@ test "however odd the rows are, the points add up unless the figures are too lar
 }
 
 test "an absurd month doesn't refuse a question about others, whatever the base" {
-  sheet = sheet_of([
+  sheet = samples.sheet([
     "2024-01-01,salt,1g,1000000000,1,\n",
     "2024-02-01,salt,1g,1,1000000000,\n",
     "2024-03-01,salt,1g,1,1100000000,\n",

@@ -1,22 +1,16 @@
 import random
-import ./plain
-import ./samples
-
-fn expect_plain(all: Journal, entries: [Entry]) {
-  expect samples.histories_in(all) == plain.histories(entries)
-  expect all.months.map(month => (month.when, month.spent)) == plain.totals(entries)
-}
+import ./samples { expect_journal_of }
 
 test "a journal has the plain version's purchases and totals, however it's cut into parts" (
   seed: u32,
 ) {
   var rng = random.new(seed)
   entries = samples.entries(samples.odd_rows(edit rng))
-  expect_plain(of(entries), entries)
+  expect_journal_of(of(entries), entries)
   [a, b] = [rng.between(0, entries.size), rng.between(0, entries.size)].sorted() else return
   parts =
     [(b, entries.size), (0, a), (a, b)].map(((start, end)) => part_of(entries[start..end], start))
-  expect_plain(join(parts), entries)
+  expect_journal_of(join(parts), entries)
 }
 
 test "a part may have more products than a tag can hold" {

@@ -1,5 +1,5 @@
 import random
-import ./samples
+import ./samples { UpTo30 }
 
 test "an item in two kinds of unit isn't shared" {
   expect not samples.links_of("2024-01-01,tomato,500g,1,300\n2024-02-01,tomato,500ml,1,900", 1)
@@ -11,8 +11,6 @@ fn shared_count(a: Basket, b: Basket, product_of: [u32]) -> Size {
   shared = a.varieties.filter(variety => b.varieties.has(variety))
   Set.of(shared.map(variety => product_of[variety])).size
 }
-
-type UpTo30 = Int where 0 <= it <= 30
 
 test "two months are linked just if they share enough products" (seed: u32, variety_count: UpTo30) {
   var rng = random.new(seed)

@@ -1,5 +1,5 @@
 import random
-import ./samples
+import ./samples { UpTo30 }
 import ./links
 
 test "a comparison weights the shared products by spending, and ignores the rest" {
@@ -31,8 +31,6 @@ fn expect_plain_totals(seed: u32, month_count: Size, variety_count: Size) {
     expect total == linked.sum(other => samples.plain_change(months, other, month))
   }
 }
-
-type UpTo30 = Int where 0 <= it <= 30
 
 test "the vector code gives exactly the plain version's answers" (
   seed: u32,

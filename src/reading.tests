@@ -1,8 +1,6 @@
 import random
 import system { FakeDisk }
-import ./ledger { Entry }
-import ./plain
-import ./samples { one_of }
+import ./samples { expect_journal_of, one_of }
 
 // Writes a cell in another way that means the same, or as it is.
 fn respelled(edit rng: random.Rng, column: Size, cell: Str) -> Text {
@@ -46,11 +44,6 @@ fn sound_ledger(edit rng: random.Rng, notes: [Str]) -> Text {
 
 const one_line_notes: List<Str> = ["", "西友", "西友", "西友", "\u{feff}", "\"a, \"\"b\"\"\""]
 
-fn expect_same(all: Journal, entries: [Entry]) {
-  expect samples.histories_in(all) == plain.histories(entries)
-  expect all.months.map(month => (month.when, month.spent)) == plain.totals(entries)
-}
-
 fn scan_bytes(text: [u8], plan: Plan) -> Journal? {
   scan(text.size, plan, (at, edit piece) => piece.copy_from(text[at..at + piece.size]))
 }
@@ -70,7 +63,7 @@ test "a sound ledger is scanned as the plain reader reads it, however the work i
   var rng = random.new(seed)
   text = sound_ledger(edit rng, one_line_notes + ["long".repeat(200)[..]])
   scanned = scan_bytes(text, any_plan(edit rng)) else panic("it gave up")
-  expect_same(scanned, ledger.parse(text).entries)
+  expect_journal_of(scanned, ledger.parse(text).entries)
 }
 
 test "so it is when the cores take their shares in any order" {
@@ -79,7 +72,7 @@ test "so it is when the cores take their shares in any order" {
     "date,item,size,count,yen\n" + samples.odd_rows(edit rng).lines().first_items(30).join("\n")
   simulate(only: [], () => {
     scanned = scan_bytes(text, Plan { core_count: 3, share_size: 100 }) else panic("it gave up")
-    expect_same(scanned, ledger.parse(text).entries)
+    expect_journal_of(scanned, ledger.parse(text).entries)
   })
 }
 
@@ -88,9 +81,9 @@ test "a line break in a quoted cell is never taken for the end of a row" (seed: 
   text = sound_ledger(edit rng, ["", "\"a\nb\"", "\"\n,,,,,\n\"", "\"{"a\n".repeat(200)}\""])
   plan = any_plan(edit rng)
   whole = scan_bytes(text, Plan { ..plan, share_size: text.size }) else panic("it gave up")
-  expect_same(whole, ledger.parse(text).entries)
+  expect_journal_of(whole, ledger.parse(text).entries)
   if scan_bytes(text, plan) is some(in_shares) {
-    expect_same(in_shares, ledger.parse(text).entries)
+    expect_journal_of(in_shares, ledger.parse(text).entries)
   }
 }
 
@@ -99,7 +92,9 @@ test "a note that looks like a row is never added to a month, wherever a share s
   row = "2024/1/1,gas,,,5,\"\n2000/1/1,gas,,,1,\"\n"
   text = "date,item,size,count,yen,note\n{row.repeat(6)}"
   plan = Plan { core_count: 1, share_size: each(1..text.size) }
-  if scan_bytes(text, plan) is some(scanned) { expect_same(scanned, ledger.parse(text).entries) }
+  if scan_bytes(text, plan) is some(scanned) {
+    expect_journal_of(scanned, ledger.parse(text).entries)
+  }
 }
 
 test "a file that's shorter than it said isn't scanned"
@@ -130,20 +125,20 @@ test "the scanner never accepts a damaged ledger that the plain reader refuses" 
   var rng = random.new(seed)
   text = damaged_ledger(edit rng)
   if scan_bytes(text, any_plan(edit rng)) is some(scanned) {
-    expect_same(scanned, ledger.parse(text).entries)
+    expect_journal_of(scanned, ledger.parse(text).entries)
   }
 }
 
 test "a ledger that the scanner gives up on is still read, if it's sound" {
   text = "\ndate,item,size,count,yen\n2024-01-05,milk,1L,1,210\n"
   expect scan_bytes(text, Plan { core_count: 1, share_size: 100 }) is none
-  expect_same(from_bytes(text), ledger.parse(text).entries)
+  expect_journal_of(from_bytes(text), ledger.parse(text).entries)
 }
 
 test "a row that's longer than a piece is left to the plain reader" {
   item = "m".repeat(each(65_500..65_520))
   text = "date,item,size,count,yen\n2024-01-05,{item},1L,1,210{each("", "\n")}"
-  expect_same(from_bytes(text), ledger.parse(text).entries)
+  expect_journal_of(from_bytes(text), ledger.parse(text).entries)
 }
 
 // The first rows teach the scanner a month and a product, so that the last takes its quickest path.
@@ -155,7 +150,7 @@ fn expect_last_row_read_plainly(row: Str) {
     return
   }
 
-  expect_same(scanned else panic("it gave up"), sheet.entries)
+  expect_journal_of(scanned else panic("it gave up"), sheet.entries)
 }
 
 fn expect_each_read_plainly(before: Str, cells: Str, after: Str) {
@@ -190,7 +185,7 @@ test "a cell that's nearly in its commonest form is read or refused as the plain
 test "items are told apart when they differ only in the middle, and crowd one slot" {
   rows = List.filled_by(60, at => "2024/1/1,the same {at % 20 + 10} the same,1g,1,{at + 1}\n")
   text = "date,item,size,count,yen\n{rows.join("")}"
-  expect_same(
+  expect_journal_of(
     scan_bytes(text, Plan { core_count: 1, share_size: text.size }) else panic("it gave up"),
     ledger.parse(text).entries,
   )
@@ -201,6 +196,6 @@ test "a product keeps its first label, even if that's in a long row on a share's
   text = "date,item,size,count,yen,note\n{first}2024/1/1,Ham,1g,1,1,{"x".repeat(70)}\n2024/1/1,ham,1g,1,1,\n"
   simulate(only: [], () => {
     plan = Plan { core_count: 2, share_size: first.size + 1, piece_size: 100 }
-    expect_same(scan_bytes(text, plan) else panic("it gave up"), ledger.parse(text).entries)
+    expect_journal_of(scan_bytes(text, plan) else panic("it gave up"), ledger.parse(text).entries)
   })
 }

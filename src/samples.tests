@@ -11,6 +11,8 @@ import ./plain { History }
 import ./shrinkage { Shrink }
 import ./varieties { Varieties }
 
+pub type UpTo30 = Int where 0 <= it <= 30
+
 pub const header = "date,item,size,count,yen\n"
 
 // Reads rows of date, item, size, count and yen.
@@ -29,6 +31,12 @@ pub fn histories_in(all: Journal) -> List<History> {
 
   for edit history in found { history.purchases.sort_by(purchase => purchase.order()) }
   found
+}
+
+// The journal has the purchases and the totals that the plain version finds in the entries.
+pub fn expect_journal_of(all: Journal, read: [Entry]) {
+  expect histories_in(all) == plain.histories(read)
+  expect all.months.map(month => (month.when, month.spent)) == plain.totals(read)
 }
 
 pub fn varieties_in(all: Journal, job_count: Size = 1) -> Varieties {

@@ -9,22 +9,22 @@ pub const longest = 32
 pub data Meaning { product: u32, factor: u16 }
 
 // `shape` stands for the unit's spelling and the size of the name, and is never 0.
-pub data Entry { name: [u8; longest], shape: u64, meaning: Meaning }
+pub data Label { name: [u8; longest], shape: u64, meaning: Meaning }
 
 const slot_bits = 14
 const most_probes = 8
 pub type Home = Int where 0 <= it < 1 << slot_bits
 
-// A slot has a position in `entries`, or 0 if it's free. A key is in one of the first few slots
+// A slot has a position in `known`, or 0 if it's free. A key is in one of the first few slots
 // from its home, so no choice of keys can make a search long.
-pub type Labels { slots: List<u16>, pub readonly entries: List<Entry> }
+pub type Labels { slots: List<u16>, pub readonly known: List<Label> }
   where slots.size == (1 << slot_bits) + most_probes
 
 pub fn Labels.new() -> Labels {
-  nothing = Entry { name: [0; longest], shape: 0, meaning: Meaning { product: 0, factor: 0 } }
-  var entries: List<Entry> = [nothing]
-  entries.reserve(4096)
-  Labels { slots: List.filled((1 << slot_bits) + most_probes, 0), entries }
+  nothing = Label { name: [0; longest], shape: 0, meaning: Meaning { product: 0, factor: 0 } }
+  var known: List<Label> = [nothing]
+  known.reserve(4096)
+  Labels { slots: List.filled((1 << slot_bits) + most_probes, 0), known }
 }
 
 // `first` and `last` are the first and last eight bytes of the name, or as many as it has.
@@ -37,20 +37,20 @@ pub data Key { bytes: [u8], size: Size, shape: u64, home: Home } where bytes.siz
 
 pub inline fn Labels.get(self, key: Key) -> Meaning? {
   claim if result is some(meaning) {
-    any entry in @entries {
-      entry.shape == key.shape
-        and entry.meaning == meaning
-        and entry.name[..min(key.size, longest)] == key.bytes[..min(key.size, longest)]
+    any label in @known {
+      label.shape == key.shape
+        and label.meaning == meaning
+        and label.name[..min(key.size, longest)] == key.bytes[..min(key.size, longest)]
     }
   }
 
   var at: Size = key.home
   loop {
-    entry = @entries[@slots[at]]
-    same = masks.bitmask_x32(k => key.bytes[k] == entry.name[k])
-    if entry.shape == key.shape and (~same).trailing_zeros() >= key.size { return entry.meaning }
+    label = @known[@slots[at]]
+    same = masks.bitmask_x32(k => key.bytes[k] == label.name[k])
+    if label.shape == key.shape and (~same).trailing_zeros() >= key.size { return label.meaning }
     at += 1
-    if entry.shape == 0 or at == key.home + most_probes { return none }
+    if label.shape == 0 or at == key.home + most_probes { return none }
   }
 }
 
@@ -60,14 +60,14 @@ pub fn Labels.free_slot(self, key: Key) -> Size? {
 }
 
 pub fn Labels.put(edit self, slot: Size, key: Key, meaning: Meaning) {
-  claim @entries.size == (old @entries).size + 1 and (old @entries).is_prefix_of(@entries)
-  claim @entries.last() is some(entry)
-    and entry.name == key.bytes
-    and entry.shape == key.shape
-    and entry.meaning == meaning
+  claim @known.size == (old @known).size + 1 and (old @known).is_prefix_of(@known)
+  claim @known.last() is some(label)
+    and label.name == key.bytes
+    and label.shape == key.shape
+    and label.meaning == meaning
 
   var name = [u8(0); longest]
   name.copy_from(key.bytes)
-  @slots[slot] = u16(@entries.size)
-  @entries.push(Entry { name, shape: key.shape, meaning })
+  @slots[slot] = u16(@known.size)
+  @known.push(Label { name, shape: key.shape, meaning })
 }

@@ -80,7 +80,7 @@ fn by_line(
     pull = later_pull - (pulls[earlier] else panic("it's linked with a rated month"))
 
     // No branch could predict which varieties are shared, so one that isn't is just written over.
-    var count: Size = 0, spent = Spent {}
+    var count: Size = 0, spent = SharedYen {}
     for at, variety in before.varieties {
       invariant count <= shared.size and every each in shared[..count] { each.is_in(before, after) }
 
@@ -122,15 +122,15 @@ spec fn are_nothing_if_steady(parts: [F64], month: Basket, months: [Basket]) -> 
 }
 
 // What two months spent on the varieties that are being compared.
-pub data Spent { before: F64 = 0.0, after: F64 = 0.0 }
+pub data SharedYen { before: F64 = 0.0, after: F64 = 0.0 }
 
-pub fn Spent.add(edit self, before: Line, after: Line) {
+pub fn SharedYen.add(edit self, before: Line, after: Line) {
   @before += before.yen
   @after += after.yen
 }
 
 // One variety's term in the comparison, as ./pairs defines it.
-pub fn Spent.term(self, before: Line, after: Line) -> F64 {
+pub fn SharedYen.term(self, before: Line, after: Line) -> F64 {
   claim if before.log_price == after.log_price { is_nothing(result) }
 
   (before.yen / @before + after.yen / @after) / 2.0 * (after.log_price - before.log_price)

@@ -1,6 +1,6 @@
 fn top_of(by_name: [Points], top: Top) -> (List<Size>, Points?) {
   Ranking { listed, others } = furthest(by_name, top)
-  (listed.map(entry => entry.at), others)
+  (listed.map(line => line.at), others)
 }
 
 test "those furthest from zero are listed highest first, and every tie goes by name" {

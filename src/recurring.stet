@@ -3,22 +3,22 @@
 import ./baskets { Basket }
 
 // `product_of` has each variety's product.
-spec data Rated { months: List<Basket>, is_rated: List<Bool>, product_of: List<u32> }
+spec data Shopping { months: List<Basket>, is_rated: List<Bool>, product_of: List<u32> }
 
-spec fn Rated.bought(self, at: Int, product: Int) -> Bool {
+spec fn Shopping.bought(self, at: Int, product: Int) -> Bool {
   0 <= at < @months.size
     and @is_rated.get(at) == true
     and baskets.has_product(@months[at].varieties, @product_of, product)
 }
 
-spec fn Rated.recurs(self, product: Int) -> Bool {
+spec fn Shopping.recurs(self, product: Int) -> Bool {
   any later in 0..@months.size {
     any earlier in 0..later { @bought(earlier, product) and @bought(later, product) }
   }
 }
 
 // The yen on those of a month's first `count` lines whose product recurs.
-spec fn Rated.yen_in(self, month: Basket, count: Int) -> F64 {
+spec fn Shopping.yen_in(self, month: Basket, count: Int) -> F64 {
   if not (0 < count <= month.varieties.size) { return 0.0 }
   recurs = @product_of.get(month.varieties[count - 1]) is some(product) and @recurs(product)
   @yen_in(month, count - 1) + if recurs { month.lines[count - 1].yen } else { 0.0 }
@@ -26,7 +26,7 @@ spec fn Rated.yen_in(self, month: Basket, count: Int) -> F64 {
 
 pub spec fn yen_of(month: Basket, months: [Basket], is_rated: [Bool], product_of: [u32]) -> F64 {
   opaque
-  Rated { months, is_rated, product_of }.yen_in(month, month.varieties.size)
+  Shopping { months, is_rated, product_of }.yen_in(month, month.varieties.size)
 }
 
 // These are added up, and not taken from the month's total, so that no rounding of the other
@@ -37,7 +37,7 @@ pub fn yen_by_month(months: [Basket], is_rated: [Bool], product_of: [u32]) -> Li
     identical(result[at], yen_of(month, months, is_rated, product_of))
   }
 
-  spec all = Rated { months, is_rated, product_of }
+  spec all = Shopping { months, is_rated, product_of }
   recurs = by_variety(months, is_rated, product_of)
   var by_month = List.filled(months.size, 0.0)
   for at, month in months {
@@ -57,9 +57,9 @@ pub fn yen_by_month(months: [Basket], is_rated: [Bool], product_of: [u32]) -> Li
 }
 
 // The first and the last rated month that bought a product.
-data Span { first: Size, last: Size }
+data FirstAndLast { first: Size, last: Size }
 
-spec fn Span.is_of(self, product: Int, all: Rated, end: Int) -> Bool {
+spec fn FirstAndLast.is_of(self, product: Int, all: Shopping, end: Int) -> Bool {
   (every at in 0..end { not all.bought(at, product) or @first <= at <= @last })
     and ((@first == all.months.size and @last == 0)
       or (all.bought(@first, product) and all.bought(@last, product)))
@@ -67,23 +67,24 @@ spec fn Span.is_of(self, product: Int, all: Rated, end: Int) -> Bool {
 
 // Says for each variety whether its product recurs, in that variety or in any other.
 fn by_variety(months: [Basket], is_rated: [Bool], product_of: [u32]) -> List<Bool> {
-  spec all = Rated { months, is_rated, product_of }
+  spec all = Shopping { months, is_rated, product_of }
   claim result.size == product_of.size
   claim every variety, product in product_of { result[variety] == all.recurs(product) }
 
-  var spans = List.filled(Int(product_of.max() else 0) + 1, Span { first: months.size, last: 0 })
+  var ends =
+    List.filled(Int(product_of.max() else 0) + 1, FirstAndLast { first: months.size, last: 0 })
   for at, month in months {
     if not is_rated[at] { continue }
     for line, variety in month.varieties {
-      invariant every product, span in spans { span.is_of(product, all, at) }
+      invariant every product, seen in ends { seen.is_of(product, all, at) }
       invariant every done in month.varieties[..line] {
-        product_of.get(done) is some(product) and spans[product].first <= at <= spans[product].last
+        product_of.get(done) is some(product) and ends[product].first <= at <= ends[product].last
       }
 
-      edit span = spans[product_of[variety]]
-      span = Span { first: min(span.first, at), last: at }
+      edit seen = ends[product_of[variety]]
+      seen = FirstAndLast { first: min(seen.first, at), last: at }
     }
   }
 
-  product_of.map(product => spans[product].first < spans[product].last)
+  product_of.map(product => ends[product].first < ends[product].last)
 }

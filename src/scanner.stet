@@ -35,7 +35,7 @@ pub type Scanner {
 }
   claim @day_count == 0 or (@part.when is some(when) and is_month(@month, @day_count, when))
   claim @others.knows(@part.names())
-  claim every entry in @labels.entries { is_known(entry, @part.names()) }
+  claim every label in @labels.known { is_known(label, @part.names()) }
   claim every spelling, unit in @units { read_unit(spelling) == unit }
 
 pub fn Scanner.new(layout: Layout) -> Scanner { Scanner { layout } }

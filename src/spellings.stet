@@ -9,17 +9,17 @@ import ./typed
 // Each spelling in `text` is a unit, a space and a label. `names` has what each stands for.
 pub type Spellings {
   text: Text = "",
-  entries: List<Entry> = [],
+  added: List<Spelling> = [],
   pub readonly names: ProofOnly<List<Name>> = proof_only([]),
 }
-  claim @names.size == @entries.size and start_of(@entries, @entries.size) == @text.size
-  claim every at, entry in @entries {
-    start_of(@entries, at) <= entry.end <= @text.size
-      and spells(@text.bytes[start_of(@entries, at)..entry.end], @names[at])
+  claim @names.size == @added.size and start_of(@added, @added.size) == @text.size
+  claim every at, each in @added {
+    start_of(@added, at) <= each.end <= @text.size
+      and spells(@text.bytes[start_of(@added, at)..each.end], @names[at])
   }
 
 // `position` says how far into the ledger the spelling was first seen.
-data Entry { end: Size, position: Size }
+data Spelling { end: Size, position: Size }
 
 // Room that isn't used takes no memory, whereas each list that's outgrown leaves some behind.
 pub fn Spellings.new() -> Spellings {
@@ -27,7 +27,7 @@ pub fn Spellings.new() -> Spellings {
 
   var spellings = Spellings {}
   spellings.text.reserve(1 << 16)
-  spellings.entries.reserve(1 << 12)
+  spellings.added.reserve(1 << 12)
   spellings
 }
 
@@ -38,8 +38,8 @@ pub fn Spellings.add(edit self, label: Str, unit: Unit, position: Size) -> Size 
   proof spelling_names_its_product(label, unit)
   @names = proof_only(@names + [products.name_for(label, unit)])
   @text.add("{unit.text()} {label}")
-  @entries.push(Entry { end: @text.size, position })
-  @entries.size - 1
+  @added.push(Spelling { end: @text.size, position })
+  @added.size - 1
 }
 
 // A spelling, with the first place that it was seen.
@@ -89,7 +89,7 @@ fn without_repeats(lists: [Spellings]) -> (List<Unique>, List<List<u32>>) {
   }
 
   var seen = Map<Str, u32>(), uniques = List<Unique>(), by_list = List<List<u32>>()
-  expected = lists.map(list => list.entries.size + list.entries.size / 8).max() else 0
+  expected = lists.map(list => list.added.size + list.added.size / 8).max() else 0
   seen.reserve(expected)
   uniques.reserve(expected)
   spec var names = List<Name>()
@@ -97,9 +97,9 @@ fn without_repeats(lists: [Spellings]) -> (List<Unique>, List<List<u32>>) {
     invariant are_seen(seen, uniques, names) and by_list.size == list_at
     invariant every done in 0..list_at { leads_to(by_list[done], names, lists[done].names) }
 
-    var of_list = List<u32>.filled(list.entries.size, 0), start: Size = 0
-    for at, Entry { end, position } in list.entries {
-      invariant are_seen(seen, uniques, names) and start == start_of(list.entries, at)
+    var of_list = List<u32>.filled(list.added.size, 0), start: Size = 0
+    for at, Spelling { end, position } in list.added {
+      invariant are_seen(seen, uniques, names) and start == start_of(list.added, at)
       invariant every done in 0..list_at { leads_to(by_list[done], names, lists[done].names) }
       invariant every done in 0..at {
         of_list[done] < names.size and names[of_list[done]] == list.names[done]

@@ -1,6 +1,6 @@
 // Compares two periods directly, on one product's varieties alone.
 import ./baskets { Basket, Line }
-import ./parts { Spent }
+import ./parts { SharedYen }
 
 // A period's months, as if they were one. It has a line for each variety that any of them bought.
 pub type Pool { lines: Map<u32, Line> = Map() }
@@ -25,7 +25,7 @@ fn pooled(first: Line, second: Line) -> Line {
 // Returns the logarithm of the change in each product's unit price, or none if the periods share
 // none of its varieties. `product_of` has each variety's product.
 pub fn changes(earlier: Pool, later: Pool, product_of: [u32], product_count: Size) -> List<F64?> {
-  var spent = List.filled(product_count, Spent {})
+  var spent = List.filled(product_count, SharedYen {})
   for variety, before in earlier.lines {
     spent[product_of[variety]].add(before, later.lines.get(variety) else continue)
   }

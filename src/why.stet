@@ -92,11 +92,11 @@ pub fn answer(sheet: Sheet, question: Question) -> Answer {
     pair_count: pairs.size,
     causes: spending,
     categories: filed.map(each => category_lines(each, shares.by_part)),
-    items: ranked.listed.map(entry => Item {
-      product: all_products[entry.at],
-      category: filed.map(each => each.labels[each.of_product[entry.at]]),
-      unit_price: changes[entry.at].map(change => inflation.index_of(change) / 100.0),
-      points: entry.points,
+    items: ranked.listed.map(line => Item {
+      product: all_products[line.at],
+      category: filed.map(each => each.labels[each.of_product[line.at]]),
+      unit_price: changes[line.at].map(change => inflation.index_of(change) / 100.0),
+      points: line.points,
     }),
     others: ranked.others,
     total: shares.total,
@@ -165,5 +165,5 @@ fn rated_months(months: [journal.Month], levels: [F64?]) -> Set<YearMonth> {
 
 fn category_lines(filed: Categories, by_product: [Points]) -> List<Category> {
   ranking.all(filed.add_up(by_product))
-    .map(entry => Category { label: filed.labels[entry.at], points: entry.points })
+    .map(line => Category { label: filed.labels[line.at], points: line.points })
 }

@@ -197,12 +197,12 @@ proof fn row_is_right(
 }
 
 // `names` is the part's.
-spec fn is_known(entry: labels.Entry, names: [Name]) -> Bool {
-  (size, product) = (Int(entry.shape >> 56), Int(entry.meaning.product))
-  entry.shape == 0
+spec fn is_known(label: labels.Label, names: [Name]) -> Bool {
+  (size, product) = (Int(label.shape >> 56), Int(label.meaning.product))
+  label.shape == 0
     or (size <= labels.longest
       and product < names.size
-      and name_for(entry.name[..size], entry.shape & words.mask(7)) == names[product])
+      and name_for(label.name[..size], label.shape & words.mask(7)) == names[product])
 }
 
 proof fn key_names_the_row(lanes: Lanes, row: Int, window: [u8], batch: Batch, layout: Layout) {

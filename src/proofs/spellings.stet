@@ -1,8 +1,8 @@
 // Shows that each spelling is merged into the product that it names.
 part of spellings
 
-spec fn start_of(entries: [Entry], at: Int) -> Int {
-  if 0 < at <= entries.size { entries[at - 1].end } else { 0 }
+spec fn start_of(added: [Spelling], at: Int) -> Int {
+  if 0 < at <= added.size { added[at - 1].end } else { 0 }
 }
 
 pub spec fn spells(spelling: [u8], name: Name) -> Bool {

@@ -13,12 +13,12 @@ import ./varieties { Varieties }
 pub data Line { yen: F64, log_price: F64 }
 
 // A month's purchases that have unit prices. It has a line for each variety that it bought, in
-// order.
+// order, and `priced` is their yen.
 pub data Basket {
   varieties: List<u32> = [],
   lines: List<Line> = [],
   product_count: Size = 0,
-  spent: Yen = 0,
+  priced: Yen = 0,
 } where lines.size == varieties.size
 
 // The basket has a line for each variety that the month bought. Its unit price is worked out from
@@ -153,7 +153,7 @@ simd fn basket(
   claim result.is_counted(all.product_of) and result.is_of(month, numbers, all)
 
   add_up(month, numbers, all, edit totals, edit is_bought)
-  spent = month.priced()
+  priced = month.priced()
   varieties = take_marked(edit is_bought)
   sums = take_totals(edit totals, varieties)
   is_exact = sums.count(sum => (sum.yen >= exact_limit) | (sum.millionths >= exact_limit)) == 0
@@ -163,7 +163,7 @@ simd fn basket(
     lines_in_order(month, numbers, all, varieties)
   }
 
-  Basket { varieties, lines, product_count: product_count(varieties, all), spent }
+  Basket { varieties, lines, product_count: product_count(varieties, all), priced }
 }
 
 inline fn add_up(

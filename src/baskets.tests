@@ -14,7 +14,7 @@ fn baskets_of(rows: Str, job_count: Size = 1) -> List<plain.Basket> {
     })
 
     expect basket.product_count == lines.chunks_by(line => line.product).size
-    plain.Basket { lines, spent: basket.spent }
+    plain.Basket { lines, priced: basket.priced }
   })
 }
 
@@ -37,11 +37,11 @@ test "a size's unit price in a month is all that was paid over all that was boug
   large_rice = plain.Line { product: 1, variety: 2, yen: 7500.0, log_price: F64(0.5).ln() }
   milk = plain.Line { product: 0, variety: 0, yen: 500.0, log_price: F64(0.25).ln() }
   expect baskets_of(rows) == [
-    plain.Basket { lines: [small_rice, large_rice], spent: 9500 },
+    plain.Basket { lines: [small_rice, large_rice], priced: 9500 },
     plain.Basket {},
     plain.Basket {
       lines: [milk, plain.Line { ..small_rice, yen: 1000.0, log_price: F64(0.5).ln() }],
-      spent: 1500,
+      priced: 1500,
     },
   ]
 }

@@ -51,7 +51,7 @@ pub fn take_off(take sheet: Sheet) -> Sheet {
 
   // No yen is lost or counted twice.
   claim every when: YearMonth {
-    spending.spent_in(result.entries, when) == spending.spent_in(written, when)
+    spending.total_of_entries(result.entries, when) == spending.total_of_entries(written, when)
   }
 
   // No purchase gets dearer, and only purchases and their discounts change at all.
@@ -79,8 +79,8 @@ pub fn take_off(take sheet: Sheet) -> Sheet {
     }
 
     invariant every when: YearMonth {
-      spending.spent_in(entries, when)
-        == spending.spent_in(written, when) + off_in(_rest.entry_list(), when)
+      spending.total_of_entries(entries, when)
+        == spending.total_of_entries(written, when) + off_in(_rest.entry_list(), when)
     }
 
     if day.off == 0 { continue }
@@ -133,8 +133,8 @@ fn collect(edit days: Map<Occasion, Day>, edit entries: [Entry]) {
   }
 
   claim every when: YearMonth {
-    spending.spent_in(entries, when)
-      == spending.spent_in(old entries, when) + off_in(days.entry_list(), when)
+    spending.total_of_entries(entries, when)
+      == spending.total_of_entries(old entries, when) + off_in(days.entry_list(), when)
   }
 
   claim every at, was in old entries {
@@ -154,8 +154,8 @@ fn collect(edit days: Map<Occasion, Day>, edit entries: [Entry]) {
     }
 
     invariant every when: YearMonth {
-      spending.spent_in(entries, when)
-        == spending.spent_in(old entries, when) + off_in(days.entry_list(), when)
+      spending.total_of_entries(entries, when)
+        == spending.total_of_entries(old entries, when) + off_in(days.entry_list(), when)
     }
 
     invariant every i, was in old entries {
@@ -188,8 +188,9 @@ fn share_out(day: Day, key: ProofOnly<Occasion>, edit entries: [Entry]) {
   }
 
   claim every when: YearMonth {
-    spending.spent_in(entries, when)
-      == spending.spent_in(old entries, when) - if when == key.0.year_month() { day.off } else { 0 }
+    spending.total_of_entries(entries, when)
+      == spending.total_of_entries(old entries, when)
+        - if when == key.0.year_month() { day.off } else { 0 }
   }
 
   claim every at, was in old entries {
@@ -205,8 +206,9 @@ fn share_out(day: Day, key: ProofOnly<Occasion>, edit entries: [Entry]) {
     }
 
     invariant every when: YearMonth {
-      spending.spent_in(entries, when)
-        == spending.spent_in(old entries, when) - if when == key.0.year_month() { given } else { 0 }
+      spending.total_of_entries(entries, when)
+        == spending.total_of_entries(old entries, when)
+          - if when == key.0.year_month() { given } else { 0 }
     }
 
     invariant every i, was in old entries {

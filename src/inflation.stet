@@ -41,14 +41,16 @@ spec fn Month.is_explained(
   }
 }
 
-pub fn measure(take ledger: Journal, min_shared: MinShared, chosen_base: YearMonth?) -> Findings {
+pub fn measure(take journal: Journal, min_shared: MinShared, chosen_base: YearMonth?) -> Findings {
   // Each month's spending is the sum of its rows, no row is left out, and no month is listed twice.
   claim if succeeds {
-    every month in result.months { month.spent == spending.spent_on(ledger.rows, month.when) }
+    every month in result.months {
+      month.spent == spending.total_of_rows(journal.rows, month.when)
+    }
   }
 
   claim if succeeds {
-    every row in ledger.rows { result.months.any(month => month.when == row.when) }
+    every row in journal.rows { result.months.any(month => month.when == row.when) }
   }
 
   claim if succeeds {
@@ -57,7 +59,7 @@ pub fn measure(take ledger: Journal, min_shared: MinShared, chosen_base: YearMon
 
   claim if succeeds {
     result.months.map(month => (month.when, month.spent))
-      == ledger.months.map(month => (month.when, month.spent))
+      == journal.months.map(month => (month.when, month.spent))
   }
 
   claim if succeeds {
@@ -65,21 +67,21 @@ pub fn measure(take ledger: Journal, min_shared: MinShared, chosen_base: YearMon
   }
 
   // The months that have an index are those that share enough items.
-  claim if succeeds and survey.of(ledger) returns found {
+  claim if succeeds and survey.of(journal) returns found {
     found.is_rating(result.months.map(month => month.rated is not none), min_shared)
   }
 
   claim if succeeds {
-    every shrink in result.shrinks { survey.is_in_one_unit(shrink, ledger) }
+    every shrink in result.shrinks { survey.is_in_one_unit(shrink, journal) }
   }
 
   // The shrinks that are listed are the ones that the grouping used.
-  claim if succeeds and survey.of(ledger) returns found {
+  claim if succeeds and survey.of(journal) returns found {
     is_permutation(result.shrinks, found.varieties.shrinks)
   }
 
   // A rated month's causes explain the change in its spending since the base month.
-  claim if succeeds and survey.of(ledger) returns found {
+  claim if succeeds and survey.of(journal) returns found {
     is_rated = result.months.map(month => month.rated is not none)
     every at, month in result.months { month.is_explained(found, is_rated, at, result.base) }
   }
@@ -92,13 +94,13 @@ pub fn measure(take ledger: Journal, min_shared: MinShared, chosen_base: YearMon
   // It only refuses a base that's missing or unrated, and figures that no household has.
   claim if succeeds { chosen_base is none or result.base == chosen_base }
   claim if fails :no_such_base(when) {
-    chosen_base == when and not ledger.months.any(month => month.when == when)
+    chosen_base == when and not journal.months.any(month => month.when == when)
   }
 
   claim if fails :unrated_base(when) {
     chosen_base == when
       and any Survey.levels returned levels {
-        any at, month in ledger.months {
+        any at, month in journal.months {
           month.when == when and at < levels.size and levels[at] is none
         }
       }
@@ -110,7 +112,7 @@ pub fn measure(take ledger: Journal, min_shared: MinShared, chosen_base: YearMon
     }
   }
 
-  found = survey.of(ledger)
+  found = survey.of(journal)
   (totals, all_baskets, all_varieties) = (found.months[..], found.baskets[..], found.varieties)
   levels = found.levels(min_shared)
   base = find_base(totals, levels, chosen_base)

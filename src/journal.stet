@@ -67,11 +67,11 @@ pub type Part {
   }
   claim every row in @rows { @when == row.when or @months.has(row.when) }
   claim every when: YearMonth {
-    spending.spent_on(@rows, when)
-      == spent_in(@months, when) + if @when == when { open_yen(@open) } else { 0 }
+    spending.total_of_rows(@rows, when)
+      == closed_yen(@months, when) + if @when == when { open_yen(@open) } else { 0 }
   }
 
-spec fn spent_in(months: Map<YearMonth, PartMonth>, when: YearMonth) -> Int {
+spec fn closed_yen(months: Map<YearMonth, PartMonth>, when: YearMonth) -> Int {
   if months.get(when) is some(month) { month.spent } else { 0 }
 }
 
@@ -268,7 +268,7 @@ pub spec fn position_of(numbers: [List<u32>], part: Int, number: Int) -> Int {
 
 // Each month's spending is the sum of its rows, no row is left out, and no month is listed twice.
 spec fn has_totals_of(months: [Month], rows: [Row]) -> Bool {
-  (every month in months { month.spent == spending.spent_on(rows, month.when) })
+  (every month in months { month.spent == spending.total_of_rows(rows, month.when) })
     and (every row in rows { months.any(month => month.when == row.when) })
     and every i in 1..months.size { months[i - 1].when < months[i].when }
 }
@@ -292,7 +292,9 @@ pub fn Journal.purchase_count(self) -> Size {
 pub fn of(entries: [Entry]) -> Journal {
   claim result.rows == entries.map(entry => spending.row_of(entry))
   claim result.bought == entries.flat_map(entry => bought_in(entry))
-  claim every month in result.months { month.spent == spending.spent_in(entries, month.when) }
+  claim every month in result.months {
+    month.spent == spending.total_of_entries(entries, month.when)
+  }
 
   // No entry is left out.
   claim every entry in entries {
@@ -391,7 +393,9 @@ type Closed {
 }
   claim every each: Bought { @bought.count_of(each) == times_in(@months, @names, each) }
   claim every row in @rows { @months.has(row.when) }
-  claim every when: YearMonth { spending.spent_on(@rows, when) == spent_in(@months, when) }
+  claim every when: YearMonth {
+    spending.total_of_rows(@rows, when) == closed_yen(@months, when)
+  }
 
 fn Part.close(take self) -> (Spellings, Closed) {
   claim result.1.rows == @rows and result.1.bought == @bought and result.1.names == result.0.names
@@ -417,7 +421,10 @@ fn join_months(take parts: List<Closed>) -> List<Month> {
 
     invariant every when, month in by_month { month.when == when }
     invariant every row in rows { by_month.has(row.when) }
-    invariant every when: YearMonth { total_in(by_month, when) == spending.spent_on(rows, when) }
+    invariant every when: YearMonth {
+      total_in(by_month, when) == spending.total_of_rows(rows, when)
+    }
+
     invariant every each: Bought {
       times_joined(by_month, names, each)
         == given[..at].flat_map(done => done.bought).count_of(each)
@@ -451,7 +458,7 @@ fn add_months(
   claim every when, month in by_month { month.when == when }
   claim every when: YearMonth {
     by_month.has(when) == ((old by_month).has(when) or months.has(when))
-      and total_in(by_month, when) == total_in(old by_month, when) + spent_in(months, when)
+      and total_in(by_month, when) == total_in(old by_month, when) + closed_yen(months, when)
   }
 
   claim every each: Bought {
@@ -470,7 +477,7 @@ fn add_months(
       is_done = (old months).has(other) and not _rest.has(other)
       by_month.has(other) == ((old by_month).has(other) or is_done)
         and total_in(by_month, other)
-          == total_in(old by_month, other) + if is_done { spent_in(old months, other) } else { 0 }
+          == total_in(old by_month, other) + if is_done { closed_yen(old months, other) } else { 0 }
     }
 
     edit month = by_month.get_or_insert(when, Month { when, spent: 0, pages: [] })

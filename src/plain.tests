@@ -78,7 +78,7 @@ fn original(originals: Map<Int, Int>, purchase: Purchase) -> Int {
 }
 
 pub data Line { product: Size, variety: Size, yen: F64, log_price: F64 }
-pub data Basket { lines: List<Line> = [], spent: Yen = 0 }
+pub data Basket { lines: List<Line> = [], priced: Yen = 0 }
 
 pub fn baskets(entries: [Entry]) -> List<Basket> {
   var by_month = Map.of(totals(entries), ((when, _)) => (when, Basket {})), variety: Size = 0
@@ -89,7 +89,7 @@ pub fn baskets(entries: [Entry]) -> List<Basket> {
         yen = purchases.sum(purchase => Yen(purchase.yen))
         log_price = products.unit_price(purchases).ln()
         basket.lines.push(Line { product, variety, yen: F64(yen), log_price })
-        basket.spent += yen
+        basket.priced += yen
       }
 
       variety += 1

@@ -5,7 +5,8 @@ import ./ledger { Entry }
 // No ledger that fits in memory can overflow this.
 pub type Yen = i128
 
-pub spec fn spent_in(entries: [Entry], when: YearMonth) -> Int {
+// What a month spent, going by the plain reader's entries.
+pub spec fn total_of_entries(entries: [Entry], when: YearMonth) -> Int {
   entries.sum(entry => if entry.date.year_month() == when { entry.yen } else { 0 })
 }
 
@@ -14,6 +15,7 @@ pub spec data Row { when: YearMonth, yen: Int }
 
 pub spec fn row_of(entry: Entry) -> Row { Row { when: entry.date.year_month(), yen: entry.yen } }
 
-pub spec fn spent_on(rows: [Row], when: YearMonth) -> Int {
+// The same, going by the rows that either reader gave to a journal.
+pub spec fn total_of_rows(rows: [Row], when: YearMonth) -> Int {
   rows.sum(row => if row.when == when { row.yen } else { 0 })
 }

@@ -78,7 +78,7 @@ pub spec fn Survey.spent(self, at: Int, is_rated: [Bool]) -> Spent {
 
   Spent {
     total: @months[at].spent,
-    priced: @baskets[at].spent,
+    priced: @baskets[at].priced,
     recurring: recurring.yen_of(@baskets[at], @baskets, is_rated, @varieties.product_of),
   }
 }
@@ -93,29 +93,29 @@ pub fn Survey.spent_by_month(self, levels: [F64?]) -> List<Spent> {
   recurring_yen = recurring.yen_by_month(@baskets, is_rated, @varieties.product_of)
   List.filled_by(@months.size, at => Spent {
     total: @months[at].spent,
-    priced: @baskets[at].spent,
+    priced: @baskets[at].priced,
     recurring: recurring_yen[at],
   })
 }
 
-spec fn is_unmixed(month: journal.Month, ledger: Journal, all: Varieties) -> Bool {
+spec fn is_unmixed(month: journal.Month, journal: Journal, all: Varieties) -> Bool {
   opaque
-  every (product, purchase) in month.purchases(ledger.numbers) {
+  every (product, purchase) in month.purchases(journal.numbers) {
     all.product_of.get(all.variety(product, purchase)) is some(owner)
-      and owner < ledger.products.size
-      and ledger.bought.has(Bought {
+      and owner < journal.products.size
+      and journal.bought.has(Bought {
         when: month.when,
-        name: ledger.products[owner].name(),
+        name: journal.products[owner].name(),
         purchase,
       })
   }
 }
 
 // Both of the shrink's purchases are rows of one item, in the unit that it's shown in.
-pub spec fn is_in_one_unit(shrink: Shrink, ledger: Journal) -> Bool {
+pub spec fn is_in_one_unit(shrink: Shrink, journal: Journal) -> Bool {
   opaque
-  any before in ledger.bought {
-    any after in ledger.bought {
+  any before in journal.bought {
+    any after in journal.bought {
       (before.purchase, after.purchase) == (shrink.before, shrink.after)
         and before.name == after.name
         and after.name.unit == shrink.unit
@@ -123,26 +123,26 @@ pub spec fn is_in_one_unit(shrink: Shrink, ledger: Journal) -> Bool {
   }
 }
 
-pub fn of(take ledger: Journal) -> Survey {
+pub fn of(take journal: Journal) -> Survey {
   claim result.months.map(month => (month.when, month.spent))
-    == ledger.months.map(month => (month.when, month.spent))
+    == journal.months.map(month => (month.when, month.spent))
 
   // Each unit price is from just one product's purchases in one month, grouped by the listed
   // shrinks.
-  claim result.varieties.are_of(ledger)
-  claim every at, month in ledger.months {
-    result.baskets[at].is_of(month, ledger.numbers, result.varieties)
+  claim result.varieties.are_of(journal)
+  claim every at, month in journal.months {
+    result.baskets[at].is_of(month, journal.numbers, result.varieties)
   }
 
   // So whatever goes into a variety's unit price, in any month, is a row with its item and its
   // unit.
-  claim every month in ledger.months { is_unmixed(month, ledger, result.varieties) }
-  claim every shrink in result.varieties.shrinks { is_in_one_unit(shrink, ledger) }
+  claim every month in journal.months { is_unmixed(month, journal, result.varieties) }
+  claim every shrink in result.varieties.shrinks { is_in_one_unit(shrink, journal) }
 
-  spec given = ledger
-  job_count = (ledger.purchase_count() / job_purchases).clamp(1, 32)
-  all_varieties = varieties.of(ledger, histories.of(ledger, min(job_count, 4)), job_count)
-  var (months, numbers) = ledger.into_months()
+  spec given = journal
+  job_count = (journal.purchase_count() / job_purchases).clamp(1, 32)
+  all_varieties = varieties.of(journal, histories.of(journal, min(job_count, 4)), job_count)
+  var (months, numbers) = journal.into_months()
   all_baskets = baskets.of(edit months, numbers, all_varieties, job_count)
   prove every at, month in given.months { is_unmixed(month, given, all_varieties) } by {
     month_is_unmixed(given, at, all_varieties, all_baskets[at])

@@ -8,9 +8,18 @@ const trial_days = 90
 const typical_of = 5
 
 pub fn find(product: Product, purchases: [Purchase]) -> List<Shrink> {
-  size_changes(product, purchases)
+  size_changes(purchases)
     .filter(change => shrinkage.is_quiet_shrink(change.before, change.after))
+    .map(change => Shrink {
+      label: product.label,
+      unit: product.unit,
+      since: change.since,
+      before: change.before,
+      after: change.after,
+    })
 }
+
+data SizeChange { since: time.Date, before: Purchase, after: Purchase }
 
 // All the purchases of one size, in order of date.
 type Run { purchases: List<Purchase> } where purchases.size > 0
@@ -35,17 +44,15 @@ fn Run.gives_way_to(self, next: Run) -> Bool {
 
 // Pairs each size with the one that it replaced, whether it's smaller or not. If several were on
 // sale, that's the nearest.
-fn size_changes(product: Product, purchases: [Purchase]) -> List<Shrink> {
+fn size_changes(purchases: [Purchase]) -> List<SizeChange> {
   if not is_packaged(purchases) { return [] }
-  var changes = List<Shrink>(), unreplaced = List<Run>()
+  var changes = List<SizeChange>(), unreplaced = List<Run>()
   runs = regular_runs(purchases)
   for run in runs {
     nearest =
       unreplaced.find_min_by(earlier => (not earlier.gives_way_to(run), earlier.size_ratio(run)))
     if nearest is some(at) and unreplaced[at].gives_way_to(run) {
-      change = Shrink {
-        label: product.label,
-        unit: product.unit,
+      change = SizeChange {
         since: time.Date.from_day_number(run.first_day()),
         before: typical(unreplaced[at].purchases.last_items(typical_of)),
         after: typical(run.purchases.first_items(typical_of)),

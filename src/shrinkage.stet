@@ -44,12 +44,47 @@ pub spec fn each_size_is_new(shrinks: [Shrink]) -> Bool {
 }
 
 // Returns the product's shrinks, oldest first. Its purchases have to be in their `order`.
+//
+// Each size replaces an old one, whether it's smaller or not. If several were on sale, that's the
+// nearest. A size that was only tried replaces none, though it can be replaced.
 pub fn find(product: Product, purchases: [Purchase]) -> List<Shrink> {
   claim every shrink in result { is_less_for_more(shrink.before, shrink.after) }
   claim each_size_is_new(result)
   claim every shrink in result { shrink.is_of(product, purchases) }
 
-  size_changes(product, purchases).filter(change => is_quiet_shrink(change.before, change.after))
+  if not is_packaged(purchases) { return [] }
+  var shrinks = List<Shrink>(), unreplaced = List<Run>()
+  runs = regular_runs(purchases)
+  for done, run in runs {
+    invariant every earlier in unreplaced { earlier.is_of(purchases) }
+    invariant every i in done..runs.size {
+      every earlier in unreplaced { earlier.size != runs[i].size }
+    }
+
+    invariant every i in done..runs.size {
+      every shrink in shrinks {
+        shrink.before.size != runs[i].size and shrink.after.size != runs[i].size
+      }
+    }
+
+    nearest =
+      unreplaced.find_min_by(earlier => (not earlier.gives_way_to(run), earlier.size_ratio(run)))
+    if nearest is some(at) and unreplaced[at].gives_way_to(run) {
+      before = typical(unreplaced[at].last_few(purchases))
+      after = typical(run.first_few(purchases))
+      has_shrunk = is_quiet_shrink(before, after)
+      was_only_tried = not has_shrunk and run.last_day - run.first_day <= trial_days
+      if not was_only_tried { _ = unreplaced.remove(at) }
+      if has_shrunk {
+        since = time.Date.from_day_number(run.first_day)
+        shrinks.push(Shrink { label: product.label, unit: product.unit, since, before, after })
+      }
+    }
+
+    unreplaced.push(run)
+  }
+
+  shrinks
 }
 
 // A much smaller package at a lower price is one that she chose, and not one that shrank.
@@ -134,50 +169,6 @@ fn Run.gives_way_to(self, next: Run) -> Bool {
     and @last_day < next.last_day
     and @last_day - next.first_day <= old_stock_days
     and @size_ratio(next) <= 2.0
-}
-
-// `before` and `after` are typical purchases of the nearest old size, and of this one.
-fn Run.was_only_tried(self, before: Purchase, after: Purchase) -> Bool {
-  @last_day - @first_day <= trial_days and not is_quiet_shrink(before, after)
-}
-
-// Pairs each size with the one that it replaced, whether it's smaller or not. If several were on
-// sale, that's the nearest. A size that was only tried replaces none, though it can be replaced.
-fn size_changes(product: Product, purchases: [Purchase]) -> List<Shrink> {
-  claim each_size_is_new(result)
-  claim every change in result { change.is_of(product, purchases) }
-
-  if not is_packaged(purchases) { return [] }
-  var changes = List<Shrink>(), unreplaced = List<Run>()
-  runs = regular_runs(purchases)
-  for done, run in runs {
-    invariant every earlier in unreplaced { earlier.is_of(purchases) }
-    invariant every i in done..runs.size {
-      every earlier in unreplaced { earlier.size != runs[i].size }
-    }
-
-    invariant every i in done..runs.size {
-      every change in changes {
-        change.before.size != runs[i].size and change.after.size != runs[i].size
-      }
-    }
-
-    nearest =
-      unreplaced.find_min_by(earlier => (not earlier.gives_way_to(run), earlier.size_ratio(run)))
-    if nearest is some(at) and unreplaced[at].gives_way_to(run) {
-      before = typical(unreplaced[at].last_few(purchases))
-      after = typical(run.first_few(purchases))
-      if not run.was_only_tried(before, after) {
-        _ = unreplaced.remove(at)
-        since = time.Date.from_day_number(run.first_day)
-        changes.push(Shrink { label: product.label, unit: product.unit, since, before, after })
-      }
-    }
-
-    unreplaced.push(run)
-  }
-
-  changes
 }
 
 // Meat and fish that are sold by weight come in a new size nearly every time, while a package's

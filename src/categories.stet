@@ -19,8 +19,8 @@ pub fn of(entries: [Entry], cells: [Text], all: [Product], rated: Set<YearMonth>
   // Tidying is slow, so rows are first added up by how their category was spelled.
   var by_spelling = Map<Str, Map<(Str, Str), Yen>>()
   for at, entry in entries {
-    goods = entry.goods else continue
-    if entry.yen <= 0 or typed.is_blank_name(cells[at]) { continue }
+    goods = entry.priced_goods() else continue
+    if typed.is_blank_name(cells[at]) { continue }
     edit by_product = by_spelling.get_or_insert(cells[at], Map())
     if rated.has(entry.date.year_month()) {
       by_product.get_or_insert((goods.item[..], goods.size.unit.text()), 0) += entry.yen

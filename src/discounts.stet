@@ -110,8 +110,7 @@ fn days_of(entries: [Entry]) -> Map<Occasion, Day> {
 
     invariant every key: Occasion { paid_on(days, key) == paid_for(entries[..at], key) }
 
-    goods = entry.goods else continue
-    if entry.yen <= 0 { continue }
+    goods = entry.priced_goods() else continue
     edit day = days.get_or_insert((entry.date, goods.item), Day {})
     day.purchases.push(at)
     day.paid += entry.yen

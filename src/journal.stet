@@ -288,7 +288,6 @@ pub fn Journal.purchase_count(self) -> Size {
   @months.sum(month => month.pages.sum(page => page.usual.size + page.unusual.size))
 }
 
-// An entry has no unit price if it has no size, was free or is a refund.
 pub fn of(entries: [Entry]) -> Journal {
   claim result.rows == entries.map(entry => spending.row_of(entry))
   claim result.bought == entries.flat_map(entry => bought_in(entry))
@@ -335,11 +334,11 @@ fn part_of(entries: [Entry], position: Size) -> Part {
     }
 
     part.turn_to(entry.date.year_month())
-    if entry.goods is some(goods) and Paid.of(entry.yen) is some(yen) {
+    if entry.priced_goods() is some(goods) {
       proof measures.text_names_its_unit(goods.size.unit)
       key = (entry.label[..], goods.size.unit.text())
       product = numbers.get_or_insert_by(key, () => part.add_product(entry.label, goods.size.unit))
-      part.add_purchase(product, entry.date, goods.size.amount, goods.count, yen)
+      part.add_purchase(product, entry.date, goods.size.amount, goods.count, entry.yen)
     } else {
       part.add_spending(entry.yen)
     }

@@ -13,6 +13,11 @@ pub data Entry { date: time.Date, label: Text, yen: Int, goods: Goods? }
 // What was bought, for a row that gives a size. `item` is the row's label, tidied.
 pub data Goods { item: Text, size: Measure, count: Positive }
 
+// Returns the goods if they have a unit price. They don't if they were free or were returned.
+pub fn Entry.priced_goods(self) -> read Goods? {
+  if @yen > 0 and @goods is some(goods) { goods } else { none }
+}
+
 // Everything that's wrong with a ledger, so that it can all be put right at once.
 pub data Mistakes { messages: List<Text> }
 

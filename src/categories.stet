@@ -13,7 +13,12 @@ pub data Categories { labels: List<Text>, of_product: List<Size> }
 const no_category = "(none)"
 
 // `cells` has each entry's category, and `all` has the entries' products.
-pub fn of(entries: [Entry], cells: [Text], all: [Product], rated: Set<YearMonth>) -> Categories {
+pub fn of(
+  entries: [Entry],
+  cells: [Text],
+  all: [Product],
+  is_rated: fn(YearMonth) -> Bool,
+) -> Categories {
   require cells.size == entries.size
 
   // Tidying is slow, so rows are first added up by how their category was spelled.
@@ -22,7 +27,7 @@ pub fn of(entries: [Entry], cells: [Text], all: [Product], rated: Set<YearMonth>
     goods = entry.priced_goods() else continue
     if typed.is_blank_name(cells[at]) { continue }
     edit by_product = by_spelling.get_or_insert(cells[at], Map())
-    if rated.has(entry.date.year_month()) {
+    if is_rated(entry.date.year_month()) {
       by_product.get_or_insert((goods.item[..], goods.size.unit.text()), 0) += entry.yen
     }
   }

@@ -6,7 +6,7 @@ fn categories_in(rows: Str) -> List<Text> {
   sheet = samples.sheet([rows])
   all = journal.of(sheet.entries).products
   cells = sheet.categories else panic("it has the column")
-  found = of(sheet.entries, cells, all, Set.of([YearMonth { year: 2024, month: 1 }]))
+  found = of(sheet.entries, cells, all, when => when == YearMonth { year: 2024, month: 1 })
   expect found.labels.map(label => typed.name(label)).is_sorted()
   found.of_product.map(at => found.labels[at])
 }

@@ -2,6 +2,7 @@
 import time { YearMonth }
 import ./causes { Causes, Spent }
 import ./journal { Journal }
+import ./levels { Levels }
 import ./links { MinShared }
 import ./shrinkage { Shrink }
 import ./spending { Yen }
@@ -101,7 +102,7 @@ pub fn measure(take journal: Journal, min_shared: MinShared, chosen_base: YearMo
     chosen_base == when
       and any Survey.levels returned levels {
         any at, month in journal.months {
-          month.when == when and at < levels.size and levels[at] is none
+          month.when == when and at < levels.logs.size and not levels.is_rated(at)
         }
       }
   }
@@ -117,7 +118,7 @@ pub fn measure(take journal: Journal, min_shared: MinShared, chosen_base: YearMo
   levels = found.levels(min_shared)
   base = find_base(totals, levels, chosen_base)
   spent = found.spent_by_month(levels)
-  spec is_rated = levels.map(level => level is not none)
+  spec is_rated = levels.are_rated()
   base_when = base.map(at => totals[at].when)
   var months = List<Month>()
   for at, total in totals {
@@ -125,16 +126,14 @@ pub fn measure(take journal: Journal, min_shared: MinShared, chosen_base: YearMo
     invariant every i in 0..at {
       months[i].when == totals[i].when
         and months[i].spent == totals[i].spent
-        and (months[i].rated is none) == (levels[i] is none)
+        and (months[i].rated is not none) == levels.is_rated(i)
     }
 
     invariant every i in 0..at { months[i].is_explained(found, is_rated, i, base_when) }
 
     var rated: Rated? = none
-    if levels[at] is some(level) and base is some(base_at) and levels[base_at] is some(base_level) {
-      prove if level == 0.0 and base_level == 0.0 { level - base_level == 0.0 }
-      rated =
-        rate(spent[base_at], spent[at], level - base_level) else fail Refusal.too_large(total.when)
+    if base is some(base_at) and levels.log_change(base_at, at) is some(log_change) {
+      rated = rate(spent[base_at], spent[at], log_change) else fail Refusal.too_large(total.when)
     }
 
     months.push(Month {
@@ -176,9 +175,9 @@ pub fn rate(base: Spent, month: Spent, log_change: F64) -> Rated? {
 }
 
 // Returns the position of the chosen base month, or else of the first month that's rated.
-pub fn find_base(totals: [journal.Month], levels: [F64?], chosen: YearMonth?) -> Size? {
-  when = chosen else return levels.find_where(level => level is not none)
+pub fn find_base(totals: [journal.Month], levels: Levels, chosen: YearMonth?) -> Size? {
+  when = chosen else return levels.first_rated()
   at = totals.find_where(total => total.when == when) else fail Refusal.no_such_base(when)
-  if levels[at] is none { fail Refusal.unrated_base(when) }
+  if not levels.is_rated(at) { fail Refusal.unrated_base(when) }
   at
 }

@@ -1,6 +1,7 @@
 // Adds up each month's yen for the products that recur, which are those that two rated months
 // bought. Any other is compared with nothing, so no part of its yen is due to a change in prices.
 import ./baskets { Basket }
+import ./levels { Levels }
 
 // `product_of` has each variety's product.
 spec data Shopping { months: List<Basket>, is_rated: List<Bool>, product_of: List<u32> }
@@ -31,14 +32,14 @@ pub spec fn yen_of(month: Basket, months: [Basket], is_rated: [Bool], product_of
 
 // These are added up, and not taken from the month's total, so that no rounding of the other
 // products' yen can get in.
-pub fn yen_by_month(months: [Basket], is_rated: [Bool], product_of: [u32]) -> List<F64> {
+pub fn yen_by_month(months: [Basket], levels: Levels, product_of: [u32]) -> List<F64> {
   claim result.size == months.size
   claim every at, month in months {
-    identical(result[at], yen_of(month, months, is_rated, product_of))
+    identical(result[at], yen_of(month, months, levels.are_rated(), product_of))
   }
 
-  spec all = Shopping { months, is_rated, product_of }
-  recurs = by_variety(months, is_rated, product_of)
+  spec all = Shopping { months, is_rated: levels.are_rated(), product_of }
+  recurs = by_variety(months, levels, product_of)
   var by_month = List.filled(months.size, 0.0)
   for at, month in months {
     invariant every done in 0..at {
@@ -66,15 +67,15 @@ spec fn FirstAndLast.is_of(self, product: Int, all: Shopping, end: Int) -> Bool 
 }
 
 // Says for each variety whether its product recurs, in that variety or in any other.
-fn by_variety(months: [Basket], is_rated: [Bool], product_of: [u32]) -> List<Bool> {
-  spec all = Shopping { months, is_rated, product_of }
+fn by_variety(months: [Basket], levels: Levels, product_of: [u32]) -> List<Bool> {
+  spec all = Shopping { months, is_rated: levels.are_rated(), product_of }
   claim result.size == product_of.size
   claim every variety, product in product_of { result[variety] == all.recurs(product) }
 
   var ends =
     List.filled(Int(product_of.max() else 0) + 1, FirstAndLast { first: months.size, last: 0 })
   for at, month in months {
-    if not is_rated[at] { continue }
+    if not levels.is_rated(at) { continue }
     for line, variety in month.varieties {
       invariant every product, seen in ends { seen.is_of(product, all, at) }
       invariant every done in month.varieties[..line] {

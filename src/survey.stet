@@ -1,11 +1,13 @@
 // Finds out what each month bought, at what unit prices, and how the months' prices compare.
 part proofs/survey
 
+import time { YearMonth }
 import ./baskets { Basket }
 import ./causes { Spent }
 import ./geks
 import ./histories
 import ./journal { Journal }
+import ./levels { Levels }
 import ./links { MinShared }
 import ./pairs
 import ./products { Bought, Purchase }
@@ -47,30 +49,35 @@ pub spec fn found_no_change() -> Bool {
   every pairs.total_changes returned changes { pairs.are_zero(changes) }
 }
 
-// Returns the logarithm of each month's price level, or none if it's unrated.
-pub fn Survey.levels(self, min_shared: MinShared) -> List<F64?> {
-  claim result.size == @months.size
+// Returns the month's position, if it has entries.
+pub fn Survey.find_month(self, when: YearMonth) -> Size? {
+  at = @months.partition_point(month => month.when < when)
+  if @months.get(at)?.when == when { at } else { none }
+}
+
+pub fn Survey.levels(self, min_shared: MinShared) -> Levels {
+  claim result.logs.size == @months.size
   claim if found_no_change() {
-    every level in result { level is none or level == 0.0 }
+    every level in result.logs { level is none or level == 0.0 }
   }
 
   claim any pairs.total_changes(months, _, all_links) returned _ {
     identical(months, @baskets) and all_links.overlap(months)
   }
 
-  claim @is_rating(result.map(level => level is not none), min_shared)
+  claim @is_rating(result.are_rated(), min_shared)
 
   all_links = links.of(@baskets, @varieties.product_of, min_shared)
   changes = pairs.total_changes(@baskets, @varieties.product_of.size, all_links)
-  levels = geks.log_levels(all_links, changes)
-  prove every a in 0..levels.size {
-    every b in 0..levels.size {
+  logs = geks.log_levels(all_links, changes)
+  prove every a in 0..logs.size {
+    every b in 0..logs.size {
       rating.shares_enough(all_links, a, b) == @shares_enough(a, b, min_shared)
     }
   }
 
   prove @is_rating(rating.rated_months(all_links), min_shared)
-  levels
+  Levels { logs, links: all_links }
 }
 
 pub spec fn Survey.spent(self, at: Int, is_rated: [Bool]) -> Spent {
@@ -83,14 +90,11 @@ pub spec fn Survey.spent(self, at: Int, is_rated: [Bool]) -> Spent {
   }
 }
 
-pub fn Survey.spent_by_month(self, levels: [F64?]) -> List<Spent> {
+pub fn Survey.spent_by_month(self, levels: Levels) -> List<Spent> {
   claim result.size == @months.size
-  claim every at, spent in result {
-    identical(spent, @spent(at, levels.map(level => level is not none)))
-  }
+  claim every at, spent in result { identical(spent, @spent(at, levels.are_rated())) }
 
-  is_rated = levels.map(level => level is not none)
-  recurring_yen = recurring.yen_by_month(@baskets, is_rated, @varieties.product_of)
+  recurring_yen = recurring.yen_by_month(@baskets, levels, @varieties.product_of)
   List.filled_by(@months.size, at => Spent {
     total: @months[at].spent,
     priced: @baskets[at].priced,

@@ -5,6 +5,7 @@ import ./causes { Causes }
 import ./inflation { Refusal }
 import ./journal
 import ./ledger { Sheet }
+import ./levels { Levels }
 import ./links { MinShared }
 import ./parts
 import ./periods { Periods }
@@ -74,17 +75,22 @@ pub fn answer(sheet: Sheet, question: Question) -> Answer {
   found = survey.of(all)
   levels = found.levels(question.min_shared)
   _ = inflation.find_base(found.months, levels, question.base)
-  pairs = rated_pairs(question.periods, found.months, levels)
+  pairs = rated_pairs(question.periods, found, levels)
   if pairs.is_empty() { fail NoRatedPair { periods: question.periods } }
 
   spending = total_causes(found, levels, pairs)
   log_change = pairs.sum(pair => pair.log_change) / F64(pairs.size)
-  shares = points.of(log_change, parts_of(found, pairs, question.min_shared, all_products.size))
+  shares = points.of(log_change, parts_of(found, levels, pairs, all_products.size))
     else fail Refusal.too_large(found.months[pairs[pairs.size - 1].later].when)
   ranked = ranking.furthest(shares.by_part, question.top)
   changes = direct_changes(found, pairs, all_products.size)
   filed = sheet.categories.map(
-    cells => categories.of(sheet.entries, cells, all_products, rated_months(found.months, levels))
+    cells => categories.of(
+      sheet.entries,
+      cells,
+      all_products,
+      when => is_rated(when, found, levels),
+    )
   )
   Answer {
     periods: question.periods,
@@ -103,16 +109,19 @@ pub fn answer(sheet: Sheet, question: Question) -> Answer {
   }
 }
 
-fn rated_pairs(periods: Periods, months: [journal.Month], levels: [F64?]) -> List<Pair> {
+fn is_rated(when: YearMonth, found: Survey, levels: Levels) -> Bool {
+  found.find_month(when) is some(at) and levels.is_rated(at)
+}
+
+fn rated_pairs(periods: Periods, found: Survey, levels: Levels) -> List<Pair> {
   periods.pairs().filter_map(((from, to)) => {
-    earlier = try months.find_where(month => month.when == from)
-    later = try months.find_where(month => month.when == to)
-    Pair { earlier, later, log_change: (try levels[later]) - (try levels[earlier]) }
+    (earlier, later) = (try found.find_month(from), try found.find_month(to))
+    Pair { earlier, later, log_change: try levels.log_change(earlier, later) }
   })
 }
 
 // Adds up what the monthly report shows for each later month, with the earlier as its base.
-fn total_causes(found: Survey, levels: [F64?], pairs: [Pair]) -> Causes {
+fn total_causes(found: Survey, levels: Levels, pairs: [Pair]) -> Causes {
   spent = found.spent_by_month(levels)
   var total = Causes { prices: 0, quantity: 0, other: 0 }
   for Pair { earlier, later, log_change } in pairs {
@@ -127,21 +136,14 @@ fn total_causes(found: Survey, levels: [F64?], pairs: [Pair]) -> Causes {
 }
 
 // Returns each product's part of the mean of the pairs' changes.
-fn parts_of(found: Survey, pairs: [Pair], min_shared: MinShared, product_count: Size) -> List<F64> {
+fn parts_of(found: Survey, levels: Levels, pairs: [Pair], product_count: Size) -> List<F64> {
   var weights = List.filled(found.months.size, 0.0)
   for pair in pairs {
     weights[pair.earlier] = -1.0 / F64(pairs.size)
     weights[pair.later] = 1.0 / F64(pairs.size)
   }
 
-  (months, product_of) = (found.baskets[..], found.varieties.product_of[..])
-  parts.by_product(
-    months,
-    product_of,
-    product_count,
-    links.of(months, product_of, min_shared),
-    weights,
-  )
+  parts.by_product(found.baskets, found.varieties.product_of, product_count, levels.links, weights)
 }
 
 fn direct_changes(found: Survey, pairs: [Pair], product_count: Size) -> List<F64?> {
@@ -152,15 +154,6 @@ fn direct_changes(found: Survey, pairs: [Pair], product_count: Size) -> List<F64
   }
 
   unit_prices.changes(earlier, later, found.varieties.product_of, product_count)
-}
-
-fn rated_months(months: [journal.Month], levels: [F64?]) -> Set<YearMonth> {
-  var rated = Set<YearMonth>()
-  for at, month in months {
-    if levels[at] is not none { rated.add(month.when) }
-  }
-
-  rated
 }
 
 fn category_lines(filed: Categories, by_product: [Points]) -> List<Category> {

@@ -14,6 +14,7 @@ pub fn Levels.first_rated(self) -> Size? { @logs.find_where(log => log is not no
 
 // Returns the logarithm of the ratio of two months' prices, if both are rated.
 pub fn Levels.log_change(self, from: Size, to: Size) -> F64? {
+  require from < @logs.size, to < @logs.size
   claim if @logs[from] == 0.0 and @logs[to] == 0.0 { result == 0.0 }
 
   (try @logs[to]) - (try @logs[from])

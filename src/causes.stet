@@ -16,6 +16,8 @@ pub spec fn is_ordinary(month: Spent, index: F64) -> Bool {
   0.0 <= month.recurring <= 1e12 and 1.0 <= index <= 1e9
 }
 
+// The causes add up to the change in spending. Spending with no unit price is never put down to
+// prices or to buying more.
 pub spec fn Causes.explain(self, base: Spent, month: Spent, index: F64) -> Bool {
   @prices + @quantity + @other == month.total - base.total
     and @prices + @quantity == month.priced - base.priced
@@ -32,15 +34,6 @@ spec fn is_due_to_prices(prices: Yen, spent: F64, index: F64) -> Bool {
 
 // `index` is the month's, where the base's is 100. Returns none if the result is too large.
 pub fn of(base: Spent, month: Spent, index: F64) -> Causes? {
-  claim if result is some(causes) {
-    causes.prices + causes.quantity + causes.other == month.total - base.total
-  }
-
-  // Spending with no unit price is never put down to prices or to buying more.
-  claim if result is some(causes) {
-    causes.prices + causes.quantity == month.priced - base.priced
-  }
-
   claim if result is some(causes) { causes.explain(base, month, index) }
   claim if is_ordinary(month, index) { result is not none }
 

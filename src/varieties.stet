@@ -224,18 +224,6 @@ fn Split.variety(self, purchase: Purchase) -> Size {
   @first_sizes.partition_point(size => size < first)
 }
 
-spec fn is_named(shrinks: [Shrink], amount: Int) -> Bool {
-  any shrink in shrinks {
-    shrink.before.amount() == amount or shrink.after.amount() == amount
-  }
-}
-
-spec fn shrank_to(shrinks: [Shrink], before: Purchase, after: Purchase) -> Bool {
-  any shrink in shrinks {
-    shrink.before.amount() == before.amount() and shrink.after.amount() == after.amount()
-  }
-}
-
 fn split(purchases: [Purchase], shrinks: [Shrink]) -> Split {
   proved require shrinkage.each_size_is_new(shrinks)
 
@@ -243,33 +231,12 @@ fn split(purchases: [Purchase], shrinks: [Shrink]) -> Split {
   claim every purchase in purchases { result.variety(purchase) < result.count() }
   claim if not shrinkage.is_packaged(purchases) { result.count() == 1 }
 
-  // Packages of two sizes only share a unit price if listed shrinks name both sizes.
-  claim if shrinkage.is_packaged(purchases) {
-    every a in purchases {
-      every b in purchases {
-        if result.variety(a) == result.variety(b) {
-          a.amount() == b.amount()
-            or (is_named(shrinks, a.amount()) and is_named(shrinks, b.amount()))
-        }
-      }
-    }
-  }
-
-  // So two packages that both shrank stay apart, unless one shrank to the other.
+  // Packages share a unit price just if the listed shrinks lead back to the same size.
   claim result.follows(Verdict {
     history: purchases,
     is_weighed: not shrinkage.is_packaged(purchases),
     shrinks,
   })
-
-  // A size is never split up, or parted from a size that it's listed as having shrunk to.
-  claim every a in purchases {
-    every b in purchases {
-      if a.amount() == b.amount() or shrank_to(shrinks, a, b) {
-        result.variety(a) == result.variety(b)
-      }
-    }
-  }
 
   if not shrinkage.is_packaged(purchases) { return Split {} }
   originals = original_sizes(shrinks)

@@ -41,3 +41,9 @@ proof fn verdicts_decide(varieties: Varieties, all: Journal) {
   require every product, verdict in varieties.verdicts { verdict.is_of(all, product) }
   claim varieties.are_of(all)
 }
+
+spec fn is_named(shrinks: [Shrink], amount: Int) -> Bool {
+  any shrink in shrinks {
+    shrink.before.amount() == amount or shrink.after.amount() == amount
+  }
+}

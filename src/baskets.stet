@@ -3,8 +3,9 @@ part proofs/baskets
 
 import masks
 import parallel
-import ./journal { Month, Page }
+import ./journal { Month }
 import ./packed
+import ./pages
 import ./products { Purchase, Total }
 import ./spending { Yen }
 import ./varieties { Varieties }
@@ -187,8 +188,8 @@ inline fn add_up(
     for at, usual in page.usual {
       invariant is_added(totals, is_bought, before + placed[..at], all)
 
-      product = positions[journal.product_of(usual)]
-      purchase = packed.purchase(usual, first_day + journal.days_into_month(usual))
+      product = positions[pages.product_of(usual)]
+      purchase = packed.purchase(usual, first_day + pages.days_into_month(usual))
       add_one(
         edit totals,
         edit is_bought,

@@ -6,8 +6,9 @@ part proofs/histories
 
 import parallel
 import time
-import ./journal { Journal, Month, Page }
+import ./journal { Journal, Month }
 import ./packed { Packed }
+import ./pages { Page }
 import ./products { Purchase }
 
 pub type Histories { is_gathered: List<Bool>, spans: List<Span> }
@@ -132,7 +133,7 @@ inline fn count_page(
       usual_so_far + usual_of(page, _when, numbers)[..at],
       usual_of(page, _when, numbers)[at],
     )
-    edit seen = census[positions[journal.product_of(usual)]]
+    edit seen = census[positions[pages.product_of(usual)]]
     seen.usual_count += 1
     seen.smallest = min(seen.smallest, packed.size(usual))
     seen.largest = max(seen.largest, packed.size(usual))
@@ -194,8 +195,8 @@ fn gather(all: Journal, months: [Month], census: [Census], is_gathered: [Bool]) 
       for count, usual in page.usual {
         invariant is_dealt(gathered, next, starts, is_gathered, usual_so_far + of_page[..count])
 
-        product = positions[journal.product_of(usual)]
-        dated = packed.with_tag(usual, first_day + journal.days_into_month(usual))
+        product = positions[pages.product_of(usual)]
+        dated = packed.with_tag(usual, first_day + pages.days_into_month(usual))
         prove usual_so_far + of_page[..count + 1]
           == usual_so_far + of_page[..count] + [Usual { product, dated }]
         proof one_more_is_dealt(

@@ -8,37 +8,12 @@ import parallel
 import time { YearMonth }
 import ./ledger { Entry }
 import ./measures { Unit }
-import ./packed { Packed, UsualCount, UsualSize, UsualYen }
+import ./packed { Packed }
+import ./pages { Page, position_of }
 import ./products { Bought, Name, Paid, Product, Purchase }
 import ./spellings { Spellings }
 import ./spending { Row, Yen }
 import ./typed { Positive }
-
-// The purchases that one part has for one month. A part numbers its products in its own way, and a
-// packed purchase's tag is that number times 32, plus the days since the first of the month.
-pub data Page { part: Size = 0, usual: List<Packed> = [], unusual: List<(Size, Purchase)> = [] }
-
-simd fn Page.usual_yen(self) -> Yen { @usual.sum(usual => packed.yen(usual)) }
-
-pub fn product_of(usual: Packed) -> Size { packed.tag(usual) / 32 }
-pub fn days_into_month(usual: Packed) -> Size { packed.tag(usual) % 32 }
-
-pub spec fn unpacked(usual: Packed, when: YearMonth) -> Purchase {
-  packed.unpacked(usual, time.epoch_day(when.first_day()) + days_into_month(usual))
-}
-
-// The page's purchases, each with its part's number for the product.
-pub spec fn Page.purchases(self, when: YearMonth) -> [(Int, Purchase)] {
-  @usual.map(usual => (Int(product_of(usual)), unpacked(usual, when)))
-    + @unusual.map(each => (Int(each.0), each.1))
-}
-
-pub type UsualProduct = Int where 0 <= it < 1 << 17
-
-// Completes a purchase whose tag has only its days into the month.
-pub fn with_product(usual: Packed, product: UsualProduct) -> Packed {
-  usual | packed.with_tag(0, product * 32)
-}
 
 type PartMonth { spent: Yen = 0, page: Page = Page {} }
 
@@ -95,7 +70,7 @@ pub fn Part.add_product(edit self, label: Str, unit: Unit) -> Size {
     @open.page.times(before + [name], each) == @open.page.times(before, each)
       and times_in(@months, before + [name], each) == times_in(@months, before, each)
   } by {
-    new_name_is_unused(@open.page, before, name, each)
+    pages.new_name_is_unused(@open.page, before, name, each)
   }
 
   @products.add(label, unit, @position)
@@ -122,13 +97,6 @@ fn Part.close_month(edit self) {
   @open.page.unusual.clear()
 }
 
-inline fn Page.extend(edit self, other: Page) {
-  claim @usual == old @usual + other.usual and @unusual == old @unusual + other.unusual
-
-  @usual.extend(other.usual)
-  @unusual.extend(other.unusual)
-}
-
 // Adds a row that has no unit price.
 pub fn Part.add_spending(edit self, yen: Int) {
   proved require @when is not none
@@ -148,13 +116,13 @@ pub spec fn usual_row(when: YearMonth, usual: Packed) -> Row {
 pub spec fn usual_bought(when: YearMonth, names: [Name], usual: Packed) -> Bought {
   Bought {
     when,
-    name: names.get(product_of(usual)) else Name { item: "", unit: :grams },
-    purchase: unpacked(usual, when),
+    name: names.get(pages.product_of(usual)) else Name { item: "", unit: :grams },
+    purchase: pages.unpacked(usual, when),
   }
 }
 
 pub inline fn Part.add_usual(edit self, purchases: [Packed]) {
-  proved require every usual in purchases { product_of(usual) < @names().size }
+  proved require every usual in purchases { pages.product_of(usual) < @names().size }
   proved require @when is not none or purchases.is_empty()
   claim @when == old @when and @names() == (old self).names()
   claim @bought
@@ -167,7 +135,7 @@ pub inline fn Part.add_usual(edit self, purchases: [Packed]) {
   spec added_bought = purchases.map(usual => usual_bought(when, names, usual))
   prove every each: Bought {
     added_bought.count_of(each)
-      == if each.when == when { times_usual(purchases, names, each) } else { 0 }
+      == if each.when == when { pages.times_usual(purchases, names, each) } else { 0 }
   }
 
   @open.page.usual.extend(purchases)
@@ -195,19 +163,8 @@ pub fn Part.add_purchase(
 
   @rows = proof_only(@rows + [Row { when: date.year_month(), yen }])
   @bought = proof_only(@bought + [added])
-  if UsualProduct.of(product) is some(usual_product)
-      and UsualSize.of(packed.whole(size) else 0) is some(usual_size)
-      and UsualCount.of(packed.whole(count) else 0) is some(usual_count)
-      and UsualYen.of(yen) is some(usual_yen) {
-    purchase = packed.of(date.day - 1, usual_size, usual_count, usual_yen)
-    prove packed.yen(with_product(purchase, usual_product)) == yen
-    prove product_of(with_product(purchase, usual_product)) == product
-    prove days_into_month(with_product(purchase, usual_product)) == date.day - 1
-    prove time.epoch_day(date.year_month().first_day()) + date.day - 1 == date.day_number()
-    prove packed.size(with_product(purchase, usual_product)) == usual_size
-      and (with_product(purchase, usual_product) >> 21) & 0x1f == usual_count
-    prove unpacked(with_product(purchase, usual_product), date.year_month()) == added.purchase
-    return @open.page.usual.push(with_product(purchase, usual_product))
+  if pages.pack(product, date, size, count, yen) is some(usual) {
+    return @open.page.usual.push(usual)
   }
 
   @open.spent += yen
@@ -252,18 +209,6 @@ pub spec fn Month.keeps(
 pub spec fn Month.purchases(self, numbers: [List<u32>]) -> [(Int, Purchase)] {
   opaque
   @pages.flat_map(page => page.placed(@when, numbers))
-}
-
-pub spec fn Page.placed(self, when: YearMonth, numbers: [List<u32>]) -> [(Int, Purchase)] {
-  @purchases(when).map(each => (position_of(numbers, @part, each.0), each.1))
-}
-
-pub spec fn position_of(numbers: [List<u32>], part: Int, number: Int) -> Int {
-  if 0 <= part < numbers.size and 0 <= number < numbers[part].size {
-    numbers[part][number]
-  } else {
-    -1
-  }
 }
 
 // Each month's spending is the sum of its rows, no row is left out, and no month is listed twice.
@@ -503,8 +448,8 @@ pub fn Month.unpack(self, numbers: [List<u32>]) -> List<(Int, Purchase)> {
     all.append(
       page.usual.map(
         usual => (
-          Int(positions[product_of(usual)]),
-          packed.purchase(usual, first_day + days_into_month(usual)),
+          Int(positions[pages.product_of(usual)]),
+          packed.purchase(usual, first_day + pages.days_into_month(usual)),
         )
       )
     )

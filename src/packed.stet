@@ -39,6 +39,8 @@ pub fn with_tag(packed: Packed, new_tag: Tag) -> Packed {
 
 pub fn size(packed: Packed) -> u16 { u16((packed >> 26) & 0xffff) }
 
+pub fn count(packed: Packed) -> Int { Int((packed >> 21) & 0x1f) }
+
 pub fn yen(packed: Packed) -> Int { Int(packed & 0x1f_ffff) }
 
 // What `purchase` returns. It has a value even for bits that were never a purchase.
@@ -48,7 +50,7 @@ pub spec fn unpacked(packed: Packed, day: Int) -> Purchase {
     day: time.DayNumber.of(day) else 0,
     yen: max(yen(packed), 1),
     size: Number.units(max(Int(size(packed)), 1) * 1000),
-    count: Number.units(max(Int((packed >> 21) & 0x1f), 1) * 1000),
+    count: Number.units(max(count(packed), 1) * 1000),
   }
 }
 
@@ -59,7 +61,7 @@ pub fn purchase(packed: Packed, day: time.DayNumber) -> Purchase {
     day,
     yen: yen(packed),
     size: Number.units(Int(size(packed)) * 1000),
-    count: Number.units(Int((packed >> 21) & 0x1f) * 1000),
+    count: Number.units(count(packed) * 1000),
   }
 }
 

@@ -10,11 +10,12 @@ import time
 import cpu/simd512
 import ./any_row { GaveUp, Row }
 import ./batches { Batch, RowCount, most_rows, window_size }
-import ./journal { Part, UsualProduct }
+import ./journal { Part }
 import ./labels { Key, Labels, Meaning }
 import ./ledger { Layout }
 import ./measures { Unit }
 import ./packed { UsualCount, UsualSize, UsualYen }
+import ./pages { UsualProduct }
 import ./products { Bought, Name }
 import ./spending
 import ./words
@@ -313,7 +314,7 @@ simd fn Scanner.add_batch(edit self, window: [u8], batch: Batch, lanes: Lanes) {
     while row < batch.row_count {
       invariant row <= batch.row_count and ready_count == row - first
       invariant every at in 0..ready_count {
-        journal.product_of(ready[at]) < @part.names().size
+        pages.product_of(ready[at]) < @part.names().size
           and is_from_row(
             journal.usual_bought(when, @part.names(), ready[at]),
             first + at,
@@ -335,7 +336,7 @@ simd fn Scanner.add_batch(edit self, window: [u8], batch: Batch, lanes: Lanes) {
       proof key_names_the_row(lanes, row, window, batch, @layout)
       prove meaning.product < @part.names().size
         and name_at(row, window, batch, @layout) == @part.names()[meaning.product]
-      prove journal.unpacked(ready[ready_count], when).yen == packed.yen(lanes.purchases[row])
+      prove pages.unpacked(ready[ready_count], when).yen == packed.yen(lanes.purchases[row])
       prove is_from_row(
         journal.usual_bought(when, @part.names(), ready[ready_count]),
         row,
@@ -358,11 +359,11 @@ simd fn Scanner.add_batch(edit self, window: [u8], batch: Batch, lanes: Lanes) {
 inline fn finished(purchase: u64, meaning: Meaning) -> u64? {
   claim if result is some(usual) { packed.yen(usual) == packed.yen(purchase) }
   claim if result is some(usual) and packed.tag(purchase) < 32 {
-    journal.product_of(usual) == meaning.product
+    pages.product_of(usual) == meaning.product
   }
 
   size = try UsualSize.of(Int(packed.size(purchase)) * meaning.factor)
-  journal.with_product(packed.with_size(purchase, size), try UsualProduct.of(meaning.product))
+  pages.with_product(packed.with_size(purchase, size), try UsualProduct.of(meaning.product))
 }
 
 // Deals with a row that `add_batch` stopped at. Returns false if it has instead learned the month

@@ -6,17 +6,14 @@ spec data Usual { product: Int, dated: Packed }
 spec data Unusual { product: Int, purchase: Purchase }
 
 spec fn dated_in(when: time.YearMonth, usual: Packed) -> Packed {
-  packed.with_tag(
-    usual,
-    time.epoch_day(when.first_day()) - earliest + journal.days_into_month(usual),
-  )
+  packed.with_tag(usual, time.epoch_day(when.first_day()) - earliest + pages.days_into_month(usual))
 }
 
 spec fn undated(dated: Packed) -> Purchase { packed.unpacked(dated, earliest + packed.tag(dated)) }
 
 spec fn usual_of(page: Page, when: time.YearMonth, numbers: [List<u32>]) -> [Usual] {
   page.usual.map(usual => Usual {
-    product: journal.position_of(numbers, page.part, journal.product_of(usual)),
+    product: pages.position_of(numbers, page.part, pages.product_of(usual)),
     dated: dated_in(when, usual),
   })
 }
@@ -31,7 +28,7 @@ spec fn usual_in(months: [Month], numbers: [List<u32>]) -> [Usual] {
 
 spec fn unusual_of(page: Page, numbers: [List<u32>]) -> [Unusual] {
   page.unusual.map(each => Unusual {
-    product: journal.position_of(numbers, page.part, each.0),
+    product: pages.position_of(numbers, page.part, each.0),
     purchase: each.1,
   })
 }
@@ -209,9 +206,9 @@ proof fn span_has_its_purchases(
 }
 
 proof fn dating_keeps_the_purchase(when: time.YearMonth, usual: Packed) {
-  claim undated(dated_in(when, usual)) == journal.unpacked(usual, when)
+  claim undated(dated_in(when, usual)) == pages.unpacked(usual, when)
 
-  day = time.epoch_day(when.first_day()) + journal.days_into_month(usual)
+  day = time.epoch_day(when.first_day()) + pages.days_into_month(usual)
   prove earliest + packed.tag(dated_in(when, usual)) == day
 }
 
@@ -226,7 +223,7 @@ proof fn page_has_its_purchases(
     == is_among(product, purchase, usual_of(page, when, numbers), unusual_of(page, numbers))
 
   prove every usual in page.usual {
-    undated(dated_in(when, usual)) == journal.unpacked(usual, when)
+    undated(dated_in(when, usual)) == pages.unpacked(usual, when)
   } by {
     dating_keeps_the_purchase(when, usual)
   }

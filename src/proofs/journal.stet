@@ -1,34 +1,8 @@
 // Counts a purchase in pages, to show that none is lost, repeated or given to another product.
 part of journal
 
-spec fn Page.is_below(self, product_count: Int) -> Bool {
-  (every usual in @usual { product_of(usual) < product_count })
-    and every each in @unusual { each.0 < product_count }
-}
-
-spec fn times_usual(purchases: [Packed], names: [Name], wanted: Bought) -> Int {
-  purchases.count(
-    usual => unpacked(usual, wanted.when) == wanted.purchase
-      and names.get(product_of(usual)) == wanted.name
-  )
-}
-
-spec fn times_unusual(purchases: [(Size, Purchase)], names: [Name], wanted: Bought) -> Int {
-  purchases.count(each => each.1 == wanted.purchase and names.get(each.0) == wanted.name)
-}
-
-// How many times a page has a purchase from its own month. `names` is its part's.
-spec fn Page.times(self, names: [Name], wanted: Bought) -> Int {
-  times_usual(@usual, names, wanted) + times_unusual(@unusual, names, wanted)
-}
-
 spec fn times_in(months: Map<YearMonth, PartMonth>, names: [Name], wanted: Bought) -> Int {
   if months.get(wanted.when) is some(month) { month.page.times(names, wanted) } else { 0 }
-}
-
-proof fn new_name_is_unused(page: Page, names: [Name], name: Name, wanted: Bought) {
-  require page.is_below(names.size)
-  claim page.times(names + [name], wanted) == page.times(names, wanted)
 }
 
 spec fn names_of(names: [[Name]], part: Int) -> [Name] {

@@ -1,7 +1,7 @@
 // Reads one row in any form that ./ledger accepts, and remembers what its cells meant.
 import time
 import unicode
-import ./journal { Part }
+import ./journal_parts { Part }
 import ./measures { Measure, Unit }
 import ./products { Bought, Name, Purchase }
 import ./spending

@@ -7,7 +7,8 @@ import io
 import unix { Process, ProcessControl }
 import ./any_row { GaveUp }
 import ./batches
-import ./journal { Journal, Part }
+import ./journal { Journal }
+import ./journal_parts { Part }
 import ./ledger { Layout }
 import ./scanner { Piece, Scanner }
 

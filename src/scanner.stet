@@ -10,7 +10,7 @@ import time
 import cpu/simd512
 import ./any_row { GaveUp, Row }
 import ./batches { Batch, RowCount, most_rows, window_size }
-import ./journal { Part }
+import ./journal_parts { Part }
 import ./labels { Key, Labels, Meaning }
 import ./ledger { Layout }
 import ./measures { Unit }
@@ -316,7 +316,7 @@ simd fn Scanner.add_batch(edit self, window: [u8], batch: Batch, lanes: Lanes) {
       invariant every at in 0..ready_count {
         pages.product_of(ready[at]) < @part.names().size
           and is_from_row(
-            journal.usual_bought(when, @part.names(), ready[at]),
+            journal_parts.usual_bought(when, @part.names(), ready[at]),
             first + at,
             window,
             batch,
@@ -326,7 +326,7 @@ simd fn Scanner.add_batch(edit self, window: [u8], batch: Batch, lanes: Lanes) {
 
       invariant spending_before(row, window, batch, @layout)
         == spending_before(first, window, batch, @layout)
-          + ready[..ready_count].map(usual => journal.usual_row(when, usual))
+          + ready[..ready_count].map(usual => journal_parts.usual_row(when, usual))
 
       if not @is_in_open_month(lanes, row) { break }
       if lanes.purchases[row] == 0 { break }
@@ -338,7 +338,7 @@ simd fn Scanner.add_batch(edit self, window: [u8], batch: Batch, lanes: Lanes) {
         and name_at(row, window, batch, @layout) == @part.names()[meaning.product]
       prove pages.unpacked(ready[ready_count], when).yen == packed.yen(lanes.purchases[row])
       prove is_from_row(
-        journal.usual_bought(when, @part.names(), ready[ready_count]),
+        journal_parts.usual_bought(when, @part.names(), ready[ready_count]),
         row,
         window,
         batch,

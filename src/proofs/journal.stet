@@ -1,10 +1,6 @@
 // Counts a purchase in pages, to show that none is lost, repeated or given to another product.
 part of journal
 
-spec fn times_in(months: Map<YearMonth, PartMonth>, names: [Name], wanted: Bought) -> Int {
-  if months.get(wanted.when) is some(month) { month.page.times(names, wanted) } else { 0 }
-}
-
 spec fn names_of(names: [[Name]], part: Int) -> [Name] {
   if 0 <= part < names.size { names[part] } else { [] }
 }

@@ -1,8 +1,8 @@
 // Keeps a ledger's rows by month, compactly.
 //
 // Each core writes the rows that it reads into a Part of its own, and the parts are then joined
-// into one Journal without moving any purchase.
-part proofs/journal
+// into one Journal.
+part joining, proofs/joining
 
 import parallel
 import time { YearMonth }
@@ -15,240 +15,8 @@ import ./products { Bought, Name, Product, Purchase }
 import ./spellings { Spellings }
 import ./spending { Row, Yen }
 
+// `spent` is the yen of all the month's rows, and `pages` has those with a unit price.
 pub data Month { when: YearMonth, spent: Yen, pages: List<Page> }
-
-// `products` are in order of name, since floats are later added in that order, and the order of the
-// ledger's rows mustn't decide it. `numbers[part]` turns that part's numbers into positions there.
-// `months` has those with entries, oldest first. `rows` has every row that a part was given, and
-// `bought` has those with a unit price.
-pub type Journal {
-  pub readonly products: List<Product>,
-  pub readonly numbers: List<List<u32>>,
-  pub readonly months: List<Month>,
-  pub readonly rows: ProofOnly<List<Row>>,
-  pub readonly bought: ProofOnly<List<Bought>>,
-}
-  claim has_totals_of(@months, @rows)
-  claim products.are_distinct(@products)
-  claim every month in @months { month.keeps(@bought, @products, @numbers) }
-
-// The month has each purchase that was made in it, once, under the product with its item and its
-// unit. It has no others.
-pub spec fn Month.keeps(
-  self,
-  bought: [Bought],
-  all_products: [Product],
-  numbers: [List<u32>],
-) -> Bool {
-  every each: Bought {
-    each.when != @when
-      or bought.count_of(each) == @purchases(numbers).count(
-        ((product, purchase)) => purchase == each.purchase
-          and all_products.map(one => one.name()).get(product) == each.name
-      )
-  }
-}
-
-// The month's purchases, each with its product's position. `numbers` is the journal's.
-pub spec fn Month.purchases(self, numbers: [List<u32>]) -> [(Int, Purchase)] {
-  opaque
-  @pages.flat_map(page => page.placed(@when, numbers))
-}
-
-// Each month's spending is the sum of its rows, no row is left out, and no month is listed twice.
-spec fn has_totals_of(months: [Month], rows: [Row]) -> Bool {
-  (every month in months { month.spent == spending.total_of_rows(rows, month.when) })
-    and (every row in rows { months.any(month => month.when == row.when) })
-    and every i in 1..months.size { months[i - 1].when < months[i].when }
-}
-
-// Returns `months` and `numbers`, so that the months' pages can be dropped once they've been used.
-pub fn Journal.into_months(take self) -> (List<Month>, List<List<u32>>) {
-  Journal { months, numbers, .. } = take self
-  (months, numbers)
-}
-
-pub spec fn Journal.has(self, product: Int, purchase: Purchase) -> Bool {
-  opaque
-  any month in @months { month.purchases(@numbers).has((product, purchase)) }
-}
-
-pub fn Journal.purchase_count(self) -> Size {
-  @months.sum(month => month.pages.sum(page => page.usual.size + page.unusual.size))
-}
-
-pub fn of(entries: [Entry]) -> Journal {
-  claim result.rows == entries.map(entry => spending.row_of(entry))
-  claim result.bought == entries.flat_map(entry => bought_in(entry))
-  claim every month in result.months {
-    month.spent == spending.total_of_entries(entries, month.when)
-  }
-
-  // No entry is left out.
-  claim every entry in entries {
-    result.months.any(month => month.when == entry.date.year_month())
-  }
-
-  join([part_of(entries, 0)])
-}
-
-spec fn bought_in(entry: Entry) -> [Bought] {
-  goods = entry.goods else return []
-  if entry.yen <= 0 { return [] }
-  purchase = Purchase {
-    day: entry.date.day_number(),
-    yen: entry.yen,
-    size: goods.size.amount,
-    count: goods.count,
-  }
-
-  [
-    Bought {
-      when: entry.date.year_month(),
-      name: products.name_for(entry.label, goods.size.unit),
-      purchase,
-    },
-  ]
-}
-
-fn part_of(entries: [Entry], position: Size) -> Part {
-  claim result.bought == entries.flat_map(entry => bought_in(entry))
-  claim result.rows == entries.map(entry => spending.row_of(entry))
-
-  var part = Part(position), numbers = Map<(Str, Str), Size>()
-  for at, entry in entries {
-    invariant part.bought == entries[..at].flat_map(done => bought_in(done))
-    invariant every key, number in numbers {
-      part.names().get(number) == products.name_for(key.0, measures.unit_shown_as(key.1))
-    }
-
-    part.turn_to(entry.date.year_month())
-    if entry.priced_goods() is some(goods) {
-      proof measures.text_names_its_unit(goods.size.unit)
-      key = (entry.label[..], goods.size.unit.text())
-      product = numbers.get_or_insert_by(key, () => part.add_product(entry.label, goods.size.unit))
-      part.add_purchase(product, entry.date, goods.size.amount, goods.count, entry.yen)
-    } else {
-      part.add_spending(entry.yen)
-    }
-  }
-
-  part
-}
-
-pub fn join(take parts: List<Part>) -> Journal {
-  claim result.rows == parts.flat_map(part => part.rows)
-  claim result.bought == parts.flat_map(part => part.bought)
-
-  spec given = parts
-  var typed_as = List<Spellings>(), closed = List<Closed>()
-  for at, part in take parts {
-    invariant closed.flat_map(each => each.rows) == given[..at].flat_map(each => each.rows)
-    invariant typed_as.map(each => each.names) == closed.map(each => each.names)
-
-    (of_part, months) = part.close()
-    typed_as.push(of_part)
-    closed.push(months)
-  }
-
-  spec rows = closed.flat_map(each => each.rows)
-  spec (bought, names) = (closed.flat_map(each => each.bought), closed.map(each => each.names))
-  (months, (all_products, numbers)) = if closed.size == 1 {
-    (join_months(closed), spellings.merge(typed_as))
-  } else {
-    parallel.both_complete(() => join_months(closed.take()), () => spellings.merge(typed_as))
-  }
-
-  prove every month in months { month.keeps(bought, all_products, numbers) } by {
-    numbers_keep_the_names(month, bought, names, all_products, numbers)
-  }
-
-  Journal {
-    products: all_products,
-    numbers,
-    months,
-    rows: proof_only(rows),
-    bought: proof_only(bought),
-  }
-}
-
-fn join_months(take parts: List<Closed>) -> List<Month> {
-  spec names = (old parts).map(part => part.names)
-  claim has_totals_of(result, parts.flat_map(part => part.rows))
-  claim every month in result {
-    month.has_counts_of(parts.flat_map(part => part.bought), names)
-  }
-
-  spec given = parts
-  var by_month = Map<YearMonth, Month>()
-  for at, part in take parts {
-    spec rows = given[..at].flat_map(each => each.rows)
-
-    invariant every when, month in by_month { month.when == when }
-    invariant every row in rows { by_month.has(row.when) }
-    invariant every when: YearMonth {
-      total_in(by_month, when) == spending.total_of_rows(rows, when)
-    }
-
-    invariant every each: Bought {
-      times_joined(by_month, names, each)
-        == given[..at].flat_map(done => done.bought).count_of(each)
-    }
-
-    prove given[..at + 1].flat_map(each => each.bought)
-      == given[..at].flat_map(each => each.bought) + part.bought
-    prove given[..at + 1].flat_map(each => each.rows) == rows + part.rows
-    add_months(edit by_month, at, part.into_months(), proof_only(names))
-  }
-
-  var months = List<Month>()
-  for _, month in take by_month { months.push(month) }
-  months.sort_by(month => month.when)
-  months
-}
-
-spec fn total_in(by_month: Map<YearMonth, Month>, when: YearMonth) -> Int {
-  if by_month.get(when) is some(month) { month.spent } else { 0 }
-}
-
-fn add_months(
-  edit by_month: Map<YearMonth, Month>,
-  part: Size,
-  take months: Map<YearMonth, PartMonth>,
-  names: ProofOnly<List<List<Name>>>,
-) {
-  proved require part < names.size
-  proved require every when, month in by_month { month.when == when }
-  claim every when, month in by_month { month.when == when }
-  claim every when: YearMonth {
-    by_month.has(when) == ((old by_month).has(when) or months.has(when))
-      and total_in(by_month, when) == total_in(old by_month, when) + closed_yen(months, when)
-  }
-
-  claim every each: Bought {
-    times_joined(by_month, names, each)
-      == times_joined(old by_month, names, each) + times_in(months, names[part], each)
-  }
-
-  for when, edit own in months {
-    invariant every each: Bought {
-      times_joined(by_month, names, each)
-        == times_joined(old by_month, names, each)
-          + if _rest.has(each.when) { 0 } else { times_in(old months, names[part], each) }
-    }
-
-    invariant every other: YearMonth {
-      is_done = (old months).has(other) and not _rest.has(other)
-      by_month.has(other) == ((old by_month).has(other) or is_done)
-        and total_in(by_month, other)
-          == total_in(old by_month, other) + if is_done { closed_yen(old months, other) } else { 0 }
-    }
-
-    edit month = by_month.get_or_insert(when, Month { when, spent: 0, pages: [] })
-    month.spent += own.spent
-    month.pages.push(Page { part, usual: own.page.usual.take(), unusual: own.page.unusual.take() })
-  }
-}
 
 // Returns what the month spent on purchases that have a unit price.
 pub fn Month.priced(self) -> Yen {
@@ -278,4 +46,125 @@ pub fn Month.unpack(self, numbers: [List<u32>]) -> List<(Int, Purchase)> {
   }
 
   all
+}
+
+// `products` are in order of name, since floats are later added in that order, and the order of the
+// ledger's rows mustn't decide it. `numbers[part]` turns that part's numbers into positions there.
+// `months` has those with entries, oldest first. `rows` has every row that a part was given, and
+// `bought` has those with a unit price.
+pub type Journal {
+  pub readonly products: List<Product>,
+  pub readonly numbers: List<List<u32>>,
+  pub readonly months: List<Month>,
+  pub readonly rows: ProofOnly<List<Row>>,
+  pub readonly bought: ProofOnly<List<Bought>>,
+}
+  claim has_totals_of(@months, @rows)
+  claim products.are_distinct(@products)
+  claim every month in @months { month.keeps(@bought, @products, @numbers) }
+
+// Returns `months` and `numbers`, so that the months' pages can be dropped once they've been used.
+pub fn Journal.into_months(take self) -> (List<Month>, List<List<u32>>) {
+  Journal { months, numbers, .. } = take self
+  (months, numbers)
+}
+
+pub fn Journal.purchase_count(self) -> Size {
+  @months.sum(month => month.pages.sum(page => page.usual.size + page.unusual.size))
+}
+
+pub fn of(entries: [Entry]) -> Journal {
+  claim result.rows == entries.map(entry => spending.row_of(entry))
+  claim result.bought == entries.flat_map(entry => bought_in(entry))
+  claim every month in result.months {
+    month.spent == spending.total_of_entries(entries, month.when)
+  }
+
+  // No entry is left out.
+  claim every entry in entries {
+    result.months.any(month => month.when == entry.date.year_month())
+  }
+
+  join([part_of(entries, 0)])
+}
+
+fn part_of(entries: [Entry], position: Size) -> Part {
+  claim result.bought == entries.flat_map(entry => bought_in(entry))
+  claim result.rows == entries.map(entry => spending.row_of(entry))
+
+  var part = Part(position), numbers = Map<(Str, Str), Size>()
+  for at, entry in entries {
+    invariant part.bought == entries[..at].flat_map(done => bought_in(done))
+    invariant every key, number in numbers {
+      part.names().get(number) == products.name_for(key.0, measures.unit_shown_as(key.1))
+    }
+
+    part.turn_to(entry.date.year_month())
+    if entry.priced_goods() is some(goods) {
+      proof measures.text_names_its_unit(goods.size.unit)
+      key = (entry.label[..], goods.size.unit.text())
+      product = numbers.get_or_insert_by(key, () => part.add_product(entry.label, goods.size.unit))
+      part.add_purchase(product, entry.date, goods.size.amount, goods.count, entry.yen)
+    } else {
+      part.add_spending(entry.yen)
+    }
+  }
+
+  part
+}
+
+// The rest of this file defines terms for claims.
+
+// Each month's spending is the sum of its rows, no row is left out, and no month is listed twice.
+spec fn has_totals_of(months: [Month], rows: [Row]) -> Bool {
+  (every month in months { month.spent == spending.total_of_rows(rows, month.when) })
+    and (every row in rows { months.any(month => month.when == row.when) })
+    and every i in 1..months.size { months[i - 1].when < months[i].when }
+}
+
+// The month has each purchase that was made in it, once, under the product with its item and its
+// unit. It has no others.
+pub spec fn Month.keeps(
+  self,
+  bought: [Bought],
+  all_products: [Product],
+  numbers: [List<u32>],
+) -> Bool {
+  every each: Bought {
+    each.when != @when
+      or bought.count_of(each) == @purchases(numbers).count(
+        ((product, purchase)) => purchase == each.purchase
+          and all_products.map(one => one.name()).get(product) == each.name
+      )
+  }
+}
+
+// The month's purchases, each with its product's position. `numbers` is the journal's.
+pub spec fn Month.purchases(self, numbers: [List<u32>]) -> [(Int, Purchase)] {
+  opaque
+  @pages.flat_map(page => page.placed(@when, numbers))
+}
+
+pub spec fn Journal.has(self, product: Int, purchase: Purchase) -> Bool {
+  opaque
+  any month in @months { month.purchases(@numbers).has((product, purchase)) }
+}
+
+spec fn bought_in(entry: Entry) -> [Bought] {
+  goods = entry.goods else return []
+  if entry.yen <= 0 { return [] }
+  purchase = Purchase {
+    day: entry.date.day_number(),
+    yen: entry.yen,
+    size: goods.size.amount,
+    count: goods.count,
+  }
+
+  [
+    Bought {
+      when: entry.date.year_month(),
+      name: products.name_for(entry.label, goods.size.unit),
+      purchase,
+    },
+  ]
 }

@@ -71,3 +71,7 @@ proof fn numbers_keep_the_names(
     pages_keep_the_names(month.pages, names, all, numbers, each)
   }
 }
+
+spec fn total_in(by_month: Map<YearMonth, Month>, when: YearMonth) -> Int {
+  if by_month.get(when) is some(month) { month.spent } else { 0 }
+}

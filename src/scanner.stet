@@ -14,7 +14,7 @@ import ./labels { Key, Labels, Meaning }
 import ./lanes { Lanes, holds, holds_date, month_of, spelling_in, spells_whole }
 import ./ledger { Layout }
 import ./measures { Unit }
-import ./packed { UsualSize }
+import ./packed { Packed, UsualSize }
 import ./pages { UsualProduct }
 import ./products { Bought, Name }
 import ./spending
@@ -126,65 +126,6 @@ inline fn Scanner.is_in_open_month(self, lanes: Lanes, row: Size) -> Bool {
   lanes.months[row] == @month and 1 <= lanes.days[row] <= @day_count
 }
 
-// What a row's date and yen cells say, to the reader that takes any row.
-spec fn spending_at(row: Int, window: [u8], batch: Batch, layout: Layout) -> [spending.Row] {
-  opaque
-  [date, _, _, _, yen] = layout.positions
-  any_row.spending_in(batch.text(window, row, date), batch.text(window, row, yen))
-}
-
-spec fn spending_before(row: Int, window: [u8], batch: Batch, layout: Layout) -> [spending.Row] {
-  if row <= 0 { return [] }
-  spending_before(row - 1, window, batch, layout) + spending_at(row - 1, window, batch, layout)
-}
-
-// The purchase has the row's month, yen, item and unit.
-spec fn is_from_row(bought: Bought, row: Int, window: [u8], batch: Batch, layout: Layout) -> Bool {
-  opaque
-  bought_at(row, window, batch, layout).has(bought)
-    or (spending_at(row, window, batch, layout)
-        == [spending.Row { when: bought.when, yen: bought.purchase.yen }]
-      and name_at(row, window, batch, layout) == bought.name)
-}
-
-spec fn bought_at(row: Int, window: [u8], batch: Batch, layout: Layout) -> [Bought] {
-  [date, item, size, count, yen] = layout.positions
-  any_row.bought_in(
-    batch.text(window, row, date),
-    batch.text(window, row, item),
-    batch.text(window, row, size),
-    batch.text(window, row, count),
-    batch.text(window, row, yen),
-  )
-}
-
-// A row's item, and the unit that follows the number in its size.
-spec fn name_at(row: Int, window: [u8], batch: Batch, layout: Layout) -> Name? {
-  [_, item, size, _, _] = layout.positions
-  cell = window.slice(batch.start(row, item), batch.start(row, item + 1) - 1) else return none
-  word = window.le64(batch.start(row, size)) else return none
-  name_for(cell, spelling_in(word))
-}
-
-spec fn name_for(item: [u8], spelling: u64) -> Name? {
-  opaque
-  (unit, _) = read_unit(spelling) else return none
-  any_row.name_in(item, unit)
-}
-
-spec fn adds_from_batch(
-  before: [Bought],
-  after: [Bought],
-  window: [u8],
-  batch: Batch,
-  layout: Layout,
-) -> Bool {
-  every each in after {
-    before.has(each)
-      or any row in 0..batch.row_count { is_from_row(each, row, window, batch, layout) }
-  }
-}
-
 simd fn Scanner.add_batch(edit self, window: [u8], batch: Batch, lanes: Lanes) {
   require window.size == window_size
   proved require every row in 0..batch.row_count { lanes.has(row, window, batch, @layout) }
@@ -206,41 +147,13 @@ simd fn Scanner.add_batch(edit self, window: [u8], batch: Batch, lanes: Lanes) {
 
     invariant adds_from_batch(old @part.bought, @part.bought, window, batch, @layout)
 
-    spec (first, when) = (row, @part.open_month())
+    spec first = row
     var ready_count: Size = 0
     while row < batch.row_count {
       invariant row <= batch.row_count and ready_count == row - first
-      invariant every at in 0..ready_count {
-        pages.product_of(ready[at]) < @part.names().size
-          and is_from_row(
-            journal_parts.usual_bought(when, @part.names(), ready[at]),
-            first + at,
-            window,
-            batch,
-            @layout,
-          )
-      }
+      invariant @are_rows(ready[..ready_count], first, window, batch)
 
-      invariant spending_before(row, window, batch, @layout)
-        == spending_before(first, window, batch, @layout)
-          + ready[..ready_count].map(usual => journal_parts.usual_row(when, usual))
-
-      if not @is_in_open_month(lanes, row) { break }
-      if lanes.purchases[row] == 0 { break }
-      meaning = @labels.get(lanes.key(window, row)) else break
-      ready[ready_count] = finished(lanes.purchases[row], meaning) else break
-      proof row_is_right(self, lanes, row, window, batch, packed.yen(lanes.purchases[row]))
-      proof key_names_the_row(lanes, row, window, batch, @layout)
-      prove meaning.product < @part.names().size
-        and name_at(row, window, batch, @layout) == @part.names()[meaning.product]
-      prove pages.unpacked(ready[ready_count], when).yen == packed.yen(lanes.purchases[row])
-      prove is_from_row(
-        journal_parts.usual_bought(when, @part.names(), ready[ready_count]),
-        row,
-        window,
-        batch,
-        @layout,
-      )
+      ready[ready_count] = @usual_purchase(window, batch, lanes, row) else break
       ready_count += 1
       row += 1
     }
@@ -252,8 +165,31 @@ simd fn Scanner.add_batch(edit self, window: [u8], batch: Batch, lanes: Lanes) {
   }
 }
 
+// Returns the row's purchase, if it's a usual one, in the open month and of a known product.
+inline fn Scanner.usual_purchase(
+  self,
+  window: [u8],
+  _batch: Batch,
+  lanes: Lanes,
+  row: Size,
+) -> Packed? {
+  proved require window.size == window_size
+  proved require row < most_rows and lanes.has(row, window, _batch, @layout)
+  claim if result is some(usual) { @is_row(usual, row, window, _batch) }
+
+  if not @is_in_open_month(lanes, row) or lanes.purchases[row] == 0 { return none }
+  meaning = try @labels.get(lanes.key(window, row))
+  usual = try finished(lanes.purchases[row], meaning)
+  proof row_is_right(self, lanes, row, window, _batch, packed.yen(lanes.purchases[row]))
+  proof key_names_the_row(lanes, row, window, _batch, @layout)
+  prove meaning.product < @part.names().size
+    and name_at(row, window, _batch, @layout) == @part.names()[meaning.product]
+  prove pages.unpacked(usual, @part.open_month()).yen == packed.yen(lanes.purchases[row])
+  usual
+}
+
 // Puts in the product, and converts the size to its unit. Returns none if that's too large to pack.
-inline fn finished(purchase: u64, meaning: Meaning) -> u64? {
+inline fn finished(purchase: Packed, meaning: Meaning) -> Packed? {
   claim if result is some(usual) { packed.yen(usual) == packed.yen(purchase) }
   claim if result is some(usual) and packed.tag(purchase) < 32 {
     pages.product_of(usual) == meaning.product
@@ -349,4 +285,65 @@ fn read_unit(spelling: u64) -> (Unit, u16)? {
   if one.get(1) is some('0'..='9' | '.' | ',') { return none }
   size = try measures.parse(one)
   (size.unit, try u16.of(try packed.whole(size.amount)))
+}
+
+// The rest of this file defines terms for claims.
+
+// What a row's date and yen cells say, to the reader that takes any row.
+spec fn spending_at(row: Int, window: [u8], batch: Batch, layout: Layout) -> [spending.Row] {
+  opaque
+  [date, _, _, _, yen] = layout.positions
+  any_row.spending_in(batch.text(window, row, date), batch.text(window, row, yen))
+}
+
+spec fn spending_before(row: Int, window: [u8], batch: Batch, layout: Layout) -> [spending.Row] {
+  if row <= 0 { return [] }
+  spending_before(row - 1, window, batch, layout) + spending_at(row - 1, window, batch, layout)
+}
+
+// The purchase has the row's month, yen, item and unit.
+spec fn is_from_row(bought: Bought, row: Int, window: [u8], batch: Batch, layout: Layout) -> Bool {
+  opaque
+  bought_at(row, window, batch, layout).has(bought)
+    or (spending_at(row, window, batch, layout)
+        == [spending.Row { when: bought.when, yen: bought.purchase.yen }]
+      and name_at(row, window, batch, layout) == bought.name)
+}
+
+spec fn bought_at(row: Int, window: [u8], batch: Batch, layout: Layout) -> [Bought] {
+  [date, item, size, count, yen] = layout.positions
+  any_row.bought_in(
+    batch.text(window, row, date),
+    batch.text(window, row, item),
+    batch.text(window, row, size),
+    batch.text(window, row, count),
+    batch.text(window, row, yen),
+  )
+}
+
+// A row's item, and the unit that follows the number in its size.
+spec fn name_at(row: Int, window: [u8], batch: Batch, layout: Layout) -> Name? {
+  [_, item, size, _, _] = layout.positions
+  cell = window.slice(batch.start(row, item), batch.start(row, item + 1) - 1) else return none
+  word = window.le64(batch.start(row, size)) else return none
+  name_for(cell, spelling_in(word))
+}
+
+spec fn name_for(item: [u8], spelling: u64) -> Name? {
+  opaque
+  (unit, _) = read_unit(spelling) else return none
+  any_row.name_in(item, unit)
+}
+
+spec fn adds_from_batch(
+  before: [Bought],
+  after: [Bought],
+  window: [u8],
+  batch: Batch,
+  layout: Layout,
+) -> Bool {
+  every each in after {
+    before.has(each)
+      or any row in 0..batch.row_count { is_from_row(each, row, window, batch, layout) }
+  }
 }

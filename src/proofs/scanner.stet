@@ -123,3 +123,20 @@ proof fn key_names_the_row(lanes: Lanes, row: Int, window: [u8], batch: Batch, l
       == name_for(window[start..start + size], lanes.shapes[row] & words.mask(7))
   }
 }
+
+// The packed purchase is the one on this row, which is in the open month.
+spec fn Scanner.is_row(self, usual: Packed, row: Int, window: [u8], batch: Batch) -> Bool {
+  (when, names) = (@part.open_month(), @part.names())
+  @part.when is not none
+    and pages.product_of(usual) < names.size
+    and spending_at(row, window, batch, @layout) == [journal_parts.usual_row(when, usual)]
+    and is_from_row(journal_parts.usual_bought(when, names, usual), row, window, batch, @layout)
+}
+
+// The same for a run of rows, from `first` on.
+spec fn Scanner.are_rows(self, ready: [Packed], first: Int, window: [u8], batch: Batch) -> Bool {
+  (every at, usual in ready { @is_row(usual, first + at, window, batch) })
+    and spending_before(first + ready.size, window, batch, @layout)
+      == spending_before(first, window, batch, @layout)
+        + ready.map(usual => journal_parts.usual_row(@part.open_month(), usual))
+}

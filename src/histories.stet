@@ -17,33 +17,12 @@ pub type Histories { is_gathered: List<Bool>, spans: List<Span> }
 // `starts[product]` up to the next product's start, and their tags are the days since `earliest`.
 type Span { starts: List<Size>, usual: List<Packed>, unusual: Map<Size, List<Purchase>> }
 
-const earliest: time.DayNumber = -719_528
+// A tag can't be negative, so days are counted from the first date that a ledger can have. The
+// 10,000 years from there still fit in one.
+const earliest: time.DayNumber = time.Date { year: 0, month: 1, day: 1 }.day_number()
 
 // What a run of months bought of one product. An unusual purchase counts as every size.
 data Census { usual_count: Size = 0, smallest: u16 = 0xffff, largest: u16 = 0 }
-
-// A product that's gathered has all its own purchases, and no others. Any other has one size.
-pub spec fn Histories.are_of(self, all: Journal) -> Bool {
-  @is_gathered.size == all.products.size and every product, is_gathered in @is_gathered {
-    if is_gathered {
-      every purchase: Purchase { @holds(product, purchase) == all.has(product, purchase) }
-    } else {
-      has_one_size(all, product)
-    }
-  }
-}
-
-pub spec fn has_one_size(all: Journal, product: Int) -> Bool {
-  every a: Purchase {
-    every b: Purchase {
-      if all.has(product, a) and all.has(product, b) { a.size == b.size }
-    }
-  }
-}
-
-pub spec fn Histories.holds(self, product: Int, purchase: Purchase) -> Bool {
-  @spans.any(span => span.has(product, purchase))
-}
 
 pub fn of(all: Journal, span_count: Size) -> Histories {
   require span_count > 0
@@ -160,6 +139,27 @@ fn gather(all: Journal, months: [Month], census: [Census], is_gathered: [Bool]) 
     not is_gathered[product] or result.holds(product, all_usual, all_unusual)
   }
 
+  var dealer = Dealer(starts_for(census, is_gathered), is_gathered)
+  for done, month in months {
+    invariant dealer.has_dealt(
+      usual_in(months[..done], all.numbers),
+      unusual_in(months[..done], all.numbers),
+    )
+
+    dealer.add_month(month, all.numbers)
+  }
+
+  dealer.into_span()
+}
+
+// Returns where each product's usual purchases start, and then where the last one's end.
+inline fn starts_for(census: [Census], is_gathered: [Bool]) -> List<Size> {
+  proved require is_gathered.size == census.size
+  claim result.size == census.size + 1 and is_rising(result)
+  claim every product, seen in census {
+    not is_gathered[product] or result[product + 1] == result[product] + seen.usual_count
+  }
+
   var starts: List<Size> = [0], total: Size = 0
   for product, seen in census {
     invariant starts.size == product + 1 and starts[product] == total and is_rising(starts)
@@ -171,62 +171,101 @@ fn gather(all: Journal, months: [Month], census: [Census], is_gathered: [Bool]) 
     starts.push(total)
   }
 
-  // No branch could predict which purchases are wanted, so the others all go to one spare place.
-  var next = List.filled_by(census.size, at => if is_gathered[at] { starts[at] } else { total })
-  var gathered = List<Packed>.filled(total + 1, 0), unusual = Map<Size, List<Purchase>>()
-  for done, month in months {
-    spec usual_before = usual_in(months[..done], all.numbers)
-    spec unusual_before = unusual_in(months[..done], all.numbers)
+  starts
+}
 
-    invariant is_dealt(gathered, next, starts, is_gathered, usual_before)
-      and is_listed(unusual, unusual_before)
+// Deals purchases out to their products. `next` has where each product's next usual one goes. No
+// branch could predict which are wanted, so the others all go to one spare place at the end.
+type Dealer {
+  is_gathered: [Bool],
+  starts: List<Size>,
+  next: List<Size>,
+  usual: List<Packed>,
+  unusual: Map<Size, List<Purchase>> = Map(),
+  usual_so_far: ProofOnly<List<Usual>> = proof_only([]),
+  unusual_so_far: ProofOnly<List<Unusual>> = proof_only([]),
+}
+  claim is_dealt(@usual, @next, @starts, @is_gathered, @usual_so_far)
+  claim is_listed(@unusual, @unusual_so_far)
 
-    first_day = month.when.first_day().day_number() - earliest
-    for at, page in month.pages {
-      spec usual_so_far = usual_before + usual_on(month.pages[..at], month.when, all.numbers)
-      spec unusual_so_far = unusual_before + unusual_on(month.pages[..at], all.numbers)
+inline fn Dealer.new(take starts: List<Size>, is_gathered: [Bool]) -> Dealer {
+  proved require starts.size == is_gathered.size + 1 and is_rising(starts)
+  claim result.has_dealt([], []) and result.starts == starts and result.is_gathered == is_gathered
 
-      invariant is_dealt(gathered, next, starts, is_gathered, usual_so_far)
-        and is_listed(unusual, unusual_so_far)
+  spare = starts[is_gathered.size]
+  next = List.filled_by(is_gathered.size, at => if is_gathered[at] { starts[at] } else { spare })
+  Dealer { is_gathered, starts, next, usual: List.filled(spare + 1, 0) }
+}
 
-      positions = all.numbers[page.part][..]
-      spec (of_page, unusual_of_page) =
-        (usual_of(page, month.when, all.numbers), unusual_of(page, all.numbers))
-      for count, usual in page.usual {
-        invariant is_dealt(gathered, next, starts, is_gathered, usual_so_far + of_page[..count])
+inline fn Dealer.add_month(edit self, month: Month, numbers: [List<u32>]) {
+  claim @has_added(
+    old self,
+    usual_on(month.pages, month.when, numbers),
+    unusual_on(month.pages, numbers),
+  )
 
-        product = positions[pages.product_of(usual)]
-        dated = packed.with_tag(usual, first_day + pages.days_into_month(usual))
-        prove usual_so_far + of_page[..count + 1]
-          == usual_so_far + of_page[..count] + [Usual { product, dated }]
-        proof one_more_is_dealt(
-          gathered,
-          next,
-          starts,
-          is_gathered,
-          usual_so_far + of_page[..count],
-          Usual { product, dated },
-        )
-        to = next[product]
-        gathered[to] = dated
-        next[product] = to + Int(is_gathered[product])
-      }
+  first_day = month.when.first_day().day_number() - earliest
+  for at, page in month.pages {
+    spec done = month.pages[..at]
 
-      for count, (product, purchase) in page.unusual {
-        invariant is_listed(unusual, unusual_so_far + unusual_of_page[..count])
+    invariant @has_added(old self, usual_on(done, month.when, numbers), unusual_on(done, numbers))
 
-        prove unusual_so_far + unusual_of_page[..count + 1]
-          == unusual_so_far
-            + unusual_of_page[..count]
-            + [Unusual { product: positions[product], purchase }]
-        unusual.get_or_insert(positions[product], []).push(purchase)
-      }
+    positions = numbers[page.part][..]
+    spec before = self
+    for count, usual in page.usual {
+      invariant @has_added(before, usual_of(page, month.when, numbers)[..count], [])
+
+      dated = packed.with_tag(usual, first_day + pages.days_into_month(usual))
+      @add_usual(positions[pages.product_of(usual)], dated)
+    }
+
+    for count, (product, purchase) in page.unusual {
+      invariant @has_added(
+        before,
+        usual_of(page, month.when, numbers),
+        unusual_of(page, numbers)[..count],
+      )
+
+      @add_unusual(positions[product], purchase)
     }
   }
+}
 
-  proof all_is_dealt(gathered, next, starts, is_gathered, all_usual)
-  sort_each(edit gathered, starts)
-  Span { starts, usual: gathered, unusual }
+inline fn Dealer.add_usual(edit self, product: Size, dated: Packed) {
+  claim @has_added(old self, [Usual { product, dated }], [])
+
+  proof one_more_is_dealt(@usual, @next, @starts, @is_gathered, @usual_so_far, Usual {
+    product,
+    dated,
+  })
+
+  to = @next[product]
+  @usual[to] = dated
+  @next[product] = to + Int(@is_gathered[product])
+  @usual_so_far = proof_only(@usual_so_far + [Usual { product, dated }])
+}
+
+inline fn Dealer.add_unusual(edit self, product: Size, purchase: Purchase) {
+  claim @has_added(old self, [], [Unusual { product, purchase }])
+
+  @unusual.get_or_insert(product, []).push(purchase)
+  @unusual_so_far = proof_only(@unusual_so_far + [Unusual { product, purchase }])
+}
+
+inline fn Dealer.into_span(take self) -> Span {
+  proved require every product, is_gathered in @is_gathered {
+    not is_gathered
+      or @starts[product + 1] == @starts[product] + of_product(@usual_so_far, product).size
+  }
+
+  claim every product, is_gathered in @is_gathered {
+    not is_gathered or result.holds(product, @usual_so_far, @unusual_so_far)
+  }
+
+  proof all_is_dealt(@usual, @next, @starts, @is_gathered, @usual_so_far)
+  var Dealer { starts, usual, unusual, .. } = take self
+  sort_each(edit usual, starts)
+  Span { starts, usual, unusual }
 }
 
 inline fn sort_each(edit gathered: [Packed], starts: [Size]) {
@@ -298,4 +337,29 @@ inline fn Span.read(self, product: Size, edit purchases: List<Purchase>) {
   purchases[start..].sort_by(purchase => purchase.order())
   prove is_permutation(purchases[start..], added)
     and purchases == old purchases + purchases[start..]
+}
+
+// The rest of this file defines terms for claims.
+
+// A product that's gathered has all its own purchases, and no others. Any other has one size.
+pub spec fn Histories.are_of(self, all: Journal) -> Bool {
+  @is_gathered.size == all.products.size and every product, is_gathered in @is_gathered {
+    if is_gathered {
+      every purchase: Purchase { @holds(product, purchase) == all.has(product, purchase) }
+    } else {
+      has_one_size(all, product)
+    }
+  }
+}
+
+pub spec fn has_one_size(all: Journal, product: Int) -> Bool {
+  every a: Purchase {
+    every b: Purchase {
+      if all.has(product, a) and all.has(product, b) { a.size == b.size }
+    }
+  }
+}
+
+pub spec fn Histories.holds(self, product: Int, purchase: Purchase) -> Bool {
+  @spans.any(span => span.has(product, purchase))
 }

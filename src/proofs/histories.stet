@@ -175,6 +175,16 @@ spec fn is_listed(listed: Map<Size, List<Purchase>>, unusual: [Unusual]) -> Bool
   }
 }
 
+spec fn Dealer.has_dealt(self, usual: [Usual], unusual: [Unusual]) -> Bool {
+  @usual_so_far == usual and @unusual_so_far == unusual
+}
+
+spec fn Dealer.has_added(self, before: Dealer, usual: [Usual], unusual: [Unusual]) -> Bool {
+  @has_dealt(before.usual_so_far + usual, before.unusual_so_far + unusual)
+    and @starts == before.starts
+    and @is_gathered == before.is_gathered
+}
+
 spec fn Span.holds(self, product: Int, usual: [Usual], unusual: [Unusual]) -> Bool {
   is_permutation(region(@usual, @starts, product), of_product(usual, product))
     and is_listed(@unusual, unusual)

@@ -26,14 +26,12 @@ None.
 
 ## Other rules
 ### Reading the ledger
-- A row with no size, or with zero or negative yen, counts as spending but has no unit price.
 - A size is the amount in the package, so `350ml×6` and `2.1L` are one size.
 - Sizes and counts have at most three decimal places, and yen have none. A year has four digits.
 - Categories and discounts are matched by name just as items are. The zero-width spaces are U+200B and U+FEFF,
   and a name with nothing else in it is blank. In a size, a date or a number, they're a mistake.
 - A heading that's repeated exactly is a mistake, even `category`. `category` beside `費目` is fine.
 - A ledger with any mistake gets no report. Shift JIS is refused, with advice on saving it as UTF-8.
-- A ledger that's overwritten in place during a run may be read as part old and part new, with no warning.
 
 ### The monthly report
 - Months with no rows aren't listed. A ledger of one month has no index.

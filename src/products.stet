@@ -18,7 +18,8 @@ pub fn Purchase.package_price(self) -> F64 { 1000.0 * F64(@yen) / F64(@count.uni
 pub fn Purchase.order(self) -> (Int, Int, Int, Int) { (@day, @amount(), @count.units, @yen) }
 
 // One item in one kind of unit. Tomatoes by weight and tomatoes by the bag are two products.
-// `item` is tidied, and `label` is as it was first typed.
+// README.md and the reports call each of them an item. Here `item` is just the tidied name, and
+// `label` is that name as it was first typed.
 pub data Product { item: Text, label: Text, unit: Unit }
 
 pub fn Product.key(self) -> (Str, Str) { (@item, @unit.text()) }

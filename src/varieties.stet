@@ -1,7 +1,7 @@
 // Splits each product into varieties, so that like is only compared with like.
 //
 // A variety is one size, along with any sizes that it's listed as having shrunk to. A product
-// that's sold by weight has just one variety.
+// that's sold by weight has just one variety. README.md calls a variety a group.
 part proofs/varieties
 
 import parallel

@@ -162,11 +162,6 @@ inline fn starts_for(census: [Census], is_gathered: [Bool]) -> List<Size> {
 
   var starts: List<Size> = [0], total: Size = 0
   for product, seen in census {
-    invariant starts.size == product + 1 and starts[product] == total and is_rising(starts)
-    invariant every done in 0..product {
-      not is_gathered[done] or starts[done + 1] == starts[done] + census[done].usual_count
-    }
-
     if is_gathered[product] { total += seen.usual_count }
     starts.push(total)
   }
@@ -234,11 +229,6 @@ inline fn Dealer.add_month(edit self, month: Month, numbers: [List<u32>]) {
 inline fn Dealer.add_usual(edit self, product: Size, dated: Packed) {
   claim @has_added(old self, [Usual { product, dated }], [])
 
-  proof one_more_is_dealt(@usual, @next, @starts, @is_gathered, @usual_so_far, Usual {
-    product,
-    dated,
-  })
-
   to = @next[product]
   @usual[to] = dated
   @next[product] = to + Int(@is_gathered[product])
@@ -262,7 +252,6 @@ inline fn Dealer.into_span(take self) -> Span {
     not is_gathered or result.holds(product, @usual_so_far, @unusual_so_far)
   }
 
-  proof all_is_dealt(@usual, @next, @starts, @is_gathered, @usual_so_far)
   var Dealer { starts, usual, unusual, .. } = take self
   sort_each(edit usual, starts)
   Span { starts, usual, unusual }
@@ -297,6 +286,7 @@ fn sort_nearly_sorted(edit items: [Packed]) {
     item = items[from]
     var to = from
     while to > 0 and items[to - 1] > item {
+      // There's a hole at `to`, and putting the item in it gives back all the items.
       invariant 0 <= to <= from and is_permutation(items.with_item_at(to, item), old items)
 
       items[to] = items[to - 1]

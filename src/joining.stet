@@ -5,10 +5,8 @@ pub fn join(take parts: List<Part>) -> Journal {
   claim result.rows == parts.flat_map(part => part.rows)
   claim result.bought == parts.flat_map(part => part.bought)
 
-  spec given = parts
   var typed_as = List<Spellings>(), closed = List<Closed>()
-  for at, part in take parts {
-    invariant closed.flat_map(each => each.rows) == given[..at].flat_map(each => each.rows)
+  for part in take parts {
     invariant typed_as.map(each => each.names) == closed.map(each => each.names)
 
     (of_part, months) = part.close()

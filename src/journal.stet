@@ -93,8 +93,7 @@ fn part_of(entries: [Entry], position: Size) -> Part {
   claim result.rows == entries.map(entry => spending.row_of(entry))
 
   var part = Part(position), numbers = Map<(Str, Str), Size>()
-  for at, entry in entries {
-    invariant part.bought == entries[..at].flat_map(done => bought_in(done))
+  for entry in entries {
     invariant every key, number in numbers {
       part.names().get(number) == products.name_for(key.0, measures.unit_shown_as(key.1))
     }

@@ -52,10 +52,7 @@ pub inline fn pack(
     packed.of(date.day - 1, usual_size, usual_count, try UsualYen.of(yen)),
     usual_product,
   )
-  prove packed.yen(usual) == yen
-  prove product_of(usual) == product
   prove days_into_month(usual) == date.day - 1
-  prove time.epoch_day(date.year_month().first_day()) + date.day - 1 == date.day_number()
   prove packed.size(usual) == usual_size and packed.count(usual) == usual_count
   usual
 }

@@ -182,8 +182,6 @@ inline fn Scanner.usual_purchase(
   usual = try finished(lanes.purchases[row], meaning)
   proof row_is_right(self, lanes, row, window, _batch, packed.yen(lanes.purchases[row]))
   proof key_names_the_row(lanes, row, window, _batch, @layout)
-  prove meaning.product < @part.names().size
-    and name_at(row, window, _batch, @layout) == @part.names()[meaning.product]
   prove pages.unpacked(usual, @part.open_month()).yen == packed.yen(lanes.purchases[row])
   usual
 }

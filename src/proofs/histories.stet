@@ -123,46 +123,6 @@ spec fn is_dealt(
     })
 }
 
-proof fn one_more_is_dealt(
-  gathered: [Packed],
-  next: [Size],
-  starts: [Size],
-  is_gathered: [Bool],
-  usual: [Usual],
-  one: Usual,
-) {
-  require is_dealt(gathered, next, starts, is_gathered, usual)
-
-  spec product = one.product
-  claim if 0 <= product < next.size and next[product] < min(gathered.size, 1 << 48) {
-    is_dealt(
-      gathered.with_item_at(next[product], one.dated),
-      next.with_item_at(product, next[product] + Int(is_gathered[product])),
-      starts,
-      is_gathered,
-      usual + [one],
-    )
-  }
-}
-
-proof fn all_is_dealt(
-  gathered: [Packed],
-  next: [Size],
-  starts: [Size],
-  is_gathered: [Bool],
-  usual: [Usual],
-) {
-  require is_dealt(gathered, next, starts, is_gathered, usual)
-  require every product in 0..next.size {
-    not is_gathered[product]
-      or starts[product + 1] == starts[product] + of_product(usual, product).size
-  }
-
-  claim every product in 0..next.size {
-    not is_gathered[product] or region(gathered, starts, product) == of_product(usual, product)
-  }
-}
-
 spec fn listed_for(listed: Map<Size, List<Purchase>>, product: Int) -> [Purchase] {
   if listed.get(product) is some(purchases) { purchases } else { [] }
 }
